@@ -49,6 +49,11 @@ pub fn Matrix.add_to_diagonal(edit self, amount: F64) {
   for i in 0..min(@height, @width) { @add(i, i, amount) }
 }
 
+pub simd fn Matrix.scale_row(edit self, i: Extent, factor: F64) {
+  (first, end) = @columns_of(i, i + 1)
+  for edit cell in @cells[i * @stride + first..i * @stride + end] { cell *= factor }
+}
+
 // The columns in which the rows from `top` to just before `bottom` may be other than zero.
 inline fn Matrix.columns_of(self, top: Int, bottom: Int) -> (Int, Int) {
   match @shape {

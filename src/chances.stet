@@ -1,0 +1,53 @@
+// A matrix of transition chances. Only this module can make one, and it checks every one.
+import math
+import ./condition { State }
+import ./matrix { Matrix }
+
+// How far the chances from one state may be from a sum of one.
+const tolerance = 1e-9
+
+// The cell in row i and column j is the chance that a wagon in state i is later in state j.
+pub type Chances { pub readonly matrix: Matrix } where is_stochastic(matrix)
+
+simd fn is_stochastic(matrix: Matrix) -> Bool {
+  for i in 0..matrix.height {
+    row = matrix.row(i)
+    var negatives = 0
+    for chance in row { negatives += Int(chance < 0.0) }
+
+    // A NaN or an infinity spoils the sum, so it's refused too.
+    sums_to_one = (math.sum(row) - 1.0).abs() <= tolerance
+    if negatives > 0 or not sums_to_one { return false }
+  }
+
+  true
+}
+
+// Each squaring doubles the rounding error in a row's sum, so the rows are scaled back to one.
+// They're checked before that too, or the scaling could hide a real mistake.
+pub fn Chances.new(take matrix: Matrix) -> Chances {
+  require is_stochastic(matrix)
+
+  for i in 0..matrix.height { matrix.scale_row(i, 1.0 / math.sum(matrix.row(i))) }
+  Chances { matrix }
+}
+
+pub inline fn Chances.between(self, from: State, to: State) -> F64 { @matrix.at(from, to) }
+
+// The chances over this stretch of time followed by another.
+pub fn Chances.then(self, later: Chances) -> Chances { Chances.new(@matrix.times(later.matrix)) }
+
+test "the check refuses a negative chance, a wrong sum and a NaN" {
+  (stay, move, is_accepted) = each(
+    (0.25, 0.75, true),
+    (1.25, -0.25, false),
+    (0.25, 0.750001, false),
+    (0.25, 0.749999, false),
+    (1.0, F64.nan(), false),
+  )
+  var matrix = Matrix.zeros(2, 2, :upper)
+  matrix.add(0, 0, stay)
+  matrix.add(0, 1, move)
+  matrix.add(1, 1, 1.0)
+  expect is_stochastic(matrix) == is_accepted
+}
