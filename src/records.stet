@@ -1,0 +1,117 @@
+// The firm's inspections and repairs, read from CSV and gathered into a history for each wagon.
+import csv
+import time { Date, DayNumber }
+import ./condition { Condition, Grade, Part, Scale }
+import ./input
+
+pub type WagonId = Text where not it.is_empty(), "can't be blank"
+
+pub data Inspection {
+  day: DayNumber,
+  line: Int,       // Its line in the file.
+  wheels: Grade?,  // A part that wasn't graded is none.
+  brakes: Grade?,
+  body: Grade?,
+  is_contradicted: Bool = false,  // Another inspection on the same day has other grades.
+}
+
+// A repair restores one part to grade 1.
+pub data Repair { day: DayNumber, part: Part }
+
+pub fn Inspection.grade(self, part: Part) -> Grade? {
+  match part {
+    :wheels => @wheels
+    :brakes => @brakes
+    :body => @body
+  }
+}
+
+// Returns none unless all three parts were graded.
+pub fn Inspection.condition(self) -> Condition? {
+  Condition { wheels: try @wheels, brakes: try @brakes, body: try @body }
+}
+
+// One wagon's records, each list in order of date.
+pub type History {
+  pub readonly wagon: Text,
+  pub readonly inspections: List<Inspection>,
+  pub readonly repairs: List<Repair>,
+}
+
+pub fn History.new(
+  take wagon: Text,
+  take inspections: List<Inspection>,
+  take repairs: List<Repair>,
+) -> History {
+  mark_contradictions(edit inspections)
+  repairs.sort_by(repair => repair.day)
+  History { wagon, inspections, repairs }
+}
+
+fn mark_contradictions(edit inspections: List<Inspection>) {
+  inspections.sort_by(inspection => inspection.day)
+  var start = 0
+  while start < inspections.size {
+    first = inspections[start]
+    var end = start + 1, agree = true
+    while end < inspections.size and inspections[end].day == first.day {
+      if Part.all.any(part => inspections[end].grade(part) != first.grade(part)) { agree = false }
+      end += 1
+    }
+
+    for edit inspection in inspections[start..end] { inspection.is_contradicted = not agree }
+    start = end
+  }
+}
+
+data InspectionRow { wagon: WagonId, date: Date, wheels: Grade?, brakes: Grade?, body: Grade? }
+data RepairRow { wagon: WagonId, date: Date, part: Part }
+
+InspectionRow is csv.Csv
+RepairRow is csv.Csv
+
+pub fn read_inspections(text: Str, scale: Scale) -> Map<Text, List<Inspection>> {
+  var by_wagon = Map<Text, List<Inspection>>()
+  input.each_row<InspectionRow>(text, (row, line) => {
+    day = row.date.day_number()
+    inspection = Inspection { day, line, wheels: row.wheels, brakes: row.brakes, body: row.body }
+    for part in Part.all {
+      if inspection.grade(part) is some(grade) and grade > scale.worst {
+        fail input.invalid_line(
+          line,
+          "{part.name} is {grade}, but the worst grade is {scale.worst}",
+        )
+      }
+    }
+
+    by_wagon.get_or_insert(row.wagon, []).push(inspection)
+  })
+
+  by_wagon
+}
+
+pub fn read_repairs(text: Str) -> Map<Text, List<Repair>> {
+  var by_wagon = Map<Text, List<Repair>>()
+  input.each_row<RepairRow>(text, (row, _) => {
+    by_wagon.get_or_insert(row.wagon, [])
+      .push(Repair { day: row.date.day_number(), part: row.part })
+  })
+
+  by_wagon
+}
+
+// A history for each wagon that's in either file, in order of their ids.
+pub fn histories(
+  take inspections: Map<Text, List<Inspection>>,
+  take repairs: Map<Text, List<Repair>>,
+) -> List<History> {
+  var all = List<History>()
+  for wagon, inspected in take inspections {
+    repaired = repairs.swap_remove(wagon) else []
+    all.push(History.new(wagon, inspected, repaired))
+  }
+
+  for wagon, repaired in take repairs { all.push(History.new(wagon, [], repaired)) }
+  all.sort_by(history => history.wagon[..])
+  all
+}
