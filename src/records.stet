@@ -37,19 +37,30 @@ pub type History {
   pub readonly inspections: List<Inspection>,
   pub readonly repairs: List<Repair>,
 }
+  claim every i in 0..@repairs.size {
+    every j in i..@repairs.size { @repairs[i].day <= @repairs[j].day }
+  }
 
 pub fn History.new(
   take wagon: Text,
   take inspections: List<Inspection>,
   take repairs: List<Repair>,
 ) -> History {
+  inspections.sort_by(inspection => inspection.day)
   mark_contradictions(edit inspections)
   repairs.sort_by(repair => repair.day)
   History { wagon, inspections, repairs }
 }
 
-fn mark_contradictions(edit inspections: List<Inspection>) {
-  inspections.sort_by(inspection => inspection.day)
+// Whether any repair is dated from `first_day` to `last_day`, including both.
+pub fn History.has_repair(self, first_day: Int, last_day: Int) -> Bool {
+  claim result == any repair in @repairs { first_day <= repair.day <= last_day }
+
+  next = @repairs.partition_point(repair => repair.day < first_day)
+  next < @repairs.size and @repairs[next].day <= last_day
+}
+
+fn mark_contradictions(edit inspections: [Inspection]) {
   var start = 0
   while start < inspections.size {
     first = inspections[start]

@@ -1,0 +1,156 @@
+// Decides which pairs of consecutive inspections show wear and nothing else.
+import time { DayNumber }
+import ./condition { Condition }
+import ./records { History, Inspection, Repair }
+
+// Which came first, when a repair and an inspection have the same date.
+pub type SameDay = unknown | inspection_first | repair_first
+
+pub type Days = Int where it >= 1, "must be at least 1"
+
+pub data Rules { same_day: SameDay, max_gap: Days }
+
+// Why a pair is excluded. If several reasons apply, the first of them is given.
+pub type Reason =
+  | same_day
+  | repair_between
+  | repair_order_unknown
+  | conflicting_grades
+  | missing_grade
+  | improved_without_repair
+  | gap_too_long
+
+// A wagon went from one condition to another in this many days, with no repair.
+pub data Wear { from: Condition, to: Condition, days: Days }
+
+pub type Verdict = used(Wear) | excluded(Reason)
+
+// Whether a repair may have come after one inspection and before the other.
+spec fn may_be_between(
+  repair: Repair,
+  earlier: Inspection,
+  later: Inspection,
+  same_day: SameDay,
+) -> Bool {
+  may_follow = repair.day > earlier.day or (repair.day == earlier.day and same_day != :repair_first)
+  may_precede =
+    repair.day < later.day or (repair.day == later.day and same_day != :inspection_first)
+  may_follow and may_precede
+}
+
+// Whether a verdict is the right one to give a pair, leaving aside the choice among reasons.
+spec fn is_fair(
+  verdict: Verdict,
+  earlier: Inspection,
+  later: Inspection,
+  repairs: [Repair],
+  rules: Rules,
+) -> Bool {
+  is_clean = every repair in repairs { not may_be_between(repair, earlier, later, rules.same_day) }
+  is_usable = is_clean
+    and 1 <= later.day - earlier.day <= rules.max_gap
+    and not earlier.is_contradicted
+    and not later.is_contradicted
+    and earlier.condition() is some(from)
+    and later.condition() is some(to)
+    and from.wheels <= to.wheels
+    and from.brakes <= to.brakes
+    and from.body <= to.body
+  match verdict {
+    :excluded(_) => not is_usable
+    :used(wear) => is_usable
+      and earlier.condition() == wear.from
+      and later.condition() == wear.to
+      and wear.days == later.day - earlier.day
+  }
+}
+
+// The verdict on the pair that starts at this inspection.
+fn judge(history: History, first: Size, rules: Rules) -> Verdict {
+  require first + 1 < history.inspections.size
+
+  claim is_fair(
+    result,
+    history.inspections[first],
+    history.inspections[first + 1],
+    history.repairs,
+    rules,
+  )
+
+  earlier = history.inspections[first]
+  later = history.inspections[first + 1]
+  days = Days.of(later.day - earlier.day) else return :excluded(:same_day)
+
+  // A repair on any of these days is known to lie between the two.
+  first_day = if rules.same_day == :inspection_first { earlier.day } else { earlier.day + 1 }
+  last_day = if rules.same_day == :repair_first { later.day } else { later.day - 1 }
+  if history.has_repair(first_day, last_day) { return :excluded(:repair_between) }
+  if rules.same_day == :unknown and history.has_repair(earlier.day, later.day) {
+    return :excluded(:repair_order_unknown)
+  }
+
+  if earlier.is_contradicted or later.is_contradicted { return :excluded(:conflicting_grades) }
+  from = earlier.condition() else return :excluded(:missing_grade)
+  to = later.condition() else return :excluded(:missing_grade)
+  if not from.can_wear_to(to) { return :excluded(:improved_without_repair) }
+  if days > rules.max_gap { return :excluded(:gap_too_long) }
+  :used(Wear { from, to, days })
+}
+
+// One verdict for each pair of consecutive inspections, in order.
+pub fn verdicts(history: History, rules: Rules) -> List<Verdict> {
+  claim result.size == max(history.inspections.size - 1, 0)
+  claim every i, verdict in result {
+    is_fair(verdict, history.inspections[i], history.inspections[i + 1], history.repairs, rules)
+  }
+
+  // The harm: whatever the options, no repair is dated inside a stretch that's taken for wear.
+  claim every i, verdict in result {
+    verdict is :excluded(_) or every repair in history.repairs {
+      repair.day <= history.inspections[i].day or repair.day >= history.inspections[i + 1].day
+    }
+  }
+
+  List.filled_by(max(history.inspections.size - 1, 0), first => judge(history, first, rules))
+}
+
+// How many pairs showed each kind of wear, and how many were excluded for each reason.
+pub type Tally {
+  pub readonly used: Map<Wear, Int> = Map(),
+  pub readonly excluded: Map<Reason, Int> = Map(),
+}
+
+pub fn Tally.used_count(self) -> Int { @used.values().sum() }
+
+spec fn Tally.total(self) -> Int { @used.values().sum() + @excluded.values().sum() }
+
+fn Tally.add(edit self, verdict: Verdict) {
+  claim @total() == (old self).total() + 1
+
+  match verdict {
+    :used(wear) => @used[wear] = (@used.get(wear) else 0) + 1
+    :excluded(reason) => @excluded[reason] = (@excluded.get(reason) else 0) + 1
+  }
+}
+
+spec fn pair_count(histories: [History]) -> Int {
+  histories.sum(history => max(history.inspections.size - 1, 0))
+}
+
+pub fn tally(histories: [History], rules: Rules) -> Tally {
+  // Every pair is counted, and only once.
+  claim result.total() == pair_count(histories)
+
+  var counts = Tally {}
+  for wagons_done, history in histories {
+    invariant counts.total() == pair_count(histories[..wagons_done])
+
+    for pairs_done, verdict in verdicts(history, rules) {
+      invariant counts.total() == pair_count(histories[..wagons_done]) + pairs_done
+
+      counts.add(verdict)
+    }
+  }
+
+  counts
+}
