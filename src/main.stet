@@ -2,15 +2,28 @@
 import cli
 import io
 import system
-import ./condition { Condition }
+import ./condition { Condition, Scale, WorstGrade }
 import ./exponential { Exponential }
 import ./input { InputError }
+import ./pairs { Days, Rules, SameDay }
 import ./rates { Rates, days_per_year }
+import ./records { History }
 import ./report
 
 // Learns how freight wagons wear, and forecasts their repairs.
 type Command =
+  | pairs(FitOptions)        // print which pairs of inspections are used, and why others aren't
   | chances(ChancesOptions)  // print the chance of each condition after some days
+
+const default_max_gap = 3650
+
+data FitOptions {
+  inspections: cli.File,            // CSV with wagon, date, wheels, brakes, body
+  repairs: cli.File,                // CSV with wagon, date, part
+  grades: WorstGrade,               // the worst grade, where 1 is as new
+  same_day: SameDay = :unknown,     // which came first, if a repair and an inspection share a date
+  max_gap: Days = default_max_gap,  // exclude inspections that are more days apart than this
+}
 
 data ChancesOptions {
   rates: cli.File,   // what fit printed
@@ -19,6 +32,7 @@ data ChancesOptions {
 }
 
 Command is cli.Cli
+FitOptions is cli.Cli { same_day as "--same-day" }
 ChancesOptions is cli.Cli { start as "--start GRADES" }
 
 table Exit | code: u8 {
@@ -43,6 +57,20 @@ fn print(text: Str) {
   }
 }
 
+fn load_histories(inspections: cli.File, repairs: cli.File, scale: Scale) -> List<History> {
+  records.histories(
+    load(inspections, text => records.read_inspections(text, scale)),
+    load(repairs, text => records.read_repairs(text)),
+  )
+}
+
+fn FitOptions.rules(self) -> Rules { Rules { same_day: @same_day, max_gap: @max_gap } }
+
+fn run_pairs(options: FitOptions) {
+  histories = load_histories(options.inspections, options.repairs, Scale { worst: options.grades })
+  print(report.pairs_csv(histories, options.rules()))
+}
+
 fn run_chances(options: ChancesOptions) {
   rates = load(options.rates, text => Rates.from_csv(text))
   if not rates.scale.has(options.start) {
@@ -55,6 +83,7 @@ fn run_chances(options: ChancesOptions) {
 
 fn run(command: Command) {
   match command {
+    :pairs(options) => run_pairs(options)
     :chances(options) => run_chances(options)
   }
 }

@@ -14,12 +14,51 @@ const rates_csv = """
   2,2,2,0,0,0
   """
 
+const inspections_csv = """
+  wagon,date,wheels,brakes,body
+  B,2026-03-01,1,1,1
+  A,2026-01-01,1,1,1
+  A,2026-04-11,2,1,1
+  A,2026-07-20,1,1,1
+  B,2026-06-09,1,1,1
+  B,2026-09-17,1,,1
+  """
+
+const repairs_csv = "wagon,date,part\nA,2026-04-11,wheels\n"
+
+const record_files = "--inspections inspections.csv --repairs repairs.csv"
+
 fn with_tool(scene: fn()) {
-  scenarios.run(main, autostart: false, files: [("rates.csv", rates_csv)], scene)
+  files = [
+    ("rates.csv", rates_csv),
+    ("inspections.csv", inspections_csv),
+    ("repairs.csv", repairs_csv),
+  ]
+  scenarios.run(main, autostart: false, files: files.map(x => (x.0, x.1.bytes)), scene)
 }
 
 fn refusal(exit_code: u8, message: Str) -> CommandResult {
   CommandResult { exit_code, stderr: "wagons: {message}\n" }
+}
+
+test "pairs accounts for every pair of consecutive inspections" with scenarios {
+  with_tool(() => {
+    expect run_command("pairs {record_files} --grades 2 --same-day inspection-first")
+      == CommandResult {
+        stdout: """
+          wagon,from,to,from_line,to_line,verdict
+          A,2026-01-01,2026-04-11,3,4,used
+          A,2026-04-11,2026-07-20,4,5,repair_between
+          B,2026-03-01,2026-06-09,2,6,used
+          B,2026-06-09,2026-09-17,6,7,missing_grade
+
+          """,
+      }
+
+    expect run_command("pairs {record_files} --grades 2").stdout.count("repair_order_unknown") == 2
+    expect run_command("pairs {record_files} --grades 2 --max-gap 99").stdout.count("gap_too_long")
+      == 1
+  })
 }
 
 test "chances lists every condition that wear can lead to" with scenarios {
