@@ -18,7 +18,20 @@ const ticks_per_step = 0.5
 const spare_terms = 14
 
 // The chances over whole numbers of one unit of time, such as a day. Each is worked out once.
-pub type Exponential { powers: List<Chances>, position_by_units: Map<Int, Size> }
+// All that led to them is kept, so that `slopes_of_rates` can retrace it.
+pub type Exponential {
+  tick: Matrix,
+  tick_years: F64,
+  series: List<Matrix>,
+  powers: List<Chances>,  // The identity, then one step, and then the products.
+  products: List<Product> = [],
+  position_by_units: Map<Int, Size>,
+}
+
+// The positions of a power's two factors.
+data Product { first: Size, second: Size }
+
+const step_position = 1
 
 pub fn Exponential.new(rates: Rates, unit_years: F64) -> Exponential {
   require 0.0 < unit_years <= 1.0
@@ -31,15 +44,20 @@ pub fn Exponential.new(rates: Rates, unit_years: F64) -> Exponential {
     squarings += 1
   }
 
-  tick = tick_matrix(rates, step_years / ticks_per_step)
+  tick_years = step_years / ticks_per_step
+  tick = tick_matrix(rates, tick_years)
   series = partial_sums(tick, Part.all.size * (rates.scale.worst - 1) + spare_terms)
+  identity = Chances.new(Matrix.identity(tick.height))
   step = Chances.new(series[series.size - 1])
   var exponential = Exponential {
-    powers: [Chances.new(Matrix.identity(tick.height)), step],
+    tick,
+    tick_years,
+    series,
+    powers: [identity, step],
     position_by_units: Map.of_pairs([(0, 0)]),
   }
 
-  var unit: Size = 1
+  var unit: Size = step_position
   for _ in 0..squarings { unit = exponential.multiply(unit, unit) }
   exponential.position_by_units[1] = unit
   exponential
@@ -81,6 +99,7 @@ fn partial_sums(tick: Matrix, most_ticks: Int) -> List<Matrix> {
 // Keeps the product of the powers at two positions, and returns its position.
 fn Exponential.multiply(edit self, first: Size, second: Size) -> Size {
   @powers.push(@powers[first].then(@powers[second]))
+  @products.push(Product { first, second })
   @powers.size - 1
 }
 
@@ -101,3 +120,33 @@ pub fn Exponential.prepare(edit self, units: Size) -> Size {
 pub fn Exponential.at(self, position: Size) -> read Chances { @powers[position] }
 
 pub fn Exponential.over(edit self, units: Size) -> Chances { @at(@prepare(units)) }
+
+// A matrix of zeros for each position.
+pub fn Exponential.zero_slopes(self) -> List<Matrix> { @powers.map(_ => @zeros()) }
+
+fn Exponential.zeros(self) -> Matrix { Matrix.zeros(@tick.height, @tick.width, :upper) }
+
+// Differentiates in reverse. `slopes` says how some function changes with each chance at each
+// position, and the result says how it changes with each cell of Q. That takes two products for
+// each one that was made, however many rates there are.
+pub fn Exponential.slopes_of_rates(self, take slopes: List<Matrix>) -> Matrix {
+  require slopes.size == @powers.size
+
+  for product in reverse @products {
+    slope = slopes.pop() else panic("each product has a slope")
+    slopes[product.first].add_product(slope, @powers[product.second].matrix.transposed())
+    slopes[product.second].add_product(@powers[product.first].matrix.transposed(), slope)
+  }
+
+  tick_transposed = @tick.transposed()
+  var sum_slope = slopes.swap_remove(step_position), tick_slope = @zeros()
+  for previous in reverse @series[..@series.size - 1] {
+    tick_slope.add_product(sum_slope, previous.transposed())
+    var previous_slope = @zeros()
+    previous_slope.add_product(tick_transposed, sum_slope)
+    sum_slope = previous_slope
+  }
+
+  for state in 0..tick_slope.height { tick_slope.scale_row(state, @tick_years) }
+  tick_slope
+}
