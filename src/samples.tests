@@ -1,10 +1,27 @@
 // Sample data that the tests of several modules share.
 import random
-import ./condition { Scale, WorstGrade }
+import ./condition { Condition, Part, Scale, WorstGrade }
 import ./rates { Rates }
 
 // Rates that differ for every state and part, from 0 up to `fastest`.
 pub fn random_rates(worst: WorstGrade, fastest: F64, seed: Int) -> Rates {
   var rng = random.new(seed)
   Rates.new(Scale { worst }, (_, _) => rng.float() * fastest)
+}
+
+// Simulates one wagon move by move, with no matrices. The part whose clock rings first wears.
+pub fn wear_for(rates: Rates, start: Condition, years: F64, edit rng: random.Rng) -> Condition {
+  var condition = start, years_left = years
+  loop {
+    var soonest = years_left, worn: Part? = none
+    for part in Part.all {
+      rate = rates.per_year(rates.scale.state(condition), part)
+      wait = -(1.0 - rng.float()).ln() / rate
+      if wait < soonest { (soonest, worn) = (wait, part) }
+    }
+
+    part = worn else return condition
+    condition = condition.with_grade(part, condition.grade(part) + 1)
+    years_left -= soonest
+  }
 }

@@ -1,0 +1,109 @@
+// Fits the rates by expectation-maximization. Each round works out the time and the moves that the
+// current rates imply, and the next rates are the moves divided by the time.
+import ./condition { Grade, Part, Scale }
+import ./exposure { Exposure, Observation }
+import ./pairs { Tally }
+import ./rates { Rates, days_per_year }
+
+// Most combined states are seldom seen. So a state's rate is blended with the part's average at
+// that grade, as if this many more moves had been seen at the average.
+const state_prior_moves = 5.0
+
+// That average is blended with the whole fleet's in turn. This keeps it above zero at a grade that
+// no wagon has left yet, and finite at one that every wagon has.
+const grade_prior_moves = 0.5
+
+// The fit has settled when no rate changes by more than this fraction in a round.
+const settled_change = 1e-7
+
+const default_max_rounds = 2000
+
+pub data Fit {
+  rates: Rates,
+  exposure: Exposure,  // At those rates.
+  rounds: Int,
+  is_settled: Bool,
+}
+
+// No used pair shows any part wearing, so nothing says how fast they do.
+pub data NoWear {}
+
+pub fn fit(scale: Scale, tally: Tally, max_rounds: Int = default_max_rounds) -> Fit {
+  observed = observations(scale, tally)
+  fleet_rate = crude_rate(observed)
+  var rates = Rates.new(scale, (_, _) => fleet_rate), rounds = 0
+  loop {
+    implied = exposure.expected(rates, observed)
+    next = next_rates(scale, implied, fleet_rate)
+    rounds += 1
+    is_settled = are_close(rates, next)
+    if is_settled or rounds >= max_rounds {
+      return Fit { rates, exposure: implied, rounds, is_settled }
+    }
+
+    rates = next
+  }
+}
+
+// The order is complete, so the rounding of the sums doesn't depend on the order of the records.
+fn observations(scale: Scale, tally: Tally) -> List<Observation> {
+  var all = tally.used.map((wear, count) => Observation { wear, count })
+  all.sort_by(seen => (seen.wear.days, scale.state(seen.wear.from), scale.state(seen.wear.to)))
+  all
+}
+
+// The moves of any one part in a year, on average.
+fn crude_rate(observed: [Observation]) -> F64 {
+  var moves = 0, part_days = 0
+  for Observation { wear, count } in observed {
+    for part in Part.all {
+      moves += count * (wear.to.grade(part) - wear.from.grade(part))
+      part_days += count * wear.days
+    }
+  }
+
+  if moves == 0 { fail NoWear {} }
+  F64(moves) / F64(part_days) * days_per_year
+}
+
+// What one part did at one grade, whatever the other parts' grades were.
+pub data GradeExposure { years: F64 = 0.0, moves: F64 = 0.0 }
+
+pub fn at_grade(scale: Scale, implied: Exposure, part: Part, grade: Grade) -> GradeExposure {
+  var total = GradeExposure {}
+  for state, condition in scale.conditions() {
+    if condition.grade(part) != grade { continue }
+    total.years += implied.by_state[state].years
+    total.moves += implied.by_state[state].moves[Int(part)]
+  }
+
+  total
+}
+
+fn blend(moves: F64, years: F64, prior_rate: F64, prior_moves: F64) -> F64 {
+  (moves + prior_moves) / (years + prior_moves / prior_rate)
+}
+
+fn next_rates(scale: Scale, implied: Exposure, fleet_rate: F64) -> Rates {
+  averages = Part.all.map(part => List.filled_by(scale.worst - 1, i => {
+    total = at_grade(scale, implied, part, i + 1)
+    blend(total.moves, total.years, fleet_rate, grade_prior_moves)
+  }))
+
+  Rates.new(scale, (condition, part) => {
+    own = implied.by_state[scale.state(condition)]
+    average = averages[Int(part)][condition.grade(part) - 1]
+    blend(own.moves[Int(part)], own.years, average, state_prior_moves)
+  })
+}
+
+fn are_close(a: Rates, b: Rates) -> Bool {
+  for state in 0..a.scale.state_count() {
+    for part in Part.all {
+      rate = a.per_year(state, part)
+      if (b.per_year(state, part) - rate).abs() > settled_change * rate { return false }
+    }
+  }
+
+  true
+}

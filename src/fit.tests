@@ -1,0 +1,93 @@
+import random
+import ./condition { Condition }
+import ./pairs { Rules }
+import ./records { History, Inspection, Repair }
+import ./samples { wear_for }
+
+const new = Condition { wheels: 1, brakes: 1, body: 1 }
+
+fn seen(day: Int, condition: Condition) -> Inspection {
+  Inspection {
+    day,
+    line: 0,
+    wheels: condition.wheels,
+    brakes: condition.brakes,
+    body: condition.body,
+  }
+}
+
+fn tally_of(histories: [History]) -> Tally {
+  pairs.tally(histories, Rules { same_day: :inspection_first, max_gap: 3650 })
+}
+
+// This many wagons start new, and are in this condition after these days.
+fn wagons(count: Size, end: Condition, days: Int) -> List<History> {
+  List.filled(count, History.new("A", [seen(0, new), seen(days, end)], []))
+}
+
+// Wagons come home at uneven times, and a part that's found at the worst grade is repaired.
+fn simulated_fleet(truth: Rates, count: Size) -> List<History> {
+  var rng = random.new(7)
+  List.filled_by(count, _ => {
+    var day = 0, condition = new
+    var inspections: List<Inspection> = [seen(0, new)], repairs = List<Repair>()
+    for _ in 0..10 {
+      days = 30 + rng.below(300)
+      day += days
+      condition = wear_for(truth, condition, F64(days) / days_per_year, edit rng)
+      inspections.push(seen(day, condition))
+      for part in Part.all {
+        if condition.grade(part) == truth.scale.worst and rng.chance(0.5) {
+          repairs.push(Repair { day, part })
+          condition = condition.with_grade(part, 1)
+        }
+      }
+    }
+
+    History.new("A", inspections, repairs)
+  })
+}
+
+test "the fit recovers a simulated fleet's rates, and that bad brakes wear the wheels" {
+  set_time_limit(120s)
+  scale = Scale { worst: 3 }
+  truth = Rates.new(scale, (condition, part) => match part {
+    :wheels => if condition.brakes == 3 { 2.4 } else { 0.8 }
+    :brakes => 0.6 * F64(condition.brakes)
+    :body => 0.3
+  })
+
+  fitted = fit(scale, tally_of(simulated_fleet(truth, 64_000)))
+  expect fitted.is_settled
+  for state in 0..27 {
+    for part in Part.all {
+      // If each move were seen, a rate's relative error would be one over the root of its moves.
+      // Not knowing their order can double that, and this allows five such errors.
+      error = 10.0 / (fitted.exposure.by_state[state].moves[Int(part)] + 1.0).sqrt()
+      true_rate = truth.per_year(state, part)
+      expect fitted.rates.per_year(state, part).is_near(true_rate, true_rate * error)
+    }
+  }
+}
+
+test "if half of the wheels last four years, the rate is ln 2 over four" {
+  worn = new.with_grade(:wheels, 2)
+  fitted = fit(Scale { worst: 2 }, tally_of(wagons(5000, new, 1461) + wagons(5000, worn, 1461)))
+  expect fitted.rates.per_year(0, :wheels).is_near(2.0.ln() / 4.0, 1e-4)
+  expect 0.0 < fitted.rates.per_year(0, :brakes) < 1e-4
+}
+
+test "the rates stay finite when every wagon wears out in a day" {
+  worst = Condition { wheels: 2, brakes: 2, body: 2 }
+  fitted = fit(Scale { worst: 2 }, tally_of(wagons(20, worst, 1)))
+  expect fitted.is_settled and 365.0 < fitted.rates.per_year(0, :body) < 3650.0
+}
+
+test "records with no wear in them are refused" {
+  expect fit(Scale { worst: 2 }, tally_of(wagons(each(0, 3), new, 100))) fails NoWear {}
+}
+
+test "a fit that runs out of rounds says so" {
+  fitted = fit(Scale { worst: 2 }, tally_of(wagons(3, new.with_grade(:body, 2), 100)), 2)
+  expect fitted.rounds == 2 and not fitted.is_settled
+}
