@@ -4,6 +4,8 @@ import io
 import system
 import ./condition { Condition, Scale, WorstGrade }
 import ./exponential { Exponential }
+import ./exposure { TooUnlikely }
+import ./fit { NoWear }
 import ./input { InputError }
 import ./pairs { Days, Rules, SameDay }
 import ./rates { Rates, days_per_year }
@@ -12,6 +14,7 @@ import ./report
 
 // Learns how freight wagons wear, and forecasts their repairs.
 type Command =
+  | fit(FitOptions)          // print the rates of wear, with a summary on standard error
   | pairs(FitOptions)        // print which pairs of inspections are used, and why others aren't
   | chances(ChancesOptions)  // print the chance of each condition after some days
 
@@ -57,14 +60,38 @@ fn print(text: Str) {
   }
 }
 
+// Notes go to standard error, so that they can't end up in a file of rates.
+fn note(text: Str) {
+  if not text.is_empty() { io.print_error(text.trim_end()) }
+}
+
 fn load_histories(inspections: cli.File, repairs: cli.File, scale: Scale) -> List<History> {
-  records.histories(
+  histories = records.histories(
     load(inspections, text => records.read_inspections(text, scale)),
     load(repairs, text => records.read_repairs(text)),
   )
+  note(report.stray_repairs_warning(histories))
+  histories
 }
 
 fn FitOptions.rules(self) -> Rules { Rules { same_day: @same_day, max_gap: @max_gap } }
+
+fn run_fit(options: FitOptions) {
+  scale = Scale { worst: options.grades }
+  tally = pairs.tally(load_histories(options.inspections, options.repairs, scale), options.rules())
+  note(report.tally_summary(tally))
+  fitted = fit.fit(scale, tally) catch e {
+    message = match e {
+      NoWear(_) => "no used pair shows any wear, so there's nothing to fit"
+      TooUnlikely(problem) => report.too_unlikely(problem.wear)
+    }
+
+    fail Stop { exit: :bad_data, message }
+  }
+
+  note("\n" + report.fit_summary(fitted))
+  print(fitted.rates.to_csv())
+}
 
 fn run_pairs(options: FitOptions) {
   histories = load_histories(options.inspections, options.repairs, Scale { worst: options.grades })
@@ -83,6 +110,7 @@ fn run_chances(options: ChancesOptions) {
 
 fn run(command: Command) {
   match command {
+    :fit(options) => run_fit(options)
     :pairs(options) => run_pairs(options)
     :chances(options) => run_chances(options)
   }

@@ -61,6 +61,48 @@ test "pairs accounts for every pair of consecutive inspections" with scenarios {
   })
 }
 
+test "fit prints rates that chances can read, and keeps its summary apart" with scenarios {
+  with_tool(() => {
+    fitted = run_command("fit {record_files} --grades 2 --same-day inspection-first")
+    expect fitted.exit_code == 0
+    expect fitted.stderr == """
+      Pairs of inspections      count
+      used                          2
+      excluded: repair_between      1
+      excluded: missing_grade       1
+
+      Part    grade   moves  wagon-years  years per move
+      wheels  1 to 2      1          0.4            0.40
+      brakes  1 to 2      0          0.5     no evidence
+      body    1 to 2      0          0.5     no evidence
+      The log-likelihood is -1.94 after 5 rounds.
+
+      """
+    write_file("fitted.csv", fitted.stdout)
+    expect run_command("chances --rates fitted.csv --start 1/1/1 --days 0").stdout
+      .contains("1,1,1,1.000000000000")
+  })
+}
+
+test "fit warns of repairs that it can't place, and refuses records with no wear" with scenarios {
+  with_tool(() => {
+    write_file("repairs.csv", repairs_csv + "b,2026-04-01,body\n")
+    expect run_command("fit {record_files} --grades 2") == CommandResult {
+      exit_code: 1,
+      stderr: """
+        warning: 1 wagon has repairs but no inspections. Check the spelling of "b".
+        Pairs of inspections            count
+        used                                1
+        excluded: repair_order_unknown      2
+        excluded: missing_grade             1
+        warning: some repairs have the date of an inspection. Leaving those pairs out makes wear look slower than it is, so say which came first with --same-day.
+        wagons: no used pair shows any wear, so there's nothing to fit
+
+        """,
+    }
+  })
+}
+
 test "chances lists every condition that wear can lead to" with scenarios {
   with_tool(() => {
     expect run_command("chances --rates rates.csv --start 1/2/1 --days 2922") == CommandResult {

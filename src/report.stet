@@ -1,9 +1,11 @@
 // The text that the commands print.
 import csv
 import time { Date }
+import unicode
 import ./chances { Chances }
-import ./condition { Condition, Scale }
-import ./pairs { Rules }
+import ./condition { Condition, Part, Scale }
+import ./fit { Fit }
+import ./pairs { Reason, Rules, Tally, Wear }
 import ./records { History }
 
 // A CSV row for each condition that wear can lead to from `start`.
@@ -38,4 +40,60 @@ pub fn pairs_csv(histories: [History], rules: Rules) -> Text {
   }
 
   out.take_text()
+}
+
+// How many pairs were used and excluded, and what the user should know about that.
+pub fn tally_summary(tally: Tally) -> Text {
+  var rows: List<List<Text>> = [["Pairs of inspections", "count"], ["used", "{tally.used_count()}"]]
+  for reason in Reason.all {
+    if tally.excluded.get(reason) is some(count) {
+      rows.push(["excluded: {reason.name}", "{count}"])
+    }
+  }
+
+  var text = unicode.format_table(rows, [:left, :right])
+  if tally.excluded.has(:repair_order_unknown) {
+    text.add("warning: some repairs have the date of an inspection. Leaving those pairs out makes ")
+    text.add("wear look slower than it is, so say which came first with --same-day.\n")
+  }
+
+  text
+}
+
+// A repair whose wagon is misspelled would be missed in that wagon's pairs, so this points it out.
+pub fn stray_repairs_warning(histories: [History]) -> Text {
+  stray = histories.first_where(history => history.inspections.is_empty()) else return ""
+  count = histories.count(history => history.inspections.is_empty())
+  wagons = count.with_noun("wagon has", "wagons have")
+  "warning: {wagons} repairs but no inspections. Check the spelling of \"{stray.wagon}\".\n"
+}
+
+// How long each part stays at each grade, and how much evidence there is for that.
+pub fn fit_summary(fitted: Fit) -> Text {
+  scale = fitted.rates.scale
+  var rows: List<List<Text>> = [["Part", "grade", "moves", "wagon-years", "years per move"]]
+  for part in Part.all {
+    for grade in 1..scale.worst {
+      seen = fit.at_grade(scale, fitted.exposure, part, grade)
+
+      // The moves add up to a whole number, apart from rounding.
+      stay = if seen.moves < 0.5 { "no evidence" } else { (seen.years / seen.moves).to_fixed(2) }
+      move = "{grade} to {grade + 1}"
+      rows.push([part.name, move, seen.moves.to_fixed(0), seen.years.to_fixed(1), stay])
+    }
+  }
+
+  var text = unicode.format_table(rows, [:left, :left, :right, :right, :right])
+  likelihood = fitted.exposure.log_likelihood.to_fixed(2)
+  text.add("The log-likelihood is {likelihood} after {fitted.rounds} rounds.\n")
+  if not fitted.is_settled {
+    text.add("warning: the rates were still changing at the end.\n")
+  }
+
+  text
+}
+
+pub fn too_unlikely(wear: Wear) -> Text {
+  "going from {wear.from} to {wear.to} in {wear.days} days is all but impossible beside the other "
+    + "pairs, so check its dates or lower --max-gap"
 }
