@@ -1,5 +1,6 @@
 // Fits the rates by expectation-maximization. Each round works out the time and the moves that the
 // current rates imply, and the next rates are the moves divided by the time.
+import ./anderson { Accelerator }
 import ./condition { Grade, Part, Scale }
 import ./exposure { Exposure, Observation }
 import ./pairs { Tally }
@@ -32,16 +33,19 @@ pub fn fit(scale: Scale, tally: Tally, max_rounds: Int = default_max_rounds) -> 
   observed = observations(scale, tally)
   fleet_rate = crude_rate(observed)
   var rates = Rates.new(scale, (_, _) => fleet_rate), rounds = 0
+  var accelerator = Accelerator.new()
   loop {
     implied = exposure.expected(rates, observed)
     next = next_rates(scale, implied, fleet_rate)
     rounds += 1
-    is_settled = are_close(rates, next)
+    point = logarithms(rates)
+    image = logarithms(next)
+    is_settled = every i in 0..point.size { (image[i] - point[i]).abs() <= settled_change }
     if is_settled or rounds >= max_rounds {
       return Fit { rates, exposure: implied, rounds, is_settled }
     }
 
-    rates = next
+    rates = from_logarithms(scale, accelerator.propose(point, image))
   }
 }
 
@@ -97,13 +101,20 @@ fn next_rates(scale: Scale, implied: Exposure, fleet_rate: F64) -> Rates {
   })
 }
 
-fn are_close(a: Rates, b: Rates) -> Bool {
-  for state in 0..a.scale.state_count() {
+// The accelerator works on logarithms, so that it can't propose a negative rate. There are three
+// for each state, and a part that can't wear has a zero.
+fn logarithms(rates: Rates) -> List<F64> {
+  var logs = List<F64>()
+  for state, condition in rates.scale.conditions() {
     for part in Part.all {
-      rate = a.per_year(state, part)
-      if (b.per_year(state, part) - rate).abs() > settled_change * rate { return false }
+      can_wear = condition.grade(part) < rates.scale.worst
+      logs.push(if can_wear { rates.per_year(state, part).ln() } else { 0.0 })
     }
   }
 
-  true
+  logs
+}
+
+fn from_logarithms(scale: Scale, logs: [F64]) -> Rates {
+  Rates.new(scale, (condition, part) => logs[3 * scale.state(condition) + Int(part)].exp())
 }

@@ -91,3 +91,34 @@ test "a fit that runs out of rounds says so" {
   fitted = fit(Scale { worst: 2 }, tally_of(wagons(3, new.with_grade(:body, 2), 100)), 2)
   expect fitted.rounds == 2 and not fitted.is_settled
 }
+
+type Sighting = (u8, u8, u16, u16)
+
+// A few pairs that repeat many times are far from any smooth fleet, and the hardest to settle on.
+fn expect_to_settle(sightings: [Sighting]) {
+  scale = Scale { worst: 3 }
+  conditions = scale.conditions()
+  var histories = wagons(1, conditions[1], 30)
+  for (from, to, days, count) in sightings {
+    start = seen(0, conditions[Int(from) % 27])
+    end = seen(1 + Int(days) % 400, conditions[Int(to) % 27])
+    histories.append(List.filled(1 + Int(count) % 100, History.new("A", [start, end], [])))
+  }
+
+  tally = tally_of(histories)
+  fitted = fit(scale, tally)
+  expect fitted.is_settled
+  next = next_rates(scale, fitted.exposure, crude_rate(observations(scale, tally)))
+  for state in 0..27 {
+    rate = next.leaving(state)
+    expect fitted.rates.leaving(state).is_near(rate, 1e-6 * rate)
+  }
+}
+
+test "odd records settle on rates that a plain round leaves alone" (sightings: List<Sighting>) {
+  expect_to_settle(sightings.first_items(6))
+}
+
+test "records that once kept the accelerator circling settle" {
+  expect_to_settle([(0, 0, 0, 0), (64, 230, 0, 34), (109, 26, 197, 35)])
+}

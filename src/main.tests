@@ -75,7 +75,7 @@ test "fit prints rates that chances can read, and keeps its summary apart" with 
       wheels  1 to 2      1          0.4            0.40
       brakes  1 to 2      0          0.5     no evidence
       body    1 to 2      0          0.5     no evidence
-      The log-likelihood is -1.94 after 5 rounds.
+      The log-likelihood is -1.94 after 4 rounds.
 
       """
     write_file("fitted.csv", fitted.stdout)
