@@ -8,6 +8,10 @@
 const tile_height = 4
 const tile_width = 8
 
+// A large product is shared among the cores in bands of whole tiles.
+const band_height = 8 * tile_height
+const most_rows_for_one_core = 200
+
 // Where a matrix may be other than zero. Both triangles include the diagonal.
 pub type Shape = full | upper | lower
 
@@ -50,26 +54,22 @@ pub fn Matrix.add_to_diagonal(edit self, amount: F64) {
 }
 
 pub simd fn Matrix.scale_row(edit self, i: Extent, factor: F64) {
-  (first, end) = @columns_of(i, i + 1)
+  (first, end) = @shape.columns(i, i + 1, @width)
   for edit cell in @cells[i * @stride + first..i * @stride + end] { cell *= factor }
 }
 
 // The columns in which the rows from `top` to just before `bottom` may be other than zero.
-inline fn Matrix.columns_of(self, top: Int, bottom: Int) -> (Int, Int) {
-  match @shape {
-    :full => (0, @width)
-    :upper => (min(top, @width), @width)
-    :lower => (0, min(bottom, @width))
+inline fn Shape.columns(self, top: Int, bottom: Int, width: Int) -> (Int, Int) {
+  match self {
+    :full => (0, width)
+    :upper => (min(top, width), width)
+    :lower => (0, min(bottom, width))
   }
 }
 
 // The rows in which the columns from `left` to just before `right` may be other than zero.
-inline fn Matrix.rows_of(self, left: Int, right: Int) -> (Int, Int) {
-  match @shape {
-    :full => (0, @height)
-    :upper => (0, min(right, @height))
-    :lower => (min(left, @height), @height)
-  }
+inline fn Shape.rows(self, left: Int, right: Int, height: Int) -> (Int, Int) {
+  mirrored(self).columns(left, right, height)
 }
 
 table mirrored(shape: Shape) -> Shape {
@@ -81,7 +81,7 @@ table mirrored(shape: Shape) -> Shape {
 pub fn Matrix.transposed(self) -> Matrix {
   var flipped = Matrix.zeros(@width, @height, mirrored(@shape))
   for i in 0..@height {
-    (first, end) = @columns_of(i, i + 1)
+    (first, end) = @shape.columns(i, i + 1, @width)
     for j in first..end { flipped.cells[j * flipped.stride + i] = @at(i, j) }
   }
 
@@ -96,18 +96,39 @@ pub fn Matrix.times(self, other: Matrix) -> Matrix {
 }
 
 // Adds the product of `a` and `b`. The part of it that's outside this matrix's shape is dropped.
-pub simd fn Matrix.add_product(edit self, a: Matrix, b: Matrix) {
+// Each cell's terms are added in one order, so the result is the same on any number of cores.
+pub fn Matrix.add_product(edit self, a: Matrix, b: Matrix) {
   require a.height == @height, a.width == b.height, b.width == @width
 
-  for top in 0..@height by tile_height {
-    (first_column, end_column) = @columns_of(top, top + tile_height)
-    (a_first, a_end) = a.columns_of(top, top + tile_height)
-    for left in first_column / tile_width * tile_width..end_column by tile_width {
-      (b_first, b_end) = b.rows_of(left, left + tile_width)
+  shape = @shape
+  if @height <= most_rows_for_one_core { return add_to_band(edit @cells, 0, shape, a, b) }
+  @cells.parallel_chunks(band_height * b.stride, (start, edit band) => {
+    add_to_band(edit band, start / b.stride, shape, a, b)
+  })
+}
+
+// Adds to the rows of the product that start at `band_top`. They have the same stride as `b`.
+// Going down a column of tiles keeps that column of `b` in cache.
+simd fn add_to_band(edit band: [F64], band_top: Extent, shape: Shape, a: Matrix, b: Matrix) {
+  band_bottom = band_top + band.size / b.stride
+  for left in 0..b.width by tile_width {
+    (b_first, b_end) = b.shape.rows(left, left + tile_width, b.height)
+    (first_row, end_row) = shape.rows(left, left + tile_width, band_bottom)
+    for top in max(first_row, band_top)..end_row by tile_height {
+      (a_first, a_end) = a.shape.columns(top, top + tile_height, a.width)
       first = max(a_first, b_first)
       end = min(a_end, b_end)
-      if first < end {
-        @add_tile(top, left, tile_product(a, b, top, left, first, end))
+      if first >= end { continue }
+
+      tile = tile_product(a, b, top, left, first, end)
+      for i in 0..tile_height {
+        (first_column, end_column) = shape.columns(top + i, top + i + 1, b.width)
+        start = (top + i - band_top) * b.stride + left
+        edit lanes = band[start..start + tile_width]
+        for j in 0..tile_width {
+          is_inside = (first_column <= left + j) & (left + j < end_column)
+          lanes[j] += if is_inside { tile[i][j] } else { 0.0 }
+        }
       }
     }
   }
@@ -139,15 +160,4 @@ inline fn tile_product(
   }
 
   tile
-}
-
-inline fn Matrix.add_tile(edit self, top: Extent, left: Extent, tile: Tile) {
-  for i in 0..tile_height {
-    (first, end) = @columns_of(top + i, top + i + 1)
-    start = (top + i) * @stride + left
-    edit lanes = @cells[start..start + tile_width]
-    for j in 0..tile_width {
-      lanes[j] += if (first <= left + j) & (left + j < end) { tile[i][j] } else { 0.0 }
-    }
-  }
 }

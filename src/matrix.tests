@@ -60,3 +60,18 @@ test "the identity changes nothing" {
   matrix = sample(11, 11, :upper, 1)
   expect Matrix.identity(11).times(matrix) == matrix
 }
+
+test "a product that's shared among cores agrees with the plain one" {
+  size = most_rows_for_one_core + 3
+  a = sample(size, 9, :full, 1)
+  b = sample(9, size, :full, 2)
+  shape = each(Shape.all)
+  var sum = Matrix.zeros(size, size, shape)
+  sum.add_product(a, b)
+  for i in 0..size {
+    for j in 0..size {
+      expect sum.at(i, j)
+        == if has_cell(shape, i, j) { plain_product_cell(a, b, i, j) } else { 0.0 }
+    }
+  }
+}
