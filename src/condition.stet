@@ -62,13 +62,19 @@ pub inline fn Scale.state(self, condition: Condition) -> State {
   ((condition.wheels - 1) * @worst + condition.brakes - 1) * @worst + condition.body - 1
 }
 
-// Every condition, in the order of their states.
-pub fn Scale.conditions(self) -> List<Condition> {
-  List.filled_by(@state_count(), state => Condition {
+pub fn Scale.condition(self, state: State) -> Condition {
+  require state < @state_count()
+
+  Condition {
     wheels: state / (@worst * @worst) + 1,
     brakes: state / @worst % @worst + 1,
     body: state % @worst + 1,
-  })
+  }
+}
+
+// Every condition, in the order of their states.
+pub fn Scale.conditions(self) -> List<Condition> {
+  List.filled_by(@state_count(), state => @condition(state))
 }
 
 // The state that follows when this part wears by one grade, or none if it's at the worst.

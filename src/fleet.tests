@@ -1,0 +1,99 @@
+import ./condition { Condition }
+import ./records
+import ./samples { random_rates }
+
+const scale = Scale { worst: 3 }
+const january = YearMonth { year: 2027, month: 1 }
+
+fn fleet(
+  leases: Str,
+  inspections: Str,
+  repairs: Str,
+  rates: Rates,
+  same_day: SameDay = :unknown,
+) -> Fleet {
+  histories = records.histories(
+    records.read_inspections("wagon,date,wheels,brakes,body\n" + inspections, scale),
+    records.read_repairs("wagon,date,part\n" + repairs),
+  )
+  rules = Rules { same_day, max_gap: 1000 }
+  at_start(january, read_leases("wagon,lease_end\n" + leases), histories, rates, rules)
+}
+
+fn no_wear() -> Rates { Rates.new(scale, (_, _) => 0.0) }
+
+// With no wear, the one wagon's condition is certain.
+fn known_condition(inspections: Str, repairs: Str, same_day: SameDay = :unknown) -> Text {
+  wagons = fleet("A,2027-06-01", inspections, repairs, no_wear(), same_day).cohorts[0].spread.wagons
+  "{scale.condition(wagons.find_where(count => count > 0.999) else panic("it's in some state"))}"
+}
+
+test "a wagon starts from its last full inspection, and all that's known since" {
+  expect known_condition("A,2026-01-01,1,1,1\nA,2026-05-01,2,3,2", "A,2026-04-30,body") == "2/3/2"
+  expect known_condition("A,2026-05-01,2,3,2", "A,2026-12-31,brakes") == "2/1/2"
+  expect known_condition("A,2026-05-01,2,3,2\nA,2026-07-01,,2,3", "A,2026-06-01,brakes") == "2/2/3"
+  expect known_condition("A,2026-05-01,2,3,2\nA,2027-01-01,3,3,3", "A,2027-01-01,body") == "2/3/2"
+}
+
+test "doubt about one day's records is settled for the worse grade" {
+  expect known_condition("A,2026-05-01,3,1,1\nA,2026-05-01,1,2,1", "") == "3/2/1"
+  (same_day, expected) = each(
+    (SameDay.unknown, "3/1/1"),
+    (SameDay.repair_first, "3/1/1"),
+    (SameDay.inspection_first, "1/1/1"),
+  )
+  expect known_condition("A,2026-05-01,3,1,1", "A,2026-05-01,wheels", same_day) == expected
+}
+
+test "each wagon wears from its own last record" {
+  rates = random_rates(3, 2.0, 1)
+  spread = fleet(
+    "A,2027-03-01\nB,2027-03-31",
+    "A,2026-12-22,2,1,1\nB,2026-01-01,1,1,2",
+    "B,2026-02-01,body",
+    rates,
+  ).cohorts[0].spread
+
+  var daily = Exponential.new(rates, 1.0 / days_per_year)
+  (a_waits, b_runs, b_waits) = (daily.over(10), daily.over(31), daily.over(334))
+  for state in 0..27 {
+    var expected = a_waits.between(scale.state(Condition { wheels: 2, brakes: 1, body: 1 }), state)
+    for via, condition in scale.conditions() {
+      repaired = scale.state(condition.with_grade(:body, 1))
+      expected += b_runs.between(1, via) * b_waits.between(repaired, state)
+    }
+
+    expect spread.wagons[state].is_near(expected, 1e-12)
+  }
+}
+
+test "every wagon on lease is in the cohort of its last month" (ends: List<(u8, u8)>) {
+  var leases = "", inspections = "", months = List<Int>()
+  for i, (month, age) in ends {
+    end = january.plus_months(Int(month) % 8 - 2) else panic("that's a month")
+    leases.add("W{i},{end.first_day()}\n")
+    inspections.add("W{i},{1770 + Int(age)}-01-01,1,2,1\n")
+    if end >= january { months.push(Int(month) % 8 - 1) }
+  }
+
+  cohorts = fleet(leases, inspections, "", random_rates(3, 0.1, 1)).cohorts
+  expect cohorts.map(cohort => cohort.months) == Set.of(months).keys().sorted()
+  for cohort in cohorts {
+    expect cohort.wagon_count == months.count(count => count == cohort.months)
+    expect cohort.spread.wagons.sum().is_near(F64(cohort.wagon_count), 1e-9)
+  }
+}
+
+test "a leased wagon with no full inspection is refused, and not left out" {
+  inspections = each("", "A,2026-01-01,1,,1", "A,2027-01-01,1,1,1")
+  expect fleet("A,2027-01-01", inspections, "", no_wear()) fails NeverInspected { wagon: "A" }
+  expect read_leases("wagon,lease_end\nA,2027-01-01\nA,2028-01-01") fails input.InputError {
+    message: "line 3: A has a lease already",
+  }
+}
+
+test "the mean gap leaves out repeats, gaps that are too long, and the forecast's own months" {
+  dates = ["0226-01-01", "2026-01-01", "2026-01-11", "2026-01-11", "2026-01-31", "2027-01-01"]
+  inspections = dates.map(date => "A,{date},1,1,1").join("\n")
+  expect fleet("A,2027-01-01", inspections, "", no_wear()).mean_gap_days == 15.0
+}

@@ -1,0 +1,57 @@
+// How many wagons are expected to be in each combined state. For one wagon, those are its chances.
+import math
+import ./chances { Chances }
+import ./condition { Grade, Part, Scale }
+import ./exponential { Exponential }
+
+pub type Spread { scale: Scale, pub readonly wagons: List<F64> }
+
+pub fn Spread.empty(scale: Scale) -> Spread {
+  Spread { scale, wagons: List.filled(scale.state_count(), 0.0) }
+}
+
+pub fn Spread.one_new_wagon(scale: Scale) -> Spread {
+  var spread = Spread.empty(scale)
+  spread.wagons[0] = 1.0
+  spread
+}
+
+pub fn Spread.add(edit self, other: Spread) { add_scaled(edit @wagons, other.wagons, 1.0) }
+
+// The total over the wagons of an amount that depends on a wagon's state.
+pub fn Spread.total(self, amount_by_state: [F64]) -> F64 { math.dot(@wagons, amount_by_state) }
+
+// Puts one part of every wagon at this grade.
+pub fn Spread.set_grade(edit self, part: Part, grade: Grade) {
+  for state in 0..@wagons.size {
+    if @wagons[state] == 0.0 { continue }
+    count = replace(edit @wagons[state], 0.0)
+    @wagons[@scale.state(@scale.condition(state).with_grade(part, grade))] += count
+  }
+}
+
+// Lets the wagons wear. It only asks `daily` for powers of two, so that it keeps few matrices.
+pub fn Spread.wear(edit self, edit daily: Exponential, days: Size) {
+  for bit in 0..days.bit_width() {
+    if (days >> bit) & 1 == 0 { continue }
+    position = daily.prepare(1 << bit)
+    @wagons = after(@wagons, daily.at(position))
+  }
+}
+
+fn after(wagons: [F64], chances: Chances) -> List<F64> {
+  var later = List.filled(wagons.size, 0.0)
+  for state, count in wagons {
+    if count != 0.0 {
+      add_scaled(edit later[state..], chances.matrix.row(state)[state..], count)
+    }
+  }
+
+  later
+}
+
+simd fn add_scaled(edit sums: [F64], amounts: [F64], factor: F64) {
+  require sums.size == amounts.size
+
+  for i in 0..sums.size { sums[i] = amounts[i].mul_add(factor, sums[i]) }
+}
