@@ -25,3 +25,16 @@ pub fn wear_for(rates: Rates, start: Condition, years: F64, edit rng: random.Rng
     years_left -= soonest
   }
 }
+
+pub const prices_csv = """
+  part,grade,overhaul_cost,overhaul_hours,monthly_cost,handback_cost
+  wheels,1,0,0,0,0
+  wheels,2,900,6,10,300
+  wheels,3,2500,14,200,2000
+  brakes,1,0,0,1,0
+  brakes,2,400,4,5,100
+  brakes,3,1100,9,150,900
+  body,1,0,0,0,7
+  body,2,3000,30,0,500
+  body,3,5000,55,90,4000
+  """

@@ -1,0 +1,128 @@
+import random
+import ./samples { prices_csv, random_rates }
+
+const scale = Scale { worst: 3 }
+const november = YearMonth { year: 2026, month: 11 }
+
+// A thousand wagons that are all in one condition.
+fn cohort(months: Int, condition: Condition) -> Cohort {
+  var wagon = Spread.one_new_wagon(scale), spread = Spread.empty(scale)
+  for part in Part.all { wagon.set_grade(part, condition.grade(part)) }
+  for _ in 0..1000 { spread.add(wagon) }
+  Cohort { months, wagon_count: 1000, spread }
+}
+
+fn sample_prices() -> Prices {
+  Prices.from_csv(prices_csv, scale) catch _ { panic("the sample is valid") }
+}
+
+fn float<D: Decimal>(amount: D) -> F64 { F64(amount.units) / 100.0 }
+
+data PlainMonth {
+  wagons: Int = 0,
+  visits: F64 = 0.0,
+  overhauls: [F64; 3] = [0.0; 3],
+  hours: F64 = 0.0,
+  overhaul_cost: F64 = 0.0,
+  running_cost: F64 = 0.0,
+  handback_cost: F64 = 0.0,
+}
+
+// Follows each cohort forward by itself, and adds up what happens to it.
+fn plain_months(
+  rates: Rates,
+  cohorts: [Cohort],
+  policy: Policy,
+  workshop: Workshop,
+) -> List<PlainMonth> {
+  var exponential = Exponential.new(rates, 1.0 / 12.0), months = List<PlainMonth>()
+  wear = exponential.over(1)
+  prices = sample_prices()
+  share = min(30.4375 / workshop.days_between_returns, 1.0)
+  for group in cohorts {
+    var counts = copy group.spread.wagons
+    months.grow_to(group.months, PlainMonth {})
+    for edit month in months[..group.months] {
+      month.wagons += group.wagon_count
+      var next = List.filled(27, 0.0)
+      for state, condition in scale.conditions() {
+        var worn = 0.0, restored = condition
+        for from, count in counts { worn += count * wear.between(from, state) }
+        home = worn * share
+        for part in Part.all {
+          price = prices.of(part, condition.grade(part))
+          month.running_cost += worn * price.monthly_cost
+          if condition.grade(part) < policy.grade(part) { continue }
+          month.overhauls[Int(part)] += home
+          month.hours += home * price.overhaul_hours
+          month.overhaul_cost += home * price.overhaul_cost
+          restored = restored.with_grade(part, 1)
+        }
+
+        if restored != condition {
+          month.visits += home
+          month.hours += home * workshop.visit_hours
+          month.overhaul_cost += home * workshop.visit_cost
+        }
+
+        next[scale.state(restored)] += home
+        next[state] += worn - home
+      }
+
+      counts = next
+    }
+
+    for state, condition in scale.conditions() {
+      due = Part.all.sum(part => prices.of(part, condition.grade(part)).handback_cost)
+      months[group.months - 1].handback_cost += counts[state] * due
+    }
+  }
+
+  months
+}
+
+test "the forecast agrees with following each cohort forward" (seed: u32) {
+  var rng = random.new(seed), cohorts = List<Cohort>(), last_month = 0
+  for _ in 0..1 + rng.below(4) {
+    last_month += 1 + rng.below(4)
+    cohorts.push(cohort(last_month, scale.condition(rng.below(27))))
+  }
+
+  rates = random_rates(3, 3.0, seed)
+  policy = Condition { wheels: 2 + rng.below(2), brakes: 2 + rng.below(2), body: 2 + rng.below(2) }
+  days_between_returns = 1.0 + 200.0 * rng.float()
+  workshop = Workshop { days_between_returns, visit_cost: 250.0, visit_hours: 1.5 }
+  months = Forecaster.new(rates, november, cohorts, sample_prices(), workshop).months(policy)
+  expect months.size == last_month
+  for i, plain in plain_months(rates, cohorts, policy, workshop) {
+    month = months[i]
+    expect month.month == november.plus_months(i) and month.wagons == plain.wagons
+    expect month.visits.is_near(plain.visits, 1e-8)
+    for part in 0..3 {
+      expect month.overhauls[part].is_near(plain.overhauls[part], 1e-8)
+    }
+
+    expect plain.hours - 1e-8 <= float(month.hours) <= plain.hours + 0.0100001
+    expect float(month.overhaul_cost).is_near(plain.overhaul_cost, 0.005001)
+    expect float(month.running_cost).is_near(plain.running_cost, 0.005001)
+    expect float(month.handback_cost).is_near(plain.handback_cost, 0.005001)
+  }
+}
+
+fn without_wear(visit_cost: Amount) -> List<Month> {
+  worn_wheels = Condition { wheels: 3, brakes: 1, body: 1 }
+  workshop = Workshop { days_between_returns: 60.875, visit_cost, visit_hours: 1.0 }
+  rates = Rates.new(scale, (_, _) => 0.0)
+  Forecaster.new(rates, november, [cohort(3, worn_wheels)], sample_prices(), workshop)
+    .months(Condition { wheels: 3, brakes: 3, body: 3 })
+}
+
+test "if half of the wagons come home each month, a backlog halves each month" {
+  months = without_wear(100.0)
+  expect months.map(month => month.hours) == [7500, 3750, 1875]
+  expect months.map(month => month.overhaul_cost) == [1_300_000, 650_000, 325_000]
+  expect months.map(month => month.running_cost) == [201_000, 101_000, 51_000]
+  expect months.map(month => month.handback_cost) == [0, 0, 257_000]
+}
+
+expect without_wear(each(1e15, 1e308)) fails TooLarge {}
