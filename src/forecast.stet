@@ -57,7 +57,7 @@ type Measure =
 
 // All that the policies have in common.
 pub type Forecaster {
-  scale: Scale,
+  pub readonly scale: Scale,
   start: YearMonth,
   prices: Prices,
   workshop: Workshop,
