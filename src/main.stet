@@ -2,21 +2,28 @@
 import cli
 import io
 import system
+import time { YearMonth }
+import ./advice
+import ./capacity
 import ./condition { Condition, Scale, WorstGrade }
 import ./exponential { Exponential }
 import ./exposure { TooUnlikely }
 import ./fit { NoWear }
+import ./fleet
+import ./forecast { Forecaster, Hours, Policy, TooLarge, Workshop }
 import ./input { InputError }
 import ./pairs { Days, Rules, SameDay }
+import ./prices { Amount, Prices }
 import ./rates { Rates, days_per_year }
 import ./records { History }
 import ./report
 
 // Learns how freight wagons wear, and forecasts their repairs.
 type Command =
-  | fit(FitOptions)          // print the rates of wear, with a summary on standard error
-  | pairs(FitOptions)        // print which pairs of inspections are used, and why others aren't
+  | fit(FitOptions)  // print the rates of wear, with a summary on standard error
+  | pairs(FitOptions)  // print which pairs of inspections are used, and why others aren't
   | chances(ChancesOptions)  // print the chance of each condition after some days
+  | forecast(policy: Policy, PlanOptions)  // forecast each month under a policy, such as 4/4/5
 
 const default_max_gap = 3650
 
@@ -34,8 +41,25 @@ data ChancesOptions {
   days: Size,        // how long the wagon runs with no repair
 }
 
+data PlanOptions {
+  rates: cli.File,        // what fit printed
+  inspections: cli.File,  // CSV with wagon, date, wheels, brakes, body
+  repairs: cli.File,      // CSV with wagon, date, part
+  leases: cli.File,       // CSV with wagon, lease_end
+  // CSV with part, grade, overhaul_cost, overhaul_hours, monthly_cost, handback_cost
+  prices: cli.File,
+  capacity: cli.File,  // CSV with month, hours
+  from: YearMonth,  // the first month, such as 2027-01
+  visit_cost: Amount = 0.0,  // the cost of taking a wagon into the workshop, on top of its parts
+  visit_hours: Amount = 0.0,  // the hours for that
+  return_days: Days?,  // the mean days between a wagon's returns, in place of what the records show
+  same_day: SameDay = :unknown,  // which came first, if a repair and an inspection share a date
+  max_gap: Days = default_max_gap,  // leave longer gaps out of the mean days between returns
+}
+
 Command is cli.Cli
 FitOptions is cli.Cli { same_day as "--same-day" }
+PlanOptions is cli.Cli { from as "--from MONTH", same_day as "--same-day" }
 ChancesOptions is cli.Cli { start as "--start GRADES" }
 
 table Exit | code: u8 {
@@ -46,12 +70,12 @@ table Exit | code: u8 {
 // Why a command couldn't do its job.
 data Stop { exit: Exit, message: Text }
 
+fn refusal(take message: Text) -> Stop { Stop { exit: :bad_data, message } }
+
 // Reads a file and parses it. If either fails, the message names the file.
 fn load<T: Owned>(file: cli.File, parse: fn(Str) -> T fails InputError) -> T {
   text = io.read_text(file.path()) catch e { fail Stop { exit: :io_error, message: "{e}" } }
-  parse(text) catch e {
-    fail Stop { exit: :bad_data, message: "{file.text()}: {e.message}" }
-  }
+  parse(text) catch e { fail refusal("{file.text()}: {e.message}") }
 }
 
 fn print(text: Str) {
@@ -86,7 +110,7 @@ fn run_fit(options: FitOptions) {
       TooUnlikely(problem) => report.too_unlikely(problem.wear)
     }
 
-    fail Stop { exit: :bad_data, message }
+    fail refusal(message)
   }
 
   note("\n" + report.fit_summary(fitted))
@@ -98,14 +122,56 @@ fn run_pairs(options: FitOptions) {
   print(report.pairs_csv(histories, options.rules()))
 }
 
+fn check_grades(condition: Condition, scale: Scale) {
+  if not scale.has(condition) { fail refusal("the rates only go up to grade {scale.worst}") }
+}
+
 fn run_chances(options: ChancesOptions) {
   rates = load(options.rates, text => Rates.from_csv(text))
-  if not rates.scale.has(options.start) {
-    fail Stop { exit: :bad_data, message: "the rates only go up to grade {rates.scale.worst}" }
-  }
-
+  check_grades(options.start, rates.scale)
   var daily = Exponential.new(rates, 1.0 / days_per_year)
   print(report.chances_csv(rates.scale, daily.over(options.days), options.start))
+}
+
+// All that's needed to forecast any policy.
+data Plan { forecaster: Forecaster, capacity: List<Hours>, premises: Text }
+
+fn load_plan(options: PlanOptions) -> Plan {
+  start = options.from
+  rates = load(options.rates, text => Rates.from_csv(text))
+  prices = load(options.prices, text => Prices.from_csv(text, rates.scale))
+  leases = load(options.leases, text => fleet.read_leases(text))
+  histories = load_histories(options.inspections, options.repairs, rates.scale)
+  rules = Rules { same_day: options.same_day, max_gap: options.max_gap }
+  leased = fleet.at_start(start, leases, histories, rates, rules) catch e {
+    fail refusal("{e.wagon} is on lease, but has no inspection of all three parts before {start}")
+  }
+
+  last = leased.cohorts.last() else fail refusal("no wagon is on lease in {start}")
+  days_between_returns = options.return_days.map(days => F64(days))
+    else leased.mean_gap_days
+    else fail refusal("the records don't show how often wagons come home, so give --return-days")
+  workshop = Workshop {
+    days_between_returns,
+    visit_cost: options.visit_cost,
+    visit_hours: options.visit_hours,
+  }
+
+  wagons = leased.cohorts.sum(cohort => cohort.wagon_count)
+  Plan {
+    forecaster: Forecaster.new(rates, start, leased.cohorts, prices, workshop),
+    capacity: load(options.capacity, text => capacity.read(text, start, last.months)),
+    premises: report.premises(start, wagons, leases.size - wagons, days_between_returns),
+  }
+}
+
+fn run_forecast(policy: Policy, options: PlanOptions) {
+  plan = load_plan(options)
+  check_grades(policy, plan.forecaster.scale)
+  months = plan.forecaster.months(policy)
+  print(
+    plan.premises + report.forecast_table(months, advice.outcome(policy, months), plan.capacity)
+  )
 }
 
 fn run(command: Command) {
@@ -113,12 +179,18 @@ fn run(command: Command) {
     :fit(options) => run_fit(options)
     :pairs(options) => run_pairs(options)
     :chances(options) => run_chances(options)
+    :forecast(policy, options) => run_forecast(policy, options)
   }
 }
 
 fn main() -> u8 {
   command = cli.read<Command>("wagons") catch e { return cli.report(e) }
-  run(command) catch stop {
+  run(command) catch e {
+    stop = match e {
+      Stop(given) => given
+      TooLarge(_) => refusal("the costs or the hours add up to more than can be counted")
+    }
+
     return io.report(stop.exit.code, "wagons: {system.unquoted_line(stop.message)}")
   }
 

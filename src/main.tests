@@ -37,7 +37,7 @@ fn with_tool(scene: fn()) {
   scenarios.run(main, autostart: false, files: files.map(x => (x.0, x.1.bytes)), scene)
 }
 
-fn refusal(exit_code: u8, message: Str) -> CommandResult {
+fn refused(exit_code: u8, message: Str) -> CommandResult {
   CommandResult { exit_code, stderr: "wagons: {message}\n" }
 }
 
@@ -117,17 +117,85 @@ test "chances lists every condition that wear can lead to" with scenarios {
     }
 
     expect run_command("chances --rates rates.csv --start 1/3/1 --days 1")
-      == refusal(1, "the rates only go up to grade 2")
+      == refused(1, "the rates only go up to grade 2")
+  })
+}
+
+// Wagon A has worn wheels, and is always home. Nothing wears, so the figures can be checked by
+// hand.
+fn write_plan_files() {
+  write_file("rates.csv", rates_csv.replace("0.17328679513998632", "0"))
+  write_file(
+    "inspections.csv",
+    "wagon,date,wheels,brakes,body\nA,2026-12-01,2,1,1\nA,2026-12-21,2,1,1",
+  )
+  write_file("repairs.csv", "wagon,date,part\n")
+  write_file("leases.csv", "wagon,lease_end\nA,2027-02-01\nB,2026-12-31")
+  write_file("capacity.csv", "month,hours\n2027-01,9")
+  write_file(
+    "prices.csv",
+    """
+      part,grade,overhaul_cost,overhaul_hours,monthly_cost,handback_cost
+      wheels,1,0,0,1,20
+      wheels,2,900,8,50,300
+      brakes,1,0,0,0,0
+      brakes,2,400,4,5,100
+      body,1,0,0,0,0
+      body,2,3000,30,0,500
+      """,
+  )
+}
+
+const plan_files = "{record_files} --rates rates.csv --leases leases.csv --prices prices.csv "
+  + "--capacity capacity.csv --from 2027-01"
+
+test "forecast prints each month until the last lease ends" with scenarios {
+  with_tool(() => {
+    write_plan_files()
+    expect run_command("forecast 2/2/2 {plan_files} --visit-cost 100 --visit-hours 1.5")
+      == CommandResult {
+        stdout: """
+          On lease in 2027-01: 1 wagon, coming home every 20 days on average.
+          Left out: 1 lease that ended before.
+          Overhauling wheels from grade 2, brakes from 2 and bodies from 2.
+
+          Month    wagons  visits  wheels  brakes  bodies  overhauls  running  handback  hours  capacity  fits
+          2027-01       1     1.0     1.0     0.0     0.0    1000.00    50.00      0.00   9.50      9.00  no
+          2027-02       1     0.0     0.0     0.0     0.0       0.00     1.00     20.00   0.00      9.00  yes
+
+          The expected cost is 1071.00: 1000.00 for overhauls, 51.00 for running and 20.00 at handback.
+
+          """,
+      }
+  })
+}
+
+test "forecast refuses what it can't forecast" with scenarios {
+  with_tool(() => {
+    write_plan_files()
+    expect run_command("forecast 3/2/2 {plan_files}")
+      == refused(1, "the rates only go up to grade 2")
+    expect run_command("forecast 1/2/2 {plan_files}").exit_code == 2
+    expect run_command("forecast 2/2/2 {plan_files} --from 2027-03")
+      == refused(1, "no wagon is on lease in 2027-03")
+    expect run_command("forecast 2/2/2 {plan_files} --from 2026-12")
+      == refused(1, "A is on lease, but has no inspection of all three parts before 2026-12")
+    expect run_command("forecast 2/2/2 {plan_files} --visit-cost 1e300")
+      == refused(1, "the costs or the hours add up to more than can be counted")
+    expect run_command("forecast 2/2/2 {plan_files} --max-gap 5")
+      == refused(1, "the records don't show how often wagons come home, so give --return-days")
+    expect run_command("forecast 2/2/2 {plan_files} --max-gap 5 --return-days 90").stdout
+      .contains("every 90 days")
   })
 }
 
 test "a file that's missing or wrong is named" with scenarios {
   with_tool(() => {
     expect run_command("chances --rates x --start 1/1/1 --days 1")
-      == refusal(2, `"x": no such file or folder`)
+      == refused(2, `"x": no such file or folder`)
     write_file("x", rates_csv.replace("2,1,2,0,0,0\n", ""))
     expect run_command("chances --rates x --start 1/1/1 --days 1")
-      == refusal(1, "x: there's no row for 2/1/2")
+      == refused(1, "x: there's no row for 2/1/2")
   })
 }
 

@@ -1,10 +1,12 @@
 // The text that the commands print.
 import csv
-import time { Date }
+import time { Date, YearMonth }
 import unicode
+import ./advice { Outcome }
 import ./chances { Chances }
 import ./condition { Condition, Part, Scale }
 import ./fit { Fit }
+import ./forecast { Hours, Month, Policy }
 import ./pairs { Reason, Rules, Tally, Wear }
 import ./records { History }
 
@@ -96,4 +98,61 @@ pub fn fit_summary(fitted: Fit) -> Text {
 pub fn too_unlikely(wear: Wear) -> Text {
   "going from {wear.from} to {wear.to} in {wear.days} days is all but impossible beside the other "
     + "pairs, so check its dates or lower --max-gap"
+}
+
+// What a forecast takes as given.
+pub fn premises(start: YearMonth, wagons: Int, ended: Int, days_between_returns: F64) -> Text {
+  var text = "On lease in {start}: {wagons.with_noun("wagon", "wagons")}"
+  text.add(", coming home every {days_between_returns.to_fixed(0)} days on average.\n")
+  if ended > 0 {
+    text.add("Left out: {ended.with_noun("lease", "leases")} that ended before.\n")
+  }
+
+  text
+}
+
+fn describe(policy: Policy) -> Text {
+  "wheels from grade {policy.wheels}, brakes from {policy.brakes} and bodies from {policy.body}"
+}
+
+// A table of numbers, whose first and last columns are words.
+fn figures(rows: [List<Text>]) -> Text {
+  last = rows[0].size - 1
+  unicode.format_table(rows, List.filled_by(last + 1, i => if 0 < i < last {
+    unicode.Align.right
+  } else {
+    :left
+  }))
+}
+
+fn header(names: Str) -> List<Text> { names.split('|').map(name => "{name}") }
+
+pub fn forecast_table(months: [Month], outcome: Outcome, capacity: [Hours]) -> Text {
+  var rows: List<List<Text>> = [
+    header(
+      "Month|wagons|visits|wheels|brakes|bodies|overhauls|running|handback|hours|capacity|fits"
+    ),
+  ]
+  for i, month in months {
+    var row: List<Text> = ["{month.month}", "{month.wagons}", month.visits.to_fixed(1)]
+    for count in month.overhauls { row.push(count.to_fixed(1)) }
+    for cost in [month.overhaul_cost, month.running_cost, month.handback_cost] {
+      row.push("{cost}")
+    }
+
+    row.append([
+      "{month.hours}",
+      "{capacity[i]}",
+      if month.hours > capacity[i] { "no" } else { "yes" },
+    ])
+    rows.push(row)
+  }
+
+  """
+    Overhauling {describe(outcome.policy)}.
+
+    {figures(rows)}
+    The expected cost is {outcome.total_cost}: {outcome.overhaul_cost} for overhauls, {outcome.running_cost} for running and {outcome.handback_cost} at handback.
+
+    """
 }
