@@ -24,6 +24,7 @@ type Command =
   | pairs(FitOptions)  // print which pairs of inspections are used, and why others aren't
   | chances(ChancesOptions)  // print the chance of each condition after some days
   | forecast(policy: Policy, PlanOptions)  // forecast each month under a policy, such as 4/4/5
+  | compare(PlanOptions)  // compare all policies, and recommend one
 
 const default_max_gap = 3650
 
@@ -62,9 +63,10 @@ FitOptions is cli.Cli { same_day as "--same-day" }
 PlanOptions is cli.Cli { from as "--from MONTH", same_day as "--same-day" }
 ChancesOptions is cli.Cli { start as "--start GRADES" }
 
-table Exit | code: u8 {
-  bad_data | 1
-  io_error | 2  // A wrong command line exits with 2 as well.
+table Exit       | code: u8 {
+  bad_data       | 1
+  io_error       | 2  // A wrong command line exits with 2 as well.
+  no_policy_fits | 3
 }
 
 // Why a command couldn't do its job.
@@ -174,12 +176,23 @@ fn run_forecast(policy: Policy, options: PlanOptions) {
   )
 }
 
+fn run_compare(options: PlanOptions) {
+  plan = load_plan(options)
+  outcomes = advice.outcomes(plan.forecaster)
+  best = advice.recommend(outcomes, plan.capacity)
+  print(plan.premises + report.comparison(outcomes, best, options.from, plan.capacity))
+  if best is none {
+    fail Stop { exit: :no_policy_fits, message: "no policy fits the workshop" }
+  }
+}
+
 fn run(command: Command) {
   match command {
     :fit(options) => run_fit(options)
     :pairs(options) => run_pairs(options)
     :chances(options) => run_chances(options)
     :forecast(policy, options) => run_forecast(policy, options)
+    :compare(options) => run_compare(options)
   }
 }
 

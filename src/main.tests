@@ -1,5 +1,6 @@
 // These tests run the real main on a simulated machine.
 import server/scenarios { CommandResult, run_command, start_command, write_file }
+import ./samples
 
 // Only the wheels wear. They have an even chance of lasting four years, which is 1,461 days.
 const rates_csv = """
@@ -186,6 +187,49 @@ test "forecast refuses what it can't forecast" with scenarios {
       == refused(1, "the records don't show how often wagons come home, so give --return-days")
     expect run_command("forecast 2/2/2 {plan_files} --max-gap 5 --return-days 90").stdout
       .contains("every 90 days")
+  })
+}
+
+// Overhauling the wheels now takes 6 hours and saves money. Leaving them takes none.
+test "compare recommends the cheapest policy only if the workshop has the hours" with scenarios {
+  with_tool(() => {
+    write_plan_files()
+    write_file("rates.csv", Rates.new(Scale { worst: 3 }, (_, _) => 0.0).to_csv())
+    write_file("prices.csv", samples.prices_csv.replace("wheels,2,900", "wheels,2,100"))
+    write_file("capacity.csv", "month,hours\n2027-01,6\n2027-02,0")
+    expect run_command("compare {plan_files}").stdout
+      .contains("Recommended: 2/3/3, at an expected cost of 119.00.")
+
+    write_file("capacity.csv", "month,hours\n2027-01,5.99\n2027-02,1000")
+    expect run_command("compare {plan_files}") == CommandResult {
+      stdout: """
+        On lease in 2027-01: 1 wagon, coming home every 20 days on average.
+        Left out: 1 lease that ended before.
+
+        Policy   total  overhauls  running  handback  peak hours  fits
+        2/3/3   119.00     100.00    12.00      7.00        6.00  no: 2027-01 needs 6.00 of 5.99 hours
+        2/3/2   119.00     100.00    12.00      7.00        6.00  no: 2027-01 needs 6.00 of 5.99 hours
+        2/2/3   119.00     100.00    12.00      7.00        6.00  no: 2027-01 needs 6.00 of 5.99 hours
+        2/2/2   119.00     100.00    12.00      7.00        6.00  no: 2027-01 needs 6.00 of 5.99 hours
+        3/3/3   329.00       0.00    22.00    307.00        0.00  yes
+        3/3/2   329.00       0.00    22.00    307.00        0.00  yes
+        3/2/3   329.00       0.00    22.00    307.00        0.00  yes
+        3/2/2   329.00       0.00    22.00    307.00        0.00  yes
+
+        Recommended: 3/3/3, at an expected cost of 329.00.
+        That overhauls wheels from grade 3, brakes from 3 and bodies from 3.
+
+        """,
+    }
+  })
+}
+
+test "compare recommends nothing if nothing fits, and exits with 3" with scenarios {
+  with_tool(() => {
+    write_plan_files()
+    compared = run_command("compare {plan_files} --visit-hours 1.5")
+    expect compared.exit_code == 3 and not compared.stdout.contains("Recommended")
+    expect compared.stdout.contains("no: 2027-01 needs 9.50 of 9.00 hours")
   })
 }
 

@@ -156,3 +156,38 @@ pub fn forecast_table(months: [Month], outcome: Outcome, capacity: [Hours]) -> T
 
     """
 }
+
+// Every policy, and then the recommendation, which is a position among the outcomes.
+pub fn comparison(outcomes: [Outcome], best: Size?, start: YearMonth, capacity: [Hours]) -> Text {
+  var rows: List<List<Text>> = [header("Policy|total|overhauls|running|handback|peak hours|fits")]
+  for outcome in outcomes {
+    peak = outcome.hours.max() else panic("a forecast has at least one month")
+    rows.push([
+      "{outcome.policy}",
+      "{outcome.total_cost}",
+      "{outcome.overhaul_cost}",
+      "{outcome.running_cost}",
+      "{outcome.handback_cost}",
+      "{peak}",
+      fit_with_workshop(outcome.hours, start, capacity),
+    ])
+  }
+
+  verdict = match best {
+    some(position) => recommendation(outcomes[position])
+    none => "No policy fits the workshop in every month, so none is recommended."
+  }
+
+  "\n{figures(rows)}\n{verdict}\n"
+}
+
+fn fit_with_workshop(hours: [Hours], start: YearMonth, capacity: [Hours]) -> Text {
+  over = advice.first_overload(hours, capacity) else return "yes"
+  month = start.plus_months(over) else panic("it's a month of the forecast")
+  "no: {month} needs {hours[over]} of {capacity[over]} hours"
+}
+
+fn recommendation(best: Outcome) -> Text {
+  "Recommended: {best.policy}, at an expected cost of {best.total_cost}.\n"
+    + "That overhauls {describe(best.policy)}."
+}
