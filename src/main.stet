@@ -144,6 +144,7 @@ fn load_plan(options: PlanOptions) -> Plan {
   prices = load(options.prices, text => Prices.from_csv(text, rates.scale))
   leases = load(options.leases, text => fleet.read_leases(text))
   histories = load_histories(options.inspections, options.repairs, rates.scale)
+  note(report.unordered_repairs_warning(histories, options.same_day))
   rules = Rules { same_day: options.same_day, max_gap: options.max_gap }
   leased = fleet.at_start(start, leases, histories, rates, rules) catch e {
     fail refusal("{e.wagon} is on lease, but has no inspection of all three parts before {start}")
@@ -160,10 +161,11 @@ fn load_plan(options: PlanOptions) -> Plan {
   }
 
   wagons = leased.cohorts.sum(cohort => cohort.wagon_count)
+  known_wagons = leases.size + histories.count(history => not leases.has(history.wagon))
   Plan {
     forecaster: Forecaster.new(rates, start, leased.cohorts, prices, workshop),
     capacity: load(options.capacity, text => capacity.read(text, start, last.months)),
-    premises: report.premises(start, wagons, leases.size - wagons, days_between_returns),
+    premises: report.premises(start, wagons, known_wagons - wagons, days_between_returns),
   }
 }
 

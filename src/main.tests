@@ -157,7 +157,7 @@ test "forecast prints each month until the last lease ends" with scenarios {
       == CommandResult {
         stdout: """
           On lease in 2027-01: 1 wagon, coming home every 20 days on average.
-          Left out: 1 lease that ended before.
+          Left out: 1 wagon not on lease.
           Overhauling wheels from grade 2, brakes from 2 and bodies from 2.
 
           Month    wagons  visits  wheels  brakes  bodies  overhauls  running  handback  hours  capacity  fits
@@ -168,6 +168,21 @@ test "forecast prints each month until the last lease ends" with scenarios {
 
           """,
       }
+  })
+}
+
+test "forecast points out a wagon with no lease, and a repair that it can't place" with scenarios {
+  with_tool(() => {
+    write_plan_files()
+    write_file("repairs.csv", "wagon,date,part\nA,2026-12-21,wheels\n\u{1b}[31mC,2026-01-01,body")
+    doubtful = run_command("forecast 2/2/2 {plan_files}")
+    expect doubtful.stdout.contains("Left out: 2 wagons not on lease.")
+    expect doubtful.stderr.contains("--same-day") and not doubtful.stderr.contains("\u{1b}")
+    expect doubtful.stdout.contains("900.00 for overhauls")
+
+    settled = run_command("forecast 2/2/2 {plan_files} --same-day inspection-first")
+    expect not settled.stderr.contains("--same-day")
+    expect settled.stdout.contains(": 0.00 for overhauls")
   })
 }
 
@@ -204,7 +219,7 @@ test "compare recommends the cheapest policy only if the workshop has the hours"
     expect run_command("compare {plan_files}") == CommandResult {
       stdout: """
         On lease in 2027-01: 1 wagon, coming home every 20 days on average.
-        Left out: 1 lease that ended before.
+        Left out: 1 wagon not on lease.
 
         Policy   total  overhauls  running  handback  peak hours  fits
         2/3/3   119.00     100.00    12.00      7.00        6.00  no: 2027-01 needs 6.00 of 5.99 hours

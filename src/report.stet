@@ -1,5 +1,6 @@
 // The text that the commands print.
 import csv
+import printf
 import time { Date, YearMonth }
 import unicode
 import ./advice { Outcome }
@@ -7,7 +8,7 @@ import ./chances { Chances }
 import ./condition { Condition, Part, Scale }
 import ./fit { Fit }
 import ./forecast { Hours, Month, Policy }
-import ./pairs { Reason, Rules, Tally, Wear }
+import ./pairs { Reason, Rules, SameDay, Tally, Wear }
 import ./records { History }
 
 // A CSV row for each condition that wear can lead to from `start`.
@@ -67,7 +68,8 @@ pub fn stray_repairs_warning(histories: [History]) -> Text {
   stray = histories.first_where(history => history.inspections.is_empty()) else return ""
   count = histories.count(history => history.inspections.is_empty())
   wagons = count.with_noun("wagon has", "wagons have")
-  "warning: {wagons} repairs but no inspections. Check the spelling of \"{stray.wagon}\".\n"
+  id = printf.replace_control_chars(stray.wagon)
+  "warning: {wagons} repairs but no inspections. Check the spelling of \"{id}\".\n"
 }
 
 // How long each part stays at each grade, and how much evidence there is for that.
@@ -100,15 +102,25 @@ pub fn too_unlikely(wear: Wear) -> Text {
     + "pairs, so check its dates or lower --max-gap"
 }
 
-// What a forecast takes as given.
-pub fn premises(start: YearMonth, wagons: Int, ended: Int, days_between_returns: F64) -> Text {
+// What a forecast takes as given. `others` counts the wagons that have records or a past lease.
+pub fn premises(start: YearMonth, wagons: Int, others: Int, days_between_returns: F64) -> Text {
   var text = "On lease in {start}: {wagons.with_noun("wagon", "wagons")}"
   text.add(", coming home every {days_between_returns.to_fixed(0)} days on average.\n")
-  if ended > 0 {
-    text.add("Left out: {ended.with_noun("lease", "leases")} that ended before.\n")
+  if others > 0 {
+    text.add("Left out: {others.with_noun("wagon", "wagons")} not on lease.\n")
   }
 
   text
+}
+
+pub fn unordered_repairs_warning(histories: [History], same_day: SameDay) -> Text {
+  is_in_doubt = same_day == :unknown
+    and histories.any(
+      history => history.inspections.any(seen => history.has_repair(seen.day, seen.day))
+    )
+  if not is_in_doubt { return "" }
+  "warning: some repairs have the date of an inspection, and are taken to have come before it. "
+    + "That may overstate demand, so say which came first with --same-day.\n"
 }
 
 fn describe(policy: Policy) -> Text {
@@ -117,12 +129,10 @@ fn describe(policy: Policy) -> Text {
 
 // A table of numbers, whose first and last columns are words.
 fn figures(rows: [List<Text>]) -> Text {
-  last = rows[0].size - 1
-  unicode.format_table(rows, List.filled_by(last + 1, i => if 0 < i < last {
-    unicode.Align.right
-  } else {
-    :left
-  }))
+  var alignments = List.filled(rows[0].size, unicode.Align.right)
+  alignments[0] = :left
+  alignments[alignments.size - 1] = :left
+  unicode.format_table(rows, alignments)
 }
 
 fn header(names: Str) -> List<Text> { names.split('|').map(name => "{name}") }
