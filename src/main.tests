@@ -104,6 +104,20 @@ test "fit warns of repairs that it can't place, and refuses records with no wear
   })
 }
 
+test "fit names a pair that no rates can reconcile with the rest" with scenarios {
+  with_tool(() => {
+    var rows = "wagon,date,wheels,brakes,body\nA,2010-01-01,1,1,1\nA,2019-01-01,1,1,1\n"
+    for wagon in 0..800 {
+      rows.add("{wagon},2020-01-01,1,1,1\n{wagon},2020-01-02,2,1,1\n")
+    }
+
+    write_file("inspections.csv", rows)
+    fitted = run_command("fit {record_files} --grades 2")
+    expect fitted.exit_code == 1 and fitted.stdout == ""
+    expect fitted.stderr.contains("from 1/1/1 to 1/1/1 in 3287 days is all but impossible")
+  })
+}
+
 test "chances lists every condition that wear can lead to" with scenarios {
   with_tool(() => {
     expect run_command("chances --rates rates.csv --start 1/2/1 --days 2922") == CommandResult {
