@@ -19,3 +19,32 @@
 6. No leased wagon drops out of a forecast before its lease ends.
 
 ## Other rules
+Records
+- Wagon ids are compared exactly, apart from spaces around them. Repairs for a wagon that has no
+  inspections get a warning, since the id may be misspelled.
+- A row that can't be read stops the command. It's never skipped.
+
+Fitting
+- Parts wear one grade at a time, at rates that depend on the three grades and not on age.
+- A seldom seen state's rate leans on the part's average at that grade, and that leans on the
+  fleet's. So a grade with "no evidence" still has a rate, which is a guess.
+- Wear that leads to a repair between inspections is never seen, so it's understated if that's common.
+- The fit is refused if no used pair shows wear, or if one pair's chance is below 1e-250.
+- If the rates haven't settled after 2,000 rounds, they're printed with a warning.
+- A file of rates can have none above a million a year.
+
+Forecasting
+- Records from the `--from` month on are ignored, so a past forecast can be tried.
+- A wagon starts from its last inspection of all three parts, with later repairs and grades applied
+  to just their own parts. A leased wagon with no such inspection stops the command.
+- If one day's records leave doubt about a grade, the worse one is taken.
+- A wagon is on lease for all of the month in which its lease ends, and is handed back after it.
+- Every month is a twelfth of a year. The wagons wear, and then a share of them come home: the
+  month's length over the leased wagons' mean gap between inspections, or all if that's above one.
+- A part is only overhauled at home, even at the worst grade, and that takes no time out of service.
+  Every policy overhauls a part by the worst grade.
+- A month's running cost goes by the grades after its wear, and before its overhauls.
+- Costs aren't discounted, and each month's are rounded to the cent. Hours are rounded up to a
+  hundredth, and those are what's held against capacity. Spare hours don't carry over.
+- Of two policies that cost the same, the one that overhauls later is preferred: wheels first, then
+  brakes, then bodies.
