@@ -5,7 +5,6 @@
 //
 // The work runs backward from the amounts and not forward from the wagons: it finds what a wagon
 // that starts in each state adds to each later month. That serves every cohort at once.
-import arrays
 import time { YearMonth }
 import ./condition { Condition, Part, Scale, State }
 import ./exponential { Exponential }
@@ -104,10 +103,11 @@ pub fn Forecaster.months(self, policy: Policy) -> List<Month> {
         month: @start.plus_months(months.size) else panic("a lease ends in this month or later"),
         wagons,
         visits: total(on_lease, amounts, :visits),
-        overhauls: arrays.map(
-          [Measure.wheels, :brakes, :body],
-          part => total(on_lease, amounts, part),
-        ),
+        overhauls: [
+          total(on_lease, amounts, :wheels),
+          total(on_lease, amounts, :brakes),
+          total(on_lease, amounts, :body),
+        ],
         hours: Hours.from_float(total(on_lease, amounts, :hours), :up) else fail TooLarge {},
         overhaul_cost: money(total(on_lease, amounts, :overhaul_cost)),
         running_cost: money(total(on_lease, amounts, :running_cost)),
