@@ -28,6 +28,11 @@ pub fn Inspection.grade(self, part: Part) -> Grade? {
 
 // Returns none unless all three parts were graded.
 pub fn Inspection.condition(self) -> Condition? {
+  claim match result {
+    some(all) => @wheels == all.wheels and @brakes == all.brakes and @body == all.body
+    none => @wheels is none or @brakes is none or @body is none
+  }
+
   Condition { wheels: try @wheels, brakes: try @brakes, body: try @body }
 }
 
