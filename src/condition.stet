@@ -50,6 +50,15 @@ pub fn Condition.can_wear_to(self, later: Condition) -> Bool {
 // The firm's grading scale, which is the same for all three parts.
 pub data Scale { worst: WorstGrade }
 
+// Every condition has a state on this scale, whose three digits are its grades less one.
+pub const widest = Scale { worst: 10 }
+
+// How far a wagon wore: the difference of two states on the widest scale. Its three digits are the
+// moves of the wheels, the brakes and the body.
+pub type Advance = Int where 0 <= it < 1000
+
+pub inline fn moves_in(advance: Advance) -> Int { advance - 9 * (advance / 10 + advance / 100) }
+
 pub fn Scale.state_count(self) -> Int { @worst * @worst * @worst }
 
 pub fn Scale.has(self, condition: Condition) -> Bool {

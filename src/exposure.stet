@@ -4,6 +4,7 @@
 // Both come from the slope of the log-likelihood with respect to Q. The time in state i is the
 // slope at (i, i), and the moves from i to j are the slope at (i, j) times that move's rate.
 import ./condition { Condition, Part, Scale, State }
+import ./evidence { Observation }
 import ./exponential { Exponential }
 import ./matrix { Matrix }
 import ./pairs { Wear }
@@ -15,9 +16,6 @@ const block_days = 32
 
 // Below this, a count divided by the chance could overflow.
 const smallest_chance = 1e-250
-
-// How many pairs of inspections showed the same wear.
-pub data Observation { wear: Wear, count: Int }
 
 // Under the rates, this wear is too unlikely for a float to hold its chance.
 pub data TooUnlikely { wear: Wear }

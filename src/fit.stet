@@ -2,8 +2,8 @@
 // current rates imply, and the next rates are the moves divided by the time.
 import ./anderson { Accelerator }
 import ./condition { Grade, Part, Scale }
-import ./exposure { Exposure, Observation }
-import ./pairs { Tally }
+import ./evidence { Evidence }
+import ./exposure { Exposure }
 import ./rates { Rates, days_per_year }
 
 // Most combined states are seldom seen. So a state's rate is blended with the part's average at
@@ -29,9 +29,9 @@ pub data Fit {
 // No used pair shows any part wearing, so nothing says how fast they do.
 pub data NoWear {}
 
-pub fn fit(scale: Scale, tally: Tally, max_rounds: Int = default_max_rounds) -> Fit {
-  observed = observations(scale, tally)
-  fleet_rate = crude_rate(observed)
+pub fn fit(scale: Scale, evidence: Evidence, max_rounds: Int = default_max_rounds) -> Fit {
+  observed = evidence.observations()
+  fleet_rate = crude_rate(evidence)
   var rates = Rates.new(scale, (_, _) => fleet_rate), rounds = 0
   var accelerator = Accelerator.new()
   loop {
@@ -49,25 +49,10 @@ pub fn fit(scale: Scale, tally: Tally, max_rounds: Int = default_max_rounds) -> 
   }
 }
 
-// The order is complete, so the rounding of the sums doesn't depend on the order of the records.
-fn observations(scale: Scale, tally: Tally) -> List<Observation> {
-  var all = tally.used.map((wear, count) => Observation { wear, count })
-  all.sort_by(seen => (seen.wear.days, scale.state(seen.wear.from), scale.state(seen.wear.to)))
-  all
-}
-
 // The moves of any one part in a year, on average.
-fn crude_rate(observed: [Observation]) -> F64 {
-  var moves = 0, part_days = 0
-  for Observation { wear, count } in observed {
-    for part in Part.all {
-      moves += count * (wear.to.grade(part) - wear.from.grade(part))
-      part_days += count * wear.days
-    }
-  }
-
-  if moves == 0 { fail NoWear {} }
-  F64(moves) / F64(part_days) * days_per_year
+fn crude_rate(evidence: Evidence) -> F64 {
+  if evidence.moves == 0 { fail NoWear {} }
+  F64(evidence.moves) / F64(Part.all.size * evidence.days) * days_per_year
 }
 
 // What one part did at one grade, whatever the other parts' grades were.

@@ -2,22 +2,12 @@ import random
 import ./condition { Condition }
 import ./pairs { Rules }
 import ./records { History, Inspection, Repair }
-import ./samples { wear_for }
+import ./samples { seen, wear_for }
 
 const new = Condition { wheels: 1, brakes: 1, body: 1 }
 
-fn seen(day: Int, condition: Condition) -> Inspection {
-  Inspection {
-    day,
-    line: 0,
-    wheels: condition.wheels,
-    brakes: condition.brakes,
-    body: condition.body,
-  }
-}
-
-fn tally_of(histories: [History]) -> Tally {
-  pairs.tally(histories, Rules { same_day: :inspection_first, max_gap: 3650 })
+fn evidence_of(histories: [History]) -> Evidence {
+  Evidence.of(pairs.tally(histories, Rules { same_day: :inspection_first, max_gap: 3650 }))
 }
 
 // This many wagons start new, and are in this condition after these days.
@@ -57,7 +47,7 @@ test "the fit recovers a simulated fleet's rates, and that bad brakes wear the w
     :body => 0.3
   })
 
-  fitted = fit(scale, tally_of(simulated_fleet(truth, 64_000)))
+  fitted = fit(scale, evidence_of(simulated_fleet(truth, 64_000)))
   expect fitted.is_settled
   for state in 0..27 {
     for part in Part.all {
@@ -72,23 +62,23 @@ test "the fit recovers a simulated fleet's rates, and that bad brakes wear the w
 
 test "if half of the wheels last four years, the rate is ln 2 over four" {
   worn = new.with_grade(:wheels, 2)
-  fitted = fit(Scale { worst: 2 }, tally_of(wagons(5000, new, 1461) + wagons(5000, worn, 1461)))
+  fitted = fit(Scale { worst: 2 }, evidence_of(wagons(5000, new, 1461) + wagons(5000, worn, 1461)))
   expect fitted.rates.per_year(0, :wheels).is_near(2.0.ln() / 4.0, 1e-4)
   expect 0.0 < fitted.rates.per_year(0, :brakes) < 1e-4
 }
 
 test "the rates stay finite when every wagon wears out in a day" {
   worst = Condition { wheels: 2, brakes: 2, body: 2 }
-  fitted = fit(Scale { worst: 2 }, tally_of(wagons(20, worst, 1)))
+  fitted = fit(Scale { worst: 2 }, evidence_of(wagons(20, worst, 1)))
   expect fitted.is_settled and 365.0 < fitted.rates.per_year(0, :body) < 3650.0
 }
 
 test "records with no wear in them are refused" {
-  expect fit(Scale { worst: 2 }, tally_of(wagons(each(0, 3), new, 100))) fails NoWear {}
+  expect fit(Scale { worst: 2 }, evidence_of(wagons(each(0, 3), new, 100))) fails NoWear {}
 }
 
 test "a fit that runs out of rounds says so" {
-  fitted = fit(Scale { worst: 2 }, tally_of(wagons(3, new.with_grade(:body, 2), 100)), 2)
+  fitted = fit(Scale { worst: 2 }, evidence_of(wagons(3, new.with_grade(:body, 2), 100)), 2)
   expect fitted.rounds == 2 and not fitted.is_settled
 }
 
@@ -105,10 +95,10 @@ fn expect_to_settle(sightings: [Sighting]) {
     histories.append(List.filled(1 + Int(count) % 100, History.new("A", [start, end], [])))
   }
 
-  tally = tally_of(histories)
-  fitted = fit(scale, tally)
+  evidence = evidence_of(histories)
+  fitted = fit(scale, evidence)
   expect fitted.is_settled
-  next = next_rates(scale, fitted.exposure, crude_rate(observations(scale, tally)))
+  next = next_rates(scale, fitted.exposure, crude_rate(evidence))
   for state in 0..27 {
     rate = next.leaving(state)
     expect fitted.rates.leaving(state).is_near(rate, 1e-6 * rate)

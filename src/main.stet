@@ -6,6 +6,7 @@ import time { YearMonth }
 import ./advice
 import ./capacity
 import ./condition { Condition, Scale, WorstGrade }
+import ./evidence { Evidence }
 import ./exponential { Exponential }
 import ./exposure { TooUnlikely }
 import ./fit { NoWear }
@@ -104,7 +105,8 @@ fn FitOptions.rules(self) -> Rules { Rules { same_day: @same_day, max_gap: @max_
 
 fn run_fit(options: FitOptions) {
   scale = Scale { worst: options.grades }
-  tally = pairs.tally(load_histories(options.inspections, options.repairs, scale), options.rules())
+  histories = load_histories(options.inspections, options.repairs, scale)
+  tally = Evidence.of(pairs.tally(histories, options.rules()))
   note(report.tally_summary(tally))
   fitted = fit.fit(scale, tally) catch e {
     message = match e {

@@ -1,6 +1,6 @@
 // Decides which pairs of consecutive inspections show wear and nothing else.
 import time { DayNumber }
-import ./condition { Condition }
+import ./condition { Advance, Condition, widest }
 import ./records { History, Inspection, Repair }
 
 // Which came first, when a repair and an inspection have the same date.
@@ -114,22 +114,37 @@ pub fn verdicts(history: History, rules: Rules) -> List<Verdict> {
   List.filled_by(max(history.inspections.size - 1, 0), first => judge(history, first, rules))
 }
 
-// How many pairs showed each kind of wear, and how many were excluded for each reason.
-pub type Tally {
-  pub readonly used: Map<Wear, Int> = Map(),
-  pub readonly excluded: Map<Reason, Int> = Map(),
+// A pair's advance, above its days. No two dates are 2^22 days apart.
+pub type Course = u32
+
+pub const day_bits = 22
+
+pub inline fn advance_of(course: Course) -> Advance { course >> day_bits }
+
+pub inline fn days_of(course: Course) -> Int { course % (1 << day_bits) }
+
+// A Wear in eight bytes. It starts in this state of the widest scale.
+pub data PackedWear { start: u16, course: Course }
+
+inline fn Wear.packed(self) -> PackedWear {
+  start = widest.state(@from)
+  PackedWear { start: u16(start), course: u32(((widest.state(@to) - start) << day_bits) + @days) }
 }
 
-pub fn Tally.used_count(self) -> Int { @used.values().sum() }
+// The wear in each pair that was used, and how many were excluded for each reason.
+pub type Tally {
+  pub readonly used: List<PackedWear> = [],
+  pub readonly excluded: [Int; 7] = [0; 7],
+}
 
-spec fn Tally.total(self) -> Int { @used.values().sum() + @excluded.values().sum() }
+spec fn Tally.total(self) -> Int { @used.size + @excluded.sum() }
 
-fn Tally.add(edit self, verdict: Verdict) {
+inline fn Tally.add(edit self, verdict: Verdict) {
   claim @total() == (old self).total() + 1
 
   match verdict {
-    :used(wear) => @used[wear] = (@used.get(wear) else 0) + 1
-    :excluded(reason) => @excluded[reason] = (@excluded.get(reason) else 0) + 1
+    :used(wear) => @used.push(wear.packed())
+    :excluded(reason) => @excluded[Int(reason)] += 1
   }
 }
 

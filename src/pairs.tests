@@ -1,4 +1,5 @@
 import ./condition { Grade }
+import ./evidence { Evidence }
 
 const usual = Rules { same_day: :unknown, max_gap: 100 }
 
@@ -61,6 +62,7 @@ test "the tally doesn't depend on the order of the rows" (
 
 test "like pairs are counted together, across wagons" {
   history = wagon([seen(0, 1), seen(10, 1), seen(20, 1), seen(20, 1)])
-  counts = tally([history, history], usual)
-  expect counts.used.values() == [4] and counts.excluded.get(:same_day) == 2
+  counts = Evidence.of(tally([history, history], usual))
+  expect counts.observations().map(alike => alike.count) == [4]
+  expect counts.excluded_count(:same_day) == 2
 }

@@ -6,9 +6,10 @@ import unicode
 import ./advice { Outcome }
 import ./chances { Chances }
 import ./condition { Condition, Part, Scale }
+import ./evidence { Evidence }
 import ./fit { Fit }
 import ./forecast { Hours, Month, Policy }
-import ./pairs { Reason, Rules, SameDay, Tally, Wear }
+import ./pairs { Reason, Rules, SameDay, Wear }
 import ./records { History }
 
 // A CSV row for each condition that wear can lead to from `start`.
@@ -46,16 +47,15 @@ pub fn pairs_csv(histories: [History], rules: Rules) -> Text {
 }
 
 // How many pairs were used and excluded, and what the user should know about that.
-pub fn tally_summary(tally: Tally) -> Text {
+pub fn tally_summary(tally: Evidence) -> Text {
   var rows: List<List<Text>> = [["Pairs of inspections", "count"], ["used", "{tally.used_count()}"]]
   for reason in Reason.all {
-    if tally.excluded.get(reason) is some(count) {
-      rows.push(["excluded: {reason.name}", "{count}"])
-    }
+    count = tally.excluded_count(reason)
+    if count > 0 { rows.push(["excluded: {reason.name}", "{count}"]) }
   }
 
   var text = unicode.format_table(rows, [:left, :right])
-  if tally.excluded.has(:repair_order_unknown) {
+  if tally.excluded_count(:repair_order_unknown) > 0 {
     text.add("warning: some repairs have the date of an inspection. Leaving those pairs out makes ")
     text.add("wear look slower than it is, so say which came first with --same-day.\n")
   }

@@ -2,6 +2,7 @@
 import random
 import ./condition { Condition, Part, Scale, WorstGrade }
 import ./rates { Rates }
+import ./records { Inspection }
 
 // Rates that differ for every state and part, from 0 up to `fastest`.
 pub fn random_rates(worst: WorstGrade, fastest: F64, seed: Int) -> Rates {
@@ -23,6 +24,16 @@ pub fn wear_for(rates: Rates, start: Condition, years: F64, edit rng: random.Rng
     part = worn else return condition
     condition = condition.with_grade(part, condition.grade(part) + 1)
     years_left -= soonest
+  }
+}
+
+pub fn seen(day: Int, condition: Condition) -> Inspection {
+  Inspection {
+    day,
+    line: 0,
+    wheels: condition.wheels,
+    brakes: condition.brakes,
+    body: condition.body,
   }
 }
 
