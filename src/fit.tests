@@ -1,14 +1,9 @@
 import random
 import ./condition { Condition }
-import ./pairs { Rules }
 import ./records { History, Inspection, Repair }
-import ./samples { seen, wear_for }
+import ./samples { evidence_of, seen, wear_for }
 
 const new = Condition { wheels: 1, brakes: 1, body: 1 }
-
-fn evidence_of(histories: [History]) -> Evidence {
-  Evidence.of(pairs.tally(histories, Rules { same_day: :inspection_first, max_gap: 3650 }))
-}
 
 // This many wagons start new, and are in this condition after these days.
 fn wagons(count: Size, end: Condition, days: Int) -> List<History> {

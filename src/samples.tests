@@ -1,8 +1,10 @@
 // Sample data that the tests of several modules share.
 import random
 import ./condition { Condition, Part, Scale, WorstGrade }
+import ./evidence { Evidence }
+import ./pairs { Rules }
 import ./rates { Rates }
-import ./records { Inspection }
+import ./records { History, Inspection }
 
 // Rates that differ for every state and part, from 0 up to `fastest`.
 pub fn random_rates(worst: WorstGrade, fastest: F64, seed: Int) -> Rates {
@@ -49,3 +51,25 @@ pub const prices_csv = """
   body,2,3000,30,0,500
   body,3,5000,55,90,4000
   """
+
+pub fn evidence_of(histories: [History]) -> Evidence {
+  Evidence.of(pairs.tally(histories, Rules { same_day: :inspection_first, max_gap: 3650 }))
+}
+
+// Pairs between any two conditions, over gaps of a few days, weeks or years. Some repeat.
+pub fn random_evidence(scale: Scale, kinds: Int, seed: Int) -> Evidence {
+  var rng = random.new(seed), histories = List<History>()
+  for _ in 0..kinds {
+    from = scale.condition(rng.below(scale.state_count()))
+    var to = from
+    for part in Part.all {
+      moves = rng.below([2, scale.worst][rng.below(2)])
+      to = to.with_grade(part, min(from.grade(part) + moves, scale.worst))
+    }
+
+    days = 1 + rng.below([3, 64, 900, 3650][rng.below(4)])
+    histories.grow_by(1 + rng.below(3), History.new("A", [seen(0, from), seen(days, to)], []))
+  }
+
+  evidence_of(histories)
+}
