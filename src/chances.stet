@@ -9,18 +9,16 @@ const tolerance = 1e-9
 // The cell in row i and column j is the chance that a wagon in state i is later in state j.
 pub type Chances { pub readonly matrix: Matrix } where is_stochastic(matrix)
 
-simd fn is_stochastic(matrix: Matrix) -> Bool {
-  for i in 0..matrix.height {
-    row = matrix.row(i)
-    var negatives = 0
-    for chance in row { negatives += Int(chance < 0.0) }
+fn is_stochastic(matrix: Matrix) -> Bool {
+  every i in 0..matrix.height { are_chances(matrix.row(i)) }
+}
 
-    // A NaN or an infinity spoils the sum, so it's refused too.
-    sums_to_one = (math.sum(row) - 1.0).abs() <= tolerance
-    if negatives > 0 or not sums_to_one { return false }
-  }
+pub simd fn are_chances(row: [F64]) -> Bool {
+  var negatives = 0
+  for chance in row { negatives += Int(chance < 0.0) }
 
-  true
+  // A NaN or an infinity spoils the sum, so it's refused too.
+  negatives == 0 and (math.sum(row) - 1.0).abs() <= tolerance
 }
 
 // Each squaring doubles the rounding error in a row's sum, so the rows are scaled back to one.

@@ -3,6 +3,8 @@
 //
 // Both come from the slope of the log-likelihood with respect to Q. The time in state i is the
 // slope at (i, i), and the moves from i to j are the slope at (i, j) times that move's rate.
+//
+// This works on whole matrices, which suits any rates. The fit tries series.stet first.
 import ./condition { Condition, Part, Scale, State }
 import ./evidence { Observation }
 import ./exponential { Exponential }
@@ -15,7 +17,7 @@ import ./rates { Rates, days_per_year }
 const block_days = 32
 
 // Below this, a count divided by the chance could overflow.
-const smallest_chance = 1e-250
+pub const smallest_chance = 1e-250
 
 // Under the rates, this wear is too unlikely for a float to hold its chance.
 pub data TooUnlikely { wear: Wear }

@@ -2,9 +2,10 @@
 // current rates imply, and the next rates are the moves divided by the time.
 import ./anderson { Accelerator }
 import ./condition { Grade, Part, Scale }
-import ./evidence { Evidence }
-import ./exposure { Exposure }
+import ./evidence { Evidence, Observation }
+import ./exposure { Exposure, StateExposure }
 import ./rates { Rates, days_per_year }
+import ./series { Series }
 
 // Most combined states are seldom seen. So a state's rate is blended with the part's average at
 // that grade, as if this many more moves had been seen at the average.
@@ -30,19 +31,29 @@ pub data Fit {
 pub data NoWear {}
 
 pub fn fit(scale: Scale, evidence: Evidence, max_rounds: Int = default_max_rounds) -> Fit {
-  observed = evidence.observations()
   fleet_rate = crude_rate(evidence)
+  series = Series.new(scale, evidence)
+  var observed = List<Observation>()  // Only listed if a round needs whole matrices.
   var rates = Rates.new(scale, (_, _) => fleet_rate), rounds = 0
   var accelerator = Accelerator.new()
   loop {
-    implied = exposure.expected(rates, observed)
+    var log_likelihood: F64? = none
+    implied = series.exposure(rates) else {
+      if observed.is_empty() { observed = evidence.observations() }
+      whole = exposure.expected(rates, observed)
+      log_likelihood = whole.log_likelihood
+      whole.by_state
+    }
+
     next = next_rates(scale, implied, fleet_rate)
     rounds += 1
     point = logarithms(rates)
     image = logarithms(next)
     is_settled = every i in 0..point.size { (image[i] - point[i]).abs() <= settled_change }
     if is_settled or rounds >= max_rounds {
-      return Fit { rates, exposure: implied, rounds, is_settled }
+      likelihood = log_likelihood else series.log_likelihood(rates)
+      last = Exposure { by_state: implied, log_likelihood: likelihood }
+      return Fit { rates, exposure: last, rounds, is_settled }
     }
 
     rates = from_logarithms(scale, accelerator.propose(point, image))
@@ -58,12 +69,12 @@ fn crude_rate(evidence: Evidence) -> F64 {
 // What one part did at one grade, whatever the other parts' grades were.
 pub data GradeExposure { years: F64 = 0.0, moves: F64 = 0.0 }
 
-pub fn at_grade(scale: Scale, implied: Exposure, part: Part, grade: Grade) -> GradeExposure {
+pub fn at_grade(scale: Scale, implied: [StateExposure], part: Part, grade: Grade) -> GradeExposure {
   var total = GradeExposure {}
   for state, condition in scale.conditions() {
     if condition.grade(part) != grade { continue }
-    total.years += implied.by_state[state].years
-    total.moves += implied.by_state[state].moves[Int(part)]
+    total.years += implied[state].years
+    total.moves += implied[state].moves[Int(part)]
   }
 
   total
@@ -73,14 +84,14 @@ fn blend(moves: F64, years: F64, prior_rate: F64, prior_moves: F64) -> F64 {
   (moves + prior_moves) / (years + prior_moves / prior_rate)
 }
 
-fn next_rates(scale: Scale, implied: Exposure, fleet_rate: F64) -> Rates {
+fn next_rates(scale: Scale, implied: [StateExposure], fleet_rate: F64) -> Rates {
   averages = Part.all.map(part => List.filled_by(scale.worst - 1, i => {
     total = at_grade(scale, implied, part, i + 1)
     blend(total.moves, total.years, fleet_rate, grade_prior_moves)
   }))
 
   Rates.new(scale, (condition, part) => {
-    own = implied.by_state[scale.state(condition)]
+    own = implied[scale.state(condition)]
     average = averages[Int(part)][condition.grade(part) - 1]
     blend(own.moves[Int(part)], own.years, average, state_prior_moves)
   })

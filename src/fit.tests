@@ -93,7 +93,7 @@ fn expect_to_settle(sightings: [Sighting]) {
   evidence = evidence_of(histories)
   fitted = fit(scale, evidence)
   expect fitted.is_settled
-  next = next_rates(scale, fitted.exposure, crude_rate(evidence))
+  next = next_rates(scale, fitted.exposure.by_state, crude_rate(evidence))
   for state in 0..27 {
     rate = next.leaving(state)
     expect fitted.rates.leaving(state).is_near(rate, 1e-6 * rate)

@@ -78,7 +78,7 @@ pub fn fit_summary(fitted: Fit) -> Text {
   var rows: List<List<Text>> = [["Part", "grade", "moves", "wagon-years", "years per move"]]
   for part in Part.all {
     for grade in 1..scale.worst {
-      seen = fit.at_grade(scale, fitted.exposure, part, grade)
+      seen = fit.at_grade(scale, fitted.exposure.by_state, part, grade)
 
       // The moves add up to a whole number, apart from rounding.
       stay = if seen.moves < 0.5 { "no evidence" } else { (seen.years / seen.moves).to_fixed(2) }

@@ -57,7 +57,7 @@ pub fn evidence_of(histories: [History]) -> Evidence {
 }
 
 // Pairs between any two conditions, over gaps of a few days, weeks or years. Some repeat.
-pub fn random_evidence(scale: Scale, kinds: Int, seed: Int) -> Evidence {
+pub fn random_evidence(scale: Scale, kinds: Int, seed: Int, longest_days: Int = 3650) -> Evidence {
   var rng = random.new(seed), histories = List<History>()
   for _ in 0..kinds {
     from = scale.condition(rng.below(scale.state_count()))
@@ -67,7 +67,7 @@ pub fn random_evidence(scale: Scale, kinds: Int, seed: Int) -> Evidence {
       to = to.with_grade(part, min(from.grade(part) + moves, scale.worst))
     }
 
-    days = 1 + rng.below([3, 64, 900, 3650][rng.below(4)])
+    days = 1 + rng.below(min([3, 64, 900, 3650][rng.below(4)], longest_days))
     histories.grow_by(1 + rng.below(3), History.new("A", [seen(0, from), seen(days, to)], []))
   }
 

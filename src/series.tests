@@ -1,0 +1,36 @@
+import ./records { History }
+import ./samples { evidence_of, random_evidence, random_rates, seen }
+
+fn expect_to_agree(rates: Rates, evidence: Evidence) {
+  whole = exposure.expected(rates, evidence.observations())
+  series = Series.new(rates.scale, evidence)
+  by_state = series.exposure(rates) else panic("these rates suit a series")
+  for state, plain in whole.by_state {
+    expect by_state[state].years.is_near(plain.years, 1e-10 * plain.years)
+    for part, moves in plain.moves {
+      expect by_state[state].moves[part].is_near(moves, 1e-10 * moves)
+    }
+  }
+
+  expect series.log_likelihood(rates).is_near(whole.log_likelihood, 1e-8)
+}
+
+type FewGrades = Int where 2 <= it <= 3
+
+test "the series agree with whole matrices" (seed: u32, kinds: u8, worst: FewGrades) {
+  rates = random_rates(worst, [0.001, 1.5, 12.0][Int(seed) % 3], seed)
+  expect_to_agree(rates, random_evidence(rates.scale, kinds % 24, seed))
+}
+
+test "they agree when stages have several blocks, and a job has several bundles" {
+  set_time_limit(120s)
+  rates = random_rates(each(2, 6), 1.5, 1)
+  expect_to_agree(rates, random_evidence(rates.scale, 600, 1, longest_days: 12))
+}
+
+test "too many ticks, or a chance that's too small, are left to whole matrices" {
+  scale = Scale { worst: 2 }
+  rate = each(14.0, 1e-85, 1e-200)
+  wagon = History.new("A", [seen(0, scale.condition(0)), seen(3650, scale.condition(7))], [])
+  expect Series.new(scale, evidence_of([wagon])).exposure(Rates.new(scale, (_, _) => rate)) is none
+}
