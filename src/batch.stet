@@ -108,3 +108,33 @@ pub inline fn Batch.each_row(self, shard: ShardId, visit: fn([u8], Row)) {
     at += id_size
   }
 }
+
+// Makes batches of rows that come one at a time.
+pub type Packer {
+  fact_bits: Int,
+  ids: List<u8> = [],
+  rows: List<Row> = [],
+  batches: List<Batch> = [],
+}
+
+const rows_per_batch = 20_000
+
+pub fn Packer.new(fact_bits: Int) -> Packer { Packer { fact_bits } }
+
+pub fn Packer.add(edit self, id: Str, fact: Fact) {
+  if @rows.size == rows_per_batch { @close_batch() }
+  @rows.push(Row { fact, id_start: @ids.size, id_size: id.size })
+  @ids.extend(id)
+}
+
+fn Packer.close_batch(edit self) {
+  @ids.grow_by(padding, 0)
+  @batches.push(Batch.of(@ids, @rows, @fact_bits))
+  @ids.clear()
+  @rows.clear()
+}
+
+pub fn Packer.finish(take self) -> List<Batch> {
+  @close_batch()
+  take @batches
+}

@@ -2,7 +2,8 @@
 // in.
 import sorted/numbers
 import ./condition { Condition, State, widest }
-import ./pairs { Course, Reason, Tally, Wear }
+import ./ledger { Shard }
+import ./pairs { Course, Reason, Rules, Tally, Wear }
 
 // How many pairs of inspections showed the same wear.
 pub data Observation { wear: Wear, count: Int }
@@ -34,6 +35,21 @@ pub fn Evidence.of(tally: Tally) -> Evidence {
   }
 
   Evidence { pages: [Page { courses, bounds }], excluded: tally.excluded, moves, days }
+}
+
+pub fn Evidence.in_shard(shard: Shard, rules: Rules) -> Evidence {
+  var tally = Tally.with_room(shard.inspection_count())
+  shard.each_history((_, history) => tally.add_pairs(history, rules))
+  Evidence.of(tally)
+}
+
+pub fn Evidence.empty() -> Evidence { Evidence {} }
+
+pub fn Evidence.add(edit self, take other: Evidence) {
+  for reason, count in other.excluded { @excluded[reason] += count }
+  @moves += other.moves
+  @days += other.days
+  @pages.append(take other.pages)
 }
 
 pub fn Evidence.used_count(self) -> Int { @pages.sum(page => page.courses.size) }

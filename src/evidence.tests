@@ -1,8 +1,7 @@
 import time { DayNumber }
 import ./condition { Part }
-import ./pairs { Rules }
 import ./records { History }
-import ./samples { seen }
+import ./samples { seen, tally }
 
 test "each used pair comes back as it went in" (sightings: List<(DayNumber, Condition)>) {
   rules = Rules { same_day: :unknown, max_gap: Int.max_value() }
@@ -20,7 +19,7 @@ test "each used pair comes back as it went in" (sightings: List<(DayNumber, Cond
     }
   }
 
-  found = Evidence.of(pairs.tally(histories, rules))
+  found = Evidence.of(tally(histories, rules))
   expect found.moves == moves and found.days == days
   expect found.observations() == counts
     .map((wear, count) => Observation { wear, count })

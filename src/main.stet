@@ -13,6 +13,7 @@ import ./fit { NoWear }
 import ./fleet
 import ./forecast { Forecaster, Hours, Policy, TooLarge, Workshop }
 import ./input { InputError }
+import ./ledger { Ledger }
 import ./pairs { Days, Rules, SameDay }
 import ./prices { Amount, Prices }
 import ./rates { Rates, days_per_year }
@@ -92,21 +93,32 @@ fn note(text: Str) {
   if not text.is_empty() { io.print_error(text.trim_end()) }
 }
 
-fn load_histories(inspections: cli.File, repairs: cli.File, scale: Scale) -> List<History> {
-  histories = records.histories(
-    load(inspections, text => records.read_inspections(text, scale)),
-    load(repairs, text => records.read_repairs(text)),
-  )
-  note(report.stray_repairs_warning(histories))
-  histories
+fn load_ledger(inspections: cli.File, repairs: cli.File, scale: Scale) -> Ledger {
+  Ledger {
+    inspections: load(inspections, text => records.pack_inspections(text, scale)),
+    repairs: load(repairs, text => records.pack_repairs(text)),
+  }
 }
 
 fn FitOptions.rules(self) -> Rules { Rules { same_day: @same_day, max_gap: @max_gap } }
 
+fn load_evidence(options: FitOptions, scale: Scale) -> Evidence {
+  rules = options.rules()
+  shards = load_ledger(options.inspections, options.repairs, scale)
+    .map_shards(shard => (Evidence.in_shard(shard, rules), shard.strays()))
+  var all = Evidence.empty(), strays = List<Text>()
+  for (found, ids) in take shards {
+    all.add(found)
+    strays.append(ids)
+  }
+
+  note(report.stray_repairs_warning(strays))
+  all
+}
+
 fn run_fit(options: FitOptions) {
   scale = Scale { worst: options.grades }
-  histories = load_histories(options.inspections, options.repairs, scale)
-  tally = Evidence.of(pairs.tally(histories, options.rules()))
+  tally = load_evidence(options, scale)
   note(report.tally_summary(tally))
   fitted = fit.fit(scale, tally) catch e {
     message = match e {
@@ -119,6 +131,15 @@ fn run_fit(options: FitOptions) {
 
   note("\n" + report.fit_summary(fitted))
   print(fitted.rates.to_csv())
+}
+
+fn load_histories(inspections: cli.File, repairs: cli.File, scale: Scale) -> List<History> {
+  histories = records.histories(
+    load(inspections, text => records.read_inspections(text, scale)),
+    load(repairs, text => records.read_repairs(text)),
+  )
+  note(report.stray_repairs_warning(records.strays(histories)))
+  histories
 }
 
 fn run_pairs(options: FitOptions) {

@@ -66,7 +66,7 @@ spec fn is_fair(
 }
 
 // The verdict on the pair that starts at this inspection.
-fn judge(history: History, first: Size, rules: Rules) -> Verdict {
+inline fn judge(history: History, first: Size, rules: Rules) -> Verdict {
   require first + 1 < history.inspections.size
 
   claim is_fair(
@@ -148,24 +148,21 @@ inline fn Tally.add(edit self, verdict: Verdict) {
   }
 }
 
-spec fn pair_count(histories: [History]) -> Int {
-  histories.sum(history => max(history.inspections.size - 1, 0))
+pub fn Tally.with_room(pair_count: Size) -> Tally {
+  claim result.total() == 0
+
+  var used = List<PackedWear>()
+  used.reserve(pair_count)
+  Tally { used }
 }
 
-pub fn tally(histories: [History], rules: Rules) -> Tally {
+pub fn Tally.add_pairs(edit self, history: History, rules: Rules) {
   // Every pair is counted, and only once.
-  claim result.total() == pair_count(histories)
+  claim @total() == (old self).total() + max(history.inspections.size - 1, 0)
 
-  var counts = Tally {}
-  for wagons_done, history in histories {
-    invariant counts.total() == pair_count(histories[..wagons_done])
+  for first in 0..history.inspections.size - 1 {
+    invariant @total() == (old self).total() + first
 
-    for pairs_done, verdict in verdicts(history, rules) {
-      invariant counts.total() == pair_count(histories[..wagons_done]) + pairs_done
-
-      counts.add(verdict)
-    }
+    @add(judge(history, first, rules))
   }
-
-  counts
 }

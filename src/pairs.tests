@@ -1,5 +1,6 @@
 import ./condition { Grade }
 import ./evidence { Evidence }
+import ./samples { tally }
 
 const usual = Rules { same_day: :unknown, max_gap: 100 }
 

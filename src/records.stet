@@ -1,7 +1,9 @@
 // The firm's inspections and repairs, read from CSV and gathered into a history for each wagon.
 import csv
 import time { Date, DayNumber }
+import ./batch { Batch, Fact, Packer }
 import ./condition { Condition, Grade, Part, Scale }
+import ./facts { Kind }
 import ./input
 
 pub type WagonId = Text where not it.is_empty(), "can't be blank"
@@ -57,6 +59,27 @@ pub fn History.new(
   History { wagon, inspections, repairs }
 }
 
+// Replaces the records, and keeps their memory.
+pub inline fn History.unpack(edit self, inspections: [Fact], repairs: [Fact]) {
+  @inspections.clear()
+  var is_rising = true, last_day = Int.min_value()
+  for fact in inspections {
+    inspection = facts.to_inspection(fact)
+    is_rising = is_rising & (inspection.day > last_day)
+    last_day = inspection.day
+    @inspections.push(inspection)
+  }
+
+  if not is_rising {
+    @inspections.sort_by(inspection => inspection.day)
+    mark_contradictions(edit @inspections)
+  }
+
+  @repairs.clear()
+  for fact in repairs { @repairs.push(facts.to_repair(fact)) }
+  @repairs.sort_by(repair => repair.day)
+}
+
 // Whether any repair is dated from `first_day` to `last_day`, including both.
 pub fn History.has_repair(self, first_day: Int, last_day: Int) -> Bool {
   claim result == any repair in @repairs { first_day <= repair.day <= last_day }
@@ -86,8 +109,7 @@ data RepairRow { wagon: WagonId, date: Date, part: Part }
 InspectionRow is csv.Csv
 RepairRow is csv.Csv
 
-pub fn read_inspections(text: Str, scale: Scale) -> Map<Text, List<Inspection>> {
-  var by_wagon = Map<Text, List<Inspection>>()
+fn each_inspection(text: Str, scale: Scale, handle: fn(Str, Inspection)) {
   input.each_row<InspectionRow>(text, (row, line) => {
     day = row.date.day_number()
     inspection = Inspection { day, line, wheels: row.wheels, brakes: row.brakes, body: row.body }
@@ -100,9 +122,28 @@ pub fn read_inspections(text: Str, scale: Scale) -> Map<Text, List<Inspection>> 
       }
     }
 
-    by_wagon.get_or_insert(row.wagon, []).push(inspection)
+    handle(row.wagon, inspection)
+  })
+}
+
+pub fn pack_inspections(text: Str, scale: Scale) -> List<Batch> {
+  var packer = Packer.new(Kind.inspections.fact_bits)
+  each_inspection(text, scale, (wagon, seen) => packer.add(wagon, facts.of_inspection(seen)))
+  packer.finish()
+}
+
+pub fn pack_repairs(text: Str) -> List<Batch> {
+  var packer = Packer.new(Kind.repairs.fact_bits)
+  input.each_row<RepairRow>(text, (row, _) => {
+    packer.add(row.wagon, facts.of_day(row.date.day_number()) | facts.of_part(row.part))
   })
 
+  packer.finish()
+}
+
+pub fn read_inspections(text: Str, scale: Scale) -> Map<Text, List<Inspection>> {
+  var by_wagon = Map<Text, List<Inspection>>()
+  each_inspection(text, scale, (wagon, seen) => by_wagon.get_or_insert(wagon, []).push(seen))
   by_wagon
 }
 
@@ -130,4 +171,9 @@ pub fn histories(
   for wagon, repaired in take repairs { all.push(History.new(wagon, [], repaired)) }
   all.sort_by(history => history.wagon[..])
   all
+}
+
+// The wagons that have repairs but no inspections.
+pub fn strays(all: [History]) -> List<Text> {
+  all.filter(history => history.inspections.is_empty()).map(history => history.wagon)
 }

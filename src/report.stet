@@ -64,11 +64,10 @@ pub fn tally_summary(tally: Evidence) -> Text {
 }
 
 // A repair whose wagon is misspelled would be missed in that wagon's pairs, so this points it out.
-pub fn stray_repairs_warning(histories: [History]) -> Text {
-  stray = histories.first_where(history => history.inspections.is_empty()) else return ""
-  count = histories.count(history => history.inspections.is_empty())
-  wagons = count.with_noun("wagon has", "wagons have")
-  id = printf.replace_control_chars(stray.wagon)
+pub fn stray_repairs_warning(strays: [Text]) -> Text {
+  first = strays.min() else return ""
+  wagons = strays.size.with_noun("wagon has", "wagons have")
+  id = printf.replace_control_chars(first)
   "warning: {wagons} repairs but no inspections. Check the spelling of \"{id}\".\n"
 }
 

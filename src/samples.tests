@@ -2,7 +2,7 @@
 import random
 import ./condition { Condition, Part, Scale, WorstGrade }
 import ./evidence { Evidence }
-import ./pairs { Rules }
+import ./pairs { Rules, Tally }
 import ./rates { Rates }
 import ./records { History, Inspection }
 
@@ -52,8 +52,14 @@ pub const prices_csv = """
   body,3,5000,55,90,4000
   """
 
+pub fn tally(histories: [History], rules: Rules) -> Tally {
+  var counts = Tally.with_room(0)
+  for history in histories { counts.add_pairs(history, rules) }
+  counts
+}
+
 pub fn evidence_of(histories: [History]) -> Evidence {
-  Evidence.of(pairs.tally(histories, Rules { same_day: :inspection_first, max_gap: 3650 }))
+  Evidence.of(tally(histories, Rules { same_day: :inspection_first, max_gap: 3650 }))
 }
 
 // Pairs between any two conditions, over gaps of a few days, weeks or years. Some repeat.

@@ -1,0 +1,48 @@
+import time { Date }
+import ./condition { Grade, Part, widest }
+import ./records { Inspection }
+
+fn cell(grade: Grade?) -> Text {
+  if grade is some(given) { "{given}" } else { "" }
+}
+
+// Most dates are close together, so that they often collide.
+fn date(day: DayNumber) -> Date {
+  Date.from_day_number(if day % 5 == 0 { day } else { day % 7 })
+}
+
+test "the ledger has the histories that the plain reader finds" (
+  seen: List<(u8, DayNumber, [Grade?; 3])>,
+  mended: List<(u8, DayNumber, Part)>,
+) {
+  var inspections = "wagon,date,wheels,brakes,body\n", repairs = "wagon,date,part\n"
+  for (wagon, day, grades) in seen {
+    inspections.add("W{wagon % 3},{date(day)},{grades.map(grade => cell(grade)).join(",")}\n")
+  }
+
+  for (wagon, day, part) in mended { repairs.add("W{wagon % 5},{date(day)},{part.name}\n") }
+
+  plain =
+    records.histories(records.read_inspections(inspections, widest), records.read_repairs(repairs))
+  ledger = Ledger {
+    inspections: records.pack_inspections(inspections, widest),
+    repairs: records.pack_repairs(repairs),
+  }
+
+  found = ledger
+    .map_shards(shard => {
+      var histories = List<(Text, History)>()
+      shard.each_history((wagon, history) => histories.push((shard.id(wagon), history)))
+      histories
+    })
+    .flatten()
+    .sorted_by(one => one.0[..])
+
+  expect found.size == plain.size
+  for i, (id, history) in found {
+    expect id == plain[i].wagon and history.repairs == plain[i].repairs
+    expect history.inspections == plain[i].inspections.map(one => Inspection { ..one, line: 0 })
+  }
+
+  expect ledger.map_shards(shard => shard.strays()).flatten().sorted() == records.strays(plain)
+}
