@@ -1,31 +1,11 @@
 // The wagons that are on lease when a forecast starts, and the condition that they're probably in.
-import csv
 import time { Date, YearMonth }
 import ./condition { Grade, Part, Scale }
 import ./exponential { Exponential }
-import ./input
 import ./pairs { Rules, SameDay }
 import ./rates { Rates, days_per_year }
 import ./records { History, WagonId }
 import ./spread { Spread }
-
-data LeaseRow { wagon: WagonId, lease_end: Date }
-
-LeaseRow is csv.Csv
-
-// Returns the date on which each wagon's lease ends.
-pub fn read_leases(text: Str) -> Map<Text, Date> {
-  var leases = Map<Text, Date>()
-  input.each_row<LeaseRow>(text, (row, line) => {
-    if leases.has(row.wagon) {
-      fail input.invalid_line(line, "{row.wagon} has a lease already")
-    }
-
-    leases[row.wagon] = row.lease_end
-  })
-
-  leases
-}
 
 // The wagons whose leases end in the same month.
 pub data Cohort {

@@ -1,5 +1,6 @@
 import ./condition { Condition }
-import ./records
+import ./input
+import ./records { read_leases }
 import ./samples { random_rates }
 
 const scale = Scale { worst: 3 }

@@ -8,18 +8,24 @@ pub fn invalid_line(line: Int, message: Str) -> InputError {
   InputError { message: "line {line}: {message}" }
 }
 
+// A reader that has read the header.
+pub fn reader(text: Str) -> csv.Reader {
+  var rows = csv.named_reader(text, ',')
+  rows.rename_columns(name => name.trim().lower_ascii())
+  rows
+}
+
 // Calls `handle` with each row and the line that it starts on. Columns are found by their names,
 // other columns are ignored, and so are spaces around a cell.
 pub fn each_row<T: csv.Csv + Owned>(text: Str, handle: fn(T, Int) fails InputError) {
   {
-    var reader = csv.named_reader(text, ',')
-    reader.rename_columns(name => name.trim().lower_ascii())
+    var rows = reader(text)
     for name in csv.column_names<T>() {
-      if not reader.names.has(name) { fail InputError { message: "there's no column \"{name}\"" } }
+      if not rows.names.has(name) { fail InputError { message: "there's no column \"{name}\"" } }
     }
 
-    while reader.next() {
-      handle(reader.decode<T>(csv.RecordOptions { trim_cells: true }), reader.line)
+    while rows.next() {
+      handle(rows.decode<T>(csv.RecordOptions { trim_cells: true }), rows.line)
     }
   } catch e {
     match e {

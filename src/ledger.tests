@@ -25,8 +25,8 @@ test "the ledger has the histories that the plain reader finds" (
   plain =
     records.histories(records.read_inspections(inspections, widest), records.read_repairs(repairs))
   ledger = Ledger {
-    inspections: records.pack_inspections(inspections, widest),
-    repairs: records.pack_repairs(repairs),
+    inspections: records.pack(inspections, :inspections, widest),
+    repairs: records.pack(repairs, :repairs, widest),
   }
 
   found = ledger

@@ -1,20 +1,24 @@
-// The command line. Only this module reads files or prints, and no command writes a file.
+// The command line. Only this module prints, only it and pieces.stet read files, and no command
+// writes one.
 import cli
 import io
 import system
 import time { YearMonth }
 import ./advice
+import ./batch { Batch }
 import ./capacity
 import ./condition { Condition, Scale, WorstGrade }
 import ./evidence { Evidence }
 import ./exponential { Exponential }
 import ./exposure { TooUnlikely }
+import ./facts { Kind }
 import ./fit { NoWear }
 import ./fleet
 import ./forecast { Forecaster, Hours, Policy, TooLarge, Workshop }
 import ./input { InputError }
 import ./ledger { Ledger }
 import ./pairs { Days, Rules, SameDay }
+import ./pieces
 import ./prices { Amount, Prices }
 import ./rates { Rates, days_per_year }
 import ./records { History }
@@ -93,19 +97,19 @@ fn note(text: Str) {
   if not text.is_empty() { io.print_error(text.trim_end()) }
 }
 
-fn load_ledger(inspections: cli.File, repairs: cli.File, scale: Scale) -> Ledger {
-  Ledger {
-    inspections: load(inspections, text => records.pack_inspections(text, scale)),
-    repairs: load(repairs, text => records.pack_repairs(text)),
-  }
+fn load_rows(file: cli.File, kind: Kind, scale: Scale) -> List<Batch> {
+  pieces.read(file.path(), kind, scale) else load(file, text => records.pack(text, kind, scale))
 }
 
 fn FitOptions.rules(self) -> Rules { Rules { same_day: @same_day, max_gap: @max_gap } }
 
 fn load_evidence(options: FitOptions, scale: Scale) -> Evidence {
   rules = options.rules()
-  shards = load_ledger(options.inspections, options.repairs, scale)
-    .map_shards(shard => (Evidence.in_shard(shard, rules), shard.strays()))
+  shards = Ledger {
+    inspections: load_rows(options.inspections, :inspections, scale),
+    repairs: load_rows(options.repairs, :repairs, scale),
+  }.map_shards(shard => (Evidence.in_shard(shard, rules), shard.strays()))
+
   var all = Evidence.empty(), strays = List<Text>()
   for (found, ids) in take shards {
     all.add(found)
@@ -165,7 +169,7 @@ fn load_plan(options: PlanOptions) -> Plan {
   start = options.from
   rates = load(options.rates, text => Rates.from_csv(text))
   prices = load(options.prices, text => Prices.from_csv(text, rates.scale))
-  leases = load(options.leases, text => fleet.read_leases(text))
+  leases = load(options.leases, text => records.read_leases(text))
   histories = load_histories(options.inspections, options.repairs, rates.scale)
   note(report.unordered_repairs_warning(histories, options.same_day))
   rules = Rules { same_day: options.same_day, max_gap: options.max_gap }

@@ -126,21 +126,6 @@ fn each_inspection(text: Str, scale: Scale, handle: fn(Str, Inspection)) {
   })
 }
 
-pub fn pack_inspections(text: Str, scale: Scale) -> List<Batch> {
-  var packer = Packer.new(Kind.inspections.fact_bits)
-  each_inspection(text, scale, (wagon, seen) => packer.add(wagon, facts.of_inspection(seen)))
-  packer.finish()
-}
-
-pub fn pack_repairs(text: Str) -> List<Batch> {
-  var packer = Packer.new(Kind.repairs.fact_bits)
-  input.each_row<RepairRow>(text, (row, _) => {
-    packer.add(row.wagon, facts.of_day(row.date.day_number()) | facts.of_part(row.part))
-  })
-
-  packer.finish()
-}
-
 pub fn read_inspections(text: Str, scale: Scale) -> Map<Text, List<Inspection>> {
   var by_wagon = Map<Text, List<Inspection>>()
   each_inspection(text, scale, (wagon, seen) => by_wagon.get_or_insert(wagon, []).push(seen))
@@ -155,6 +140,46 @@ pub fn read_repairs(text: Str) -> Map<Text, List<Repair>> {
   })
 
   by_wagon
+}
+
+data LeaseRow { wagon: WagonId, lease_end: Date }
+
+LeaseRow is csv.Csv
+
+// Returns the date on which each wagon's lease ends.
+pub fn read_leases(text: Str) -> Map<Text, Date> {
+  var leases = Map<Text, Date>()
+  input.each_row<LeaseRow>(text, (row, line) => {
+    if leases.has(row.wagon) {
+      fail input.invalid_line(line, "{row.wagon} has a lease already")
+    }
+
+    leases[row.wagon] = row.lease_end
+  })
+
+  leases
+}
+
+// Reads any of the three files into packed rows.
+pub fn pack(text: Str, kind: Kind, scale: Scale, first_rank: Size = 0) -> List<Batch> {
+  var packer = Packer.new(kind.fact_bits)
+  match kind {
+    :inspections => each_inspection(text, scale, (wagon, seen) => {
+      packer.add(wagon, facts.of_inspection(seen))
+    })
+    :repairs => input.each_row<RepairRow>(text, (row, _) => {
+      packer.add(row.wagon, facts.of_day(row.date.day_number()) | facts.of_part(row.part))
+    })
+    :leases => {
+      var rank = first_rank
+      for wagon, end in read_leases(text) {
+        packer.add(wagon, facts.of_day(end.day_number()) | facts.of_rank(rank))
+        rank += 1
+      }
+    }
+  }
+
+  packer.finish()
 }
 
 // A history for each wagon that's in either file, in order of their ids.
