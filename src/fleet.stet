@@ -1,10 +1,8 @@
 // The wagons that are on lease when a forecast starts, and the condition that they're probably in.
-import time { Date, YearMonth }
-import ./condition { Grade, Part, Scale }
+import ./census { Census, Known, Trail, Trailed }
+import ./condition { Part, Scale }
 import ./exponential { Exponential }
-import ./pairs { Rules, SameDay }
 import ./rates { Rates, days_per_year }
-import ./records { History, WagonId }
 import ./spread { Spread }
 
 // The wagons whose leases end in the same month.
@@ -22,23 +20,25 @@ pub data Fleet {
 // This leased wagon has had no inspection of all three parts before the forecast starts.
 pub data NeverInspected { wagon: Text }
 
-// Records that are dated in the month `start` or later are ignored.
-pub fn at_start(
-  start: YearMonth,
-  leases: Map<Text, Date>,
-  histories: [History],
-  rates: Rates,
-  rules: Rules,
-) -> Fleet {
-  start_day = start.first_day().day_number()
-  position_by_wagon = Map.of_pairs(List.filled_by(histories.size, i => (histories[i].wagon, i)))
-  var trails_by_months = Map<Int, List<Trail>>(), gaps = Gaps {}
-  for wagon, end in leases {
-    months = start.months_until(end.year_month()) + 1
-    if months < 1 { continue }
-    history = histories[position_by_wagon.get(wagon) else fail NeverInspected { wagon }]
-    trails_by_months.get_or_insert(months, []).push(trail(history, start_day, rules.same_day))
-    gaps.add(history, start_day, rules.max_gap)
+// Of several wagons that were never inspected, the first in the file of leases is named.
+pub fn at_start(start_day: Int, shards: [Census], rates: Rates) -> Fleet {
+  uninspected = shards.flat_map(shard => shard.uninspected)
+  if uninspected.min_by(one => one.lease_rank) is some(first) {
+    fail NeverInspected { wagon: first.wagon }
+  }
+
+  var trails_by_months = Map<Int, List<Trail>>()
+  for shard in shards {
+    for Trailed { months, trail } in shard.trailed {
+      trails_by_months.get_or_insert(months, []).push(trail)
+    }
+
+    for seen in shard.sightings {
+      condition = rates.scale.condition(seen.state)
+      trails_by_months.get_or_insert(seen.months, []).push(Part.all.map(part => {
+        Known { day: start_day - seen.days, turn: 0, grade: condition.grade(part), part }
+      }))
+    }
   }
 
   var daily = Exponential.new(rates, 1.0 / days_per_year), cohorts = List<Cohort>()
@@ -49,51 +49,10 @@ pub fn at_start(
   }
 
   cohorts.sort_by(cohort => cohort.months)
-  mean_gap_days = if gaps.count > 0 { F64(gaps.days) / F64(gaps.count) } else { none }
+  gap_count = shards.sum(shard => shard.gaps.count)
+  gap_days = shards.sum(shard => shard.gaps.days)
+  mean_gap_days = if gap_count > 0 { F64(gap_days) / F64(gap_count) } else { none }
   Fleet { cohorts, mean_gap_days }
-}
-
-data Gaps { count: Int = 0, days: Int = 0 }
-
-fn Gaps.add(edit self, history: History, start_day: Int, max_gap: Int) {
-  for i in 1..history.inspections.size {
-    day = history.inspections[i].day
-    days = day - history.inspections[i - 1].day
-    if day < start_day and 1 <= days <= max_gap {
-      @count += 1
-      @days += days
-    }
-  }
-}
-
-// A part was seen at this grade, or was restored to it. `turn` orders those of one day.
-data Known { day: Int, turn: Int, grade: Grade, part: Part }
-
-// What is known of a wagon, in order, from its last inspection of all three parts on.
-type Trail = List<Known> where not it.is_empty()
-
-// Where the records leave doubt, the worse grade comes last, so that demand isn't understated.
-fn trail(history: History, start_day: Int, same_day: SameDay) -> Trail {
-  full = history.inspections.last_where(
-    seen => seen.day < start_day and seen.condition() is not none
-  ) else fail NeverInspected { wagon: history.wagon }
-  repair_turn = if same_day == :inspection_first { 1 } else { -1 }
-  var known = List<Known>()
-  for inspection in history.inspections {
-    if not (full.day <= inspection.day < start_day) { continue }
-    for part in Part.all {
-      grade = inspection.grade(part) else continue
-      known.push(Known { day: inspection.day, turn: 0, grade, part })
-    }
-  }
-
-  for repair in history.repairs {
-    if not (full.day <= repair.day < start_day) { continue }
-    known.push(Known { day: repair.day, turn: repair_turn, grade: 1, part: repair.part })
-  }
-
-  known.sort_by(fact => (fact.day, fact.turn, fact.grade))
-  known
 }
 
 fn last_day(trail: Trail) -> Int { trail[trail.size - 1].day }

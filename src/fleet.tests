@@ -1,5 +1,8 @@
+import time { YearMonth }
 import ./condition { Condition }
 import ./input
+import ./ledger { Ledger }
+import ./pairs { Rules, SameDay }
 import ./records { read_leases }
 import ./samples { random_rates }
 
@@ -13,12 +16,15 @@ fn fleet(
   rates: Rates,
   same_day: SameDay = :unknown,
 ) -> Fleet {
-  histories = records.histories(
-    records.read_inspections("wagon,date,wheels,brakes,body\n" + inspections, scale),
-    records.read_repairs("wagon,date,part\n" + repairs),
-  )
+  ledger = Ledger {
+    inspections: records.pack("wagon,date,wheels,brakes,body\n" + inspections, :inspections, scale),
+    repairs: records.pack("wagon,date,part\n" + repairs, :repairs, scale),
+    leases: records.pack("wagon,lease_end\n" + leases, :leases, scale),
+  }
+
   rules = Rules { same_day, max_gap: 1000 }
-  at_start(january, read_leases("wagon,lease_end\n" + leases), histories, rates, rules)
+  shards = ledger.map_shards(shard => Census.of(shard, january, scale, rules))
+  at_start(january.first_day().day_number(), shards, rates)
 }
 
 fn no_wear() -> Rates { Rates.new(scale, (_, _) => 0.0) }
@@ -91,6 +97,17 @@ test "a leased wagon with no full inspection is refused, and not left out" {
   expect read_leases("wagon,lease_end\nA,2027-01-01\nA,2028-01-01") fails input.InputError {
     message: "line 3: A has a lease already",
   }
+}
+
+test "of several such wagons, the first in the file of leases is named" {
+  first = each("A", "B", "C", "D")
+  leases = ["{first}", "E", "F", "G"].map(wagon => "{wagon},2027-01-01").join("\n")
+  _ = fleet(leases, "", "", no_wear()) catch NeverInspected(e) {
+    expect e.wagon == first
+    return
+  }
+
+  expect false
 }
 
 test "the mean gap leaves out repeats, gaps that are too long, and the forecast's own months" {

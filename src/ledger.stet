@@ -35,6 +35,16 @@ pub fn Ledger.map_shards<T: Owned>(self, sum_up: pure fn(Shard) -> T) -> List<T>
   found
 }
 
+pub fn has_repeated_wagon(leases: [Batch]) -> Bool {
+  parallel
+    .filled_by(shard_count, id => {
+      var roster = Roster.new()
+      row_count = roster.gather(leases, id).size()
+      row_count > roster.size()
+    })
+    .has(true)
+}
+
 pub fn Shard.wagon_count(self) -> Size { @roster.size() }
 
 pub fn Shard.inspection_count(self) -> Size { @inspections.size() }

@@ -7,6 +7,7 @@ import time { YearMonth }
 import ./advice
 import ./batch { Batch }
 import ./capacity
+import ./census { Census }
 import ./condition { Condition, Scale, WorstGrade }
 import ./evidence { Evidence }
 import ./exponential { Exponential }
@@ -21,7 +22,7 @@ import ./pairs { Days, Rules, SameDay }
 import ./pieces
 import ./prices { Amount, Prices }
 import ./rates { Rates, days_per_year }
-import ./records { History }
+import ./records
 import ./report
 
 // Learns how freight wagons wear, and forecasts their repairs.
@@ -137,17 +138,13 @@ fn run_fit(options: FitOptions) {
   print(fitted.rates.to_csv())
 }
 
-fn load_histories(inspections: cli.File, repairs: cli.File, scale: Scale) -> List<History> {
+fn run_pairs(options: FitOptions) {
+  scale = Scale { worst: options.grades }
   histories = records.histories(
-    load(inspections, text => records.read_inspections(text, scale)),
-    load(repairs, text => records.read_repairs(text)),
+    load(options.inspections, text => records.read_inspections(text, scale)),
+    load(options.repairs, text => records.read_repairs(text)),
   )
   note(report.stray_repairs_warning(records.strays(histories)))
-  histories
-}
-
-fn run_pairs(options: FitOptions) {
-  histories = load_histories(options.inspections, options.repairs, Scale { worst: options.grades })
   print(report.pairs_csv(histories, options.rules()))
 }
 
@@ -165,15 +162,25 @@ fn run_chances(options: ChancesOptions) {
 // All that's needed to forecast any policy.
 data Plan { forecaster: Forecaster, capacity: List<Hours>, premises: Text }
 
+fn load_census(options: PlanOptions, scale: Scale) -> List<Census> {
+  leases = load_rows(options.leases, :leases, scale)
+  inspections = load_rows(options.inspections, :inspections, scale)
+  repairs = load_rows(options.repairs, :repairs, scale)
+  rules = Rules { same_day: options.same_day, max_gap: options.max_gap }
+  shards = Ledger { inspections, repairs, leases }.map_shards(
+    shard => Census.of(shard, options.from, scale, rules)
+  )
+  note(report.stray_repairs_warning(shards.flat_map(shard => shard.strays)))
+  if shards.any(shard => shard.has_unordered_repair) { note(report.unordered_repairs_warning) }
+  shards
+}
+
 fn load_plan(options: PlanOptions) -> Plan {
   start = options.from
   rates = load(options.rates, text => Rates.from_csv(text))
   prices = load(options.prices, text => Prices.from_csv(text, rates.scale))
-  leases = load(options.leases, text => records.read_leases(text))
-  histories = load_histories(options.inspections, options.repairs, rates.scale)
-  note(report.unordered_repairs_warning(histories, options.same_day))
-  rules = Rules { same_day: options.same_day, max_gap: options.max_gap }
-  leased = fleet.at_start(start, leases, histories, rates, rules) catch e {
+  shards = load_census(options, rates.scale)
+  leased = fleet.at_start(start.first_day().day_number(), shards, rates) catch e {
     fail refusal("{e.wagon} is on lease, but has no inspection of all three parts before {start}")
   }
 
@@ -188,7 +195,7 @@ fn load_plan(options: PlanOptions) -> Plan {
   }
 
   wagons = leased.cohorts.sum(cohort => cohort.wagon_count)
-  known_wagons = leases.size + histories.count(history => not leases.has(history.wagon))
+  known_wagons = shards.sum(shard => shard.wagon_count)
   Plan {
     forecaster: Forecaster.new(rates, start, leased.cohorts, prices, workshop),
     capacity: load(options.capacity, text => capacity.read(text, start, last.months)),

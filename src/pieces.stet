@@ -9,6 +9,7 @@ import ./batch { Batch, Row }
 import ./condition { Scale }
 import ./facts { Kind }
 import ./input
+import ./ledger
 import ./records
 import ./scanner { Layout }
 
@@ -55,6 +56,7 @@ fn read_open(file: io.File, kind: Kind, scale: Scale, cutting: Cutting) -> List<
 
   var batches = List<Batch>()
   for piece in take pieces { batches.append(piece) }
+  if kind == :leases and ledger.has_repeated_wagon(batches) { fail GaveUp {} }
   batches
 }
 

@@ -108,3 +108,8 @@ test "a line that's longer than the overlap is left to the whole file's reader" 
   text = "wagon,date,part\n{"A".repeat(300)},2020-01-01,body\n"
   expect not expect_to_agree(text, :repairs, Scale { worst: 2 }, 50)
 }
+
+test "so is a wagon that has two leases" {
+  text = "wagon,lease_end\nA,2027-01-01\nB,2027-01-01\nA,2028-01-01\n"
+  expect not expect_to_agree(text, :leases, Scale { worst: 2 }, each(10, 100))
+}

@@ -9,7 +9,7 @@ import ./condition { Condition, Part, Scale }
 import ./evidence { Evidence }
 import ./fit { Fit }
 import ./forecast { Hours, Month, Policy }
-import ./pairs { Reason, Rules, SameDay, Wear }
+import ./pairs { Reason, Rules, Wear }
 import ./records { History }
 
 // A CSV row for each condition that wear can lead to from `start`.
@@ -112,15 +112,9 @@ pub fn premises(start: YearMonth, wagons: Int, others: Int, days_between_returns
   text
 }
 
-pub fn unordered_repairs_warning(histories: [History], same_day: SameDay) -> Text {
-  is_in_doubt = same_day == :unknown
-    and histories.any(
-      history => history.inspections.any(seen => history.has_repair(seen.day, seen.day))
-    )
-  if not is_in_doubt { return "" }
+pub const unordered_repairs_warning =
   "warning: some repairs have the date of an inspection, and are taken to have come before it. "
     + "That may overstate demand, so say which came first with --same-day.\n"
-}
 
 fn describe(policy: Policy) -> Text {
   "wheels from grade {policy.wheels}, brakes from {policy.brakes} and bodies from {policy.body}"

@@ -1,0 +1,115 @@
+// What the records say of one shard's wagons when a forecast starts.
+import time { Date, YearMonth }
+import ./condition { Condition, Grade, Part, Scale }
+import ./ledger { Shard }
+import ./pairs { Rules, SameDay }
+import ./records { History }
+
+// `months` is how many months of the forecast a wagon is in, counting the one in which it leaves.
+// This wagon was in a known state, this many days before the start, and has no later record.
+pub data Sighting { months: u32, days: u32, state: u16 }
+
+pub data Trailed { months: u32, trail: Trail }
+
+// This leased wagon has had no inspection of all three parts before the forecast starts.
+pub data Uninspected { wagon: Text, lease_rank: Size }
+
+// Each wagon on lease is in one of the first three lists.
+pub data Census {
+  sightings: List<Sighting> = [],  // In order of their months.
+  trailed: List<Trailed> = [],
+  uninspected: List<Uninspected> = [],
+  gaps: Gaps = Gaps {},
+  wagon_count: Int,  // Whether they're on lease or not.
+  strays: List<Text>,
+  // It has an inspection's date, and may be before or after it.
+  has_unordered_repair: Bool = false,
+}
+
+// Records that are dated in the month `start` or later only count toward the warnings.
+pub fn Census.of(shard: Shard, start: YearMonth, scale: Scale, rules: Rules) -> Census {
+  start_day = start.first_day().day_number()
+  var census = Census { wagon_count: shard.wagon_count(), strays: shard.strays() }
+  census.sightings.reserve(shard.wagon_count())
+  shard.each_history((wagon, history) => {
+    if rules.same_day == :unknown and not census.has_unordered_repair {
+      census.has_unordered_repair =
+        history.inspections.any(seen => history.has_repair(seen.day, seen.day))
+    }
+
+    lease = shard.lease(wagon) else return
+    if lease.end < start_day { return }
+    months = u32(start.months_until(Date.from_day_number(lease.end).year_month()) + 1)
+    census.gaps.add(history, start_day, rules.max_gap)
+    if last_sighting(history, start_day, rules.same_day) is some((day, condition)) {
+      state = u16(scale.state(condition))
+      census.sightings.push(Sighting { months, days: u32(start_day - day), state })
+    } else if trail(history, start_day, rules.same_day) is some(known) {
+      census.trailed.push(Trailed { months, trail: known })
+    } else {
+      census.uninspected.push(Uninspected { wagon: shard.id(wagon), lease_rank: lease.rank })
+    }
+  })
+
+  census.sightings.sort_by_int(sighting => sighting.months)
+  census
+}
+
+// Most wagons' trails would have just one day. This returns that day and the condition at its end.
+inline fn last_sighting(history: History, start_day: Int, same_day: SameDay) -> (Int, Condition)? {
+  last = try history.inspections.last_where(seen => seen.day < start_day)
+  if last.is_contradicted { return none }
+  var condition = try last.condition()
+  for repair in reverse history.repairs {
+    if repair.day < last.day { break }
+    if repair.day >= start_day { continue }
+    if repair.day > last.day { return none }
+    if same_day == :inspection_first { condition = condition.with_grade(repair.part, 1) }
+  }
+
+  (last.day, condition)
+}
+
+pub data Gaps { count: Int = 0, days: Int = 0 }
+
+inline fn Gaps.add(edit self, history: History, start_day: Int, max_gap: Int) {
+  for i in 1..history.inspections.size {
+    day = history.inspections[i].day
+    days = day - history.inspections[i - 1].day
+    if day < start_day and 1 <= days <= max_gap {
+      @count += 1
+      @days += days
+    }
+  }
+}
+
+// A part was seen at this grade, or was restored to it. `turn` orders those of one day.
+pub data Known { day: Int, turn: Int, grade: Grade, part: Part }
+
+// What is known of a wagon, in order, from its last inspection of all three parts on.
+pub type Trail = List<Known> where not it.is_empty()
+
+// Where the records leave doubt, the worse grade comes last, so that demand isn't understated.
+// Returns none if no inspection graded all three parts.
+fn trail(history: History, start_day: Int, same_day: SameDay) -> Trail? {
+  full = try history.inspections.last_where(
+    seen => seen.day < start_day and seen.condition() is not none
+  )
+  repair_turn = if same_day == :inspection_first { 1 } else { -1 }
+  var known = List<Known>()
+  for inspection in history.inspections {
+    if not (full.day <= inspection.day < start_day) { continue }
+    for part in Part.all {
+      grade = inspection.grade(part) else continue
+      known.push(Known { day: inspection.day, turn: 0, grade, part })
+    }
+  }
+
+  for repair in history.repairs {
+    if not (full.day <= repair.day < start_day) { continue }
+    known.push(Known { day: repair.day, turn: repair_turn, grade: 1, part: repair.part })
+  }
+
+  known.sort_by(fact => (fact.day, fact.turn, fact.grade))
+  known
+}
