@@ -91,7 +91,7 @@ pub type Trail = List<Known> where not it.is_empty()
 
 // Where the records leave doubt, the worse grade comes last, so that demand isn't understated.
 // Returns none if no inspection graded all three parts.
-fn trail(history: History, start_day: Int, same_day: SameDay) -> Trail? {
+pub fn trail(history: History, start_day: Int, same_day: SameDay) -> Trail? {
   full = try history.inspections.last_where(
     seen => seen.day < start_day and seen.condition() is not none
   )
@@ -112,4 +112,14 @@ fn trail(history: History, start_day: Int, same_day: SameDay) -> Trail? {
 
   known.sort_by(fact => (fact.day, fact.turn, fact.grade))
   known
+}
+
+pub fn Sighting.trail(self, start_day: Int, scale: Scale) -> Trail {
+  condition = scale.condition(@state)
+  Part.all.map(part => Known {
+    day: start_day - @days,
+    turn: 0,
+    grade: condition.grade(part),
+    part,
+  })
 }

@@ -61,6 +61,9 @@ pub inline fn moves_in(advance: Advance) -> Int { advance - 9 * (advance / 10 + 
 
 pub fn Scale.state_count(self) -> Int { @worst * @worst * @worst }
 
+// What one more grade adds to a state, by part.
+pub fn Scale.strides(self) -> [Size; 3] { [@worst * @worst, @worst, 1] }
+
 pub fn Scale.has(self, condition: Condition) -> Bool {
   condition.wheels <= @worst and condition.brakes <= @worst and condition.body <= @worst
 }

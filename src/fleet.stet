@@ -1,6 +1,8 @@
 // The wagons that are on lease when a forecast starts, and the condition that they're probably in.
-import ./census { Census, Known, Trail, Trailed }
-import ./condition { Part, Scale }
+import parallel
+import ./census { Census, Sighting, Trail, Trailed }
+import ./condition { Condition, Scale, State }
+import ./drift { Drift }
 import ./exponential { Exponential }
 import ./rates { Rates, days_per_year }
 import ./spread { Spread }
@@ -27,38 +29,150 @@ pub fn at_start(start_day: Int, shards: [Census], rates: Rates) -> Fleet {
     fail NeverInspected { wagon: first.wagon }
   }
 
-  var trails_by_months = Map<Int, List<Trail>>()
+  drift = Drift.new(rates)
+  var members = Map<Int, Members>()
   for shard in shards {
-    for Trailed { months, trail } in shard.trailed {
-      trails_by_months.get_or_insert(months, []).push(trail)
-    }
-
-    for seen in shard.sightings {
-      condition = rates.scale.condition(seen.state)
-      trails_by_months.get_or_insert(seen.months, []).push(Part.all.map(part => {
-        Known { day: start_day - seen.days, turn: 0, grade: condition.grade(part), part }
-      }))
+    for run in shard.sightings.chunks_by(seen => seen.months) {
+      members.get_or_insert(run[0].months, Members {}).sightings.extend(run)
     }
   }
 
-  var daily = Exponential.new(rates, 1.0 / days_per_year), cohorts = List<Cohort>()
-  for months, trails in take trails_by_months {
-    wagon_count = trails.size
-    spread = spread_on(start_day, trails, rates.scale, edit daily)
-    cohorts.push(Cohort { months, wagon_count, spread })
+  var trails_by_start = List.filled(rates.scale.state_count(), List<Trailed>())
+  for shard in shards {
+    for one in shard.trailed {
+      if drift.spans(start_day - one.trail[0].day) {
+        trails_by_start[rates.scale.state(first_condition(one.trail))].push(one)
+      } else {
+        members.get_or_insert(one.months, Members {}).distant.push(one.trail)
+      }
+    }
   }
 
-  cohorts.sort_by(cohort => cohort.months)
+  for alike in take parallel.map(
+    trails_by_start,
+    trails => follow_alike(trails, start_day, drift),
+  ) {
+    for one in take alike {
+      members.get_or_insert(one.months, Members {}).followed.push(one)
+    }
+  }
+
+  cohorts = cohorts_of(members, start_day, rates, drift)
   gap_count = shards.sum(shard => shard.gaps.count)
   gap_days = shards.sum(shard => shard.gaps.days)
   mean_gap_days = if gap_count > 0 { F64(gap_days) / F64(gap_count) } else { none }
   Fleet { cohorts, mean_gap_days }
 }
 
+// One cohort's wagons. The distant ones were last seen too many ticks ago for a series.
+data Members {
+  sightings: List<Sighting> = [],
+  followed: List<Followed> = [],
+  distant: List<Trail> = [],
+}
+
+// A wagon's chances on the last day of its trail, which is this many days before the start.
+data Followed { months: u32, days: u32, chances: List<(State, F64)> }
+
+fn first_condition(trail: Trail) -> Condition {
+  var known = Condition { wheels: 1, brakes: 1, body: 1 }
+  for fact in trail {
+    if fact.day == trail[0].day { known = known.with_grade(fact.part, fact.grade) }
+  }
+
+  known
+}
+
+// Follows trails that start in one condition, and so share the powers for their first stretch.
+fn follow_alike(trails: [Trailed], start_day: Int, drift: Drift) -> List<Followed> {
+  first = trails.first() else return []
+  start = Spread.one_wagon(drift.scale, drift.scale.state(first_condition(first.trail)))
+  var shared_powers = drift.powers_of(start)
+  trails.map(one => {
+    var wagon = copy start, day = one.trail[0].day
+    for fact in one.trail {
+      if fact.day == one.trail[0].day { continue }
+      if day == one.trail[0].day {
+        wagon = drift.after(edit shared_powers, fact.day - day)
+      } else if fact.day > day {
+        var powers = drift.powers_of(wagon)
+        wagon = drift.after(edit powers, fact.day - day)
+      }
+
+      day = fact.day
+      wagon.set_grade(fact.part, fact.grade)
+    }
+
+    var chances = List<(State, F64)>()
+    for state, chance in wagon.wagons {
+      if chance != 0.0 { chances.push((state, chance)) }
+    }
+
+    Followed { months: one.months, days: u32(start_day - day), chances }
+  })
+}
+
+fn cohorts_of(
+  take members: Map<Int, Members>,
+  start_day: Int,
+  rates: Rates,
+  drift: Drift,
+) -> List<Cohort> {
+  var groups = List<(Int, Members)>()
+  for months, group in take members { groups.push((months, group)) }
+  groups.sort_by(group => group.0)
+
+  // Most wagons were seen lately, so those days' chances are worth sharing in a large fleet.
+  var recent_days = min(groups.sum(group => group.1.sightings.size), most_recent_days)
+  while not drift.spans(recent_days) { recent_days /= 2 }
+  recent = parallel.filled_by(recent_days, days => drift.tick_chances(days))
+  var cohorts = parallel.map(groups, ((months, group)) => Cohort {
+    months,
+    wagon_count: group.sightings.size + group.followed.size + group.distant.size,
+    spread: group.spread_by_series(drift, recent),
+  })
+
+  var daily: Exponential? = none
+  for i, (_, group) in groups {
+    distant = group.distant + group.sightings.filter_map(seen => {
+      if drift.spans(seen.days) { none } else { seen.trail(start_day, rates.scale) }
+    })
+
+    if distant.is_empty() { continue }
+    var matrices = daily.take() else Exponential.new(rates, 1.0 / days_per_year)
+    cohorts[i].spread.add(spread_on(start_day, distant, rates.scale, edit matrices))
+    daily = matrices
+  }
+
+  cohorts
+}
+
+const most_recent_days = 1000
+
+// Leaves out the wagons that a series can't reach.
+fn Members.spread_by_series(self, drift: Drift, recent: [List<F64>]) -> Spread {
+  var waiting = drift.nobody_waiting()
+  for Sighting { days, state, .. } in @sightings {
+    if days < recent.size {
+      drift.wait(edit waiting, state, 1.0, recent[days])
+    } else if drift.spans(days) {
+      drift.wait(edit waiting, state, 1.0, drift.tick_chances(days))
+    }
+  }
+
+  for one in @followed {
+    tick_chances = drift.tick_chances(one.days)
+    for (state, chance) in one.chances { drift.wait(edit waiting, state, chance, tick_chances) }
+  }
+
+  drift.after_waiting(waiting)
+}
+
 fn last_day(trail: Trail) -> Int { trail[trail.size - 1].day }
 
-// Sweeps through time, and adds each wagon on the last day that it's known. From then on it wears
-// together with the others, which takes one product for each day and not several for each wagon.
+// Sweeps through time with whole matrices, and adds each wagon on the last day that it's known.
+// From then on it wears together with the others, which takes one product for each day and not
+// several for each wagon.
 fn spread_on(
   end_day: Int,
   take trails: List<Trail>,
@@ -79,7 +193,7 @@ fn spread_on(
 
 // One wagon's chances on the last day of its trail.
 fn follow(trail: Trail, scale: Scale, edit daily: Exponential) -> Spread {
-  var wagon = Spread.one_new_wagon(scale), day = trail[0].day
+  var wagon = Spread.one_wagon(scale, 0), day = trail[0].day
   for fact in trail {
     wagon.wear(edit daily, fact.day - day)
     day = fact.day

@@ -1,5 +1,6 @@
+import random
 import time { YearMonth }
-import ./condition { Condition }
+import ./condition { Part }
 import ./input
 import ./ledger { Ledger }
 import ./pairs { Rules, SameDay }
@@ -114,4 +115,45 @@ test "the mean gap leaves out repeats, gaps that are too long, and the forecast'
   dates = ["0226-01-01", "2026-01-01", "2026-01-11", "2026-01-11", "2026-01-31", "2027-01-01"]
   inspections = dates.map(date => "A,{date},1,1,1").join("\n")
   expect fleet("A,2027-01-01", inspections, "", no_wear()).mean_gap_days == 15.0
+}
+
+// Records fall on a few days around the start. At the faster rates, some or all of them are too
+// distant for a series.
+test "the cohorts agree with following every wagon's trail through whole matrices" (
+  seed: u32,
+  same_day: SameDay,
+) {
+  var rng = random.new(seed), leases = "", inspections = "", repairs = ""
+  dates = ["2019-05-05", "2025-01-01", "2026-08-31", "2026-12-31", "2027-01-01"]
+  for wagon in 0..8 {
+    leases.add("{wagon},2027-0{1 + wagon % 2}-01\n")
+    inspections.add("{wagon},{dates[rng.below(3)]},1,{1 + rng.below(3)},1\n")
+    for _ in 0..rng.below(4) {
+      grades = Part.all.map(_ => ["", "1", "2", "3"][rng.below(4)]).join(",")
+      inspections.add("{wagon},{dates[rng.below(5)]},{grades}\n")
+    }
+
+    for _ in 0..rng.below(3) {
+      repairs.add("{wagon},{dates[rng.below(5)]},{Part.all[rng.below(3)].name}\n")
+    }
+  }
+
+  rates = random_rates(3, [0.0, 1.0, 100.0, 1e6][rng.below(4)], seed)
+  start_day = january.first_day().day_number()
+  var daily = Exponential.new(rates, 1.0 / days_per_year)
+  var plain = List.filled(2, Spread.empty(scale))
+  histories = records.histories(
+    records.read_inspections("wagon,date,wheels,brakes,body\n" + inspections, scale),
+    records.read_repairs("wagon,date,part\n" + repairs),
+  )
+  for wagon, history in histories {
+    trail = census.trail(history, start_day, same_day) else panic("each has a full inspection")
+    plain[wagon % 2].add(spread_on(start_day, [trail], scale, edit daily))
+  }
+
+  cohorts = fleet(leases, inspections, repairs, rates, same_day).cohorts
+  expect cohorts.map(cohort => cohort.wagon_count) == [4, 4]
+  for i, cohort in cohorts {
+    for state, count in plain[i].wagons { expect cohort.spread.wagons[state].is_near(count, 1e-11) }
+  }
 }

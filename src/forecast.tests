@@ -6,7 +6,7 @@ const november = YearMonth { year: 2026, month: 11 }
 
 // A thousand wagons that are all in one condition.
 fn cohort(months: Int, condition: Condition) -> Cohort {
-  var wagon = Spread.one_new_wagon(scale), spread = Spread.empty(scale)
+  var wagon = Spread.one_wagon(scale, 0), spread = Spread.empty(scale)
   for part in Part.all { wagon.set_grade(part, condition.grade(part)) }
   for _ in 0..1000 { spread.add(wagon) }
   Cohort { months, wagon_count: 1000, spread }

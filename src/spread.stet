@@ -1,18 +1,24 @@
 // How many wagons are expected to be in each combined state. For one wagon, those are its chances.
 import math
 import ./chances { Chances }
-import ./condition { Grade, Part, Scale }
+import ./condition { Grade, Part, Scale, State }
 import ./exponential { Exponential }
 
 pub type Spread { scale: Scale, pub readonly wagons: List<F64> }
+
+pub fn Spread.of(scale: Scale, take wagons: List<F64>) -> Spread {
+  require wagons.size == scale.state_count()
+
+  Spread { scale, wagons }
+}
 
 pub fn Spread.empty(scale: Scale) -> Spread {
   Spread { scale, wagons: List.filled(scale.state_count(), 0.0) }
 }
 
-pub fn Spread.one_new_wagon(scale: Scale) -> Spread {
+pub fn Spread.one_wagon(scale: Scale, state: State) -> Spread {
   var spread = Spread.empty(scale)
-  spread.wagons[0] = 1.0
+  spread.wagons[state] = 1.0
   spread
 }
 
@@ -23,10 +29,14 @@ pub fn Spread.total(self, amount_by_state: [F64]) -> F64 { math.dot(@wagons, amo
 
 // Puts one part of every wagon at this grade.
 pub fn Spread.set_grade(edit self, part: Part, grade: Grade) {
-  for state in 0..@wagons.size {
-    if @wagons[state] == 0.0 { continue }
-    count = replace(edit @wagons[state], 0.0)
-    @wagons[@scale.state(@scale.condition(state).with_grade(part, grade))] += count
+  stride = @scale.strides()[Int(part)]
+  span = stride * @scale.worst
+  for start in 0..@wagons.size by span {
+    for best in start..start + stride {
+      var count = 0.0
+      for worn in 0..@scale.worst { count += replace(edit @wagons[best + worn * stride], 0.0) }
+      @wagons[best + (grade - 1) * stride] = count
+    }
   }
 }
 
@@ -50,7 +60,7 @@ fn after(wagons: [F64], chances: Chances) -> List<F64> {
   later
 }
 
-simd fn add_scaled(edit sums: [F64], amounts: [F64], factor: F64) {
+pub simd fn add_scaled(edit sums: [F64], amounts: [F64], factor: F64) {
   require sums.size == amounts.size
 
   for i in 0..sums.size { sums[i] = amounts[i].mul_add(factor, sums[i]) }

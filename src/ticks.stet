@@ -56,6 +56,17 @@ pub fn term_count(mean: F64, share_left_out: F64) -> Size {
   count
 }
 
+// The chance of each number of ticks, until what's left is below a float's precision.
+pub fn count_chances(mean: F64) -> List<F64> {
+  var by_count = List.filled(term_count(mean, F64.epsilon()), (-mean).exp())
+  for count in 1..by_count.size { by_count[count] = by_count[count - 1] * (mean / F64(count)) }
+  if not chances.are_chances(by_count) { panic("the chances of ticks don't sum to one") }
+
+  sum = by_count.sum()
+  for edit chance in by_count { chance /= sum }
+  by_count
+}
+
 test "the terms that are left out are within the share" {
   mean = each(0.0, 1e-9, 0.4, 1.0, 30.0, most_mean_ticks)
   var term = (-mean).exp(), left_out = 0.0

@@ -1,0 +1,125 @@
+// Wears spreads of wagons by the series of the sparse tick matrix, with no whole exponential.
+import ./condition { Scale, State }
+import ./rates { Rates, days_per_year }
+import ./spread { Spread }
+import ./ticks { Ticks, most_mean_ticks }
+
+// The tick matrix by columns. `arrivals` has the chances of moving into each state, by part.
+pub type Drift {
+  pub readonly scale: Scale,
+  ticks_per_day: F64,
+  stays: List<F64>,
+  arrivals: List<List<F64>>,
+}
+
+pub fn Drift.new(rates: Rates) -> Drift {
+  clock = Ticks.new(rates)
+  strides = rates.scale.strides()
+  arrivals = List.filled_by(3, part => List.filled_by(clock.by_state.size, state => {
+    if state < strides[part] { 0.0 } else { clock.by_state[state - strides[part]].moves[part] }
+  }))
+
+  stays = clock.by_state.map(tick => tick.stay)
+  Drift { scale: rates.scale, ticks_per_day: clock.per_year / days_per_year, stays, arrivals }
+}
+
+// Whether a series can span this many days.
+pub inline fn Drift.spans(self, days: Int) -> Bool { @ticks_per_day * F64(days) <= most_mean_ticks }
+
+pub fn Drift.tick_chances(self, days: Int) -> List<F64> {
+  ticks.count_chances(@ticks_per_day * F64(days))
+}
+
+// A vector here has this many zeros before its first state, so that every state has three below it.
+fn Drift.margin(self) -> Int { @scale.strides()[0] }
+
+fn Drift.zeros(self) -> List<F64> { List.filled(@margin() + @stays.size, 0.0) }
+
+// Adds the product of a vector and the tick matrix. The vector has nothing below the state `first`.
+simd fn Drift.add_tick(self, edit sums: [F64], vector: [F64], first: State) {
+  [wheels_stride, brakes_stride, _] = @scale.strides()
+  at = @margin() + first
+  edit own = sums[at..]
+  size = own.size
+  (here, stays) = (vector[at..][..size], @stays[first..][..size])
+  (by_wheels, wheels) = (vector[at - wheels_stride..][..size], @arrivals[0][first..][..size])
+  (by_brakes, brakes) = (vector[at - brakes_stride..][..size], @arrivals[1][first..][..size])
+  (by_body, body) = (vector[at - 1..][..size], @arrivals[2][first..][..size])
+  for i in 0..size {
+    some_ways = by_wheels[i].mul_add(wheels[i], by_brakes[i].mul_add(brakes[i], own[i]))
+    own[i] = here[i].mul_add(stays[i], by_body[i].mul_add(body[i], some_ways))
+  }
+}
+
+// A spread after each number of ticks, as far as that's been needed.
+pub type Powers { first: State, by_ticks: List<List<F64>> }
+
+pub fn Drift.powers_of(self, start: Spread) -> Powers {
+  first = start.wagons.find_where(count => count != 0.0) else 0
+  Powers { first, by_ticks: [List.filled(@margin(), 0.0) + start.wagons] }
+}
+
+pub fn Drift.after(self, edit powers: Powers, days: Int) -> Spread {
+  chances = @tick_chances(days)
+  while powers.by_ticks.size < max(chances.size, 2) {
+    var next = @zeros()
+    @add_tick(edit next, powers.by_ticks[powers.by_ticks.size - 1], powers.first)
+    powers.by_ticks.push(next)
+  }
+
+  // Hours are rounded up, so wagons that can't wear mustn't pick up rounding errors.
+  if powers.by_ticks[1] == powers.by_ticks[0] {
+    return Spread.of(@scale, copy powers.by_ticks[0][@margin()..])
+  }
+
+  var wagons = List.filled(@stays.size, 0.0)
+  for count, chance in chances {
+    spread.add_scaled(
+      edit wagons[powers.first..],
+      powers.by_ticks[count][@margin() + powers.first..],
+      chance,
+    )
+  }
+
+  Spread.of(@scale, wagons)
+}
+
+// Wagons that have different times to wear: for each state, how many have each number of ticks to
+// go.
+pub type Waiting { by_state: List<List<F64>> }
+
+pub fn Drift.nobody_waiting(self) -> Waiting { Waiting { by_state: List.filled(@stays.size, []) } }
+
+pub inline fn Drift.wait(
+  self,
+  edit waiting: Waiting,
+  state: State,
+  wagons: F64,
+  tick_chances: [F64],
+) {
+  edit by_ticks = waiting.by_state[state]
+  by_ticks.grow_to(tick_chances.size, 0.0)
+  if @stays[state] == 1.0 {
+    by_ticks[0] += wagons  // These can't wear either.
+  } else {
+    spread.add_scaled(edit by_ticks[..tick_chances.size], tick_chances, wagons)
+  }
+}
+
+// Wears them all at once, by Horner's rule.
+pub fn Drift.after_waiting(self, waiting: Waiting) -> Spread {
+  var states = List.filled_by(@stays.size, state => state)
+  states.sort_by_int(state => -waiting.by_state[state].size)
+  var vector = @zeros(), next = @zeros()
+  for to_go in reverse 0..waiting.by_state[states[0]].size {
+    next.fill(0.0)
+    for state in states {
+      next[@margin() + state] = waiting.by_state[state].get(to_go) else break
+    }
+
+    @add_tick(edit next, vector, 0)
+    swap(edit vector, edit next)
+  }
+
+  Spread.of(@scale, vector.split_off(@margin()))
+}
