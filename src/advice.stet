@@ -1,7 +1,7 @@
 // Compares the overhaul policies, and recommends one that the workshop can carry out.
 import parallel
 import ./condition { Scale }
-import ./forecast { Forecaster, Hours, Money, Month, Policy, TooLarge }
+import ./forecast { Bill, Forecaster, Hours, Money, Policy, TooLarge }
 
 // A policy's expected costs until the last lease ends, and its hours in each month.
 pub data Outcome {
@@ -24,7 +24,7 @@ fn sum(amounts: [Money]) -> Money {
   total
 }
 
-pub fn outcome(policy: Policy, months: [Month]) -> Outcome {
+pub fn outcome(policy: Policy, months: [Bill]) -> Outcome {
   overhaul_cost = sum(months.map(month => month.overhaul_cost))
   running_cost = sum(months.map(month => month.running_cost))
   handback_cost = sum(months.map(month => month.handback_cost))
@@ -41,9 +41,12 @@ pub fn outcome(policy: Policy, months: [Month]) -> Outcome {
 // Every policy's outcome, from the cheapest. Of two that cost the same, the one that overhauls
 // later comes first.
 pub fn outcomes(forecaster: Forecaster) -> List<Outcome> {
-  var all = parallel.map(policies(forecaster.scale), policy => {
-    outcome(policy, forecaster.months(policy))
-  })
+  var all = parallel
+    .map(policies(forecaster.scale).chunks(2).list(), few => {
+      bills = forecaster.bills([few[0], few[few.size - 1]])
+      List.filled_by(few.size, i => outcome(few[i], bills[i]))
+    })
+    .flatten()
 
   all.sort_by(each => each.total_cost)
   all

@@ -1,4 +1,5 @@
 import random
+import ./exponential { Exponential }
 import ./samples { prices_csv, random_rates }
 
 const scale = Scale { worst: 3 }
@@ -102,10 +103,23 @@ test "the forecast agrees with following each cohort forward" (seed: u32) {
       expect month.overhauls[part].is_near(plain.overhauls[part], 1e-8)
     }
 
-    expect plain.hours - 1e-8 <= float(month.hours) <= plain.hours + 0.0100001
-    expect float(month.overhaul_cost).is_near(plain.overhaul_cost, 0.005001)
-    expect float(month.running_cost).is_near(plain.running_cost, 0.005001)
-    expect float(month.handback_cost).is_near(plain.handback_cost, 0.005001)
+    expect plain.hours - 1e-8 <= float(month.bill.hours) <= plain.hours + 0.0100001
+    expect float(month.bill.overhaul_cost).is_near(plain.overhaul_cost, 0.005001)
+    expect float(month.bill.running_cost).is_near(plain.running_cost, 0.005001)
+    expect float(month.bill.handback_cost).is_near(plain.handback_cost, 0.005001)
+  }
+}
+
+test "two policies side by side get exactly the bills that each does alone" (seed: u32) {
+  var rng = random.new(seed)
+  cohorts = [2, 5].map(months => cohort(months, scale.condition(rng.below(27))))
+  workshop = Workshop { days_between_returns: 170.0, visit_cost: 2.5e11, visit_hours: 1.5 }
+  forecaster =
+    Forecaster.new(random_rates(3, 3.0, seed), november, cohorts, sample_prices(), workshop)
+  all = scale.conditions().filter_map(condition => Policy.of(condition))
+  policies: [Policy; 2] = [all[rng.below(8)], all[rng.below(8)]]
+  for i, bills in forecaster.bills(policies) {
+    expect bills == forecaster.months(policies[i]).map(month => month.bill)
   }
 }
 
@@ -119,10 +133,10 @@ fn without_wear(visit_cost: Amount) -> List<Month> {
 
 test "if half of the wagons come home each month, a backlog halves each month" {
   months = without_wear(100.0)
-  expect months.map(month => month.hours) == [7500, 3750, 1875]
-  expect months.map(month => month.overhaul_cost) == [1_300_000, 650_000, 325_000]
-  expect months.map(month => month.running_cost) == [201_000, 101_000, 51_000]
-  expect months.map(month => month.handback_cost) == [0, 0, 257_000]
+  expect months.map(month => month.bill.hours) == [7500, 3750, 1875]
+  expect months.map(month => month.bill.overhaul_cost) == [1_300_000, 650_000, 325_000]
+  expect months.map(month => month.bill.running_cost) == [201_000, 101_000, 51_000]
+  expect months.map(month => month.bill.handback_cost) == [0, 0, 257_000]
 }
 
 expect without_wear(each(1e15, 1e308)) fails TooLarge {}

@@ -207,9 +207,8 @@ fn run_forecast(policy: Policy, options: PlanOptions) {
   plan = load_plan(options)
   check_grades(policy, plan.forecaster.scale)
   months = plan.forecaster.months(policy)
-  print(
-    plan.premises + report.forecast_table(months, advice.outcome(policy, months), plan.capacity)
-  )
+  outcome = advice.outcome(policy, months.map(month => month.bill))
+  print(plan.premises + report.forecast_table(months, outcome, plan.capacity))
 }
 
 fn run_compare(options: PlanOptions) {

@@ -139,14 +139,14 @@ pub fn forecast_table(months: [Month], outcome: Outcome, capacity: [Hours]) -> T
   for i, month in months {
     var row: List<Text> = ["{month.month}", "{month.wagons}", month.visits.to_fixed(1)]
     for count in month.overhauls { row.push(count.to_fixed(1)) }
-    for cost in [month.overhaul_cost, month.running_cost, month.handback_cost] {
+    for cost in [month.bill.overhaul_cost, month.bill.running_cost, month.bill.handback_cost] {
       row.push("{cost}")
     }
 
     row.append([
-      "{month.hours}",
+      "{month.bill.hours}",
       "{capacity[i]}",
-      if month.hours > capacity[i] { "no" } else { "yes" },
+      if month.bill.hours > capacity[i] { "no" } else { "yes" },
     ])
     rows.push(row)
   }

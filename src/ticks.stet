@@ -57,8 +57,8 @@ pub fn term_count(mean: F64, share_left_out: F64) -> Size {
 }
 
 // The chance of each number of ticks, until what's left is below a float's precision.
-pub fn count_chances(mean: F64) -> List<F64> {
-  var by_count = List.filled(term_count(mean, F64.epsilon()), (-mean).exp())
+pub fn count_chances(mean: F64, at_least: Size = 0) -> List<F64> {
+  var by_count = List.filled(max(term_count(mean, F64.epsilon()), at_least), (-mean).exp())
   for count in 1..by_count.size { by_count[count] = by_count[count - 1] * (mean / F64(count)) }
   if not chances.are_chances(by_count) { panic("the chances of ticks don't sum to one") }
 
