@@ -1,5 +1,6 @@
 // Fits the rates by expectation-maximization. Each round works out the time and the moves that the
 // current rates imply, and the next rates are the moves divided by the time.
+import cores
 import ./anderson { Accelerator }
 import ./condition { Grade, Part, Scale }
 import ./evidence { Evidence, Observation }
@@ -32,7 +33,7 @@ pub data NoWear {}
 
 pub fn fit(scale: Scale, evidence: Evidence, max_rounds: Int = default_max_rounds) -> Fit {
   fleet_rate = crude_rate(evidence)
-  series = Series.new(scale, evidence)
+  var series = Series.new(scale, evidence, cores.count())
   var observed = List<Observation>()  // Only listed if a round needs whole matrices.
   var rates = Rates.new(scale, (_, _) => fleet_rate), rounds = 0
   var accelerator = Accelerator.new()

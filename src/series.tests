@@ -3,7 +3,7 @@ import ./samples { evidence_of, random_evidence, random_rates, seen }
 
 fn expect_to_agree(rates: Rates, evidence: Evidence) {
   whole = exposure.expected(rates, evidence.observations())
-  series = Series.new(rates.scale, evidence)
+  var series = Series.new(rates.scale, evidence, 2)
   by_state = series.exposure(rates) else panic("these rates suit a series")
   for state, plain in whole.by_state {
     expect by_state[state].years.is_near(plain.years, 1e-10 * plain.years)
@@ -32,5 +32,15 @@ test "too many ticks, or a chance that's too small, are left to whole matrices" 
   scale = Scale { worst: 2 }
   rate = each(14.0, 1e-85, 1e-200)
   wagon = History.new("A", [seen(0, scale.condition(0)), seen(3650, scale.condition(7))], [])
-  expect Series.new(scale, evidence_of([wagon])).exposure(Rates.new(scale, (_, _) => rate)) is none
+  var series = Series.new(scale, evidence_of([wagon]), 2)
+  expect series.exposure(Rates.new(scale, (_, _) => rate)) is none
+}
+
+test "the sums are exactly the same on any number of cores" {
+  rates = random_rates(4, 1.5, 1)
+  evidence = random_evidence(rates.scale, 80, 1, longest_days: 12)
+  var alone = Series.new(rates.scale, evidence, 1)
+  var several = Series.new(rates.scale, evidence, each(3, 64))
+  expect alone.exposure(rates) == several.exposure(rates)
+  expect alone.log_likelihood(rates) == several.log_likelihood(rates)
 }
