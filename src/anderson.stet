@@ -19,16 +19,32 @@ data Sample { image: List<F64>, residual: List<F64> }
 fn Sample.size(self) -> F64 { math.dot(@residual, @residual).sqrt() }
 
 fn Sample.subtract(edit self, other: Sample, times: F64) {
-  for i, edit x in @image { x -= times * other.image[i] }
-  for i, edit x in @residual { x -= times * other.residual[i] }
+  subtract_scaled(edit @image, other.image, times)
+  subtract_scaled(edit @residual, other.residual, times)
 }
 
-// Removes as much of the residual as it can with these changes, whose residuals are orthogonal.
-fn Sample.cancel(edit self, basis: [Sample]) {
-  for change in basis {
-    overlap = math.dot(@residual, change.residual)
-    @subtract(change, overlap / math.dot(change.residual, change.residual))
+simd fn subtract_scaled(edit xs: [F64], ys: [F64], times: F64) {
+  require xs.size == ys.size
+
+  for i in 0..xs.size { xs[i] -= times * ys[i] }
+}
+
+// How much there is of each remembered change.
+type Mix = [F64; remembered_changes]
+
+data Direction { mix: Mix, residual: List<F64>, squared_size: F64 }
+
+// Removes as much of the residual as it can along orthogonal directions, and returns what it
+// removed.
+fn cancel(edit residual: [F64], basis: [Direction]) -> Mix {
+  var removed: Mix = [0.0; remembered_changes]
+  for direction in basis {
+    times = math.dot(residual, direction.residual) / direction.squared_size
+    subtract_scaled(edit residual, direction.residual, times)
+    subtract_scaled(edit removed, direction.mix, -times)
   }
+
+  removed
 }
 
 pub type Accelerator { latest: Sample? = none, changes: List<Sample> = [] }
@@ -43,7 +59,8 @@ pub fn Accelerator.propose(edit self, point: [F64], image: [F64]) -> List<F64> {
   var sample = Sample { image: copy image, residual }
 
   @remember(sample)
-  sample.cancel(@orthogonal_changes())
+  removed = cancel(edit sample.residual, @orthogonal_changes())
+  for i, change in @changes { subtract_scaled(edit sample.image, change.image, removed[i]) }
 
   // Where the plain iteration is gathering speed, the mix points back at the ridge that it's
   // leaving. Following it would keep the search there.
@@ -71,12 +88,16 @@ fn Accelerator.remember(edit self, sample: Sample) {
 }
 
 // Gram-Schmidt, from the newest change to the oldest.
-fn Accelerator.orthogonal_changes(self) -> List<Sample> {
-  var basis = List<Sample>()
-  for change in @changes {
-    var new_part = copy change
-    new_part.cancel(basis)
-    if new_part.size() > least_new_share * change.size() { basis.push(new_part) }
+fn Accelerator.orthogonal_changes(self) -> List<Direction> {
+  var basis = List<Direction>()
+  for i, change in @changes {
+    var residual = copy change.residual, mix = cancel(edit residual, basis)
+    for edit share in mix { share = -share }
+    mix[i] = 1.0
+    squared_size = math.dot(residual, residual)
+    if squared_size.sqrt() > least_new_share * change.size() {
+      basis.push(Direction { mix, residual, squared_size })
+    }
   }
 
   basis

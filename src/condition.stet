@@ -86,7 +86,15 @@ pub fn Scale.condition(self, state: State) -> Condition {
 
 // Every condition, in the order of their states.
 pub fn Scale.conditions(self) -> List<Condition> {
-  List.filled_by(@state_count(), state => @condition(state))
+  var all = List<Condition>()
+  all.reserve(@state_count())
+  for wheels in 1..=@worst {
+    for brakes in 1..=@worst {
+      for body in 1..=@worst { all.push(Condition { wheels, brakes, body }) }
+    }
+  }
+
+  all
 }
 
 // The state that follows when this part wears by one grade, or none if it's at the worst.

@@ -72,10 +72,12 @@ pub data GradeExposure { years: F64 = 0.0, moves: F64 = 0.0 }
 
 pub fn at_grade(scale: Scale, implied: [StateExposure], part: Part, grade: Grade) -> GradeExposure {
   var total = GradeExposure {}
-  for state, condition in scale.conditions() {
-    if condition.grade(part) != grade { continue }
-    total.years += implied[state].years
-    total.moves += implied[state].moves[Int(part)]
+  stride = scale.strides()[Int(part)]
+  for start in (grade - 1) * stride..implied.size by stride * scale.worst {
+    for own in implied[start..start + stride] {
+      total.years += own.years
+      total.moves += own.moves[Int(part)]
+    }
   }
 
   total
