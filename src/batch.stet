@@ -13,101 +13,156 @@ pub type Fact = u64
 // A row whose wagon's id is at this place in some text.
 pub data Row { fact: Fact, id_start: Size, id_size: Size }
 
-// Ids are read and copied eight bytes at a time, so this many more have to follow the last one.
-pub const padding = 8
+// Ids are read and copied sixteen bytes at a time, so this many more have to follow the last one.
+pub const padding = 16
 
-// A packed row starts with its fact, above the id's size. A size that's too large for those bits
-// comes next, in eight bytes. The id is last.
-const size_bits = 6
-const long_size = (1 << size_bits) - 1
+// An id of up to sixteen bytes, filled out with 0xff, which is in no text. A longer id's key is a
+// hash that starts with 0xff, so only other long ids can share it.
+pub data IdKey { head: u64, tail: u64 }
 
-// Shard s starts at `bounds[s]`, and its padding ends at `bounds[s + 1]`.
-pub type Batch { head_size: u8, bytes: List<u8>, bounds: List<Size>, counts: List<u32> }
+pub const longest_exact_id = 16
 
-// Ids that are shorter than this never share a fingerprint with another.
-pub const exact_below = 8
+// Makes the keys of ids that have one size.
+pub type KeyMaker { id_size: Size, head_filler: u64, tail_filler: u64 }
 
-pub inline fn fingerprint(text: [u8], row: Row) -> u64 {
-  if row.id_size < exact_below {
-    end_mark = u64(1) << (8 * row.id_size)
-    return (text.load_le64(row.id_start) & (end_mark - 1)) | end_mark
+pub inline fn KeyMaker.new(id_size: Size) -> KeyMaker {
+  KeyMaker {
+    id_size,
+    head_filler: filler_after(id_size),
+    tail_filler: filler_after(max(id_size - 8, 0)),
+  }
+}
+
+fn filler_after(bytes: Size) -> u64 {
+  if bytes >= 8 { 0 } else { u64.max_value() <<% (8 * bytes) }
+}
+
+// `window` starts with the id.
+pub inline fn KeyMaker.exact_key(self, window: [u8]) -> IdKey {
+  require window.size == longest_exact_id
+
+  IdKey { head: window.load_le64(0) | @head_filler, tail: window.load_le64(8) | @tail_filler }
+}
+
+pub fn hashed_key(id: [u8]) -> IdKey {
+  var mixed = u64(id.size)
+  for at in 0..id.size - 8 by 8 { mixed = scramble(mixed ^ id.load_le64(at)) }
+  IdKey { head: mixed | 0xff, tail: id.load_le64(id.size - 8) }
+}
+
+pub inline fn KeyMaker.key(self, text: [u8], at: Size) -> IdKey {
+  if @id_size > longest_exact_id { return hashed_key(text[at..at + @id_size]) }
+  @exact_key(text[at..at + longest_exact_id])
+}
+
+const golden_ratio: u64 = 0x9e37_79b9_7f4a_7c15
+
+inline fn scramble(x: u64) -> u64 { (x *% golden_ratio) ^ x.mul_high(golden_ratio) }
+
+// Its low bits choose the shard, and the rest a slot in that shard's roster.
+pub inline fn IdKey.scrambled(self) -> u64 { scramble(@head ^ (@tail *% golden_ratio)) }
+
+// Each row is its fact and then its id. All of a batch's ids have the same size. Shard s starts at
+// row `starts[s]`, and each shard is followed by padding.
+pub type Batch {
+  pub readonly fact_size: FactSize,
+  pub readonly id_size: Size,
+  bytes: List<u8>,
+  starts: [u32; shard_count + 1],
+}
+
+// A batch for each size of id. A wagon's rows keep their order.
+pub fn batches_of(text: [u8], take rows: List<Row>, fact_bits: Int) -> List<Batch> {
+  first = rows.first() else return []
+  if rows.all(row => row.id_size == first.id_size) { return [Batch.of(text, rows, fact_bits)] }
+  rows.sort_by_int(row => row.id_size)
+  rows.chunks_by(row => row.id_size).map(alike => Batch.of(text, alike, fact_bits))
+}
+
+fn Batch.of(text: [u8], rows: [Row], fact_bits: Int) -> Batch {
+  fact_size = fact_bits.ceil_div(8)
+  id_size = rows[0].id_size
+  var shards = List.filled(rows.size, u8(0))
+  counts = choose_shards(edit shards, text, rows, KeyMaker.new(id_size))
+
+  var starts = [u32(0); shard_count + 1], ends: [Size; 256] = [0; 256]
+  for shard in 0..shard_count {
+    starts[shard + 1] = starts[shard] + counts[shard]
+    ends[shard] = starts[shard] * (fact_size + id_size) + shard * padding
   }
 
-  last = row.id_start + row.id_size - 8
-  var mixed = u64(row.id_size)
-  for at in row.id_start..last by 8 { mixed = scramble(mixed ^ text.load_le64(at)) }
-  (mixed ^ text.load_le64(last)) | (1 << 63)
+  var bytes = List.filled(rows.size * (fact_size + id_size) + (shard_count + 1) * padding, u8(0))
+  if id_size <= longest_exact_id {
+    store_short_rows(edit bytes, ends, text, rows, shards, fact_size, id_size)
+  } else {
+    for i, row in rows {
+      at = ends[shards[i]]
+      bytes.store_le64(at, row.fact)
+      bytes[at + fact_size..][..id_size].copy_from(text[row.id_start..][..id_size])
+      ends[shards[i]] = at + fact_size + id_size
+    }
+  }
+
+  Batch { fact_size, id_size, bytes, starts }
 }
 
-pub inline fn scramble(x: u64) -> u64 {
-  golden_ratio: u64 = 0x9e37_79b9_7f4a_7c15
-  (x *% golden_ratio) ^ x.mul_high(golden_ratio)
-}
+// Returns how many rows each shard has.
+simd fn choose_shards(
+  edit shards: [u8],
+  text: [u8],
+  rows: [Row],
+  take keys: KeyMaker,
+) -> [u32; shard_count] {
+  require shards.size == rows.size
 
-// Rows keep their order within a shard.
-pub simd fn Batch.of(text: [u8], rows: [Row], fact_bits: Int) -> Batch {
-  head_size = u8((fact_bits + size_bits).ceil_div(8))
-  var shards = List.filled(rows.size, u8(0))
-  var sizes = [padding; shard_count], counts = [u32(0); shard_count]
-  for i, row in rows {
-    shard = u8(scramble(fingerprint(text, row)) % shard_count)
+  var counts = [u32(0); shard_count]
+  for i in 0..rows.size {
+    shard = u8(keys.key(text, rows[i].id_start).scrambled() % shard_count)
     shards[i] = shard
-    sizes[shard] += row.id_size + head_size + if row.id_size < long_size { 0 } else { 8 }
     counts[shard] += 1
   }
 
-  var bounds = List<Size>.filled(shard_count + 1, 0), ends: [Size; shard_count] = [0; shard_count]
-  for shard, size in sizes {
-    ends[shard] = bounds[shard]
-    bounds[shard + 1] = bounds[shard] + size
-  }
-
-  var bytes = List.filled(bounds[shard_count], u8(0))
-  for i, row in rows {
-    var at = ends[shards[i]]
-    bytes.store_le64(at, (row.fact << size_bits) | u64(min(row.id_size, long_size)))
-    at += head_size
-    if row.id_size >= long_size {
-      bytes.store_le64(at, u64(row.id_size))
-      at += 8
-    }
-
-    bytes.store_le64(at, text.load_le64(row.id_start))
-    for done in 8..row.id_size by 8 {
-      bytes.store_le64(at + done, text.load_le64(row.id_start + done))
-    }
-
-    ends[shards[i]] = at + row.id_size
-  }
-
-  Batch { head_size, bytes, bounds, counts: copy counts[..] }
+  counts
 }
 
-pub fn Batch.row_count(self, shard: ShardId) -> Int { @counts[shard] }
+pub type FactSize = Int where 1 <= it <= 8
+pub type ShortSize = Int where 0 <= it <= longest_exact_id
 
-// A shard's part of a batch is too short for the processor to notice that it's read in order.
-pub inline fn Batch.prefetch(self, shard: ShardId) {
-  for at in @bounds[shard]..@bounds[shard + 1] by 64 { @bytes.prefetch(at) }
-}
+// This many bytes hold any row that has a short id.
+const row_window = 8 + longest_exact_id
 
-// Passes each of a shard's rows, after the text that its id is in.
-pub inline fn Batch.each_row(self, shard: ShardId, visit: fn([u8], Row)) {
-  bytes = @bytes[..@bounds[shard + 1]]
-  head_mask = u64.max_value() >> (64 - 8 * Int(@head_size))
-  var at = @bounds[shard]
-  while at + padding < bytes.size {
-    head = bytes.load_le64(at) & head_mask
-    at += @head_size
-    var id_size: Size = Int(head & long_size)
-    if id_size == long_size {
-      id_size = Int(bytes.load_le64(at))
-      at += 8
-    }
+// Each row is stored in whole words, and what runs over is replaced by the next row.
+simd fn store_short_rows(
+  edit bytes: [u8],
+  take ends: [Size; 256],
+  text: [u8],
+  rows: [Row],
+  shards: [u8],
+  fact_size: FactSize,
+  id_size: ShortSize,
+) {
+  require shards.size == rows.size
 
-    visit(bytes, Row { fact: head >> size_bits, id_start: at, id_size })
-    at += id_size
+  for i in 0..rows.size {
+    id = text[rows[i].id_start..rows[i].id_start + longest_exact_id]
+    (fact, head, tail) = (rows[i].fact, id.load_le64(0), id.load_le64(8))
+    at = ends[shards[i]]
+    ends[shards[i]] = at + fact_size + id_size
+    edit window = bytes[at..at + row_window]
+    window.store_le64(0, fact)
+    window.store_le64(fact_size, head)
+    window.store_le64(fact_size + 8, tail)
   }
 }
+
+pub inline fn Batch.row_count(self, shard: ShardId) -> Int { @starts[shard + 1] - @starts[shard] }
+
+// The bytes from a shard's first row on.
+pub inline fn Batch.rows_from(self, shard: ShardId) -> [u8] {
+  @bytes[@starts[shard] * (@fact_size + @id_size) + shard * padding..]
+}
+
+pub inline fn fact_mask(fact_size: FactSize) -> u64 { u64.max_value() >> (64 - 8 * fact_size) }
 
 // Makes batches of rows that come one at a time.
 pub type Packer {
@@ -129,9 +184,8 @@ pub fn Packer.add(edit self, id: Str, fact: Fact) {
 
 fn Packer.close_batch(edit self) {
   @ids.grow_by(padding, 0)
-  @batches.push(Batch.of(@ids, @rows, @fact_bits))
+  @batches.append(batches_of(@ids, replace(edit @rows, []), @fact_bits))
   @ids.clear()
-  @rows.clear()
 }
 
 pub fn Packer.finish(take self) -> List<Batch> {

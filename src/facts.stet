@@ -23,6 +23,9 @@ pub inline fn of_grade(part: Part, grade: u64) -> Fact {
   grade << (day_bits + grade_bits * Int(part))
 }
 
+// All three at once, from the wheels in the low four bits.
+pub inline fn of_grades(grades: u64) -> Fact { grades << day_bits }
+
 pub inline fn of_part(part: Part) -> Fact { u64(Int(part)) << day_bits }
 
 pub inline fn of_rank(rank: Size) -> Fact { u64(rank) << day_bits }

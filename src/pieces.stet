@@ -82,11 +82,11 @@ fn Source.pack(self, text: [u8], start: Size, end: Size, first_rank: Size) -> Li
     for i, edit row in rows { row.fact |= facts.of_rank(first_rank + i) }
   }
 
-  var batches = List<Batch>()
-  if not rows.is_empty() { batches.push(Batch.of(text, rows, @kind.fact_bits)) }
+  next_rank = first_rank + rows.size
+  var batches = batch.batches_of(text, rows, @kind.fact_bits)
   if stop < end {
     rest = text[stop..end].utf8() else fail GaveUp {}
-    batches.append(records.pack(@header + rest, @kind, @scale, first_rank + rows.size))
+    batches.append(records.pack(@header + rest, @kind, @scale, next_rank))
   }
 
   batches

@@ -9,12 +9,15 @@ fn rows_in(batches: [Batch], kind: Kind) -> List<(List<u8>, Fact)> {
   var all = List<(List<u8>, Fact)>()
   for shard in 0..shard_count {
     for one in batches {
-      one.each_row(shard, (text, row) => {
-        all.push((copy text[row.id_start..][..row.id_size], row.fact))
-      })
+      for i in 0..one.row_count(shard) {
+        row = one.rows_from(shard)[i * (one.fact_size + one.id_size)..]
+        fact = row.load_le64(0) & batch.fact_mask(one.fact_size)
+        all.push((copy row[one.fact_size..][..one.id_size], fact))
+      }
     }
   }
 
+  all.sort_by(row => row.0[..])
   if kind == :leases {
     all.sort_by(row => facts.to_lease(row.1).rank)
     for edit row in all { row.1 = facts.of_day(facts.to_lease(row.1).end) }

@@ -1,4 +1,6 @@
-fn batch_of(rows: [(Text, Fact)]) -> Batch {
+import ./batch { Row }
+
+fn batches_of(rows: [(Text, Fact)]) -> List<Batch> {
   var text = List<u8>(), placed = List<Row>()
   for (id, fact) in rows {
     placed.push(Row { fact, id_start: text.size, id_size: id.size })
@@ -6,14 +8,14 @@ fn batch_of(rows: [(Text, Fact)]) -> Batch {
   }
 
   text.grow_by(batch.padding, 7)
-  Batch.of(text, placed, 34)
+  batch.batches_of(text, placed, 34)
 }
 
 fn expect_to_gather(rows: [(Text, Fact)]) {
   var plain = Map<Text, List<Fact>>(), found = Map<Text, List<Fact>>()
   for (id, fact) in rows { plain.get_or_insert(id, []).push(fact) }
 
-  batches = rows.chunks(1 + rows.size / 4).map(some_rows => batch_of(some_rows))
+  batches = rows.chunks(1 + rows.size / 4).map(some_rows => batches_of(some_rows)).flatten()
   for shard in 0..shard_count {
     var roster = Roster.new()
     facts = roster.gather(batches, shard)

@@ -2,6 +2,7 @@
 //
 // It never refuses a line. It stops at the first that it isn't sure of, and leaves that to the CSV
 // library, which has the last word on what's valid.
+import hint
 import masks
 import time { Date }
 import ./batch { Fact, Row }
@@ -46,8 +47,13 @@ pub simd fn Layout.scan(self, text: [u8], start: Size, end: Size, edit rows: Lis
 
   var at = start, dates = Dates {}
   while at < end {
-    if @is_usual and @kind == :inspections {
-      at = scan_usual_inspections(text, at, end, @worst, edit dates, edit rows)
+    if @is_usual {
+      at = match @kind {
+        :inspections => scan_inspections(text, at, end, @worst, edit dates, edit rows)
+        :repairs => scan_repairs(text, at, end, edit dates, edit rows)
+        :leases => at
+      }
+
       if at == end { break }
     }
 
@@ -81,16 +87,60 @@ inline fn Dates.read(edit self, cell: [u8]) -> Fact? {
   @fact
 }
 
-// How many of the first 32 bytes come before one that needs care. That's any up to a comma, which
-// takes in spaces, quotes and line endings, or any that's beyond ASCII.
-inline fn ordinary_run(window: [u8]) -> Int {
+// A bit for each of the first 32 bytes that's beyond ASCII, or up to a comma, which takes in
+// spaces, quotes and line endings.
+inline fn bytes_that_need_care(window: [u8]) -> u32 {
   require window.size >= 32
 
-  masks.bitmask_x32(k => i8.wrap(window[k]) <= 0x2c).trailing_zeros()
+  masks.bitmask_x32(k => i8.wrap(window[k]) <= 0x2c)
 }
 
-// Reads lines such as W1,2026-03-31,2,1,1 without a loop over their cells.
-inline fn scan_usual_inspections(
+inline fn ordinary_run(window: [u8]) -> Int { bytes_that_need_care(window).trailing_zeros() }
+
+// Reads lines that start with an id and a date, without a loop over their cells. `read_rest` gets
+// the eight bytes after the date's comma, and returns their fact and how many of them are in its
+// cells.
+//
+// It stops at an id whose size isn't the first one's. So where a line starts doesn't wait for the
+// last line's bytes, and the processor works on several at once.
+inline fn scan_alike(
+  text: [u8],
+  start: Size,
+  end: Size,
+  edit dates: Dates,
+  edit rows: List<Row>,
+  read_rest: fn(u64) -> (Fact, RestSize)?,
+) -> Size {
+  require start < end, end + padding <= text.size
+
+  id_size = ordinary_run(text[start..start + padding])
+  if not (0 < id_size < 32) { return start }
+  id_bits = (u32(1) << id_size) - 1
+  var at = start
+  while at < end {
+    line = text[at..at + padding]
+    if bytes_that_need_care(line) & id_bits != 0 { break }
+    if line[id_size] != ',' or line[id_size + 11] != ',' { break }
+    day = dates.read(line[id_size + 1..id_size + 11]) else break
+    (rest, rest_size) = read_rest(line.load_le64(id_size + 12)) else break
+    row = Row { fact: day | rest, id_start: at, id_size }
+    size = id_size + 12 + rest_size
+    if line[size] != '\n' {
+      if line[size..size + 2] != "\r\n" { break }
+      at += 1
+    }
+
+    at += size + 1
+    rows.push(row)
+  }
+
+  at
+}
+
+type RestSize = Int where 0 <= it <= 8
+
+// These lines end like 2,1,1.
+simd fn scan_inspections(
   text: [u8],
   start: Size,
   end: Size,
@@ -98,38 +148,33 @@ inline fn scan_usual_inspections(
   edit dates: Dates,
   edit rows: List<Row>,
 ) -> Size {
-  require end + padding <= text.size
+  require start < end, end + padding <= text.size
 
-  ones: u64 = 0x0100_0100_0100  // A one in the place of each grade.
-  template = ",0,0,0\r\n".bytes.load_le64(0)
-  var at = start
-  while at < end {
-    line = text[at..at + padding]
-    id_size = ordinary_run(line)
-    if id_size == 0 or line[id_size] != ',' { break }
-    day = dates.read(line[id_size + 1..id_size + 11]) else break
+  hint.no_inline()
+  ones: u64 = 0x01_0001_0001  // A one in the place of each grade.
+  above_worst = ones * (15 - min(worst, 9))
+  scan_alike(text, start, end, edit dates, edit rows, word => {
+    cells = (word ^ "0,0,0\0\0\0".bytes.load_le64(0)) % (1 << 40)
+    grades = cells & (ones * 15)
 
     // Each digit is tested by whether adding to it carries into its fifth bit.
-    rest = line.load_le64(id_size + 11) ^ template
-    grades = rest & (ones * 15)
-    in_range = (grades + ones * 15) & ~(grades + ones * (15 - min(worst, 9))) & (ones * 16)
-    if rest % (1 << 48) != grades or in_range != ones * 16 { break }
+    in_range = (grades + ones * 15) & ~(grades + above_worst) & (ones * 16)
+    if cells != grades or in_range != ones * 16 { return none }
+    (facts.of_grades((grades | (grades >> 12) | (grades >> 24)) % (1 << 12)), 5)
+  })
+}
 
-    fact = day
-      | facts.of_grade(:wheels, (grades >> 8) % 16)
-      | facts.of_grade(:brakes, (grades >> 24) % 16)
-      | facts.of_grade(:body, grades >> 40)
-    row = Row { fact, id_start: at, id_size }
-    if line[id_size + 17] != '\n' {
-      if rest != grades { break }
-      at += 1
-    }
+simd fn scan_repairs(
+  text: [u8],
+  start: Size,
+  end: Size,
+  edit dates: Dates,
+  edit rows: List<Row>,
+) -> Size {
+  require start < end, end + padding <= text.size
 
-    at += id_size + 18
-    rows.push(row)
-  }
-
-  at
+  hint.no_inline()
+  scan_alike(text, start, end, edit dates, edit rows, word => part_in(word))
 }
 
 // Returns the line's row, and where the next line starts.
@@ -163,7 +208,7 @@ inline fn Layout.scan_line(self, text: [u8], start: Size, edit dates: Dates) -> 
       }
       :repaired_part => {
         (part, size) = try part_in(text.load_le64(at))
-        row.fact |= facts.of_part(part)
+        row.fact |= part
         at += size
       }
     }
@@ -175,12 +220,12 @@ inline fn Layout.scan_line(self, text: [u8], start: Size, edit dates: Dates) -> 
 
 // The part whose name these bytes start with, and that name's size. Parts come in no order, so this
 // doesn't branch on them.
-inline fn part_in(word: u64) -> (Part, Int)? {
+inline fn part_in(word: u64) -> (Fact, RestSize)? {
   is_wheels = word % (1 << 48) == "wheels\0\0".bytes.load_le64(0)
   is_brakes = word % (1 << 48) == "brakes\0\0".bytes.load_le64(0)
   is_body = word % (1 << 32) == "body".bytes.load_le32(0)
   if Int(is_wheels) + Int(is_brakes) + Int(is_body) == 0 { return none }
-  (Part.all[Int(is_brakes) + 2 * Int(is_body)], 6 - 2 * Int(is_body))
+  (facts.of_part(Part.all[Int(is_brakes) + 2 * Int(is_body)]), 6 - 2 * Int(is_body))
 }
 
 // Stops at a comma, a quote, a control character or a byte that's beyond ASCII.
