@@ -83,7 +83,7 @@ fn Batch.of(text: [u8], rows: [Row], fact_bits: Int) -> Batch {
   fact_size = fact_bits.ceil_div(8)
   id_size = rows[0].id_size
   var shards = List.filled(rows.size, u8(0))
-  counts = choose_shards(edit shards, text, rows, KeyMaker.new(id_size))
+  counts = choose_shards(edit shards, text, rows, id_size)
 
   var starts = [u32(0); shard_count + 1], ends: [Size; 256] = [0; 256]
   for shard in 0..shard_count {
@@ -111,10 +111,11 @@ simd fn choose_shards(
   edit shards: [u8],
   text: [u8],
   rows: [Row],
-  take keys: KeyMaker,
+  id_size: Size,
 ) -> [u32; shard_count] {
   require shards.size == rows.size
 
+  keys = KeyMaker.new(id_size)
   var counts = [u32(0); shard_count]
   for i in 0..rows.size {
     shard = u8(keys.key(text, rows[i].id_start).scrambled() % shard_count)

@@ -13,7 +13,7 @@ import ./pairs { Course, day_bits }
 pub type Gap = u32
 
 const one_pair: Gap = 1 << day_bits
-const most_pairs = (1 << (32 - day_bits)) - 1
+const most_pairs = 512
 
 // Rows of gaps are worked on together, which hides the latency of a multiply-add.
 pub const block_height = 4
@@ -58,15 +58,15 @@ data Lane { gaps: List<Gap>, bounds: List<Size> }
 
 fn Lane.of(take courses: List<Course>) -> Lane {
   var bounds = List<Size>.filled(widest.state_count() + 1, 0)
-  var previous: Course = 0, count = 0, size: Size = 0
+  var previous: Course = 0, run_start = 0, size: Size = 0
 
   // The gaps take the place of the courses. Repeats can't be predicted, so they aren't a branch.
   for i in 0..courses.size {
     course = courses[i]
-    repeats = Int((course == previous) & (count < most_pairs))
-    count = repeats * count + 1
-    size += 1 - repeats
-    courses[size - 1] = u32(count) * one_pair + course % one_pair
+    is_new = (course != previous) | (i % most_pairs == 0)
+    run_start = max(run_start, Int(is_new) * i)
+    size += Int(is_new)
+    courses[size - 1] = u32(i + 1 - run_start) * one_pair + course % one_pair
     bounds[pairs.advance_of(course) + 1] = size
     previous = course
   }
@@ -107,7 +107,7 @@ fn bundle_of(scale: Scale, evidence: Evidence, starts: [Condition]) -> Bundle {
   for advance, needed in lanes_by_advance(all) {
     if needed == 0 { continue }
     ids[advance] = u16(stages.size)
-    var stage = Stage { ..empty, moves: u8(condition.moves_in(advance)) }, most_gaps = 0
+    var stage = Stage { ..empty, moves: u8(condition.moves_in(u16(advance))) }, most_gaps = 0
     for i, lane in all {
       if (needed >> i) & 1 == 0 { continue }
       stage.states[i] = u16(scale.state(widest.condition(widest.state(starts[i]) + advance)))

@@ -1,9 +1,11 @@
 // What the records say of one shard's wagons when a forecast starts.
 import time { Date, YearMonth }
+import ./batch { Fact }
 import ./condition { Condition, Grade, Part, Scale }
+import ./facts { day_in }
 import ./ledger { Shard }
 import ./pairs { Rules, SameDay }
-import ./records { History }
+import ./records { Repairs }
 
 // `months` is how many months of the forecast a wagon is in, counting the one in which it leaves.
 // This wagon was in a known state, this many days before the start, and has no later record.
@@ -31,20 +33,20 @@ pub fn Census.of(shard: Shard, start: YearMonth, scale: Scale, rules: Rules) -> 
   start_day = start.first_day().day_number()
   var census = Census { wagon_count: shard.wagon_count(), strays: shard.strays() }
   census.sightings.reserve(shard.wagon_count())
-  shard.each_history((wagon, history) => {
+  shard.each_wagon((wagon, inspections, repairs) => {
     if rules.same_day == :unknown and not census.has_unordered_repair {
       census.has_unordered_repair =
-        history.inspections.any(seen => history.has_repair(seen.day, seen.day))
+        inspections.any(seen => repairs.has_any(day_in(seen), day_in(seen)))
     }
 
     lease = shard.lease(wagon) else return
     if lease.end < start_day { return }
     months = u32(start.months_until(Date.from_day_number(lease.end).year_month()) + 1)
-    census.gaps.add(history, start_day, rules.max_gap)
-    if last_sighting(history, start_day, rules.same_day) is some((day, condition)) {
+    census.gaps.add(inspections, start_day, rules.max_gap)
+    if last_sighting(inspections, repairs, start_day, rules.same_day) is some((day, condition)) {
       state = u16(scale.state(condition))
       census.sightings.push(Sighting { months, days: u32(start_day - day), state })
-    } else if trail(history, start_day, rules.same_day) is some(known) {
+    } else if trail(inspections, repairs, start_day, rules.same_day) is some(known) {
       census.trailed.push(Trailed { months, trail: known })
     } else {
       census.uninspected.push(Uninspected { wagon: shard.id(wagon), lease_rank: lease.rank })
@@ -56,11 +58,16 @@ pub fn Census.of(shard: Shard, start: YearMonth, scale: Scale, rules: Rules) -> 
 }
 
 // Most wagons' trails would have just one day. This returns that day and the condition at its end.
-inline fn last_sighting(history: History, start_day: Int, same_day: SameDay) -> (Int, Condition)? {
-  last = try history.inspections.last_where(seen => seen.day < start_day)
+inline fn last_sighting(
+  inspections: [Fact],
+  repairs: Repairs,
+  start_day: Int,
+  same_day: SameDay,
+) -> (Int, Condition)? {
+  last = facts.to_inspection(try inspections.last_where(seen => day_in(seen) < start_day))
   if last.is_contradicted { return none }
   var condition = try last.condition()
-  for repair in reverse history.repairs {
+  for repair in reverse repairs.by_day {
     if repair.day < last.day { break }
     if repair.day >= start_day { continue }
     if repair.day > last.day { return none }
@@ -72,15 +79,19 @@ inline fn last_sighting(history: History, start_day: Int, same_day: SameDay) -> 
 
 pub data Gaps { count: Int = 0, days: Int = 0 }
 
-inline fn Gaps.add(edit self, history: History, start_day: Int, max_gap: Int) {
-  for i in 1..history.inspections.size {
-    day = history.inspections[i].day
-    days = day - history.inspections[i - 1].day
+inline fn Gaps.add(edit self, inspections: [Fact], start_day: Int, max_gap: Int) {
+  var count = 0, all_days = 0
+  for i in 1..inspections.size {
+    day = day_in(inspections[i])
+    days = day - day_in(inspections[i - 1])
     if day < start_day and 1 <= days <= max_gap {
-      @count += 1
-      @days += days
+      count += 1
+      all_days += days
     }
   }
+
+  @count += count
+  @days += all_days
 }
 
 // A part was seen at this grade, or was restored to it. `turn` orders those of one day.
@@ -91,13 +102,12 @@ pub type Trail = List<Known> where not it.is_empty()
 
 // Where the records leave doubt, the worse grade comes last, so that demand isn't understated.
 // Returns none if no inspection graded all three parts.
-pub fn trail(history: History, start_day: Int, same_day: SameDay) -> Trail? {
-  full = try history.inspections.last_where(
-    seen => seen.day < start_day and seen.condition() is not none
-  )
+pub fn trail(inspections: [Fact], repairs: Repairs, start_day: Int, same_day: SameDay) -> Trail? {
+  all = inspections.map(fact => facts.to_inspection(fact))
+  full = try all.last_where(seen => seen.day < start_day and seen.condition() is not none)
   repair_turn = if same_day == :inspection_first { 1 } else { -1 }
   var known = List<Known>()
-  for inspection in history.inspections {
+  for inspection in all {
     if not (full.day <= inspection.day < start_day) { continue }
     for part in Part.all {
       grade = inspection.grade(part) else continue
@@ -105,7 +115,7 @@ pub fn trail(history: History, start_day: Int, same_day: SameDay) -> Trail? {
     }
   }
 
-  for repair in history.repairs {
+  for repair in repairs.by_day {
     if not (full.day <= repair.day < start_day) { continue }
     known.push(Known { day: repair.day, turn: repair_turn, grade: 1, part: repair.part })
   }

@@ -57,7 +57,7 @@ pub const widest = Scale { worst: 10 }
 // moves of the wheels, the brakes and the body.
 pub type Advance = Int where 0 <= it < 1000
 
-pub inline fn moves_in(advance: Advance) -> Int { advance - 9 * (advance / 10 + advance / 100) }
+pub inline fn moves_in(advance: u16) -> u16 { advance - 9 * (advance / 10 + advance / 100) }
 
 pub fn Scale.state_count(self) -> Int { @worst * @worst * @worst }
 

@@ -10,7 +10,7 @@ pub data Observation { wear: Wear, count: Int }
 
 // One tally's pairs. Those that start in state s of the widest scale are from `bounds[s]` to just
 // before `bounds[s + 1]`.
-type Page { courses: List<Course>, bounds: List<Size> }
+type Page { courses: List<Course>, bounds: [u32; 1001] }
 
 fn Page.starting_in(self, start: State) -> [Course] { @courses[@bounds[start]..@bounds[start + 1]] }
 
@@ -22,7 +22,7 @@ pub type Evidence {
 }
 
 pub fn Evidence.of(tally: Tally) -> Evidence {
-  var bounds = List<Size>.filled(widest.state_count() + 1, 0), moves = 0, days = 0
+  var bounds = [u32(0); 1001]
   for pair in tally.used { bounds[pair.start] += 1 }
   for start in 1..bounds.size { bounds[start] += bounds[start - 1] }
 
@@ -30,16 +30,32 @@ pub fn Evidence.of(tally: Tally) -> Evidence {
   for pair in tally.used {
     bounds[pair.start] -= 1
     courses[bounds[pair.start]] = pair.course
-    moves += condition.moves_in(pairs.advance_of(pair.course))
-    days += pairs.days_of(pair.course)
   }
 
+  (moves, days) = moves_and_days(courses)
   Evidence { pages: [Page { courses, bounds }], excluded: tally.excluded, moves, days }
+}
+
+simd fn moves_and_days(courses: [Course]) -> (Int, Int) {
+  var moves = 0, days = 0
+  for few in courses.chunks(1024) {
+    // This many courses' days fit in 32 bits.
+    var few_moves: u32 = 0, few_days: u32 = 0
+    for course in few {
+      few_moves += condition.moves_in(u16(course >> pairs.day_bits))
+      few_days += u32(pairs.days_of(course))
+    }
+
+    moves += few_moves
+    days += few_days
+  }
+
+  (moves, days)
 }
 
 pub fn Evidence.in_shard(shard: Shard, rules: Rules) -> Evidence {
   var tally = Tally.with_room(shard.inspection_count())
-  shard.each_history((_, history) => tally.add_pairs(history, rules))
+  shard.each_wagon((_, inspections, repairs) => tally.add_pairs(inspections, repairs, rules))
   Evidence.of(tally)
 }
 

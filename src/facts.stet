@@ -11,6 +11,9 @@ const first_day = -719_528
 // A blank grade is zero.
 const grade_bits = 4
 
+// This is only set once a wagon's inspections are together.
+const contradicted: Fact = 1 << (day_bits + 3 * grade_bits)
+
 pub table Kind | fact_bits: Int {
   inspections  | 34
   repairs      | 24
@@ -36,13 +39,14 @@ pub fn of_inspection(inspection: Inspection) -> Fact {
     if inspection.grade(part) is some(grade) { fact |= of_grade(part, u64(grade)) }
   }
 
-  fact
+  if inspection.is_contradicted { fact | contradicted } else { fact }
 }
 
-inline fn day_in(fact: Fact) -> DayNumber { Int(fact % (1 << day_bits)) + first_day }
+pub inline fn day_in(fact: Fact) -> DayNumber { Int(fact % (1 << day_bits)) + first_day }
 
 inline fn grade_in(fact: Fact, part: Part) -> Grade? {
-  Grade.of((fact >> (day_bits + grade_bits * Int(part))) % (1 << grade_bits))
+  grade = Int((fact >> (day_bits + grade_bits * Int(part))) % (1 << grade_bits))
+  if grade == 0 { none } else { Grade(grade) }
 }
 
 pub inline fn to_inspection(fact: Fact) -> Inspection {
@@ -52,6 +56,7 @@ pub inline fn to_inspection(fact: Fact) -> Inspection {
     wheels: grade_in(fact, :wheels),
     brakes: grade_in(fact, :brakes),
     body: grade_in(fact, :body),
+    is_contradicted: fact & contradicted != 0,
   }
 }
 

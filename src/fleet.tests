@@ -1,6 +1,7 @@
 import random
 import time { YearMonth }
 import ./condition { Part }
+import ./facts
 import ./input
 import ./ledger { Ledger }
 import ./pairs { Rules, SameDay }
@@ -147,7 +148,9 @@ test "the cohorts agree with following every wagon's trail through whole matrice
     records.read_repairs("wagon,date,part\n" + repairs),
   )
   for wagon, history in histories {
-    trail = census.trail(history, start_day, same_day) else panic("each has a full inspection")
+    packed = history.inspections.map(seen => facts.of_inspection(seen))
+    trail = census.trail(packed, history.repairs, start_day, same_day)
+      else panic("each has a full inspection")
     plain[wagon % 2].add(spread_on(start_day, [trail], scale, edit daily))
   }
 

@@ -1,10 +1,8 @@
-// The firm's large files, kept as packed rows. Histories are unpacked one wagon at a time, so a
-// fleet's are never all in memory.
+// The firm's large files, kept as packed rows. They're gathered by wagon one shard at a time.
 import parallel
-import time { DayNumber }
-import ./batch { Batch, ShardId, shard_count }
+import ./batch { Batch, Fact, ShardId, shard_count }
 import ./facts { Lease }
-import ./records { History }
+import ./records { Repairs }
 import ./roster { Gathered, Roster }
 
 pub data Ledger { inspections: List<Batch>, repairs: List<Batch>, leases: List<Batch> = [] }
@@ -14,10 +12,23 @@ pub type Shard { roster: Roster, inspections: Gathered, repairs: Gathered, lease
 
 fn Ledger.shard(self, id: ShardId) -> Shard {
   var roster = Roster.new()
-  inspections = roster.gather(@inspections, id)
+  var inspections = roster.gather(@inspections, id)
+  for wagon in 0..roster.size() { put_in_order(edit inspections.of(wagon)) }
   repairs = roster.gather(@repairs, id)
   leases = roster.gather(@leases, id)
   Shard { roster, inspections, repairs, leases }
+}
+
+inline fn put_in_order(edit inspections: [Fact]) {
+  if every i in 1..inspections.size {
+    facts.day_in(inspections[i - 1]) < facts.day_in(inspections[i])
+  } {
+    return
+  }
+
+  var unpacked = inspections.map(fact => facts.to_inspection(fact))
+  records.put_in_order(edit unpacked)
+  for i, inspection in unpacked { inspections[i] = facts.of_inspection(inspection) }
 }
 
 // Sums up each shard that has any wagons, on all cores.
@@ -55,12 +66,12 @@ pub inline fn Shard.lease(self, wagon: Size) -> Lease? {
   facts.to_lease(try @leases.of(wagon).first())
 }
 
-// The histories have no ids or lines, which only the list of pairs needs.
-pub inline fn Shard.each_history(self, visit: fn(Size, History)) {
-  var history = History.new("", [], [])
+// Passes each wagon's number, its inspections in order of date, and its repairs.
+pub inline fn Shard.each_wagon(self, visit: fn(Size, [Fact], Repairs)) {
+  var repairs = Repairs.new([])
   for wagon in 0..@wagon_count() {
-    history.unpack(@inspections.of(wagon), @repairs.of(wagon))
-    visit(wagon, history)
+    repairs.unpack(@repairs.of(wagon))
+    visit(wagon, @inspections.of(wagon), repairs)
   }
 }
 

@@ -1,4 +1,4 @@
-import time { Date }
+import time { Date, DayNumber }
 import ./condition { Grade, Part, widest }
 import ./records { Inspection }
 
@@ -31,17 +31,20 @@ test "the ledger has the histories that the plain reader finds" (
 
   found = ledger
     .map_shards(shard => {
-      var histories = List<(Text, History)>()
-      shard.each_history((wagon, history) => histories.push((shard.id(wagon), history)))
+      var histories = List<(Text, List<Inspection>, Repairs)>()
+      shard.each_wagon((wagon, packed, repaired) => {
+        histories.push((shard.id(wagon), packed.map(fact => facts.to_inspection(fact)), repaired))
+      })
+
       histories
     })
     .flatten()
     .sorted_by(one => one.0[..])
 
   expect found.size == plain.size
-  for i, (id, history) in found {
-    expect id == plain[i].wagon and history.repairs == plain[i].repairs
-    expect history.inspections == plain[i].inspections.map(one => Inspection { ..one, line: 0 })
+  for i, (id, inspected, repaired) in found {
+    expect id == plain[i].wagon and repaired == plain[i].repairs
+    expect inspected == plain[i].inspections.map(one => Inspection { ..one, line: 0 })
   }
 
   expect ledger.map_shards(shard => shard.strays()).flatten().sorted() == records.strays(plain)

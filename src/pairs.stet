@@ -1,7 +1,9 @@
 // Decides which pairs of consecutive inspections show wear and nothing else.
 import time { DayNumber }
+import ./batch { Fact }
 import ./condition { Advance, Condition, widest }
-import ./records { History, Inspection, Repair }
+import ./facts
+import ./records { History, Inspection, Lull, Repair, Repairs }
 
 // Which came first, when a repair and an inspection have the same date.
 pub type SameDay = unknown | inspection_first | repair_first
@@ -65,30 +67,27 @@ spec fn is_fair(
   }
 }
 
-// The verdict on the pair that starts at this inspection.
-inline fn judge(history: History, first: Size, rules: Rules) -> Verdict {
-  require first + 1 < history.inspections.size
+inline fn judge(earlier: Inspection, later: Inspection, repairs: Repairs, rules: Rules) -> Verdict {
+  claim is_fair(result, earlier, later, repairs.by_day, rules)
 
-  claim is_fair(
-    result,
-    history.inspections[first],
-    history.inspections[first + 1],
-    history.repairs,
-    rules,
-  )
-
-  earlier = history.inspections[first]
-  later = history.inspections[first + 1]
-  days = Days.of(later.day - earlier.day) else return :excluded(:same_day)
+  if later.day <= earlier.day { return :excluded(:same_day) }
 
   // A repair on any of these days is known to lie between the two.
   first_day = if rules.same_day == :inspection_first { earlier.day } else { earlier.day + 1 }
   last_day = if rules.same_day == :repair_first { later.day } else { later.day - 1 }
-  if history.has_repair(first_day, last_day) { return :excluded(:repair_between) }
-  if rules.same_day == :unknown and history.has_repair(earlier.day, later.day) {
+  if repairs.has_any(first_day, last_day) { return :excluded(:repair_between) }
+  if rules.same_day == :unknown and repairs.has_any(earlier.day, later.day) {
     return :excluded(:repair_order_unknown)
   }
 
+  judge_unrepaired(earlier, later, rules)
+}
+
+// The verdict on a pair that no repair can have come between.
+inline fn judge_unrepaired(earlier: Inspection, later: Inspection, rules: Rules) -> Verdict {
+  claim is_fair(result, earlier, later, [], rules)
+
+  days = Days.of(later.day - earlier.day) else return :excluded(:same_day)
   if earlier.is_contradicted or later.is_contradicted { return :excluded(:conflicting_grades) }
   from = earlier.condition() else return :excluded(:missing_grade)
   to = later.condition() else return :excluded(:missing_grade)
@@ -97,21 +96,54 @@ inline fn judge(history: History, first: Size, rules: Rules) -> Verdict {
   :used(Wear { from, to, days })
 }
 
+// Most pairs are in the same lull between repairs as the pair before, and so need no search.
+inline fn judge_next(
+  earlier: Inspection,
+  later: Inspection,
+  repairs: Repairs,
+  rules: Rules,
+  edit lull: Lull,
+) -> Verdict {
+  proved require lull.has_none_of(repairs)
+
+  claim lull.has_none_of(repairs)
+  claim is_fair(result, earlier, later, repairs.by_day, rules)
+
+  // The harm: whatever the options, no repair is dated inside a stretch that's taken for wear.
+  claim result is :excluded(_)
+    or every repair in repairs.by_day { repair.day <= earlier.day or repair.day >= later.day }
+
+  if lull.start <= earlier.day and later.day < lull.end {
+    return judge_unrepaired(earlier, later, rules)
+  }
+
+  lull = repairs.lull_from(later.day)
+  judge(earlier, later, repairs, rules)
+}
+
 // One verdict for each pair of consecutive inspections, in order.
 pub fn verdicts(history: History, rules: Rules) -> List<Verdict> {
   claim result.size == max(history.inspections.size - 1, 0)
   claim every i, verdict in result {
-    is_fair(verdict, history.inspections[i], history.inspections[i + 1], history.repairs, rules)
+    is_fair(
+      verdict,
+      history.inspections[i],
+      history.inspections[i + 1],
+      history.repairs.by_day,
+      rules,
+    )
   }
 
   // The harm: whatever the options, no repair is dated inside a stretch that's taken for wear.
   claim every i, verdict in result {
-    verdict is :excluded(_) or every repair in history.repairs {
+    verdict is :excluded(_) or every repair in history.repairs.by_day {
       repair.day <= history.inspections[i].day or repair.day >= history.inspections[i + 1].day
     }
   }
 
-  List.filled_by(max(history.inspections.size - 1, 0), first => judge(history, first, rules))
+  List.filled_by(max(history.inspections.size - 1, 0), first => {
+    judge(history.inspections[first], history.inspections[first + 1], history.repairs, rules)
+  })
 }
 
 // A pair's advance, above its days. No two dates are 2^22 days apart.
@@ -156,13 +188,19 @@ pub fn Tally.with_room(pair_count: Size) -> Tally {
   Tally { used }
 }
 
-pub fn Tally.add_pairs(edit self, history: History, rules: Rules) {
+// Adds each pair of one wagon's consecutive inspections.
+pub fn Tally.add_pairs(edit self, inspections: [Fact], repairs: Repairs, rules: Rules) {
   // Every pair is counted, and only once.
-  claim @total() == (old self).total() + max(history.inspections.size - 1, 0)
+  claim @total() == (old self).total() + max(inspections.size - 1, 0)
 
-  for first in 0..history.inspections.size - 1 {
-    invariant @total() == (old self).total() + first
+  var earlier = facts.to_inspection(inspections.first() else return)
+  var lull = repairs.lull_from(earlier.day)
+  for second in 1..inspections.size {
+    invariant @total() == (old self).total() + second - 1
+    invariant lull.has_none_of(repairs)
 
-    @add(judge(history, first, rules))
+    later = facts.to_inspection(inspections[second])
+    @add(judge_next(earlier, later, repairs, rules, edit lull))
+    earlier = later
   }
 }

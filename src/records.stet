@@ -38,54 +38,66 @@ pub fn Inspection.condition(self) -> Condition? {
   Condition { wheels: try @wheels, brakes: try @brakes, body: try @body }
 }
 
-// One wagon's records, each list in order of date.
+// One wagon's repairs.
+pub type Repairs { pub readonly by_day: List<Repair> }
+  claim every i in 0..@by_day.size {
+    every j in i..@by_day.size { @by_day[i].day <= @by_day[j].day }
+  }
+
+pub fn Repairs.new(take by_day: List<Repair>) -> Repairs {
+  by_day.sort_by(repair => repair.day)
+  Repairs { by_day }
+}
+
+// Replaces the repairs, and keeps their memory.
+pub inline fn Repairs.unpack(edit self, packed: [Fact]) {
+  @by_day.clear()
+  for fact in packed { @by_day.push(facts.to_repair(fact)) }
+  @by_day.sort_by(repair => repair.day)
+}
+
+// Whether any repair is dated from `first_day` to `last_day`, including both.
+pub inline fn Repairs.has_any(self, first_day: Int, last_day: Int) -> Bool {
+  claim result == any repair in @by_day { first_day <= repair.day <= last_day }
+
+  next = @by_day.partition_point(repair => repair.day < first_day)
+  next < @by_day.size and @by_day[next].day <= last_day
+}
+
+// The days from `start` to just before `end`.
+pub data Lull { start: Int, end: Int }
+
+pub spec fn Lull.has_none_of(self, repairs: Repairs) -> Bool {
+  every repair in repairs.by_day { repair.day < @start or repair.day >= @end }
+}
+
+// The days from this one until the next repair.
+pub inline fn Repairs.lull_from(self, start: Int) -> Lull {
+  claim result.has_none_of(self)
+
+  next = @by_day.partition_point(repair => repair.day < start)
+  Lull { start, end: if next < @by_day.size { @by_day[next].day } else { Int.max_value() } }
+}
+
+// One wagon's records, in order of date.
 pub type History {
   pub readonly wagon: Text,
   pub readonly inspections: List<Inspection>,
-  pub readonly repairs: List<Repair>,
+  pub readonly repairs: Repairs,
 }
-  claim every i in 0..@repairs.size {
-    every j in i..@repairs.size { @repairs[i].day <= @repairs[j].day }
-  }
 
 pub fn History.new(
   take wagon: Text,
   take inspections: List<Inspection>,
   take repairs: List<Repair>,
 ) -> History {
+  put_in_order(edit inspections)
+  History { wagon, inspections, repairs: Repairs.new(repairs) }
+}
+
+pub fn put_in_order(edit inspections: [Inspection]) {
   inspections.sort_by(inspection => inspection.day)
   mark_contradictions(edit inspections)
-  repairs.sort_by(repair => repair.day)
-  History { wagon, inspections, repairs }
-}
-
-// Replaces the records, and keeps their memory.
-pub inline fn History.unpack(edit self, inspections: [Fact], repairs: [Fact]) {
-  @inspections.clear()
-  var is_rising = true, last_day = Int.min_value()
-  for fact in inspections {
-    inspection = facts.to_inspection(fact)
-    is_rising = is_rising & (inspection.day > last_day)
-    last_day = inspection.day
-    @inspections.push(inspection)
-  }
-
-  if not is_rising {
-    @inspections.sort_by(inspection => inspection.day)
-    mark_contradictions(edit @inspections)
-  }
-
-  @repairs.clear()
-  for fact in repairs { @repairs.push(facts.to_repair(fact)) }
-  @repairs.sort_by(repair => repair.day)
-}
-
-// Whether any repair is dated from `first_day` to `last_day`, including both.
-pub fn History.has_repair(self, first_day: Int, last_day: Int) -> Bool {
-  claim result == any repair in @repairs { first_day <= repair.day <= last_day }
-
-  next = @repairs.partition_point(repair => repair.day < first_day)
-  next < @repairs.size and @repairs[next].day <= last_day
 }
 
 fn mark_contradictions(edit inspections: [Inspection]) {

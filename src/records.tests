@@ -20,8 +20,8 @@ test "records are gathered by wagon and put in order of date" {
   expect all.map(history => history.wagon) == ["A", "B", "C"]
   expect all[0].inspections == [Inspection { day: 4, line: 3, wheels: 1, brakes: none, body: 3 }]
   expect all[1].inspections.map(inspection => inspection.line) == [4, 2]
-  expect all[1].repairs == [Repair { day: 2, part: :brakes }, Repair { day: 7, part: :body }]
-  expect all[2].inspections.is_empty() and all[2].repairs.size == 1
+  expect all[1].repairs.by_day == [Repair { day: 2, part: :brakes }, Repair { day: 7, part: :body }]
+  expect all[2].inspections.is_empty() and all[2].repairs.by_day.size == 1
 }
 
 test "inspections on one day contradict each other only if their grades differ" {

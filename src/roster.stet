@@ -122,7 +122,7 @@ pub type Gathered { facts: List<Fact>, bounds: List<Size> }
 pub fn Gathered.size(self) -> Size { @facts.size }
 
 // A wagon that was numbered after these were gathered has none.
-pub inline fn Gathered.of(self, wagon: Size) -> [Fact] {
+pub inline fn Gathered.of(self, wagon: Size) -> edit [Fact] {
   if wagon + 1 < @bounds.size { @facts[@bounds[wagon]..@bounds[wagon + 1]] } else { @facts[..0] }
 }
 

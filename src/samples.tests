@@ -2,6 +2,7 @@
 import random
 import ./condition { Condition, Part, Scale, WorstGrade }
 import ./evidence { Evidence }
+import ./facts
 import ./pairs { Rules, Tally }
 import ./rates { Rates }
 import ./records { History, Inspection }
@@ -54,7 +55,14 @@ pub const prices_csv = """
 
 pub fn tally(histories: [History], rules: Rules) -> Tally {
   var counts = Tally.with_room(0)
-  for history in histories { counts.add_pairs(history, rules) }
+  for history in histories {
+    counts.add_pairs(
+      history.inspections.map(one => facts.of_inspection(one)),
+      history.repairs,
+      rules,
+    )
+  }
+
   counts
 }
 
