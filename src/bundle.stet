@@ -42,14 +42,53 @@ pub data Bundle {
 // What one move of each part adds to an advance.
 const steps = [100, 10, 1]
 
-// The bundles, from the one with the most pairs.
 pub fn bundles(scale: Scale, evidence: Evidence) -> List<Bundle> {
   var starts = parallel.map(scale.conditions(), from => (from, evidence.count_from(from)))
   starts.retain(((_, count)) => count > 0)
   starts.sort_by_int(((_, count)) => -count)
-  parallel.map(starts.chunks(lane_count).list(), group => {
-    bundle_of(scale, evidence, group.map(((from, _)) => from))
+  var all = List<Bundle>()
+  groups = parallel.map(starts.chunks(lane_count).list(), group => {
+    bundles_from(scale, evidence, group.map(((from, _)) => from))
   })
+
+  for group in take groups { all.append(group) }
+  all
+}
+
+// Pairs with few moves get a bundle of their own if they have this many gaps for each of its
+// stages. Fewer states allow a slower clock and so shorter series, and the cores get more even
+// shares.
+const gaps_per_extra_stage = 24
+
+fn bundles_from(scale: Scale, evidence: Evidence, starts: [Condition]) -> List<Bundle> {
+  all = starts.map(from => Lane.of(evidence.courses_from(from)))
+  var gaps_by_moves = List<Int>()
+  for advance in 0..widest.state_count() {
+    var most_gaps = 0
+    for lane in all { most_gaps = max(most_gaps, lane.gaps_of(advance).size) }
+    if most_gaps == 0 { continue }
+    moves = Int(condition.moves_in(u16(advance)))
+    gaps_by_moves.grow_to(moves + 1, 0)
+    gaps_by_moves[moves] += most_gaps
+  }
+
+  var made = List<Bundle>(), fewest_moves = 0, gap_count = 0
+  for moves, more in gaps_by_moves {
+    gap_count += more
+    stage_count = (moves + 1) * (moves + 2) * (moves + 3) / 6
+    if gap_count >= gaps_per_extra_stage * stage_count or moves + 1 == gaps_by_moves.size {
+      made.push(bundle_of(scale, starts, all, MoveRange { fewest: fewest_moves, most: moves }))
+      (fewest_moves, gap_count) = (moves + 1, 0)
+    }
+  }
+
+  made
+}
+
+data MoveRange { fewest: Int, most: Int }
+
+inline fn MoveRange.has(self, advance: Advance) -> Bool {
+  @fewest <= condition.moves_in(u16(advance)) <= @most
 }
 
 // One starting state's gaps. Those of advance a are from `bounds[a]` to just before
@@ -81,10 +120,11 @@ inline fn Lane.gaps_of(self, advance: Advance) -> [Gap] {
 
 // For each advance, a bit for each lane that has a pair which made it or may have passed through
 // it.
-fn lanes_by_advance(all: [Lane]) -> List<u8> {
+fn lanes_by_advance(all: [Lane], range: MoveRange) -> List<u8> {
   var needed = List.filled(widest.state_count(), u8(0))
-  for i, lane in all {
-    for advance, edit bits in needed {
+  for advance, edit bits in needed {
+    if not range.has(advance) { continue }
+    for i, lane in all {
       bits |= u8(Int(lane.bounds[advance + 1] > lane.bounds[advance]) << i)
     }
   }
@@ -99,12 +139,11 @@ fn lanes_by_advance(all: [Lane]) -> List<u8> {
   needed
 }
 
-fn bundle_of(scale: Scale, evidence: Evidence, starts: [Condition]) -> Bundle {
-  all = starts.map(from => Lane.of(evidence.courses_from(from)))
+fn bundle_of(scale: Scale, starts: [Condition], all: [Lane], range: MoveRange) -> Bundle {
   empty = Stage { states: [u16(scale.state_count()); lane_count] }
   var stages: List<Stage> = [empty], ids = List<StageId>.filled(widest.state_count(), 0)
   var block_count: Size = 0
-  for advance, needed in lanes_by_advance(all) {
+  for advance, needed in lanes_by_advance(all, range) {
     if needed == 0 { continue }
     ids[advance] = u16(stages.size)
     var stage = Stage { ..empty, moves: u8(condition.moves_in(u16(advance))) }, most_gaps = 0
@@ -121,14 +160,14 @@ fn bundle_of(scale: Scale, evidence: Evidence, starts: [Condition]) -> Bundle {
     }
 
     stage.first_block = block_count
-    block_count += most_gaps.ceil_div(block_height)
+    if range.has(advance) { block_count += most_gaps.ceil_div(block_height) }
     stage.end_block = block_count
     stages.push(stage)
   }
 
   var blocks = List<Block>.filled(block_count, [[0; lane_count]; block_height])
   for advance, id in ids {
-    if id == 0 { continue }
+    if id == 0 or not range.has(advance) { continue }
     edit own = blocks[stages[id].first_block..stages[id].end_block]
     for i, lane in all { fill_lane(edit own, i, lane.gaps_of(advance)) }
   }

@@ -27,8 +27,15 @@ test "the bundles hold each used pair once" (seed: u32, kinds: u8, scale: Scale)
   expect_each_pair_once(scale, random_evidence(scale, kinds, seed))
 }
 
+test "many pairs with few moves get bundles of their own" {
+  scale = Scale { worst: 2 }
+  evidence = random_evidence(scale, 4000, 1)
+  expect bundles(scale, evidence).size > 2
+  expect_each_pair_once(scale, evidence)
+}
+
 test "more like pairs than one gap can count are split among several" {
   scale = Scale { worst: 2 }
   wagon = History.new("A", [seen(0, scale.condition(0)), seen(9, scale.condition(3))], [])
-  expect_each_pair_once(scale, evidence_of(List.filled(each(1023, 1024, 2500), wagon)))
+  expect_each_pair_once(scale, evidence_of(List.filled(each(512, 513, 1023, 1024, 2500), wagon)))
 }

@@ -24,8 +24,9 @@ test "the series agree with whole matrices" (seed: u32, kinds: u8, worst: FewGra
 
 test "they agree when stages have several blocks, and a job has several bundles" {
   set_time_limit(120s)
-  rates = random_rates(each(2, 6), 1.5, 1)
-  expect_to_agree(rates, random_evidence(rates.scale, 600, 1, longest_days: 12))
+  (worst, kinds, longest_days) = each((2, 600, 12), (2, 4000, 3650), (6, 600, 12))
+  rates = random_rates(worst, 1.5, 1)
+  expect_to_agree(rates, random_evidence(rates.scale, kinds, 1, longest_days))
 }
 
 test "too many ticks, or a chance that's too small, are left to whole matrices" {
