@@ -62,25 +62,32 @@ inline fn scramble(x: u64) -> u64 { (x *% golden_ratio) ^ x.mul_high(golden_rati
 // Its low bits choose the shard, and the rest a slot in that shard's roster.
 pub inline fn IdKey.scrambled(self) -> u64 { scramble(@head ^ (@tail *% golden_ratio)) }
 
-// Each row is its fact and then its id. All of a batch's ids have the same size. Shard s starts at
-// row `starts[s]`, and each shard is followed by padding.
+// Each row is its fact, less the batch's least, and then its id. All of a batch's ids have the same
+// size. Shard s starts at row `starts[s]`, and each shard is followed by padding.
 pub type Batch {
   pub readonly fact_size: FactSize,
+  pub readonly least_fact: Fact,
   pub readonly id_size: Size,
   bytes: List<u8>,
   starts: [u32; shard_count + 1],
 }
 
 // A batch for each size of id. A wagon's rows keep their order.
-pub fn batches_of(text: [u8], take rows: List<Row>, fact_bits: Int) -> List<Batch> {
+pub fn batches_of(text: [u8], take rows: List<Row>) -> List<Batch> {
   first = rows.first() else return []
-  if rows.all(row => row.id_size == first.id_size) { return [Batch.of(text, rows, fact_bits)] }
+  if rows.all(row => row.id_size == first.id_size) { return [Batch.of(text, rows)] }
   rows.sort_by_int(row => row.id_size)
-  rows.chunks_by(row => row.id_size).map(alike => Batch.of(text, alike, fact_bits))
+  rows.chunks_by(row => row.id_size).map(alike => Batch.of(text, alike))
 }
 
-fn Batch.of(text: [u8], rows: [Row], fact_bits: Int) -> Batch {
-  fact_size = fact_bits.ceil_div(8)
+fn Batch.of(text: [u8], rows: [Row]) -> Batch {
+  var least_fact = rows[0].fact, most_fact = least_fact
+  for row in rows {
+    least_fact = min(least_fact, row.fact)
+    most_fact = max(most_fact, row.fact)
+  }
+
+  fact_size = max((most_fact - least_fact).bit_width().ceil_div(8), 1)
   id_size = rows[0].id_size
   var shards = List.filled(rows.size, u8(0))
   counts = choose_shards(edit shards, text, rows, id_size)
@@ -93,17 +100,17 @@ fn Batch.of(text: [u8], rows: [Row], fact_bits: Int) -> Batch {
 
   var bytes = List.filled(rows.size * (fact_size + id_size) + (shard_count + 1) * padding, u8(0))
   if id_size <= longest_exact_id {
-    store_short_rows(edit bytes, ends, text, rows, shards, fact_size, id_size)
+    store_short_rows(edit bytes, ends, text, rows, shards, least_fact, fact_size, id_size)
   } else {
     for i, row in rows {
       at = ends[shards[i]]
-      bytes.store_le64(at, row.fact)
+      bytes.store_le64(at, row.fact - least_fact)
       bytes[at + fact_size..][..id_size].copy_from(text[row.id_start..][..id_size])
       ends[shards[i]] = at + fact_size + id_size
     }
   }
 
-  Batch { fact_size, id_size, bytes, starts }
+  Batch { fact_size, least_fact, id_size, bytes, starts }
 }
 
 // Returns how many rows each shard has.
@@ -139,6 +146,7 @@ simd fn store_short_rows(
   text: [u8],
   rows: [Row],
   shards: [u8],
+  least_fact: Fact,
   fact_size: FactSize,
   id_size: ShortSize,
 ) {
@@ -146,7 +154,7 @@ simd fn store_short_rows(
 
   for i in 0..rows.size {
     id = text[rows[i].id_start..rows[i].id_start + longest_exact_id]
-    (fact, head, tail) = (rows[i].fact, id.load_le64(0), id.load_le64(8))
+    (fact, head, tail) = (rows[i].fact - least_fact, id.load_le64(0), id.load_le64(8))
     at = ends[shards[i]]
     ends[shards[i]] = at + fact_size + id_size
     edit window = bytes[at..at + row_window]
@@ -166,16 +174,11 @@ pub inline fn Batch.rows_from(self, shard: ShardId) -> [u8] {
 pub inline fn fact_mask(fact_size: FactSize) -> u64 { u64.max_value() >> (64 - 8 * fact_size) }
 
 // Makes batches of rows that come one at a time.
-pub type Packer {
-  fact_bits: Int,
-  ids: List<u8> = [],
-  rows: List<Row> = [],
-  batches: List<Batch> = [],
-}
+pub type Packer { ids: List<u8> = [], rows: List<Row> = [], batches: List<Batch> = [] }
 
 const rows_per_batch = 20_000
 
-pub fn Packer.new(fact_bits: Int) -> Packer { Packer { fact_bits } }
+pub fn Packer.new() -> Packer { Packer {} }
 
 pub fn Packer.add(edit self, id: Str, fact: Fact) {
   if @rows.size == rows_per_batch { @close_batch() }
@@ -185,7 +188,7 @@ pub fn Packer.add(edit self, id: Str, fact: Fact) {
 
 fn Packer.close_batch(edit self) {
   @ids.grow_by(padding, 0)
-  @batches.append(batches_of(@ids, replace(edit @rows, []), @fact_bits))
+  @batches.append(batches_of(@ids, replace(edit @rows, [])))
   @ids.clear()
 }
 

@@ -1,5 +1,5 @@
-// Packs what a row of inspections, repairs or leases says into one number. Its day is in the low
-// bits.
+// Packs what a row of inspections, repairs or leases says into one number. Its day is above its
+// grades or its part, so that rows with close dates have close numbers.
 import time { DayNumber }
 import ./batch { Fact }
 import ./condition { Grade, Part }
@@ -10,28 +10,19 @@ const first_day = -719_528
 
 // A blank grade is zero.
 const grade_bits = 4
+const day_shift = 3 * grade_bits
 
 // This is only set once a wagon's inspections are together.
-const contradicted: Fact = 1 << (day_bits + 3 * grade_bits)
+const contradicted: Fact = 1 << (day_shift + day_bits)
 
-pub table Kind | fact_bits: Int {
-  inspections  | 34
-  repairs      | 24
-  leases       | 58
-}
+pub type Kind = inspections | repairs | leases
 
-pub inline fn of_day(day: DayNumber) -> Fact { u64(day - first_day) }
+pub inline fn of_day(day: DayNumber) -> Fact { u64(day - first_day) << day_shift }
 
-pub inline fn of_grade(part: Part, grade: u64) -> Fact {
-  grade << (day_bits + grade_bits * Int(part))
-}
+// The wheels have the lowest four bits.
+pub inline fn of_grade(part: Part, grade: u64) -> Fact { grade << (grade_bits * Int(part)) }
 
-// All three at once, from the wheels in the low four bits.
-pub inline fn of_grades(grades: u64) -> Fact { grades << day_bits }
-
-pub inline fn of_part(part: Part) -> Fact { u64(Int(part)) << day_bits }
-
-pub inline fn of_rank(rank: Size) -> Fact { u64(rank) << day_bits }
+pub inline fn of_part(part: Part) -> Fact { u64(Int(part)) }
 
 pub fn of_inspection(inspection: Inspection) -> Fact {
   var fact = of_day(inspection.day)
@@ -42,10 +33,12 @@ pub fn of_inspection(inspection: Inspection) -> Fact {
   if inspection.is_contradicted { fact | contradicted } else { fact }
 }
 
-pub inline fn day_in(fact: Fact) -> DayNumber { Int(fact % (1 << day_bits)) + first_day }
+pub inline fn day_in(fact: Fact) -> DayNumber {
+  Int((fact >> day_shift) % (1 << day_bits)) + first_day
+}
 
 inline fn grade_in(fact: Fact, part: Part) -> Grade? {
-  grade = Int((fact >> (day_bits + grade_bits * Int(part))) % (1 << grade_bits))
+  grade = Int((fact >> (grade_bits * Int(part))) % (1 << grade_bits))
   if grade == 0 { none } else { Grade(grade) }
 }
 
@@ -61,12 +54,17 @@ pub inline fn to_inspection(fact: Fact) -> Inspection {
 }
 
 pub inline fn to_repair(fact: Fact) -> Repair {
-  Repair { day: day_in(fact), part: Part.all[Int(fact >> day_bits)] }
+  Repair { day: day_in(fact), part: Part.all[Int(fact % (1 << day_shift))] }
 }
 
 // A lease that's further down its file has a higher rank.
 pub data Lease { end: DayNumber, rank: Size }
 
+// A lease has no grades, and needs those bits for its rank.
+pub inline fn of_lease(lease: Lease) -> Fact {
+  (u64(lease.rank) << day_bits) | u64(lease.end - first_day)
+}
+
 pub inline fn to_lease(fact: Fact) -> Lease {
-  Lease { end: day_in(fact), rank: Int(fact >> day_bits) }
+  Lease { end: Int(fact % (1 << day_bits)) + first_day, rank: Int(fact >> day_bits) }
 }

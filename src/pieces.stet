@@ -7,7 +7,7 @@ import cores
 import io
 import ./batch { Batch, Row }
 import ./condition { Scale }
-import ./facts { Kind }
+import ./facts { Kind, Lease }
 import ./input
 import ./ledger
 import ./records
@@ -15,7 +15,7 @@ import ./scanner { Layout }
 
 // A piece has the lines that start in `size` bytes of the file. `overlap` more are read to find
 // the end of the last one.
-pub data Cutting { size: Size = 192 * 1024, overlap: Size = 8 * 1024 }
+pub data Cutting { size: Size = 152 * 1024, overlap: Size = 7 * 1024 }
 
 data GaveUp {}
 
@@ -79,11 +79,13 @@ fn Source.pack(self, text: [u8], start: Size, end: Size, first_rank: Size) -> Li
   rows.reserve((end - start) / "A,2026-03-31\n".size)
   stop = @layout.scan(text, start, last_line, edit rows)
   if @kind == :leases {
-    for i, edit row in rows { row.fact |= facts.of_rank(first_rank + i) }
+    for i, edit row in rows {
+      row.fact = facts.of_lease(Lease { end: facts.day_in(row.fact), rank: first_rank + i })
+    }
   }
 
   next_rank = first_rank + rows.size
-  var batches = batch.batches_of(text, rows, @kind.fact_bits)
+  var batches = batch.batches_of(text, rows)
   if stop < end {
     rest = text[stop..end].utf8() else fail GaveUp {}
     batches.append(records.pack(@header + rest, @kind, @scale, next_rank))

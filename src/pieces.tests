@@ -11,7 +11,7 @@ fn rows_in(batches: [Batch], kind: Kind) -> List<(List<u8>, Fact)> {
     for one in batches {
       for i in 0..one.row_count(shard) {
         row = one.rows_from(shard)[i * (one.fact_size + one.id_size)..]
-        fact = row.load_le64(0) & batch.fact_mask(one.fact_size)
+        fact = one.least_fact + (row.load_le64(0) & batch.fact_mask(one.fact_size))
         all.push((copy row[one.fact_size..][..one.id_size], fact))
       }
     }

@@ -3,7 +3,7 @@ import csv
 import time { Date, DayNumber }
 import ./batch { Batch, Fact, Packer }
 import ./condition { Condition, Grade, Part, Scale }
-import ./facts { Kind }
+import ./facts { Kind, Lease }
 import ./input
 
 pub type WagonId = Text where not it.is_empty(), "can't be blank"
@@ -174,7 +174,7 @@ pub fn read_leases(text: Str) -> Map<Text, Date> {
 
 // Reads any of the three files into packed rows.
 pub fn pack(text: Str, kind: Kind, scale: Scale, first_rank: Size = 0) -> List<Batch> {
-  var packer = Packer.new(kind.fact_bits)
+  var packer = Packer.new()
   match kind {
     :inspections => each_inspection(text, scale, (wagon, seen) => {
       packer.add(wagon, facts.of_inspection(seen))
@@ -185,7 +185,7 @@ pub fn pack(text: Str, kind: Kind, scale: Scale, first_rank: Size = 0) -> List<B
     :leases => {
       var rank = first_rank
       for wagon, end in read_leases(text) {
-        packer.add(wagon, facts.of_day(end.day_number()) | facts.of_rank(rank))
+        packer.add(wagon, facts.of_lease(Lease { end: end.day_number(), rank }))
         rank += 1
       }
     }

@@ -93,8 +93,9 @@ simd fn number_known(
 
 inline fn Roster.unpack(edit self, one: Batch, rows: [u8], edit wagons: [u32], edit facts: [Fact]) {
   row_size = one.fact_size + one.id_size
+  least = one.least_fact
   mask = batch.fact_mask(one.fact_size)
-  for i, edit fact in facts { fact = rows.load_le64(i * row_size) & mask }
+  for i, edit fact in facts { fact = least + (rows.load_le64(i * row_size) & mask) }
 
   maker = KeyMaker.new(one.id_size)
   var done: Size = 0

@@ -8,7 +8,7 @@ fn batches_of(rows: [(Text, Fact)]) -> List<Batch> {
   }
 
   text.grow_by(batch.padding, 7)
-  batch.batches_of(text, placed, 34)
+  batch.batches_of(text, placed)
 }
 
 fn expect_to_gather(rows: [(Text, Fact)]) {

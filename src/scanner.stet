@@ -160,7 +160,7 @@ simd fn scan_inspections(
     // Each digit is tested by whether adding to it carries into its fifth bit.
     in_range = (grades + ones * 15) & ~(grades + above_worst) & (ones * 16)
     if cells != grades or in_range != ones * 16 { return none }
-    (facts.of_grades((grades | (grades >> 12) | (grades >> 24)) % (1 << 12)), 5)
+    ((grades | (grades >> 12) | (grades >> 24)) % (1 << 12), 5)
   })
 }
 
