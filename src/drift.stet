@@ -51,34 +51,39 @@ simd fn Drift.add_tick(self, edit sums: [F64], vector: [F64], first: State) {
   }
 }
 
-// A spread after each number of ticks, as far as that's been needed.
-pub type Powers { first: State, by_ticks: List<List<F64>> }
+// A spread after each number of ticks, as far as that's been needed. The vectors are end to end.
+pub type Powers { first: State = 0, vectors: List<F64> = [] }
 
-pub fn Drift.powers_of(self, start: Spread) -> Powers {
-  first = start.wagons.find_where(count => count != 0.0) else 0
-  Powers { first, by_ticks: [List.filled(@margin(), 0.0) + start.wagons] }
+pub fn Powers.empty() -> Powers { Powers {} }
+
+// Starts the powers again from this spread, and keeps their memory.
+pub fn Drift.restart(self, edit powers: Powers, start: Spread) {
+  powers.first = start.wagons.find_where(count => count != 0.0) else 0
+  powers.vectors.clear()
+  powers.vectors.grow_by(@margin(), 0.0)
+  powers.vectors.extend(start.wagons)
 }
 
 pub fn Drift.after(self, edit powers: Powers, days: Int) -> Spread {
   chances = @tick_chances(days)
-  while powers.by_ticks.size < max(chances.size, 2) {
-    var next = @zeros()
-    @add_tick(edit next, powers.by_ticks[powers.by_ticks.size - 1], powers.first)
-    powers.by_ticks.push(next)
+  size = @margin() + @stays.size
+  first = powers.first
+  edit vectors = powers.vectors
+  while vectors.size < max(chances.size, 2) * size {
+    end = vectors.size
+    vectors.grow_by(size, 0.0)
+    @add_tick(edit vectors[end..], vectors[end - size..end], first)
   }
 
   // Hours are rounded up, so wagons that can't wear mustn't pick up rounding errors.
-  if powers.by_ticks[1] == powers.by_ticks[0] {
-    return Spread.of(@scale, copy powers.by_ticks[0][@margin()..])
+  if vectors[..size] == vectors[size..2 * size] {
+    return Spread.of(@scale, copy vectors[@margin()..size])
   }
 
   var wagons = List.filled(@stays.size, 0.0)
   for count, chance in chances {
-    spread.add_scaled(
-      edit wagons[powers.first..],
-      powers.by_ticks[count][@margin() + powers.first..],
-      chance,
-    )
+    vector = vectors[count * size..][@margin() + first..size]
+    spread.add_scaled(edit wagons[first..], vector, chance)
   }
 
   Spread.of(@scale, wagons)
@@ -87,6 +92,8 @@ pub fn Drift.after(self, edit powers: Powers, days: Int) -> Spread {
 // Wagons that have different times to wear: for each state, how many have each number of ticks to
 // go.
 pub type Waiting { by_state: List<List<F64>> }
+
+const usual_most_ticks = 48
 
 pub fn Drift.nobody_waiting(self) -> Waiting { Waiting { by_state: List.filled(@stays.size, []) } }
 
@@ -98,6 +105,7 @@ pub inline fn Drift.wait(
   tick_chances: [F64],
 ) {
   edit by_ticks = waiting.by_state[state]
+  if by_ticks.is_empty() { by_ticks.reserve(usual_most_ticks) }
   by_ticks.grow_to(tick_chances.size, 0.0)
   if @stays[state] == 1.0 {
     by_ticks[0] += wagons  // These can't wear either.

@@ -2,7 +2,7 @@
 import parallel
 import ./census { Census, Sighting, Trail, Trailed }
 import ./condition { Condition, Scale, State }
-import ./drift { Drift }
+import ./drift { Drift, Powers }
 import ./exponential { Exponential }
 import ./rates { Rates, days_per_year }
 import ./spread { Spread }
@@ -33,11 +33,11 @@ pub fn at_start(start_day: Int, shards: [Census], rates: Rates) -> Fleet {
   var members = Map<Int, Members>()
   for shard in shards {
     for run in shard.sightings.chunks_by(seen => seen.months) {
-      members.get_or_insert(run[0].months, Members {}).sightings.extend(run)
+      members.get_or_insert(run[0].months, Members {}).runs.push(run)
     }
   }
 
-  var trails_by_start = List.filled(rates.scale.state_count(), List<Trailed>())
+  var trails_by_start = List.filled(rates.scale.state_count(), List<read Trailed>())
   for shard in shards {
     for one in shard.trailed {
       if drift.spans(start_day - one.trail[0].day) {
@@ -48,11 +48,18 @@ pub fn at_start(start_day: Int, shards: [Census], rates: Rates) -> Fleet {
     }
   }
 
-  for alike in take parallel.map(
-    trails_by_start,
-    trails => follow_alike(trails, start_day, drift),
-  ) {
-    for one in take alike {
+  followed = parallel.filled_by(job_count, job => {
+    var done = List<Followed>()
+    var scratch = Scratch { first_stretch: Powers.empty(), later: Powers.empty() }
+    for state in job..trails_by_start.size by job_count {
+      done.append(follow_alike(trails_by_start[state], start_day, drift, edit scratch))
+    }
+
+    done
+  })
+
+  for done in take followed {
+    for one in take done {
       members.get_or_insert(one.months, Members {}).followed.push(one)
     }
   }
@@ -66,10 +73,12 @@ pub fn at_start(start_day: Int, shards: [Census], rates: Rates) -> Fleet {
 
 // One cohort's wagons. The distant ones were last seen too many ticks ago for a series.
 data Members {
-  sightings: List<Sighting> = [],
+  runs: List<[Sighting]> = [],
   followed: List<Followed> = [],
   distant: List<Trail> = [],
 }
+
+fn Members.wagon_count(self) -> Int { @runs.sum(run => run.size) + @followed.size + @distant.size }
 
 // A wagon's chances on the last day of its trail, which is this many days before the start.
 data Followed { months: u32, days: u32, chances: List<(State, F64)> }
@@ -83,20 +92,30 @@ fn first_condition(trail: Trail) -> Condition {
   known
 }
 
+// The starting states are dealt out to this many jobs. It has no factor in common with any scale.
+const job_count = 11
+
+data Scratch { first_stretch: Powers, later: Powers }
+
 // Follows trails that start in one condition, and so share the powers for their first stretch.
-fn follow_alike(trails: [Trailed], start_day: Int, drift: Drift) -> List<Followed> {
+fn follow_alike(
+  trails: [read Trailed],
+  start_day: Int,
+  drift: Drift,
+  edit scratch: Scratch,
+) -> List<Followed> {
   first = trails.first() else return []
   start = Spread.one_wagon(drift.scale, drift.scale.state(first_condition(first.trail)))
-  var shared_powers = drift.powers_of(start)
+  drift.restart(edit scratch.first_stretch, start)
   trails.map(one => {
     var wagon = copy start, day = one.trail[0].day
     for fact in one.trail {
       if fact.day == one.trail[0].day { continue }
       if day == one.trail[0].day {
-        wagon = drift.after(edit shared_powers, fact.day - day)
+        wagon = drift.after(edit scratch.first_stretch, fact.day - day)
       } else if fact.day > day {
-        var powers = drift.powers_of(wagon)
-        wagon = drift.after(edit powers, fact.day - day)
+        drift.restart(edit scratch.later, wagon)
+        wagon = drift.after(edit scratch.later, fact.day - day)
       }
 
       day = fact.day
@@ -104,6 +123,7 @@ fn follow_alike(trails: [Trailed], start_day: Int, drift: Drift) -> List<Followe
     }
 
     var chances = List<(State, F64)>()
+    chances.reserve(wagon.wagons.count(chance => chance != 0.0))
     for state, chance in wagon.wagons {
       if chance != 0.0 { chances.push((state, chance)) }
     }
@@ -123,20 +143,23 @@ fn cohorts_of(
   groups.sort_by(group => group.0)
 
   // Most wagons were seen lately, so those days' chances are worth sharing in a large fleet.
-  var recent_days = min(groups.sum(group => group.1.sightings.size), most_recent_days)
+  var recent_days = min(groups.sum(group => group.1.wagon_count()), most_recent_days)
   while not drift.spans(recent_days) { recent_days /= 2 }
   recent = parallel.filled_by(recent_days, days => drift.tick_chances(days))
   var cohorts = parallel.map(groups, ((months, group)) => Cohort {
     months,
-    wagon_count: group.sightings.size + group.followed.size + group.distant.size,
+    wagon_count: group.wagon_count(),
     spread: group.spread_by_series(drift, recent),
   })
 
   var daily: Exponential? = none
   for i, (_, group) in groups {
-    distant = group.distant + group.sightings.filter_map(seen => {
-      if drift.spans(seen.days) { none } else { seen.trail(start_day, rates.scale) }
-    })
+    var distant = copy group.distant
+    for run in group.runs {
+      for seen in run {
+        if not drift.spans(seen.days) { distant.push(seen.trail(start_day, rates.scale)) }
+      }
+    }
 
     if distant.is_empty() { continue }
     var matrices = daily.take() else Exponential.new(rates, 1.0 / days_per_year)
@@ -152,11 +175,13 @@ const most_recent_days = 1000
 // Leaves out the wagons that a series can't reach.
 fn Members.spread_by_series(self, drift: Drift, recent: [List<F64>]) -> Spread {
   var waiting = drift.nobody_waiting()
-  for Sighting { days, state, .. } in @sightings {
-    if days < recent.size {
-      drift.wait(edit waiting, state, 1.0, recent[days])
-    } else if drift.spans(days) {
-      drift.wait(edit waiting, state, 1.0, drift.tick_chances(days))
+  for run in @runs {
+    for Sighting { days, state, .. } in run {
+      if days < recent.size {
+        drift.wait(edit waiting, state, 1.0, recent[days])
+      } else if drift.spans(days) {
+        drift.wait(edit waiting, state, 1.0, drift.tick_chances(days))
+      }
     }
   }
 

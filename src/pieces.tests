@@ -92,6 +92,7 @@ test "no changed byte in a usual line is misread" {
     (Kind.inspections, 5, "wagon,date,wheels,brakes,body\n", "W,1970-01-01,1,5,3\r\n"),
     (Kind.inspections, 10, "wagon,date,wheels,brakes,body\n", "W,1970-01-01,9,1,1\n"),
     (Kind.repairs, 5, "wagon,date,part\n", "W,1970-01-01,brakes\n"),
+    (Kind.leases, 5, "wagon,lease_end\n", "W,1970-01-01\r\n"),
   )
   for at in 0..line.size {
     for byte in "\0\n\r \"+,-/01569:?Aq\u{7f}é".bytes {

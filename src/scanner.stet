@@ -51,7 +51,7 @@ pub simd fn Layout.scan(self, text: [u8], start: Size, end: Size, edit rows: Lis
       at = match @kind {
         :inspections => scan_inspections(text, at, end, @worst, edit dates, edit rows)
         :repairs => scan_repairs(text, at, end, edit dates, edit rows)
-        :leases => at
+        :leases => scan_leases(text, at, end, edit dates, edit rows)
       }
 
       if at == end { break }
@@ -98,7 +98,7 @@ inline fn bytes_that_need_care(window: [u8]) -> u32 {
 inline fn ordinary_run(window: [u8]) -> Int { bytes_that_need_care(window).trailing_zeros() }
 
 // Reads lines that start with an id and a date, without a loop over their cells. `read_rest` gets
-// the eight bytes after the date's comma, and returns their fact and how many of them are in its
+// the eight bytes after the date, and returns their fact and how many of them are in its
 // cells.
 //
 // It stops at an id whose size isn't the first one's. So where a line starts doesn't wait for the
@@ -120,11 +120,11 @@ inline fn scan_alike(
   while at < end {
     line = text[at..at + padding]
     if bytes_that_need_care(line) & id_bits != 0 { break }
-    if line[id_size] != ',' or line[id_size + 11] != ',' { break }
+    if line[id_size] != ',' { break }
     day = dates.read(line[id_size + 1..id_size + 11]) else break
-    (rest, rest_size) = read_rest(line.load_le64(id_size + 12)) else break
+    (rest, rest_size) = read_rest(line.load_le64(id_size + 11)) else break
     row = Row { fact: day | rest, id_start: at, id_size }
-    size = id_size + 12 + rest_size
+    size = id_size + 11 + rest_size
     if line[size] != '\n' {
       if line[size..size + 2] != "\r\n" { break }
       at += 1
@@ -154,13 +154,14 @@ simd fn scan_inspections(
   ones: u64 = 0x01_0001_0001  // A one in the place of each grade.
   above_worst = ones * (15 - min(worst, 9))
   scan_alike(text, start, end, edit dates, edit rows, word => {
-    cells = (word ^ "0,0,0\0\0\0".bytes.load_le64(0)) % (1 << 40)
+    if u8.wrap(word) != ',' { return none }
+    cells = ((word >> 8) ^ "0,0,0\0\0\0".bytes.load_le64(0)) % (1 << 40)
     grades = cells & (ones * 15)
 
     // Each digit is tested by whether adding to it carries into its fifth bit.
     in_range = (grades + ones * 15) & ~(grades + above_worst) & (ones * 16)
     if cells != grades or in_range != ones * 16 { return none }
-    ((grades | (grades >> 12) | (grades >> 24)) % (1 << 12), 5)
+    ((grades | (grades >> 12) | (grades >> 24)) % (1 << 12), 6)
   })
 }
 
@@ -174,7 +175,23 @@ simd fn scan_repairs(
   require start < end, end + padding <= text.size
 
   hint.no_inline()
-  scan_alike(text, start, end, edit dates, edit rows, word => part_in(word))
+  scan_alike(text, start, end, edit dates, edit rows, word => {
+    if u8.wrap(word) != ',' { return none }
+    (part, size) = try part_in(word >> 8)
+    (part, size + 1)
+  })
+}
+
+simd fn scan_leases(
+  text: [u8],
+  start: Size,
+  end: Size,
+  edit dates: Dates,
+  edit rows: List<Row>,
+) -> Size {
+  require start < end, end + padding <= text.size
+
+  scan_alike(text, start, end, edit dates, edit rows, _ => (0, 0))
 }
 
 // Returns the line's row, and where the next line starts.
