@@ -1,5 +1,4 @@
 // Numbers one shard's wagons, and gathers each wagon's facts from the batches.
-import hint
 import ./batch {
   Batch, Fact, FactSize, IdKey, KeyMaker, ShardId, ShortSize, longest_exact_id, shard_count,
 }
@@ -51,7 +50,6 @@ inline fn Roster.number(edit self, key: IdKey, id: [u8]) -> u32 {
 }
 
 fn Roster.grow(edit self) {
-  hint.no_inline()
   var slots = List.filled(4 * @slots.size, u32(0))
   for wagon, key in @keys {
     var slot = first_slot(key, slots)
@@ -72,7 +70,6 @@ simd fn number_known(
   id_size: ShortSize,
   edit wagons: [u32],
 ) -> Size {
-  hint.no_inline()
   maker = KeyMaker.new(id_size)
   var at: Size = fact_size
   for i in 0..wagons.size {

@@ -2,7 +2,6 @@
 //
 // It never refuses a line. It stops at the first that it isn't sure of, and leaves that to the CSV
 // library, which has the last word on what's valid.
-import hint
 import masks
 import time { Date }
 import ./batch { Fact, Row }
@@ -150,7 +149,6 @@ simd fn scan_inspections(
 ) -> Size {
   require start < end, end + padding <= text.size
 
-  hint.no_inline()
   ones: u64 = 0x01_0001_0001  // A one in the place of each grade.
   above_worst = ones * (15 - min(worst, 9))
   scan_alike(text, start, end, edit dates, edit rows, word => {
@@ -174,7 +172,6 @@ simd fn scan_repairs(
 ) -> Size {
   require start < end, end + padding <= text.size
 
-  hint.no_inline()
   scan_alike(text, start, end, edit dates, edit rows, word => {
     if u8.wrap(word) != ',' { return none }
     (part, size) = try part_in(word >> 8)
