@@ -14,6 +14,14 @@ test "$(wc -l < pairs.csv)" -eq $(($(wc -l < inspections.csv) - 100000))
 grep -q "^used  *$(grep -c ',used$' pairs.csv)\$" summary
 test "$(grep -c warning summary)" -eq 0
 
+# The rates are the same on one core, and from a pipe, which is read whole and not in pieces.
+STET_CORES=1 "$PROGRAM" fit $records --grades 5 2> /dev/null | cmp - rates.csv
+mkfifo by_date.csv
+{ head -n 1 inspections.csv; tail -n +2 inspections.csv | LC_ALL=C sort -t, -k2,2; } > by_date.csv &
+"$PROGRAM" fit --inspections by_date.csv --repairs repairs.csv --same-day inspection-first \
+  --grades 5 2> /dev/null | cmp - rates.csv
+wait
+
 # In two states that are often seen, the rates are within 5% of those that made the fleet.
 awk -F, '
   function near(rate, truth) { return rate > 0.95 * truth && rate < 1.05 * truth }

@@ -1,6 +1,5 @@
 #!/bin/sh
-# Runs the built program, $PROGRAM, on the largest scale, which has 1,000 combined states. It takes
-# about a minute and a half, and 2 GB of memory. Start it in an empty folder.
+# Runs the built program, $PROGRAM, on the largest scale, which has 1,000 combined states.
 set -eu
 
 records="--inspections inspections.csv --repairs repairs.csv --same-day inspection-first"
