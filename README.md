@@ -56,23 +56,39 @@ All are CSV with a header. Rows and columns may be in any order, and other colum
 | improved_without_repair | a part got better, though no repair is recorded |
 | gap_too_long | they're more than `--max-gap` days apart, which is 3,650 unless you say |
 
-With five grades, 1.4 million inspections take about a second to fit, and less to compare. With ten
-grades, the fit takes over a minute on four cores, and 2 GB. NOTES.md has the model's assumptions.
+NOTES.md has the model's assumptions.
+
+## Speed
+
+`slow/planning_run.sh` times 100,000 wagons with 1.4 million inspections. On four cores with AVX-512:
+
+| Grades | `fit` | `compare` | `forecast` | Peak memory |
+|-|-|-|-|-|
+| 5 | 25 ms | 17 ms | 16 ms | 26 MB |
+| 7 | 31 ms | 22 ms | 16 ms | 26 MB |
+| 10 | 82 ms | 87 ms | 22 ms | 32 MB |
+
+Files that have quotes, spaces around cells or text beyond ASCII take some 50 ms more. A pipe, or a
+file with line breaks inside its cells, may be read whole on one core. Wear that's fast enough for
+hundreds of moves in one gap needs whole matrices, which on ten grades can take a minute and 2 GB.
 
 ## How sure it is
 
 **Proved**
-- Each pair of consecutive inspections in a wagon's history gets one verdict, and adds one to the
-  tally. A pair is used, with its own grades and gap, exactly when nothing in the table above
-  applies.
+- Given a wagon's inspections, each consecutive pair gets one verdict, and adds one to a tally. The
+  verdict is that it's used, with its own grades and gap, exactly when nothing in the table of
+  exclusions applies.
 - No pair is used if a repair in the wagon's history may have come between its inspections.
 - Given each policy's forecast cost and hours, the one that's chosen is within the capacity in every
   month, and no cheaper one is. One is chosen whenever any fits.
 
-**Checked on every run:** no matrix of transition chances has a negative cell, and each of its rows
-sums to one within 1e-9.
+**Checked on every run:** an exponential is a mix of the powers of one sparse matrix of chances.
+Neither that matrix nor any whole exponential has a negative cell, and each of their rows sums to
+one within 1e-9. The sum of each row of a month's chances in a forecast is checked too. A fit usually
+works out only the cells that its pairs need, so there the check is on the sparse matrix alone.
 
-**Only tested:** reading the files into histories in order of date, spotting conflicting grades,
-which reason a pair is given and where it's tallied, what's printed, and all of the floating-point
-work. The vector product, the exponential and the forecast are compared with plain versions, and the
-fit has to recover the rates of a simulated fleet.
+**Only tested:** reading the files, gathering each wagon's records in order of date, spotting
+conflicting grades, which reason a pair is given, packing the used pairs and adding up the wagons'
+tallies, what's printed, and all of the floating-point work. The quick reader, the vector product,
+the exponentials and the forecast are compared with plain versions, and the fit has to recover the
+rates of a simulated fleet.
