@@ -74,6 +74,8 @@ pub type Batch {
 
 // A batch for each size of id. A wagon's rows keep their order.
 pub fn batches_of(text: [u8], take rows: List<Row>) -> List<Batch> {
+  require if rows.last() is some(last) { last.id_start + last.id_size + padding <= text.size }
+
   first = rows.first() else return []
   if rows.all(row => row.id_size == first.id_size) { return [Batch.of(text, rows)] }
   rows.sort_by_int(row => row.id_size)

@@ -197,7 +197,7 @@ pub fn Tally.add_pairs(edit self, inspections: [Fact], repairs: Repairs, rules: 
   var lull = repairs.lull_from(earlier.day)
   for second in 1..inspections.size {
     invariant @total() == (old self).total() + second - 1
-    invariant lull.has_none_of(repairs)
+    invariant lull.has_none_of(repairs)  // This is why a pair inside it needs no search.
 
     later = facts.to_inspection(inspections[second])
     @add(judge_next(earlier, later, repairs, rules, edit lull))
