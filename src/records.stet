@@ -45,12 +45,16 @@ pub type Repairs { pub readonly by_day: List<Repair> }
   }
 
 pub fn Repairs.new(take by_day: List<Repair>) -> Repairs {
+  claim is_permutation(result.by_day, old by_day)
+
   by_day.sort_by(repair => repair.day)
   Repairs { by_day }
 }
 
 // Replaces the repairs, and keeps their memory.
 pub inline fn Repairs.unpack(edit self, packed: [Fact]) {
+  claim is_permutation(@by_day, packed.map(fact => facts.repair_said(fact)))
+
   @by_day.clear()
   for fact in packed { @by_day.push(facts.to_repair(fact)) }
   @by_day.sort_by(repair => repair.day)
@@ -180,7 +184,7 @@ pub fn pack(text: Str, kind: Kind, scale: Scale, first_rank: Size = 0) -> List<B
       packer.add(wagon, facts.of_inspection(seen))
     })
     :repairs => input.each_row<RepairRow>(text, (row, _) => {
-      packer.add(row.wagon, facts.of_day(row.date.day_number()) | facts.of_part(row.part))
+      packer.add(row.wagon, facts.of_repair(Repair { day: row.date.day_number(), part: row.part }))
     })
     :leases => {
       var rank = first_rank
