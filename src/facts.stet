@@ -31,7 +31,7 @@ spec fn grade_said(digit: Int) -> Grade? {
 pub spec fn inspection_said(fact: Fact) -> Inspection {
   opaque
 
-  claim result.day == day_said(fact)
+  claim result.day == day_said(fact) and result.line == 0
 
   Inspection {
     day: day_said(fact),
@@ -42,6 +42,12 @@ pub spec fn inspection_said(fact: Fact) -> Inspection {
     is_contradicted: fact & contradicted != 0,
   }
 }
+
+pub spec fn inspections_said(packed: [Fact]) -> [Inspection] {
+  packed.map(fact => inspection_said(fact))
+}
+
+pub spec fn repairs_said(packed: [Fact]) -> [Repair] { packed.map(fact => repair_said(fact)) }
 
 pub spec fn repair_said(fact: Fact) -> Repair {
   opaque
@@ -78,6 +84,12 @@ pub inline fn day_in(fact: Fact) -> DayNumber {
   Int((fact >> day_shift) % (1 << day_bits)) + first_day
 }
 
+pub inline fn is_marked(fact: Fact) -> Bool {
+  claim result == inspection_said(fact).is_contradicted
+
+  fact & contradicted != 0
+}
+
 inline fn grade_in(fact: Fact, part: Part) -> Grade? {
   grade = Int((fact >> (grade_bits * Int(part))) % (1 << grade_bits))
   if grade == 0 { none } else { Grade(grade) }
@@ -92,7 +104,7 @@ pub inline fn to_inspection(fact: Fact) -> Inspection {
     wheels: grade_in(fact, :wheels),
     brakes: grade_in(fact, :brakes),
     body: grade_in(fact, :body),
-    is_contradicted: fact & contradicted != 0,
+    is_contradicted: is_marked(fact),
   }
 }
 

@@ -1,7 +1,7 @@
 // The firm's large files, kept as packed rows. They're gathered by wagon one shard at a time.
 import parallel
 import ./batch { Batch, Fact, ShardId, shard_count }
-import ./facts { Lease }
+import ./facts { Lease, day_said, inspection_said, inspections_said }
 import ./records { Repairs }
 import ./roster { Gathered, Roster }
 
@@ -20,15 +20,38 @@ fn Ledger.shard(self, id: ShardId) -> Shard {
 }
 
 inline fn put_in_order(edit inspections: [Fact]) {
-  if every i in 1..inspections.size {
-    facts.day_in(inspections[i - 1]) < facts.day_in(inspections[i])
-  } {
-    return
-  }
+  claim records.are_in_order(inspections_said(inspections))
+  claim records.are_the_same(inspections_said(inspections), inspections_said(old inspections))
+
+  if have_rising_days(inspections) { return }
 
   var unpacked = inspections.map(fact => facts.to_inspection(fact))
+  prove unpacked == inspections_said(inspections)
   records.put_in_order(edit unpacked)
+  prove every one in unpacked { one.line == 0 }
   for i, inspection in unpacked { inspections[i] = facts.of_inspection(inspection) }
+  prove unpacked == inspections_said(inspections)
+}
+
+// Most wagons' inspections come like this, with nothing to sort or to mark.
+inline fn have_rising_days(inspections: [Fact]) -> Bool {
+  claim if result { records.are_in_order(inspections_said(inspections)) }
+
+  var last_day = Int.min_value()
+  for at, fact in inspections {
+    invariant every i in 0..at {
+      day_said(inspections[i]) <= last_day and not inspection_said(inspections[i]).is_contradicted
+    }
+
+    invariant every i in 0..at {
+      every j in 0..i { day_said(inspections[j]) < day_said(inspections[i]) }
+    }
+
+    if facts.day_in(fact) <= last_day or facts.is_marked(fact) { return false }
+    last_day = facts.day_in(fact)
+  }
+
+  true
 }
 
 // Sums up each shard that has any wagons, on all cores.

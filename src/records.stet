@@ -53,7 +53,7 @@ pub fn Repairs.new(take by_day: List<Repair>) -> Repairs {
 
 // Replaces the repairs, and keeps their memory.
 pub inline fn Repairs.unpack(edit self, packed: [Fact]) {
-  claim is_permutation(@by_day, packed.map(fact => facts.repair_said(fact)))
+  claim is_permutation(@by_day, facts.repairs_said(packed))
 
   @by_day.clear()
   for fact in packed { @by_day.push(facts.to_repair(fact)) }
@@ -83,35 +83,84 @@ pub inline fn Repairs.lull_from(self, start: Int) -> Lull {
   Lull { start, end: if next < @by_day.size { @by_day[next].day } else { Int.max_value() } }
 }
 
+pub spec fn Inspection.conflicts_with(self, other: Inspection) -> Bool {
+  @day == other.day and (@wheels != other.wheels or @brakes != other.brakes or @body != other.body)
+}
+
+// The inspections go by date, and just those that conflict with another are marked.
+pub spec fn are_in_order(inspections: [Inspection]) -> Bool {
+  inspections.sorted((a, b) => a.day < b.day) and every one in inspections {
+    one.is_contradicted == any other in inspections { one.conflicts_with(other) }
+  }
+}
+
+pub spec fn Inspection.unmarked(self) -> Inspection {
+  Inspection { ..self, is_contradicted: false }
+}
+
+// Apart from their order and their marks.
+pub spec fn are_the_same(these: [Inspection], those: [Inspection]) -> Bool {
+  is_permutation(these.map(one => one.unmarked()), those.map(one => one.unmarked()))
+}
+
 // One wagon's records, in order of date.
 pub type History {
   pub readonly wagon: Text,
   pub readonly inspections: List<Inspection>,
   pub readonly repairs: Repairs,
 }
+  claim are_in_order(@inspections)
 
 pub fn History.new(
   take wagon: Text,
   take inspections: List<Inspection>,
   take repairs: List<Repair>,
 ) -> History {
+  claim result.wagon == old wagon
+  claim are_the_same(result.inspections, old inspections)
+  claim is_permutation(result.repairs.by_day, old repairs)
+
   put_in_order(edit inspections)
   History { wagon, inspections, repairs: Repairs.new(repairs) }
 }
 
 pub fn put_in_order(edit inspections: [Inspection]) {
+  claim are_in_order(inspections)
+  claim are_the_same(inspections, old inspections)
+
   inspections.sort_by(inspection => inspection.day)
+  proof permutation_map(inspections, old inspections, one => one.unmarked())
   mark_contradictions(edit inspections)
 }
 
 fn mark_contradictions(edit inspections: [Inspection]) {
+  proved require inspections.sorted((a, b) => a.day < b.day)
+
+  claim are_in_order(inspections)
+  claim inspections.map(one => one.unmarked()) == (old inspections).map(one => one.unmarked())
+
+  spec given = inspections
   var start = 0
   while start < inspections.size {
+    invariant every i in 0..given.size { inspections[i].unmarked() == given[i].unmarked() }
+    invariant if 0 < start < given.size { given[start - 1].day < given[start].day }
+    invariant every i in 0..start {
+      inspections[i].is_contradicted == any other in given { given[i].conflicts_with(other) }
+    }
+
     first = inspections[start]
     var end = start + 1, agree = true
     while end < inspections.size and inspections[end].day == first.day {
+      invariant every i in start..end { given[i].day == first.day }
+      invariant agree == every i in start..end { not given[i].conflicts_with(first) }
+
       if Part.all.any(part => inspections[end].grade(part) != first.grade(part)) { agree = false }
       end += 1
+    }
+
+    prove every i in 0..given.size { (given[i].day == first.day) == (start <= i < end) }
+    prove every i in start..end {
+      agree != any other in given { given[i].conflicts_with(other) }
     }
 
     for edit inspection in inspections[start..end] { inspection.is_contradicted = not agree }
