@@ -67,7 +67,54 @@ spec fn is_fair(
   }
 }
 
+// Whether a repair is known to have come after one inspection and before the other.
+spec fn is_between(
+  repair: Repair,
+  earlier: Inspection,
+  later: Inspection,
+  same_day: SameDay,
+) -> Bool {
+  follows =
+    repair.day > earlier.day or (repair.day == earlier.day and same_day == :inspection_first)
+  precedes = repair.day < later.day or (repair.day == later.day and same_day == :repair_first)
+  follows and precedes
+}
+
+// README.md's table of exclusions, row by row.
+pub spec fn verdict_on(
+  earlier: Inspection,
+  later: Inspection,
+  repairs: [Repair],
+  rules: Rules,
+) -> Verdict {
+  days = later.day - earlier.day
+  if days <= 0 { return :excluded(:same_day) }
+  if any repair in repairs { is_between(repair, earlier, later, rules.same_day) } {
+    return :excluded(:repair_between)
+  }
+
+  if any repair in repairs { may_be_between(repair, earlier, later, rules.same_day) } {
+    return :excluded(:repair_order_unknown)
+  }
+
+  if earlier.is_contradicted or later.is_contradicted { return :excluded(:conflicting_grades) }
+  from = earlier.condition() else return :excluded(:missing_grade)
+  to = later.condition() else return :excluded(:missing_grade)
+  if to.wheels < from.wheels or to.brakes < from.brakes or to.body < from.body {
+    return :excluded(:improved_without_repair)
+  }
+
+  if days > rules.max_gap { :excluded(:gap_too_long) } else { :used(Wear { from, to, days }) }
+}
+
+// The verdict on each pair of one wagon's consecutive inspections.
+pub spec fn verdicts_on(inspections: [Inspection], repairs: [Repair], rules: Rules) -> [Verdict] {
+  range_list(0, max(inspections.size - 1, 0))
+    .map(i => verdict_on(inspections[i], inspections[i + 1], repairs, rules))
+}
+
 inline fn judge(earlier: Inspection, later: Inspection, repairs: Repairs, rules: Rules) -> Verdict {
+  claim result == verdict_on(earlier, later, repairs.by_day, rules)
   claim is_fair(result, earlier, later, repairs.by_day, rules)
 
   if later.day <= earlier.day { return :excluded(:same_day) }
@@ -85,6 +132,7 @@ inline fn judge(earlier: Inspection, later: Inspection, repairs: Repairs, rules:
 
 // The verdict on a pair that no repair can have come between.
 inline fn judge_unrepaired(earlier: Inspection, later: Inspection, rules: Rules) -> Verdict {
+  claim result == verdict_on(earlier, later, [], rules)
   claim is_fair(result, earlier, later, [], rules)
 
   days = Days.of(later.day - earlier.day) else return :excluded(:same_day)
@@ -107,6 +155,7 @@ inline fn judge_next(
   proved require lull.has_none_of(repairs)
 
   claim lull.has_none_of(repairs)
+  claim result == verdict_on(earlier, later, repairs.by_day, rules)
   claim is_fair(result, earlier, later, repairs.by_day, rules)
 
   // The harm: whatever the options, no repair is dated inside a stretch that's taken for wear.
@@ -123,6 +172,7 @@ inline fn judge_next(
 
 // One verdict for each pair of consecutive inspections, in order.
 pub fn verdicts(history: History, rules: Rules) -> List<Verdict> {
+  claim result == verdicts_on(history.inspections, history.repairs.by_day, rules)
   claim result.size == max(history.inspections.size - 1, 0)
   claim every i, verdict in result {
     is_fair(
@@ -158,7 +208,24 @@ pub inline fn days_of(course: Course) -> Int { course % (1 << day_bits) }
 // A Wear in eight bytes. It starts in this state of the widest scale.
 pub data PackedWear { start: u16, course: Course }
 
+// Whether a pair that's packed like this has just this wear's grades and days.
+pub spec fn stands_for(start: Int, course: Course, wear: Wear) -> Bool {
+  start == digits_of(wear.from)
+    and start + (course >> day_bits) == digits_of(wear.to)
+    and course % (1 << day_bits) == wear.days
+}
+
+pub spec fn digits_of(condition: Condition) -> Int {
+  100 * (condition.wheels - 1) + 10 * (condition.brakes - 1) + condition.body - 1
+}
+
 inline fn Wear.packed(self) -> PackedWear {
+  proved require @days < 1 << day_bits
+
+  claim every wear: Wear {
+    stands_for(result.start, result.course, wear) == (wear == self)
+  }
+
   start = widest.state(@from)
   PackedWear { start: u16(start), course: u32(((widest.state(@to) - start) << day_bits) + @days) }
 }
@@ -169,10 +236,23 @@ pub type Tally {
   pub readonly excluded: [Int; 7] = [0; 7],
 }
 
-spec fn Tally.total(self) -> Int { @used.size + @excluded.sum() }
+pub spec fn Tally.total(self) -> Int { @used.size + @excluded.sum() }
+
+// How many of the pairs had this verdict.
+pub spec fn Tally.count_of(self, verdict: Verdict) -> Int {
+  match verdict {
+    :used(wear) => @used.count(pair => stands_for(pair.start, pair.course, wear))
+    :excluded(reason) => @excluded[Int(reason)]
+  }
+}
 
 inline fn Tally.add(edit self, verdict: Verdict) {
+  proved require if verdict is :used(wear) { wear.days < 1 << day_bits }
+
   claim @total() == (old self).total() + 1
+  claim every other: Verdict {
+    @count_of(other) == (old self).count_of(other) + Int(other == verdict)
+  }
 
   match verdict {
     :used(wear) => @used.push(wear.packed())
@@ -182,6 +262,7 @@ inline fn Tally.add(edit self, verdict: Verdict) {
 
 pub fn Tally.with_room(pair_count: Size) -> Tally {
   claim result.total() == 0
+  claim every verdict: Verdict { result.count_of(verdict) == 0 }
 
   var used = List<PackedWear>()
   used.reserve(pair_count)
@@ -190,16 +271,27 @@ pub fn Tally.with_room(pair_count: Size) -> Tally {
 
 // Adds each pair of one wagon's consecutive inspections.
 pub fn Tally.add_pairs(edit self, inspections: [Fact], repairs: Repairs, rules: Rules) {
-  // Every pair is counted, and only once.
+  spec due = verdicts_on(facts.inspections_said(inspections), repairs.by_day, rules)
+
+  // Every pair is counted, only once, and under its own verdict.
   claim @total() == (old self).total() + max(inspections.size - 1, 0)
+  claim every verdict: Verdict {
+    @count_of(verdict) == (old self).count_of(verdict) + due.count_of(verdict)
+  }
 
   var earlier = facts.to_inspection(inspections.first() else return)
   var lull = repairs.lull_from(earlier.day)
   for second in 1..inspections.size {
     invariant @total() == (old self).total() + second - 1
+    invariant every verdict: Verdict {
+      @count_of(verdict) == (old self).count_of(verdict) + due[..second - 1].count_of(verdict)
+    }
+
+    invariant earlier == facts.inspection_said(inspections[second - 1])
     invariant lull.has_none_of(repairs)  // This is why a pair inside it needs no search.
 
     later = facts.to_inspection(inspections[second])
+    prove due[..second] == due[..second - 1] + [verdict_on(earlier, later, repairs.by_day, rules)]
     @add(judge_next(earlier, later, repairs, rules, edit lull))
     earlier = later
   }
