@@ -1,39 +1,44 @@
 // The pairs that a fit learns from, in four bytes each, grouped by the condition that they start
 // in.
 import sorted/numbers
-import ./condition { Condition, State, widest }
+import ./condition { Condition, widest }
+import ./groups { Groups }
 import ./ledger { Shard }
-import ./pairs { Course, Reason, Rules, Tally, Wear }
+import ./pairs { Course, Reason, Rules, Tally, Verdict, Wear }
 
 // How many pairs of inspections showed the same wear.
 pub data Observation { wear: Wear, count: Int }
 
-// One tally's pairs. Those that start in state s of the widest scale are from `bounds[s]` to just
-// before `bounds[s + 1]`.
-type Page { courses: List<Course>, bounds: [u32; 1001] }
-
-fn Page.starting_in(self, start: State) -> [Course] { @courses[@bounds[start]..@bounds[start + 1]] }
-
 pub type Evidence {
-  pages: List<Page> = [],
+  pages: List<Groups<Course>> = [],  // One for each tally, by starting state on the widest scale.
   excluded: [Int; 7] = [0; 7],
   pub readonly moves: Int = 0,  // In all of the used pairs.
   pub readonly days: Int = 0,
 }
 
-pub fn Evidence.of(tally: Tally) -> Evidence {
-  var bounds = [u32(0); 1001]
-  for pair in tally.used { bounds[pair.start] += 1 }
-  for start in 1..bounds.size { bounds[start] += bounds[start - 1] }
+pub spec fn Evidence.total(self) -> Int { @pages.sum(page => page.items.size) + @excluded.sum() }
 
-  var courses = List<Course>.filled(tally.used.size, 0)
-  for pair in tally.used {
-    bounds[pair.start] -= 1
-    courses[bounds[pair.start]] = pair.course
+// How many of the pairs had this verdict.
+pub spec fn Evidence.count_of(self, verdict: Verdict) -> Int {
+  match verdict {
+    :used(wear) => @pages.sum(page => count_on(page, wear))
+    :excluded(reason) => @excluded[Int(reason)]
   }
+}
 
-  (moves, days) = moves_and_days(courses)
-  Evidence { pages: [Page { courses, bounds }], excluded: tally.excluded, moves, days }
+spec fn count_on(page: Groups<Course>, wear: Wear) -> Int {
+  start = pairs.digits_of(wear.from)
+  page.members(start).count(course => pairs.stands_for(start, course, wear))
+}
+
+pub fn Evidence.of(tally: Tally) -> Evidence {
+  claim result.total() == tally.total()
+  claim every verdict: Verdict { result.count_of(verdict) == tally.count_of(verdict) }
+
+  page = Groups.new(tally.used, widest.state_count(), Course(0))
+  prove every wear: Wear { count_on(page, wear) == tally.count_of(:used(wear)) }
+  (moves, days) = moves_and_days(page.items)
+  Evidence { pages: [page], excluded: tally.excluded, moves, days }
 }
 
 simd fn moves_and_days(courses: [Course]) -> (Int, Int) {
@@ -59,29 +64,64 @@ pub fn Evidence.in_shard(shard: Shard, rules: Rules) -> Evidence {
   Evidence.of(tally)
 }
 
-pub fn Evidence.empty() -> Evidence { Evidence {} }
+pub fn Evidence.empty() -> Evidence {
+  claim result.total() == 0
+  claim every verdict: Verdict { result.count_of(verdict) == 0 }
+
+  Evidence {}
+}
 
 pub fn Evidence.add(edit self, take other: Evidence) {
+  claim @total() == (old self).total() + (old other).total()
+  claim every verdict: Verdict {
+    @count_of(verdict) == (old self).count_of(verdict) + (old other).count_of(verdict)
+  }
+
   for reason, count in other.excluded { @excluded[reason] += count }
   @moves += other.moves
   @days += other.days
   @pages.append(take other.pages)
 }
 
-pub fn Evidence.used_count(self) -> Int { @pages.sum(page => page.courses.size) }
+pub fn Evidence.used_count(self) -> Int {
+  claim result + Reason.all.sum(reason => @count_of(:excluded(reason))) == @total()
 
-pub fn Evidence.excluded_count(self, reason: Reason) -> Int { @excluded[Int(reason)] }
+  @pages.sum(page => page.items.size)
+}
+
+pub fn Evidence.excluded_count(self, reason: Reason) -> Int {
+  claim result == @count_of(:excluded(reason))
+
+  @excluded[Int(reason)]
+}
 
 pub fn Evidence.count_from(self, from: Condition) -> Int {
   start = widest.state(from)
-  @pages.sum(page => page.starting_in(start).size)
+  @pages.sum(page => page.of(start).size)
 }
 
 // In order of their advances and then their days, so the order of the records doesn't matter.
 pub fn Evidence.courses_from(self, from: Condition) -> List<Course> {
+  claim every wear: Wear {
+    if wear.from == from {
+      result.count(course => pairs.stands_for(pairs.digits_of(from), course, wear))
+        == @count_of(:used(wear))
+    }
+  }
+
   var courses = List<Course>()
   courses.reserve(@count_from(from))
-  for page in @pages { courses.extend(page.starting_in(widest.state(from))) }
+  for at, page in @pages {
+    invariant every wear: Wear {
+      if wear.from == from {
+        courses.count(course => pairs.stands_for(pairs.digits_of(from), course, wear))
+          == @pages[..at].sum(done => count_on(done, wear))
+      }
+    }
+
+    courses.extend(page.of(widest.state(from)))
+  }
+
   numbers.sort_u32s(edit courses)
   courses
 }

@@ -3,6 +3,7 @@ import time { DayNumber }
 import ./batch { Fact }
 import ./condition { Advance, Condition, widest }
 import ./facts
+import ./groups { Keyed }
 import ./records { History, Inspection, Lull, Repair, Repairs }
 
 // Which came first, when a repair and an inspection have the same date.
@@ -205,8 +206,8 @@ pub inline fn advance_of(course: Course) -> Advance { course >> day_bits }
 
 pub inline fn days_of(course: Course) -> Int { course % (1 << day_bits) }
 
-// A Wear in eight bytes. It starts in this state of the widest scale.
-pub data PackedWear { start: u16, course: Course }
+// A Wear in eight bytes. Its key is the state of the widest scale that it starts in.
+pub type PackedWear = Keyed<Course>
 
 // Whether a pair that's packed like this has just this wear's grades and days.
 pub spec fn stands_for(start: Int, course: Course, wear: Wear) -> Bool {
@@ -222,12 +223,10 @@ pub spec fn digits_of(condition: Condition) -> Int {
 inline fn Wear.packed(self) -> PackedWear {
   proved require @days < 1 << day_bits
 
-  claim every wear: Wear {
-    stands_for(result.start, result.course, wear) == (wear == self)
-  }
+  claim every wear: Wear { stands_for(result.key, result.item, wear) == (wear == self) }
 
   start = widest.state(@from)
-  PackedWear { start: u16(start), course: u32(((widest.state(@to) - start) << day_bits) + @days) }
+  Keyed { key: u32(start), item: u32(((widest.state(@to) - start) << day_bits) + @days) }
 }
 
 // The wear in each pair that was used, and how many were excluded for each reason.
@@ -241,7 +240,7 @@ pub spec fn Tally.total(self) -> Int { @used.size + @excluded.sum() }
 // How many of the pairs had this verdict.
 pub spec fn Tally.count_of(self, verdict: Verdict) -> Int {
   match verdict {
-    :used(wear) => @used.count(pair => stands_for(pair.start, pair.course, wear))
+    :used(wear) => @used.count(pair => stands_for(pair.key, pair.item, wear))
     :excluded(reason) => @excluded[Int(reason)]
   }
 }
