@@ -2,6 +2,7 @@
 //
 // All of a wagon's rows land in one shard, whichever batch they're in. So each shard can be put in
 // order by itself, on any core, and within that core's cache.
+part proofs/keys
 
 pub const shard_count = 128
 
@@ -22,10 +23,26 @@ pub data IdKey { head: u64, tail: u64 }
 
 pub const longest_exact_id = 16
 
+pub spec fn can_be_id(id: [u8]) -> Bool {
+  every byte in id { byte != 0xff }
+}
+
+spec fn filled_out(id: [u8]) -> [u8] { id + repeated_byte(0xff, longest_exact_id - id.size) }
+
+pub spec fn key_of(id: [u8]) -> IdKey {
+  opaque
+  if longest_exact_id < id.size <= 1 << 48 { return hashed_key(id) }
+  IdKey { head: filled_out(id).load_le64(0), tail: filled_out(id).load_le64(8) }
+}
+
 // Makes the keys of ids that have one size.
-pub type KeyMaker { id_size: Size, head_filler: u64, tail_filler: u64 }
+pub type KeyMaker { pub readonly id_size: Size, head_filler: u64, tail_filler: u64 }
+  claim @head_filler == filler_after(@id_size)
+    and @tail_filler == filler_after(max(@id_size - 8, 0))
 
 pub inline fn KeyMaker.new(id_size: Size) -> KeyMaker {
+  claim result.id_size == id_size
+
   KeyMaker {
     id_size,
     head_filler: filler_after(id_size),
@@ -40,17 +57,27 @@ fn filler_after(bytes: Size) -> u64 {
 // `window` starts with the id.
 pub inline fn KeyMaker.exact_key(self, window: [u8]) -> IdKey {
   require window.size == longest_exact_id
+  proved require @id_size <= longest_exact_id
+
+  claim result == key_of(window[..@id_size]) by { window_gives_key(window, @id_size) }
 
   IdKey { head: window.load_le64(0) | @head_filler, tail: window.load_le64(8) | @tail_filler }
 }
 
 pub fn hashed_key(id: [u8]) -> IdKey {
+  require id.size > longest_exact_id
+
+  claim never panics
+  claim byte_of(result.head, 0) == 0xff and result.tail == id.load_le64(id.size - 8)
+
   var mixed = u64(id.size)
   for at in 0..id.size - 8 by 8 { mixed = scramble(mixed ^ id.load_le64(at)) }
   IdKey { head: mixed | 0xff, tail: id.load_le64(id.size - 8) }
 }
 
 pub inline fn KeyMaker.key(self, text: [u8], at: Size) -> IdKey {
+  claim at + @id_size <= text.size and result == key_of(text[at..at + @id_size])
+
   if @id_size > longest_exact_id { return hashed_key(text[at..at + @id_size]) }
   @exact_key(text[at..at + longest_exact_id])
 }
