@@ -2,7 +2,7 @@
 //
 // All of a wagon's rows land in one shard, whichever batch they're in. So each shard can be put in
 // order by itself, on any core, and within that core's cache.
-part proofs/keys
+part proofs/keys, proofs/packing
 
 pub const shard_count = 128
 
@@ -89,6 +89,28 @@ inline fn scramble(x: u64) -> u64 { (x *% golden_ratio) ^ x.mul_high(golden_rati
 // Its low bits choose the shard, and the rest a slot in that shard's roster.
 pub inline fn IdKey.scrambled(self) -> u64 { scramble(@head ^ (@tail *% golden_ratio)) }
 
+pub spec fn shard_of(id: [u8]) -> ShardId {
+  opaque
+  Int(key_of(id).scrambled() % shard_count)
+}
+
+// A row as claims see it, with its wagon's id spelled out.
+pub spec data Entry { id: List<u8>, fact: Fact }
+
+pub spec fn Row.id_in(self, text: [u8]) -> [u8] {
+  if @id_start + @id_size <= text.size { text[@id_start..@id_start + @id_size] } else { [] }
+}
+
+pub spec fn entries_of(text: [u8], rows: [Row]) -> [Entry] {
+  rows.map(row => Entry { id: row.id_in(text), fact: row.fact })
+}
+
+pub spec fn entries_in(batches: [Batch]) -> [Entry] { batches.flat_map(one => one.entries) }
+
+pub spec fn in_shard(entries: [Entry], shard: Int) -> [Entry] {
+  entries.filter(entry => shard_of(entry.id) == shard)
+}
+
 // Each row is its fact, less the batch's least, and then its id. All of a batch's ids have the same
 // size. Shard s starts at row `starts[s]`, and each shard is followed by padding.
 pub type Batch {
@@ -97,49 +119,86 @@ pub type Batch {
   pub readonly id_size: Size,
   bytes: List<u8>,
   starts: [u32; shard_count + 1],
+  pub readonly entries: ProofOnly<List<Entry>>,  // The rows that it was made of.
 }
+  claim Format { least_fact: @least_fact, fact_size: @fact_size, id_size: @id_size }.suits(@entries)
+  claim Format { least_fact: @least_fact, fact_size: @fact_size, id_size: @id_size }.is_laid_out(
+    @bytes, @starts, @entries,
+  )
 
 // A batch for each size of id. A wagon's rows keep their order.
 pub fn batches_of(text: [u8], take rows: List<Row>) -> List<Batch> {
   require if rows.last() is some(last) { last.id_start + last.id_size + padding <= text.size }
 
+  claim is_permutation(entries_in(result), entries_of(text, old rows))
+
   first = rows.first() else return []
   if rows.all(row => row.id_size == first.id_size) { return [Batch.of(text, rows)] }
   rows.sort_by_int(row => row.id_size)
-  rows.chunks_by(row => row.id_size).map(alike => Batch.of(text, alike))
+  proof permutation_map(rows, old rows, row => Entry { id: row.id_in(text), fact: row.fact })
+  runs = rows.chunks_by(row => row.id_size)
+  var batches = List<Batch>()
+  for at, alike in runs {
+    invariant entries_in(batches) == entries_of(text, runs[..at].flat_map(run => run))
+
+    prove runs[..at + 1].flat_map(run => run) == runs[..at].flat_map(run => run) + alike
+    batches.push(Batch.of(text, alike))
+  }
+
+  batches
 }
 
 fn Batch.of(text: [u8], rows: [Row]) -> Batch {
+  proved require every row in rows { row.id_size == rows[0].id_size }
+
+  claim result.entries == entries_of(text, rows)
+
+  spec entries = entries_of(text, rows)
   var least_fact = rows[0].fact, most_fact = least_fact
-  for row in rows {
+  for at, row in rows {
+    invariant least_fact <= most_fact
+      and every i in 0..at { least_fact <= rows[i].fact <= most_fact }
+
     least_fact = min(least_fact, row.fact)
     most_fact = max(most_fact, row.fact)
   }
 
-  fact_size = max((most_fact - least_fact).bit_width().ceil_div(8), 1)
+  fact_size = bytes_to_hold(most_fact - least_fact)
   id_size = rows[0].id_size
   var shards = List.filled(rows.size, u8(0))
   counts = choose_shards(edit shards, text, rows, id_size)
+  spec format = Format { least_fact, fact_size, id_size }
+  prove format.suits(entries)
 
   var starts = [u32(0); shard_count + 1], ends: [Size; 256] = [0; 256]
   for shard in 0..shard_count {
+    invariant every done in 0..shard { starts[done] <= starts[shard] }
+    invariant every done in 0..shard {
+      starts[done + 1] == starts[done] + in_shard(entries, done).size
+        and ends[done] == starts[done] * format.row_size() + done * padding
+    }
+
     starts[shard + 1] = starts[shard] + counts[shard]
     ends[shard] = starts[shard] * (fact_size + id_size) + shard * padding
   }
 
-  var bytes = List.filled(rows.size * (fact_size + id_size) + (shard_count + 1) * padding, u8(0))
+  proof starts_leave_room(format, starts, ends, entries)
+  var bytes =
+    List.filled(starts[shard_count] * (fact_size + id_size) + (shard_count + 1) * padding, u8(0))
+  prove every shard in 0..shard_count { ends[shard] <= bytes.size }
   if id_size <= longest_exact_id {
     store_short_rows(edit bytes, ends, text, rows, shards, least_fact, fact_size, id_size)
   } else {
-    for i, row in rows {
-      at = ends[shards[i]]
-      bytes.store_le64(at, row.fact - least_fact)
-      bytes[at + fact_size..][..id_size].copy_from(text[row.id_start..][..id_size])
-      ends[shards[i]] = at + fact_size + id_size
-    }
+    store_long_rows(edit bytes, ends, text, rows, shards, least_fact, fact_size, id_size)
   }
 
-  Batch { fact_size, least_fact, id_size, bytes, starts }
+  Batch { fact_size, least_fact, id_size, bytes, starts, entries: proof_only(entries) }
+}
+
+inline fn bytes_to_hold(number: u64) -> FactSize {
+  claim number <= fact_mask(result)
+
+  max(number.bit_width().ceil_div(8), 1)
 }
 
 // Returns how many rows each shard has.
@@ -150,11 +209,24 @@ simd fn choose_shards(
   id_size: Size,
 ) -> [u32; shard_count] {
   require shards.size == rows.size
+  proved require every row in rows { row.id_size == id_size }
+
+  spec entries = entries_of(text, rows)
+  claim are_shards_of(shards, entries) and every entry in entries { entry.id.size == id_size }
+  claim every shard in 0..shard_count { result[shard] == in_shard(entries, shard).size }
 
   keys = KeyMaker.new(id_size)
   var counts = [u32(0); shard_count]
   for i in 0..rows.size {
+    invariant every done in 0..i {
+      shards[done] == shard_of(entries[done].id) and entries[done].id.size == id_size
+    }
+
+    invariant every shard in 0..shard_count { counts[shard] == in_shard(entries[..i], shard).size }
+
     shard = u8(keys.key(text, rows[i].id_start).scrambled() % shard_count)
+    prove shard == shard_of(entries[i].id)
+    prove entries[..i + 1] == entries[..i] + [entries[i]]
     shards[i] = shard
     counts[shard] += 1
   }
@@ -181,23 +253,102 @@ simd fn store_short_rows(
 ) {
   require shards.size == rows.size
 
+  spec entries = entries_of(text, rows)
+  spec format = Format { least_fact, fact_size, id_size }
+  proved require format.is_ready(bytes, ends, shards, entries)
+  claim format.is_stored(bytes, old ends, entries)
+
   for i in 0..rows.size {
+    invariant format.is_filled(bytes, old ends, ends, entries[..i])
+
+    spec before = bytes
+    spec ends_before = ends
     id = text[rows[i].id_start..rows[i].id_start + longest_exact_id]
     (fact, head, tail) = (rows[i].fact - least_fact, id.load_le64(0), id.load_le64(8))
     at = ends[shards[i]]
     ends[shards[i]] = at + fact_size + id_size
-    edit window = bytes[at..at + row_window]
-    window.store_le64(0, fact)
-    window.store_le64(fact_size, head)
-    window.store_le64(fact_size + 8, tail)
+    store_words(edit bytes[at..at + row_window], fact, fact_size, head, tail)
+    proof loaded_word_has_bytes(id, 0)
+    proof loaded_word_has_bytes(id, 8)
+    prove every k in 0..16 { bytes[at + fact_size + k] == id[k] }
+    prove every k in 0..format.row_size() { bytes[at + k] == format.row_bytes(entries[i])[k] }
+    proof one_more_row(format, before, bytes, old ends, ends_before, ends, entries, i)
   }
 }
 
-pub inline fn Batch.row_count(self, shard: ShardId) -> Int { @starts[shard + 1] - @starts[shard] }
+inline fn store_words(edit window: [u8], fact: u64, fact_size: FactSize, head: u64, tail: u64) {
+  require window.size == row_window
+
+  claim every k in 0..fact_size { window[k] == byte_of(fact, k) }
+  claim every k in 0..8 { window[fact_size + k] == byte_of(head, k) }
+  claim every k in 0..8 { window[fact_size + 8 + k] == byte_of(tail, k) }
+  claim every k in fact_size + 16..row_window { window[k] == (old window)[k] }
+
+  window.store_le64(0, fact)
+  window.store_le64(fact_size, head)
+  window.store_le64(fact_size + 8, tail)
+}
+
+fn store_long_rows(
+  edit bytes: [u8],
+  take ends: [Size; 256],
+  text: [u8],
+  rows: [Row],
+  shards: [u8],
+  least_fact: Fact,
+  fact_size: FactSize,
+  id_size: Size,
+) {
+  spec entries = entries_of(text, rows)
+  spec format = Format { least_fact, fact_size, id_size }
+  proved require format.is_ready(bytes, ends, shards, entries)
+  claim format.is_stored(bytes, old ends, entries)
+
+  for i, row in rows {
+    invariant format.is_filled(bytes, old ends, ends, entries[..i])
+
+    spec before = bytes
+    spec ends_before = ends
+    at = ends[shards[i]]
+    bytes.store_le64(at, row.fact - least_fact)
+    prove every k in 0..8 { bytes[at + k] == byte_of(row.fact - least_fact, k) }
+    bytes[at + fact_size..][..id_size].copy_from(text[row.id_start..][..id_size])
+    ends[shards[i]] = at + fact_size + id_size
+    prove every k in 0..format.row_size() { bytes[at + k] == format.row_bytes(entries[i])[k] }
+    proof one_more_row(format, before, bytes, old ends, ends_before, ends, entries, i)
+  }
+}
+
+pub inline fn Batch.row_count(self, shard: ShardId) -> Int {
+  claim result == in_shard(@entries, shard).size
+
+  @starts[shard + 1] - @starts[shard]
+}
+
+// Whether a reader finds this entry in the row that starts at `at`.
+pub spec fn Batch.is_at(self, rows: [u8], at: Int, entry: Entry) -> Bool {
+  0 <= at <= rows.size - @fact_size - @id_size
+    and rows[at + @fact_size..at + @fact_size + @id_size] == entry.id
+    and (at + 8 > rows.size
+      or @least_fact + (rows.load_le64(at) & fact_mask(@fact_size)) == entry.fact)
+}
+
+pub spec fn Batch.are_at(self, rows: [u8], entries: [Entry]) -> Bool {
+  every i in 0..entries.size { @is_at(rows, i * (@fact_size + @id_size), entries[i]) }
+}
 
 // The bytes from a shard's first row on.
 pub inline fn Batch.rows_from(self, shard: ShardId) -> [u8] {
-  @bytes[@starts[shard] * (@fact_size + @id_size) + shard * padding..]
+  claim @are_at(result, in_shard(@entries, shard))
+
+  rows = @bytes[@starts[shard] * (@fact_size + @id_size) + shard * padding..]
+  prove every i in 0..in_shard(@entries, shard).size {
+    @is_at(rows, i * (@fact_size + @id_size), in_shard(@entries, shard)[i])
+  } by {
+    row_reads_back(self, shard, rows, i)
+  }
+
+  rows
 }
 
 pub inline fn fact_mask(fact_size: FactSize) -> u64 { u64.max_value() >> (64 - 8 * fact_size) }
