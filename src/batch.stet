@@ -101,6 +101,15 @@ pub spec fn Row.id_in(self, text: [u8]) -> [u8] {
   if @id_start + @id_size <= text.size { text[@id_start..@id_start + @id_size] } else { [] }
 }
 
+pub spec fn have_ids(text: [u8], rows: [Row]) -> Bool {
+  every row in rows { row.has_id(text) }
+}
+
+pub spec fn Row.has_id(self, text: [u8]) -> Bool {
+  @id_start + @id_size <= text.size
+    and every at in @id_start..@id_start + @id_size { text[at] != 0xff }
+}
+
 pub spec fn entries_of(text: [u8], rows: [Row]) -> [Entry] {
   rows.map(row => Entry { id: row.id_in(text), fact: row.fact })
 }
@@ -121,6 +130,7 @@ pub type Batch {
   starts: [u32; shard_count + 1],
   pub readonly entries: ProofOnly<List<Entry>>,  // The rows that it was made of.
 }
+  claim every entry in @entries { can_be_id(entry.id) }
   claim Format { least_fact: @least_fact, fact_size: @fact_size, id_size: @id_size }.suits(@entries)
   claim Format { least_fact: @least_fact, fact_size: @fact_size, id_size: @id_size }.is_laid_out(
     @bytes, @starts, @entries,
@@ -129,6 +139,7 @@ pub type Batch {
 // A batch for each size of id. A wagon's rows keep their order.
 pub fn batches_of(text: [u8], take rows: List<Row>) -> List<Batch> {
   require if rows.last() is some(last) { last.id_start + last.id_size + padding <= text.size }
+  proved require have_ids(text, rows)
 
   claim is_permutation(entries_in(result), entries_of(text, old rows))
 
@@ -149,7 +160,7 @@ pub fn batches_of(text: [u8], take rows: List<Row>) -> List<Batch> {
 }
 
 fn Batch.of(text: [u8], rows: [Row]) -> Batch {
-  proved require every row in rows { row.id_size == rows[0].id_size }
+  proved require have_ids(text, rows), every row in rows { row.id_size == rows[0].id_size }
 
   claim result.entries == entries_of(text, rows)
 
@@ -355,24 +366,42 @@ pub inline fn fact_mask(fact_size: FactSize) -> u64 { u64.max_value() >> (64 - 8
 
 // Makes batches of rows that come one at a time.
 pub type Packer { ids: List<u8> = [], rows: List<Row> = [], batches: List<Batch> = [] }
+  claim have_ids(@ids, @rows)
+
+pub spec fn Packer.entries(self) -> [Entry] { entries_in(@batches) + entries_of(@ids, @rows) }
 
 const rows_per_batch = 20_000
 
-pub fn Packer.new() -> Packer { Packer {} }
+pub fn Packer.new() -> Packer {
+  claim result.entries().is_empty()
+
+  Packer {}
+}
 
 pub fn Packer.add(edit self, id: Str, fact: Fact) {
+  claim is_permutation(@entries(), (old self).entries() + [Entry { id: id.bytes, fact }])
+
   if @rows.size == rows_per_batch { @close_batch() }
+  spec before = self
   @rows.push(Row { fact, id_start: @ids.size, id_size: id.size })
   @ids.extend(id)
+  proof text_can_be_id(id.bytes)
+  prove entries_of(@ids, @rows)
+    == entries_of(before.ids, before.rows) + [Entry { id: id.bytes, fact }]
 }
 
 fn Packer.close_batch(edit self) {
+  claim @rows.is_empty() and is_permutation(@entries(), (old self).entries())
+
   @ids.grow_by(padding, 0)
+  prove entries_of(@ids, @rows) == entries_of(old @ids, @rows)
   @batches.append(batches_of(@ids, replace(edit @rows, [])))
   @ids.clear()
 }
 
 pub fn Packer.finish(take self) -> List<Batch> {
+  claim is_permutation(entries_in(result), (old self).entries())
+
   @close_batch()
   take @batches
 }

@@ -4,7 +4,7 @@
 // library, which has the last word on what's valid.
 import masks
 import time { Date }
-import ./batch { Fact, Row }
+import ./batch { Fact, Row, have_ids }
 import ./condition { Part, Scale }
 import ./facts { Kind }
 
@@ -43,6 +43,8 @@ pub fn Layout.of(names: [Text], kind: Kind, scale: Scale) -> Layout? {
 // stopped.
 pub simd fn Layout.scan(self, text: [u8], start: Size, end: Size, edit rows: List<Row>) -> Size {
   require end + padding <= text.size
+
+  claim if have_ids(text, old rows) { have_ids(text, rows) }
 
   var at = start, dates = Dates {}
   while at < end {
@@ -91,10 +93,16 @@ inline fn Dates.read(edit self, cell: [u8]) -> Fact? {
 inline fn bytes_that_need_care(window: [u8]) -> u32 {
   require window.size >= 32
 
+  claim every k in 0..32 { (result >> k) & 1 == 1 or window[k] != 0xff }
+
   masks.bitmask_x32(k => i8.wrap(window[k]) <= 0x2c)
 }
 
-inline fn ordinary_run(window: [u8]) -> Int { bytes_that_need_care(window).trailing_zeros() }
+inline fn ordinary_run(window: [u8]) -> Int {
+  claim 0 <= result <= 32 and every k in 0..result { window[k] != 0xff }
+
+  bytes_that_need_care(window).trailing_zeros()
+}
 
 // Reads lines that start with an id and a date, without a loop over their cells. `read_rest` gets
 // the eight bytes after the date, and returns their fact and how many of them are in its
@@ -112,6 +120,8 @@ inline fn scan_alike(
 ) -> Size {
   require start < end, end + padding <= text.size
 
+  claim if have_ids(text, old rows) { have_ids(text, rows) }
+
   id_size = ordinary_run(text[start..start + padding])
   if not (0 < id_size < 32) { return start }
   id_bits = (u32(1) << id_size) - 1
@@ -119,6 +129,8 @@ inline fn scan_alike(
   while at < end {
     line = text[at..at + padding]
     if bytes_that_need_care(line) & id_bits != 0 { break }
+    prove every k in 0..id_size { (bytes_that_need_care(line) >> k) & 1 == 0 }
+    prove every k in at..at + id_size { line[k - at] != 0xff }
     if line[id_size] != ',' { break }
     day = dates.read(line[id_size + 1..id_size + 11]) else break
     (rest, rest_size) = read_rest(line.load_le64(id_size + 11)) else break
@@ -149,6 +161,8 @@ simd fn scan_inspections(
 ) -> Size {
   require start < end, end + padding <= text.size
 
+  claim if have_ids(text, old rows) { have_ids(text, rows) }
+
   ones: u64 = 0x01_0001_0001  // A one in the place of each grade.
   above_worst = ones * (15 - min(worst, 9))
   scan_alike(text, start, end, edit dates, edit rows, word => {
@@ -172,6 +186,8 @@ simd fn scan_repairs(
 ) -> Size {
   require start < end, end + padding <= text.size
 
+  claim if have_ids(text, old rows) { have_ids(text, rows) }
+
   scan_alike(text, start, end, edit dates, edit rows, word => {
     if u8.wrap(word) != ',' { return none }
     (part, size) = try part_in(word >> 8)
@@ -188,13 +204,19 @@ simd fn scan_leases(
 ) -> Size {
   require start < end, end + padding <= text.size
 
+  claim if have_ids(text, old rows) { have_ids(text, rows) }
+
   scan_alike(text, start, end, edit dates, edit rows, _ => (0, 0))
 }
 
 // Returns the line's row, and where the next line starts.
 inline fn Layout.scan_line(self, text: [u8], start: Size, edit dates: Dates) -> (Row, Size)? {
+  claim if result is some((row, _)) { row.has_id(text) }
+
   var at = start, row = Row { fact: 0, id_start: 0, id_size: 0 }
   for i, column in @columns {
+    invariant row.has_id(text)
+
     if i > 0 {
       if text[at] != ',' { return none }
       at += 1
@@ -244,8 +266,12 @@ inline fn part_in(word: u64) -> (Fact, RestSize)? {
 
 // Stops at a comma, a quote, a control character or a byte that's beyond ASCII.
 inline fn end_of_cell(text: [u8], start: Size) -> Size {
+  claim start <= result < text.size and every k in start..result { text[k] != 0xff }
+
   var at = start
   loop {
+    invariant start <= at and every k in start..at { k < text.size and text[k] != 0xff }
+
     at += ordinary_run(text[at..at + 32])
     if text[at] is ',' | '"' or text[at] is not ' '..='~' { return at }
     at += 1

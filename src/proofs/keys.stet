@@ -59,3 +59,13 @@ pub proof fn short_key_is_unique(id: [u8], other: [u8]) {
     prove other[other.size - 8] == full[8]
   }
 }
+
+proof fn text_can_be_id(text: [u8]) {
+  require is_utf8(text)
+
+  claim can_be_id(text)
+
+  prove every at in 0..text.size { text[at] != 0xff } by {
+    prove is_continuation_byte(text, at) or text[at] < 0xf8
+  }
+}
