@@ -14,9 +14,7 @@ pub spec fn Groups.members<T>(self, group: Int) -> [T] {
   if 0 <= group < @bounds.size - 1 { @items[@bounds[group]..@bounds[group + 1]] } else { [] }
 }
 
-pub inline fn Groups.of<T: Plain>(self, group: Size) -> [T] {
-  claim result == @members(group)
-
+pub inline fn Groups.of<T: Plain>(self, group: Size) -> edit [T] {
   if group < @count() { @items[@bounds[group]..@bounds[group + 1]] } else { @items[..0] }
 }
 

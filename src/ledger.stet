@@ -73,7 +73,7 @@ pub fn has_repeated_wagon(leases: [Batch]) -> Bool {
   parallel
     .filled_by(shard_count, id => {
       var roster = Roster.new()
-      row_count = roster.gather(leases, id).size()
+      row_count = roster.gather(leases, id).items.size
       row_count > roster.size()
     })
     .has(true)
@@ -81,7 +81,7 @@ pub fn has_repeated_wagon(leases: [Batch]) -> Bool {
 
 pub fn Shard.wagon_count(self) -> Size { @roster.size() }
 
-pub fn Shard.inspection_count(self) -> Size { @inspections.size() }
+pub fn Shard.inspection_count(self) -> Size { @inspections.items.size }
 
 pub fn Shard.id(self, wagon: Size) -> Str { @roster.id(wagon) }
 
