@@ -1,27 +1,137 @@
 // The firm's large files, kept as packed rows. They're gathered by wagon one shard at a time.
+part proofs/sharding
+
 import parallel
-import ./batch { Batch, Fact, ShardId, shard_count }
-import ./facts { Lease, day_said, inspection_said, inspections_said }
-import ./records { Repairs }
-import ./roster { Gathered, Roster }
+import ./batch { Batch, Entry, Fact, ShardId, entries_in, shard_count, shard_of }
+import ./facts { Lease, day_said, inspection_said, inspections_said, repairs_said }
+import ./records { Inspection, Repair, Repairs }
+import ./roster { Gathered, Roster, are_distinct, facts_of }
 
 pub data Ledger { inspections: List<Batch>, repairs: List<Batch>, leases: List<Batch> = [] }
+
+// One wagon's records, as claims see them.
+pub spec data Wagon {
+  id: List<u8>,
+  inspections: List<Inspection>,
+  repairs: List<Repair>,
+  leases: List<Fact>,
+}
+
+// The rows of all three files.
+spec fn Ledger.entries(self) -> [Entry] {
+  entries_in(@inspections) + entries_in(@repairs) + entries_in(@leases)
+}
+
+// The wagon has all of the rows that have its id and no others, with its inspections in order.
+spec fn Ledger.has_rows_of(self, wagon: Wagon) -> Bool {
+  opaque
+  (any entry in @entries() { entry.id == wagon.id })
+    and is_put_in_order(wagon.inspections, facts_of(wagon.id, entries_in(@inspections)))
+    and wagon.repairs == repairs_said(facts_of(wagon.id, entries_in(@repairs)))
+    and wagon.leases == facts_of(wagon.id, entries_in(@leases))
+}
+
+spec fn is_put_in_order(inspections: [Inspection], given: [Fact]) -> Bool {
+  opaque
+  records.are_in_order(inspections) and records.are_the_same(inspections, inspections_said(given))
+}
+
+// Each wagon that's in any of the files is listed once, with its own rows.
+pub spec fn Ledger.is_listed_by(self, wagons: [Wagon]) -> Bool {
+  opaque
+  are_distinct(wagons.map(wagon => wagon.id))
+    and (every wagon in wagons { @has_rows_of(wagon) })
+    and every entry in @entries() {
+      any wagon in wagons { wagon.id == entry.id }
+    }
+}
 
 // Some of the wagons that are in any of the files, with all of their rows.
 pub type Shard { roster: Roster, inspections: Gathered, repairs: Gathered, leases: Gathered }
 
-fn Ledger.shard(self, id: ShardId) -> Shard {
+pub spec fn Shard.wagons(self) -> [Wagon] {
+  range_list(0, @roster.names.size).map(wagon => Wagon {
+    id: @roster.names[wagon],
+    inspections: inspections_said(@inspections.members(wagon)),
+    repairs: repairs_said(@repairs.members(wagon)),
+    leases: @leases.members(wagon),
+  })
+}
+
+pub spec fn Ledger.shards(self) -> [Shard] {
+  range_list(0, shard_count).map(id => @shard(id)).filter_map(shard => shard)
+}
+
+pub spec fn Ledger.wagons(self) -> [Wagon] { @shards().flat_map(shard => shard.wagons()) }
+
+// Returns none if the shard has no wagons.
+fn Ledger.shard(self, id: ShardId) -> Shard? {
+  claim @is_partly_listed_by(wagons_if_any(result), id, id + 1)
+
   var roster = Roster.new()
   var inspections = roster.gather(@inspections, id)
-  for wagon in 0..roster.size() { put_in_order(edit inspections.of(wagon)) }
+  spec inspected = roster.names
+  put_each_in_order(edit inspections)
   repairs = roster.gather(@repairs, id)
+  spec repaired = roster.names
   leases = roster.gather(@leases, id)
-  Shard { roster, inspections, repairs, leases }
+
+  // A wagon that's first seen in a later file has no rows in an earlier one.
+  prove every wagon, name in roster.names {
+    is_put_in_order(
+      inspections_said(inspections.members(wagon)),
+      facts_of(name, entries_in(@inspections)),
+    )
+  } by {
+    if wagon >= inspected.size { has_no_rows(name, inspected, entries_in(@inspections)) }
+  }
+
+  prove every wagon, name in roster.names {
+    repairs.members(wagon) == facts_of(name, entries_in(@repairs))
+  } by {
+    if wagon >= repaired.size { has_no_rows(name, repaired, entries_in(@repairs)) }
+  }
+
+  prove every name in roster.names {
+    any entry in @entries() { entry.id == name }
+  }
+
+  prove every entry in @entries() { shard_of(entry.id) != id or roster.names.has(entry.id) }
+  shard = Shard { roster, inspections, repairs, leases }
+  prove shard.wagons().map(wagon => wagon.id) == shard.roster.names
+  prove every wagon in shard.wagons() { @has_rows_of(wagon) }
+  if shard.wagon_count() > 0 { shard } else { none }
+}
+
+inline fn put_each_in_order(edit inspections: Gathered) {
+  claim inspections.count() == (old inspections).count()
+  claim every wagon in 0..inspections.count() {
+    is_put_in_order(inspections_said(inspections.members(wagon)), (old inspections).members(wagon))
+  }
+
+  for next in 0..inspections.count() {
+    invariant inspections.count() == (old inspections).count()
+    invariant every wagon in 0..next {
+      is_put_in_order(
+        inspections_said(inspections.members(wagon)),
+        (old inspections).members(wagon),
+      )
+    }
+
+    invariant every wagon in next..inspections.count() {
+      inspections.members(wagon) == (old inspections).members(wagon)
+    }
+
+    spec before = inspections
+    put_in_order(edit inspections.of(next))
+    prove every wagon in 0..inspections.count() {
+      wagon == next or inspections.members(wagon) == before.members(wagon)
+    }
+  }
 }
 
 inline fn put_in_order(edit inspections: [Fact]) {
-  claim records.are_in_order(inspections_said(inspections))
-  claim records.are_the_same(inspections_said(inspections), inspections_said(old inspections))
+  claim is_put_in_order(inspections_said(inspections), old inspections)
 
   if have_rising_days(inspections) { return }
 
@@ -56,14 +166,23 @@ inline fn have_rising_days(inspections: [Fact]) -> Bool {
 
 // Sums up each shard that has any wagons, on all cores.
 pub fn Ledger.map_shards<T: Owned>(self, sum_up: pure fn(Shard) -> T) -> List<T> {
-  var sums = parallel.filled_by(shard_count, id => {
-    shard = @shard(id)
-    if shard.wagon_count() > 0 { some(sum_up(shard)) } else { none }
-  })
+  claim @is_listed_by(@wagons())
+  claim result.size == @shards().size
+  claim every i, shard in @shards() { identical(result[i], sum_up(shard)) }
+
+  sums = parallel.filled_by(shard_count, id => @shard(id).map(shard => sum_up(shard)))
+  spec shards = range_list(0, shard_count).map(id => @shard(id))
+  proof shards_list_every_wagon(self, shards)
 
   var found = List<T>()
-  for edit sum in sums {
-    if sum.take() is some(one) { found.push(one) }
+  for id, sum in take sums {
+    invariant found.size == shards[..id].filter_map(shard => shard).size
+    invariant every i, shard in shards[..id].filter_map(shard => shard) {
+      identical(found[i], sum_up(shard))
+    }
+
+    prove identical(shards[..id + 1], shards[..id] + [shards[id]])
+    if take sum is some(one) { found.push(one) }
   }
 
   found
@@ -79,7 +198,11 @@ pub fn has_repeated_wagon(leases: [Batch]) -> Bool {
     .has(true)
 }
 
-pub fn Shard.wagon_count(self) -> Size { @roster.size() }
+pub fn Shard.wagon_count(self) -> Size {
+  claim result == @wagons().size
+
+  @roster.size()
+}
 
 pub fn Shard.inspection_count(self) -> Size { @inspections.items.size }
 
