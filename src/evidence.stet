@@ -2,8 +2,9 @@
 // in.
 import sorted/numbers
 import ./condition { Condition, widest }
+import ./facts
 import ./groups { Groups }
-import ./ledger { Shard }
+import ./ledger { Ledger, Shard, Wagon }
 import ./pairs { Course, Reason, Rules, Tally, Verdict, Wear }
 
 // How many pairs of inspections showed the same wear.
@@ -58,20 +59,108 @@ simd fn moves_and_days(courses: [Course]) -> (Int, Int) {
   (moves, days)
 }
 
-pub fn Evidence.in_shard(shard: Shard, rules: Rules) -> Evidence {
+spec fn pair_count(wagon: Wagon) -> Int { max(wagon.inspections.size - 1, 0) }
+
+spec fn times_given(verdict: Verdict, wagon: Wagon, rules: Rules) -> Int {
+  opaque
+  pairs.verdicts_on(wagon.inspections, wagon.repairs, rules).count_of(verdict)
+}
+
+// Each pair of these wagons' consecutive inspections is counted once, under its own verdict.
+spec fn Evidence.accounts_for(self, wagons: [Wagon], rules: Rules) -> Bool {
+  @total() == wagons.sum(wagon => pair_count(wagon)) and every verdict: Verdict {
+    @count_of(verdict) == wagons.sum(wagon => times_given(verdict, wagon, rules))
+  }
+}
+
+// The wagon was seen to wear like this, and none of its repairs is dated in between.
+spec fn shows_unrepaired(wagon: Wagon, wear: Wear) -> Bool {
+  any i in 0..wagon.inspections.size - 1 {
+    earlier = wagon.inspections[i]
+    later = wagon.inspections[i + 1]
+    earlier.condition() == wear.from
+      and later.condition() == wear.to
+      and later.day - earlier.day == wear.days
+      and every repair in wagon.repairs { repair.day <= earlier.day or repair.day >= later.day }
+  }
+}
+
+// The whole fleet's evidence, and the wagons that have repairs but no inspections.
+pub fn of_fleet(ledger: Ledger, rules: Rules) -> (Evidence, List<Text>) {
+  claim ledger.is_listed_by(ledger.wagons())
+  claim result.0.accounts_for(ledger.wagons(), rules)
+
+  // The harm: whatever the options, the fit is given no wear that a repair could explain.
+  claim every wear: Wear {
+    result.0.count_of(:used(wear)) == 0
+      or any wagon in ledger.wagons() { shows_unrepaired(wagon, wear) }
+  }
+
+  sums = ledger.map_shards(shard => (Evidence.in_shard(shard, rules), shard.strays()))
+  spec shards = ledger.shards()
+  prove every i, shard in shards { sums[i].0.accounts_for(shard.wagons(), rules) }
+  var all = Evidence.empty(), strays = List<Text>()
+  for at, (found, ids) in take sums {
+    invariant all.accounts_for(shards[..at].flat_map(shard => shard.wagons()), rules)
+
+    prove shards[..at + 1].flat_map(shard => shard.wagons())
+      == shards[..at].flat_map(shard => shard.wagons()) + shards[at].wagons()
+    all.add(found)
+    strays.append(ids)
+  }
+
+  prove every wear: Wear {
+    all.count_of(:used(wear)) == 0 or any wagon in ledger.wagons() { shows_unrepaired(wagon, wear) }
+  } by {
+    used_wear_was_seen(ledger.wagons(), wear, rules)
+  }
+
+  (all, strays)
+}
+
+proof fn used_wear_was_seen(wagons: [Wagon], wear: Wear, rules: Rules) {
+  claim wagons.sum(wagon => times_given(:used(wear), wagon, rules)) == 0
+    or any wagon in wagons { shows_unrepaired(wagon, wear) }
+
+  prove every wagon in wagons {
+    times_given(:used(wear), wagon, rules) == 0 or shows_unrepaired(wagon, wear)
+  } by {
+    verdicts = pairs.verdicts_on(wagon.inspections, wagon.repairs, rules)
+    if verdicts.find_where(verdict => verdict == :used(wear)) is some(i) {
+      prove pairs.verdict_on(wagon.inspections[i], wagon.inspections[i + 1], wagon.repairs, rules)
+        == :used(wear)
+    }
+  }
+}
+
+fn Evidence.in_shard(shard: Shard, rules: Rules) -> Evidence {
+  claim result.accounts_for(shard.wagons(), rules)
+
   var tally = Tally.with_room(shard.inspection_count())
-  shard.each_wagon((_, inspections, repairs) => tally.add_pairs(inspections, repairs, rules))
+  shard.each_wagon((wagon, inspections, repairs) => {
+    invariant tally.total() == shard.wagons()[..wagon].sum(done => pair_count(done))
+    invariant every verdict: Verdict {
+      tally.count_of(verdict)
+        == shard.wagons()[..wagon].sum(done => times_given(verdict, done, rules))
+    }
+
+    spec own = shard.wagons()[wagon]
+    prove own.inspections == facts.inspections_said(inspections)
+    proof pairs.order_of_repairs_is_ignored(own.inspections, repairs.by_day, own.repairs, rules)
+    tally.add_pairs(inspections, repairs, rules)
+  })
+
   Evidence.of(tally)
 }
 
-pub fn Evidence.empty() -> Evidence {
+fn Evidence.empty() -> Evidence {
   claim result.total() == 0
   claim every verdict: Verdict { result.count_of(verdict) == 0 }
 
   Evidence {}
 }
 
-pub fn Evidence.add(edit self, take other: Evidence) {
+fn Evidence.add(edit self, take other: Evidence) {
   claim @total() == (old self).total() + (old other).total()
   claim every verdict: Verdict {
     @count_of(verdict) == (old self).count_of(verdict) + (old other).count_of(verdict)

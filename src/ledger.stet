@@ -213,7 +213,7 @@ pub inline fn Shard.lease(self, wagon: Size) -> Lease? {
 }
 
 // Passes each wagon's number, its inspections in order of date, and its repairs.
-pub inline fn Shard.each_wagon(self, visit: fn(Size, [Fact], Repairs)) {
+pub inline fn Shard.each_wagon(self, visit: fn(Int, [Fact], Repairs)) {
   var repairs = Repairs.new([])
   for wagon in 0..@wagon_count() {
     repairs.unpack(@repairs.of(wagon))

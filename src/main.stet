@@ -105,18 +105,12 @@ fn load_rows(file: cli.File, kind: Kind, scale: Scale) -> List<Batch> {
 fn FitOptions.rules(self) -> Rules { Rules { same_day: @same_day, max_gap: @max_gap } }
 
 fn load_evidence(options: FitOptions, scale: Scale) -> Evidence {
-  rules = options.rules()
-  shards = Ledger {
+  ledger = Ledger {
     inspections: load_rows(options.inspections, :inspections, scale),
     repairs: load_rows(options.repairs, :repairs, scale),
-  }.map_shards(shard => (Evidence.in_shard(shard, rules), shard.strays()))
-
-  var all = Evidence.empty(), strays = List<Text>()
-  for (found, ids) in take shards {
-    all.add(found)
-    strays.append(ids)
   }
 
+  (all, strays) = evidence.of_fleet(ledger, options.rules())
   note(report.stray_repairs_warning(strays))
   all
 }

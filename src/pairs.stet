@@ -114,6 +114,23 @@ pub spec fn verdicts_on(inspections: [Inspection], repairs: [Repair], rules: Rul
     .map(i => verdict_on(inspections[i], inspections[i + 1], repairs, rules))
 }
 
+pub proof fn order_of_repairs_is_ignored(
+  inspections: [Inspection],
+  these: [Repair],
+  those: [Repair],
+  rules: Rules,
+) {
+  require is_permutation(these, those)
+
+  claim verdicts_on(inspections, these, rules) == verdicts_on(inspections, those, rules)
+
+  permutation_has_same_items(these, those)
+  prove every i in 0..inspections.size - 1 {
+    verdict_on(inspections[i], inspections[i + 1], these, rules)
+      == verdict_on(inspections[i], inspections[i + 1], those, rules)
+  }
+}
+
 inline fn judge(earlier: Inspection, later: Inspection, repairs: Repairs, rules: Rules) -> Verdict {
   claim result == verdict_on(earlier, later, repairs.by_day, rules)
   claim is_fair(result, earlier, later, repairs.by_day, rules)
