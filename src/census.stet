@@ -3,9 +3,9 @@ import time { Date, YearMonth }
 import ./batch { Fact }
 import ./condition { Condition, Grade, Part, Scale }
 import ./facts { day_in }
-import ./ledger { Shard }
+import ./ledger { Ledger, Shard, Wagon }
 import ./pairs { Rules, SameDay }
-import ./records { Repairs }
+import ./records { Inspection, Repairs }
 
 // `months` is how many months of the forecast a wagon is in, counting the one in which it leaves.
 // This wagon was in a known state, this many days before the start, and has no later record.
@@ -28,20 +28,103 @@ pub data Census {
   has_unordered_repair: Bool = false,
 }
 
+// How many months of a forecast a wagon is on lease for, counting the one in which its lease ends.
+pub spec fn months_on_lease(wagon: Wagon, start: YearMonth) -> Int {
+  opaque
+  lease = wagon.leases.first() else return 0
+  end = Date.from_day_number(facts.lease_end_said(lease))
+  max((end.year - start.year) * 12 + end.month - start.month + 1, 0)
+}
+
+// It's on lease, but no inspection before the start graded all three parts.
+pub spec fn is_unknown(wagon: Wagon, start: YearMonth) -> Bool {
+  opaque
+  months_on_lease(wagon, start) > 0
+    and not has_full_inspection(wagon.inspections, start.first_day().day_number())
+}
+
+spec fn has_full_inspection(inspections: [Inspection], start_day: Int) -> Bool {
+  any seen in inspections { seen.day < start_day and seen.condition() is not none }
+}
+
+// How many wagons whose condition is known are in this many months of the forecast.
+pub spec fn Census.staying(self, months: Int) -> Int {
+  @sightings.count(one => one.months == months) + @trailed.count(one => one.months == months)
+}
+
+// How many of the wagons are on lease for just this many months.
+pub spec fn leased_for(months: Int, wagons: [Wagon], start: YearMonth) -> Int {
+  wagons.count(wagon => months > 0 and months_on_lease(wagon, start) == months)
+}
+
+spec fn Census.accounts_for(self, wagons: [Wagon], start: YearMonth) -> Bool {
+  @uninspected.size == wagons.count(wagon => is_unknown(wagon, start))
+    and (@uninspected.size > 0
+      or every months: Int { @staying(months) == leased_for(months, wagons, start) })
+}
+
+// A census of each shard.
+pub fn of_fleet(ledger: Ledger, start: YearMonth, scale: Scale, rules: Rules) -> List<Census> {
+  claim ledger.is_listed_by(ledger.wagons())
+  claim result.sum(one => one.uninspected.size)
+    == ledger.wagons().count(wagon => is_unknown(wagon, start))
+  claim if result.all(one => one.uninspected.is_empty()) {
+    every months: Int {
+      result.sum(one => one.staying(months)) == leased_for(months, ledger.wagons(), start)
+    }
+  }
+
+  all = ledger.map_shards(shard => Census.of(shard, start, scale, rules))
+  proof censuses_add_up(all, ledger.shards(), start)
+  all
+}
+
+proof fn censuses_add_up(all: [Census], shards: [Shard], start: YearMonth) {
+  require all.size == shards.size,
+    every i, shard in shards { all[i].accounts_for(shard.wagons(), start) }
+  decreases all.size
+
+  spec wagons = shards.flat_map(shard => shard.wagons())
+  claim all.sum(one => one.uninspected.size) == wagons.count(wagon => is_unknown(wagon, start))
+  claim if all.all(one => one.uninspected.is_empty()) {
+    every months: Int {
+      all.sum(one => one.staying(months)) == leased_for(months, wagons, start)
+    }
+  }
+
+  if all.size > 0 {
+    last = all.size - 1
+    censuses_add_up(all[..last], shards[..last], start)
+    prove identical(shards, shards[..last] + [shards[last]])
+    prove wagons == shards[..last].flat_map(shard => shard.wagons()) + shards[last].wagons()
+  }
+}
+
 // Records that are dated in the month `start` or later only count toward the warnings.
-pub fn Census.of(shard: Shard, start: YearMonth, scale: Scale, rules: Rules) -> Census {
+fn Census.of(shard: Shard, start: YearMonth, scale: Scale, rules: Rules) -> Census {
+  claim result.accounts_for(shard.wagons(), start)
+
   start_day = start.first_day().day_number()
   var census = Census { wagon_count: shard.wagon_count(), strays: shard.strays() }
   census.sightings.reserve(shard.wagon_count())
   shard.each_wagon((wagon, inspections, repairs) => {
+    invariant census.accounts_for(shard.wagons()[..wagon], start)
+
+    spec own = shard.wagons()[wagon]
+    prove shard.wagons()[..wagon + 1] == shard.wagons()[..wagon] + [own]
+    prove own.inspections == facts.inspections_said(inspections)
     if rules.same_day == :unknown and not census.has_unordered_repair {
       census.has_unordered_repair =
         inspections.any(seen => repairs.has_any(day_in(seen), day_in(seen)))
     }
 
+    prove own.leases.size > 0 or (months_on_lease(own, start) == 0 and not is_unknown(own, start))
     lease = shard.lease(wagon) else return
-    if lease.end < start_day { return }
-    months = u32(start.months_until(Date.from_day_number(lease.end).year_month()) + 1)
+    months = u32(max(start.months_until(Date.from_day_number(lease.end).year_month()) + 1, 0))
+    prove months == months_on_lease(own, start)
+    prove is_unknown(own, start)
+      == (months > 0 and not has_full_inspection(own.inspections, start_day))
+    if months == 0 { return }
     census.gaps.add(inspections, start_day, rules.max_gap)
     if last_sighting(inspections, repairs, start_day, rules.same_day) is some((day, condition)) {
       state = u16(scale.state(condition))
@@ -64,6 +147,8 @@ inline fn last_sighting(
   start_day: Int,
   same_day: SameDay,
 ) -> (Int, Condition)? {
+  claim result is none or has_full_inspection(facts.inspections_said(inspections), start_day)
+
   last = facts.to_inspection(try inspections.last_where(seen => day_in(seen) < start_day))
   if last.is_contradicted { return none }
   var condition = try last.condition()
@@ -103,7 +188,10 @@ pub type Trail = List<Known> where not it.is_empty()
 // Where the records leave doubt, the worse grade comes last, so that demand isn't understated.
 // Returns none if no inspection graded all three parts.
 pub fn trail(inspections: [Fact], repairs: Repairs, start_day: Int, same_day: SameDay) -> Trail? {
+  claim (result is not none) == has_full_inspection(facts.inspections_said(inspections), start_day)
+
   all = inspections.map(fact => facts.to_inspection(fact))
+  prove all == facts.inspections_said(inspections)
   full = try all.last_where(seen => seen.day < start_day and seen.condition() is not none)
   repair_turn = if same_day == :inspection_first { 1 } else { -1 }
   var known = List<Known>()

@@ -25,7 +25,7 @@ fn fleet(
   }
 
   rules = Rules { same_day, max_gap: 1000 }
-  shards = ledger.map_shards(shard => Census.of(shard, january, scale, rules))
+  shards = census.of_fleet(ledger, january, scale, rules)
   at_start(january.first_day().day_number(), shards, rates)
 }
 

@@ -209,7 +209,9 @@ pub fn Shard.inspection_count(self) -> Size { @inspections.items.size }
 pub fn Shard.id(self, wagon: Size) -> Str { @roster.id(wagon) }
 
 pub inline fn Shard.lease(self, wagon: Size) -> Lease? {
-  facts.to_lease(try @leases.of(wagon).first())
+  own = @leases.of(wagon)
+  if own.size > 1 { panic("both readers refuse a second lease") }
+  facts.to_lease(try own.first())
 }
 
 // Passes each wagon's number, its inspections in order of date, and its repairs.

@@ -161,9 +161,7 @@ fn load_census(options: PlanOptions, scale: Scale) -> List<Census> {
   inspections = load_rows(options.inspections, :inspections, scale)
   repairs = load_rows(options.repairs, :repairs, scale)
   rules = Rules { same_day: options.same_day, max_gap: options.max_gap }
-  shards = Ledger { inspections, repairs, leases }.map_shards(
-    shard => Census.of(shard, options.from, scale, rules)
-  )
+  shards = census.of_fleet(Ledger { inspections, repairs, leases }, options.from, scale, rules)
   note(report.stray_repairs_warning(shards.flat_map(shard => shard.strays)))
   if shards.any(shard => shard.has_unordered_repair) { note(report.unordered_repairs_warning) }
   shards
