@@ -1,4 +1,6 @@
 // The wagons that are on lease when a forecast starts, and the condition that they're probably in.
+part proofs/cohorts
+
 import parallel
 import ./census { Census, Sighting, Trail, Trailed }
 import ./condition { Condition, Scale, State }
@@ -14,6 +16,18 @@ pub data Cohort {
   spread: Spread,  // At the start of the forecast.
 }
 
+// How many wagons are in just this many months of the forecast.
+pub spec fn staying(months: Int, cohorts: [Cohort]) -> Int {
+  cohorts.sum(cohort => if cohort.months == months { cohort.wagon_count } else { 0 })
+}
+
+// No cohort is empty, and no two leave together.
+pub spec fn are_in_order(cohorts: [Cohort]) -> Bool {
+  every j in 0..cohorts.size {
+    cohorts[j].wagon_count > 0 and every i in 0..j { cohorts[i].months < cohorts[j].months }
+  }
+}
+
 pub data Fleet {
   cohorts: List<Cohort>,  // In the order that they leave.
   mean_gap_days: F64?,    // Between one wagon's inspections. It's none if no wagon has had two.
@@ -24,51 +38,94 @@ pub data NeverInspected { wagon: Text }
 
 // Of several wagons that were never inspected, the first in the file of leases is named.
 pub fn at_start(start_day: Int, shards: [Census], rates: Rates) -> Fleet {
+  claim fails == shards.any(shard => not shard.uninspected.is_empty())
+  claim if succeeds {
+    are_in_order(result.cohorts) and every months: Int {
+      staying(months, result.cohorts) == shards.sum(shard => shard.staying(months))
+    }
+  }
+
   uninspected = shards.flat_map(shard => shard.uninspected)
+  prove uninspected.size == shards.sum(shard => shard.uninspected.size)
   if uninspected.min_by(one => one.lease_rank) is some(first) {
     fail NeverInspected { wagon: first.wagon }
   }
 
   drift = Drift.new(rates)
-  var members = Map<Int, Members>()
-  for shard in shards {
-    for run in shard.sightings.chunks_by(seen => seen.months) {
-      members.get_or_insert(run[0].months, Members {}).runs.push(run)
-    }
+  cohorts = cohorts_of(members_by_months(shards, start_day, drift), start_day, rates, drift)
+  gap_count = shards.sum(shard => shard.gaps.count)
+  gap_days = shards.sum(shard => shard.gaps.days)
+  mean_gap_days = if gap_count > 0 { F64(gap_days) / F64(gap_count) } else { none }
+  Fleet { cohorts, mean_gap_days }
+}
+
+// A wagon has three ways to its cohort: in a run of sightings, as a distant trail, or followed.
+fn members_by_months(shards: [Census], start_day: Int, drift: Drift) -> Map<Int, Members> {
+  claim has_no_empty_group(result)
+  claim every months: Int {
+    size_of(result, months) == shards.sum(shard => shard.staying(months))
   }
 
-  var trails_by_start = List.filled(rates.scale.state_count(), List<read Trailed>())
-  for shard in shards {
-    for one in shard.trailed {
+  var members = Map<Int, Members>()
+  var trails_by_start = List.filled(drift.scale.state_count(), List<read Trailed>())
+  for at, shard in shards {
+    invariant has_no_empty_group(members)
+    invariant every months: Int {
+      size_of(members, months) + trails_by_start.sum(trails => trails_with(months, trails))
+        == shards[..at].sum(done => done.staying(months))
+    }
+
+    spec before_runs = members
+    runs = shard.sightings.chunks_by(seen => seen.months)
+    for i, run in runs {
+      invariant has_no_empty_group(members)
+      invariant every months: Int {
+        size_of(members, months)
+          == size_of(before_runs, months)
+            + runs[..i].flat_map(done => done).count(one => one.months == months)
+      }
+
+      prove runs[..i + 1].flat_map(done => done) == runs[..i].flat_map(done => done) + run
+      prove every one in run { one.months == run[0].months }
+      prove every months: Int {
+        run.count(one => one.months == months) == if months == run[0].months { run.size } else { 0 }
+      }
+
+      members.get_or_insert(run[0].months, Members {}).runs.push(run)
+    }
+
+    prove runs[..runs.size].flat_map(done => done) == shard.sightings
+    for i, one in shard.trailed {
+      invariant has_no_empty_group(members)
+      invariant every months: Int {
+        size_of(members, months) + trails_by_start.sum(trails => trails_with(months, trails))
+          == shards[..at].sum(done => done.staying(months))
+            + shard.sightings.count(done => done.months == months)
+            + shard.trailed[..i].count(done => done.months == months)
+      }
+
       if drift.spans(start_day - one.trail[0].day) {
-        trails_by_start[rates.scale.state(first_condition(one.trail))].push(one)
+        trails_by_start[drift.scale.state(first_condition(one.trail))].push(one)
       } else {
         members.get_or_insert(one.months, Members {}).distant.push(one.trail)
       }
     }
   }
 
-  followed = parallel.filled_by(job_count, job => {
-    var done = List<Followed>()
-    var scratch = Scratch { first_stretch: Powers.empty(), later: Powers.empty() }
-    for state in job..trails_by_start.size by job_count {
-      done.append(follow_alike(trails_by_start[state], start_day, drift, edit scratch))
+  var followed = follow_all(trails_by_start, start_day, drift)
+  spec before_followed = members
+  spec all = followed
+  for at, one in take followed {
+    invariant has_no_empty_group(members)
+    invariant every months: Int {
+      size_of(members, months)
+        == size_of(before_followed, months) + followed_with(months, all[..at])
     }
 
-    done
-  })
-
-  for done in take followed {
-    for one in take done {
-      members.get_or_insert(one.months, Members {}).followed.push(one)
-    }
+    members.get_or_insert(one.months, Members {}).followed.push(one)
   }
 
-  cohorts = cohorts_of(members, start_day, rates, drift)
-  gap_count = shards.sum(shard => shard.gaps.count)
-  gap_days = shards.sum(shard => shard.gaps.days)
-  mean_gap_days = if gap_count > 0 { F64(gap_days) / F64(gap_count) } else { none }
-  Fleet { cohorts, mean_gap_days }
+  members
 }
 
 // One cohort's wagons. The distant ones were last seen too many ticks ago for a series.
@@ -78,7 +135,11 @@ data Members {
   distant: List<Trail> = [],
 }
 
-fn Members.wagon_count(self) -> Int { @runs.sum(run => run.size) + @followed.size + @distant.size }
+fn Members.wagon_count(self) -> Int {
+  claim result == @size()
+
+  @runs.sum(run => run.size) + @followed.size + @distant.size
+}
 
 // A wagon's chances on the last day of its trail, which is this many days before the start.
 data Followed { months: u32, days: u32, chances: List<(State, F64)> }
@@ -97,6 +158,56 @@ const job_count = 11
 
 data Scratch { first_stretch: Powers, later: Powers }
 
+fn follow_all(by_start: [List<read Trailed>], start_day: Int, drift: Drift) -> List<Followed> {
+  claim every months: Int {
+    followed_with(months, result) == by_start.sum(trails => trails_with(months, trails))
+  }
+
+  var jobs = parallel.filled_by(job_count, job => follow_share(job, by_start, start_day, drift))
+  var all = List<Followed>()
+  for job, done in take jobs {
+    invariant every months: Int {
+      followed_with(months, all)
+        == range_list(0, job).sum(past => dealt_to(past, months, by_start, by_start.size))
+    }
+
+    all.append(done)
+  }
+
+  prove every months: Int {
+    followed_with(months, all) == by_start.sum(trails => trails_with(months, trails))
+  } by {
+    each_state_has_one_job(months, by_start, by_start.size)
+  }
+
+  all
+}
+
+fn follow_share(
+  job: Int,
+  by_start: [List<read Trailed>],
+  start_day: Int,
+  drift: Drift,
+) -> List<Followed> {
+  claim every months: Int {
+    followed_with(months, result) == dealt_to(job, months, by_start, by_start.size)
+  }
+
+  var done = List<Followed>()
+  var scratch = Scratch { first_stretch: Powers.empty(), later: Powers.empty() }
+  for state, trails in by_start {
+    invariant every months: Int {
+      followed_with(months, done) == dealt_to(job, months, by_start, state)
+    }
+
+    if state % job_count == job {
+      done.append(follow_alike(trails, start_day, drift, edit scratch))
+    }
+  }
+
+  done
+}
+
 // Follows trails that start in one condition, and so share the powers for their first stretch.
 fn follow_alike(
   trails: [read Trailed],
@@ -104,56 +215,98 @@ fn follow_alike(
   drift: Drift,
   edit scratch: Scratch,
 ) -> List<Followed> {
+  claim every months: Int { followed_with(months, result) == trails_with(months, trails) }
+
   first = trails.first() else return []
   start = Spread.one_wagon(drift.scale, drift.scale.state(first_condition(first.trail)))
   drift.restart(edit scratch.first_stretch, start)
-  trails.map(one => {
-    var wagon = copy start, day = one.trail[0].day
-    for fact in one.trail {
-      if fact.day == one.trail[0].day { continue }
-      if day == one.trail[0].day {
-        wagon = drift.after(edit scratch.first_stretch, fact.day - day)
-      } else if fact.day > day {
-        drift.restart(edit scratch.later, wagon)
-        wagon = drift.after(edit scratch.later, fact.day - day)
-      }
-
-      day = fact.day
-      wagon.set_grade(fact.part, fact.grade)
+  var done = List<Followed>()
+  done.reserve(trails.size)
+  for at, one in trails {
+    invariant every months: Int {
+      followed_with(months, done) == trails_with(months, trails[..at])
     }
 
-    var chances = List<(State, F64)>()
-    chances.reserve(wagon.wagons.count(chance => chance != 0.0))
-    for state, chance in wagon.wagons {
-      if chance != 0.0 { chances.push((state, chance)) }
+    chances = last_chances(one.trail, start, drift, edit scratch)
+    done.push(Followed { months: one.months, days: u32(start_day - last_day(one.trail)), chances })
+  }
+
+  done
+}
+
+// The chances that aren't zero, on the last day of the trail.
+fn last_chances(
+  trail: Trail,
+  start: Spread,
+  drift: Drift,
+  edit scratch: Scratch,
+) -> List<(State, F64)> {
+  var wagon = copy start, day = trail[0].day
+  for fact in trail {
+    if fact.day == trail[0].day { continue }
+    if day == trail[0].day {
+      wagon = drift.after(edit scratch.first_stretch, fact.day - day)
+    } else if fact.day > day {
+      drift.restart(edit scratch.later, wagon)
+      wagon = drift.after(edit scratch.later, fact.day - day)
     }
 
-    Followed { months: one.months, days: u32(start_day - day), chances }
-  })
+    day = fact.day
+    wagon.set_grade(fact.part, fact.grade)
+  }
+
+  var chances = List<(State, F64)>()
+  chances.reserve(wagon.wagons.count(chance => chance != 0.0))
+  for state, chance in wagon.wagons {
+    if chance != 0.0 { chances.push((state, chance)) }
+  }
+
+  chances
 }
 
 fn cohorts_of(
-  take members: Map<Int, Members>,
+  members: Map<Int, Members>,
   start_day: Int,
   rates: Rates,
   drift: Drift,
 ) -> List<Cohort> {
-  var groups = List<(Int, Members)>()
-  for months, group in take members { groups.push((months, group)) }
-  groups.sort_by(group => group.0)
+  proved require has_no_empty_group(members)
 
+  claim are_in_order(result)
+  claim every months: Int { staying(months, result) == size_of(members, months) }
+
+  ends = members.keys().sorted()
+  prove every j in 0..ends.size {
+    members.has(ends[j]) and every i in 0..j { ends[i] < ends[j] }
+  }
+
+  var groups = List<read Members>()
+  for months in ends { groups.push(members[months]) }
+  spreads = spreads_of(groups, start_day, rates, drift)
+  var cohorts = List<Cohort>()
+  for at, months in ends {
+    invariant cohorts.size == at
+      and every i in 0..at { cohorts[i].months == ends[i] and cohorts[i].wagon_count > 0 }
+    invariant every other: Int {
+      staying(other, cohorts) == if ends[..at].has(other) { size_of(members, other) } else { 0 }
+    }
+
+    cohorts.push(Cohort { months, wagon_count: members[months].wagon_count(), spread: spreads[at] })
+  }
+
+  cohorts
+}
+
+// Each group's wagons, worn up to the start.
+fn spreads_of(groups: [read Members], start_day: Int, rates: Rates, drift: Drift) -> List<Spread> {
   // Most wagons were seen lately, so those days' chances are worth sharing in a large fleet.
-  var recent_days = min(groups.sum(group => group.1.wagon_count()), most_recent_days)
+  var recent_days = min(groups.sum(group => group.wagon_count()), most_recent_days)
   while not drift.spans(recent_days) { recent_days /= 2 }
   recent = parallel.filled_by(recent_days, days => drift.tick_chances(days))
-  var cohorts = parallel.map(groups, ((months, group)) => Cohort {
-    months,
-    wagon_count: group.wagon_count(),
-    spread: group.spread_by_series(drift, recent),
-  })
+  var spreads = parallel.map(groups, group => group.spread_by_series(drift, recent))
 
   var daily: Exponential? = none
-  for i, (_, group) in groups {
+  for i, group in groups {
     var distant = copy group.distant
     for run in group.runs {
       for seen in run {
@@ -163,11 +316,11 @@ fn cohorts_of(
 
     if distant.is_empty() { continue }
     var matrices = daily.take() else Exponential.new(rates, 1.0 / days_per_year)
-    cohorts[i].spread.add(spread_on(start_day, distant, rates.scale, edit matrices))
+    spreads[i].add(spread_on(start_day, distant, rates.scale, edit matrices))
     daily = matrices
   }
 
-  cohorts
+  spreads
 }
 
 const most_recent_days = 1000
