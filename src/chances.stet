@@ -13,12 +13,20 @@ fn is_stochastic(matrix: Matrix) -> Bool {
   every i in 0..matrix.height { are_chances(matrix.row(i)) }
 }
 
-pub simd fn are_chances(row: [F64]) -> Bool {
+pub fn are_chances(row: [F64]) -> Bool { add_up_to(row, 1.0, tolerance) }
+
+// Whether these can be the chances of this many wagons, added together. Adding each may round.
+pub fn are_chances_of(wagon_count: Int, sums: [F64]) -> Bool {
+  count = F64(wagon_count)
+  add_up_to(sums, count, count * (tolerance + count * F64.epsilon()))
+}
+
+simd fn add_up_to(amounts: [F64], total: F64, margin: F64) -> Bool {
   var negatives = 0
-  for chance in row { negatives += Int(chance < 0.0) }
+  for amount in amounts { negatives += Int(amount < 0.0) }
 
   // A NaN or an infinity spoils the sum, so it's refused too.
-  negatives == 0 and (math.sum(row) - 1.0).abs() <= tolerance
+  negatives == 0 and (math.sum(amounts) - total).abs() <= margin
 }
 
 // Each squaring doubles the rounding error in a row's sum, so the rows are scaled back to one.
@@ -48,4 +56,13 @@ test "the check refuses a negative chance, a wrong sum and a NaN" {
   matrix.add(0, 1, move)
   matrix.add(1, 1, 1.0)
   expect is_stochastic(matrix) == is_accepted
+}
+
+test are_chances_of {
+  100_000, [60_000.0, 40_000.0]  => true
+  100_000, [60_000.0, 39_999.0]  => false
+  100_000, [60_000.0, 40_000.01] => false
+  100_000, [100_001.0, -1.0]     => false
+  1, [0.5, 0.500_000_002]        => false
+  1, [1.0, F64.nan()]            => false
 }

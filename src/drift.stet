@@ -1,4 +1,5 @@
 // Wears spreads of wagons by the series of the sparse tick matrix, with no whole exponential.
+import ./chances { are_chances }
 import ./condition { Scale, State }
 import ./rates { Rates, days_per_year }
 import ./spread { Spread }
@@ -10,6 +11,19 @@ pub type Drift {
   ticks_per_day: F64,
   stays: List<F64>,
   arrivals: List<List<F64>>,
+} where has_rows_of_chances(scale, stays, arrivals)
+
+// Puts each row together again from the columns.
+fn has_rows_of_chances(scale: Scale, stays: [F64], arrivals: [List<F64>]) -> Bool {
+  strides = scale.strides()
+  every state in 0..stays.size {
+    are_chances([
+      stays[state],
+      arrivals[0].get(state + strides[0]) else 0.0,
+      arrivals[1].get(state + strides[1]) else 0.0,
+      arrivals[2].get(state + strides[2]) else 0.0,
+    ])
+  }
 }
 
 pub fn Drift.new(rates: Rates) -> Drift {
@@ -64,28 +78,30 @@ pub fn Drift.restart(self, edit powers: Powers, start: Spread) {
   powers.vectors.extend(start.wagons)
 }
 
+// One wagon's chances, this many days after the start of its powers.
 pub fn Drift.after(self, edit powers: Powers, days: Int) -> Spread {
-  chances = @tick_chances(days)
+  tick_chances = @tick_chances(days)
   size = @margin() + @stays.size
   first = powers.first
   edit vectors = powers.vectors
-  while vectors.size < max(chances.size, 2) * size {
+  while vectors.size < max(tick_chances.size, 2) * size {
     end = vectors.size
     vectors.grow_by(size, 0.0)
     @add_tick(edit vectors[end..], vectors[end - size..end], first)
   }
 
   // Hours are rounded up, so wagons that can't wear mustn't pick up rounding errors.
-  if vectors[..size] == vectors[size..2 * size] {
-    return Spread.of(@scale, copy vectors[@margin()..size])
-  }
-
   var wagons = List.filled(@stays.size, 0.0)
-  for count, chance in chances {
-    vector = vectors[count * size..][@margin() + first..size]
-    spread.add_scaled(edit wagons[first..], vector, chance)
+  if vectors[..size] == vectors[size..2 * size] {
+    wagons.copy_from(vectors[@margin()..size])
+  } else {
+    for count, chance in tick_chances {
+      vector = vectors[count * size..][@margin() + first..size]
+      spread.add_scaled(edit wagons[first..], vector, chance)
+    }
   }
 
+  if not are_chances(wagons[first..]) { panic("a wagon's chances don't sum to one") }
   Spread.of(@scale, wagons)
 }
 

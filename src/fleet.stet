@@ -3,6 +3,7 @@ part proofs/cohorts
 
 import parallel
 import ./census { Census, Sighting, Trail, Trailed }
+import ./chances
 import ./condition { Condition, Scale, State }
 import ./drift { Drift, Powers }
 import ./exponential { Exponential }
@@ -14,7 +15,7 @@ pub data Cohort {
   months: Int,  // How many months of the forecast they're in, counting the one in which they leave.
   wagon_count: Int,
   spread: Spread,  // At the start of the forecast.
-}
+} where chances.are_chances_of(wagon_count, spread.wagons)
 
 // How many wagons are in just this many months of the forecast.
 pub spec fn staying(months: Int, cohorts: [Cohort]) -> Int {
@@ -227,8 +228,12 @@ fn follow_alike(
       followed_with(months, done) == trails_with(months, trails[..at])
     }
 
-    chances = last_chances(one.trail, start, drift, edit scratch)
-    done.push(Followed { months: one.months, days: u32(start_day - last_day(one.trail)), chances })
+    likely = last_chances(one.trail, start, drift, edit scratch)
+    done.push(Followed {
+      months: one.months,
+      days: u32(start_day - last_day(one.trail)),
+      chances: likely,
+    })
   }
 
   done
@@ -255,13 +260,13 @@ fn last_chances(
     wagon.set_grade(fact.part, fact.grade)
   }
 
-  var chances = List<(State, F64)>()
-  chances.reserve(wagon.wagons.count(chance => chance != 0.0))
+  var likely = List<(State, F64)>()
+  likely.reserve(wagon.wagons.count(chance => chance != 0.0))
   for state, chance in wagon.wagons {
-    if chance != 0.0 { chances.push((state, chance)) }
+    if chance != 0.0 { likely.push((state, chance)) }
   }
 
-  chances
+  likely
 }
 
 fn cohorts_of(
