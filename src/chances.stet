@@ -15,6 +15,8 @@ fn is_stochastic(matrix: Matrix) -> Bool {
 
 pub fn are_chances(row: [F64]) -> Bool { add_up_to(row, 1.0, tolerance) }
 
+pub fn is_one(sum: F64) -> Bool { (sum - 1.0).abs() <= tolerance }
+
 // Whether these can be the chances of this many wagons, added together. Adding each may round.
 pub fn are_chances_of(wagon_count: Int, sums: [F64]) -> Bool {
   count = F64(wagon_count)

@@ -26,6 +26,15 @@ pub inline fn mul_add(a: Lanes, b: Lanes, c: Lanes) -> Lanes {
   sum
 }
 
+pub inline fn lower(a: Lanes, b: Lanes) -> Lanes {
+  var least = zeros
+  for lane in 0..lane_count {
+    least[lane] = if a[lane] < b[lane] { a[lane] } else { b[lane] }
+  }
+
+  least
+}
+
 pub inline fn largest(a: Lanes) -> F64 {
   var most = a[0]
   for x in a {

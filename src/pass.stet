@@ -6,6 +6,7 @@ import ./exposure { smallest_chance }
 import ./lanes { Lanes, add, lane_count, mul, mul_add, splat, zeros }
 import ./pairs { day_bits }
 import ./rates { Rates, days_per_year }
+import ./row_sums { Cell, RowSums }
 import ./ticks { Tick, Ticks, most_mean_ticks }
 
 // A series stops when what's left is at most this share of the chance, however small that is.
@@ -149,31 +150,63 @@ inline fn Pass.plan(edit self, one: Bundle, round: Round) {
 }
 
 // Multiplies the starting states' rows of the identity by the tick matrix, over and over.
-pub simd fn Pass.forward(edit self, one: Bundle, round: Round) {
+pub fn Pass.forward(edit self, one: Bundle, round: Round) {
+  if not @fill_terms(one, round) { panic("a fit's chances don't sum to one") }
+}
+
+// Returns whether the rows that the terms make are chances.
+simd fn Pass.fill_terms(edit self, one: Bundle, round: Round) -> Bool {
   @plan(one, round)
+  idle = u16(round.by_state.size - 1)
+  var rows = RowSums.new(round.weights, round.mean_ticks, @slack)
+  edit terms = @terms[..]
   for id in 1..one.stages.size {
+    stage = one.stages[id]
     var inflow = [zeros; 3], sources = [0; 3]
     for part in 0..3 {
-      before = @steps[one.stages[id].before[part]]
+      before = @steps[stage.before[part]]
       inflow[part] = before.moves[part]
       sources[part] = before.first_term
     }
 
     step = @steps[id]
     first = Int(step.first_term)
-    start = splat(F64(Int(id == 1)))
-    flow_in(
-      edit @terms[first..first + step.term_count],
-      @terms[..first],
+    end = first + step.term_count
+    cell = flow_in(
+      edit terms[first..end],
+      terms[..first],
       sources,
       inflow,
       step.stay,
-      start,
+      splat(F64(Int(id == 1))),
+      round.weights[stage.moves..],
+      rows.more_than(stage.moves),
     )
+
+    // Nothing is worked out beyond a lane that's idle, a stage that's missing or a series' end.
+    var leaving = zeros
+    for lane in 0..lane_count {
+      leaving[lane] = if stage.states[lane] == idle { rows.pace[lane] } else { 0.0 }
+    }
+
+    for part, after in stage.after {
+      followed = Int(@steps[after].term_count)
+      if after == 0 {
+        leaving = add(leaving, step.moves[part])
+      } else if followed < step.term_count {
+        rows.add_cut_off(terms[first + followed..end], stage.moves + followed, step.moves[part])
+      }
+    }
+
+    rows.add_cut_off(terms[end - 1..end], Int(stage.moves) + step.term_count - 1, step.stay)
+    rows.add_cell(cell, leaving)
   }
+
+  rows.are_chances()
 }
 
-// One stage's terms, from those of the three stages that lead to it.
+// One stage's terms, from those of the three stages that lead to it. They're added up on the way,
+// since another loop over them would slow a large fit by a sixth.
 inline fn flow_in(
   edit own: [Lanes],
   earlier: [Lanes],
@@ -181,17 +214,24 @@ inline fn flow_in(
   inflow: [Lanes; 3],
   take stay: Lanes,
   start: Lanes,
-) {
+  all_weights: [F64],
+  all_weights_of_more: [Lanes],
+) -> Cell {
   wheels = earlier[sources[0]..][..own.size]
   brakes = earlier[sources[1]..][..own.size]
   body = earlier[sources[2]..][..own.size]
-  var term = start, kept = splat(1.0)
+  weights = all_weights[..own.size]
+  weights_of_more = all_weights_of_more[..own.size]
+  var term = start, kept = splat(1.0), cell = Cell {}
   for j in 0..own.size {
     arriving = mul_add(inflow[0], wheels[j], mul_add(inflow[1], brakes[j], mul(inflow[2], body[j])))
     term = mul_add(kept, term, arriving)
     own[j] = term
     kept = stay
+    cell.add(term, weights[j], weights_of_more[j])
   }
+
+  cell
 }
 
 // Adds to the totals. Returns false if some pair may be too unlikely.

@@ -13,6 +13,14 @@ pub fn random_rates(worst: WorstGrade, fastest: F64, seed: Int) -> Rates {
   Rates.new(Scale { worst }, (_, _) => rng.float() * fastest)
 }
 
+// Rates that are zero, `fastest`, or anywhere in the thirty powers of ten below that.
+pub fn uneven_rates(worst: WorstGrade, fastest: F64, seed: Int) -> Rates {
+  var rng = random.new(seed)
+  Rates.new(Scale { worst }, (_, _) => {
+    fastest * [0.0, 1.0, rng.float(), (-70.0 * rng.float()).exp()][rng.below(4)]
+  })
+}
+
 // Simulates one wagon move by move, with no matrices. The part whose clock rings first wears.
 pub fn wear_for(rates: Rates, start: Condition, years: F64, edit rng: random.Rng) -> Condition {
   var condition = start, years_left = years
