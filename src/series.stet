@@ -9,7 +9,7 @@ import ./condition { Scale }
 import ./evidence { Evidence }
 import ./exposure { StateExposure }
 import ./pass { Pass, Round }
-import ./rates { Rates }
+import ./rates { Rates, days_per_year }
 
 // The bundles are dealt into this many jobs, so the sums are the same on any number of cores.
 const job_count = 16
@@ -28,7 +28,12 @@ data Job {
 // A core gets the same worker in every round, so its memory stays in that core's caches.
 data Worker { jobs: List<Job> = [], pass: Pass }
 
-pub type Series { workers: List<Worker>, longest_days: F64 }
+pub type Series {
+  workers: List<Worker>,
+  longest_days: F64,
+  days: Int,  // In all of the used pairs.
+  moves: Int,
+}
 
 // Roughly, in units of a block. A larger bundle has longer gaps, and so more terms in each stage.
 fn cost_of(one: Bundle) -> Int {
@@ -49,7 +54,7 @@ pub fn Series.new(scale: Scale, evidence: Evidence, core_count: Int) -> Series {
   count = jobs.size
   var workers = List.filled(min(core_count, count), Worker { pass: Pass.new() })
   for i, job in take jobs { workers[i * workers.size / count].jobs.push(job) }
-  Series { workers, longest_days: F64(longest_days) }
+  Series { workers, longest_days: F64(longest_days), days: evidence.days, moves: evidence.moves }
 }
 
 fn totals_of(bundles: [Bundle], round: Round, edit pass: Pass) -> Totals? {
@@ -81,7 +86,16 @@ pub fn Series.exposure(edit self, rates: Rates) -> List<StateExposure>? {
   }
 
   for edit sum in by_state { sum.years /= round.per_year }
+  if not @is_explained_by(by_state) { panic("a round of the fit doesn't add up to its pairs") }
   by_state
+}
+
+// Whatever the rates, each day and each move of a pair is spent in some state. That fails if a pair
+// is lost or repeated on its way into a bundle, or if its chance is taken wrongly from the terms.
+fn Series.is_explained_by(self, by_state: [StateExposure]) -> Bool {
+  days = by_state.sum(own => own.years) * days_per_year
+  moves = by_state.sum(own => own.moves.sum())
+  days.is_near(F64(@days), 1e-9 * F64(@days)) and moves.is_near(F64(@moves), 1e-9 * F64(@moves))
 }
 
 // Only for rates that `exposure` has an answer for.

@@ -1,5 +1,5 @@
 import ./records { History }
-import ./samples { evidence_of, random_evidence, random_rates, seen }
+import ./samples { evidence_of, random_evidence, random_rates, seen, uneven_rates }
 
 fn expect_to_agree(rates: Rates, evidence: Evidence) {
   whole = exposure.expected(rates, evidence.observations())
@@ -44,4 +44,22 @@ test "the sums are exactly the same on any number of cores" {
   var several = Series.new(rates.scale, evidence, each(3, 64))
   expect alone.exposure(rates) == several.exposure(rates)
   expect alone.log_likelihood(rates) == several.log_likelihood(rates)
+}
+
+test "rates that are far apart still explain every day and move" (seed: u32, worst: FewGrades) {
+  longest_days = [1, 30, 3650][Int(seed) % 3]
+  rates = uneven_rates(worst, 132.0 * days_per_year / F64(longest_days), seed)
+  var series = Series.new(rates.scale, random_evidence(rates.scale, 3, seed, longest_days), 2)
+  if series.exposure(rates) is some(by_state) { expect series.is_explained_by(by_state) }
+}
+
+test "the check notices a pair that's lost" {
+  scale = Scale { worst: 2 }
+  new = scale.condition(0)
+  rates = random_rates(2, 1.5, 1)
+  worn = History.new("A", [seen(0, new), seen(900, scale.condition(7))], [])
+  lost = History.new("B", [seen(0, new), seen(1, new)], [])
+  whole = Series.new(scale, evidence_of(List.filled(1000, worn) + [lost]), 2)
+  var partial = Series.new(scale, evidence_of(List.filled(1000, worn)), 2)
+  expect not whole.is_explained_by(partial.exposure(rates) else panic("these suit a series"))
 }
