@@ -6,6 +6,12 @@ pub type Lanes = [F64; lane_count]
 
 pub const zeros: Lanes = [0.0; lane_count]
 
+pub spec fn column(rows: [Lanes], lane: Int) -> [F64] {
+  claim result.size == rows.size
+
+  rows.map(row => row[lane.clamp(0, lane_count - 1)])
+}
+
 pub inline fn splat(x: F64) -> Lanes { [x; lane_count] }
 
 pub inline fn add(a: Lanes, b: Lanes) -> Lanes {

@@ -39,7 +39,20 @@ pub fn Matrix.identity(size: Extent) -> Matrix {
   matrix
 }
 
-pub fn Matrix.row(self, i: Extent) -> [F64] { @cells[i * @stride..i * @stride + @width] }
+pub spec fn Matrix.row_said(self, i: Int) -> [F64] {
+  opaque
+  if 0 <= i and i * @stride + @width <= @cells.size {
+    @cells[i * @stride..i * @stride + @width]
+  } else {
+    []
+  }
+}
+
+pub fn Matrix.row(self, i: Extent) -> [F64] {
+  claim identical(result, @row_said(i))
+
+  @cells[i * @stride..i * @stride + @width]
+}
 
 pub inline fn Matrix.at(self, i: Extent, j: Extent) -> F64 { @cells[i * @stride + j] }
 

@@ -3,11 +3,12 @@
 //
 // A month has few ticks, so a dozen products with the sparse tick matrix take the place of one with
 // the whole exponential.
+part proofs/columns
+
 import ./chances { Chances }
 import ./condition { Part, Scale, State }
 import ./exponential { Exponential }
-import ./lanes { Lanes, lane_count, mul, mul_add, splat, zeros }
-import ./matrix { Matrix }
+import ./lanes { Lanes, column, lane_count, mul, mul_add, splat, zeros }
 import ./rates { Rates }
 import ./ticks { Tick, Ticks }
 
@@ -73,26 +74,103 @@ fn Sparse.sums_to_one(self) -> Bool {
   sums.all(sum => chances.are_chances(sum[..1]))
 }
 
+// The product with just one column of amounts.
+pub spec fn MonthlyWear.times(self, amounts: [F64]) -> [F64] {
+  opaque
+
+  claim result.size == amounts.size
+
+  match self {
+    :sparse(sparse) => sparse.times(amounts)
+    :whole(whole) => whole_times(whole, amounts)
+  }
+}
+
 // Turns amounts by a wagon's state after a month's wear into amounts by its state before it.
 pub fn MonthlyWear.multiply(self, edit before: [Lanes], after: [Lanes]) {
+  require before.size == after.size
+
+  // No lane has any effect on another.
+  claim every lane in 0..lane_count { identical(column(before, lane), @times(column(after, lane))) }
+
   match self {
     :sparse(sparse) => sparse.multiply(edit before, after)
-    :whole(whole) => {
-      var columns = Matrix.zeros(after.size, lane_count, :full)
-      for state, amounts in after {
-        for lane, amount in amounts { columns.add(state, lane, amount) }
-      }
+    :whole(whole) => multiply_whole(whole, edit before, after)
+  }
+}
 
-      product = whole.matrix.times(columns)
-      for state, edit amounts in before { amounts.copy_from(product.row(state)) }
+// Four rows at a time, which hides the latency of a multiply-add. A matrix's last rows are padded.
+simd fn multiply_whole(whole: Chances, edit sums: [Lanes], amounts: [Lanes]) {
+  require sums.size == amounts.size
+
+  claim every lane in 0..lane_count {
+    identical(column(sums, lane), whole_times(whole, column(amounts, lane)))
+  }
+
+  var top = 0
+  while top < sums.size {
+    invariant top % 4 == 0 and top >= 0
+    invariant every state in 0..min(top, sums.size) {
+      every lane in 0..lane_count {
+        identical(
+          sums[state][lane],
+          dot(whole.matrix.row_said(state), column(amounts, lane), state - state % 4, amounts.size),
+        )
+      }
+    }
+
+    four = four_rows_times(whole, top, amounts)
+    for k in 0..min(4, sums.size - top) { sums[top + k] = four[k] }
+    top += 4
+  }
+}
+
+inline fn four_rows_times(whole: Chances, top: Size, amounts: [Lanes]) -> [Lanes; 4] {
+  require top <= amounts.size
+
+  claim every k in 0..4 {
+    every lane in 0..lane_count {
+      identical(
+        result[k][lane],
+        dot(whole.matrix.row_said(top + k), column(amounts, lane), top, amounts.size),
+      )
     }
   }
+
+  row_0 = whole.matrix.row(top)
+  row_1 = whole.matrix.row(top + 1)
+  row_2 = whole.matrix.row(top + 2)
+  row_3 = whole.matrix.row(top + 3)
+  var sums = [zeros; 4]
+  for to in top..amounts.size {
+    invariant every k in 0..4 {
+      every lane in 0..lane_count {
+        identical(
+          sums[k][lane],
+          dot(whole.matrix.row_said(top + k), column(amounts, lane), top, to),
+        )
+      }
+    }
+
+    factors = [row_0[to], row_1[to], row_2[to], row_3[to]]
+    for k in 0..4 { sums[k] = mul_add(splat(factors[k]), amounts[to], sums[k]) }
+  }
+
+  sums
 }
 
 // Horner's rule, with its steps in fours and threes. Any number from six up can be made of those.
 fn Sparse.multiply(self, edit sums: [Lanes], amounts: [Lanes]) {
+  require sums.size == amounts.size, @weights.size > 1
+
+  claim every lane in 0..lane_count { identical(column(sums, lane), @times(column(amounts, lane))) }
+
   var done = 1
   while done < @weights.size {
+    invariant 1 <= done <= @weights.size
+    invariant done == 1
+      or every state in 0..sums.size { @is_sum(sums[state], amounts, done, state) }
+
     if (@weights.size - done) % 4 == 0 {
       horner_steps<4>(self, done, edit sums, amounts)
       done += 4
@@ -103,7 +181,25 @@ fn Sparse.multiply(self, edit sums: [Lanes], amounts: [Lanes]) {
   }
 
   // Exact amounts stay exact, or a rounding error could be rounded up to a hundredth of an hour.
-  for state in @unwearing { sums[state] = amounts[state] }
+  for at, fixed in @unwearing {
+    invariant every state in 0..sums.size {
+      if @unwearing[..at].any(one => one == state) {
+        identical(sums[state], amounts[state])
+      } else {
+        @is_sum(sums[state], amounts, @weights.size, state)
+      }
+    }
+
+    sums[fixed] = amounts[fixed]
+  }
+}
+
+// One state's next sum, from its own and those of the states that each part wears it to.
+inline fn horner_step(tick: Tick, added: Lanes, sum: Lanes, worn: [Lanes; 3]) -> Lanes {
+  var others = mul_add(splat(tick.moves[0]), worn[0], added)
+  others = mul_add(splat(tick.moves[1]), worn[1], others)
+  others = mul_add(splat(tick.moves[2]), worn[2], others)
+  mul_add(splat(tick.stay), sum, others)
 }
 
 // Each step multiplies the sums by the tick matrix, and adds the amounts times the next weight.
@@ -113,28 +209,75 @@ fn Sparse.multiply(self, edit sums: [Lanes], amounts: [Lanes]) {
 // between, which fits the first-level cache. Beyond a worst grade it reads a stale sum, and
 // multiplies it by zero.
 simd fn horner_steps<n>(sparse: Sparse, done: Size, edit sums: [Lanes], amounts: [Lanes]) {
+  require 1 <= done <= sparse.weights.size - n, sums.size == amounts.size
+  require amounts.size == sparse.clock.scale.state_count(),
+    amounts.size == sparse.clock.by_state.size
+  proved require done == 1
+    or every state in 0..sums.size { sparse.is_sum(sums[state], amounts, done, state) }
+
+  claim every state in 0..sums.size { sparse.is_sum(sums[state], amounts, done + n, state) }
+
   [plane, line, _] = sparse.clock.scale.strides()
   var weights = [zeros; n]
   for step in 0..n { weights[step] = splat(sparse.weights[done + step]) }
   first_weight = splat(sparse.weights[0])
 
   var kept = [[zeros; n]; 110], worn_body = [zeros; n]
+  prove every state in amounts.size..amounts.size + plane {
+    every step in 0..n { sparse.is_sum(zeros, amounts, done + step, state) }
+  }
+
   for wheels in reverse 0..line {
-    edit own_sums = sums[wheels * plane..][..plane]
-    own_amounts = amounts[wheels * plane..][..plane]
-    own_ticks = sparse.clock.by_state[wheels * plane..][..plane]
+    invariant every state in 0..wheels * plane { identical(sums[state], (old sums)[state]) }
+    invariant every state in wheels * plane..sums.size {
+      sparse.is_sum(sums[state], amounts, done + n, state)
+    }
+
+    invariant sparse.are_steps(worn_body, amounts, done, wheels * plane)
+    invariant every at in 0..plane {
+      sparse.are_steps(kept[at], amounts, done, wheels * plane + at)
+    }
+
+    invariant every at in plane..110 { identical(kept[at], [zeros; n]) }
+
+    first = wheels * plane
+    edit own_sums = sums[first..][..plane]
+    spec given = own_sums
+    own_amounts = amounts[first..][..plane]
+    own_ticks = sparse.clock.by_state[first..][..plane]
     for at in reverse 0..plane {
-      Tick { stay, moves } = copy own_ticks[at]
+      invariant every i in 0..at { identical(own_sums[i], given[i]) }
+      invariant every i in at..plane { sparse.is_sum(own_sums[i], amounts, done + n, first + i) }
+      invariant sparse.are_steps(worn_body, amounts, done, first + at)
+      invariant every i in 0..at { sparse.are_steps(kept[i], amounts, done, first + plane + i) }
+      invariant every i in at..plane { sparse.are_steps(kept[i], amounts, done, first + i) }
+      invariant every i in plane..110 { identical(kept[i], [zeros; n]) }
+
+      tick = copy own_ticks[at]
       amount = copy own_amounts[at]
       var sum = if done == 1 { mul(first_weight, amount) } else { own_sums[at] }
+      proof sums_start(sparse, amounts, first + at)
+      prove (first + at) % plane == at
+      spec kept_before = kept
+      spec body_before = worn_body
       for step in 0..n {
-        var others = mul(weights[step], amount)
-        others = mul_add(splat(moves[0]), kept[at][step], others)
-        others = mul_add(splat(moves[1]), kept[at + line][step], others)
-        others = mul_add(splat(moves[2]), worn_body[step], others)
+        invariant sparse.is_sum(sum, amounts, done + step, first + at)
+        invariant every i in 0..110 { i == at or identical(kept[i], kept_before[i]) }
+        invariant every s in step..n {
+          identical(kept[at][s], kept_before[at][s]) and identical(worn_body[s], body_before[s])
+        }
+
+        invariant every s in 0..step {
+          identical(kept[at][s], worn_body[s])
+            and sparse.is_sum(worn_body[s], amounts, done + s, first + at)
+        }
+
+        worn = [kept[at][step], kept[at + line][step], worn_body[step]]
+        proof sums_step(sparse, amounts, done + step, first + at, sum, worn)
+        next = horner_step(tick, mul(weights[step], amount), sum, worn)
         kept[at][step] = sum
         worn_body[step] = sum
-        sum = mul_add(splat(stay), sum, others)
+        sum = next
       }
 
       own_sums[at] = sum
