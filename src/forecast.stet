@@ -5,10 +5,13 @@
 //
 // The work runs backward from the amounts and not forward from the wagons: it finds what a wagon
 // that starts in each state adds to each later month. That serves every cohort at once.
+part proofs/bills
+
 import time { YearMonth }
+import ./chances
 import ./condition { Condition, Part, Scale }
 import ./fleet { Cohort }
-import ./lanes { Lanes, add, lane_count, mul, mul_add, splat, zeros }
+import ./lanes { Lanes, add, column, lane_count, mul, mul_add, splat, zeros }
 import ./monthly { MonthlyWear }
 import ./prices { Amount, Prices }
 import ./rates { Rates, days_per_year }
@@ -64,16 +67,42 @@ const half = lane_count / 2
 // All that the policies have in common.
 pub type Forecaster {
   pub readonly scale: Scale,
-  start: YearMonth,
+  pub readonly start: YearMonth,
   prices: Prices,
   workshop: Workshop,
   share_home: F64,  // The share of the wagons that come home in a month.
   wear: MonthlyWear,
-  cohorts: List<Cohort>,
+  pub readonly cohorts: List<Cohort>,
   on_lease: List<Spread>,  // For each cohort, it and those that leave later.
+} where on_lease.size == cohorts.size, has_all_on_lease(on_lease, cohorts)
+  claim fleet.are_in_order(@cohorts)
+
+fn has_all_on_lease(on_lease: [Spread], cohorts: [Cohort]) -> Bool {
+  var wagon_count = 0
+  for i, cohort in reverse cohorts {
+    wagon_count += cohort.wagon_count
+    if not chances.are_chances_of(wagon_count, on_lease[i].wagons) { return false }
+  }
+
+  true
 }
 
-// The cohorts have to be in the order that they leave.
+// The months until the last lease ends.
+pub spec fn Forecaster.month_count(self) -> Int {
+  if @cohorts.last() is some(last) { max(last.months, 0) } else { 0 }
+}
+
+// Whether these are a policy's bills for all of the months. That depends on no other policy.
+pub spec fn Forecaster.are_bills_of(self, policy: Policy, bills: [Bill]) -> Bool {
+  opaque
+
+  claim not result or bills.size == @month_count()
+
+  bills.size == @month_count() and every month, bill in bills {
+    @is_bill(bill, month, @amounts_after_wear(policy), @overhauled_states(policy))
+  }
+}
+
 pub fn Forecaster.new(
   rates: Rates,
   start: YearMonth,
@@ -81,6 +110,12 @@ pub fn Forecaster.new(
   take prices: Prices,
   workshop: Workshop,
 ) -> Forecaster {
+  proved require fleet.are_in_order(cohorts)
+
+  claim result.scale == rates.scale
+    and result.start == start
+    and identical(result.cohorts, old cohorts)
+
   var on_lease = cohorts.map(cohort => cohort.spread)
   for i in reverse 1..on_lease.size { on_lease[i - 1].add(on_lease[i]) }
   Forecaster {
@@ -95,27 +130,38 @@ pub fn Forecaster.new(
   }
 }
 
+// How many wagons are still on lease in this month of the forecast, where the first is 0.
+pub spec fn on_lease_in(month: Int, cohorts: [Cohort]) -> Int {
+  cohorts.sum(cohort => if cohort.months > month { cohort.wagon_count } else { 0 })
+}
+
 // One entry for each month from the start until the last lease ends.
 pub fn Forecaster.months(self, policy: Policy) -> List<Month> {
-  totals = @totals(@amounts_after_wear(policy), [policy, policy])
-  var months = List<Month>(), wagons = @cohorts.sum(cohort => cohort.wagon_count)
-  for leaving in @cohorts {
-    for month in totals[months.size..leaving.months] {
-      total = month.on_lease
-      months.push(Month {
-        month: @start.plus_months(months.size) else panic("a lease ends in this month or later"),
-        wagons,
-        visits: total[Int(Measure.visits)],
-        overhauls: [
-          total[Int(Measure.wheels)],
-          total[Int(Measure.brakes)],
-          total[Int(Measure.body)],
-        ],
-        bill: month.bill(1),
-      })
+  claim if succeeds { @are_bills_of(policy, result.map(month => month.bill)) }
+  claim if succeeds {
+    every i, month in result {
+      month.month == @start.plus_months(i) and month.wagons == on_lease_in(i, @cohorts)
+    }
+  }
+
+  overhauled = [@overhauled_states(policy), @overhauled_states(policy)]
+  totals = @totals(@amounts_after_wear(policy), overhauled)
+  var months = List<Month>()
+  for i, month in totals {
+    invariant months.size == i and every j in 0..i {
+      @is_bill(months[j].bill, j, @amounts_after_wear(policy), overhauled[1])
+        and months[j].month == @start.plus_months(j)
+        and months[j].wagons == on_lease_in(j, @cohorts)
     }
 
-    wagons -= leaving.wagon_count
+    total = month.on_lease
+    months.push(Month {
+      month: @start.plus_months(i) else panic("a lease ends in this month or later"),
+      wagons: month.wagon_count,
+      visits: total[Int(Measure.visits)],
+      overhauls: [total[Int(Measure.wheels)], total[Int(Measure.brakes)], total[Int(Measure.body)]],
+      bill: month.bill(1),
+    })
   }
 
   months
@@ -123,17 +169,33 @@ pub fn Forecaster.months(self, policy: Policy) -> List<Month> {
 
 // Two policies' monthly bills, for the work of one. They're exactly those that `months` gives.
 pub fn Forecaster.bills(self, policies: [Policy; 2]) -> [List<Bill>; 2] {
-  var amounts = @amounts_after_wear(policies[1])
-  for state, first in @amounts_after_wear(policies[0]) {
-    for lane in 0..half { amounts[state][lane] = first[half + lane] }
+  claim if succeeds {
+    @are_bills_of(policies[0], result[0]) and @are_bills_of(policies[1], result[1])
   }
 
-  totals = @totals(amounts, policies)
+  amounts = side_by_side(@amounts_after_wear(policies[0]), @amounts_after_wear(policies[1]))
+  totals = @totals(amounts, [@overhauled_states(policies[0]), @overhauled_states(policies[1])])
   [totals.map(month => month.bill(0)), totals.map(month => month.bill(1))]
 }
 
+// The second halves of two policies' lanes.
+fn side_by_side(first: [Lanes], take both: List<Lanes>) -> List<Lanes> {
+  require first.size == both.size
+
+  claim every lane in 0..half {
+    identical(column(result, lane), column(first, half + lane))
+      and identical(column(result, half + lane), column(old both, half + lane))
+  }
+
+  for state, amounts in first {
+    for lane in 0..half { both[state][lane] = amounts[half + lane] }
+  }
+
+  both
+}
+
 // A month's amounts, summed over the wagons on lease, and over those that are handed back after it.
-data Totals { on_lease: Lanes, leaving: Lanes }
+data Totals { wagon_count: Int, on_lease: Lanes, leaving: Lanes }
 
 // The bill that's in the first half of the lanes, or the second.
 fn Totals.bill(self, side: Int) -> Bill {
@@ -148,18 +210,49 @@ fn Totals.bill(self, side: Int) -> Bill {
 
 fn money(amount: F64) -> Money { Money.from_float(amount, :half_even) else fail TooLarge {} }
 
-// The fleet's total of these amounts in each month. Each half of the lanes has its own policy.
-fn Forecaster.totals(self, take after_wear: List<Lanes>, policies: [Policy; 2]) -> List<Totals> {
-  overhauled = [@overhauled_states(policies[0]), @overhauled_states(policies[1])]
+// The fleet's total of these amounts in each month. Each half of the lanes has its own overhauls.
+fn Forecaster.totals(
+  self,
+  take after_wear: List<Lanes>,
+  overhauled: [List<u16>; 2],
+) -> List<Totals> {
+  claim result.size == @month_count() and @are_totals(result, old after_wear, overhauled)
+  claim every month, total in result { total.wagon_count == on_lease_in(month, @cohorts) }
+
   var amounts = List.filled(after_wear.size, zeros), totals = List<Totals>()
+  var wagon_count = @cohorts.sum(cohort => cohort.wagon_count)
   for i, leaving in @cohorts {
+    invariant totals.size == if i == 0 { 0 } else { max(@cohorts[i - 1].months, 0) }
+    invariant wagon_count == @cohorts[i..].sum(cohort => cohort.wagon_count)
+    invariant @are_totals(totals, old after_wear, overhauled)
+    invariant @lead_to(totals.size, after_wear, old after_wear, overhauled)
+    invariant every month, total in totals { total.wagon_count == on_lease_in(month, @cohorts) }
+
     while totals.size < leaving.months {
+      invariant totals.size <= max(leaving.months, 0)
+        and (i == 0 or @cohorts[i - 1].months <= totals.size)
+      invariant @are_totals(totals, old after_wear, overhauled)
+      invariant @lead_to(totals.size, after_wear, old after_wear, overhauled)
+      invariant every month, total in totals { total.wagon_count == on_lease_in(month, @cohorts) }
+
+      spec month = totals.size
+      proof later_cohorts_stay(@cohorts, i, month)
       @wear.multiply(edit amounts, after_wear)
       (on_lease, on_leaving) = weigh(amounts, @on_lease[i].wagons, leaving.spread.wagons)
       is_last = totals.size + 1 == leaving.months
-      totals.push(Totals { on_lease, leaving: if is_last { on_leaving } else { zeros } })
+      total = Totals { wagon_count, on_lease, leaving: if is_last { on_leaving } else { zeros } }
+      prove every lane in 0..lane_count {
+        identical(
+          (total.on_lease[lane], total.leaving[lane]),
+          @total_in(month, column(old after_wear, lane), overhauled[lane / half]),
+        )
+      }
+
+      totals.push(total)
       @before_returns(edit after_wear, amounts, overhauled[0], overhauled[1])
     }
+
+    wagon_count -= leaving.wagon_count
   }
 
   totals
@@ -169,8 +262,14 @@ fn Forecaster.totals(self, take after_wear: List<Lanes>, policies: [Policy; 2]) 
 simd fn weigh(amounts: [Lanes], first: [F64], second: [F64]) -> (Lanes, Lanes) {
   require first.size == amounts.size, second.size == amounts.size
 
+  claim is_weighed(result.0, first, amounts, amounts.size)
+    and is_weighed(result.1, second, amounts, amounts.size)
+
   var firsts = [zeros; 4], seconds = [zeros; 4], at: Size = 0
   while at + 4 <= amounts.size {
+    invariant at % 4 == 0 and at <= amounts.size
+    invariant are_fourths(firsts, first, amounts, at) and are_fourths(seconds, second, amounts, at)
+
     for k in 0..4 {
       firsts[k] = mul_add(splat(first[at + k]), amounts[at + k], firsts[k])
       seconds[k] = mul_add(splat(second[at + k]), amounts[at + k], seconds[k])
@@ -182,6 +281,9 @@ simd fn weigh(amounts: [Lanes], first: [F64], second: [F64]) -> (Lanes, Lanes) {
   var first_total = add(add(firsts[0], firsts[1]), add(firsts[2], firsts[3]))
   var second_total = add(add(seconds[0], seconds[1]), add(seconds[2], seconds[3]))
   for state in at..amounts.size {
+    invariant is_weighed(first_total, first, amounts, state)
+      and is_weighed(second_total, second, amounts, state)
+
     first_total = mul_add(splat(first[state]), amounts[state], first_total)
     second_total = mul_add(splat(second[state]), amounts[state], second_total)
   }
@@ -255,9 +357,30 @@ simd fn Forecaster.before_returns(
   first_overhauled: [u16],
   second_overhauled: [u16],
 ) {
+  require before.size == after.size
+
+  claim every lane in 0..lane_count {
+    identical(
+      column(before, lane),
+      @mixed(column(after, lane), if lane < half { first_overhauled } else { second_overhauled }),
+    )
+  }
+
   home = splat(@share_home)
   away = splat(1.0 - @share_home)
   for state, edit amounts in before {
+    invariant every done in 0..state {
+      every lane in 0..lane_count {
+        identical(
+          before[done][lane],
+          @mixed(
+            column(after, lane),
+            if lane < half { first_overhauled } else { second_overhauled },
+          )[done],
+        )
+      }
+    }
+
     first = copy after[first_overhauled[state]]
     var if_home = copy after[second_overhauled[state]]
     for lane in 0..lane_count {
