@@ -6,7 +6,7 @@ import system
 import time { YearMonth }
 import ./advice
 import ./batch { Batch }
-import ./capacity
+import ./capacity { Capacity }
 import ./census { Census }
 import ./condition { Condition, Scale, WorstGrade }
 import ./evidence { Evidence }
@@ -15,7 +15,7 @@ import ./exposure { TooUnlikely }
 import ./facts { Kind }
 import ./fit { NoWear }
 import ./fleet
-import ./forecast { Forecaster, Hours, Policy, TooLarge, Workshop }
+import ./forecast { Forecaster, Policy, TooLarge, Workshop }
 import ./input { InputError }
 import ./ledger { Ledger }
 import ./pairs { Days, Rules, SameDay }
@@ -154,7 +154,7 @@ fn run_chances(options: ChancesOptions) {
 }
 
 // All that's needed to forecast any policy.
-data Plan { forecaster: Forecaster, capacity: List<Hours>, premises: Text }
+data Plan { forecaster: Forecaster, capacity: Capacity, premises: Text }
 
 fn load_census(options: PlanOptions, scale: Scale) -> List<Census> {
   leases = load_rows(options.leases, :leases, scale)
@@ -200,14 +200,14 @@ fn run_forecast(policy: Policy, options: PlanOptions) {
   check_grades(policy, plan.forecaster.scale)
   months = plan.forecaster.months(policy)
   outcome = advice.outcome(policy, months.map(month => month.bill))
-  print(plan.premises + report.forecast_table(months, outcome, plan.capacity))
+  print(plan.premises + report.forecast_table(months, outcome, plan.capacity.by_month))
 }
 
 fn run_compare(options: PlanOptions) {
   plan = load_plan(options)
   outcomes = advice.outcomes(plan.forecaster)
-  best = advice.recommend(outcomes, plan.capacity)
-  print(plan.premises + report.comparison(outcomes, best, options.from, plan.capacity))
+  best = advice.recommend(outcomes, plan.capacity.by_month)
+  print(plan.premises + report.comparison(outcomes, best, options.from, plan.capacity.by_month))
   if best is none {
     fail Stop { exit: :no_policy_fits, message: "no policy fits the workshop" }
   }
