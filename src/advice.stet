@@ -1,5 +1,6 @@
 // Compares the overhaul policies, and recommends one that the workshop can carry out.
 import parallel
+import ./capacity { Capacity }
 import ./condition { Scale }
 import ./forecast { Bill, Forecaster, Hours, Money, Policy, TooLarge }
 
@@ -11,20 +12,46 @@ pub data Outcome {
   running_cost: Money,
   handback_cost: Money,
   total_cost: Money,
+  bills: ProofOnly<List<Bill>> = proof_only([]),  // The months that it sums up.
+}
+
+// Its hours and its cost are those of its own policy's forecast.
+spec fn Outcome.is_forecast_by(self, forecaster: Forecaster) -> Bool {
+  forecaster.scale.has(@policy)
+    and forecaster.are_bills_of(@policy, @bills)
+    and @sums_up_its_bills()
+}
+
+spec fn Outcome.sums_up_its_bills(self) -> Bool {
+  opaque
+  @hours == @bills.map(bill => bill.hours)
+    and @total_cost.units == @bills.sum(
+      bill => bill.overhaul_cost.units + bill.running_cost.units + bill.handback_cost.units
+    )
 }
 
 // Every policy, starting with the one that overhauls latest.
 fn policies(scale: Scale) -> List<Policy> {
-  scale.conditions().reversed().filter_map(condition => Policy.of(condition))
+  claim every policy: Policy { result.has(policy) == scale.has(policy) }
+
+  all = scale.conditions().reversed()
+  prove every policy: Policy { all.has(policy) == scale.has(policy) }
+  all.filter_map(condition => Policy.of(condition))
 }
 
 fn sum(amounts: [Money]) -> Money {
+  claim if succeeds { result.units == amounts.sum(amount => amount.units) }
+
   var total: Money = 0
   for amount in amounts { total = total.checked_add(amount) else fail TooLarge {} }
   total
 }
 
 pub fn outcome(policy: Policy, months: [Bill]) -> Outcome {
+  claim if succeeds {
+    result.policy == policy and result.bills == months and result.sums_up_its_bills()
+  }
+
   overhaul_cost = sum(months.map(month => month.overhaul_cost))
   running_cost = sum(months.map(month => month.running_cost))
   handback_cost = sum(months.map(month => month.handback_cost))
@@ -35,21 +62,73 @@ pub fn outcome(policy: Policy, months: [Bill]) -> Outcome {
     running_cost,
     handback_cost,
     total_cost: sum([overhaul_cost, running_cost, handback_cost]),
+    bills: proof_only(months),
   }
 }
 
 // Every policy's outcome, from the cheapest. Of two that cost the same, the one that overhauls
 // later comes first.
-pub fn outcomes(forecaster: Forecaster) -> List<Outcome> {
-  var all = parallel
-    .map(policies(forecaster.scale).chunks(2).list(), few => {
-      bills = forecaster.bills([few[0], few[few.size - 1]])
-      List.filled_by(few.size, i => outcome(few[i], bills[i]))
-    })
-    .flatten()
+fn outcomes(forecaster: Forecaster) -> List<Outcome> {
+  claim if succeeds { are_all_outcomes(result, forecaster) }
 
+  every_policy = policies(forecaster.scale)
+  chunks = every_policy.chunks(2).list()
+  prove chunks.flat_map(few => few) == every_policy
+  var twos = parallel.map(chunks, few => outcomes_of(forecaster, few))
+  spec made = twos
+  prove every i in 0..made.size { are_outcomes_of(chunks[i], made[i], forecaster) }
+
+  var all = List<Outcome>()
+  for i, few in take twos {
+    invariant are_outcomes_of(chunks[..i].flat_map(done => done), all, forecaster)
+
+    prove chunks[..i + 1].flat_map(done => done) == chunks[..i].flat_map(done => done) + chunks[i]
+    proof outcomes_join(chunks[..i].flat_map(done => done), all, chunks[i], made[i], forecaster)
+    all.append(few)
+  }
+
+  prove are_outcomes_of(every_policy, all, forecaster)
+  prove are_all_outcomes(all, forecaster)
   all.sort_by(each => each.total_cost)
   all
+}
+
+// Two policies share a vector.
+fn outcomes_of(forecaster: Forecaster, few: [Policy]) -> List<Outcome> {
+  require 1 <= few.size <= 2
+
+  claim if succeeds { are_outcomes_of(few, result, forecaster) }
+
+  bills = forecaster.bills([few[0], few[few.size - 1]])
+  List.filled_by(few.size, i => outcome(few[i], bills[i]))
+}
+
+spec fn are_outcomes_of(chosen: [Policy], all: [Outcome], forecaster: Forecaster) -> Bool {
+  opaque
+  all.size == chosen.size and every i, one in all {
+    one.policy == chosen[i]
+      and forecaster.are_bills_of(chosen[i], one.bills)
+      and one.sums_up_its_bills()
+  }
+}
+
+proof fn outcomes_join(
+  chosen: [Policy],
+  all: [Outcome],
+  few: [Policy],
+  more: [Outcome],
+  forecaster: Forecaster,
+) {
+  require are_outcomes_of(chosen, all, forecaster), are_outcomes_of(few, more, forecaster)
+
+  claim are_outcomes_of(chosen + few, all + more, forecaster)
+}
+
+// Each of the scale's policies has an outcome, which is its own.
+spec fn are_all_outcomes(all: [Outcome], forecaster: Forecaster) -> Bool {
+  (every one in all { one.is_forecast_by(forecaster) }) and every policy: Policy {
+    not forecaster.scale.has(policy) or any one in all { one.policy == policy }
+  }
 }
 
 // A month that has no capacity given doesn't fit.
@@ -71,7 +150,7 @@ pub fn first_overload(hours: [Hours], capacity: [Hours]) -> Size? {
 }
 
 // The position of the cheapest outcome that fits the workshop, or none if there's no such outcome.
-pub fn recommend(outcomes: [Outcome], capacity: [Hours]) -> Size? {
+fn recommend(outcomes: [Outcome], capacity: [Hours]) -> Size? {
   claim if result is some(best) {
     best < outcomes.size and fits(outcomes[best].hours, capacity)
   }
@@ -95,4 +174,35 @@ pub fn recommend(outcomes: [Outcome], capacity: [Hours]) -> Size? {
   }
 
   best
+}
+
+// The outcome at this position fits, and no cheaper one does. It's none only if none fits.
+spec fn is_best(chosen: Size?, all: [Outcome], capacity: [Hours]) -> Bool {
+  match chosen {
+    some(best) => best < all.size and fits(all[best].hours, capacity) and every other in all {
+      not fits(other.hours, capacity) or all[best].total_cost <= other.total_cost
+    }
+    none => every other in all { not fits(other.hours, capacity) }
+  }
+}
+
+// Only `Advice.new` can make this, so nothing else can be printed as a recommendation.
+pub type Advice {
+  pub readonly outcomes: List<Outcome>,
+  pub readonly capacity: Capacity,
+  pub readonly best: Size?,
+}
+  claim is_best(@best, @outcomes, @capacity.by_month)
+
+pub fn Advice.new(forecaster: Forecaster, take capacity: Capacity) -> Advice {
+  // So each month's hours are held against that same month's capacity.
+  proved require capacity.start == forecaster.start,
+    capacity.by_month.size == forecaster.month_count()
+
+  claim if succeeds {
+    are_all_outcomes(result.outcomes, forecaster) and identical(result.capacity, old capacity)
+  }
+
+  all = outcomes(forecaster)
+  Advice { best: recommend(all, capacity.by_month), outcomes: all, capacity }
 }

@@ -84,13 +84,32 @@ pub fn Scale.condition(self, state: State) -> Condition {
   }
 }
 
+spec fn Condition.is_before(self, wheels: Int, brakes: Int, body: Int) -> Bool {
+  if @wheels != wheels { return @wheels < wheels }
+  if @brakes != brakes { @brakes < brakes } else { @body < body }
+}
+
 // Every condition, in the order of their states.
 pub fn Scale.conditions(self) -> List<Condition> {
+  claim every condition: Condition { result.has(condition) == @has(condition) }
+
   var all = List<Condition>()
   all.reserve(@state_count())
-  for wheels in 1..=@worst {
-    for brakes in 1..=@worst {
-      for body in 1..=@worst { all.push(Condition { wheels, brakes, body }) }
+  for wheels in 1..@worst + 1 {
+    invariant every one: Condition { all.has(one) == (@has(one) and one.is_before(wheels, 1, 1)) }
+
+    for brakes in 1..@worst + 1 {
+      invariant every one: Condition {
+        all.has(one) == (@has(one) and one.is_before(wheels, brakes, 1))
+      }
+
+      for body in 1..@worst + 1 {
+        invariant every one: Condition {
+          all.has(one) == (@has(one) and one.is_before(wheels, brakes, body))
+        }
+
+        all.push(Condition { wheels, brakes, body })
+      }
     }
   }
 

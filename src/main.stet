@@ -4,7 +4,7 @@ import cli
 import io
 import system
 import time { YearMonth }
-import ./advice
+import ./advice { Advice }
 import ./batch { Batch }
 import ./capacity { Capacity }
 import ./census { Census }
@@ -154,7 +154,9 @@ fn run_chances(options: ChancesOptions) {
 }
 
 // All that's needed to forecast any policy.
-data Plan { forecaster: Forecaster, capacity: Capacity, premises: Text }
+type Plan { forecaster: Forecaster, capacity: Capacity, premises: Text }
+  claim @capacity.start == @forecaster.start
+    and @capacity.by_month.size == @forecaster.month_count()
 
 fn load_census(options: PlanOptions, scale: Scale) -> List<Census> {
   leases = load_rows(options.leases, :leases, scale)
@@ -205,10 +207,9 @@ fn run_forecast(policy: Policy, options: PlanOptions) {
 
 fn run_compare(options: PlanOptions) {
   plan = load_plan(options)
-  outcomes = advice.outcomes(plan.forecaster)
-  best = advice.recommend(outcomes, plan.capacity.by_month)
-  print(plan.premises + report.comparison(outcomes, best, options.from, plan.capacity.by_month))
-  if best is none {
+  advised = Advice.new(plan.forecaster, plan.capacity)
+  print(plan.premises + report.comparison(advised))
+  if advised.best is none {
     fail Stop { exit: :no_policy_fits, message: "no policy fits the workshop" }
   }
 }

@@ -3,7 +3,8 @@ import csv
 import printf
 import time { Date, YearMonth }
 import unicode
-import ./advice { Outcome }
+import ./advice { Advice, Outcome }
+import ./capacity { Capacity }
 import ./chances { Chances }
 import ./condition { Condition, Part, Scale }
 import ./evidence { Evidence }
@@ -160,10 +161,10 @@ pub fn forecast_table(months: [Month], outcome: Outcome, capacity: [Hours]) -> T
     """
 }
 
-// Every policy, and then the recommendation, which is a position among the outcomes.
-pub fn comparison(outcomes: [Outcome], best: Size?, start: YearMonth, capacity: [Hours]) -> Text {
+// Every policy, and then the recommendation.
+pub fn comparison(advised: Advice) -> Text {
   var rows: List<List<Text>> = [header("Policy|total|overhauls|running|handback|peak hours|fits")]
-  for outcome in outcomes {
+  for outcome in advised.outcomes {
     peak = outcome.hours.max() else panic("a forecast has at least one month")
     rows.push([
       "{outcome.policy}",
@@ -172,22 +173,22 @@ pub fn comparison(outcomes: [Outcome], best: Size?, start: YearMonth, capacity: 
       "{outcome.running_cost}",
       "{outcome.handback_cost}",
       "{peak}",
-      fit_with_workshop(outcome.hours, start, capacity),
+      fit_with_workshop(outcome.hours, advised.capacity),
     ])
   }
 
-  verdict = match best {
-    some(position) => recommendation(outcomes[position])
+  verdict = match advised.best {
+    some(position) => recommendation(advised.outcomes[position])
     none => "No policy fits the workshop in every month, so none is recommended."
   }
 
   "\n{figures(rows)}\n{verdict}\n"
 }
 
-fn fit_with_workshop(hours: [Hours], start: YearMonth, capacity: [Hours]) -> Text {
-  over = advice.first_overload(hours, capacity) else return "yes"
-  month = start.plus_months(over) else panic("it's a month of the forecast")
-  "no: {month} needs {hours[over]} of {capacity[over]} hours"
+fn fit_with_workshop(hours: [Hours], capacity: Capacity) -> Text {
+  over = advice.first_overload(hours, capacity.by_month) else return "yes"
+  month = capacity.start.plus_months(over) else panic("it's a month of the forecast")
+  "no: {month} needs {hours[over]} of {capacity.by_month[over]} hours"
 }
 
 fn recommendation(best: Outcome) -> Text {
