@@ -31,6 +31,9 @@ pub data Census {
 // How many months of a forecast a wagon is on lease for, counting the one in which its lease ends.
 pub spec fn months_on_lease(wagon: Wagon, start: YearMonth) -> Int {
   opaque
+
+  claim 0 <= result <= 12 * 10_000
+
   lease = wagon.leases.first() else return 0
   end = Date.from_day_number(facts.lease_end_said(lease))
   max((end.year - start.year) * 12 + end.month - start.month + 1, 0)

@@ -2,11 +2,13 @@
 part proofs/cohorts
 
 import parallel
+import time { YearMonth }
 import ./census { Census, Sighting, Trail, Trailed }
 import ./chances
 import ./condition { Condition, Scale, State }
 import ./drift { Drift, Powers }
 import ./exponential { Exponential }
+import ./ledger { Wagon }
 import ./rates { Rates, days_per_year }
 import ./spread { Spread }
 
@@ -20,6 +22,19 @@ pub data Cohort {
 // How many wagons are in just this many months of the forecast.
 pub spec fn staying(months: Int, cohorts: [Cohort]) -> Int {
   cohorts.sum(cohort => if cohort.months == months { cohort.wagon_count } else { 0 })
+}
+
+// How many wagons are still on lease in this month of the forecast, where the first is 0.
+pub spec fn on_lease_in(month: Int, cohorts: [Cohort]) -> Int {
+  cohorts.sum(cohort => if cohort.months > month { cohort.wagon_count } else { 0 })
+}
+
+// In every month, the cohorts have as many wagons as there are leases that haven't ended.
+pub spec fn follow_the_leases(cohorts: [Cohort], wagons: [Wagon], start: YearMonth) -> Bool {
+  every month: Size {
+    on_lease_in(month, cohorts)
+      == wagons.count(wagon => census.months_on_lease(wagon, start) > month)
+  }
 }
 
 // No cohort is empty, and no two leave together.

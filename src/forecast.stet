@@ -10,7 +10,7 @@ part proofs/bills
 import time { YearMonth }
 import ./chances
 import ./condition { Condition, Part, Scale }
-import ./fleet { Cohort }
+import ./fleet { Cohort, on_lease_in }
 import ./lanes { Lanes, add, column, lane_count, mul, mul_add, splat, zeros }
 import ./monthly { MonthlyWear }
 import ./prices { Amount, Prices }
@@ -128,11 +128,6 @@ pub fn Forecaster.new(
     cohorts,
     on_lease,
   }
-}
-
-// How many wagons are still on lease in this month of the forecast, where the first is 0.
-pub spec fn on_lease_in(month: Int, cohorts: [Cohort]) -> Int {
-  cohorts.sum(cohort => if cohort.months > month { cohort.wagon_count } else { 0 })
 }
 
 // One entry for each month from the start until the last lease ends.

@@ -158,26 +158,38 @@ type Plan { forecaster: Forecaster, capacity: Capacity, premises: Text }
   claim @capacity.start == @forecaster.start
     and @capacity.by_month.size == @forecaster.month_count()
 
-fn load_census(options: PlanOptions, scale: Scale) -> List<Census> {
-  leases = load_rows(options.leases, :leases, scale)
-  inspections = load_rows(options.inspections, :inspections, scale)
-  repairs = load_rows(options.repairs, :repairs, scale)
+fn take_census(take ledger: Ledger, options: PlanOptions, scale: Scale) -> List<Census> {
   rules = Rules { same_day: options.same_day, max_gap: options.max_gap }
-  shards = census.of_fleet(Ledger { inspections, repairs, leases }, options.from, scale, rules)
+  shards = census.of_fleet(ledger, options.from, scale, rules)
   note(report.stray_repairs_warning(shards.flat_map(shard => shard.strays)))
   if shards.any(shard => shard.has_unordered_repair) { note(report.unordered_repairs_warning) }
   shards
 }
 
 fn load_plan(options: PlanOptions) -> Plan {
-  start = options.from
   rates = load(options.rates, text => Rates.from_csv(text))
   prices = load(options.prices, text => Prices.from_csv(text, rates.scale))
-  shards = load_census(options, rates.scale)
+  leases = load_rows(options.leases, :leases, rates.scale)
+  inspections = load_rows(options.inspections, :inspections, rates.scale)
+  repairs = load_rows(options.repairs, :repairs, rates.scale)
+  plan_for(Ledger { inspections, repairs, leases }, rates, prices, options)
+}
+
+fn plan_for(take ledger: Ledger, rates: Rates, take prices: Prices, options: PlanOptions) -> Plan {
+  // No wagon in the files drops out of the forecast before its lease ends, or stays after it.
+  claim if succeeds {
+    (old ledger).is_listed_by((old ledger).wagons())
+      and result.forecaster.start == options.from
+      and fleet.follow_the_leases(result.forecaster.cohorts, (old ledger).wagons(), options.from)
+  }
+
+  start = options.from
+  shards = take_census(ledger, options, rates.scale)
   leased = fleet.at_start(start.first_day().day_number(), shards, rates) catch e {
     fail refusal("{e.wagon} is on lease, but has no inspection of all three parts before {start}")
   }
 
+  proof fleet.none_leaves_early(leased.cohorts, (old ledger).wagons(), start)
   last = leased.cohorts.last() else fail refusal("no wagon is on lease in {start}")
   days_between_returns = options.return_days.map(days => F64(days))
     else leased.mean_gap_days

@@ -45,3 +45,39 @@ proof fn each_state_has_one_job(months: Int, by_start: [List<read Trailed>], end
     )
   }
 }
+
+pub proof fn none_leaves_early(cohorts: [Cohort], wagons: [Wagon], start: YearMonth) {
+  require every months: Int {
+    staying(months, cohorts) == census.leased_for(months, wagons, start)
+  }
+
+  claim follow_the_leases(cohorts, wagons, start)
+
+  prove every month: Size {
+    on_lease_in(month, cohorts)
+      == wagons.count(wagon => census.months_on_lease(wagon, start) > month)
+  } by {
+    later_months_add_up(cohorts, wagons, start, month)
+  }
+}
+
+proof fn later_months_add_up(cohorts: [Cohort], wagons: [Wagon], start: YearMonth, month: Int) {
+  require every months: Int {
+    staying(months, cohorts) == census.leased_for(months, wagons, start)
+  }
+
+  require 0 <= month <= Int.max_value()
+  decreases Int.max_value() - month
+
+  claim on_lease_in(month, cohorts)
+    == wagons.count(wagon => census.months_on_lease(wagon, start) > month)
+
+  if month < Int.max_value() {
+    later_months_add_up(cohorts, wagons, start, month + 1)
+    prove on_lease_in(month, cohorts)
+      == on_lease_in(month + 1, cohorts) + staying(month + 1, cohorts)
+    prove wagons.count(wagon => census.months_on_lease(wagon, start) > month)
+      == wagons.count(wagon => census.months_on_lease(wagon, start) > month + 1)
+        + census.leased_for(month + 1, wagons, start)
+  }
+}
