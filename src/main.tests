@@ -1,5 +1,7 @@
 // These tests run the real main on a simulated machine.
+import random
 import server/scenarios { CommandResult, run_command, start_command, write_file }
+import ./condition { Part }
 import ./samples
 
 // Only the wheels wear. They have an even chance of lasting four years, which is 1,461 days.
@@ -259,6 +261,108 @@ test "compare recommends nothing if nothing fits, and exits with 3" with scenari
     compared = run_command("compare {plan_files} --visit-hours 1.5")
     expect compared.exit_code == 3 and not compared.stdout.contains("Recommended")
     expect compared.stdout.contains("no: 2027-01 needs 9.50 of 9.00 hours")
+  })
+}
+
+// Every other id is too long to be its own key.
+fn id_of(wagon: Int) -> Text { ["W", "31 80 0691 235-7/"][wagon % 2] + "{wagon}" }
+
+// The proofs start from rows that have been read, and stop short of what's printed. These tests go
+// from the files to the output. The records fall on a few days, in any order, so they often
+// collide.
+fn write_any_records(edit rng: random.Rng) {
+  var inspections = List<Text>(), repairs = List<Text>()
+  for wagon in 0..6 {
+    id = id_of(wagon)
+    inspections.push("{id},2025-01-01,1,1,1")
+    for _ in 0..rng.below(5) {
+      grades = Part.all.map(_ => ["", "1", "2", "2", "2", "3"][rng.below(6)]).join(",")
+      inspections.push("{id},2026-0{1 + rng.below(6)}-01,{grades}")
+    }
+
+    for _ in 0..rng.below(3) {
+      repairs.push("{id},2026-0{1 + rng.below(9)}-01,{Part.all[rng.below(3)].name}")
+    }
+  }
+
+  rng.shuffle(edit inspections)
+  write_file("inspections.csv", "wagon,date,wheels,brakes,body\n" + inspections.join("\n"))
+  write_file("repairs.csv", "wagon,date,part\n" + repairs.join("\n"))
+}
+
+// The words of each line that starts like this.
+fn rows_in(text: Str, start: Str) -> List<List<Str>> {
+  text.lines().filter(line => line.starts_with(start)).map(line => line.words().list())
+}
+
+fn hundredths(figure: Str) -> Int { figure.replace(".", "").to_int() else panic("it's a figure") }
+
+test "fit counts just the verdicts that pairs lists" (seed: u32) with scenarios {
+  with_tool(() => {
+    var rng = random.new(seed)
+    write_any_records(edit rng)
+    same_day = ["unknown", "inspection-first", "repair-first"][rng.below(3)]
+    options = "{record_files} --grades 3 --same-day {same_day} --max-gap 450"
+
+    var listed = Map<Text, Int>(), counted = Map<Text, Int>()
+    listed["used"] = 0
+    for line in run_command("pairs {options}").stdout.lines()[1..] {
+      listed.increment(line.cut_last(',').1 else panic("a row has cells"))
+    }
+
+    summary = run_command("fit {options}").stderr
+    for row in rows_in(summary, "used") + rows_in(summary, "excluded: ") {
+      counted[row[row.size - 2]] = row[row.size - 1].to_int() else panic("it's a count")
+    }
+
+    expect counted == listed
+  })
+}
+
+test "compare recommends the cheapest forecast that fits each month's capacity" (seed: u32)
+    with scenarios {
+  set_time_limit(120s)
+  with_tool(() => {
+    var rng = random.new(seed), leases = "wagon,lease_end\n"
+    write_any_records(edit rng)
+    write_file("rates.csv", samples.random_rates(3, [1.0, 900.0][rng.below(2)], seed).to_csv())
+    write_file("prices.csv", samples.prices_csv.replace("wheels,2,900", "wheels,2,100"))
+
+    // The first lease has the most months. Any other may have ended just before the start.
+    ends = ["2026-12-31", "2027-01-01", "2027-02-28", "2027-03-01"]
+    months = List.filled_by(6, wagon => if wagon == 0 { 3 } else { rng.below(4) })
+    for wagon, count in months { leases.add("{id_of(wagon)},{ends[count]}\n") }
+
+    write_file("leases.csv", leases)
+    write_file("capacity.csv", "month,hours\n2027-01,0")
+    options = "{plan_files} --return-days 60"
+    policies = ["3/3/3", "3/3/2", "3/2/3", "3/2/2", "2/3/3", "2/3/2", "2/2/3", "2/2/2"]
+    var hours = List<List<Int>>(), costs = List<Int>()
+    for policy in policies {
+      printed = run_command("forecast {policy} {options}").stdout
+      rows = rows_in(printed, "2027-")
+      expect rows.map(row => row[1].to_int() else 0)
+        == List.filled_by(3, month => months.count(count => count > month))
+      hours.push(rows.map(row => hundredths(row[9])))
+      costs.push(rows.sum(row => row[6..9].sum(cost => hundredths(cost))))
+    }
+
+    // Each month has just the hours that some policy needs then, or a hundredth less.
+    room = List.filled_by(3, month => max(hours[rng.below(8)][month] - rng.below(2), 0))
+    given = room.map(units => "{units / 100}.{(units % 100).zero_pad(2)}")
+    write_file(
+      "capacity.csv",
+      "month,hours\n2027-03,{given[2]}\n2026-11,{given[0]}\n2027-04,0\n2027-02,{given[1]}\n2026-10,0",
+    )
+
+    fitting =
+      List.filled_by(8, i => i).filter(i => every month in 0..3 { hours[i][month] <= room[month] })
+    compared = run_command("compare {options}")
+    recommended = rows_in(compared.stdout, "Recommended").map(row => "{row[1]}")
+    match fitting.min_by(i => costs[i]) {
+      some(best) => expect compared.exit_code == 0 and recommended == ["{policies[best]},"]
+      none => expect compared.exit_code == 3 and recommended.is_empty()
+    }
   })
 }
 
