@@ -35,7 +35,6 @@ fn policies(scale: Scale) -> List<Policy> {
   claim every policy: Policy { result.has(policy) == scale.has(policy) }
 
   all = scale.conditions().reversed()
-  prove every policy: Policy { all.has(policy) == scale.has(policy) }
   all.filter_map(condition => Policy.of(condition))
 }
 
@@ -73,16 +72,14 @@ fn outcomes(forecaster: Forecaster) -> List<Outcome> {
 
   every_policy = policies(forecaster.scale)
   chunks = every_policy.chunks(2).list()
-  prove chunks.flat_map(few => few) == every_policy
   var twos = parallel.map(chunks, few => outcomes_of(forecaster, few))
   spec made = twos
-  prove every i in 0..made.size { are_outcomes_of(chunks[i], made[i], forecaster) }
 
   var all = List<Outcome>()
   for i, few in take twos {
+    // The outcomes so far are those of the policies so far, in the same order.
     invariant are_outcomes_of(chunks[..i].flat_map(done => done), all, forecaster)
 
-    prove chunks[..i + 1].flat_map(done => done) == chunks[..i].flat_map(done => done) + chunks[i]
     proof outcomes_join(chunks[..i].flat_map(done => done), all, chunks[i], made[i], forecaster)
     all.append(few)
   }

@@ -146,7 +146,6 @@ pub fn batches_of(text: [u8], take rows: List<Row>) -> List<Batch> {
   first = rows.first() else return []
   if rows.all(row => row.id_size == first.id_size) { return [Batch.of(text, rows)] }
   rows.sort_by_int(row => row.id_size)
-  proof permutation_map(rows, old rows, row => Entry { id: row.id_in(text), fact: row.fact })
   runs = rows.chunks_by(row => row.id_size)
   var batches = List<Batch>()
   for at, alike in runs {
@@ -179,15 +178,10 @@ fn Batch.of(text: [u8], rows: [Row]) -> Batch {
   var shards = List.filled(rows.size, u8(0))
   counts = choose_shards(edit shards, text, rows, id_size)
   spec format = Format { least_fact, fact_size, id_size }
-  prove format.suits(entries)
 
   var starts = [u32(0); shard_count + 1], ends: [Size; 256] = [0; 256]
   for shard in 0..shard_count {
     invariant every done in 0..shard { starts[done] <= starts[shard] }
-    invariant every done in 0..shard {
-      starts[done + 1] == starts[done] + in_shard(entries, done).size
-        and ends[done] == starts[done] * format.row_size() + done * padding
-    }
 
     starts[shard + 1] = starts[shard] + counts[shard]
     ends[shard] = starts[shard] * (fact_size + id_size) + shard * padding
@@ -233,11 +227,8 @@ simd fn choose_shards(
       shards[done] == shard_of(entries[done].id) and entries[done].id.size == id_size
     }
 
-    invariant every shard in 0..shard_count { counts[shard] == in_shard(entries[..i], shard).size }
-
     shard = u8(keys.key(text, rows[i].id_start).scrambled() % shard_count)
     prove shard == shard_of(entries[i].id)
-    prove entries[..i + 1] == entries[..i] + [entries[i]]
     shards[i] = shard
     counts[shard] += 1
   }
@@ -279,10 +270,6 @@ simd fn store_short_rows(
     at = ends[shards[i]]
     ends[shards[i]] = at + fact_size + id_size
     store_words(edit bytes[at..at + row_window], fact, fact_size, head, tail)
-    proof loaded_word_has_bytes(id, 0)
-    proof loaded_word_has_bytes(id, 8)
-    prove every k in 0..16 { bytes[at + fact_size + k] == id[k] }
-    prove every k in 0..format.row_size() { bytes[at + k] == format.row_bytes(entries[i])[k] }
     proof one_more_row(format, before, bytes, old ends, ends_before, ends, entries, i)
   }
 }
@@ -316,16 +303,15 @@ fn store_long_rows(
   claim format.is_stored(bytes, old ends, entries)
 
   for i, row in rows {
+    // Each shard has just its own rows so far, in their order.
     invariant format.is_filled(bytes, old ends, ends, entries[..i])
 
     spec before = bytes
     spec ends_before = ends
     at = ends[shards[i]]
     bytes.store_le64(at, row.fact - least_fact)
-    prove every k in 0..8 { bytes[at + k] == byte_of(row.fact - least_fact, k) }
     bytes[at + fact_size..][..id_size].copy_from(text[row.id_start..][..id_size])
     ends[shards[i]] = at + fact_size + id_size
-    prove every k in 0..format.row_size() { bytes[at + k] == format.row_bytes(entries[i])[k] }
     proof one_more_row(format, before, bytes, old ends, ends_before, ends, entries, i)
   }
 }

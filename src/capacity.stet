@@ -61,25 +61,17 @@ fn Capacity.of(take rows: List<Row>, start: YearMonth, month_count: Size) -> Cap
   }
 
   rows.sort_by_int(row => start.months_until(row.month))
-  prove every j in 0..rows.size {
-    every i in 0..j { number_of(rows[i].month) <= number_of(rows[j].month) }
-  }
 
   if start.months_until((try rows.first()).month) > 0 { return none }
 
   var by_month = List<Hours>(), latest: Size = 0
   for offset in 0..month_count {
-    invariant latest < rows.size and number_of(rows[latest].month) <= number_of(start) + offset
-    invariant by_month.size == offset
-      and every done, hours in by_month { are_given(hours, number_of(start) + done, rows) }
-
     while latest + 1 < rows.size and start.months_until(rows[latest + 1].month) <= offset {
       invariant latest < rows.size and number_of(rows[latest].month) <= number_of(start) + offset
 
       latest += 1
     }
 
-    prove is_in_force(rows[latest], number_of(start) + offset, rows)
     by_month.push(rows[latest].hours)
   }
 

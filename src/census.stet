@@ -98,7 +98,6 @@ proof fn censuses_add_up(all: [Census], shards: [Shard], start: YearMonth) {
   if all.size > 0 {
     last = all.size - 1
     censuses_add_up(all[..last], shards[..last], start)
-    prove identical(shards, shards[..last] + [shards[last]])
     prove wagons == shards[..last].flat_map(shard => shard.wagons()) + shards[last].wagons()
   }
 }
@@ -194,7 +193,6 @@ pub fn trail(inspections: [Fact], repairs: Repairs, start_day: Int, same_day: Sa
   claim (result is not none) == has_full_inspection(facts.inspections_said(inspections), start_day)
 
   all = inspections.map(fact => facts.to_inspection(fact))
-  prove all == facts.inspections_said(inspections)
   full = try all.last_where(seen => seen.day < start_day and seen.condition() is not none)
   repair_turn = if same_day == :inspection_first { 1 } else { -1 }
   var known = List<Known>()

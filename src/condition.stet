@@ -96,13 +96,7 @@ pub fn Scale.conditions(self) -> List<Condition> {
   var all = List<Condition>()
   all.reserve(@state_count())
   for wheels in 1..@worst + 1 {
-    invariant every one: Condition { all.has(one) == (@has(one) and one.is_before(wheels, 1, 1)) }
-
     for brakes in 1..@worst + 1 {
-      invariant every one: Condition {
-        all.has(one) == (@has(one) and one.is_before(wheels, brakes, 1))
-      }
-
       for body in 1..@worst + 1 {
         invariant every one: Condition {
           all.has(one) == (@has(one) and one.is_before(wheels, brakes, body))

@@ -62,7 +62,6 @@ pub fn at_start(start_day: Int, shards: [Census], rates: Rates) -> Fleet {
   }
 
   uninspected = shards.flat_map(shard => shard.uninspected)
-  prove uninspected.size == shards.sum(shard => shard.uninspected.size)
   if uninspected.min_by(one => one.lease_rank) is some(first) {
     fail NeverInspected { wagon: first.wagon }
   }

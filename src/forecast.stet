@@ -276,9 +276,6 @@ simd fn weigh(amounts: [Lanes], first: [F64], second: [F64]) -> (Lanes, Lanes) {
   var first_total = add(add(firsts[0], firsts[1]), add(firsts[2], firsts[3]))
   var second_total = add(add(seconds[0], seconds[1]), add(seconds[2], seconds[3]))
   for state in at..amounts.size {
-    invariant is_weighed(first_total, first, amounts, state)
-      and is_weighed(second_total, second, amounts, state)
-
     first_total = mul_add(splat(first[state]), amounts[state], first_total)
     second_total = mul_add(splat(second[state]), amounts[state], second_total)
   }

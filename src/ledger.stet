@@ -110,7 +110,6 @@ inline fn put_each_in_order(edit inspections: Gathered) {
   }
 
   for next in 0..inspections.count() {
-    invariant inspections.count() == (old inspections).count()
     invariant every wagon in 0..next {
       is_put_in_order(
         inspections_said(inspections.members(wagon)),
@@ -122,11 +121,7 @@ inline fn put_each_in_order(edit inspections: Gathered) {
       inspections.members(wagon) == (old inspections).members(wagon)
     }
 
-    spec before = inspections
     put_in_order(edit inspections.of(next))
-    prove every wagon in 0..inspections.count() {
-      wagon == next or inspections.members(wagon) == before.members(wagon)
-    }
   }
 }
 
@@ -149,10 +144,6 @@ inline fn have_rising_days(inspections: [Fact]) -> Bool {
 
   var last_day = Int.min_value()
   for at, fact in inspections {
-    invariant every i in 0..at {
-      day_said(inspections[i]) <= last_day and not inspection_said(inspections[i]).is_contradicted
-    }
-
     invariant every i in 0..at {
       every j in 0..i { day_said(inspections[j]) < day_said(inspections[i]) }
     }

@@ -167,7 +167,6 @@ fn Sparse.multiply(self, edit sums: [Lanes], amounts: [Lanes]) {
 
   var done = 1
   while done < @weights.size {
-    invariant 1 <= done <= @weights.size
     invariant done == 1
       or every state in 0..sums.size { @is_sum(sums[state], amounts, done, state) }
 
@@ -223,35 +222,29 @@ simd fn horner_steps<n>(sparse: Sparse, done: Size, edit sums: [Lanes], amounts:
   first_weight = splat(sparse.weights[0])
 
   var kept = [[zeros; n]; 110], worn_body = [zeros; n]
-  prove every state in amounts.size..amounts.size + plane {
-    every step in 0..n { sparse.is_sum(zeros, amounts, done + step, state) }
-  }
-
   for wheels in reverse 0..line {
     invariant every state in 0..wheels * plane { identical(sums[state], (old sums)[state]) }
     invariant every state in wheels * plane..sums.size {
       sparse.is_sum(sums[state], amounts, done + n, state)
     }
 
-    invariant sparse.are_steps(worn_body, amounts, done, wheels * plane)
+    // What's kept is the steps of the next worse grade of the wheels, and then zeros.
     invariant every at in 0..plane {
       sparse.are_steps(kept[at], amounts, done, wheels * plane + at)
     }
 
     invariant every at in plane..110 { identical(kept[at], [zeros; n]) }
+    invariant sparse.are_steps(worn_body, amounts, done, wheels * plane)
 
     first = wheels * plane
     edit own_sums = sums[first..][..plane]
-    spec given = own_sums
     own_amounts = amounts[first..][..plane]
     own_ticks = sparse.clock.by_state[first..][..plane]
     for at in reverse 0..plane {
-      invariant every i in 0..at { identical(own_sums[i], given[i]) }
       invariant every i in at..plane { sparse.is_sum(own_sums[i], amounts, done + n, first + i) }
       invariant sparse.are_steps(worn_body, amounts, done, first + at)
       invariant every i in 0..at { sparse.are_steps(kept[i], amounts, done, first + plane + i) }
       invariant every i in at..plane { sparse.are_steps(kept[i], amounts, done, first + i) }
-      invariant every i in plane..110 { identical(kept[i], [zeros; n]) }
 
       tick = copy own_ticks[at]
       amount = copy own_amounts[at]
@@ -262,7 +255,6 @@ simd fn horner_steps<n>(sparse: Sparse, done: Size, edit sums: [Lanes], amounts:
       spec body_before = worn_body
       for step in 0..n {
         invariant sparse.is_sum(sum, amounts, done + step, first + at)
-        invariant every i in 0..110 { i == at or identical(kept[i], kept_before[i]) }
         invariant every s in step..n {
           identical(kept[at][s], kept_before[at][s]) and identical(worn_body[s], body_before[s])
         }

@@ -123,12 +123,6 @@ pub proof fn order_of_repairs_is_ignored(
   require is_permutation(these, those)
 
   claim verdicts_on(inspections, these, rules) == verdicts_on(inspections, those, rules)
-
-  permutation_has_same_items(these, those)
-  prove every i in 0..inspections.size - 1 {
-    verdict_on(inspections[i], inspections[i + 1], these, rules)
-      == verdict_on(inspections[i], inspections[i + 1], those, rules)
-  }
 }
 
 inline fn judge(earlier: Inspection, later: Inspection, repairs: Repairs, rules: Rules) -> Verdict {

@@ -129,7 +129,6 @@ pub fn put_in_order(edit inspections: [Inspection]) {
   claim are_the_same(inspections, old inspections)
 
   inspections.sort_by(inspection => inspection.day)
-  proof permutation_map(inspections, old inspections, one => one.unmarked())
   mark_contradictions(edit inspections)
 }
 
@@ -142,11 +141,7 @@ fn mark_contradictions(edit inspections: [Inspection]) {
   spec given = inspections
   var start = 0
   while start < inspections.size {
-    invariant every i in 0..given.size { inspections[i].unmarked() == given[i].unmarked() }
     invariant if 0 < start < given.size { given[start - 1].day < given[start].day }
-    invariant every i in 0..start {
-      inspections[i].is_contradicted == any other in given { given[i].conflicts_with(other) }
-    }
 
     first = inspections[start]
     var end = start + 1, agree = true
@@ -156,11 +151,6 @@ fn mark_contradictions(edit inspections: [Inspection]) {
 
       if Part.all.any(part => inspections[end].grade(part) != first.grade(part)) { agree = false }
       end += 1
-    }
-
-    prove every i in 0..given.size { (given[i].day == first.day) == (start <= i < end) }
-    prove every i in start..end {
-      agree != any other in given { given[i].conflicts_with(other) }
     }
 
     for edit inspection in inspections[start..end] { inspection.is_contradicted = not agree }

@@ -84,11 +84,11 @@ inline fn Roster.number(edit self, key: IdKey, id: [u8]) -> u32 {
 
   var slot = first_slot(key, @slots)
   while @slots[slot] != 0 {
-    invariant 0 <= slot < @slots.size
     invariant every passed in 0..@slots.size {
       @slots[passed] != 0 or not is_on_the_way(home_of(key, @slots.size), passed, slot)
     }
 
+    // If the id has a number, its slot is still ahead. So a free slot shows that it has none.
     invariant every known in 0..@names.size {
       @names[known] != id or leads_to(@slots, slot, known, @places[known])
     }
@@ -121,13 +121,12 @@ fn Roster.grow(edit self) {
 
   var slots = List.filled(4 * @slots.size, u32(0))
   spec var places: List<Int> = []
-  proof table_grows(@slots.size)
   for wagon, key in @keys {
+    // Filling a free slot can't cut off a wagon that's in the table already.
     invariant places.size == wagon and is_table(slots, @keys, places)
 
     var slot = first_slot(key, slots)
     while slots[slot] != 0 {
-      invariant 0 <= slot < slots.size
       invariant every passed in 0..slots.size {
         slots[passed] != 0 or not is_on_the_way(home_of(key, slots.size), passed, slot)
       }
@@ -167,13 +166,8 @@ simd fn number_known(
   var at: Size = fact_size
   for i in 0..numbered.size {
     invariant at == i * (fact_size + id_size) + fact_size
-    invariant every j in 0..numbered.size { numbered[j].item == (old numbered)[j].item }
-    invariant every j in 0..i {
-      has_key_at(rows, j * (fact_size + id_size) + fact_size, id_size, keys, numbered[j].key)
-    }
 
     key = maker.exact_key(rows[at..at + longest_exact_id])
-    prove key == key_of(rows[at..at + id_size])
     var slot = first_slot(key, slots)
     loop {
       if slots[slot] == 0 { return i }
@@ -202,7 +196,6 @@ inline fn Roster.unpack(edit self, one: Batch, shard: ShardId, edit numbered: [N
   for i in 0..numbered.size {
     invariant every j in 0..i { numbered[j].item == entries[j].fact }
 
-    prove one.is_at(rows, i * row_size, entries[i])
     numbered[i].item = least + (rows.load_le64(i * row_size) & mask)
   }
 
@@ -211,7 +204,6 @@ inline fn Roster.unpack(edit self, one: Batch, shard: ShardId, edit numbered: [N
   var done: Size = 0
   while done < numbered.size {
     invariant done <= numbered.size and adds_only_from(entries, old @names, @names)
-    invariant every j in 0..numbered.size { numbered[j].item == entries[j].fact }
     invariant every j in 0..done {
       numbered[j].key < @names.size and @names[numbered[j].key] == entries[j].id
     }
@@ -268,7 +260,6 @@ pub simd fn Roster.gather(edit self, batches: [Batch], shard: ShardId) -> Gather
   for i, one in batches {
     invariant 0 <= done <= numbered.size
       and are_numbered(numbered[..done], in_shard(entries_in(batches[..i]), shard), @names)
-    invariant adds_only_from(in_shard(entries_in(batches[..i]), shard), old @names, @names)
 
     // A shard's part of a batch is too short for the processor to notice that it's read in order.
     if batches.get(i + 2) is some(later) {
@@ -282,10 +273,6 @@ pub simd fn Roster.gather(edit self, batches: [Batch], shard: ShardId) -> Gather
     spec earlier = numbered[..done]
     spec names = @names
     @unpack(one, shard, edit numbered[done..end])
-    prove batches[..i + 1] == batches[..i] + [one]
-    prove in_shard(entries_in(batches[..i + 1]), shard)
-      == in_shard(entries_in(batches[..i]), shard) + in_shard(one.entries, shard)
-    prove numbered[..end] == earlier + numbered[done..end]
     proof numbering_joins(
       earlier,
       numbered[done..end],
@@ -298,8 +285,6 @@ pub simd fn Roster.gather(edit self, batches: [Batch], shard: ShardId) -> Gather
     done = end
   }
 
-  prove batches[..batches.size] == batches
-  prove are_numbered(numbered[..done], entries, @names)
   prove every name in @names { shard_of(name) == shard }
   prove every wagon, name in @names {
     groups.items_with(wagon, numbered[..done]) == facts_of(name, entries_in(batches))

@@ -129,8 +129,6 @@ inline fn scan_alike(
   while at < end {
     line = text[at..at + padding]
     if bytes_that_need_care(line) & id_bits != 0 { break }
-    prove every k in 0..id_size { (bytes_that_need_care(line) >> k) & 1 == 0 }
-    prove every k in at..at + id_size { line[k - at] != 0xff }
     if line[id_size] != ',' { break }
     day = dates.read(line[id_size + 1..id_size + 11]) else break
     (rest, rest_size) = read_rest(line.load_le64(id_size + 11)) else break
@@ -215,8 +213,6 @@ inline fn Layout.scan_line(self, text: [u8], start: Size, edit dates: Dates) -> 
 
   var at = start, row = Row { fact: 0, id_start: 0, id_size: 0 }
   for i, column in @columns {
-    invariant row.has_id(text)
-
     if i > 0 {
       if text[at] != ',' { return none }
       at += 1
@@ -270,8 +266,6 @@ inline fn end_of_cell(text: [u8], start: Size) -> Size {
 
   var at = start
   loop {
-    invariant start <= at and every k in start..at { k < text.size and text[k] != 0xff }
-
     at += ordinary_run(text[at..at + 32])
     if text[at] is ',' | '"' or text[at] is not ' '..='~' { return at }
     at += 1

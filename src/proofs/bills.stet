@@ -134,8 +134,4 @@ proof fn later_cohorts_stay(cohorts: [Cohort], next: Int, month: Int) {
 
   claim cohorts.find_where(cohort => cohort.months > month) == next
   claim on_lease_in(month, cohorts) == cohorts[next..].sum(cohort => cohort.wagon_count)
-
-  prove identical(cohorts, cohorts[..next] + cohorts[next..])
-  prove on_lease_in(month, cohorts[..next]) == 0
-  prove on_lease_in(month, cohorts[next..]) == cohorts[next..].sum(cohort => cohort.wagon_count)
 }

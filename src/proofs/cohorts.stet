@@ -76,8 +76,5 @@ proof fn later_months_add_up(cohorts: [Cohort], wagons: [Wagon], start: YearMont
     later_months_add_up(cohorts, wagons, start, month + 1)
     prove on_lease_in(month, cohorts)
       == on_lease_in(month + 1, cohorts) + staying(month + 1, cohorts)
-    prove wagons.count(wagon => census.months_on_lease(wagon, start) > month)
-      == wagons.count(wagon => census.months_on_lease(wagon, start) > month + 1)
-        + census.leased_for(month + 1, wagons, start)
   }
 }

@@ -105,18 +105,6 @@ proof fn sums_step(
     done + 1,
     state,
   )
-
-  next = horner_step(
-    sparse.clock.by_state[state],
-    mul(splat(sparse.weights[done]), amounts[state]),
-    sum,
-    worn,
-  )
-  prove every lane in 0..lane_count {
-    identical(next[lane], sparse.sum_at(column(amounts, lane), done + 1, state))
-  } by {
-    unfold sparse.sum_at(column(amounts, lane), done + 1, state)
-  }
 }
 
 // A row of chances times the amounts, from the state `first` to just before `end`.

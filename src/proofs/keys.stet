@@ -5,8 +5,6 @@ part of batch
 proof fn filler_covers(word: u64, size: Size) {
   claim every k in 0..8 {
     byte_of(word | filler_after(size), k) == if k < size { byte_of(word, k) } else { 0xff }
-  } by {
-    cases min(size, 8)
   }
 }
 
@@ -42,21 +40,9 @@ pub proof fn short_key_is_unique(id: [u8], other: [u8]) {
   claim id == other
 
   full = filled_out(id)
-  loaded_word_has_bytes(full, 0)
-  loaded_word_has_bytes(full, 8)
   if other.size <= longest_exact_id {
     loads_same(full, 0, filled_out(other), 0)
     loads_same(full, 8, filled_out(other), 8)
-    prove every k in 0..16 { full[k] == filled_out(other)[k] }
-    prove id.size == other.size by {
-      shorter = min(id.size, other.size)
-      prove shorter == 16 or full[shorter] == filled_out(other)[shorter]
-    }
-  } else {
-    loaded_word_has_bytes(other, other.size - 8)
-    prove full[0] == 0xff
-    prove id.size == 0
-    prove other[other.size - 8] == full[8]
   }
 }
 
@@ -64,8 +50,4 @@ proof fn text_can_be_id(text: [u8]) {
   require is_utf8(text)
 
   claim can_be_id(text)
-
-  prove every at in 0..text.size { text[at] != 0xff } by {
-    prove is_continuation_byte(text, at) or text[at] < 0xf8
-  }
 }

@@ -87,18 +87,12 @@ proof fn rows_have_one_stride(format: Format, entries: [Entry]) {
   if entries.last() is some(last) {
     others = entries[..entries.size - 1]
     rows_have_one_stride(format, others)
-    prove entries == others + [last]
-    prove format.bytes(entries) == format.bytes(others) + format.row_bytes(last)
   }
 }
 
 proof fn shards_join(format: Format, a: [Entry], b: [Entry], shard: Int) {
   claim format.shard_bytes(a + b, shard)
     == format.shard_bytes(a, shard) + format.shard_bytes(b, shard)
-
-  prove in_shard(a + b, shard) == in_shard(a, shard) + in_shard(b, shard)
-
-  flat_map_join(in_shard(a, shard), in_shard(b, shard), entry => format.row_bytes(entry))
 }
 
 proof fn one_more_row(
@@ -123,8 +117,6 @@ proof fn one_more_row(
 
   entry = entries[done]
   own = shard_of(entry.id)
-  prove entries[..done + 1] == entries[..done] + [entry]
-  prove entries == entries[..done + 1] + entries[done + 1..]
   prove every shard in 0..shard_count {
     format.shard_bytes(entries[..done + 1], shard)
       == format.shard_bytes(entries[..done], shard)
@@ -132,7 +124,6 @@ proof fn one_more_row(
   } by {
     shards_join(format, entries[..done], [entry], shard)
     prove in_shard([entry], shard) == if shard == own { [entry] } else { [] }
-    unfold format.shard_bytes([entry], shard)
   }
 
   prove every shard in 0..shard_count {
@@ -140,15 +131,6 @@ proof fn one_more_row(
   } by {
     shards_join(format, entries[..done + 1], entries[done + 1..], shard)
   }
-
-  prove every shard in 0..shard_count {
-    after[firsts[shard]..ends[shard]] == before[firsts[shard]..ends[shard]]
-  } by {
-    prove ends[shard] <= ends[own] or firsts[shard] >= new_ends[own] + padding
-  }
-
-  prove after[firsts[own]..new_ends[own]]
-    == after[firsts[own]..ends[own]] + after[ends[own]..new_ends[own]]
 }
 
 // A load gets a fact back, whatever follows it.
@@ -157,16 +139,6 @@ proof fn fact_loads(bytes: [u8], at: Int, size: FactSize, word: u64) {
   require every k in 0..size { bytes[at + k] == byte_of(word, k) }
 
   claim bytes.load_le64(at) & fact_mask(size) == word
-
-  loaded_word_has_bytes(bytes, at)
-  low_bytes_decide(bytes.load_le64(at), word, size)
-}
-
-proof fn low_bytes_decide(loaded: u64, word: u64, size: FactSize) {
-  require word <= fact_mask(size),
-    every k in 0..8 { k >= size or byte_of(loaded, k) == byte_of(word, k) }
-
-  claim loaded & fact_mask(size) == word by bits
 }
 
 proof fn row_reads_back(one: Batch, shard: ShardId, rows: [u8], i: Int) {
@@ -179,10 +151,6 @@ proof fn row_reads_back(one: Batch, shard: ShardId, rows: [u8], i: Int) {
   own = in_shard(one.entries, shard)
   at = i * format.row_size()
   rows_have_one_stride(format, own)
-  prove format.shard_bytes(one.entries, shard) == format.bytes(own)
-  prove (i + 1) * format.row_size() == at + format.row_size()
-  prove rows[at..at + format.row_size()] == format.row_bytes(own[i])
-  prove every k in 0..format.row_size() { rows[at + k] == format.row_bytes(own[i])[k] }
   if at + 8 <= rows.size {
     fact_loads(rows, at, one.fact_size, own[i].fact -% one.least_fact)
   }
@@ -224,12 +192,6 @@ proof fn starts_leave_room(
     firsts[shard] + format.shard_bytes(entries, shard).size + padding == firsts[shard + 1]
   } by {
     rows_have_one_stride(format, in_shard(entries, shard))
-  }
-
-  prove every later in 0..shard_count {
-    every shard in 0..later {
-      firsts[shard] + format.shard_bytes(entries, shard).size + padding <= firsts[later]
-    }
   }
 }
 

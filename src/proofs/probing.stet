@@ -38,19 +38,6 @@ proof fn mask_wraps(slot: Size, size: Size) {
   require is_table_size(size), slot < size
 
   claim (slot + 1) & (size - 1) == if slot + 1 == size { 0 } else { slot + 1 }
-
-  prove size & (size - 1) == 0
-  prove if size & (size - 1) == 0 and slot + 1 < size {
-    (slot + 1) & (size - 1) == slot + 1
-  } by bits
-}
-
-proof fn table_grows(size: Size) {
-  require is_table_size(size), size <= 1 << 54
-
-  claim is_table_size(4 * size)
-
-  prove if size & (size - 1) == 0 { (4 * size) & (4 * size - 1) == 0 } by bits
 }
 
 // Each row has its entry's fact, and the number of its entry's wagon.
@@ -71,7 +58,6 @@ proof fn numbers_stand_for_ids(rows: [Numbered], entries: [Entry], names: [List<
   if rows.size > 0 {
     last = rows.size - 1
     numbers_stand_for_ids(rows[..last], entries[..last], names, wagon)
-    prove rows == rows[..last] + [rows[last]] and entries == entries[..last] + [entries[last]]
   }
 }
 

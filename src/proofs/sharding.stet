@@ -27,8 +27,6 @@ proof fn shards_list_every_wagon(ledger: Ledger, shards: [Shard?]) {
   if shards.size > 0 {
     last = shards.size - 1
     shards_list_every_wagon(ledger, shards[..last])
-    prove identical(shards, shards[..last] + [shards[last]])
-    prove wagons_in(shards) == wagons_in(shards[..last]) + wagons_if_any(shards[last])
     listings_join(ledger, wagons_in(shards[..last]), wagons_if_any(shards[last]), last)
   }
 }
