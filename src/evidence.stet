@@ -191,6 +191,7 @@ pub fn Evidence.count_from(self, from: Condition) -> Int {
 
 // In order of their advances and then their days, so the order of the records doesn't matter.
 pub fn Evidence.courses_from(self, from: Condition) -> List<Course> {
+  claim result.size == @pages.sum(page => page.members(pairs.digits_of(from)).size)
   claim every wear: Wear {
     if wear.from == from {
       result.count(course => pairs.stands_for(pairs.digits_of(from), course, wear))
