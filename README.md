@@ -68,27 +68,54 @@ NOTES.md has the model's assumptions.
 | 7 | 31 ms | 22 ms | 16 ms | 26 MB |
 | 10 | 82 ms | 87 ms | 22 ms | 32 MB |
 
+Those were timed before a fit checked its chances in every round, which adds about 5% on ten grades.
 Files that have quotes, spaces around cells or text beyond ASCII take some 50 ms more. A pipe, or a
 file with line breaks inside its cells, may be read whole on one core. Wear that's fast enough for
 hundreds of moves in one gap needs whole matrices, which on ten grades can take a minute and 2 GB.
 
 ## How sure it is
 
+The proofs start from the rows that have been read, and stop at the figures that are to be printed.
+They cover the runs that finish, and don't rule out a panic. The numbers are NOTES.md's rules.
+
 **Proved**
-- Given a wagon's inspections, each consecutive pair gets one verdict, and adds one to a tally. The
-  verdict is that it's used, with its own grades and gap, exactly when nothing in the table of
-  exclusions applies.
-- No pair is used if a repair in the wagon's history may have come between its inspections.
-- Given each policy's forecast cost and hours, the one that's chosen is within the capacity in every
-  month, and no cheaper one is. One is chosen whenever any fits.
+- *Wagons (1, 2, 6).* Packing keeps each row's id and contents together. In `fit`, `forecast` and
+  `compare`, each id in the files becomes one wagon, with all of its own rows and no others. Its
+  inspections are in order of date, and just those whose date has other grades too count as
+  conflicting.
+- *Pairs (1).* In a fit's evidence, each consecutive pair of the whole fleet is counted once. It's
+  excluded for the first reason in the table that applies, or else used, with its own grades and
+  days. `pairs` gives the same verdicts on a wagon's records. The proof stops at the used pairs'
+  list for each starting condition, before they're laid out in vectors.
+- *Repairs (2).* No pair is used if any of its wagon's repairs may have come between its
+  inspections.
+- *Advice (4, 5).* The policy that's chosen is within the capacity in every month, and no cheaper
+  one is. One is chosen whenever any fits. The choice is among all of the scale's policies, and each
+  month is held against the latest row of capacity that isn't after it.
+- *Bills (4, 5).* A policy's monthly hours and total cost in `compare` are exactly those in its own
+  `forecast`, whichever policy shares its vector. That they're the right expected values is only
+  tested.
+- *Leases (6).* Each month of a forecast counts as many wagons as there are leases that haven't
+  ended before it, until the last one does. If a leased wagon has no full inspection before the
+  start, there's no forecast. That's proved of the counts. The wagons' chances are checked as
+  follows.
 
-**Checked on every run:** an exponential is a mix of the powers of one sparse matrix of chances.
-Neither that matrix nor any whole exponential has a negative cell, and each of their rows sums to
-one within 1e-9. The sum of each row of a month's chances in a forecast is checked too. A fit usually
-works out only the cells that its pairs need, so there the check is on the sparse matrix alone.
+**Checked on every run (3, 6).** If one of these fails, the command panics instead of printing its
+result. Chances pass if none is negative and they sum to one within 1e-9.
 
-**Only tested:** reading the files, gathering each wagon's records in order of date, spotting
-conflicting grades, which reason a pair is given, packing the used pairs and adding up the wagons'
-tallies, what's printed, and all of the floating-point work. The quick reader, the vector product,
-the exponentials and the forecast are compared with plain versions, and the fit has to recover the
-rates of a simulated fleet.
+| What's made | What's checked |
+|-|-|
+| The sparse matrix for one tick, and any whole exponential | Every row. |
+| The chances of each number of ticks in a forecast | Every list of them. |
+| A fit's chances, in every round | The row of each starting state, over the longest gap. The cells that the fit doesn't need count as one lump. Shorter gaps are mixed from the same terms, none of which may be negative, and aren't summed again. |
+| A fit's time and moves by state, in every round that uses the series | They add up to the used pairs' days and moves, within one part in 1e9. |
+| A wagon's chances between its latest records | The row, after every stretch. |
+| The chances at a forecast's start | The wagons that leave in one month are worn together, so it's their total: no state's is negative, and they add up to the number of wagons, within about one part in 1e9. So do those of all that are on lease in each month. |
+| A month's chances | The sum of every row. They're mixed from checked ticks, so their signs aren't checked again. |
+
+**Only tested:** reading the files' text into rows, refusing a repeated lease or month, how `pairs`
+gathers each wagon's rows, laying the used pairs out for a fit, which condition a leased wagon
+starts in, the warnings, what's printed, and whether the floating-point work gives the right values.
+The quick reader, the vector product, the exponentials and the forecast are compared with plain
+versions, and the fit has to recover the rates of a simulated fleet. On generated files, `fit` has
+to count what `pairs` lists, and `compare` has to pick the cheapest `forecast` that fits.
