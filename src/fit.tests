@@ -68,6 +68,12 @@ test "the rates stay finite when every wagon wears out in a day" {
   expect fitted.is_settled and 365.0 < fitted.rates.per_year(0, :body) < 3650.0
 }
 
+test "brakes that are only ever graded 1 or 3 can be fitted" {
+  failed = new.with_grade(:brakes, 3)
+  evidence = evidence_of(wagons(10_000, new, 1) + wagons(10_000, failed, 1))
+  expect fit(Scale { worst: 3 }, evidence).is_settled
+}
+
 test "records with no wear in them are refused" {
   expect fit(Scale { worst: 2 }, evidence_of(wagons(each(0, 3), new, 100))) fails NoWear {}
 }
