@@ -113,3 +113,29 @@ test "odd records settle on rates that a plain round leaves alone" (sightings: L
 test "records that once kept the accelerator circling settle" {
   expect_to_settle([(0, 0, 0, 0), (64, 230, 0, 34), (109, 26, 197, 35)])
 }
+
+type FewGrades = Int where 3 <= it <= 4
+
+// The faster that wagons pass through a grade that's never seen, the likelier the records are.
+test "whichever grades are skipped, a fit soon settles on no more than a move a day" (
+  seed: u32,
+  worst: FewGrades,
+) {
+  set_time_limit(120s)
+  var rng = random.new(seed), histories = List<History>()
+  scale = Scale { worst }
+  days = [1, 7, 30, 400][rng.below(4)]
+  histories.append(wagons(rng.below(2000), new, days))
+  for _ in 0..1 + rng.below(3) {
+    end = scale.condition(1 + rng.below(scale.state_count() - 1))
+    histories.append(wagons(1 + rng.below(2000), end, 1 + rng.below(days)))
+  }
+
+  fitted = fit(scale, evidence_of(histories), max_rounds: 400)
+  expect fitted.is_settled
+  for state in 0..scale.state_count() {
+    for part in Part.all {
+      expect 0.0 <= fitted.rates.per_year(state, part) <= days_per_year
+    }
+  }
+}
