@@ -2,7 +2,7 @@
 // current rates imply, and the next rates are the moves divided by the time.
 import cores
 import ./anderson { Accelerator }
-import ./condition { Grade, Part, Scale }
+import ./condition { Condition, Grade, Part, Scale }
 import ./evidence { Evidence, Observation }
 import ./exposure { Exposure, StateExposure }
 import ./rates { Rates, days_per_year }
@@ -15,6 +15,10 @@ const state_prior_moves = 5.0
 // That average is blended with the whole fleet's in turn. This keeps it above zero at a grade that
 // no wagon has left yet, and finite at one that every wagon has.
 const grade_prior_moves = 0.5
+
+// Records are dated by the day, so they can't show wear that's faster than this. Without a limit,
+// the rate out of a grade that's passed through but never seen grows with the size of the fleet.
+const fastest_rate = days_per_year
 
 // The fit has settled when no rate changes by more than this fraction in a round.
 const settled_change = 1e-7
@@ -35,7 +39,7 @@ pub fn fit(scale: Scale, evidence: Evidence, max_rounds: Int = default_max_round
   fleet_rate = crude_rate(evidence)
   var series = Series.new(scale, evidence, cores.count())
   var observed = List<Observation>()  // Only listed if a round needs whole matrices.
-  var rates = Rates.new(scale, (_, _) => fleet_rate), rounds = 0
+  var rates = limited_rates(scale, (_, _) => fleet_rate), rounds = 0
   var accelerator = Accelerator.new()
   loop {
     var log_likelihood: F64? = none
@@ -59,6 +63,10 @@ pub fn fit(scale: Scale, evidence: Evidence, max_rounds: Int = default_max_round
 
     rates = from_logarithms(scale, accelerator.propose(point, image))
   }
+}
+
+fn limited_rates(scale: Scale, rate: fn(Condition, Part) -> F64) -> Rates {
+  Rates.new(scale, (condition, part) => min(rate(condition, part), fastest_rate))
 }
 
 // The moves of any one part in a year, on average.
@@ -93,7 +101,7 @@ fn next_rates(scale: Scale, implied: [StateExposure], fleet_rate: F64) -> Rates 
     blend(total.moves, total.years, fleet_rate, grade_prior_moves)
   }))
 
-  Rates.new(scale, (condition, part) => {
+  limited_rates(scale, (condition, part) => {
     own = implied[scale.state(condition)]
     average = averages[Int(part)][condition.grade(part) - 1]
     blend(own.moves[Int(part)], own.years, average, state_prior_moves)
@@ -115,5 +123,5 @@ fn logarithms(rates: Rates) -> List<F64> {
 }
 
 fn from_logarithms(scale: Scale, logs: [F64]) -> Rates {
-  Rates.new(scale, (condition, part) => logs[3 * scale.state(condition) + Int(part)].exp())
+  limited_rates(scale, (condition, part) => logs[3 * scale.state(condition) + Int(part)].exp())
 }

@@ -117,7 +117,7 @@ test "records that once kept the accelerator circling settle" {
 type FewGrades = Int where 3 <= it <= 4
 
 // The faster that wagons pass through a grade that's never seen, the likelier the records are.
-test "whichever grades are skipped, a fit soon settles on no more than a move a day" (
+test "whichever grades are skipped, no rate is more than a move a day" (
   seed: u32,
   worst: FewGrades,
 ) {
@@ -131,11 +131,23 @@ test "whichever grades are skipped, a fit soon settles on no more than a move a 
     histories.append(wagons(1 + rng.below(2000), end, 1 + rng.below(days)))
   }
 
-  fitted = fit(scale, evidence_of(histories), max_rounds: 400)
-  expect fitted.is_settled
+  fitted = fit(scale, evidence_of(histories), max_rounds: 1 + rng.below(400))
   for state in 0..scale.state_count() {
     for part in Part.all {
       expect 0.0 <= fitted.rates.per_year(state, part) <= days_per_year
     }
   }
+}
+
+test "a fleet that skips a grade settles on the true rates for the grade before" {
+  set_time_limit(120s)
+  scale = Scale { worst: 3 }
+  skipping = each(Part.all)
+  truth = Rates.new(scale, (condition, part) => {
+    if part == skipping and condition.grade(part) == 2 { 1e6 } else { 1.0 }
+  })
+
+  fitted = fit(scale, evidence_of(simulated_fleet(truth, 20_000)))
+  expect fitted.is_settled
+  for part in Part.all { expect fitted.rates.per_year(0, part).is_near(1.0, 0.05) }
 }
