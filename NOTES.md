@@ -29,7 +29,8 @@ Fitting
 - A seldom seen state's rate leans on the part's average at that grade, and that leans on the
   fleet's. So a grade with "no evidence" still has a rate, which is a guess.
 - No fitted rate is above a move a day, since the records are dated by the day. So wagons take
-  about a day to pass through a grade that inspectors never give.
+  about a day to pass through a grade that inspectors never give. `fit` warns of a grade that lasts
+  under two days on average.
 - Wear that leads to a repair between inspections is never seen, so it's understated if that's common.
 - The fit is refused if no used pair shows wear, or if one pair's chance is below 1e-250.
 - If the rates haven't settled after 2,000 rounds, they're printed with a warning.

@@ -78,6 +78,9 @@ fn crude_rate(evidence: Evidence) -> F64 {
 // What one part did at one grade, whatever the other parts' grades were.
 pub data GradeExposure { years: F64 = 0.0, moves: F64 = 0.0 }
 
+// Wagons leave it almost as fast as a fit allows.
+pub fn GradeExposure.is_skipped(self) -> Bool { @moves > 0.5 * max(fastest_rate * @years, 1.0) }
+
 pub fn at_grade(scale: Scale, implied: [StateExposure], part: Part, grade: Grade) -> GradeExposure {
   var total = GradeExposure {}
   stride = scale.strides()[Int(part)]

@@ -120,6 +120,20 @@ test "fit names a pair that no rates can reconcile with the rest" with scenarios
   })
 }
 
+test "fit points out a grade that inspectors never give" with scenarios {
+  with_tool(() => {
+    var rows = "wagon,date,wheels,brakes,body\n"
+    for wagon in 0..800 {
+      rows.add("{wagon},2020-01-01,1,1,1\n{wagon},2020-01-15,1,{[1, 3][wagon % 2]},1\n")
+    }
+
+    write_file("inspections.csv", rows)
+    fitted = run_command("fit {record_files} --grades 3")
+    expect fitted.exit_code == 0
+    expect fitted.stderr.contains("warning: wagons seem to skip these grades: brakes 2. ")
+  })
+}
+
 test "chances lists every condition that wear can lead to" with scenarios {
   with_tool(() => {
     expect run_command("chances --rates rates.csv --start 1/2/1 --days 2922") == CommandResult {

@@ -76,6 +76,7 @@ pub fn stray_repairs_warning(strays: [Text]) -> Text {
 pub fn fit_summary(fitted: Fit) -> Text {
   scale = fitted.rates.scale
   var rows: List<List<Text>> = [["Part", "grade", "moves", "wagon-years", "years per move"]]
+  var skipped = List<Text>()
   for part in Part.all {
     for grade in 1..scale.worst {
       seen = fit.at_grade(scale, fitted.exposure.by_state, part, grade)
@@ -84,12 +85,18 @@ pub fn fit_summary(fitted: Fit) -> Text {
       stay = if seen.moves < 0.5 { "no evidence" } else { (seen.years / seen.moves).to_fixed(2) }
       move = "{grade} to {grade + 1}"
       rows.push([part.name, move, seen.moves.to_fixed(0), seen.years.to_fixed(1), stay])
+      if seen.is_skipped() { skipped.push("{part.name} {grade}") }
     }
   }
 
   var text = unicode.format_table(rows, [:left, :left, :right, :right, :right])
   likelihood = fitted.exposure.log_likelihood.to_fixed(2)
   text.add("The log-likelihood is {likelihood} after {fitted.rounds} rounds.\n")
+  if not skipped.is_empty() {
+    text.add("warning: wagons seem to skip these grades: {skipped.join(", ")}. ")
+    text.add("The fit keeps them in each for at least a day.\n")
+  }
+
   if not fitted.is_settled {
     text.add("warning: the rates were still changing at the end.\n")
   }
