@@ -152,6 +152,16 @@ test "chances lists every condition that wear can lead to" with scenarios {
   })
 }
 
+const two_grade_prices = """
+  part,grade,overhaul_cost,overhaul_hours,monthly_cost,handback_cost
+  wheels,1,0,0,1,20
+  wheels,2,900,8,50,300
+  brakes,1,0,0,0,0
+  brakes,2,400,4,5,100
+  body,1,0,0,0,0
+  body,2,3000,30,0,500
+  """
+
 // Wagon A has worn wheels, and is always home. Nothing wears, so the figures can be checked by
 // hand.
 fn write_plan_files() {
@@ -163,18 +173,7 @@ fn write_plan_files() {
   write_file("repairs.csv", "wagon,date,part\n")
   write_file("leases.csv", "wagon,lease_end\nA,2027-02-01\nB,2026-12-31")
   write_file("capacity.csv", "month,hours\n2027-01,9")
-  write_file(
-    "prices.csv",
-    """
-      part,grade,overhaul_cost,overhaul_hours,monthly_cost,handback_cost
-      wheels,1,0,0,1,20
-      wheels,2,900,8,50,300
-      brakes,1,0,0,0,0
-      brakes,2,400,4,5,100
-      body,1,0,0,0,0
-      body,2,3000,30,0,500
-      """,
-  )
+  write_file("prices.csv", two_grade_prices)
 }
 
 const plan_files = "{record_files} --rates rates.csv --leases leases.csv --prices prices.csv "
@@ -275,6 +274,16 @@ test "compare recommends nothing if nothing fits, and exits with 3" with scenari
     compared = run_command("compare {plan_files} --visit-hours 1.5")
     expect compared.exit_code == 3 and not compared.stdout.contains("Recommended")
     expect compared.stdout.contains("no: 2027-01 needs 9.50 of 9.00 hours")
+  })
+}
+
+test "compare recommends a policy that needs just the hours that there are" with scenarios {
+  with_tool(() => {
+    write_plan_files()
+    write_file("capacity.csv", "month,hours\n2027-01,8.95")
+    write_file("prices.csv", two_grade_prices.replace("900,8,", "900,8.8,"))
+    compared = run_command("compare {plan_files} --visit-hours 0.15")
+    expect compared.exit_code == 0 and compared.stdout.contains("8.95  yes")
   })
 }
 
