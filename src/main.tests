@@ -320,6 +320,8 @@ fn rows_in(text: Str, start: Str) -> List<List<Str>> {
 
 fn hundredths(figure: Str) -> Int { figure.replace(".", "").to_int() else panic("it's a figure") }
 
+fn figure_of(units: Int) -> Text { "{units / 100}.{(units % 100).zero_pad(2)}" }
+
 test "fit counts just the verdicts that pairs lists" (seed: u32) with scenarios {
   with_tool(() => {
     var rng = random.new(seed)
@@ -372,7 +374,7 @@ test "compare recommends the cheapest forecast that fits each month's capacity" 
 
     // Each month has just the hours that some policy needs then, or a hundredth less.
     room = List.filled_by(3, month => max(hours[rng.below(8)][month] - rng.below(2), 0))
-    given = room.map(units => "{units / 100}.{(units % 100).zero_pad(2)}")
+    given = room.map(units => figure_of(units))
     write_file(
       "capacity.csv",
       "month,hours\n2027-03,{given[2]}\n2026-11,{given[0]}\n2027-04,0\n2027-02,{given[1]}\n2026-10,0",
@@ -386,6 +388,35 @@ test "compare recommends the cheapest forecast that fits each month's capacity" 
       some(best) => expect compared.exit_code == 0 and recommended == ["{policies[best]},"]
       none => expect compared.exit_code == 3 and recommended.is_empty()
     }
+  })
+}
+
+// Every wagon has worn wheels and comes home in the first month. Only that work takes any hours.
+test "work that's certain is billed at just its hours, however the other parts wear" (seed: u32)
+    with scenarios {
+  set_time_limit(120s)
+  with_tool(() => {
+    var rng = random.new(seed)
+    write_plan_files()
+    rates = samples.uneven_rates(2, [0.0, 1.0, 40.0, 900.0, 1e6][rng.below(5)], seed)
+    write_file("rates.csv", rates.to_csv())
+
+    var inspections = "wagon,date,wheels,brakes,body\n", leases = "wagon,lease_end\n"
+    wagon_count = 1 + rng.below([3, 200][rng.below(2)])
+    for wagon in 0..wagon_count {
+      inspections.add("{wagon},{2017 + rng.below(10)}-11-01,2,{1 + rng.below(2)},1\n")
+      if rng.chance(0.3) { inspections.add("{wagon},2026-12-01,,,{1 + rng.below(2)}\n") }
+      leases.add("{wagon},2027-0{1 + rng.below(3)}-01\n")
+    }
+
+    write_file("inspections.csv", inspections)
+    write_file("leases.csv", leases)
+    (overhaul, visit) = (rng.below(10_000), rng.below(1000))
+    prices = two_grade_prices.replace("400,4,", "400,0,").replace("3000,30,", "3000,0,")
+    write_file("prices.csv", prices.replace("900,8,", "900,{figure_of(overhaul)},"))
+    options = "{plan_files} --return-days 14 --visit-hours {figure_of(visit)}"
+    printed = run_command("forecast 2/2/2 {options}").stdout
+    expect rows_in(printed, "2027-01")[0][9] == figure_of(wagon_count * (overhaul + visit))
   })
 }
 
