@@ -48,6 +48,7 @@ Forecasting
   Every policy overhauls a part by the worst grade.
 - A month's running cost goes by the grades after its wear, and before its overhauls.
 - Costs aren't discounted, and each month's are rounded to the cent. Hours are rounded up to a
-  hundredth, and those are what's held against capacity. Spare hours don't carry over.
+  hundredth, and those are what's held against capacity. An excess of under one part in 1e10 is taken
+  for a float's error, and isn't rounded up. Spare hours don't carry over.
 - Of two policies that cost the same, the one that overhauls later is preferred: wheels first, then
   brakes, then bodies.

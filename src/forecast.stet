@@ -196,11 +196,19 @@ data Totals { wagon_count: Int, on_lease: Lanes, leaving: Lanes }
 fn Totals.bill(self, side: Int) -> Bill {
   shift = (1 - side) * half
   Bill {
-    hours: Hours.from_float(@on_lease[Int(Measure.hours) - shift], :up) else fail TooLarge {},
+    hours: hours(@on_lease[Int(Measure.hours) - shift]),
     overhaul_cost: money(@on_lease[Int(Measure.overhaul_cost) - shift]),
     running_cost: money(@on_lease[Int(Measure.running_cost) - shift]),
     handback_cost: money(@leaving[Int(Measure.handback_cost) - shift]),
   }
+}
+
+// Floats can put a sum too high by up to this share, which mustn't be rounded up to a hundredth of
+// an hour. A million wagons' is off by about a tenth of it.
+const float_error = 1e-10
+
+fn hours(amount: F64) -> Hours {
+  Hours.from_float(amount * (1.0 - float_error), :up) else fail TooLarge {}
 }
 
 fn money(amount: F64) -> Money { Money.from_float(amount, :half_even) else fail TooLarge {} }

@@ -103,7 +103,7 @@ test "the forecast agrees with following each cohort forward" (seed: u32) {
       expect month.overhauls[part].is_near(plain.overhauls[part], 1e-8)
     }
 
-    expect plain.hours - 1e-8 <= float(month.bill.hours) <= plain.hours + 0.0100001
+    expect plain.hours * (1.0 - 1e-10) - 1e-8 <= float(month.bill.hours) <= plain.hours + 0.0100001
     expect float(month.bill.overhaul_cost).is_near(plain.overhaul_cost, 0.005001)
     expect float(month.bill.running_cost).is_near(plain.running_cost, 0.005001)
     expect float(month.bill.handback_cost).is_near(plain.handback_cost, 0.005001)

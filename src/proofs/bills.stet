@@ -88,11 +88,11 @@ spec fn Forecaster.is_bill(
   first: [Lanes],
   overhauled: [u16],
 ) -> Bool {
-  hours = @total_in(month, column(first, Int(Measure.hours)), overhauled).0
+  needed = @total_in(month, column(first, Int(Measure.hours)), overhauled).0
   overhaul_cost = @total_in(month, column(first, Int(Measure.overhaul_cost)), overhauled).0
   running_cost = @total_in(month, column(first, Int(Measure.running_cost)), overhauled).0
   handback_cost = @total_in(month, column(first, Int(Measure.handback_cost)), overhauled).1
-  Hours.from_float(hours, :up) == bill.hours
+  Hours.from_float(needed * (1.0 - float_error), :up) == bill.hours
     and Money.from_float(overhaul_cost, :half_even) == bill.overhaul_cost
     and Money.from_float(running_cost, :half_even) == bill.running_cost
     and Money.from_float(handback_cost, :half_even) == bill.handback_cost
