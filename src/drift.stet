@@ -84,21 +84,16 @@ pub fn Drift.after(self, edit powers: Powers, days: Int) -> Spread {
   size = @margin() + @stays.size
   first = powers.first
   edit vectors = powers.vectors
-  while vectors.size < max(tick_chances.size, 2) * size {
+  while vectors.size < tick_chances.size * size {
     end = vectors.size
     vectors.grow_by(size, 0.0)
     @add_tick(edit vectors[end..], vectors[end - size..end], first)
   }
 
-  // Hours are rounded up, so wagons that can't wear mustn't pick up rounding errors.
   var wagons = List.filled(@stays.size, 0.0)
-  if vectors[..size] == vectors[size..2 * size] {
-    wagons.copy_from(vectors[@margin()..size])
-  } else {
-    for count, chance in tick_chances {
-      vector = vectors[count * size..][@margin() + first..size]
-      spread.add_scaled(edit wagons[first..], vector, chance)
-    }
+  for count, chance in tick_chances {
+    vector = vectors[count * size..][@margin() + first..size]
+    spread.add_scaled(edit wagons[first..], vector, chance)
   }
 
   if not are_chances(wagons[first..]) { panic("a wagon's chances don't sum to one") }
@@ -123,11 +118,7 @@ pub inline fn Drift.wait(
   edit by_ticks = waiting.by_state[state]
   if by_ticks.is_empty() { by_ticks.reserve(usual_most_ticks) }
   by_ticks.grow_to(tick_chances.size, 0.0)
-  if @stays[state] == 1.0 {
-    by_ticks[0] += wagons  // These can't wear either.
-  } else {
-    spread.add_scaled(edit by_ticks[..tick_chances.size], tick_chances, wagons)
-  }
+  spread.add_scaled(edit by_ticks[..tick_chances.size], tick_chances, wagons)
 }
 
 // Wears them all at once, by Horner's rule.

@@ -6,7 +6,7 @@
 part proofs/columns
 
 import ./chances { Chances }
-import ./condition { Part, Scale, State }
+import ./condition { Part, Scale }
 import ./exponential { Exponential }
 import ./lanes { Lanes, column, lane_count, mul, mul_add, splat, zeros }
 import ./rates { Rates }
@@ -17,7 +17,6 @@ pub type MonthlyWear = sparse(Sparse) | whole(Chances)
 pub type Sparse {
   clock: Ticks,
   weights: List<F64>,  // The chance of each number of ticks, from the most.
-  unwearing: List<State>,
 }
 
 // Past this, the series is slower than the whole exponential on any scale.
@@ -41,12 +40,7 @@ pub fn MonthlyWear.new(rates: Rates) -> MonthlyWear {
     weights[max(most_ticks - count, 0)] += chance
   }
 
-  var unwearing = List<State>()
-  for state, tick in clock.by_state {
-    if tick.moves == [0.0; 3] { unwearing.push(state) }
-  }
-
-  sparse = Sparse { clock, weights, unwearing }
+  sparse = Sparse { clock, weights }
   if not sparse.sums_to_one() { panic("a month's chances don't sum to one") }
   :sparse(sparse)
 }
@@ -177,19 +171,6 @@ fn Sparse.multiply(self, edit sums: [Lanes], amounts: [Lanes]) {
       horner_steps<3>(self, done, edit sums, amounts)
       done += 3
     }
-  }
-
-  // Exact amounts stay exact, or a rounding error could be rounded up to a hundredth of an hour.
-  for at, fixed in @unwearing {
-    invariant every state in 0..sums.size {
-      if @unwearing[..at].any(one => one == state) {
-        identical(sums[state], amounts[state])
-      } else {
-        @is_sum(sums[state], amounts, @weights.size, state)
-      }
-    }
-
-    sums[fixed] = amounts[fixed]
   }
 }
 

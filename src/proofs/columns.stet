@@ -45,13 +45,7 @@ spec fn Sparse.are_steps(self, sums: [Lanes], amounts: [Lanes], done: Int, state
 }
 
 spec fn Sparse.times(self, amounts: [F64]) -> [F64] {
-  range_list(0, amounts.size).map(state => {
-    if @unwearing.any(fixed => fixed == state) {
-      amounts[state]
-    } else {
-      @sum_at(amounts, @weights.size, state)
-    }
-  })
+  range_list(0, amounts.size).map(state => @sum_at(amounts, @weights.size, state))
 }
 
 proof fn sums_end(sparse: Sparse, amounts: [Lanes], done: Int, state: Int) {
