@@ -234,6 +234,16 @@ test "forecast refuses what it can't forecast" with scenarios {
   })
 }
 
+test "a lease that's open-ended isn't forecast for thousands of years" with scenarios {
+  with_tool(() => {
+    write_plan_files()
+    write_file("leases.csv", "wagon,lease_end\nA,9999-12-31")
+    message = "a lease ends in 9999-12, but a forecast covers at most 100 years. "
+      + "If it's open-ended, give the date that you're planning for"
+    expect run_command("compare {plan_files}") == refused(1, message)
+  })
+}
+
 // Overhauling the wheels now takes 6 hours and saves money. Leaving them takes none.
 test "compare recommends the cheapest policy only if the workshop has the hours" with scenarios {
   with_tool(() => {
