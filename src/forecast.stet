@@ -64,6 +64,9 @@ type Measure =
 
 const half = lane_count / 2
 
+// No wagon lasts this long, so a lease's end that's any later only stands for "never".
+pub const most_years = 100
+
 // All that the policies have in common.
 pub type Forecaster {
   pub readonly scale: Scale,
@@ -76,6 +79,7 @@ pub type Forecaster {
   on_lease: List<Spread>,  // For each cohort, it and those that leave later.
 } where on_lease.size == cohorts.size, has_all_on_lease(on_lease, cohorts)
   claim fleet.are_in_order(@cohorts)
+  claim every cohort in @cohorts { cohort.months <= 12 * most_years }
 
 fn has_all_on_lease(on_lease: [Spread], cohorts: [Cohort]) -> Bool {
   var wagon_count = 0
@@ -110,7 +114,8 @@ pub fn Forecaster.new(
   take prices: Prices,
   workshop: Workshop,
 ) -> Forecaster {
-  proved require fleet.are_in_order(cohorts)
+  proved require fleet.are_in_order(cohorts),
+    every cohort in cohorts { cohort.months <= 12 * most_years }
 
   claim result.scale == rates.scale
     and result.start == start
