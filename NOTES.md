@@ -9,6 +9,9 @@
 - **Is capacity held against average demand, or a bad month's?** It's held against the expected
   hours of each month. A firm that wants a margin has to take it off the capacity that it gives.
 - **What does a repair restore?** The part that it names, to grade 1.
+- **How long is an open-ended lease?** The user has to say. A lease that runs for more than 100
+  years from `--from`, such as one to 9999-12-31, stops the command. An earlier stand-in, such as
+  2099-12-31, is taken at its word.
 
 ## Rules that must always hold
 1. Each pair of consecutive inspections of a wagon is used once, or excluded with a reason.

@@ -191,6 +191,11 @@ fn plan_for(take ledger: Ledger, rates: Rates, take prices: Prices, options: Pla
 
   proof fleet.none_leaves_early(leased.cohorts, (old ledger).wagons(), start)
   last = leased.cohorts.last() else fail refusal("no wagon is on lease in {start}")
+  if last.months > 12 * forecast.most_years {
+    end = start.plus_months(last.months - 1) else panic("a lease ends in this month")
+    fail refusal(report.lease_too_long(end))
+  }
+
   days_between_returns = options.return_days.map(days => F64(days))
     else leased.mean_gap_days
     else fail refusal("the records don't show how often wagons come home, so give --return-days")

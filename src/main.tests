@@ -244,6 +244,16 @@ test "a lease that's open-ended isn't forecast for thousands of years" with scen
   })
 }
 
+test "a forecast covers a hundred years, and not a month more" with scenarios {
+  with_tool(() => {
+    write_plan_files()
+    write_file("leases.csv", "wagon,lease_end\nA,2126-12-31")
+    expect rows_in(run_command("forecast 2/2/2 {plan_files}").stdout, "2").size == 1200
+    write_file("leases.csv", "wagon,lease_end\nA,2127-01-01")
+    expect run_command("forecast 2/2/2 {plan_files}").stderr.contains("a lease ends in 2127-01,")
+  })
+}
+
 // Overhauling the wheels now takes 6 hours and saves money. Leaving them takes none.
 test "compare recommends the cheapest policy only if the workshop has the hours" with scenarios {
   with_tool(() => {

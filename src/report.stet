@@ -109,6 +109,11 @@ pub fn too_unlikely(wear: Wear) -> Text {
     + "pairs, so check its dates or lower --max-gap"
 }
 
+pub fn lease_too_long(end: YearMonth) -> Text {
+  "a lease ends in {end}, but a forecast covers at most {forecast.most_years} years. "
+    + "If it's open-ended, give the date that you're planning for"
+}
+
 // What a forecast takes as given. `others` counts the wagons that have records or a past lease.
 pub fn premises(start: YearMonth, wagons: Int, others: Int, days_between_returns: F64) -> Text {
   var text = "On lease in {start}: {wagons.with_noun("wagon", "wagons")}"
