@@ -1,11 +1,17 @@
 # Notes
 
 ## Open questions about the spec
+- **Does a repair between inspections mean that the part had failed?** A repair has no grade, so
+  it's taken to say nothing, and its pair is excluded. If parts are mostly repaired when they fail
+  on the road, the rate into the worst grade comes out near zero. The forecast then leaves out those
+  repairs, and running a part to failure looks cheap. Counting them would need the grade in the file
+  of repairs, or a rule that it was the worst.
 - **Which came first, when a repair and an inspection have the same date?** The records don't say.
   Unless `--same-day` does, the pairs on both sides of that inspection are excluded. That never
   mistakes a repair for wear, but it drops the wagons that came home worst, so `fit` warns of it.
 - **How many grades are there?** The spec doesn't say, so the user gives the worst with `--grades`.
   Grade 1 is as new. Scales stop at 10 grades, where each matrix already has a million cells.
+  All three parts share the scale, so a part that only passes or fails skips the grades between.
 - **Is capacity held against average demand, or a bad month's?** It's held against the expected
   hours of each month. A firm that wants a margin has to take it off the capacity that it gives.
 - **What does a repair restore?** The part that it names, to grade 1.

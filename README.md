@@ -42,7 +42,7 @@ All are CSV with a header. Rows and columns may be in any order, and other colum
 |-|-|-|
 | `--inspections` | wagon, date, wheels, brakes, body | Dates are like 2026-03-31. A grade may be blank. |
 | `--repairs` | wagon, date, part | A row for each part: wheels, brakes or body. |
-| `--leases` | wagon, lease_end | |
+| `--leases` | wagon, lease_end | A lease has to end within 100 years of `--from`. |
 | `--prices` | part, grade, overhaul_cost, overhaul_hours, monthly_cost, handback_cost | A row for each part and grade: what it takes to overhaul, to run for a month, and to hand back at that grade. |
 | `--capacity` | month, hours | Months are like 2027-01. A row holds until the next one. |
 
@@ -56,7 +56,9 @@ All are CSV with a header. Rows and columns may be in any order, and other colum
 | improved_without_repair | a part got better, though no repair is recorded |
 | gap_too_long | they're more than `--max-gap` days apart, which is 3,650 unless you say |
 
-NOTES.md has the model's assumptions.
+NOTES.md has the model's assumptions. The one that matters most is that the fit only learns from
+wear that an inspection saw. If parts usually fail on the road and are repaired with no inspection,
+`fit` shows "no evidence" for their last grade, and the forecast has almost no such failures.
 
 ## Speed
 
@@ -71,12 +73,15 @@ NOTES.md has the model's assumptions.
 Those were timed before a fit checked its chances in every round, which adds about 5% on ten grades.
 Files that have quotes, spaces around cells or text beyond ASCII take some 50 ms more. A pipe, or a
 file with line breaks inside its cells, may be read whole on one core. Wear that's fast enough for
-hundreds of moves in one gap needs whole matrices, which on ten grades can take a minute and 2 GB.
+hundreds of moves in one gap needs whole matrices. So does a grade that inspectors seldom or never
+give, since wagons seem to rush through it. On ten grades, `fit` then takes about two minutes and
+2 GB, and `compare` four seconds.
 
 ## How sure it is
 
 The proofs start from the rows that have been read, and stop at the figures that are to be printed.
-They cover the runs that finish, and don't rule out a panic. The numbers are NOTES.md's rules.
+They cover the runs that finish, and don't rule out a panic or a needless refusal. The numbers are
+NOTES.md's rules.
 
 **Proved**
 - *Wagons (1, 2, 6).* Packing keeps each row's id and contents together. In `fit`, `forecast` and
@@ -97,8 +102,8 @@ They cover the runs that finish, and don't rule out a panic. The numbers are NOT
   tested.
 - *Leases (6).* Each month of a forecast counts as many wagons as there are leases that haven't
   ended before it, until the last one does. If a leased wagon has no full inspection before the
-  start, there's no forecast. That's proved of the counts. The wagons' chances are checked as
-  follows.
+  start, there's no forecast, and none is longer than 100 years. That's proved of the counts. The
+  wagons' chances are checked as follows.
 
 **Checked on every run (3, 6).** If one of these fails, the command panics instead of printing its
 result. Chances pass if none is negative and they sum to one within 1e-9.
@@ -109,7 +114,7 @@ result. Chances pass if none is negative and they sum to one within 1e-9.
 | The chances of each number of ticks in a forecast | Every list of them. |
 | A fit's chances, in every round | The row of each starting state, over the longest gap. The cells that the fit doesn't need count as one lump. Shorter gaps are mixed from the same terms, none of which may be negative, and aren't summed again. |
 | A fit's time and moves by state, in every round that uses the series | They add up to the used pairs' days and moves, within one part in 1e9. |
-| A wagon's chances between its latest records | The row, after every stretch. |
+| A wagon's chances between its latest records | The row, after every stretch. If its records are so old that it needs whole matrices, just those and the total below are checked. |
 | The chances at a forecast's start | The wagons that leave in one month are worn together, so it's their total: no state's is negative, and they add up to the number of wagons, within about one part in 1e9. So do those of all that are on lease in each month. |
 | A month's chances | The sum of every row. They're mixed from checked ticks, so their signs aren't checked again. |
 
