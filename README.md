@@ -56,9 +56,25 @@ All are CSV with a header. Rows and columns may be in any order, and other colum
 | improved_without_repair | a part got better, though no repair is recorded |
 | gap_too_long | they're more than `--max-gap` days apart, which is 3,650 unless you say |
 
+## Unseen repairs
+
 NOTES.md has the model's assumptions. The one that matters most is that the fit only learns from
-wear that an inspection saw. If parts usually fail on the road and are repaired with no inspection,
-`fit` shows "no evidence" for their last grade, and the forecast has almost no such failures.
+wear that an inspection saw. A repair gives no grade, so if parts fail on the road and are repaired
+there, they seem to last longer than they do. `fit` warns of that on standard error:
+
+    warning: unseen repairs to wheels: 329 of 2036. Wear that no inspection saw is left out, so forecasts may be too low.
+
+- A row of repairs is counted if it's dated from its wagon's first inspection to its last, both
+  included. A repeated row counts again.
+- It's seen if an inspection of that wagon gave that part a grade, any grade, 1 to 14 days before
+  it. One on the repair's own date will do too, unless `--same-day` is `repair-first`. A blank grade
+  sees nothing, and it doesn't matter whether the inspection's pairs are used.
+- A part gets a line if more than one in twenty of its counted repairs were unseen, even if the fit
+  is then refused.
+
+The warning corrects nothing: the rates, and the forecasts made from them, still leave that wear
+out. And it only goes by dates, so a firm that dates its repairs more than 14 days after the
+inspection that called for them gets it too.
 
 ## Speed
 

@@ -6,6 +6,7 @@ import ./facts
 import ./groups { Groups }
 import ./ledger { Ledger, Shard, Wagon }
 import ./pairs { Course, Reason, Rules, Tally, Verdict, Wear }
+import ./unseen { RepairCounts }
 
 // How many pairs of inspections showed the same wear.
 pub data Observation { wear: Wear, count: Int }
@@ -15,6 +16,7 @@ pub type Evidence {
   excluded: [Int; 7] = [0; 7],
   pub readonly moves: Int = 0,  // In all of the used pairs.
   pub readonly days: Int = 0,
+  pub readonly repairs: RepairCounts = RepairCounts.empty(),  // These only lead to warnings.
 }
 
 pub spec fn Evidence.total(self) -> Int { @pages.sum(page => page.items.size) + @excluded.sum() }
@@ -136,7 +138,7 @@ proof fn used_wear_was_seen(wagons: [Wagon], wear: Wear, rules: Rules) {
 fn Evidence.in_shard(shard: Shard, rules: Rules) -> Evidence {
   claim result.accounts_for(shard.wagons(), rules)
 
-  var tally = Tally.with_room(shard.inspection_count())
+  var tally = Tally.with_room(shard.inspection_count()), counts = RepairCounts.empty()
   shard.each_wagon((wagon, inspections, repairs) => {
     invariant tally.total() == shard.wagons()[..wagon].sum(done => pair_count(done))
     invariant every verdict: Verdict {
@@ -148,9 +150,10 @@ fn Evidence.in_shard(shard: Shard, rules: Rules) -> Evidence {
     prove own.inspections == facts.inspections_said(inspections)
     proof pairs.order_of_repairs_is_ignored(own.inspections, repairs.by_day, own.repairs, rules)
     tally.add_pairs(inspections, repairs, rules)
+    counts.add_wagon(inspections, repairs, rules.same_day)
   })
 
-  Evidence.of(tally)
+  Evidence { ..Evidence.of(tally), repairs: counts }
 }
 
 fn Evidence.empty() -> Evidence {
@@ -169,6 +172,7 @@ fn Evidence.add(edit self, take other: Evidence) {
   for reason, count in other.excluded { @excluded[reason] += count }
   @moves += other.moves
   @days += other.days
+  @repairs.add(other.repairs)
   @pages.append(take other.pages)
 }
 

@@ -119,6 +119,7 @@ fn run_fit(options: FitOptions) {
   scale = Scale { worst: options.grades }
   tally = load_evidence(options, scale)
   note(report.tally_summary(tally))
+  note(report.unseen_repairs_warnings(tally.repairs))
   fitted = fit.fit(scale, tally) catch e {
     message = match e {
       NoWear(_) => "no used pair shows any wear, so there's nothing to fit"

@@ -12,6 +12,7 @@ import ./fit { Fit }
 import ./forecast { Hours, Month, Policy }
 import ./pairs { Reason, Rules, Wear }
 import ./records { History }
+import ./unseen { RepairCounts }
 
 // A CSV row for each condition that wear can lead to from `start`.
 pub fn chances_csv(scale: Scale, chances: Chances, start: Condition) -> Text {
@@ -59,6 +60,18 @@ pub fn tally_summary(tally: Evidence) -> Text {
   if tally.excluded_count(:repair_order_unknown) > 0 {
     text.add("warning: some repairs have the date of an inspection. Leaving those pairs out makes ")
     text.add("wear look slower than it is, so say which came first with --same-day.\n")
+  }
+
+  text
+}
+
+// A line for each part that had too many repairs that no inspection saw coming.
+pub fn unseen_repairs_warnings(repairs: RepairCounts) -> Text {
+  var text = ""
+  for part in Part.all {
+    warning = repairs.warning(part) else continue
+    text.add("warning: unseen repairs to {part.name}: {warning.unseen} of {warning.counted}. ")
+    text.add("Wear that no inspection saw is left out, so forecasts may be too low.\n")
   }
 
   text

@@ -42,6 +42,13 @@ pub fn RepairCounts.add_wagon(edit self, inspections: [Fact], repairs: Repairs, 
   }
 }
 
+pub fn RepairCounts.add(edit self, other: RepairCounts) {
+  for part in Part.all {
+    @counted[Int(part)] += other.counted[Int(part)]
+    @unseen[Int(part)] += other.unseen[Int(part)]
+  }
+}
+
 pub data Warning { unseen: Int, counted: Int }
 
 // Returns none unless too many of the part's repairs were unseen.
