@@ -17,7 +17,12 @@ pub type RepairCounts { counted: [Int; 3] = [0; 3], unseen: [Int; 3] = [0; 3] }
 pub fn RepairCounts.empty() -> RepairCounts { RepairCounts {} }
 
 // Adds one wagon's repairs. Its inspections are in order of date.
-pub fn RepairCounts.add_wagon(edit self, inspections: [Fact], repairs: Repairs, same_day: SameDay) {
+pub inline fn RepairCounts.add_wagon(
+  edit self,
+  inspections: [Fact],
+  repairs: Repairs,
+  same_day: SameDay,
+) {
   first_day = day_in(inspections.first() else return)
   last_day = day_in(inspections[inspections.size - 1])
   least_days_before = if same_day == :repair_first { 1 } else { 0 }
@@ -26,6 +31,10 @@ pub fn RepairCounts.add_wagon(edit self, inspections: [Fact], repairs: Repairs, 
   var last_graded = [Int.min_value(); 3], next: Size = 0
   for repair in repairs.by_day {
     if not (first_day <= repair.day <= last_day) { continue }
+
+    // Most inspections are too old to see this repair or a later one, and needn't be unpacked.
+    earliest = repair.day - most_days_before
+    next += inspections[next..].partition_point(fact => day_in(fact) < earliest)
     while next < inspections.size and day_in(inspections[next]) <= repair.day - least_days_before {
       inspection = facts.to_inspection(inspections[next])
       for part in Part.all {
@@ -36,9 +45,7 @@ pub fn RepairCounts.add_wagon(edit self, inspections: [Fact], repairs: Repairs, 
     }
 
     @counted[Int(repair.part)] += 1
-    if last_graded[Int(repair.part)] < repair.day - most_days_before {
-      @unseen[Int(repair.part)] += 1
-    }
+    if last_graded[Int(repair.part)] < earliest { @unseen[Int(repair.part)] += 1 }
   }
 }
 
