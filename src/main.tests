@@ -1,5 +1,6 @@
 // These tests run the real main on a simulated machine.
 import random
+import time { Date }
 import server/scenarios { CommandResult, run_command, start_command, write_file }
 import ./condition { Part }
 import ./samples
@@ -498,6 +499,75 @@ test "fit counts just the verdicts that pairs lists" (seed: u32) with scenarios 
 
     expect counted == listed
   })
+}
+
+data Graded { wagon: Int, day: Int, grades: List<Text> }
+data Mended { wagon: Int, day: Int, part: Part }
+
+// README.md's rule for unseen repairs, by comparing every row with every other.
+fn model_warnings(inspections: [Graded], repairs: [Mended], same_day: Str) -> List<Text> {
+  var lines = List<Text>()
+  for part in Part.all {
+    var counted = 0, unseen = 0
+    for repair in repairs.filter(one => one.part == part) {
+      own = inspections.filter(one => one.wagon == repair.wagon)
+      if own.all(one => one.day > repair.day) or own.all(one => one.day < repair.day) { continue }
+      counted += 1
+      waits = own.filter(one => one.grades[Int(part)] != "").map(one => repair.day - one.day)
+      if not waits.any(days => 1 <= days <= 14 or (days == 0 and same_day != "repair-first")) {
+        unseen += 1
+      }
+    }
+
+    if F64(unseen) / F64(counted) > 0.05 {
+      lines.push(unseen_warning("{part.name}: {unseen} of {counted}"))
+    }
+  }
+
+  lines
+}
+
+// Most repairs are close to an inspection. In some fleets so few aren't that a part gets no
+// warning.
+test "fit warns of just the unseen repairs that a plain count finds" (seed: u32) with scenarios {
+  set_time_limit(120s)
+  with_tool(() => {
+    var rng = random.new(seed), inspections = List<Graded>(), repairs = List<Mended>()
+    oddness = [0.02, 0.1, 0.5][rng.below(3)]
+    for wagon in 0..1 + rng.below(40) {
+      for _ in 0..rng.below(7) {
+        day = rng.below([20, 90][wagon % 2])
+        grades = Part.all.map(_ => if rng.chance(oddness) { "" } else { "{1 + rng.below(2)}" })
+        inspections.push(Graded { wagon, day, grades })
+        for _ in 0..rng.below(4) {
+          wait = if rng.chance(oddness) { [-1, 0, 15, 30][rng.below(4)] } else { 1 + rng.below(14) }
+          repairs.push(Mended { wagon, day: day + wait, part: Part.all[rng.below(3)] })
+        }
+      }
+
+      if rng.chance(oddness) {
+        repairs.push(Mended { wagon, day: rng.below(90), part: :wheels })
+      }
+    }
+
+    same_day = ["unknown", "inspection-first", "repair-first"][rng.below(3)]
+    expected = model_warnings(inspections, repairs, same_day)
+    for max_gap in [3650, 1] {
+      rng.shuffle(edit inspections)
+      rng.shuffle(edit repairs)
+      fitted = fit_rows(
+        inspections.map(one => row_of(one.wagon, one.day, one.grades.join(","))).join("\n"),
+        repairs.map(one => row_of(one.wagon, one.day, one.part.name)).join("\n"),
+        "--same-day {same_day} --max-gap {max_gap}",
+      )
+      expect fitted.stderr.contains("Pairs of inspections")
+      expect unseen_warnings_in(fitted.stderr) == expected
+    }
+  })
+}
+
+fn row_of(wagon: Int, day: Int, rest: Str) -> Text {
+  "{id_of(wagon)},{Date.from_day_number(20_450 + day)},{rest}"
 }
 
 test "compare recommends the cheapest forecast that fits each month's capacity" (seed: u32)
