@@ -100,7 +100,7 @@ They cover the runs that finish, and don't rule out a panic or a needless refusa
 NOTES.md's rules.
 
 **Proved**
-- *Wagons (1, 2, 6).* Packing keeps each row's id and contents together. In `fit`, `forecast` and
+- *Wagons (1, 2, 6, 7).* Packing keeps each row's id and contents together. In `fit`, `forecast` and
   `compare`, each id in the files becomes one wagon, with all of its own rows and no others. Its
   inspections are in order of date, and just those whose date has other grades too count as
   conflicting.
@@ -110,6 +110,10 @@ NOTES.md's rules.
   list for each starting condition, before they're laid out in vectors.
 - *Repairs (2).* No pair is used if any of its wagon's repairs may have come between its
   inspections.
+- *Unseen repairs (7).* A fit's counts of each part's repairs, and of the unseen ones, are those
+  that the rule above gives for the whole fleet. The order of a wagon's rows doesn't change them. A
+  part is picked for a warning just when more than one in twenty were unseen, and the warning holds
+  those two counts. That it's then printed is only tested.
 - *Advice (4, 5).* The policy that's chosen is within the capacity in every month, and no cheaper
   one is. One is chosen whenever any fits. The choice is among all of the scale's policies, and each
   month is held against the latest row of capacity that isn't after it.
@@ -136,7 +140,8 @@ result. Chances pass if none is negative and they sum to one within 1e-9.
 
 **Only tested:** reading the files' text into rows, refusing a repeated lease or month, how `pairs`
 gathers each wagon's rows, laying the used pairs out for a fit, which condition a leased wagon
-starts in, the warnings, what's printed, and whether the floating-point work gives the right values.
+starts in, the other warnings, what's printed, and whether the floating-point work gives the right values.
 The quick reader, the vector product, the exponentials and the forecast are compared with plain
 versions, and the fit has to recover the rates of a simulated fleet. On generated files, `fit` has
-to count what `pairs` lists, and `compare` has to pick the cheapest `forecast` that fits.
+to count what `pairs` lists and warn of the unseen repairs that a plain count finds, and `compare`
+has to pick the cheapest `forecast` that fits.

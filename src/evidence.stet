@@ -91,6 +91,7 @@ spec fn shows_unrepaired(wagon: Wagon, wear: Wear) -> Bool {
 pub fn of_fleet(ledger: Ledger, rules: Rules) -> (Evidence, List<Text>) {
   claim ledger.is_listed_by(ledger.wagons())
   claim result.0.accounts_for(ledger.wagons(), rules)
+  claim result.0.repairs.are_of(ledger.wagons(), rules.same_day)
 
   // The harm: whatever the options, the fit is given no wear that a repair could explain.
   claim every wear: Wear {
@@ -101,9 +102,11 @@ pub fn of_fleet(ledger: Ledger, rules: Rules) -> (Evidence, List<Text>) {
   sums = ledger.map_shards(shard => (Evidence.in_shard(shard, rules), shard.strays()))
   spec shards = ledger.shards()
   prove every i, shard in shards { sums[i].0.accounts_for(shard.wagons(), rules) }
+  prove every i, shard in shards { sums[i].0.repairs.are_of(shard.wagons(), rules.same_day) }
   var all = Evidence.empty(), strays = List<Text>()
   for at, (found, ids) in take sums {
     invariant all.accounts_for(shards[..at].flat_map(shard => shard.wagons()), rules)
+    invariant all.repairs.are_of(shards[..at].flat_map(shard => shard.wagons()), rules.same_day)
 
     prove shards[..at + 1].flat_map(shard => shard.wagons())
       == shards[..at].flat_map(shard => shard.wagons()) + shards[at].wagons()
@@ -137,6 +140,7 @@ proof fn used_wear_was_seen(wagons: [Wagon], wear: Wear, rules: Rules) {
 
 fn Evidence.in_shard(shard: Shard, rules: Rules) -> Evidence {
   claim result.accounts_for(shard.wagons(), rules)
+  claim result.repairs.are_of(shard.wagons(), rules.same_day)
 
   var tally = Tally.with_room(shard.inspection_count()), counts = RepairCounts.empty()
   shard.each_wagon((wagon, inspections, repairs) => {
@@ -146,7 +150,10 @@ fn Evidence.in_shard(shard: Shard, rules: Rules) -> Evidence {
         == shard.wagons()[..wagon].sum(done => times_given(verdict, done, rules))
     }
 
+    invariant counts.are_of(shard.wagons()[..wagon], rules.same_day)
+
     spec own = shard.wagons()[wagon]
+    prove shard.wagons()[..wagon + 1] == shard.wagons()[..wagon] + [own]
     prove own.inspections == facts.inspections_said(inspections)
     proof pairs.order_of_repairs_is_ignored(own.inspections, repairs.by_day, own.repairs, rules)
     tally.add_pairs(inspections, repairs, rules)
@@ -168,6 +175,8 @@ fn Evidence.add(edit self, take other: Evidence) {
   claim every verdict: Verdict {
     @count_of(verdict) == (old self).count_of(verdict) + (old other).count_of(verdict)
   }
+
+  claim @repairs.is_sum_of(old @repairs, (old other).repairs)
 
   for reason, count in other.excluded { @excluded[reason] += count }
   @moves += other.moves

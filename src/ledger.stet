@@ -48,6 +48,7 @@ pub spec fn Ledger.is_listed_by(self, wagons: [Wagon]) -> Bool {
 
 // Some of the wagons that are in any of the files, with all of their rows.
 pub type Shard { roster: Roster, inspections: Gathered, repairs: Gathered, leases: Gathered }
+  claim every wagon in @wagons() { records.are_in_order(wagon.inspections) }
 
 pub spec fn Shard.wagons(self) -> [Wagon] {
   range_list(0, @roster.names.size).map(wagon => Wagon {
