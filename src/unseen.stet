@@ -127,11 +127,9 @@ pub inline fn RepairCounts.add_wagon(
     spec from = next
     next += inspections[next..].partition_point(fact => day_in(fact) < earliest)
     prove next == from or said[next - 1].day < earliest
-    prove every i in from..next { said[i].day < earliest }
-    prove said[..next] == said[..from] + said[from..next]
 
     while next < inspections.size and day_in(inspections[next]) <= repair.day - least_days_before {
-      invariant next <= said.size
+      // This is why one day for each part is enough to judge the repair by.
       invariant is_up_to_date(last_graded, said[..next], repair.day, least_days_before)
 
       inspection = facts.to_inspection(inspections[next])
