@@ -9,9 +9,13 @@ None.
 3. Transition chances are never negative, and those from one state sum to one, within 1e-9.
 4. A policy that exceeds the workshop's capacity in any month is never recommended.
 5. If any policy fits the workshop, the cheapest one that fits is recommended.
-6. No leased wagon drops out of a forecast before its lease ends.
+6. Called home or not, no leased wagon drops out of a forecast before its lease ends, or is counted
+   twice.
 7. `fit` warns of a part just when more than one in twenty of its counted repairs were unseen, with
    the right counts, whatever the order of the rows.
+8. The calls that `calls` lists never overload the workshop: given them, `forecast` shows every month
+   as fitting.
+9. `calls` calls no wagon twice, outside its lease, or for no saving.
 
 ## Other rules
 Records
@@ -62,3 +66,16 @@ Forecasting
   for a float's error, and isn't rounded up. Spare hours don't carry over.
 - Of two policies that cost the same, the one that overhauls later is preferred: wheels first, then
   brakes, then bodies.
+
+Calls home
+- A call makes one wagon certain to come home in one month, after that month's wear, in place of the
+  usual share. In its other months it comes home as usual.
+- A call's cost goes in its month's overhauls, even if nothing is overhauled. It only counts as a
+  visit so far as something is.
+- A saving is worked out from unrounded costs, and rounded to the cent once. So a list's savings may
+  add up to a few cents more or less than the difference between the two forecasts.
+- A call that doesn't fit when its turn comes isn't tried again, even if a later one makes room.
+- `calls` marks an id that a spreadsheet would run, such as =A, with a ', as `pairs` does. A list of
+  calls is read with those marks taken off, unless only the marked id is on lease.
+- If a month is so close to its capacity that a float's error decides whether it fits, rule 8 comes
+  first, and a call may be left out.
