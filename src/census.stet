@@ -2,7 +2,7 @@
 import time { Date, YearMonth }
 import ./batch { Fact }
 import ./condition { Condition, Grade, Part, Scale }
-import ./facts { day_in }
+import ./facts { Lease, day_in }
 import ./ledger { Ledger, Shard, Wagon }
 import ./pairs { Rules, SameDay }
 import ./records { Inspection, Repairs }
@@ -122,7 +122,7 @@ fn Census.of(shard: Shard, start: YearMonth, scale: Scale, rules: Rules) -> Cens
 
     prove own.leases.size > 0 or (months_on_lease(own, start) == 0 and not is_unknown(own, start))
     lease = shard.lease(wagon) else return
-    months = u32(max(start.months_until(Date.from_day_number(lease.end).year_month()) + 1, 0))
+    months = months_left(lease, start)
     prove months == months_on_lease(own, start)
     prove is_unknown(own, start)
       == (months > 0 and not has_full_inspection(own.inspections, start_day))
@@ -140,6 +140,36 @@ fn Census.of(shard: Shard, start: YearMonth, scale: Scale, rules: Rules) -> Cens
 
   census.sightings.sort_by_int(sighting => sighting.months)
   census
+}
+
+inline fn months_left(lease: Lease, start: YearMonth) -> u32 {
+  u32(max(start.months_until(Date.from_day_number(lease.end).year_month()) + 1, 0))
+}
+
+// A wagon on lease, for the commands that have to tell one from another.
+pub data Named { id: Text, months: u32, trail: Trail }
+
+// The wagons on lease, in order of their ids. Each has to have had a full inspection.
+pub fn by_name(ledger: Ledger, start: YearMonth, same_day: SameDay) -> List<Named> {
+  var shards = ledger.map_shards(shard => named_in(shard, start, same_day)), all = List<Named>()
+  for some_wagons in take shards { all.append(some_wagons) }
+  all.sort_by(wagon => wagon.id[..])
+  all
+}
+
+fn named_in(shard: Shard, start: YearMonth, same_day: SameDay) -> List<Named> {
+  start_day = start.first_day().day_number()
+  var named = List<Named>()
+  shard.each_wagon((wagon, inspections, repairs) => {
+    lease = shard.lease(wagon) else return
+    months = months_left(lease, start)
+    if months == 0 { return }
+    known = trail(inspections, repairs, start_day, same_day)
+      else panic("a fleet is refused if a leased wagon has had no full inspection")
+    named.push(Named { id: shard.id(wagon), months, trail: known })
+  })
+
+  named
 }
 
 // Most wagons' trails would have just one day. This returns that day and the condition at its end.

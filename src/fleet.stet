@@ -3,7 +3,7 @@ part proofs/cohorts
 
 import parallel
 import time { YearMonth }
-import ./census { Census, Sighting, Trail, Trailed }
+import ./census { Census, Named, Sighting, Trail, Trailed }
 import ./chances
 import ./condition { Condition, Scale, State }
 import ./drift { Drift, Powers }
@@ -398,4 +398,45 @@ fn follow(trail: Trail, scale: Scale, edit daily: Exponential) -> Spread {
   }
 
   wagon
+}
+
+// One wagon on lease, and its chances at the start of the forecast.
+pub data Leased { id: Text, months: Int, spread: Spread } where chances.are_chances(spread.wagons)
+
+// Follows each wagon by itself. That takes far more time and memory than the cohorts do.
+pub fn one_by_one(start_day: Int, wagons: [Named], rates: Rates) -> List<Leased> {
+  drift = Drift.new(rates)
+  var recent = parallel.map(wagons, wagon => follow_by_series(wagon.trail, start_day, drift))
+  var all = List<Leased>(), daily: Exponential? = none
+  for i, by_series in take recent {
+    Named { id, months, trail } = wagons[i]
+    if take by_series is some(spread) {
+      all.push(Leased { id, months, spread })
+    } else {
+      var matrices = daily.take() else Exponential.new(rates, 1.0 / days_per_year)
+      spread = spread_on(start_day, [trail], rates.scale, edit matrices)
+      all.push(Leased { id, months, spread })
+      daily = matrices
+    }
+  }
+
+  all
+}
+
+// One wagon's chances on `end_day`, or none if a series can't reach that far.
+fn follow_by_series(trail: Trail, end_day: Int, drift: Drift) -> Spread? {
+  var wagon = Spread.one_wagon(drift.scale, 0), day = trail[0].day, powers = Powers.empty()
+  if not drift.spans(end_day - day) { return none }
+  for fact in trail {
+    if fact.day > day {
+      drift.restart(edit powers, wagon)
+      wagon = drift.after(edit powers, fact.day - day)
+      day = fact.day
+    }
+
+    wagon.set_grade(fact.part, fact.grade)
+  }
+
+  drift.restart(edit powers, wagon)
+  drift.after(edit powers, end_day - day)
 }

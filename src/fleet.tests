@@ -11,6 +11,14 @@ import ./samples { random_rates }
 const scale = Scale { worst: 3 }
 const january = YearMonth { year: 2027, month: 1 }
 
+fn ledger_of(leases: Str, inspections: Str, repairs: Str) -> Ledger {
+  Ledger {
+    inspections: records.pack("wagon,date,wheels,brakes,body\n" + inspections, :inspections, scale),
+    repairs: records.pack("wagon,date,part\n" + repairs, :repairs, scale),
+    leases: records.pack("wagon,lease_end\n" + leases, :leases, scale),
+  }
+}
+
 fn fleet(
   leases: Str,
   inspections: Str,
@@ -18,14 +26,8 @@ fn fleet(
   rates: Rates,
   same_day: SameDay = :unknown,
 ) -> Fleet {
-  ledger = Ledger {
-    inspections: records.pack("wagon,date,wheels,brakes,body\n" + inspections, :inspections, scale),
-    repairs: records.pack("wagon,date,part\n" + repairs, :repairs, scale),
-    leases: records.pack("wagon,lease_end\n" + leases, :leases, scale),
-  }
-
   rules = Rules { same_day, max_gap: 1000 }
-  shards = census.of_fleet(ledger, january, scale, rules)
+  shards = census.of_fleet(ledger_of(leases, inspections, repairs), january, scale, rules)
   at_start(january.first_day().day_number(), shards, rates)
 }
 
@@ -120,7 +122,7 @@ test "the mean gap leaves out repeats, gaps that are too long, and the forecast'
 
 // Records fall on a few days around the start. At the faster rates, some or all of them are too
 // distant for a series.
-test "the cohorts agree with following every wagon's trail through whole matrices" (
+test "cohorts and single wagons agree with following every trail through whole matrices" (
   seed: u32,
   same_day: SameDay,
 ) {
@@ -147,11 +149,18 @@ test "the cohorts agree with following every wagon's trail through whole matrice
     records.read_inspections("wagon,date,wheels,brakes,body\n" + inspections, scale),
     records.read_repairs("wagon,date,part\n" + repairs),
   )
+  named = census.by_name(ledger_of(leases, inspections, repairs), january, same_day)
+  leased = one_by_one(start_day, named, rates)
+  expect leased.size == 8
   for wagon, history in histories {
     packed = history.inspections.map(seen => facts.of_inspection(seen))
     trail = census.trail(packed, history.repairs, start_day, same_day)
       else panic("each has a full inspection")
-    plain[wagon % 2].add(spread_on(start_day, [trail], scale, edit daily))
+    alone = spread_on(start_day, [trail], scale, edit daily)
+    plain[wagon % 2].add(alone)
+    for state, chance in alone.wagons {
+      expect leased[wagon].spread.wagons[state].is_near(chance, 1e-11)
+    }
   }
 
   cohorts = fleet(leases, inspections, repairs, rates, same_day).cohorts
@@ -159,4 +168,11 @@ test "the cohorts agree with following every wagon's trail through whole matrice
   for i, cohort in cohorts {
     for state, count in plain[i].wagons { expect cohort.spread.wagons[state].is_near(count, 1e-11) }
   }
+}
+
+test "the wagons on lease are named in the order that pairs lists them" {
+  leases = "W9,2027-01-01\ngone,2026-12-31\né,2028-01-31\nW10,2027-02-28\na,2027-03-01"
+  inspections = ["a", "W9", "unleased", "é", "W10"].map(id => "{id},2026-01-01,1,1,1").join("\n")
+  named = census.by_name(ledger_of(leases, inspections, ""), january, :unknown)
+  expect named.map(wagon => "{wagon.id} {wagon.months}") == ["W10 2", "W9 1", "a 3", "é 13"]
 }
