@@ -5,12 +5,13 @@
 //
 // The work runs backward from the amounts and not forward from the wagons: it finds what a wagon
 // that starts in each state adds to each later month. That serves every cohort at once.
-part proofs/bills
+part called, proofs/bills
 
+import parallel
 import time { YearMonth }
 import ./chances
 import ./condition { Condition, Part, Scale }
-import ./fleet { Cohort, on_lease_in }
+import ./fleet { Cohort, Leased, on_lease_in }
 import ./lanes { Lanes, add, column, lane_count, mul, mul_add, splat, zeros }
 import ./monthly { MonthlyWear }
 import ./prices { Amount, Prices }
@@ -154,14 +155,9 @@ pub fn Forecaster.months(self, policy: Policy) -> List<Month> {
         and months[j].wagons == on_lease_in(j, @cohorts)
     }
 
-    total = month.on_lease
-    months.push(Month {
-      month: @start.plus_months(i) else panic("a lease ends in this month or later"),
-      wagons: month.wagon_count,
-      visits: total[Int(Measure.visits)],
-      overhauls: [total[Int(Measure.wheels)], total[Int(Measure.brakes)], total[Int(Measure.body)]],
-      bill: month.bill(1),
-    })
+    months.push(
+      month.figures(@start.plus_months(i) else panic("a lease ends in this month or later"))
+    )
   }
 
   months
@@ -196,6 +192,21 @@ fn side_by_side(first: [Lanes], take both: List<Lanes>) -> List<Lanes> {
 
 // A month's amounts, summed over the wagons on lease, and over those that are handed back after it.
 data Totals { wagon_count: Int, on_lease: Lanes, leaving: Lanes }
+
+// One policy's figures, from all of the lanes.
+fn Totals.figures(self, month: YearMonth) -> Month {
+  Month {
+    month,
+    wagons: @wagon_count,
+    visits: @on_lease[Int(Measure.visits)],
+    overhauls: overhauls_in(@on_lease),
+    bill: @bill(1),
+  }
+}
+
+fn overhauls_in(amounts: Lanes) -> [F64; 3] {
+  [amounts[Int(Measure.wheels)], amounts[Int(Measure.brakes)], amounts[Int(Measure.body)]]
+}
 
 // The bill that's in the first half of the lanes, or the second.
 fn Totals.bill(self, side: Int) -> Bill {
@@ -312,13 +323,18 @@ fn Forecaster.overhauled_states(self, policy: Policy) -> List<u16> {
 }
 
 // What a wagon adds to a month, by the state that the month's wear leaves it in.
-simd fn Forecaster.amounts_after_wear(self, policy: Policy) -> List<Lanes> {
-  var visit = zeros, amounts = List<Lanes>()
-  visit[Int(Measure.visits)] = @share_home
-  visit[Int(Measure.hours)] = @share_home * @workshop.visit_hours
-  visit[Int(Measure.overhaul_cost)] = @share_home * @workshop.visit_cost
+fn Forecaster.amounts_after_wear(self, policy: Policy) -> List<Lanes> {
+  @amounts_with_share(policy, @share_home)
+}
 
-  by_part = Part.all.map(part => @part_amounts(part, policy))
+// The same, if it has this chance of coming home.
+simd fn Forecaster.amounts_with_share(self, policy: Policy, share_home: F64) -> List<Lanes> {
+  var visit = zeros, amounts = List<Lanes>()
+  visit[Int(Measure.visits)] = share_home
+  visit[Int(Measure.hours)] = share_home * @workshop.visit_hours
+  visit[Int(Measure.overhaul_cost)] = share_home * @workshop.visit_cost
+
+  by_part = Part.all.map(part => @part_amounts(part, policy, share_home))
   amounts.reserve(@scale.state_count())
   for wheels, for_wheels in by_part[0] {
     for brakes, for_brakes in by_part[1] {
@@ -335,21 +351,22 @@ simd fn Forecaster.amounts_after_wear(self, policy: Policy) -> List<Lanes> {
 }
 
 // What one part adds, from its best grade to its worst.
-fn Forecaster.part_amounts(self, part: Part, policy: Policy) -> List<Lanes> {
+fn Forecaster.part_amounts(self, part: Part, policy: Policy, share_home: F64) -> List<Lanes> {
   as_new = @prices.of(part, 1)
   List.filled_by(@scale.worst, i => {
     price = @prices.of(part, i + 1)
     is_overhauled = price.grade >= policy.grade(part)
     var amounts = zeros
     if is_overhauled {
-      amounts[Int(part)] = @share_home
-      amounts[Int(Measure.hours)] = @share_home * price.overhaul_hours
-      amounts[Int(Measure.overhaul_cost)] = @share_home * price.overhaul_cost
+      amounts[Int(part)] = share_home
+      amounts[Int(Measure.hours)] = share_home * price.overhaul_hours
+      amounts[Int(Measure.overhaul_cost)] = share_home * price.overhaul_cost
     }
 
     if_home = if is_overhauled { as_new.handback_cost } else { price.handback_cost }
     amounts[Int(Measure.running_cost)] = price.monthly_cost
-    amounts[Int(Measure.handback_cost)] = @mix(if_home, price.handback_cost)
+    amounts[Int(Measure.handback_cost)] =
+      share_home * if_home + (1.0 - share_home) * price.handback_cost
     amounts
   })
 }
@@ -394,8 +411,4 @@ simd fn Forecaster.before_returns(
 
     amounts = add(mul(home, if_home), mul(away, after[state]))
   }
-}
-
-fn Forecaster.mix(self, if_home: F64, if_away: F64) -> F64 {
-  @share_home * if_home + (1.0 - @share_home) * if_away
 }

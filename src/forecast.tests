@@ -29,21 +29,27 @@ data PlainMonth {
   handback_cost: F64 = 0.0,
 }
 
-// Follows each cohort forward by itself, and adds up what happens to it.
+// Follows each cohort forward by itself, and adds up what happens to it. If a cohort has a month in
+// `calls`, all of it comes home then.
 fn plain_months(
   rates: Rates,
   cohorts: [Cohort],
   policy: Policy,
   workshop: Workshop,
+  calls: [Size?] = [],
+  call_cost: F64 = 0.0,
 ) -> List<PlainMonth> {
   var exponential = Exponential.new(rates, 1.0 / 12.0), months = List<PlainMonth>()
   wear = exponential.over(1)
   prices = sample_prices()
-  share = min(30.4375 / workshop.days_between_returns, 1.0)
-  for group in cohorts {
+  usual_share = min(30.4375 / workshop.days_between_returns, 1.0)
+  for i, group in cohorts {
     var counts = copy group.spread.wagons
     months.grow_to(group.months, PlainMonth {})
-    for edit month in months[..group.months] {
+    for at, edit month in months[..group.months] {
+      is_called = i < calls.size and calls[i] == at
+      share = if is_called { 1.0 } else { usual_share }
+      if is_called { month.overhaul_cost += call_cost }
       month.wagons += group.wagon_count
       var next = List.filled(27, 0.0)
       for state, condition in scale.conditions() {
@@ -95,7 +101,12 @@ test "the forecast agrees with following each cohort forward" (seed: u32) {
   workshop = Workshop { days_between_returns, visit_cost: 250.0, visit_hours: 1.5 }
   months = Forecaster.new(rates, november, cohorts, sample_prices(), workshop).months(policy)
   expect months.size == last_month
-  for i, plain in plain_months(rates, cohorts, policy, workshop) {
+  expect_near(months, plain_months(rates, cohorts, policy, workshop))
+}
+
+fn expect_near(months: [Month], plains: [PlainMonth]) {
+  expect months.size == plains.size
+  for i, plain in plains {
     month = months[i]
     expect month.month == november.plus_months(i) and month.wagons == plain.wagons
     expect month.visits.is_near(plain.visits, 1e-8)
@@ -140,3 +151,85 @@ test "if half of the wagons come home each month, a backlog halves each month" {
 }
 
 expect without_wear(each(1e15, 1e308)) fails TooLarge {}
+
+// A few wagons, each of which is in one of two conditions, and how they're run.
+data Sample { rates: Rates, wagons: List<Leased>, policy: Policy, workshop: Workshop }
+
+fn random_sample(edit rng: random.Rng) -> Sample {
+  wagons = List.filled_by(1 + rng.below(8), i => {
+    var chances = List.filled(27, 0.0)
+    for chance in [0.25, 0.75] { chances[rng.below(27)] += chance }
+    Leased { id: "W{i}", months: 1 + rng.below(7), spread: Spread.of(scale, chances) }
+  })
+
+  Sample {
+    rates: random_rates(3, [0.0, 3.0, 3.0, 900.0][rng.below(4)], rng.below(1000)),
+    wagons,
+    policy: Condition {
+      wheels: 2 + rng.below(2),
+      brakes: 2 + rng.below(2),
+      body: 2 + rng.below(2),
+    },
+    workshop: Workshop {
+      days_between_returns: 1.0 + 200.0 * rng.float(),
+      visit_cost: 250.0,
+      visit_hours: 1.5,
+    },
+  }
+}
+
+fn Sample.forecaster(self) -> Forecaster {
+  var cohorts = List<Cohort>()
+  for alike in @wagons.sorted_by(wagon => wagon.months).chunks_by(wagon => wagon.months) {
+    var spread = Spread.empty(scale)
+    for wagon in alike { spread.add(wagon.spread) }
+    cohorts.push(Cohort { months: alike[0].months, wagon_count: alike.size, spread })
+  }
+
+  Forecaster.new(@rates, november, cohorts, sample_prices(), @workshop)
+}
+
+fn Sample.plain_months(self, calls: [Size?], call_cost: F64) -> List<PlainMonth> {
+  alone =
+    @wagons.map(wagon => Cohort { months: wagon.months, wagon_count: 1, spread: wagon.spread })
+  plain_months(@rates, alone, @policy, @workshop, calls, call_cost)
+}
+
+test "a forecast with calls agrees with following each wagon forward" (seed: u32) {
+  var rng = random.new(seed), calls = List<Size?>()
+  sample = random_sample(edit rng)
+  for wagon in sample.wagons {
+    calls.push(if rng.chance(0.6) { rng.below(wagon.months) } else { none })
+  }
+
+  months = sample.forecaster().months_with(sample.policy, sample.wagons, calls, 75.0)
+  expect_near(months, sample.plain_months(calls, 75.0))
+}
+
+test "a month that no call reaches has exactly its usual figures" (seed: u32) {
+  var rng = random.new(seed)
+  sample = random_sample(edit rng)
+  var calls = List<Size?>.filled(sample.wagons.size, none)
+  forecaster = sample.forecaster()
+  usual = forecaster.months(sample.policy)
+  expect forecaster.months_with(sample.policy, sample.wagons, calls, 75.0) == usual
+
+  last = sample.wagons[0].months - 1
+  calls[0] = last
+  for i, month in forecaster.months_with(sample.policy, sample.wagons, calls, 75.0) {
+    expect (month == usual[i]) == (i != last)
+  }
+}
+
+test "after a call, work that's ruled out takes no hours, and work that's possible takes some" {
+  (rate, later_hours) = each((0.0, 0), (1e-9, 1))
+  sample = Sample {
+    rates: Rates.new(scale, (_, _) => rate),
+    wagons: [Leased { id: "A", months: 3, spread: Spread.one_wagon(scale, 18) }],
+    policy: Condition { wheels: 3, brakes: 3, body: 3 },
+    workshop: Workshop { days_between_returns: 110.0, visit_cost: 0.0, visit_hours: 0.0 },
+  }
+
+  months = sample.forecaster().months_with(sample.policy, sample.wagons, [0], 0.0)
+  expect months.map(month => month.bill.hours.units) == [1400, later_hours, later_hours]
+}
