@@ -6,6 +6,7 @@ import system
 import time { YearMonth }
 import ./advice { Advice }
 import ./batch { Batch }
+import ./call_list
 import ./capacity { Capacity }
 import ./census { Census }
 import ./condition { Condition, Scale, WorstGrade }
@@ -14,8 +15,8 @@ import ./exponential { Exponential }
 import ./exposure { TooUnlikely }
 import ./facts { Kind }
 import ./fit { NoWear }
-import ./fleet
-import ./forecast { Forecaster, Policy, TooLarge, Workshop }
+import ./fleet { Leased }
+import ./forecast { Forecaster, Month, Policy, TooLarge, Workshop }
 import ./input { InputError }
 import ./ledger { Ledger }
 import ./pairs { Days, Rules, SameDay }
@@ -27,10 +28,11 @@ import ./report
 
 // Learns how freight wagons wear, and forecasts their repairs.
 type Command =
-  | fit(FitOptions)  // print the rates of wear, with a summary on standard error
-  | pairs(FitOptions)  // print which pairs of inspections are used, and why others aren't
+  | fit(FitOptions)          // print the rates of wear, with a summary on standard error
+  | pairs(FitOptions)        // print which pairs of inspections are used, and why others aren't
   | chances(ChancesOptions)  // print the chance of each condition after some days
-  | forecast(policy: Policy, PlanOptions)  // forecast each month under a policy, such as 4/4/5
+  // forecast each month under a policy, such as 4/4/5
+  | forecast(policy: Policy, PlanOptions, ForecastOptions)
   | compare(PlanOptions)  // compare all policies, and recommend one
 
 const default_max_gap = 3650
@@ -65,7 +67,13 @@ data PlanOptions {
   max_gap: Days = default_max_gap,  // leave longer gaps out of the mean days between returns
 }
 
+data ForecastOptions {
+  calls: cli.File?,         // CSV with wagon, month: the wagons to call home
+  call_cost: Amount = 0.0,  // the cost of each of those calls
+}
+
 Command is cli.Cli
+ForecastOptions is cli.Cli
 FitOptions is cli.Cli { same_day as "--same-day" }
 PlanOptions is cli.Cli { from as "--from MONTH", same_day as "--same-day" }
 ChancesOptions is cli.Cli { start as "--start GRADES" }
@@ -167,13 +175,28 @@ fn take_census(take ledger: Ledger, options: PlanOptions, scale: Scale) -> List<
   shards
 }
 
-fn load_plan(options: PlanOptions) -> Plan {
+data Inputs { rates: Rates, prices: Prices, ledger: Ledger }
+
+fn load_inputs(options: PlanOptions) -> Inputs {
   rates = load(options.rates, text => Rates.from_csv(text))
   prices = load(options.prices, text => Prices.from_csv(text, rates.scale))
   leases = load_rows(options.leases, :leases, rates.scale)
   inspections = load_rows(options.inspections, :inspections, rates.scale)
   repairs = load_rows(options.repairs, :repairs, rates.scale)
-  plan_for(Ledger { inspections, repairs, leases }, rates, prices, options)
+  Inputs { rates, prices, ledger: Ledger { inspections, repairs, leases } }
+}
+
+fn load_plan(options: PlanOptions) -> Plan {
+  Inputs { rates, prices, ledger } = load_inputs(options)
+  plan_for(ledger, rates, prices, options)
+}
+
+// Calls need each wagon by itself too, in order of their ids.
+fn load_plan_and_wagons(options: PlanOptions) -> (Plan, List<Leased>) {
+  Inputs { rates, prices, ledger } = load_inputs(options)
+  plan = plan_for(ledger, rates, prices, options)
+  named = census.by_name(ledger, options.from, options.same_day)
+  (plan, fleet.one_by_one(options.from.first_day().day_number(), named, rates))
 }
 
 fn plan_for(take ledger: Ledger, rates: Rates, take prices: Prices, options: PlanOptions) -> Plan {
@@ -215,12 +238,23 @@ fn plan_for(take ledger: Ledger, rates: Rates, take prices: Prices, options: Pla
   }
 }
 
-fn run_forecast(policy: Policy, options: PlanOptions) {
-  plan = load_plan(options)
-  check_grades(policy, plan.forecaster.scale)
-  months = plan.forecaster.months(policy)
+fn run_forecast(policy: Policy, options: PlanOptions, more: ForecastOptions) {
+  if more.calls is some(file) {
+    (plan, wagons) = load_plan_and_wagons(options)
+    check_grades(policy, plan.forecaster.scale)
+    listed = load(file, text => call_list.read(text, wagons, plan.forecaster.start))
+    months = plan.forecaster.months_with(policy, wagons, listed, more.call_cost)
+    print_forecast(plan, policy, months, listed.count(month => month is not none))
+  } else {
+    plan = load_plan(options)
+    check_grades(policy, plan.forecaster.scale)
+    print_forecast(plan, policy, plan.forecaster.months(policy), none)
+  }
+}
+
+fn print_forecast(plan: Plan, policy: Policy, months: [Month], call_count: Int?) {
   outcome = advice.outcome(policy, months.map(month => month.bill))
-  print(plan.premises + report.forecast_table(months, outcome, plan.capacity.by_month))
+  print(plan.premises + report.forecast_table(months, outcome, plan.capacity.by_month, call_count))
 }
 
 fn run_compare(options: PlanOptions) {
@@ -237,7 +271,7 @@ fn run(command: Command) {
     :fit(options) => run_fit(options)
     :pairs(options) => run_pairs(options)
     :chances(options) => run_chances(options)
-    :forecast(policy, options) => run_forecast(policy, options)
+    :forecast(policy, options, more) => run_forecast(policy, options, more)
     :compare(options) => run_compare(options)
   }
 }

@@ -646,6 +646,158 @@ test "work that's certain is billed at just its hours, however the other parts w
   })
 }
 
+const call_prices = """
+  part,grade,overhaul_cost,overhaul_hours,monthly_cost,handback_cost
+  wheels,1,0,0,0,0
+  wheels,2,900,6,40,500
+  wheels,3,2100,9,400,3000
+  brakes,1,0,0,0,0
+  brakes,2,450,4,20,200
+  brakes,3,800,6,300,1200
+  body,1,0,0,0,0
+  body,2,2500,24,0,600
+  body,3,5000,42,90,4500
+  """
+
+const call_options = "3/3/3 {plan_files} --visit-cost 300 --visit-hours 2"
+
+// Nothing wears in this fleet, and nothing has been repaired.
+fn write_still_fleet(inspections: Str, leases: Str, capacity: Str) {
+  write_file("rates.csv", Rates.new(Scale { worst: 3 }, (_, _) => 0.0).to_csv())
+  write_file("prices.csv", call_prices)
+  write_file("inspections.csv", "wagon,date,wheels,brakes,body\n{inspections}")
+  write_file("repairs.csv", "wagon,date,part\n")
+  write_file("leases.csv", "wagon,lease_end\n{leases}")
+  write_file("capacity.csv", "month,hours\n{capacity}")
+}
+
+// Worn brakes double the wear on the wheels. F's lease has ended, and D and G have later records.
+fn write_seven_wagons(capacity: Str) {
+  inspections = """
+    A,2026-10-01,3,2,1
+    B,2026-11-15,2,3,1
+    C,2026-12-20,1,1,1
+    D,2026-09-01,3,3,1
+    E,2026-12-01,1,1,3
+    F,2026-08-01,3,3,3
+    G,2026-06-01,1,1,1
+    G,2026-12-10,,3,
+    """
+  leases = "A,2027-06-30\nB,2027-05-01\nC,2027-06-15\nD,2027-06-30\nE,2027-01-31\n"
+    + "F,2026-12-31\nG,2027-04-30"
+  write_still_fleet(inspections, leases, capacity)
+  write_file("repairs.csv", "wagon,date,part\nD,2026-11-01,wheels\nD,2026-11-01,brakes")
+  rates = Rates.new(Scale { worst: 3 }, (condition, part) => {
+    if part == :wheels and condition.brakes == 3 { 1.2 } else { [0.6, 0.8, 0.25][Int(part)] }
+  })
+
+  write_file("rates.csv", rates.to_csv())
+}
+
+const seven_premises = "On lease in 2027-01: 6 wagons, coming home every 120 days on average.\n"
+  + "Left out: 1 wagon not on lease.\n"
+
+const three_calls = """
+  wagon,month,wheels,brakes,body,hours,saving
+  A,2027-01,1.00,0.24,0.00,12.56,981.29
+  B,2027-02,0.23,0.75,0.00,8.19,629.61
+  G,2027-03,0.10,0.56,0.01,5.90,193.45
+
+  """
+
+fn forecast_with(list: Str, options: Str) -> CommandResult {
+  write_file("calls.csv", list)
+  run_command("forecast {call_options} --calls calls.csv {options}")
+}
+
+test "forecast allows for a printed list of calls in every figure" with scenarios {
+  with_tool(() => {
+    write_seven_wagons("2027-01,29\n2027-02,14")
+    expect forecast_with(three_calls, "--return-days 120 --call-cost 50") == CommandResult {
+      stdout: seven_premises + """
+        Overhauling wheels from grade 3, brakes from 3 and bodies from 3.
+        Calls home: 3.
+
+        Month    wagons  visits  wheels  brakes  bodies  overhauls  running  handback  hours  capacity  fits
+        2027-01       6     1.8     1.1     0.8     0.3    4767.09  1381.14   3446.00  28.80     29.00  yes
+        2027-02       5     1.0     0.3     1.0     0.0    1697.81   691.95      0.00  10.39     14.00  yes
+        2027-03       5     0.6     0.1     0.6     0.0    1035.73   362.94      0.00   6.54     14.00  yes
+        2027-04       5     0.1     0.0     0.0     0.0     163.53   202.48    364.50   1.01     14.00  yes
+        2027-05       4     0.1     0.0     0.1     0.0     186.44   209.01    639.56   1.15     14.00  yes
+        2027-06       3     0.1     0.0     0.1     0.0     150.87   161.94   1357.34   0.99     14.00  yes
+
+        The expected cost is 16818.33: 8001.47 for overhauls, 3009.46 for running and 5807.40 at handback.
+
+        """,
+    }
+  })
+}
+
+test "a call that's written by hand needn't fit, or overhaul anything" with scenarios {
+  with_tool(() => {
+    write_still_fleet(
+      "A,2026-12-01,3,1,1\nB,2026-12-01,1,3,1\nC,2026-12-01,1,1,1",
+      "A,2027-03-31\nB,2027-03-31\nC,2027-03-31",
+      "2027-01,18\n2027-02,0",
+    )
+    list = "month,wagon\n2027-03,C\n2027-01,B\n2027-01,A\n"
+    expect forecast_with(list, "--return-days 110 --call-cost 75") == CommandResult {
+      stdout: """
+        On lease in 2027-01: 3 wagons, coming home every 110 days on average.
+        Overhauling wheels from grade 3, brakes from 3 and bodies from 3.
+        Calls home: 3.
+
+        Month    wagons  visits  wheels  brakes  bodies  overhauls  running  handback  hours  capacity  fits
+        2027-01       3     2.0     1.0     1.0     0.0    3650.00   700.00      0.00  19.00     18.00  no
+        2027-02       3     0.0     0.0     0.0     0.0       0.00     0.00      0.00   0.00      0.00  yes
+        2027-03       3     0.0     0.0     0.0     0.0      75.00     0.00      0.00   0.00      0.00  yes
+
+        The expected cost is 4425.00: 3725.00 for overhauls, 700.00 for running and 0.00 at handback.
+
+        """,
+    }
+  })
+}
+
+test "a call's cost does nothing with no list, or with an empty one" with scenarios {
+  with_tool(() => {
+    write_seven_wagons("2027-01,29")
+    usual = run_command("forecast {call_options} --return-days 120")
+    expect usual.exit_code == 0 and not usual.stdout.contains("Calls")
+    expect run_command("forecast {call_options} --return-days 120 --call-cost 50") == usual
+    expect forecast_with("wagon,month", "--return-days 120 --call-cost 50").stdout
+      == usual.stdout.replace("bodies from 3.\n", "bodies from 3.\nCalls home: 0.\n")
+    expect run_command("compare {plan_files} --call-cost 50").exit_code == 2
+  })
+}
+
+test "forecast refuses a wagon that's called twice, or outside its lease" with scenarios {
+  with_tool(() => {
+    write_seven_wagons("2027-01,50")
+    write_file(
+      "inspections.csv",
+      "wagon,date,wheels,brakes,body\nWX7,2026-12-01,3,1,1\nWX8,2026-12-01,3,1,1",
+    )
+    write_file("repairs.csv", "wagon,date,part")
+    write_file("leases.csv", "wagon,lease_end\nWX7,2027-02-28\nWX8,2027-06-30\nWX9,2026-12-31")
+    for (row, message) in [
+      ("WX7,2027-03", "WX7 isn't on lease in 2027-03 of this forecast"),
+      ("WX7,2026-12", "WX7 isn't on lease in 2026-12 of this forecast"),
+      ("WX9,2027-01", "WX9 isn't on lease in 2027-01 of this forecast"),
+      ("wx7,2027-01", "wx7 isn't on lease in 2027-01 of this forecast"),
+      (" WX8 ,2027-01", "WX8 has a call already"),
+    ] {
+      expect forecast_with("wagon,month\nWX8,2027-06\n{row}\n", "--return-days 110")
+        == refused(1, "calls.csv: line 3: {message}")
+    }
+
+    expect forecast_with("wagon\nWX8", "--return-days 110")
+      == refused(1, `calls.csv: there's no column "month"`)
+    expect forecast_with("wagon,month\nWX8,2027-01", "--return-days 110 --call-cost 1e300")
+      == refused(1, "the costs or the hours add up to more than can be counted")
+  })
+}
+
 test "a file that's missing or wrong is named" with scenarios {
   with_tool(() => {
     expect run_command("chances --rates x --start 1/1/1 --days 1")

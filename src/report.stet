@@ -156,7 +156,13 @@ fn figures(rows: [List<Text>]) -> Text {
 
 fn header(names: Str) -> List<Text> { names.split('|').map(name => "{name}") }
 
-pub fn forecast_table(months: [Month], outcome: Outcome, capacity: [Hours]) -> Text {
+// `call_count` is none if there's no list of calls.
+pub fn forecast_table(
+  months: [Month],
+  outcome: Outcome,
+  capacity: [Hours],
+  call_count: Int?,
+) -> Text {
   var rows: List<List<Text>> = [
     header(
       "Month|wagons|visits|wheels|brakes|bodies|overhauls|running|handback|hours|capacity|fits"
@@ -177,9 +183,10 @@ pub fn forecast_table(months: [Month], outcome: Outcome, capacity: [Hours]) -> T
     rows.push(row)
   }
 
+  calls_line = if call_count is some(count) { "Calls home: {count}.\n" } else { "" }
   """
     Overhauling {describe(outcome.policy)}.
-
+    {calls_line}
     {figures(rows)}
     The expected cost is {outcome.total_cost}: {outcome.overhaul_cost} for overhauls, {outcome.running_cost} for running and {outcome.handback_cost} at handback.
 

@@ -1,0 +1,30 @@
+// Reads a list of calls, which `calls` printed or a planner wrote.
+import csv
+import time { YearMonth }
+import ./fleet { Leased }
+import ./input
+import ./records { WagonId }
+
+data Row { wagon: WagonId, month: YearMonth }
+
+Row is csv.Csv
+
+// For each wagon, the month in which it's called, where `start` is 0.
+pub fn read(text: Str, wagons: [Leased], start: YearMonth) -> List<Size?> {
+  var positions = Map<Text, Size>(), calls = List<Size?>.filled(wagons.size, none)
+  for position, wagon in wagons { positions[wagon.id] = position }
+  input.each_row<Row>(text, (row, line) => {
+    // A printed id has a mark if a spreadsheet would run it. One that's typed in may not.
+    unmarked = csv.unescape_formula(row.wagon)
+    id = if positions.has(unmarked) { unmarked[..] } else { row.wagon[..] }
+    month = start.months_until(row.month)
+    if positions.get(id) is some(position) and 0 <= month < wagons[position].months {
+      if calls[position] is not none { fail input.invalid_line(line, "{id} has a call already") }
+      calls[position] = month
+    } else {
+      fail input.invalid_line(line, "{id} isn't on lease in {row.month} of this forecast")
+    }
+  })
+
+  calls
+}
