@@ -121,3 +121,67 @@ fn Forecaster.add_stints(
     total.leaving = add(total.leaving, leaving)
   }
 }
+
+// What a call in one month does, by a wagon's state at the forecast's start. The lists of lists
+// have an entry for that month and each later one.
+pub type CallEffect {
+  at_call: List<Lanes>,
+  extra_hours: List<List<F64>>,
+  savings: List<List<F64>>,  // If the lease ends in that month.
+}
+
+// The effect of a call in each of the first months, as far as the forecast goes.
+pub fn Forecaster.call_effects(self, policy: Policy, within: Size) -> List<CallEffect> {
+  usual = @usual_outlook(policy)
+  var outlook = @called_outlook(policy, usual), effects = List<CallEffect>()
+  for month in 0..min(within, usual.size) {
+    if month > 0 { outlook = @postponed(policy, outlook) }
+    effects.push(CallEffect.of(outlook, usual[month..]))
+  }
+
+  effects
+}
+
+fn CallEffect.of(called: [List<Lanes>], usual: [List<Lanes>]) -> CallEffect {
+  var effect = CallEffect { at_call: called[0], extra_hours: [], savings: [] }
+  var saved_so_far = List.filled(called[0].size, 0.0)
+  for month, amounts in called {
+    var extra_hours = List<F64>(), savings = List<F64>()
+    for state, edit saved in saved_so_far {
+      extra = mul_add(splat(-1.0), usual[month][state], amounts[state])
+      saved -= extra[Int(Measure.overhaul_cost)] + extra[Int(Measure.running_cost)]
+      savings.push(saved - extra[Int(Measure.handback_cost)])
+      extra_hours.push(extra[Int(Measure.hours)])
+    }
+
+    effect.extra_hours.push(extra_hours)
+    effect.savings.push(savings)
+  }
+
+  effect
+}
+
+// Before the call's own cost. The wagon's lease ends this many months after the call's.
+pub inline fn CallEffect.saving(self, wagon: Spread, months_later: Size) -> F64 {
+  wagon.total(@savings[months_later])
+}
+
+// It's negative if the call takes work out of that month.
+pub inline fn CallEffect.added_hours(self, wagon: Spread, months_later: Size) -> F64 {
+  wagon.total(@extra_hours[months_later])
+}
+
+// All that a wagon is expected to need in the month of its call.
+pub data Work { overhauls: [F64; 3], hours: Hours }
+
+pub fn CallEffect.work(self, wagon: Spread) -> Work {
+  (total, _) = weigh(@at_call, wagon.wagons, wagon.wagons)
+  Work { overhauls: overhauls_in(total), hours: hours(total[Int(Measure.hours)]) }
+}
+
+// Each month's hours with no calls, before they're rounded up.
+pub fn Forecaster.unrounded_hours(self, policy: Policy) -> List<F64> {
+  overhauled = [@overhauled_states(policy), @overhauled_states(policy)]
+  totals = @totals(@amounts_after_wear(policy), overhauled)
+  totals.map(month => month.on_lease[Int(Measure.hours)])
+}

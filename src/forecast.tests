@@ -233,3 +233,32 @@ test "after a call, work that's ruled out takes no hours, and work that's possib
   months = sample.forecaster().months_with(sample.policy, sample.wagons, [0], 0.0)
   expect months.map(month => month.bill.hours.units) == [1400, later_hours, later_hours]
 }
+
+fn PlainMonth.cost(self) -> F64 { @overhaul_cost + @running_cost + @handback_cost }
+
+test "a call's effect is the difference that it makes to its wagon's forecast" (seed: u32) {
+  var rng = random.new(seed)
+  fleet_sample = random_sample(edit rng)
+  effects = fleet_sample.forecaster().call_effects(fleet_sample.policy, 24)
+  wagon = fleet_sample.wagons[0]
+  month = rng.below(wagon.months)
+  sample = Sample { ..fleet_sample, wagons: [wagon] }
+  (usual, called) = (sample.plain_months([], 0.0), sample.plain_months([month], 0.0))
+
+  saving = usual.sum(one => one.cost()) - called.sum(one => one.cost())
+  expect effects[month].saving(wagon.spread, wagon.months - 1 - month).is_near(saving, 1e-7)
+  for later in month..wagon.months {
+    extra = called[later].hours - usual[later].hours
+    expect effects[month].added_hours(wagon.spread, later - month).is_near(extra, 1e-9)
+  }
+
+  work = effects[month].work(wagon.spread)
+  expect called[month].hours - 1e-7 <= float(work.hours) <= called[month].hours + 0.0100001
+  for part in 0..3 {
+    expect work.overhauls[part].is_near(called[month].overhauls[part], 1e-10)
+  }
+
+  for i, needed in sample.forecaster().unrounded_hours(sample.policy) {
+    expect needed.is_near(usual[i].hours, 1e-9)
+  }
+}
