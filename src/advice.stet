@@ -38,7 +38,7 @@ fn policies(scale: Scale) -> List<Policy> {
   all.filter_map(condition => Policy.of(condition))
 }
 
-fn sum(amounts: [Money]) -> Money {
+pub fn sum(amounts: [Money]) -> Money {
   claim if succeeds { result.units == amounts.sum(amount => amount.units) }
 
   var total: Money = 0

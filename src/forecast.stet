@@ -227,7 +227,10 @@ fn hours(amount: F64) -> Hours {
   Hours.from_float(amount * (1.0 - float_error), :up) else fail TooLarge {}
 }
 
-fn money(amount: F64) -> Money { Money.from_float(amount, :half_even) else fail TooLarge {} }
+// The most unrounded hours that are rounded to no more than these.
+pub fn most_that_fits(capacity: Hours) -> F64 { F64(capacity.units) / 100.0 / (1.0 - float_error) }
+
+pub fn money(amount: F64) -> Money { Money.from_float(amount, :half_even) else fail TooLarge {} }
 
 // The fleet's total of these amounts in each month. Each half of the lanes has its own overhauls.
 fn Forecaster.totals(

@@ -7,6 +7,7 @@ import time { YearMonth }
 import ./advice { Advice }
 import ./batch { Batch }
 import ./call_list
+import ./calls
 import ./capacity { Capacity }
 import ./census { Census }
 import ./condition { Condition, Scale, WorstGrade }
@@ -34,6 +35,8 @@ type Command =
   // forecast each month under a policy, such as 4/4/5
   | forecast(policy: Policy, PlanOptions, ForecastOptions)
   | compare(PlanOptions)  // compare all policies, and recommend one
+  // list the wagons to call home under a policy, and when
+  | calls(policy: Policy, PlanOptions, CallsOptions)
 
 const default_max_gap = 3650
 
@@ -72,7 +75,15 @@ data ForecastOptions {
   call_cost: Amount = 0.0,  // the cost of each of those calls
 }
 
+type CallMonths = Int where 1 <= it <= 24, "must be from 1 to 24"
+
+data CallsOptions {
+  call_cost: Amount = 0.0,  // the cost of calling a wagon home, even if nothing is overhauled
+  within: CallMonths = 12,  // call wagons in this many months, from the first
+}
+
 Command is cli.Cli
+CallsOptions is cli.Cli
 ForecastOptions is cli.Cli
 FitOptions is cli.Cli { same_day as "--same-day" }
 PlanOptions is cli.Cli { from as "--from MONTH", same_day as "--same-day" }
@@ -266,6 +277,24 @@ fn run_compare(options: PlanOptions) {
   }
 }
 
+fn run_calls(policy: Policy, options: PlanOptions, more: CallsOptions) {
+  (plan, wagons) = load_plan_and_wagons(options)
+  Plan { forecaster, capacity: room, premises } = plan
+  check_grades(policy, forecaster.scale)
+  usual = advice.outcome(policy, forecaster.months(policy).map(month => month.bill))
+  note(premises)
+  if advice.first_overload(usual.hours, room.by_month) is some(over) {
+    message = "{policy} doesn't fit even with no calls: {report.overload(over, usual.hours, room)}"
+    fail Stop { exit: :no_policy_fits, message }
+  }
+
+  effects = forecaster.call_effects(policy, more.within)
+  chosen = calls.choose(forecaster, policy, wagons, effects, more.call_cost, room.by_month)
+  saving = advice.sum(chosen.map(call => call.saving))
+  print(report.calls_csv(chosen, wagons, effects, forecaster.start))
+  note(report.calls_summary(chosen.size, saving))
+}
+
 fn run(command: Command) {
   match command {
     :fit(options) => run_fit(options)
@@ -273,6 +302,7 @@ fn run(command: Command) {
     :chances(options) => run_chances(options)
     :forecast(policy, options, more) => run_forecast(policy, options, more)
     :compare(options) => run_compare(options)
+    :calls(policy, options, more) => run_calls(policy, options, more)
   }
 }
 

@@ -798,6 +798,108 @@ test "forecast refuses a wagon that's called twice, or outside its lease" with s
   })
 }
 
+const calls_header = "wagon,month,wheels,brakes,body,hours,saving\n"
+
+fn expect_calls(options: Str, rows: [Str], summary: Str) {
+  listed = run_command("calls {call_options} {options}")
+  expect listed.exit_code == 0
+  expect listed.stdout == calls_header + rows.map(row => "{row}\n").join("")
+  expect listed.stderr.ends_with("\nCalls home: {summary}.\n")
+}
+
+test "calls gives each wagon its best month if the workshop has the hours" with scenarios {
+  with_tool(() => {
+    write_seven_wagons("2027-01,200")
+    expect run_command("calls {call_options} --return-days 120 --call-cost 50") == CommandResult {
+      stdout: calls_header + """
+        A,2027-01,1.00,0.24,0.00,12.56,981.29
+        B,2027-01,0.22,1.00,0.00,10.08,888.40
+        G,2027-01,0.09,1.00,0.01,9.33,637.84
+
+        """,
+      stderr: seven_premises + "Calls home: 3, saving 2507.53.\n",
+    }
+  })
+}
+
+test "calls puts off the smaller savings if it hasn't, but not past --within" with scenarios {
+  with_tool(() => {
+    write_seven_wagons("2027-01,29\n2027-02,14")
+    rows = three_calls.lines()
+    expect_calls("--return-days 120 --call-cost 50 --within 3", rows[1..4], "3, saving 1804.35")
+    expect_calls("--return-days 120 --call-cost 50 --within 2", rows[1..3], "2, saving 1610.90")
+  })
+}
+
+test "equal savings go to the earlier month, and then to the first id" with scenarios {
+  with_tool(() => {
+    write_still_fleet(
+      "W9,2026-12-01,3,1,1\nW10,2026-12-01,3,1,1\nW2,2026-12-01,3,1,1",
+      "W9,2027-02-28\nW10,2027-02-28\nW2,2027-02-28",
+      "2027-01,18\n2027-02,12",
+    )
+    write_file("prices.csv", call_prices.replace(",40,", ",0,").replace(",400,", ",0,"))
+    rows = ["W10,2027-01,1.00,0.00,0.00,11.00,290.34", "W2,2027-02,0.70,0.00,0.00,7.66,290.34"]
+    expect_calls("--return-days 100", rows, "2, saving 580.68")
+  })
+}
+
+test "a call isn't taken if its wagon would wear out again in a month that's full" with scenarios {
+  with_tool(() => {
+    write_still_fleet("A,2026-12-31,3,1,1", "A,2027-05-31", "2027-01,50\n2027-05,2.13")
+    rates = Rates.new(Scale { worst: 3 }, (_, part) => if part == :wheels { 6.0 } else { 0.0 })
+    write_file("rates.csv", rates.to_csv())
+    write_file("prices.csv", call_prices.replace(",400,", ",2000,"))
+    expect_calls("--return-days 45", ["A,2027-02,0.38,0.00,0.00,4.24,181.82"], "1, saving 181.82")
+  })
+}
+
+test "calls prints no list if the policy doesn't fit without one" with scenarios {
+  with_tool(() => {
+    write_seven_wagons("2027-01,200\n2027-03,5\n2027-04,200")
+    expect run_command("calls {call_options} --return-days 120") == CommandResult {
+      exit_code: 3,
+      stderr: seven_premises
+        + "wagons: 3/3/3 doesn't fit even with no calls: 2027-03 needs 5.45 of 5.00 hours\n",
+    }
+  })
+}
+
+test "calls prints just the header if no call saves a cent" with scenarios {
+  with_tool(() => {
+    write_seven_wagons("2027-01,200")
+    expect_calls("--return-days 30", [], "0, saving 0.00")
+    expect_calls("--return-days 120 --call-cost 1e300", [], "0, saving 0.00")
+
+    // The call saves 600 in fifteen cases out of sixteen, which is 562.50.
+    write_still_fleet("A,2026-12-01,3,1,1", "A,2027-01-31", "2027-01,11")
+    expect_calls("--return-days 487 --call-cost 562.496", [], "0, saving 0.00")
+    row = "A,2027-01,1.00,0.00,0.00,11.00,0.01"
+    expect_calls("--return-days 487 --call-cost 562.494", [row], "1, saving 0.01")
+  })
+}
+
+test "calls refuses what forecast does, and options that are out of range" with scenarios {
+  with_tool(() => {
+    write_plan_files()
+    for options in [
+      "3/2/2 {plan_files}",
+      "2/2/2 {plan_files} --from 2027-03",
+      "2/2/2 {plan_files} --from 2026-12",
+      "2/2/2 {plan_files} --visit-cost 1e300",
+      "2/2/2 {plan_files} --max-gap 5",
+    ] {
+      listed = run_command("calls {options}")
+      expect listed.exit_code == 1 and listed == run_command("forecast {options}")
+    }
+
+    expect run_command("calls 2/2/2 {plan_files} --within 24").exit_code == 0
+    for option in ["--within 0", "--within 25", "--within 1.5", "--call-cost -1", "--calls x"] {
+      expect run_command("calls 2/2/2 {plan_files} {option}").exit_code == 2
+    }
+  })
+}
+
 test "a file that's missing or wrong is named" with scenarios {
   with_tool(() => {
     expect run_command("chances --rates x --start 1/1/1 --days 1")

@@ -4,12 +4,14 @@ import printf
 import time { Date, YearMonth }
 import unicode
 import ./advice { Advice, Outcome }
+import ./calls { Call }
 import ./capacity { Capacity }
 import ./chances { Chances }
 import ./condition { Condition, Part, Scale }
 import ./evidence { Evidence }
 import ./fit { Fit }
-import ./forecast { Hours, Month, Policy }
+import ./fleet { Leased }
+import ./forecast { CallEffect, Hours, Money, Month, Policy }
 import ./pairs { Reason, Rules, Wear }
 import ./records { History }
 import ./unseen { RepairCounts }
@@ -219,11 +221,41 @@ pub fn comparison(advised: Advice) -> Text {
 
 fn fit_with_workshop(hours: [Hours], capacity: Capacity) -> Text {
   over = advice.first_overload(hours, capacity.by_month) else return "yes"
+  "no: {overload(over, hours, capacity)}"
+}
+
+pub fn overload(over: Size, hours: [Hours], capacity: Capacity) -> Text {
   month = capacity.start.plus_months(over) else panic("it's a month of the forecast")
-  "no: {month} needs {hours[over]} of {capacity.by_month[over]} hours"
+  "{month} needs {hours[over]} of {capacity.by_month[over]} hours"
 }
 
 fn recommendation(best: Outcome) -> Text {
   "Recommended: {best.policy}, at an expected cost of {best.total_cost}.\n"
     + "That overhauls {describe(best.policy)}."
+}
+
+// A CSV row for each call.
+pub fn calls_csv(
+  chosen: [Call],
+  wagons: [Leased],
+  effects: [CallEffect],
+  start: YearMonth,
+) -> Text {
+  var out = csv.Writer.for_people(',', line_ending: :lf)
+  out.write_row(header("wagon|month|wheels|brakes|body|hours|saving"))
+  for call in chosen {
+    wagon = wagons[call.wagon]
+    month = start.plus_months(call.month) else panic("it's a month of the forecast")
+    work = effects[call.month].work(wagon.spread)
+    var row: List<Text> = [wagon.id, "{month}"]
+    for chance in work.overhauls { row.push(chance.to_fixed(2)) }
+    row.append(["{work.hours}", "{call.saving}"])
+    out.write_row(row)
+  }
+
+  out.take_text()
+}
+
+pub fn calls_summary(count: Int, saving: Money) -> Text {
+  "Calls home: {count}, saving {saving}.\n"
 }

@@ -1,0 +1,113 @@
+// Chooses which wagons to call home, and when.
+import parallel
+import ./fleet { Leased }
+import ./forecast { CallEffect, Forecaster, Hours, Money, Policy, TooLarge }
+import ./prices { Amount }
+
+// `wagon` is a position among the wagons on lease, and the forecast's first month is 0.
+pub data Call { wagon: Size, month: Size, saving: Money }
+
+// The calls by month, and then in the order that they were taken. `wagons` are in order of their
+// ids, `effects` has the months in which they may be called, and the policy fits with no calls.
+pub fn choose(
+  forecaster: Forecaster,
+  policy: Policy,
+  wagons: [Leased],
+  effects: [CallEffect],
+  call_cost: Amount,
+  capacity: [Hours],
+) -> List<Call> {
+  limits = capacity.map(hours => forecast.most_that_fits(hours))
+  diary = Diary.new(forecaster.unrounded_hours(policy), limits, effects.size)
+  var taken = take_in_turn(worth_making(wagons, effects, call_cost), wagons, effects, diary)
+  taken.sort_by_int(call => call.month)
+  taken
+}
+
+// Every call that saves a cent, from the largest saving. Ties go by month, and then by wagon.
+fn worth_making(wagons: [Leased], effects: [CallEffect], call_cost: Amount) -> List<Call> {
+  var by_month = parallel.filled_by(effects.size, month => {
+    worth_making_in(month, wagons, effects[month], call_cost)
+  })
+
+  var all = List<Call>()
+  for calls in take by_month { all.append(calls) }
+  all.sort_by_int(call => -call.saving.units)
+  all
+}
+
+simd fn worth_making_in(
+  month: Size,
+  wagons: [Leased],
+  effect: CallEffect,
+  call_cost: Amount,
+) -> List<Call> {
+  var calls = List<Call>()
+  for position, wagon in wagons {
+    if month >= wagon.months { continue }
+    unrounded = effect.saving(wagon.spread, wagon.months - 1 - month) - call_cost
+
+    // A loss may be too large to count in cents.
+    if unrounded <= 0.0 { continue }
+    saving = forecast.money(unrounded)
+    if saving > 0 { calls.push(Call { wagon: position, month, saving }) }
+  }
+
+  calls
+}
+
+fn take_in_turn(
+  offers: [Call],
+  wagons: [Leased],
+  effects: [CallEffect],
+  take diary: Diary,
+) -> List<Call> {
+  var taken = List<Call>(), is_called = List.filled(wagons.size, false)
+  for call in offers {
+    if is_called[call.wagon] { continue }
+    if diary.book(wagons[call.wagon], call.month, effects[call.month]) {
+      is_called[call.wagon] = true
+      taken.push(call)
+    }
+  }
+
+  taken
+}
+
+// The workshop's unrounded hours in each month, with the calls so far.
+type Diary {
+  booked: List<F64>,
+  limits: List<F64>,
+  // For each month of a call, the months that have turned such a call down, from the latest to do
+  // so. Trying those first spares most calls that don't fit a pass through their whole lease.
+  full_months: List<List<Size>>,
+  proposed: List<F64>,
+}
+
+fn Diary.new(take booked: List<F64>, take limits: List<F64>, call_months: Size) -> Diary {
+  Diary { proposed: booked, booked, limits, full_months: List.filled(call_months, []) }
+}
+
+// Adds a call in the month `first`, unless that would overload any month.
+simd fn Diary.book(edit self, wagon: Leased, first: Size, effect: CallEffect) -> Bool {
+  edit full_months = @full_months[first]
+  for at in 0..full_months.size {
+    month = full_months[at]
+    if month >= wagon.months { continue }
+    if @booked[month] + effect.added_hours(wagon.spread, month - first) > @limits[month] {
+      full_months.insert(0, full_months.remove(at))
+      return false
+    }
+  }
+
+  for month in first..wagon.months {
+    @proposed[month] = @booked[month] + effect.added_hours(wagon.spread, month - first)
+    if @proposed[month] > @limits[month] {
+      full_months.insert(0, month)
+      return false
+    }
+  }
+
+  @booked[first..wagon.months].copy_from(@proposed[first..wagon.months])
+  true
+}
