@@ -1,0 +1,56 @@
+import random
+import ./forecast { Workshop }
+import ./plain_forecast { PlainMonth, Sample, random_sample }
+
+fn Sample.choose(self, within: Size, call_cost: Amount, capacity: [Hours]) -> List<Call> {
+  forecaster = @forecaster()
+  effects = forecaster.call_effects(@policy, within)
+  choose(forecaster, @policy, @wagons, effects, call_cost, capacity)
+}
+
+fn Sample.months_of(self, chosen: [Call]) -> List<Size?> {
+  List.filled_by(@wagons.size, i => chosen.first_where(call => call.wagon == i)?.month)
+}
+
+fn plain_hours(months: [PlainMonth]) -> List<Hours> {
+  months.map(month => Hours.from_float(month.hours * (1.0 - 1e-10), :up) else panic("it's small"))
+}
+
+// README.md's rule, with a whole plain forecast for every saving and every trial.
+fn Sample.plain_choice(self, within: Size, call_cost: F64, capacity: [Hours]) -> List<Call> {
+  var offers = List<Call>(), taken = List<Call>()
+  for i, wagon in @wagons {
+    alone = Sample { ..self, wagons: [wagon] }
+    without = alone.plain_months([], 0.0).sum(one => one.cost())
+    for month in 0..min(within, wagon.months) {
+      saved = without - alone.plain_months([month], call_cost).sum(one => one.cost())
+      saving = Money.from_float(saved, :half_even) else panic("it's small")
+      if saving >= 0.01 { offers.push(Call { wagon: i, month, saving }) }
+    }
+  }
+
+  for offer in offers.sorted_by(call => (-call.saving.units, call.month, call.wagon)) {
+    if taken.any(call => call.wagon == offer.wagon) { continue }
+    needed = plain_hours(@plain_months(@months_of(taken + [offer]), call_cost))
+    if every month, hours in needed { hours <= capacity[month] } { taken.push(offer) }
+  }
+
+  taken.sorted_by(call => call.month)
+}
+
+// Each wagon has a twin, so every saving is tied. A month may have no hours to spare, or plenty.
+test "the calls are those that a plain forecast of every trial picks" (seed: u32) {
+  set_time_limit(120s)
+  var rng = random.new(seed)
+  drawn = random_sample(edit rng)
+  few = drawn.wagons.first_items(3)
+  sample = Sample { ..drawn, wagons: few + few }
+  var capacity = plain_hours(sample.plain_months([], 0.0))
+  for edit hours in capacity {
+    hours += Hours.units(rng.below([1, 500, 5000, 50_000][rng.below(4)]))
+  }
+
+  (within, call_cost) = (1 + rng.below(5), [0.0, 30.0][rng.below(2)])
+  expect sample.choose(within, call_cost, capacity)
+    == sample.plain_choice(within, call_cost, capacity)
+}
