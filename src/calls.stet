@@ -1,5 +1,6 @@
 // Chooses which wagons to call home, and when.
 import parallel
+import ./advice
 import ./fleet { Leased }
 import ./forecast { CallEffect, Forecaster, Hours, Money, Policy, TooLarge }
 import ./prices { Amount }
@@ -17,11 +18,31 @@ pub fn choose(
   call_cost: Amount,
   capacity: [Hours],
 ) -> List<Call> {
-  limits = capacity.map(hours => forecast.most_that_fits(hours))
-  diary = Diary.new(forecaster.unrounded_hours(policy), limits, effects.size)
-  var taken = take_in_turn(worth_making(wagons, effects, call_cost), wagons, effects, diary)
-  taken.sort_by_int(call => call.month)
-  taken
+  offers = worth_making(wagons, effects, call_cost)
+  usual_hours = forecaster.unrounded_hours(policy)
+  for margin in margins {
+    limits = capacity.map(hours => forecast.most_that_fits(hours) * (1.0 - margin))
+    var taken = take_in_turn(offers, wagons, effects, Diary.new(usual_hours, limits, effects.size))
+    taken.sort_by_int(call => call.month)
+    months = forecaster.months_with(policy, wagons, by_wagon(taken, wagons.size), call_cost)
+    if advice.first_overload(months.map(month => month.bill.hours), capacity) is none {
+      return taken
+    }
+  }
+
+  panic("the forecast of the calls disagrees with their effects")
+}
+
+// A diary adds up the hours in another order than a forecast does, so a month that it fills to the
+// last bit may be over in the forecast. Then the calls are chosen again, with a share of the hours
+// held back.
+const margins = [0.0, 1e-14, 1e-13, 1e-12, 1e-11, 1e-10, 1e-9]
+
+// The month in which each wagon is called.
+fn by_wagon(chosen: [Call], wagon_count: Size) -> List<Size?> {
+  var months = List<Size?>.filled(wagon_count, none)
+  for call in chosen { months[call.wagon] = call.month }
+  months
 }
 
 // Every call that saves a cent, from the largest saving. Ties go by month, and then by wagon.

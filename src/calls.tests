@@ -1,6 +1,9 @@
 import random
+import ./condition { Condition }
 import ./forecast { Workshop }
-import ./plain_forecast { PlainMonth, Sample, random_sample }
+import ./plain_forecast { PlainMonth, Sample, random_sample, scale }
+import ./samples { random_rates }
+import ./spread { Spread }
 
 fn Sample.choose(self, within: Size, call_cost: Amount, capacity: [Hours]) -> List<Call> {
   forecaster = @forecaster()
@@ -53,4 +56,37 @@ test "the calls are those that a plain forecast of every trial picks" (seed: u32
   (within, call_cost) = (1 + rng.below(5), [0.0, 30.0][rng.below(2)])
   expect sample.choose(within, call_cost, capacity)
     == sample.plain_choice(within, call_cost, capacity)
+}
+
+// A search for the longest visit that leaves room for every call ends where a float's error
+// decides.
+test "the forecast of the calls fits, even if they fill a month to the last bit" (seed: u32) {
+  set_time_limit(120s)
+  var rng = random.new(seed)
+  var sample = Sample {
+    rates: random_rates(3, 0.3, seed),
+    wagons: List.filled_by(3, i => {
+      Leased { id: "W{i}", months: 7, spread: Spread.one_wagon(scale, 24 + rng.below(2)) }
+    }),
+    policy: Condition { wheels: 3, brakes: 3, body: 3 },
+    workshop: Workshop {
+      days_between_returns: 100.0 + 100.0 * rng.float(),
+      visit_cost: 0.0,
+      visit_hours: 0.0,
+    },
+  }
+
+  capacity: List<Hours> = [300, 1000, 1000, 1000, 1000, 1000, 1000]
+  var short = 0.0, long = 100.0
+  for _ in 0..56 {
+    visit_hours = (short + long) / 2.0
+    sample.workshop.visit_hours = visit_hours
+    chosen = sample.choose(1, 0.0, capacity)
+    months =
+      sample.forecaster().months_with(sample.policy, sample.wagons, sample.months_of(chosen), 0.0)
+    expect months[0].bill.hours <= capacity[0]
+    if chosen.size == 3 { short = visit_hours } else { long = visit_hours }
+  }
+
+  expect 0.0 < short and long < 100.0
 }
