@@ -1,4 +1,5 @@
 // These tests run the real main on a simulated machine.
+import csv
 import random
 import time { Date }
 import server/scenarios { CommandResult, run_command, start_command, write_file }
@@ -897,6 +898,77 @@ test "calls refuses what forecast does, and options that are out of range" with 
     for option in ["--within 0", "--within 25", "--within 1.5", "--call-cost -1", "--calls x"] {
       expect run_command("calls 2/2/2 {plan_files} {option}").exit_code == 2
     }
+  })
+}
+
+// Each of these wagons has worn wheels, and is worth calling in the first month.
+fn write_worn_wagons(ids: [Text]) {
+  cells = ids.map(id => `"` + id.replace(`"`, `""`) + `"`)
+  write_still_fleet(
+    cells.map(id => "{id},2026-11-01,3,1,1\n{id},2026-12-01,3,1,1").join("\n"),
+    cells.map(id => "{id},2027-02-01").join("\n"),
+    "2027-01,1000",
+  )
+}
+
+fn first_cells(text: Str) -> List<Text> { csv.rows(text, ',')[1..].map(row => row[0]) }
+
+test "ids are printed as pairs prints them, and read back, whatever they hold" (seed: u32)
+    with scenarios {
+  set_time_limit(120s)
+  with_tool(() => {
+    var rng = random.new(seed), ids = Set.of<Text>(["=A", "'=A", "''=A"])
+    pieces = ["=", "'", "-", "+", "@", ",", ";", `"`, "\n", "A", "0", "é", "a b", "a\t=b"]
+    for _ in 0..8 {
+      ids.add(List.filled_by(1 + rng.below(4), _ => pieces[rng.below(pieces.size)]).join(""))
+    }
+
+    write_worn_wagons(ids.keys())
+    listed = run_command("calls {call_options} --return-days 100").stdout
+    expect first_cells(listed) == first_cells(run_command("pairs {record_files} --grades 3").stdout)
+    printed = forecast_with(listed, "--return-days 100").stdout
+    expect printed.contains("Calls home: {ids.size}.")
+    expect rows_in(printed, "2027-").map(row => row[9]) == ["{11 * ids.size}.00", "0.00"]
+  })
+}
+
+test "an id that's typed into a list of calls needs no mark" with scenarios {
+  with_tool(() => {
+    write_worn_wagons(["=A", "'=B"])
+    expect forecast_with("wagon,month\n=A,2027-01\n'=B,2027-02", "").stdout
+      .contains("Calls home: 2.")
+    expect forecast_with("wagon,month\n=A,2027-01\n'=A,2027-02", "")
+      == refused(1, "calls.csv: line 3: =A has a call already")
+  })
+}
+
+test "given the list from calls, forecast fits, keeps every wagon and saves as much" (seed: u32)
+    with scenarios {
+  set_time_limit(120s)
+  with_tool(() => {
+    var rng = random.new(seed)
+    leases = List.filled_by(6, wagon => "{id_of(wagon)},2027-0{1 + rng.below(6)}-01")
+    write_still_fleet("", leases.join("\n"), "2027-01,0")
+    write_any_records(edit rng)
+    write_file("rates.csv", samples.uneven_rates(3, [1.0, 900.0][rng.below(2)], seed).to_csv())
+    options = "--return-days 150 --call-cost 20"
+    usual = rows_in(run_command("forecast {call_options} {options}").stdout, "2027-")
+    room = usual.map(
+      row => "{row[0]},{figure_of(hundredths(row[9]) + rng.below([1, 3000][rng.below(2)]))}"
+    )
+    write_file("capacity.csv", "month,hours\n" + room.join("\n"))
+
+    listed = run_command("calls {call_options} {options}")
+    expect listed.exit_code == 0
+    called = rows_in(forecast_with(listed.stdout, options).stdout, "2027-")
+    expect called.all(row => row[11] == "yes")
+    expect called.map(row => row[1]) == usual.map(row => row[1])
+
+    // Each of these figures was rounded by up to half a cent.
+    savings = csv.rows(listed.stdout, ',')[1..].map(row => hundredths(row[6]))
+    costs = [usual, called].map(rows => rows.sum(row => row[6..9].sum(cost => hundredths(cost))))
+    expect savings.all(saving => saving > 0)
+    expect 2 * (costs[0] - costs[1] - savings.sum()).abs() <= savings.size + 6 * usual.size
   })
 }
 
