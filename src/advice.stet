@@ -129,7 +129,7 @@ spec fn are_all_outcomes(all: [Outcome], forecaster: Forecaster) -> Bool {
 }
 
 // A month that has no capacity given doesn't fit.
-spec fn fits(hours: [Hours], capacity: [Hours]) -> Bool {
+pub spec fn fits(hours: [Hours], capacity: [Hours]) -> Bool {
   every month in 0..hours.size { month < capacity.size and hours[month] <= capacity[month] }
 }
 

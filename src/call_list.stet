@@ -11,6 +11,12 @@ Row is csv.Csv
 
 // For each wagon, the month in which it's called, where `start` is 0.
 pub fn read(text: Str, wagons: [Leased], start: YearMonth) -> List<Size?> {
+  claim if succeeds {
+    result.size == wagons.size and every i, call in result {
+      if call is some(month) { month < wagons[i].months }
+    }
+  }
+
   var positions = Map<Text, Size>(), calls = List<Size?>.filled(wagons.size, none)
   for position, wagon in wagons { positions[wagon.id] = position }
   input.each_row<Row>(text, (row, line) => {

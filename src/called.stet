@@ -59,6 +59,12 @@ pub fn Forecaster.months_with(
 ) -> List<Month> {
   require calls.size == wagons.size
 
+  claim if succeeds {
+    result.size == @month_count() and every i, month in result {
+      month.month == @start.plus_months(i) and month.wagons == on_lease_in(i, @cohorts)
+    }
+  }
+
   var months = @months(policy), before_calls = List<Stint>()
   var by_call = List.filled(months.size, List<Stint>())
   for i, wagon in wagons {
@@ -132,6 +138,8 @@ pub type CallEffect {
 
 // The effect of a call in each of the first months, as far as the forecast goes.
 pub fn Forecaster.call_effects(self, policy: Policy, within: Size) -> List<CallEffect> {
+  claim result.size <= within
+
   usual = @usual_outlook(policy)
   var outlook = @called_outlook(policy, usual), effects = List<CallEffect>()
   for month in 0..min(within, usual.size) {

@@ -8,6 +8,17 @@ import ./prices { Amount }
 // `wagon` is a position among the wagons on lease, and the forecast's first month is 0.
 pub data Call { wagon: Size, month: Size, saving: Money }
 
+// The call is in one of its wagon's months on lease, and among the first `within`. It saves a cent.
+spec fn Call.is_allowed(self, wagons: [Leased], within: Int) -> Bool {
+  @wagon < wagons.size and @month < min(wagons[@wagon].months, within) and @saving >= 0.01
+}
+
+spec fn are_allowed(calls: [Call], wagons: [Leased], within: Int) -> Bool {
+  every call in calls { call.is_allowed(wagons, within) }
+}
+
+spec fn has_no_wagon_twice(calls: [Call]) -> Bool { calls.all_distinct(call => call.wagon) }
+
 // The calls by month, and then in the order that they were taken. `wagons` are in order of their
 // ids, `effects` has the months in which they may be called, and the policy fits with no calls.
 pub fn choose(
@@ -18,6 +29,19 @@ pub fn choose(
   call_cost: Amount,
   capacity: [Hours],
 ) -> List<Call> {
+  claim if succeeds {
+    has_no_wagon_twice(result) and are_allowed(result, wagons, effects.size)
+  }
+
+  // The harm: the workshop is never promised more hours than it has.
+  claim if succeeds {
+    advice.fits(
+      forecaster.months_with(policy, wagons, by_wagon(result, wagons.size), call_cost)
+        .map(month => month.bill.hours),
+      capacity,
+    )
+  }
+
   offers = worth_making(wagons, effects, call_cost)
   usual_hours = forecaster.unrounded_hours(policy)
   for margin in margins {
@@ -40,19 +64,45 @@ const margins = [0.0, 1e-14, 1e-13, 1e-12, 1e-11, 1e-10, 1e-9]
 
 // The month in which each wagon is called.
 fn by_wagon(chosen: [Call], wagon_count: Size) -> List<Size?> {
+  claim result.size == wagon_count
+  claim if has_no_wagon_twice(chosen) {
+    every call in chosen { result[call.wagon] == call.month }
+  }
+
+  claim every wagon, month in result {
+    month is none or any call in chosen { call.wagon == wagon }
+  }
+
   var months = List<Size?>.filled(wagon_count, none)
-  for call in chosen { months[call.wagon] = call.month }
+  for at, call in chosen {
+    invariant if has_no_wagon_twice(chosen) {
+      every i in 0..at {
+        chosen[i].wagon < wagon_count and months[chosen[i].wagon] == chosen[i].month
+      }
+    }
+
+    months[call.wagon] = call.month
+  }
+
   months
 }
 
 // Every call that saves a cent, from the largest saving. Ties go by month, and then by wagon.
 fn worth_making(wagons: [Leased], effects: [CallEffect], call_cost: Amount) -> List<Call> {
+  claim if succeeds { are_allowed(result, wagons, effects.size) }
+
   var by_month = parallel.filled_by(effects.size, month => {
     worth_making_in(month, wagons, effects[month], call_cost)
   })
 
   var all = List<Call>()
-  for calls in take by_month { all.append(calls) }
+  prove every month in 0..by_month.size { are_allowed(by_month[month], wagons, month + 1) }
+  for calls in take by_month {
+    invariant are_allowed(all, wagons, effects.size)
+
+    all.append(calls)
+  }
+
   all.sort_by_int(call => -call.saving.units)
   all
 }
@@ -63,6 +113,8 @@ simd fn worth_making_in(
   effect: CallEffect,
   call_cost: Amount,
 ) -> List<Call> {
+  claim if succeeds { are_allowed(result, wagons, month + 1) }
+
   var calls = List<Call>()
   for position, wagon in wagons {
     if month >= wagon.months { continue }
@@ -83,8 +135,13 @@ fn take_in_turn(
   effects: [CallEffect],
   take diary: Diary,
 ) -> List<Call> {
+  claim has_no_wagon_twice(result) and every call in result { offers.has(call) }
+
   var taken = List<Call>(), is_called = List.filled(wagons.size, false)
   for call in offers {
+    invariant has_no_wagon_twice(taken)
+      and every one in taken { one.wagon < wagons.size and is_called[one.wagon] }
+
     if is_called[call.wagon] { continue }
     if diary.book(wagons[call.wagon], call.month, effects[call.month]) {
       is_called[call.wagon] = true

@@ -149,20 +149,46 @@ inline fn months_left(lease: Lease, start: YearMonth) -> u32 {
 // A wagon on lease, for the commands that have to tell one from another.
 pub data Named { id: Text, months: u32, trail: Trail }
 
+// Each id is named as often as it's on lease, with just its own lease's months.
+pub spec fn are_named(named: [Named], wagons: [Wagon], start: YearMonth) -> Bool {
+  every id: List<u8> {
+    every months: Int {
+      named.count(one => one.id.bytes == id and one.months == months) == wagons.count(
+        wagon => wagon.id == id and months > 0 and months_on_lease(wagon, start) == months
+      )
+    }
+  }
+}
+
 // The wagons on lease, in order of their ids. Each has to have had a full inspection.
 pub fn by_name(ledger: Ledger, start: YearMonth, same_day: SameDay) -> List<Named> {
+  claim ledger.is_listed_by(ledger.wagons()) and are_named(result, ledger.wagons(), start)
+
   var shards = ledger.map_shards(shard => named_in(shard, start, same_day)), all = List<Named>()
-  for some_wagons in take shards { all.append(some_wagons) }
+  for i, some_wagons in take shards {
+    invariant are_named(all, ledger.shards()[..i].flat_map(shard => shard.wagons()), start)
+
+    all.append(some_wagons)
+  }
+
   all.sort_by(wagon => wagon.id[..])
   all
 }
 
 fn named_in(shard: Shard, start: YearMonth, same_day: SameDay) -> List<Named> {
+  claim are_named(result, shard.wagons(), start)
+
   start_day = start.first_day().day_number()
   var named = List<Named>()
   shard.each_wagon((wagon, inspections, repairs) => {
+    invariant are_named(named, shard.wagons()[..wagon], start)
+
+    spec own = shard.wagons()[wagon]
+    prove shard.wagons()[..wagon + 1] == shard.wagons()[..wagon] + [own]
+    prove own.leases.size > 0 or months_on_lease(own, start) == 0
     lease = shard.lease(wagon) else return
     months = months_left(lease, start)
+    prove months == months_on_lease(own, start)
     if months == 0 { return }
     known = trail(inspections, repairs, start_day, same_day)
       else panic("a fleet is refused if a leased wagon has had no full inspection")

@@ -405,6 +405,9 @@ pub data Leased { id: Text, months: Int, spread: Spread } where chances.are_chan
 
 // Follows each wagon by itself. That takes far more time and memory than the cohorts do.
 pub fn one_by_one(start_day: Int, wagons: [Named], rates: Rates) -> List<Leased> {
+  claim result.size == wagons.size
+    and every i, one in result { one.id == wagons[i].id and one.months == wagons[i].months }
+
   drift = Drift.new(rates)
   var recent = parallel.map(wagons, wagon => follow_by_series(wagon.trail, start_day, drift))
   var all = List<Leased>(), daily: Exponential? = none
