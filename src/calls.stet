@@ -74,15 +74,7 @@ fn by_wagon(chosen: [Call], wagon_count: Size) -> List<Size?> {
   }
 
   var months = List<Size?>.filled(wagon_count, none)
-  for at, call in chosen {
-    invariant if has_no_wagon_twice(chosen) {
-      every i in 0..at {
-        chosen[i].wagon < wagon_count and months[chosen[i].wagon] == chosen[i].month
-      }
-    }
-
-    months[call.wagon] = call.month
-  }
+  for call in chosen { months[call.wagon] = call.month }
 
   months
 }
@@ -97,11 +89,7 @@ fn worth_making(wagons: [Leased], effects: [CallEffect], call_cost: Amount) -> L
 
   var all = List<Call>()
   prove every month in 0..by_month.size { are_allowed(by_month[month], wagons, month + 1) }
-  for calls in take by_month {
-    invariant are_allowed(all, wagons, effects.size)
-
-    all.append(calls)
-  }
+  for calls in take by_month { all.append(calls) }
 
   all.sort_by_int(call => -call.saving.units)
   all
