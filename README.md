@@ -1,7 +1,7 @@
 # wagons
 
 Learns how freight wagons deteriorate from irregular inspections, forecasts the workshop's demand,
-and recommends the grades at which to overhaul them before their leases end.
+recommends the grades at which to overhaul them before their leases end, and says which to call home.
 
 A wagon's state is its three grades, written wheels/brakes/body, as in 2/1/1. Grade 1 is as new.
 Each state has its own rate of wear for each part, so the fit can find that bad brakes wear the
@@ -22,6 +22,8 @@ wheels. The chances over each gap between inspections are a matrix exponential o
     plan="$plan --visit-hours 2 --prices ../../demo/prices.csv --capacity ../../demo/capacity.csv"
     ../main forecast 4/4/5 $plan
     ../main compare $plan
+    ../main calls 3/4/4 $plan --call-cost 200 > calls.csv
+    ../main forecast 3/4/4 $plan --call-cost 200 --calls calls.csv
 
 - `fit` prints the rates, and on standard error, how much evidence it had for them.
 - `pairs` lists each pair of consecutive inspections as used, or with the reason that it's excluded.
@@ -30,9 +32,11 @@ wheels. The chances over each gap between inspections are a matrix exponential o
   overhauled from grade 4 and bodies from grade 5, whenever a wagon comes home.
 - `compare` lists every such policy by its expected cost, and recommends the cheapest that fits the
   workshop in every month. Here the cheapest, 3/3/4, doesn't fit, so it recommends 3/4/4.
+- `calls 3/4/4` lists wagons to call home, and when, to use the workshop's idle hours. Here 84 calls
+  save about 31,000. `forecast --calls` shows the months with that list, which you may edit first.
 
 Each command has `--help`. The exit code is 1 for data that's refused, 2 for a wrong command line or
-an unreadable file, and 3 if no policy fits.
+an unreadable file, and 3 if no policy fits, or the one that `calls` is given doesn't.
 
 ## Files
 
@@ -45,6 +49,7 @@ All are CSV with a header. Rows and columns may be in any order, and other colum
 | `--leases` | wagon, lease_end | A lease has to end within 100 years of `--from`. |
 | `--prices` | part, grade, overhaul_cost, overhaul_hours, monthly_cost, handback_cost | A row for each part and grade: what it takes to overhaul, to run for a month, and to hand back at that grade. |
 | `--capacity` | month, hours | Months are like 2027-01. A row holds until the next one. |
+| `--calls` | wagon, month | At most one row for a wagon, in a month of its lease from `--from` on. It may have no rows. |
 
 | A pair is excluded as | If |
 |-|-|
@@ -55,6 +60,28 @@ All are CSV with a header. Rows and columns may be in any order, and other colum
 | missing_grade | a grade is blank |
 | improved_without_repair | a part got better, though no repair is recorded |
 | gap_too_long | they're more than `--max-gap` days apart, which is 3,650 unless you say |
+
+## Calling wagons home
+
+A call makes one wagon certain to come home in one month, where the policy applies as usual. It costs
+`--call-cost`, even if nothing is overhauled. `calls` prints a row for each:
+
+    wagon,month,wheels,brakes,body,hours,saving
+    W000029,2027-02,0.71,0.74,0.20,26.51,2281.48
+
+Each part has the chance that it's overhauled at that call, and the hours are all that the wagon is
+expected to need that month. The saving is its expected cost through handback without the call, less
+that with it, the call's cost included.
+
+- A wagon may be called once, in any of the first `--within` months in which it's on lease. That's
+  12 unless you say, and at most 24.
+- The calls that save at least 0.01 are gone through once, from the largest saving. Ties go to the
+  earlier month, and then to the id that `pairs` lists first.
+- A call is taken if its wagon has none yet, and every month of the forecast still fits the
+  workshop. It changes later months' hours too, up or down.
+
+So the list needn't be the best possible: one large call may keep out two that would save more
+together. A list that you give `forecast` needn't save anything, or fit.
 
 ## Unseen repairs
 
@@ -93,6 +120,16 @@ hundreds of moves in one gap needs whole matrices. So does a grade that inspecto
 give, since wagons seem to rush through it. On ten grades, `fit` then takes about two minutes and
 2 GB, and `compare` four seconds.
 
+Calls need every wagon's own chances, which takes longer. These were timed by hand on 100,000 wagons,
+with `--within 24` and a call for nearly every wagon:
+
+| Grades | Leases | `calls` | `forecast --calls` | Peak memory |
+|-|-|-|-|-|
+| 5 | up to 5 years | 0.5 s | 0.2 s | 220 MB |
+| 5 | 100 years | 2.3 s | 0.3 s | 300 MB |
+| 10 | up to 5 years | 1.7 s | 0.7 s | 1.1 GB |
+| 10 | 100 years | 19 s | 1 s | 1.8 GB |
+
 ## How sure it is
 
 The proofs start from the rows that have been read, and stop at the figures that are to be printed.
@@ -123,9 +160,13 @@ NOTES.md's rules.
 - *Leases (6).* Each month of a forecast counts as many wagons as there are leases that haven't
   ended before it, until the last one does. If a leased wagon has no full inspection before the
   start, there's no forecast, and none is longer than 100 years. That's proved of the counts. The
-  wagons' chances are checked as follows.
+  wagons' chances, and the counts with calls, are checked as follows.
+- *Calls (6, 9).* Each wagon on lease is followed once, with its own id and its own lease's months.
+  `calls` chooses no wagon twice, none after its lease or past `--within`, and none whose saving
+  comes to less than 0.01. A list that `forecast` accepts has no call outside a lease. That the
+  savings are right, and that the list has all the calls that the rule takes, is only tested.
 
-**Checked on every run (3, 6).** If one of these fails, the command panics instead of printing its
+**Checked on every run (3, 6, 8).** If one of these fails, the command panics instead of printing its
 result. Chances pass if none is negative and they sum to one within 1e-9.
 
 | What's made | What's checked |
@@ -137,11 +178,14 @@ result. Chances pass if none is negative and they sum to one within 1e-9.
 | A wagon's chances between its latest records | The row, after every stretch. If its records are so old that it needs whole matrices, just those and the total below are checked. |
 | The chances at a forecast's start | The wagons that leave in one month are worn together, so it's their total: no state's is negative, and they add up to the number of wagons, within about one part in 1e9. So do those of all that are on lease in each month. |
 | A month's chances | The sum of every row. They're mixed from checked ticks, so their signs aren't checked again. |
+| A forecast with calls | Each wagon's chances at the start. In every month, the wagons that have been called and those that haven't add up to the number on lease, and so do their chances at the start. |
+| A list from `calls` | It's put through the code of `forecast --calls`, and every month has to fit. It's proved that no list is chosen without passing. If a float's error tips a month over, the list is first chosen again with up to one part in 1e9 of the hours held back. That the printed list reads back the same is only tested. |
 
-**Only tested:** reading the files' text into rows, refusing a repeated lease or month, how `pairs`
+**Only tested:** reading the files' text into rows, refusing a repeated lease, month or call, how `pairs`
 gathers each wagon's rows, laying the used pairs out for a fit, which condition a leased wagon
 starts in, the other warnings, what's printed, and whether the floating-point work gives the right values.
 The quick reader, the vector product, the exponentials and the forecast are compared with plain
 versions, and the fit has to recover the rates of a simulated fleet. On generated files, `fit` has
 to count what `pairs` lists and warn of the unseen repairs that a plain count finds, and `compare`
-has to pick the cheapest `forecast` that fits.
+has to pick the cheapest `forecast` that fits. The choice of calls is compared with a plain forecast
+of every trial, and a printed list has to fit in `forecast` and save what it says.
