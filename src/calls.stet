@@ -8,9 +8,21 @@ import ./prices { Amount }
 // `wagon` is a position among the wagons on lease, and the forecast's first month is 0.
 pub data Call { wagon: Size, month: Size, saving: Money }
 
-// The call is in one of its wagon's months on lease, and among the first `within`. It saves a cent.
+// The agreed calls need these hours, which are too many in `month`, and no other call makes room.
+pub data Overloaded { month: Size, hours: List<Hours> }
+
+// The call is in one of its wagon's months on lease, and among the first `within`.
+spec fn Call.is_in_time(self, wagons: [Leased], within: Int) -> Bool {
+  @wagon < wagons.size and @month < min(wagons[@wagon].months, within)
+}
+
+// The program may pick this call, since it also saves a cent.
 spec fn Call.is_allowed(self, wagons: [Leased], within: Int) -> Bool {
-  @wagon < wagons.size and @month < min(wagons[@wagon].months, within) and @saving >= 0.01
+  @is_in_time(wagons, within) and @saving >= 0.01
+}
+
+spec fn Call.is_agreed(self, agreed: [Size?]) -> Bool {
+  @wagon < agreed.size and agreed[@wagon] == @month
 }
 
 spec fn are_allowed(calls: [Call], wagons: [Leased], within: Int) -> Bool {
@@ -20,17 +32,21 @@ spec fn are_allowed(calls: [Call], wagons: [Leased], within: Int) -> Bool {
 spec fn has_no_wagon_twice(calls: [Call]) -> Bool { calls.all_distinct(call => call.wagon) }
 
 // The calls by month, and then in the order that they were taken. `wagons` are in order of their
-// ids, `effects` has the months in which they may be called, and the policy fits with no calls.
+// ids, `agreed` has the month of each one's agreed call, `effects` has the months in which they may
+// be called, and the policy fits with no calls.
 pub fn choose(
   forecaster: Forecaster,
   policy: Policy,
   wagons: [Leased],
+  agreed: [Size?],
   effects: [CallEffect],
   call_cost: Amount,
   capacity: [Hours],
 ) -> List<Call> {
   claim if succeeds {
-    has_no_wagon_twice(result) and are_allowed(result, wagons, effects.size)
+    has_no_wagon_twice(result) and every call in result {
+      call.is_in_time(wagons, effects.size) and (call.saving >= 0.01 or call.is_agreed(agreed))
+    }
   }
 
   // The harm: the workshop is never promised more hours than it has.
@@ -42,16 +58,19 @@ pub fn choose(
     )
   }
 
+  promised = with_savings(agreed, wagons, effects, call_cost)
   offers = worth_making(wagons, effects, call_cost)
   usual_hours = forecaster.unrounded_hours(policy)
   for margin in margins {
     limits = capacity.map(hours => forecast.most_that_fits(hours) * (1.0 - margin))
-    var taken = take_in_turn(offers, wagons, effects, Diary.new(usual_hours, limits, effects.size))
+    var diary = Diary.new(usual_hours, limits, effects.size)
+    diary.book_agreed(promised, wagons, effects)
+    var taken = take_in_turn(promised, offers, wagons, effects, diary)
     taken.sort_by_int(call => call.month)
     months = forecaster.months_with(policy, wagons, by_wagon(taken, wagons.size), call_cost)
-    if advice.first_overload(months.map(month => month.bill.hours), capacity) is none {
-      return taken
-    }
+    hours = months.map(month => month.bill.hours)
+    over = advice.first_overload(hours, capacity) else return taken
+    if taken.size == promised.size { fail Overloaded { month: over, hours } }
   }
 
   panic("the forecast of the calls disagrees with their effects")
@@ -77,6 +96,23 @@ fn by_wagon(chosen: [Call], wagon_count: Size) -> List<Size?> {
   for call in chosen { months[call.wagon] = call.month }
 
   months
+}
+
+// The agreed calls in order of their wagons, whatever they save or lose.
+fn with_savings(
+  agreed: [Size?],
+  wagons: [Leased],
+  effects: [CallEffect],
+  call_cost: Amount,
+) -> List<Call> {
+  var calls = List<Call>()
+  for position, wagon in wagons {
+    month = agreed[position] else continue
+    unrounded = effects[month].saving(wagon.spread, wagon.months - 1 - month) - call_cost
+    calls.push(Call { wagon: position, month, saving: forecast.money(unrounded) })
+  }
+
+  calls
 }
 
 // Every call that saves a cent, from the largest saving. Ties go by month, and then by wagon.
@@ -117,15 +153,19 @@ simd fn worth_making_in(
   calls
 }
 
+// The promised calls, which are in the diary already, and then each offer that there's room for.
 fn take_in_turn(
+  promised: [Call],
   offers: [Call],
   wagons: [Leased],
   effects: [CallEffect],
   take diary: Diary,
 ) -> List<Call> {
-  claim has_no_wagon_twice(result) and every call in result { offers.has(call) }
+  claim has_no_wagon_twice(result)
+    and every call in result { promised.has(call) or offers.has(call) }
 
-  var taken = List<Call>(), is_called = List.filled(wagons.size, false)
+  var taken = copy promised, is_called = List.filled(wagons.size, false)
+  for call in promised { is_called[call.wagon] = true }
   for call in offers {
     invariant has_no_wagon_twice(taken)
       and every one in taken { one.wagon < wagons.size and is_called[one.wagon] }
@@ -148,14 +188,38 @@ type Diary {
   // so. Trying those first spares most calls that don't fit a pass through their whole lease.
   full_months: List<List<Size>>,
   proposed: List<F64>,
+  // The first and last months that the agreed calls overload, until another call makes room.
+  overloaded: (Size, Size)? = none,
 }
 
 fn Diary.new(take booked: List<F64>, take limits: List<F64>, call_months: Size) -> Diary {
   Diary { proposed: booked, booked, limits, full_months: List.filled(call_months, []) }
 }
 
-// Adds a call in the month `first`, unless that would overload any month.
+// Adds the agreed calls, whether or not they fit. One of them may make room for another.
+simd fn Diary.book_agreed(edit self, calls: [Call], wagons: [Leased], effects: [CallEffect]) {
+  usual = @booked
+  for call in calls {
+    wagon = wagons[call.wagon]
+    for month in call.month..wagon.months {
+      @booked[month] += effects[call.month].added_hours(wagon.spread, month - call.month)
+    }
+  }
+
+  for month, hours in @booked {
+    if hours > @limits[month] and hours > usual[month] {
+      @overloaded = (@overloaded?.0 else month, month)
+    }
+  }
+}
+
+// Adds a call in the month `first`, unless any month would then be overloaded.
 simd fn Diary.book(edit self, wagon: Leased, first: Size, effect: CallEffect) -> Bool {
+  // A call can't make room before its own month, or after its lease.
+  if @overloaded is some((earliest, latest)) and (earliest < first or latest >= wagon.months) {
+    return false
+  }
+
   edit full_months = @full_months[first]
   for at in 0..full_months.size {
     month = full_months[at]
@@ -175,5 +239,6 @@ simd fn Diary.book(edit self, wagon: Leased, first: Size, effect: CallEffect) ->
   }
 
   @booked[first..wagon.months].copy_from(@proposed[first..wagon.months])
+  @overloaded = none
   true
 }

@@ -6,9 +6,19 @@ import ./samples { random_rates }
 import ./spread { Spread }
 
 fn Sample.choose(self, within: Size, call_cost: Amount, capacity: [Hours]) -> List<Call> {
+  @choose_around(@months_of([]), within, call_cost, capacity)
+}
+
+fn Sample.choose_around(
+  self,
+  agreed: [Size?],
+  within: Size,
+  call_cost: Amount,
+  capacity: [Hours],
+) -> List<Call> {
   forecaster = @forecaster()
   effects = forecaster.call_effects(@policy, within)
-  choose(forecaster, @policy, @wagons, effects, call_cost, capacity)
+  choose(forecaster, @policy, @wagons, agreed, effects, call_cost, capacity)
 }
 
 fn Sample.months_of(self, chosen: [Call]) -> List<Size?> {
@@ -20,7 +30,13 @@ fn plain_hours(months: [PlainMonth]) -> List<Hours> {
 }
 
 // README.md's rule, with a whole plain forecast for every saving and every trial.
-fn Sample.plain_choice(self, within: Size, call_cost: F64, capacity: [Hours]) -> List<Call> {
+fn Sample.plain_choice(
+  self,
+  agreed: [Size?],
+  within: Size,
+  call_cost: F64,
+  capacity: [Hours],
+) -> List<Call> {
   var offers = List<Call>(), taken = List<Call>()
   for i, wagon in @wagons {
     alone = Sample { ..self, wagons: [wagon] }
@@ -28,6 +44,7 @@ fn Sample.plain_choice(self, within: Size, call_cost: F64, capacity: [Hours]) ->
     for month in 0..min(within, wagon.months) {
       saved = without - alone.plain_months([month], call_cost).sum(one => one.cost())
       saving = Money.from_float(saved, :half_even) else panic("it's small")
+      if agreed[i] == month { taken.push(Call { wagon: i, month, saving }) }
       if saving >= 0.01 { offers.push(Call { wagon: i, month, saving }) }
     }
   }
@@ -55,7 +72,42 @@ test "the calls are those that a plain forecast of every trial picks" (seed: u32
 
   (within, call_cost) = (1 + rng.below(5), [0.0, 30.0][rng.below(2)])
   expect sample.choose(within, call_cost, capacity)
-    == sample.plain_choice(within, call_cost, capacity)
+    == sample.plain_choice(sample.months_of([]), within, call_cost, capacity)
+}
+
+// A month has room for the agreed calls, just enough, or a little or much too little.
+test "around agreed calls, the list is the plain one, unless that doesn't fit" (seed: u32) {
+  set_time_limit(120s)
+  var rng = random.new(seed)
+  drawn = random_sample(edit rng)
+  few = drawn.wagons.first_items(3)
+  sample = Sample { ..drawn, wagons: few + few }
+  (within, call_cost) = (1 + rng.below(5), [0.0, 30.0, 900.0][rng.below(3)])
+  var agreed = sample.months_of([])
+  for i, wagon in sample.wagons {
+    if rng.below(3) == 0 { agreed[i] = rng.below(min(within, wagon.months)) }
+  }
+
+  usual = plain_hours(sample.plain_months([], 0.0))
+  var capacity = plain_hours(sample.plain_months(agreed, 0.0))
+  for month, edit hours in capacity {
+    spare = [-500, -5, 0, 500, 5000, 50_000, 50_000][rng.below(7)]
+    hours = max(hours + Hours.units(spare), usual[month])
+  }
+
+  plain = sample.plain_choice(agreed, within, call_cost, capacity)
+  needed = plain_hours(sample.plain_months(sample.months_of(plain), call_cost))
+  for over, hours in needed {
+    if hours <= capacity[over] { continue }
+    chosen = sample.choose_around(agreed, within, call_cost, capacity) catch Overloaded(problem) {
+      expect problem == Overloaded { month: over, hours: needed }
+      return
+    }
+
+    panic("{chosen.size} calls were listed, though they overload the workshop")
+  }
+
+  expect sample.choose_around(agreed, within, call_cost, capacity) == plain
 }
 
 // A search for the longest visit that leaves room for every call ends where a float's error

@@ -7,7 +7,7 @@ import time { YearMonth }
 import ./advice { Advice }
 import ./batch { Batch }
 import ./call_list
-import ./calls
+import ./calls { Overloaded }
 import ./capacity { Capacity }
 import ./census { Census }
 import ./condition { Condition, Scale, WorstGrade }
@@ -289,7 +289,15 @@ fn run_calls(policy: Policy, options: PlanOptions, more: CallsOptions) {
   }
 
   effects = forecaster.call_effects(policy, more.within)
-  chosen = calls.choose(forecaster, policy, wagons, effects, more.call_cost, room.by_month)
+  agreed = List<Size?>.filled(wagons.size, none)
+  chosen = calls.choose(
+    forecaster, policy, wagons, agreed, effects, more.call_cost, room.by_month,
+  ) catch Overloaded(over) {
+    needs = report.overload(over.month, over.hours, room)
+    message = "{policy} doesn't fit with the agreed calls: {needs}"
+    fail Stop { exit: :no_policy_fits, message }
+  }
+
   saving = advice.sum(chosen.map(call => call.saving))
   print(report.calls_csv(chosen, wagons, effects, forecaster.start))
   note(report.calls_summary(chosen.size, saving))
