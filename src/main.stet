@@ -80,6 +80,7 @@ type CallMonths = Int where 1 <= it <= 24, "must be from 1 to 24"
 data CallsOptions {
   call_cost: Amount = 0.0,  // the cost of calling a wagon home, even if nothing is overhauled
   within: CallMonths = 12,  // call wagons in this many months, from the first
+  agreed: cli.File?,  // CSV with wagon, month: the calls to keep, and to plan the others around
 }
 
 Command is cli.Cli
@@ -281,6 +282,11 @@ fn run_calls(policy: Policy, options: PlanOptions, more: CallsOptions) {
   (plan, wagons) = load_plan_and_wagons(options)
   Plan { forecaster, capacity: room, premises } = plan
   check_grades(policy, forecaster.scale)
+  agreed = match more.agreed {
+    some(file) => load(file, text => call_list.read(text, wagons, forecaster.start, more.within))
+    none => List<Size?>.filled(wagons.size, none)
+  }
+
   usual = advice.outcome(policy, forecaster.months(policy).map(month => month.bill))
   note(premises)
   if advice.first_overload(usual.hours, room.by_month) is some(over) {
@@ -289,7 +295,6 @@ fn run_calls(policy: Policy, options: PlanOptions, more: CallsOptions) {
   }
 
   effects = forecaster.call_effects(policy, more.within)
-  agreed = List<Size?>.filled(wagons.size, none)
   chosen = calls.choose(
     forecaster, policy, wagons, agreed, effects, more.call_cost, room.by_month,
   ) catch Overloaded(over) {

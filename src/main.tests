@@ -901,6 +901,100 @@ test "calls refuses what forecast does, and options that are out of range" with 
   })
 }
 
+const agreed_options = "--return-days 120 --call-cost 50 --agreed agreed.csv"
+
+fn calls_around(list: Str, options: Str = "") -> CommandResult {
+  write_file("agreed.csv", list)
+  run_command("calls {call_options} {agreed_options} {options}")
+}
+
+// What `calls` prints for the seven wagons.
+fn seven_listed(rows: [Str], summary: Str) -> CommandResult {
+  CommandResult {
+    stdout: calls_header + rows.map(row => "{row}\n").join(""),
+    stderr: seven_premises + "Calls home: {summary}.\n",
+  }
+}
+
+const a_in_january = "A,2027-01,1.00,0.24,0.00,12.56,981.29"
+const b_in_january = "B,2027-01,0.22,1.00,0.00,10.08,888.40"
+const g_in_january = "G,2027-01,0.09,1.00,0.01,9.33,637.84"
+const a_in_february = "A,2027-02,0.75,0.23,0.00,9.77,725.15"
+const b_in_march = "B,2027-03,0.23,0.56,0.00,6.70,418.02"
+
+test "an agreed call keeps its month, though another would save more" with scenarios {
+  with_tool(() => {
+    write_seven_wagons("2027-01,200")
+    expect calls_around("wagon,month\nB,2027-03\n")
+      == seven_listed([a_in_january, g_in_january, b_in_march], "3, saving 2037.15")
+  })
+}
+
+test "agreed calls come first in their month, in order of their ids" with scenarios {
+  with_tool(() => {
+    write_seven_wagons("2027-01,200")
+    expect calls_around("month,note,wagon\n2027-01,by phone,G\n2027-01,by letter,B\n")
+      == seven_listed([b_in_january, g_in_january, a_in_january], "3, saving 2507.53")
+  })
+}
+
+test "the other calls get the hours that the agreed ones leave" with scenarios {
+  with_tool(() => {
+    write_seven_wagons("2027-01,29\n2027-02,14")
+    expect calls_around("wagon,month\nG,2027-01\n", "--within 3")
+      == seven_listed([g_in_january, a_in_february, b_in_march], "3, saving 1781.01")
+    expect calls_around("wagon,month\n", "--within 3")
+      == seven_listed(three_calls.lines()[1..4], "3, saving 1804.35")
+  })
+}
+
+test "an agreed call may lose money, or save nothing" with scenarios {
+  with_tool(() => {
+    write_seven_wagons("2027-01,200")
+    loss = `"C","2027-02","0.01","0.01","0.00","0.20","-37.60"`
+    expect calls_around("wagon,month\nC,2027-02\n")
+      == seven_listed([a_in_january, b_in_january, g_in_january, loss], "4, saving 2469.93")
+
+    // The call saves 562.50, and a loss that's rounded away has no sign.
+    write_still_fleet("A,2026-12-01,3,1,1", "A,2027-01-31", "2027-01,11")
+    write_file("agreed.csv", "wagon,month\nA,2027-01")
+    options = "--return-days 487 --agreed agreed.csv --call-cost"
+    expect_calls("{options} 562.504", ["A,2027-01,1.00,0.00,0.00,11.00,0.00"], "1, saving 0.00")
+    cent = `"A","2027-01","1.00","0.00","0.00","11.00","-0.01"`
+    expect_calls("{options} 562.506", [cent], "1, saving -0.01")
+    too_large = run_command("calls {call_options} {options} 1e300")
+    expect too_large.exit_code == 1 and too_large.stdout == ""
+    expect too_large.stderr.ends_with("add up to more than can be counted\n")
+  })
+}
+
+test "agreed calls are refused as forecast's are, and past --within" with scenarios {
+  with_tool(() => {
+    write_seven_wagons("2027-01,200")
+    for name in ["inspections.csv", "leases.csv"] {
+      text = scenarios.read_file("{name}") else panic("it was just written")
+      write_file("{name}", text.replace("B,", "WX7,"))
+    }
+
+    expect calls_around("wagon,month\nWX7,2027-03\n", "--within 3").exit_code == 0
+    expect calls_around("wagon,month\nWX7,2027-04\n", "--within 3")
+      == refused(1, "agreed.csv: line 2: WX7 is called in 2027-04, which is past --within 3")
+    expect calls_around("wagon,month\nWX7,2027-02\nA,2027-01\nWX7,2027-03\n")
+      == refused(1, "agreed.csv: line 4: WX7 has a call already")
+    for rows in ["WX7,2027-06", "WX7,2026-12", "F,2027-01", "Z,2027-01", "A,soon", ",2027-01"] {
+      listed = calls_around("wagon,month\n{rows}")
+      expect listed.exit_code == 1
+      expect listed == run_command("forecast {call_options} --return-days 120 --calls agreed.csv")
+    }
+
+    expect run_command("calls {call_options} --agreed x")
+      == refused(2, `"x": no such file or folder`)
+    for command in ["forecast {call_options}", "compare {plan_files}"] {
+      expect run_command("{command} --agreed agreed.csv").exit_code == 2
+    }
+  })
+}
+
 // Each of these wagons has worn wheels, and is worth calling in the first month.
 fn write_worn_wagons(ids: [Text]) {
   cells = ids.map(id => `"` + id.replace(`"`, `""`) + `"`)
