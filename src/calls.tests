@@ -114,6 +114,16 @@ test "around agreed calls, the list is the plain one, unless that doesn't fit" (
 // decides.
 test "the forecast of the calls fits, even if they fill a month to the last bit" (seed: u32) {
   set_time_limit(120s)
+  search_for_a_full_month(seed, [none, none, none])
+}
+
+test "agreed calls that fill a month to the last bit are only refused if it's over" (seed: u32) {
+  set_time_limit(120s)
+  search_for_a_full_month(seed, [0, none, 0])
+  search_for_a_full_month(seed, [0, 0, 0])
+}
+
+fn search_for_a_full_month(seed: u32, agreed: [Size?]) {
   var rng = random.new(seed)
   var sample = Sample {
     rates: random_rates(3, 0.3, seed),
@@ -133,7 +143,13 @@ test "the forecast of the calls fits, even if they fill a month to the last bit"
   for _ in 0..56 {
     visit_hours = (short + long) / 2.0
     sample.workshop.visit_hours = visit_hours
-    chosen = sample.choose(1, 0.0, capacity)
+    chosen = sample.choose_around(agreed, 1, 0.0, capacity) catch Overloaded(_) {
+      alone = sample.forecaster().months_with(sample.policy, sample.wagons, agreed, 0.0)
+      expect alone[0].bill.hours > capacity[0]
+      long = visit_hours
+      continue
+    }
+
     months =
       sample.forecaster().months_with(sample.policy, sample.wagons, sample.months_of(chosen), 0.0)
     expect months[0].bill.hours <= capacity[0]

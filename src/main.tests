@@ -995,6 +995,68 @@ test "agreed calls are refused as forecast's are, and past --within" with scenar
   })
 }
 
+// Worn wheels take 11 hours, and about a quarter of these wagons come home in a month.
+fn calls_for_worn(ids: [Str], agreed: Str, capacity: Str) -> CommandResult {
+  write_worn_wagons(ids.map(id => "{id}"))
+  write_file("capacity.csv", "month,hours\n{capacity}")
+  write_file("agreed.csv", "wagon,month\n{agreed}")
+  run_command("calls {call_options} --return-days 121 --agreed agreed.csv")
+}
+
+fn expect_no_list(listed: CommandResult, reason: Str) {
+  expect listed.exit_code == 3 and listed.stdout == ""
+  expect listed.stderr.ends_with("average.\nwagons: 3/3/3 doesn't fit {reason} hours\n")
+}
+
+fn wagons_and_months(listed: CommandResult) -> List<Text> {
+  expect listed.exit_code == 0
+  csv.rows(listed.stdout, ',')[1..].map(row => "{row[0]},{row[1]}")
+}
+
+test "calls prints no list if the agreed calls overload the workshop" with scenarios {
+  with_tool(() => {
+    both = "A,2027-01\nB,2027-01"
+    expect wagons_and_months(calls_for_worn(["A", "B"], both, "2027-01,22")).join("\n") == both
+    expect_no_list(
+      calls_for_worn(["A", "B"], both, "2027-01,21.99"),
+      "with the agreed calls: 2027-01 needs 22.00 of 21.99",
+    )
+
+    // February has room for B, but that doesn't help January.
+    expect_no_list(
+      calls_for_worn(["A", "B"], "A,2027-01", "2027-01,13\n2027-02,50"),
+      "with the agreed calls: 2027-01 needs 13.77 of 13.00",
+    )
+  })
+}
+
+test "an agreed call may take the room that one other call makes, agreed or not" with scenarios {
+  with_tool(() => {
+    capacity = "2027-01,30\n2027-02,9"
+    for agreed in ["A,2027-02\nB,2027-01", "A,2027-02"] {
+      expect wagons_and_months(calls_for_worn(["A", "B"], agreed, capacity))
+        == ["B,2027-01", "A,2027-02"]
+    }
+
+    // Here it takes two, and neither is taken, since February wouldn't fit with just that one.
+    expect_no_list(
+      calls_for_worn(["A", "B", "C"], "A,2027-02", capacity),
+      "with the agreed calls: 2027-02 needs 12.38 of 9.00",
+    )
+    all = "B,2027-01\nC,2027-01\nA,2027-02"
+    expect wagons_and_months(calls_for_worn(["A", "B", "C"], all, capacity)).join("\n") == all
+  })
+}
+
+test "the policy has to fit with no calls, even if some are agreed" with scenarios {
+  with_tool(() => {
+    expect_no_list(
+      calls_for_worn(["A"], "A,2027-01", "2027-01,11\n2027-02,2"),
+      "even with no calls: 2027-02 needs 2.08 of 2.00",
+    )
+  })
+}
+
 // Each of these wagons has worn wheels, and is worth calling in the first month.
 fn write_worn_wagons(ids: [Text]) {
   cells = ids.map(id => `"` + id.replace(`"`, `""`) + `"`)
@@ -1023,6 +1085,14 @@ test "ids are printed as pairs prints them, and read back, whatever they hold" (
     printed = forecast_with(listed, "--return-days 100").stdout
     expect printed.contains("Calls home: {ids.size}.")
     expect rows_in(printed, "2027-").map(row => row[9]) == ["{11 * ids.size}.00", "0.00"]
+
+    // As agreed calls they're kept, and still read back when their rows are quoted for a loss.
+    write_file("agreed.csv", listed)
+    again = "calls {call_options} --return-days 100 --agreed agreed.csv"
+    losses = run_command("{again} --call-cost 9000").stdout
+    expect first_cells(losses) == first_cells(listed)
+    write_file("agreed.csv", losses)
+    expect run_command(again).stdout == listed
   })
 }
 
@@ -1063,6 +1133,43 @@ test "given the list from calls, forecast fits, keeps every wagon and saves as m
     costs = [usual, called].map(rows => rows.sum(row => row[6..9].sum(cost => hundredths(cost))))
     expect savings.all(saving => saving > 0)
     expect 2 * (costs[0] - costs[1] - savings.sum()).abs() <= savings.size + 6 * usual.size
+  })
+}
+
+test "a list that's planned again fits and has every agreed call, or isn't printed" (seed: u32)
+    with scenarios {
+  set_time_limit(120s)
+  with_tool(() => {
+    var rng = random.new(seed), agreed = List<Text>()
+    lease_months = List.filled_by(6, _ => 1 + rng.below(6))
+    leases = List.filled_by(6, wagon => "{id_of(wagon)},2027-0{lease_months[wagon]}-01")
+    write_still_fleet("", leases.join("\n"), "2027-01,0")
+    write_any_records(edit rng)
+    write_file("rates.csv", samples.uneven_rates(3, [1.0, 900.0][rng.below(2)], seed).to_csv())
+    options = "--return-days 120 --call-cost 50"
+    usual = rows_in(run_command("forecast {call_options} {options}").stdout, "2027-")
+    room = usual.map(row => "{row[0]},{figure_of(hundredths(row[9]) + rng.below(6000))}")
+    write_file("capacity.csv", "month,hours\n" + room.join("\n"))
+    for wagon, months in lease_months {
+      if rng.below(2) == 0 { agreed.push("{id_of(wagon)},2027-0{1 + rng.below(months)}") }
+    }
+
+    list = "wagon,month\n" + agreed.join("\n")
+    listed = calls_around(list)
+    rng.shuffle(edit agreed)
+    expect calls_around("wagon,month\n" + agreed.join("\n")) == listed
+    if listed.exit_code == 3 {
+      full = rows_in(forecast_with(list, options).stdout, "2027-").filter(row => row[11] == "no")
+      expect listed.stdout == "" and not full.is_empty()
+      expect listed.stderr.ends_with(": {full[0][0]} needs {full[0][9]} of {full[0][10]} hours\n")
+      return
+    }
+
+    printed = wagons_and_months(listed)
+    expect agreed.all(call => printed.has(call))
+    expect Set.of(first_cells(listed.stdout)).size == printed.size
+    called = rows_in(forecast_with(listed.stdout, options).stdout, "2027-")
+    expect called.size == usual.size and called.all(row => row[11] == "yes")
   })
 }
 
