@@ -32,14 +32,38 @@ round_trip() {
   ' summary usual called
 }
 
+# Takes the same, and plans again with the first half year of calls.csv agreed, and more hours.
+plan_again() {
+  awk -F, 'NR == 1 || $2 <= "2027-06"' calls.csv > agreed.csv
+  test "$(wc -l < agreed.csv)" -gt 5000
+  more=$(echo "$plan" | sed 's/capacity.csv/more.csv/')
+  printf 'month,hours\n2027-01,172000\n' > more.csv
+  "$PROGRAM" calls $more --leases "$1" --within 24 --agreed agreed.csv > again.csv 2> /dev/null
+  test "$(grep -cFxf agreed.csv again.csv)" -eq "$(wc -l < agreed.csv)"
+  test -z "$(cut -d, -f1 again.csv | sort | uniq -d)"
+  "$PROGRAM" forecast $more --leases "$1" --calls again.csv > called
+  test "$(grep -c ' yes$' called)" -eq "$2"
+  awk '/^2027-01/ { is_full = $10 > 171990 } END { exit !is_full }' called
+}
+
 round_trip leases.csv 60
+plan_again leases.csv 60
 STET_CORES=1 "$PROGRAM" calls $plan --leases leases.csv --within 24 2> /dev/null | cmp - calls.csv
 
 # The longest leases that a forecast takes, and then a list by hand with calls in all of their months.
 sed '2,$s/,.*/,2126-12-31/' leases.csv > long.csv
 round_trip long.csv 1200
+plan_again long.csv 1200
 awk -F, 'NR == 1 { print "wagon,month"; next }
   { printf "%s,%d-%02d\n", $1, 2027 + int(NR / 12) % 100, 1 + NR % 12 }' long.csv > by_hand.csv
 "$PROGRAM" forecast $plan --leases long.csv --calls by_hand.csv > called
 grep -q '^Calls home: 100000\.$' called
 test "$(grep -c '^2[01]..-..  *100000 ' called)" -eq 1200
+
+# Every wagon at once is too many.
+awk -F, 'NR == 1 { print "wagon,month"; next } { print $1 ",2027-02" }' long.csv > agreed.csv
+code=0
+"$PROGRAM" calls $plan --leases long.csv --agreed agreed.csv > again.csv 2> summary || code=$?
+test "$code" -eq 3
+test ! -s again.csv
+grep -q "doesn't fit with the agreed calls: 2027-02 needs " summary
