@@ -29,6 +29,12 @@ spec fn are_allowed(calls: [Call], wagons: [Leased], within: Int) -> Bool {
   every call in calls { call.is_allowed(wagons, within) }
 }
 
+spec fn has_all_agreed(calls: [Call], agreed: [Size?]) -> Bool {
+  every wagon, month in agreed {
+    month is none or any call in calls { call.wagon == wagon and month == call.month }
+  }
+}
+
 spec fn has_no_wagon_twice(calls: [Call]) -> Bool { calls.all_distinct(call => call.wagon) }
 
 // The calls by month, and then in the order that they were taken. `wagons` are in order of their
@@ -43,9 +49,20 @@ pub fn choose(
   call_cost: Amount,
   capacity: [Hours],
 ) -> List<Call> {
+  require agreed.size == wagons.size
+
   claim if succeeds {
     has_no_wagon_twice(result) and every call in result {
       call.is_in_time(wagons, effects.size) and (call.saving >= 0.01 or call.is_agreed(agreed))
+    }
+  }
+
+  claim if succeeds { has_all_agreed(result, agreed) }
+
+  // The harm: a customer who has agreed to one month is never asked for the wagon in another.
+  claim if succeeds {
+    every call in result {
+      agreed[call.wagon] is none or agreed[call.wagon] == call.month
     }
   }
 
@@ -105,8 +122,21 @@ fn with_savings(
   effects: [CallEffect],
   call_cost: Amount,
 ) -> List<Call> {
+  require agreed.size == wagons.size
+
+  claim if succeeds {
+    has_no_wagon_twice(result) and has_all_agreed(result, agreed) and every call in result {
+      call.is_in_time(wagons, effects.size) and call.is_agreed(agreed)
+    }
+  }
+
   var calls = List<Call>()
   for position, wagon in wagons {
+    invariant has_no_wagon_twice(calls) and has_all_agreed(calls, agreed[..position])
+    invariant every call in calls {
+      call.wagon < position and call.is_in_time(wagons, effects.size) and call.is_agreed(agreed)
+    }
+
     month = agreed[position] else continue
     unrounded = effects[month].saving(wagon.spread, wagon.months - 1 - month) - call_cost
     calls.push(Call { wagon: position, month, saving: forecast.money(unrounded) })
@@ -161,8 +191,11 @@ fn take_in_turn(
   effects: [CallEffect],
   take diary: Diary,
 ) -> List<Call> {
+  proved require has_no_wagon_twice(promised)
+
   claim has_no_wagon_twice(result)
     and every call in result { promised.has(call) or offers.has(call) }
+  claim every call in promised { result.has(call) }
 
   var taken = copy promised, is_called = List.filled(wagons.size, false)
   for call in promised { is_called[call.wagon] = true }
