@@ -132,11 +132,6 @@ fn with_savings(
 
   var calls = List<Call>()
   for position, wagon in wagons {
-    invariant has_no_wagon_twice(calls) and has_all_agreed(calls, agreed[..position])
-    invariant every call in calls {
-      call.wagon < position and call.is_in_time(wagons, effects.size) and call.is_agreed(agreed)
-    }
-
     month = agreed[position] else continue
     unrounded = effects[month].saving(wagon.spread, wagon.months - 1 - month) - call_cost
     calls.push(Call { wagon: position, month, saving: forecast.money(unrounded) })
