@@ -36,7 +36,8 @@ wheels. The chances over each gap between inspections are a matrix exponential o
   save about 31,000. `forecast --calls` shows the months with that list, which you may edit first.
 
 Each command has `--help`. The exit code is 1 for data that's refused, 2 for a wrong command line or
-an unreadable file, and 3 if no policy fits, or the one that `calls` is given doesn't.
+an unreadable file, and 3 if no policy fits, or the one that `calls` is given doesn't, with no calls
+or with the agreed ones.
 
 ## Files
 
@@ -50,6 +51,7 @@ All are CSV with a header. Rows and columns may be in any order, and other colum
 | `--prices` | part, grade, overhaul_cost, overhaul_hours, monthly_cost, handback_cost | A row for each part and grade: what it takes to overhaul, to run for a month, and to hand back at that grade. |
 | `--capacity` | month, hours | Months are like 2027-01. A row holds until the next one. |
 | `--calls` | wagon, month | At most one row for a wagon, in a month of its lease from `--from` on. It may have no rows. |
+| `--agreed` | wagon, month | The same, and each call has to be in the first `--within` months. |
 
 | A pair is excluded as | If |
 |-|-|
@@ -82,6 +84,27 @@ that with it, the call's cost included.
 
 So the list needn't be the best possible: one large call may keep out two that would save more
 together. A list that you give `forecast` needn't save anything, or fit.
+
+### Planning again
+
+Once some calls are agreed with customers, give them to `calls` with `--agreed`, and it plans the
+others around them. This keeps the demo's 19 calls through April, when the workshop finds ten more
+hours a month through July:
+
+    awk -F, 'NR == 1 || $2 <= "2027-04"' calls.csv > agreed.csv
+    printf 'month,hours\n2027-01,270\n2027-08,140\n2027-09,260\n' > more.csv
+    ../main calls 3/4/4 $plan --call-cost 200 --capacity more.csv --agreed agreed.csv > again.csv
+
+- The agreed calls are taken first, in the order that `pairs` lists their ids, so they come first in
+  their month. The other wagons' calls are then gone through as above.
+- An agreed call is printed and counted like any other, but needn't save anything. A loss has a minus
+  sign, and its row is quoted: `"C","2027-02","0.01","0.01","0.00","0.20","-37.60"`.
+- If the agreed calls overload the workshop, and no single other call makes all the room that they
+  need, there's no list. `calls` names the first such month, and exits with 3. The policy still has
+  to fit with no calls, too.
+
+Part of a list may not fit by itself, since earlier calls take work out of later months. The demo's
+June calls need 315.25 of 260.00 hours without those before them, so keep the earlier ones too.
 
 ## Unseen repairs
 
@@ -130,6 +153,8 @@ with `--within 24` and a call for nearly every wagon:
 | 10 | up to 5 years | 1.7 s | 0.7 s | 1.1 GB |
 | 10 | 100 years | 19 s | 1 s | 1.8 GB |
 
+With a whole list given back as `--agreed`, five grades take 0.5 s, or 6 s with 100-year leases.
+
 ## How sure it is
 
 The proofs start from the rows that have been read, and stop at the figures that are to be printed.
@@ -161,10 +186,13 @@ NOTES.md's rules.
   ended before it, until the last one does. If a leased wagon has no full inspection before the
   start, there's no forecast, and none is longer than 100 years. That's proved of the counts. The
   wagons' chances, and the counts with calls, are checked as follows.
-- *Calls (6, 9).* Each wagon on lease is followed once, with its own id and its own lease's months.
+- *Calls (6, 9, 10).* Each wagon on lease is followed once, with its own id and its own lease's months.
   `calls` chooses no wagon twice, none after its lease or past `--within`, and none whose saving
-  comes to less than 0.01. A list that `forecast` accepts has no call outside a lease. That the
-  savings are right, and that the list has all the calls that the rule takes, is only tested.
+  comes to less than 0.01, unless that call was agreed. Its list has every agreed call that was read,
+  in its agreed month, and no other for that wagon. A list that `forecast` accepts has no call outside
+  a lease, and agreed calls have none past `--within` either. That the savings and the order are
+  right, that the list has all the other calls that the rule takes, and that agreed calls are only
+  refused if they don't fit, is only tested.
 
 **Checked on every run (3, 6, 8).** If one of these fails, the command panics instead of printing its
 result. Chances pass if none is negative and they sum to one within 1e-9.
@@ -179,7 +207,7 @@ result. Chances pass if none is negative and they sum to one within 1e-9.
 | The chances at a forecast's start | The wagons that leave in one month are worn together, so it's their total: no state's is negative, and they add up to the number of wagons, within about one part in 1e9. So do those of all that are on lease in each month. |
 | A month's chances | The sum of every row. They're mixed from checked ticks, so their signs aren't checked again. |
 | A forecast with calls | Each wagon's chances at the start. In every month, the wagons that have been called and those that haven't add up to the number on lease, and so do their chances at the start. |
-| A list from `calls` | It's put through the code of `forecast --calls`, and every month has to fit. It's proved that no list is chosen without passing. If a float's error tips a month over, the list is first chosen again with up to one part in 1e9 of the hours held back. That the printed list reads back the same is only tested. |
+| A list from `calls`, agreed calls included | It's put through the code of `forecast --calls`, and every month has to fit. It's proved that no list is chosen without passing. If a float's error tips a month over, the list is first chosen again with up to one part in 1e9 of the hours held back. That the printed list reads back the same is only tested. |
 
 **Only tested:** reading the files' text into rows, refusing a repeated lease, month or call, how `pairs`
 gathers each wagon's rows, laying the used pairs out for a fit, which condition a leased wagon
@@ -188,4 +216,5 @@ The quick reader, the vector product, the exponentials and the forecast are comp
 versions, and the fit has to recover the rates of a simulated fleet. On generated files, `fit` has
 to count what `pairs` lists and warn of the unseen repairs that a plain count finds, and `compare`
 has to pick the cheapest `forecast` that fits. The choice of calls is compared with a plain forecast
-of every trial, and a printed list has to fit in `forecast` and save what it says.
+of every trial, with agreed calls and without, and a printed list has to fit in `forecast` and save
+what it says.
