@@ -157,42 +157,35 @@ With a whole list given back as `--agreed`, five grades take 0.5 s, or 6 s with 
 
 ## How sure it is
 
-The proofs start from the rows that have been read, and stop at the figures that are to be printed.
-They cover the runs that finish, and don't rule out a panic or a needless refusal. The numbers are
-NOTES.md's rules.
+The proofs start once the files have been read, and stop before anything is printed. They don't rule
+out a panic or a needless refusal. Nor do they show that a rate, a cost or a count of hours is right:
+they take those figures as the program works them out. The numbers are NOTES.md's rules.
 
 **Proved**
-- *Wagons (1, 2, 6, 7).* Packing keeps each row's id and contents together. In `fit`, `forecast` and
-  `compare`, each id in the files becomes one wagon, with all of its own rows and no others. Its
-  inspections are in order of date, and just those whose date has other grades too count as
-  conflicting.
-- *Pairs (1).* In a fit's evidence, each consecutive pair of the whole fleet is counted once. It's
-  excluded for the first reason in the table that applies, or else used, with its own grades and
-  days. `pairs` gives the same verdicts on a wagon's records. The proof stops at the used pairs'
-  list for each starting condition, before they're laid out in vectors.
-- *Repairs (2).* No pair is used if any of its wagon's repairs may have come between its
-  inspections.
-- *Unseen repairs (7).* A fit's counts of each part's repairs, and of the unseen ones, are those
-  that the rule above gives for the whole fleet. The order of a wagon's rows doesn't change them. A
-  part is picked for a warning just when more than one in twenty were unseen, and the warning holds
-  those two counts. That it's then printed is only tested.
-- *Advice (4, 5).* The policy that's chosen is within the capacity in every month, and no cheaper
-  one is. One is chosen whenever any fits. The choice is among all of the scale's policies, and each
-  month is held against the latest row of capacity that isn't after it.
-- *Bills (4, 5).* A policy's monthly hours and total cost in `compare` are exactly those in its own
-  `forecast`, whichever policy shares its vector. That they're the right expected values is only
-  tested.
-- *Leases (6).* Each month of a forecast counts as many wagons as there are leases that haven't
-  ended before it, until the last one does. If a leased wagon has no full inspection before the
-  start, there's no forecast, and none is longer than 100 years. That's proved of the counts. The
-  wagons' chances, and the counts with calls, are checked as follows.
-- *Calls (6, 9, 10).* Each wagon on lease is followed once, with its own id and its own lease's months.
-  `calls` chooses no wagon twice, none after its lease or past `--within`, and none whose saving
-  comes to less than 0.01, unless that call was agreed. Its list has every agreed call that was read,
-  in its agreed month, and no other for that wagon. A list that `forecast` accepts has no call outside
-  a lease, and agreed calls have none past `--within` either. That the savings and the order are
-  right, that the list has all the other calls that the rule takes, and that agreed calls are only
-  refused if they don't fit, is only tested.
+- *Wagons (1, 2, 6, 7).* In `fit`, `forecast`, `compare` and `calls`, each id in the inspections,
+  repairs and leases is one wagon, with all of its own rows and no others. Its inspections are in
+  order of date. One counts as conflicting just when another on that date has other grades.
+- *Pairs (1).* `fit` counts each pair of consecutive inspections once. It's excluded for the first
+  reason in the table that applies, or else used, with its own grades and days. `pairs` gives the
+  same verdicts on the same records. Handing the used pairs on to the fit's arithmetic isn't proved.
+- *Repairs (2).* No pair is used if a repair to that wagon may have come between its inspections.
+- *Unseen repairs (7).* `fit` counts each part's repairs, and the unseen ones, as "Unseen repairs"
+  says, whatever the order of the rows. It makes a warning with those two counts just when more than
+  one in twenty were unseen.
+- *Advice (4, 5).* `compare` considers every policy, and recommends one whenever any fits. That one's
+  expected hours are within the capacity in every month, and no cheaper policy's are. A month's
+  capacity is that of the latest row that isn't after it.
+- *Bills (4, 5).* A policy has exactly the same monthly hours and total cost in `compare` as in its
+  own `forecast`.
+- *Leases (6).* A forecast runs until the last lease ends, and each month counts as many wagons as
+  are still on lease. There's no forecast if a leased wagon has no inspection of all three parts
+  before the start, or if it would be longer than 100 years.
+- *Calls (6, 9).* `calls` considers each wagon on lease once, with its own lease. It calls no wagon
+  twice, after its lease or past `--within`. Each call saves at least 0.01, unless it was agreed.
+- *Agreed calls (10).* Once an agreed call has been matched to its wagon and month, any list has that
+  call, and no other for the wagon. The matching is only tested.
+- *Your own lists.* No call from `--calls` or `--agreed` is used outside its wagon's lease, and none
+  from `--agreed` past `--within`. That such a row is refused, and not just skipped, is only tested.
 
 **Checked on every run (3, 6, 8).** If one of these fails, the command panics instead of printing its
 result. Chances pass if none is negative and they sum to one within 1e-9.
@@ -207,11 +200,17 @@ result. Chances pass if none is negative and they sum to one within 1e-9.
 | The chances at a forecast's start | The wagons that leave in one month are worn together, so it's their total: no state's is negative, and they add up to the number of wagons, within about one part in 1e9. So do those of all that are on lease in each month. |
 | A month's chances | The sum of every row. They're mixed from checked ticks, so their signs aren't checked again. |
 | A forecast with calls | Each wagon's chances at the start. In every month, the wagons that have been called and those that haven't add up to the number on lease, and so do their chances at the start. |
-| A list from `calls`, agreed calls included | It's put through the code of `forecast --calls`, and every month has to fit. It's proved that no list is chosen without passing. If a float's error tips a month over, the list is first chosen again with up to one part in 1e9 of the hours held back. That the printed list reads back the same is only tested. |
+| A list from `calls`, agreed calls included | It's put through the code of `forecast --calls`, and every month has to fit. It's proved that no list is chosen without passing. If a float's error tips a month over, the list is first chosen again with up to one part in 1e9 of the hours held back. If it's the agreed calls that don't fit, `calls` exits with 3 and doesn't panic. That the printed list reads back the same is only tested. |
 
-**Only tested:** reading the files' text into rows, refusing a repeated lease, month or call, how `pairs`
-gathers each wagon's rows, laying the used pairs out for a fit, which condition a leased wagon
-starts in, the other warnings, what's printed, and whether the floating-point work gives the right values.
+**Only tested**
+- Reading the files, refusing a repeated lease, month or call, and all that's printed, warnings
+  included.
+- How `pairs` gathers each wagon's rows, and how the used pairs reach the fit's arithmetic.
+- Which condition a leased wagon starts in, and how often wagons come home.
+- That the rates, chances, costs, hours and savings have the right values.
+- That `calls` takes every call that its rule allows, in the right order, and only refuses agreed
+  calls if they don't fit.
+
 The quick reader, the vector product, the exponentials and the forecast are compared with plain
 versions, and the fit has to recover the rates of a simulated fleet. On generated files, `fit` has
 to count what `pairs` lists and warn of the unseen repairs that a plain count finds, and `compare`
