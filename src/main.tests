@@ -108,6 +108,95 @@ test "fit warns of repairs that it can't place, and refuses records with no wear
   })
 }
 
+fn write_records(inspections: Str, repairs: Str) {
+  write_file("inspections.csv", "wagon,date,wheels,brakes,body\n{inspections}")
+  write_file("repairs.csv", "wagon,date,part\n{repairs}")
+}
+
+test "fit learns from a wagon's wear, though it's graded again as it leaves" with scenarios {
+  with_tool(() => {
+    inspections = """
+      A,2025-01-01,1,1,1
+      A,2026-01-01,2,1,1
+      A,2026-01-01,1,1,1
+      A,2026-09-01,1,1,1
+      B,2025-01-01,1,1,1
+      B,2026-01-01,1,2,1
+      C,2025-10-01,1,1,1
+      C,2025-01-01,1,1,1
+      C,2025-10-01,2,1,2
+      """
+    write_records(inspections, "A,2026-01-01,wheels\nC,2025-10-01,wheels\nC,2025-10-01,body")
+    fitted = run_command("fit {record_files} --grades 2 --same-day inspection-first")
+    expect fitted.exit_code == 0
+    expect fitted.stdout == """
+      wheels,brakes,body,wheels_per_year,brakes_per_year,body_per_year
+      1,1,1,0.991927,0.508470,0.441096
+      1,1,2,0.966125,0.461421,0.000000
+      1,2,1,0.821036,0.000000,0.422324
+      1,2,2,0.903738,0.000000,0.000000
+      2,1,1,0.000000,0.436513,0.462269
+      2,1,2,0.000000,0.454045,0.000000
+      2,2,1,0.000000,0.000000,0.443185
+      2,2,2,0.000000,0.000000,0.000000
+
+      """
+  })
+}
+
+// C's brakes aren't as new, D is repaired a day later, and two of E's other rows conflict.
+test "a leaving row follows its date's other rows, and settles no other conflict" with scenarios {
+  with_tool(() => {
+    inspections = """
+      A,2025-01-01,2,1,1
+      A,2025-07-01,1,2,1
+      A,2025-07-01,3,2,1
+      A,2026-01-01,1,2,2
+      B,2025-01-01,1,2,1
+      B,2025-07-01,2,3,1
+      B,2025-07-01,,1,2
+      C,2025-01-01,2,2,1
+      C,2025-07-01,3,3,1
+      C,2025-07-01,1,2,1
+      D,2025-01-01,2,1,1
+      D,2025-07-01,3,1,1
+      D,2025-07-01,1,1,1
+      E,2025-01-01,2,1,1
+      E,2025-07-01,1,1,1
+      E,2025-07-01,3,1,1
+      E,2025-07-01,2,1,1
+      """
+    repairs = """
+      A,2025-07-01,wheels
+      B,2025-07-01,brakes
+      C,2025-07-01,wheels
+      C,2025-07-01,brakes
+      D,2025-07-02,wheels
+      E,2025-07-01,wheels
+      """
+    write_records(inspections, repairs)
+    expect run_command("pairs {record_files} --grades 3 --same-day inspection-first")
+      == CommandResult {
+        stdout: """
+          wagon,from,to,from_line,to_line,verdict
+          A,2025-01-01,2025-07-01,2,4,used
+          A,2025-07-01,2025-07-01,4,3,same_day
+          A,2025-07-01,2026-01-01,3,5,repair_between
+          B,2025-01-01,2025-07-01,6,7,used
+          B,2025-07-01,2025-07-01,7,8,same_day
+          C,2025-01-01,2025-07-01,9,10,conflicting_grades
+          C,2025-07-01,2025-07-01,10,11,same_day
+          D,2025-01-01,2025-07-01,12,13,conflicting_grades
+          D,2025-07-01,2025-07-01,13,14,same_day
+          E,2025-01-01,2025-07-01,15,17,conflicting_grades
+          E,2025-07-01,2025-07-01,17,18,same_day
+          E,2025-07-01,2025-07-01,18,16,same_day
+
+          """,
+      }
+  })
+}
+
 fn unseen_warning(counts: Str) -> Text {
   "warning: unseen repairs to {counts}. "
     + "Wear that no inspection saw is left out, so forecasts may be too low."
