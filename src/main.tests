@@ -660,6 +660,71 @@ fn row_of(wagon: Int, day: Int, rest: Str) -> Text {
   "{id_of(wagon)},{Date.from_day_number(20_450 + day)},{rest}"
 }
 
+// Up to two leaving rows for each row that shows wear on a part that's repaired on its date.
+fn any_leaving_rows(
+  inspections: [Graded],
+  repairs: [Mended],
+  edit rng: random.Rng,
+) -> List<Graded> {
+  var rows = List<Graded>()
+  for one in inspections {
+    parts = repairs.filter(it => it.wagon == one.wagon and it.day == one.day).map(it => it.part)
+    if parts.all(part => one.grades[Int(part)] is "" | "1") { continue }
+    for _ in 0..rng.below(3) {
+      grades = Part.all.map(part => if parts.has(part) { "1" } else { any_grade(edit rng) })
+      rows.push(Graded { ..one, grades })
+    }
+  }
+
+  rows
+}
+
+fn any_grade(edit rng: random.Rng) -> Text { ["", "1", "2", "2", "3", "3"][rng.below(6)] }
+
+fn write_shuffled(take inspections: List<Graded>, repairs: [Mended], edit rng: random.Rng) {
+  rng.shuffle(edit inspections)
+  write_records(
+    inspections.map(one => row_of(one.wagon, one.day, one.grades.join(","))).join("\n"),
+    repairs.map(one => row_of(one.wagon, one.day, one.part.name)).join("\n"),
+  )
+}
+
+// Each pair of two dates, without its lines in the file.
+fn pairs_of_dates(listed: CommandResult) -> List<Text> {
+  csv.rows(listed.stdout, ',')
+    .filter(row => row[1] != row[2])
+    .map(row => "{row[0]} {row[1]} {row[2]} {row[5]}")
+}
+
+test "adding leaving rows changes no rate, and only adds pairs within a date" (seed: u32)
+    with scenarios {
+  set_time_limit(120s)
+  with_tool(() => {
+    var rng = random.new(seed), inspections = List<Graded>(), repairs = List<Mended>()
+    for wagon in 0..8 {
+      inspections.push(Graded { wagon, day: -200, grades: ["1", "1", "1"] })
+      for _ in 0..rng.below(5) {
+        day = 100 * rng.below(3)
+        inspections.push(Graded { wagon, day, grades: Part.all.map(_ => any_grade(edit rng)) })
+        for _ in 0..rng.below(3) {
+          repairs.push(Mended { wagon, day: day + rng.below(5) / 4, part: Part.all[rng.below(3)] })
+        }
+      }
+    }
+
+    options = "{record_files} --grades 3 --same-day inspection-first"
+    write_shuffled(inspections, repairs, edit rng)
+    (fitted, listed) = (run_command("fit {options}"), run_command("pairs {options}"))
+
+    leaving = any_leaving_rows(inspections, repairs, edit rng)
+    write_shuffled(inspections + leaving, repairs, edit rng)
+    (refitted, relisted) = (run_command("fit {options}"), run_command("pairs {options}"))
+    expect refitted.stdout == fitted.stdout and refitted.exit_code == fitted.exit_code
+    expect pairs_of_dates(relisted) == pairs_of_dates(listed)
+    expect relisted.stdout.lines().size == listed.stdout.lines().size + leaving.size
+  })
+}
+
 test "compare recommends the cheapest forecast that fits each month's capacity" (seed: u32)
     with scenarios {
   set_time_limit(120s)
