@@ -23,6 +23,7 @@
    call may save nothing, or lose.
 10. A list that `calls` prints has every agreed call, in its agreed month, and no second call for that
     wagon.
+11. With `--same-day inspection-first`, adding leaving rows changes no fitted rate.
 
 ## Other rules
 Records
@@ -35,6 +36,8 @@ Records
   is excluded.
 - A repair on an inspection's date has no known order unless `--same-day` gives one. Without that,
   the pairs on both sides of the inspection are excluded, and `fit` warns of it.
+- Several leaving rows of one wagon and date keep the order that they have in the file, as its other
+  rows do.
 
 Fitting
 - Parts wear one grade at a time, at rates that depend on the three grades and not on age.

@@ -58,10 +58,28 @@ All are CSV with a header. Rows and columns may be in any order, and other colum
 | same_day | both inspections have the same date |
 | repair_between | a repair came between them |
 | repair_order_unknown | a repair has the date of one of them, and `--same-day` doesn't say which came first |
-| conflicting_grades | another inspection on one of those dates has other grades |
+| conflicting_grades | another inspection on one of those dates has other grades, and neither is a leaving row |
 | missing_grade | a grade is blank |
 | improved_without_repair | a part got better, though no repair is recorded |
 | gap_too_long | they're more than `--max-gap` days apart, which is 3,650 unless you say |
+
+### Leaving rows
+
+A wagon may be graded twice in one day: as it arrives, and as it leaves the workshop. With
+`--same-day inspection-first`, a *leaving row* gives grade 1 to every part of its wagon that's repaired
+on its date, when another row of that wagon and date gives one of those parts a worse grade. Its other
+grades don't matter. It conflicts with no row, and in the pairs it follows that date's other rows,
+wherever it is in the file. So adding leaving rows changes no rate.
+
+Any other second row with other grades still conflicts, and the wear that led up to it is left out.
+That makes the rates too slow, and the only sign is `fit`'s count of conflicting_grades. It happens if:
+
+- `--same-day` is anything else, or the repair is missing or has another date
+- the second row leaves a repaired part blank, or gives it a grade above 1
+- the first row gives every repaired part grade 1, or leaves it blank
+
+A forecast doesn't tell leaving rows from others, so a part that wasn't repaired starts from the worst
+of that day's grades. A row that's dated the day after the repair counts as another return home.
 
 ## Calling wagons home
 
@@ -164,7 +182,8 @@ they take those figures as the program works them out. The numbers are NOTES.md'
 **Proved**
 - *Wagons (1, 2, 6, 7).* In `fit`, `forecast`, `compare` and `calls`, each id in the inspections,
   repairs and leases is one wagon, with all of its own rows and no others. Its inspections are in
-  order of date. One counts as conflicting just when another on that date has other grades.
+  order of date, with a date's leaving rows last. One counts as conflicting just when another on
+  that date has other grades, and neither is a leaving row.
 - *Pairs (1).* `fit` counts each pair of consecutive inspections once. It's excluded for the first
   reason in the table that applies, or else used, with its own grades and days. `pairs` gives the
   same verdicts on the same records. Handing the used pairs on to the fit's arithmetic isn't proved.
@@ -206,6 +225,7 @@ result. Chances pass if none is negative and they sum to one within 1e-9.
 - Reading the files, refusing a repeated lease, month or call, and all that's printed, warnings
   included.
 - How `pairs` gathers each wagon's rows, and how the used pairs reach the fit's arithmetic.
+- That adding leaving rows changes no rate.
 - Which condition a leased wagon starts in, and how often wagons come home.
 - That the rates, chances, costs, hours and savings have the right values.
 - That `calls` takes every call that its rule allows, in the right order, and only refuses agreed

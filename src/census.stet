@@ -207,8 +207,15 @@ inline fn last_sighting(
 ) -> (Int, Condition)? {
   claim result is none or has_full_inspection(facts.inspections_said(inspections), start_day)
 
-  last = facts.to_inspection(try inspections.last_where(seen => day_in(seen) < start_day))
-  if last.is_contradicted { return none }
+  at = try inspections.find_last_where(seen => day_in(seen) < start_day)
+  last = facts.to_inspection(inspections[at])
+
+  // A leaving row isn't marked as contradicted, but its day's other grades count here too.
+  for earlier in reverse inspections[..at] {
+    if day_in(earlier) < last.day { break }
+    if earlier != inspections[at] { return none }
+  }
+
   var condition = try last.condition()
   for repair in reverse repairs.by_day {
     if repair.day < last.day { break }

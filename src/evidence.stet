@@ -89,6 +89,8 @@ spec fn shows_unrepaired(wagon: Wagon, wear: Wear) -> Bool {
 
 // The whole fleet's evidence, and the wagons that have repairs but no inspections.
 pub fn of_fleet(ledger: Ledger, rules: Rules) -> (Evidence, List<Text>) {
+  proved require ledger.same_day == rules.same_day
+
   claim ledger.is_listed_by(ledger.wagons())
   claim result.0.accounts_for(ledger.wagons(), rules)
   claim result.0.repairs.are_of(ledger.wagons(), rules.same_day)

@@ -11,11 +11,12 @@ import ./samples { random_rates }
 const scale = Scale { worst: 3 }
 const january = YearMonth { year: 2027, month: 1 }
 
-fn ledger_of(leases: Str, inspections: Str, repairs: Str) -> Ledger {
+fn ledger_of(leases: Str, inspections: Str, repairs: Str, same_day: SameDay) -> Ledger {
   Ledger {
     inspections: records.pack("wagon,date,wheels,brakes,body\n" + inspections, :inspections, scale),
     repairs: records.pack("wagon,date,part\n" + repairs, :repairs, scale),
     leases: records.pack("wagon,lease_end\n" + leases, :leases, scale),
+    same_day,
   }
 }
 
@@ -27,7 +28,7 @@ fn fleet(
   same_day: SameDay = :unknown,
 ) -> Fleet {
   rules = Rules { same_day, max_gap: 1000 }
-  shards = census.of_fleet(ledger_of(leases, inspections, repairs), january, scale, rules)
+  shards = census.of_fleet(ledger_of(leases, inspections, repairs, same_day), january, scale, rules)
   at_start(january.first_day().day_number(), shards, rates)
 }
 
@@ -54,6 +55,11 @@ test "doubt about one day's records is settled for the worse grade" {
     (SameDay.inspection_first, "1/1/1"),
   )
   expect known_condition("A,2026-05-01,3,1,1", "A,2026-05-01,wheels", same_day) == expected
+}
+
+test "a leaving row's other grades are in doubt like any row's" {
+  inspections = "A,2026-05-01,3,2,1\n" + "A,2026-05-01,1,1,2\n".repeat(each(1, 2))
+  expect known_condition(inspections, "A,2026-05-01,wheels", :inspection_first) == "1/2/2"
 }
 
 test "each wagon wears from its own last record" {
@@ -148,8 +154,9 @@ test "cohorts and single wagons agree with following every trail through whole m
   histories = records.histories(
     records.read_inspections("wagon,date,wheels,brakes,body\n" + inspections, scale),
     records.read_repairs("wagon,date,part\n" + repairs),
+    same_day,
   )
-  named = census.by_name(ledger_of(leases, inspections, repairs), january, same_day)
+  named = census.by_name(ledger_of(leases, inspections, repairs, same_day), january, same_day)
   leased = one_by_one(start_day, named, rates)
   expect leased.size == 8
   for wagon, history in histories {
@@ -173,6 +180,6 @@ test "cohorts and single wagons agree with following every trail through whole m
 test "the wagons on lease are named in the order that pairs lists them" {
   leases = "W9,2027-01-01\ngone,2026-12-31\né,2028-01-31\nW10,2027-02-28\na,2027-03-01"
   inspections = ["a", "W9", "unleased", "é", "W10"].map(id => "{id},2026-01-01,1,1,1").join("\n")
-  named = census.by_name(ledger_of(leases, inspections, ""), january, :unknown)
+  named = census.by_name(ledger_of(leases, inspections, "", :unknown), january, :unknown)
   expect named.map(wagon => "{wagon.id} {wagon.months}") == ["W10 2", "W9 1", "a 3", "é 13"]
 }

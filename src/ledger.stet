@@ -4,10 +4,16 @@ part proofs/sharding
 import parallel
 import ./batch { Batch, Entry, Fact, ShardId, entries_in, shard_count, shard_of }
 import ./facts { Lease, day_said, inspection_said, inspections_said, repairs_said }
+import ./pairs { SameDay }
 import ./records { Inspection, Repair, Repairs }
 import ./roster { Gathered, Roster, are_distinct, facts_of }
 
-pub data Ledger { inspections: List<Batch>, repairs: List<Batch>, leases: List<Batch> = [] }
+pub data Ledger {
+  inspections: List<Batch>,
+  repairs: List<Batch>,
+  leases: List<Batch> = [],
+  same_day: SameDay,  // It decides which inspections are leaving rows.
+}
 
 // One wagon's records, as claims see them.
 pub spec data Wagon {
@@ -26,14 +32,25 @@ spec fn Ledger.entries(self) -> [Entry] {
 spec fn Ledger.has_rows_of(self, wagon: Wagon) -> Bool {
   opaque
   (any entry in @entries() { entry.id == wagon.id })
-    and is_put_in_order(wagon.inspections, facts_of(wagon.id, entries_in(@inspections)))
+    and is_put_in_order(
+      wagon.inspections,
+      facts_of(wagon.id, entries_in(@inspections)),
+      wagon.repairs,
+      @same_day,
+    )
     and wagon.repairs == repairs_said(facts_of(wagon.id, entries_in(@repairs)))
     and wagon.leases == facts_of(wagon.id, entries_in(@leases))
 }
 
-spec fn is_put_in_order(inspections: [Inspection], given: [Fact]) -> Bool {
+spec fn is_put_in_order(
+  inspections: [Inspection],
+  given: [Fact],
+  repairs: [Repair],
+  same_day: SameDay,
+) -> Bool {
   opaque
-  records.are_in_order(inspections) and records.are_the_same(inspections, inspections_said(given))
+  records.are_in_order(inspections, repairs, same_day)
+    and records.are_the_same(inspections, inspections_said(given))
 }
 
 // Each wagon that's in any of the files is listed once, with its own rows.
@@ -47,8 +64,16 @@ pub spec fn Ledger.is_listed_by(self, wagons: [Wagon]) -> Bool {
 }
 
 // Some of the wagons that are in any of the files, with all of their rows.
-pub type Shard { roster: Roster, inspections: Gathered, repairs: Gathered, leases: Gathered }
-  claim every wagon in @wagons() { records.are_in_order(wagon.inspections) }
+pub type Shard {
+  roster: Roster,
+  inspections: Gathered,
+  repairs: Gathered,
+  leases: Gathered,
+  same_day: SameDay,
+}
+  claim every wagon in @wagons() {
+    records.are_in_order(wagon.inspections, wagon.repairs, @same_day)
+  }
 
 pub spec fn Shard.wagons(self) -> [Wagon] {
   range_list(0, @roster.names.size).map(wagon => Wagon {
@@ -72,16 +97,18 @@ fn Ledger.shard(self, id: ShardId) -> Shard? {
   var roster = Roster.new()
   var inspections = roster.gather(@inspections, id)
   spec inspected = roster.names
-  put_each_in_order(edit inspections)
   repairs = roster.gather(@repairs, id)
   spec repaired = roster.names
   leases = roster.gather(@leases, id)
+  put_each_in_order(edit inspections, repairs, @same_day)
 
   // A wagon that's first seen in a later file has no rows in an earlier one.
   prove every wagon, name in roster.names {
     is_put_in_order(
       inspections_said(inspections.members(wagon)),
       facts_of(name, entries_in(@inspections)),
+      repairs_said(repairs.members(wagon)),
+      @same_day,
     )
   } by {
     if wagon >= inspected.size { has_no_rows(name, inspected, entries_in(@inspections)) }
@@ -98,16 +125,21 @@ fn Ledger.shard(self, id: ShardId) -> Shard? {
   }
 
   prove every entry in @entries() { shard_of(entry.id) != id or roster.names.has(entry.id) }
-  shard = Shard { roster, inspections, repairs, leases }
+  shard = Shard { roster, inspections, repairs, leases, same_day: @same_day }
   prove shard.wagons().map(wagon => wagon.id) == shard.roster.names
   prove every wagon in shard.wagons() { @has_rows_of(wagon) }
   if shard.wagon_count() > 0 { shard } else { none }
 }
 
-inline fn put_each_in_order(edit inspections: Gathered) {
+inline fn put_each_in_order(edit inspections: Gathered, repairs: Gathered, same_day: SameDay) {
   claim inspections.count() == (old inspections).count()
   claim every wagon in 0..inspections.count() {
-    is_put_in_order(inspections_said(inspections.members(wagon)), (old inspections).members(wagon))
+    is_put_in_order(
+      inspections_said(inspections.members(wagon)),
+      (old inspections).members(wagon),
+      repairs_said(repairs.members(wagon)),
+      same_day,
+    )
   }
 
   for next in 0..inspections.count() {
@@ -115,6 +147,8 @@ inline fn put_each_in_order(edit inspections: Gathered) {
       is_put_in_order(
         inspections_said(inspections.members(wagon)),
         (old inspections).members(wagon),
+        repairs_said(repairs.members(wagon)),
+        same_day,
       )
     }
 
@@ -122,18 +156,30 @@ inline fn put_each_in_order(edit inspections: Gathered) {
       inspections.members(wagon) == (old inspections).members(wagon)
     }
 
-    put_in_order(edit inspections.of(next))
+    put_in_order(edit inspections.of(next), repairs.of(next), same_day)
   }
 }
 
-inline fn put_in_order(edit inspections: [Fact]) {
-  claim is_put_in_order(inspections_said(inspections), old inspections)
+inline fn put_in_order(edit inspections: [Fact], repairs: [Fact], same_day: SameDay) {
+  claim is_put_in_order(
+    inspections_said(inspections),
+    old inspections,
+    repairs_said(repairs),
+    same_day,
+  )
 
   if have_rising_days(inspections) { return }
 
   var unpacked = inspections.map(fact => facts.to_inspection(fact))
   prove unpacked == inspections_said(inspections)
-  records.put_in_order(edit unpacked)
+  mended = Repairs.new(repairs.map(fact => facts.to_repair(fact)))
+  records.put_in_order(edit unpacked, mended, same_day)
+  proof records.order_of_repairs_is_ignored(
+    unpacked,
+    mended.by_day,
+    repairs_said(repairs),
+    same_day,
+  )
   prove every one in unpacked { one.line == 0 }
   for i, inspection in unpacked { inspections[i] = facts.of_inspection(inspection) }
   prove unpacked == inspections_said(inspections)
@@ -141,7 +187,12 @@ inline fn put_in_order(edit inspections: [Fact]) {
 
 // Most wagons' inspections come like this, with nothing to sort or to mark.
 inline fn have_rising_days(inspections: [Fact]) -> Bool {
-  claim if result { records.are_in_order(inspections_said(inspections)) }
+  claim if result {
+    every i in 0..inspections.size {
+      not inspection_said(inspections[i]).is_contradicted
+        and every j in 0..i { day_said(inspections[j]) < day_said(inspections[i]) }
+    }
+  }
 
   var last_day = Int.min_value()
   for at, fact in inspections {

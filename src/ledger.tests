@@ -14,6 +14,7 @@ fn date(day: DayNumber) -> Date {
 test "the ledger has the histories that the plain reader finds" (
   seen: List<(u8, DayNumber, [Grade?; 3])>,
   mended: List<(u8, DayNumber, Part)>,
+  same_day: SameDay,
 ) {
   var inspections = "wagon,date,wheels,brakes,body\n", repairs = "wagon,date,part\n"
   for (wagon, day, grades) in seen {
@@ -22,11 +23,15 @@ test "the ledger has the histories that the plain reader finds" (
 
   for (wagon, day, part) in mended { repairs.add("W{wagon % 5},{date(day)},{part.name}\n") }
 
-  plain =
-    records.histories(records.read_inspections(inspections, widest), records.read_repairs(repairs))
+  plain = records.histories(
+    records.read_inspections(inspections, widest),
+    records.read_repairs(repairs),
+    same_day,
+  )
   ledger = Ledger {
     inspections: records.pack(inspections, :inspections, widest),
     repairs: records.pack(repairs, :repairs, widest),
+    same_day,
   }
 
   found = ledger

@@ -128,6 +128,7 @@ fn load_evidence(options: FitOptions, scale: Scale) -> Evidence {
   ledger = Ledger {
     inspections: load_rows(options.inspections, :inspections, scale),
     repairs: load_rows(options.repairs, :repairs, scale),
+    same_day: options.same_day,
   }
 
   (all, strays) = evidence.of_fleet(ledger, options.rules())
@@ -158,6 +159,7 @@ fn run_pairs(options: FitOptions) {
   histories = records.histories(
     load(options.inspections, text => records.read_inspections(text, scale)),
     load(options.repairs, text => records.read_repairs(text)),
+    options.same_day,
   )
   note(report.stray_repairs_warning(records.strays(histories)))
   print(report.pairs_csv(histories, options.rules()))
@@ -195,7 +197,11 @@ fn load_inputs(options: PlanOptions) -> Inputs {
   leases = load_rows(options.leases, :leases, rates.scale)
   inspections = load_rows(options.inspections, :inspections, rates.scale)
   repairs = load_rows(options.repairs, :repairs, rates.scale)
-  Inputs { rates, prices, ledger: Ledger { inspections, repairs, leases } }
+  Inputs {
+    rates,
+    prices,
+    ledger: Ledger { inspections, repairs, leases, same_day: options.same_day },
+  }
 }
 
 fn load_plan(options: PlanOptions) -> Plan {

@@ -194,6 +194,12 @@ test "a leaving row follows its date's other rows, and settles no other conflict
 
           """,
       }
+
+    for same_day in ["unknown", "repair-first"] {
+      listed = run_command("pairs {record_files} --grades 3 --same-day {same_day}").stdout
+      expect listed.contains("A,2025-07-01,2025-07-01,3,4,same_day")
+      expect not listed.contains("used")
+    }
   })
 }
 
@@ -209,8 +215,7 @@ fn unseen_warnings_in(stderr: Str) -> List<Text> {
 // Fits these rows, along with two wagons that wear and are never repaired.
 fn fit_rows(inspections: Str, repairs: Str, options: Str = "") -> CommandResult {
   worn = "A,2025-01-01,1,1,1\nA,2026-01-01,2,1,1\nB,2025-01-01,1,1,1\nB,2026-01-01,1,2,1"
-  write_file("inspections.csv", "wagon,date,wheels,brakes,body\n{worn}\n{inspections}")
-  write_file("repairs.csv", "wagon,date,part\n{repairs}")
+  write_records("{worn}\n{inspections}", repairs)
   run_command("fit {record_files} --grades 2 {options}".trim_end())
 }
 

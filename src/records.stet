@@ -1,10 +1,14 @@
 // The firm's inspections and repairs, read from CSV and gathered into a history for each wagon.
+part proofs/days
+
+import arrays
 import csv
 import time { Date, DayNumber }
 import ./batch { Batch, Fact, Packer }
 import ./condition { Condition, Grade, Part, Scale }
 import ./facts { Kind, Lease }
 import ./input
+import ./pairs { SameDay }
 
 pub type WagonId = Text where not it.is_empty(), "can't be blank"
 
@@ -14,7 +18,8 @@ pub data Inspection {
   wheels: Grade?,  // A part that wasn't graded is none.
   brakes: Grade?,
   body: Grade?,
-  is_contradicted: Bool = false,  // Another inspection on the same day has other grades.
+  // Another on the same day has other grades, and neither is leaving.
+  is_contradicted: Bool = false,
 }
 
 // A repair restores one part to grade 1.
@@ -68,6 +73,16 @@ pub inline fn Repairs.has_any(self, first_day: Int, last_day: Int) -> Bool {
   next < @by_day.size and @by_day[next].day <= last_day
 }
 
+// By part, whether it's repaired on this day.
+fn Repairs.parts_on(self, day: Int) -> [Bool; 3] {
+  claim every part: Part { result[Int(part)] == @by_day.has(Repair { day, part }) }
+
+  first = @by_day.partition_point(repair => repair.day < day)
+  end = @by_day.partition_point(repair => repair.day <= day)
+  own = @by_day[first..end]
+  arrays.map(Part.all, part => own.has(Repair { day, part }))
+}
+
 // The days from `start` to just before `end`.
 pub data Lull { start: Int, end: Int }
 
@@ -87,10 +102,36 @@ pub spec fn Inspection.conflicts_with(self, other: Inspection) -> Bool {
   @day == other.day and (@wheels != other.wheels or @brakes != other.brakes or @body != other.body)
 }
 
-// The inspections go by date, and just those that conflict with another are marked.
-pub spec fn are_in_order(inspections: [Inspection]) -> Bool {
-  inspections.sorted((a, b) => a.day < b.day) and every one in inspections {
-    one.is_contradicted == any other in inspections { one.conflicts_with(other) }
+// README.md's rule for a leaving row, which grades a wagon as it leaves the workshop.
+spec fn Inspection.is_leaving(
+  self,
+  inspections: [Inspection],
+  repairs: [Repair],
+  same_day: SameDay,
+) -> Bool {
+  opaque
+  same_day == :inspection_first
+    and (every repair in repairs { repair.day != @day or @grade(repair.part) == 1 })
+    and any other in inspections {
+      other.day == @day and any repair in repairs {
+        repair.day == @day and other.grade(repair.part) is some(grade) and grade > 1
+      }
+    }
+}
+
+// The inspections go by date, with a date's leaving rows after its others. Just those that conflict
+// with another are marked, and a leaving row conflicts with none.
+pub spec fn are_in_order(inspections: [Inspection], repairs: [Repair], same_day: SameDay) -> Bool {
+  inspections.sorted((a, b) => a.day < b.day) and every i, one in inspections {
+    if one.is_leaving(inspections, repairs, same_day) {
+      not one.is_contradicted and every later in inspections[i..] {
+        later.day != one.day or later.is_leaving(inspections, repairs, same_day)
+      }
+    } else {
+      one.is_contradicted == any other in inspections {
+        one.conflicts_with(other) and not other.is_leaving(inspections, repairs, same_day)
+      }
+    }
   }
 }
 
@@ -108,54 +149,125 @@ pub type History {
   pub readonly wagon: Text,
   pub readonly inspections: List<Inspection>,
   pub readonly repairs: Repairs,
+  pub readonly same_day: SameDay,
 }
-  claim are_in_order(@inspections)
+  claim are_in_order(@inspections, @repairs.by_day, @same_day)
 
 pub fn History.new(
   take wagon: Text,
   take inspections: List<Inspection>,
   take repairs: List<Repair>,
+  same_day: SameDay = :unknown,
 ) -> History {
-  claim result.wagon == old wagon
+  claim result.wagon == old wagon and result.same_day == same_day
   claim are_the_same(result.inspections, old inspections)
   claim is_permutation(result.repairs.by_day, old repairs)
 
-  put_in_order(edit inspections)
-  History { wagon, inspections, repairs: Repairs.new(repairs) }
+  by_day = Repairs.new(repairs)
+  put_in_order(edit inspections, by_day, same_day)
+  History { wagon, inspections, repairs: by_day, same_day }
 }
 
-pub fn put_in_order(edit inspections: [Inspection]) {
-  claim are_in_order(inspections)
+pub fn put_in_order(edit inspections: [Inspection], repairs: Repairs, same_day: SameDay) {
+  claim are_in_order(inspections, repairs.by_day, same_day)
   claim are_the_same(inspections, old inspections)
 
   inspections.sort_by(inspection => inspection.day)
-  mark_contradictions(edit inspections)
-}
-
-fn mark_contradictions(edit inspections: [Inspection]) {
-  proved require inspections.sorted((a, b) => a.day < b.day)
-
-  claim are_in_order(inspections)
-  claim inspections.map(one => one.unmarked()) == (old inspections).map(one => one.unmarked())
-
   spec given = inspections
   var start = 0
   while start < inspections.size {
-    invariant if 0 < start < given.size { given[start - 1].day < given[start].day }
+    invariant 0 <= start <= given.size and inspections[start..] == given[start..]
+    invariant are_in_order(inspections[..start], repairs.by_day, same_day)
+    invariant are_the_same(inspections[..start], given[..start])
+    invariant start == given.size
+      or every one in inspections[..start] { one.day < given[start].day }
 
-    first = inspections[start]
-    var end = start + 1, agree = true
-    while end < inspections.size and inspections[end].day == first.day {
-      invariant every i in start..end { given[i].day == first.day }
-      invariant agree == every i in start..end { not given[i].conflicts_with(first) }
+    day = inspections[start].day
+    var end = start + 1
+    while end < inspections.size and inspections[end].day == day {
+      invariant every i in start..end { given[i].day == day }
 
-      if Part.all.any(part => inspections[end].grade(part) != first.grade(part)) { agree = false }
       end += 1
     }
 
-    for edit inspection in inspections[start..end] { inspection.is_contradicted = not agree }
+    spec done = inspections[..start]
+    put_day_in_order(edit inspections[start..end], day, repairs, same_day)
+    spec rows = inspections[start..end]
+    prove inspections[..end] == done + rows and given[..end] == given[..start] + given[start..end]
+    proof days_join(done, rows, day, repairs.by_day, same_day)
+    proof sameness_joins(done, given[..start], rows, given[start..end])
     start = end
   }
+}
+
+inline fn put_day_in_order(edit rows: [Inspection], day: Int, repairs: Repairs, same_day: SameDay) {
+  proved require not rows.is_empty(), every row in rows { row.day == day }
+
+  claim are_in_order(rows, repairs.by_day, same_day)
+  claim are_the_same(rows, old rows) and every row in rows { row.day == day }
+
+  repaired = parts_to_leave_new(rows, day, repairs, same_day)
+  if repaired is not none { rows.sort_by(row => row.leaves_new(repaired)) }
+  spec sorted_rows = rows
+  prove is_permutation(sorted_rows, old rows)
+  mark_contradictions(edit rows, repaired)
+  prove are_the_same(rows, old rows)
+  prove every row in rows { row.day == day }
+  prove every row in rows {
+    row.is_leaving(rows, repairs.by_day, same_day) == row.leaves_new(repaired)
+  } by {
+    leaving_ignores_order(row, rows, old rows, repairs.by_day, same_day)
+  }
+}
+
+// The leaving rows are last, so the first row is one of the others if there are any.
+inline fn mark_contradictions(edit rows: [Inspection], repaired: [Bool; 3]?) {
+  proved require not rows.is_empty(), every row in rows { row.day == rows[0].day }
+  proved require every i, row in rows {
+    not row.leaves_new(repaired) or every later in rows[i..] { later.leaves_new(repaired) }
+  }
+
+  claim rows.map(row => row.unmarked()) == (old rows).map(row => row.unmarked())
+  claim every row in rows {
+    row.is_contradicted
+      == (not row.leaves_new(repaired)
+        and any other in rows { row.conflicts_with(other) and not other.leaves_new(repaired) })
+  }
+
+  first = rows[0]
+  agree = rows.all(row => {
+    row.leaves_new(repaired) or Part.all.all(part => row.grade(part) == first.grade(part))
+  })
+
+  for edit row in rows {
+    row.is_contradicted = not agree and not row.leaves_new(repaired)
+  }
+}
+
+// The parts that a leaving row of this day gives grade 1, or none if the day can have no such row.
+inline fn parts_to_leave_new(
+  rows: [Inspection],
+  day: Int,
+  repairs: Repairs,
+  same_day: SameDay,
+) -> [Bool; 3]? {
+  proved require every row in rows { row.day == day }
+
+  claim every row in rows {
+    row.leaves_new(result) == row.is_leaving(rows, repairs.by_day, same_day)
+  }
+
+  if same_day != :inspection_first or rows.size < 2 { return none }
+  repaired = repairs.parts_on(day)
+  arrives_worn = rows.any(row => {
+    Part.all.any(part => repaired[Int(part)] and row.grade(part) is some(grade) and grade > 1)
+  })
+
+  if arrives_worn { repaired } else { none }
+}
+
+fn Inspection.leaves_new(self, repaired: [Bool; 3]?) -> Bool {
+  repaired is some(parts) and Part.all.all(part => not parts[Int(part)] or @grade(part) == 1)
 }
 
 data InspectionRow { wagon: WagonId, date: Date, wheels: Grade?, brakes: Grade?, body: Grade? }
@@ -241,14 +353,15 @@ pub fn pack(text: Str, kind: Kind, scale: Scale, first_rank: Size = 0) -> List<B
 pub fn histories(
   take inspections: Map<Text, List<Inspection>>,
   take repairs: Map<Text, List<Repair>>,
+  same_day: SameDay,
 ) -> List<History> {
   var all = List<History>()
   for wagon, inspected in take inspections {
     repaired = repairs.swap_remove(wagon) else []
-    all.push(History.new(wagon, inspected, repaired))
+    all.push(History.new(wagon, inspected, repaired, same_day))
   }
 
-  for wagon, repaired in take repairs { all.push(History.new(wagon, [], repaired)) }
+  for wagon, repaired in take repairs { all.push(History.new(wagon, [], repaired, same_day)) }
   all.sort_by(history => history.wagon[..])
   all
 }
