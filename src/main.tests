@@ -865,6 +865,80 @@ const three_calls = """
 
   """
 
+// The rates are the seven wagons'.
+fn write_three_wagons(inspections: Str, repairs: Str) {
+  write_seven_wagons("2027-01,200")
+  write_records(inspections, repairs)
+  write_file("leases.csv", "wagon,lease_end\nA,2027-04-30\nB,2027-03-31\nC,2027-04-15")
+}
+
+// Two gaps of 100 days have ended. A's open gap has 243, B's none, and C's 69.
+test "the days since each wagon was last home count toward how often they come" with scenarios {
+  with_tool(() => {
+    inspections = """
+      A,2026-01-01,1,1,1
+      A,2026-04-11,2,1,1
+      B,2026-09-01,1,2,1
+      B,2026-12-10,2,2,1
+      C,2026-10-02,2,3,1
+      """
+    write_three_wagons(inspections, "")
+    expect run_command("forecast {call_options}") == CommandResult {
+      stdout: """
+        On lease in 2027-01: 3 wagons, coming home every 256 days on average.
+        Overhauling wheels from grade 3, brakes from 3 and bodies from 3.
+
+        Month    wagons  visits  wheels  brakes  bodies  overhauls  running  handback  hours  capacity  fits
+        2027-01       3     0.2     0.1     0.1     0.0     393.91   813.35      0.00   2.27    200.00  yes
+        2027-02       3     0.2     0.1     0.1     0.0     399.02   805.53      0.00   2.27    200.00  yes
+        2027-03       3     0.2     0.1     0.1     0.0     400.98   793.68   1239.82   2.27    200.00  yes
+        2027-04       2     0.1     0.1     0.1     0.0     318.44   593.06   3712.65   1.80    200.00  yes
+
+        The expected cost is 9470.44: 1512.35 for overhauls, 3005.62 for running and 4952.47 at handback.
+
+        """,
+    }
+  })
+}
+
+// F isn't on lease, but has the latest inspection. A's open gap has 200 days, and B's 201.
+test "an open gap runs to any wagon's latest inspection, within --max-gap" with scenarios {
+  with_tool(() => {
+    inspections = """
+      A,2026-01-01,1,1,1
+      A,2026-06-14,2,1,1
+      A,2027-01-05,3,1,1
+      B,2025-06-01,1,1,1
+      B,2026-06-13,2,2,1
+      C,2026-09-30,2,2,1
+      C,2026-12-01,2,3,
+      F,2026-12-01,1,1,1
+      F,2026-12-31,1,1,1
+      """
+    write_three_wagons(inspections, "")
+    write_file(
+      "leases.csv",
+      "wagon,lease_end\nA,2027-04-30\nB,2027-03-31\nC,2027-04-15\nF,2026-12-31",
+    )
+    expect run_command("forecast {call_options} --max-gap 200") == CommandResult {
+      stdout: """
+        On lease in 2027-01: 3 wagons, coming home every 228 days on average.
+        Left out: 1 wagon not on lease.
+        Overhauling wheels from grade 3, brakes from 3 and bodies from 3.
+
+        Month    wagons  visits  wheels  brakes  bodies  overhauls  running  handback  hours  capacity  fits
+        2027-01       3     0.3     0.1     0.2     0.0     500.99   902.47      0.00   2.92    200.00  yes
+        2027-02       3     0.2     0.1     0.2     0.0     491.51   868.14      0.00   2.83    200.00  yes
+        2027-03       3     0.2     0.1     0.2     0.0     479.84   832.68   1833.09   2.74    200.00  yes
+        2027-04       2     0.1     0.1     0.1     0.0     303.39   522.97   3278.95   1.74    200.00  yes
+
+        The expected cost is 10014.03: 1775.73 for overhauls, 3126.26 for running and 5112.04 at handback.
+
+        """,
+    }
+  })
+}
+
 fn forecast_with(list: Str, options: Str) -> CommandResult {
   write_file("calls.csv", list)
   run_command("forecast {call_options} --calls calls.csv {options}")
