@@ -1,10 +1,10 @@
 import random
-import time { YearMonth }
+import time { Date, YearMonth }
 import ./condition { Part }
 import ./facts
 import ./input
 import ./ledger { Ledger }
-import ./pairs { Rules, SameDay }
+import ./pairs { Days, Rules, SameDay }
 import ./records { read_leases }
 import ./samples { random_rates }
 
@@ -26,8 +26,9 @@ fn fleet(
   repairs: Str,
   rates: Rates,
   same_day: SameDay = :unknown,
+  max_gap: Days = 1000,
 ) -> Fleet {
-  rules = Rules { same_day, max_gap: 1000 }
+  rules = Rules { same_day, max_gap }
   shards = census.of_fleet(ledger_of(leases, inspections, repairs, same_day), january, scale, rules)
   at_start(january.first_day().day_number(), shards, rates)
 }
@@ -124,6 +125,38 @@ test "the mean gap leaves out repeats, gaps that are too long, and the forecast'
   dates = ["0226-01-01", "2026-01-01", "2026-01-11", "2026-01-11", "2026-01-31", "2027-01-01"]
   inspections = dates.map(date => "A,{date},1,1,1").join("\n")
   expect fleet("A,2027-01-01", inspections, "", no_wear()).mean_gap_days == 15.0
+}
+
+type ReturnDays = Int where 30 <= it <= 400
+type RecordDays = Int where 200 <= it <= 3000
+
+// Each wagon has the same chance of coming home on any day. The fleet is large enough for some
+// 2,500 gaps to end, so the mean is off by about 2% by chance.
+test "wagons seem to come home as often as they do, however short the records" (
+  seed: u32,
+  true_mean: ReturnDays,
+  record_days: RecordDays,
+) {
+  set_time_limit(120s)
+  var rng = random.new(seed), leases = "", inspections = "", wagon = 0, gap_count = 0
+  start_day = january.first_day().day_number()
+  while gap_count < 2500 {
+    homes = List
+      .filled_by(record_days, back => start_day - 1 - back)
+      .filter(_ => rng.below(true_mean) == 0)
+    if homes.is_empty() { continue }
+    for day in homes {
+      inspections.add("{wagon},{Date.from_day_number(day)},1,1,1\n")
+    }
+
+    leases.add("{wagon},2027-01-01\n")
+    gap_count += homes.size - 1
+    wagon += 1
+  }
+
+  found = fleet(leases, inspections, "", no_wear(), max_gap: 3650).mean_gap_days
+    else panic("some gaps have ended")
+  expect (found / F64(true_mean)).is_near(1.0, 0.12)
 }
 
 // Records fall on a few days around the start. At the faster rates, some or all of them are too
