@@ -66,6 +66,8 @@ Forecasting
   shorter one, such as a stand-in of 2099-12-31, is taken at its word.
 - Every month is a twelfth of a year. The wagons wear, and then a share of them come home: the
   month's length over the leased wagons' mean gap between inspections, or all if that's above one.
+  That mean has the days of the open gaps too, but only counts the ended ones.
+- An inspection starts and ends gaps even if its grades are blank. Rows of one date make no gap.
 - A part is only overhauled at home, even at the worst grade, and that takes no time out of service.
   Every policy overhauls a part by the worst grade.
 - A month's running cost goes by the grades after its wear, and before its overhauls.

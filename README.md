@@ -32,8 +32,8 @@ wheels. The chances over each gap between inspections are a matrix exponential o
   overhauled from grade 4 and bodies from grade 5, whenever a wagon comes home.
 - `compare` lists every such policy by its expected cost, and recommends the cheapest that fits the
   workshop in every month. Here the cheapest, 3/3/4, doesn't fit, so it recommends 3/4/4.
-- `calls 3/4/4` lists wagons to call home, and when, to use the workshop's idle hours. Here 84 calls
-  save about 31,000. `forecast --calls` shows the months with that list, which you may edit first.
+- `calls 3/4/4` lists wagons to call home, and when, to use the workshop's idle hours. Here 95 calls
+  save about 39,000. `forecast --calls` shows the months with that list, which you may edit first.
 
 Each command has `--help`. The exit code is 1 for data that's refused, 2 for a wrong command line or
 an unreadable file, and 3 if no policy fits, or the one that `calls` is given doesn't, with no calls
@@ -81,13 +81,29 @@ That makes the rates too slow, and the only sign is `fit`'s count of conflicting
 A forecast doesn't tell leaving rows from others, so a part that wasn't repaired starts from the worst
 of that day's grades. A row that's dated the day after the repair counts as another return home.
 
+## How often wagons come home
+
+Unless you give `--return-days`, that's worked out from the leased wagons' inspections before `--from`.
+Each wagon has the gaps that have ended, and an *open gap* from its last inspection to the latest one
+of any wagon, on lease or not. The mean is the days of all of those over the number that have ended.
+`--max-gap` leaves out longer gaps of both kinds, and with no ended gap you have to give
+`--return-days`. The demo's wagons come home about every 180 days. Its records give 177, and those of
+2026 alone give 187.
+
+- It takes a wagon to be as likely to come home on one day as on any other. If yours keep to a
+  timetable, short records make them seem to come home too seldom.
+- Every date with an inspection counts as a return, even a second one in the same stay, and a return
+  with no inspection isn't counted.
+- A wagon that's no longer inspected lengthens the mean, until its open gap is over `--max-gap`. So
+  does one inspection that's dated long after the rest. A low `--max-gap` shortens it.
+
 ## Calling wagons home
 
 A call makes one wagon certain to come home in one month, where the policy applies as usual. It costs
 `--call-cost`, even if nothing is overhauled. `calls` prints a row for each:
 
     wagon,month,wheels,brakes,body,hours,saving
-    W000029,2027-02,0.71,0.74,0.20,26.51,2281.48
+    W000029,2027-02,0.71,0.75,0.21,26.87,2523.59
 
 Each part has the chance that it's overhauled at that call, and the hours are all that the wagon is
 expected to need that month. The saving is its expected cost through handback without the call, less
@@ -106,7 +122,7 @@ together. A list that you give `forecast` needn't save anything, or fit.
 ### Planning again
 
 Once some calls are agreed with customers, give them to `calls` with `--agreed`, and it plans the
-others around them. This keeps the demo's 19 calls through April, when the workshop finds ten more
+others around them. This keeps the demo's 25 calls through April, when the workshop finds ten more
 hours a month through July:
 
     awk -F, 'NR == 1 || $2 <= "2027-04"' calls.csv > agreed.csv
@@ -122,7 +138,7 @@ hours a month through July:
   to fit with no calls, too.
 
 Part of a list may not fit by itself, since earlier calls take work out of later months. The demo's
-June calls need 315.25 of 260.00 hours without those before them, so keep the earlier ones too.
+June calls need 307.19 of 260.00 hours without those before them, so keep the earlier ones too.
 
 ## Unseen repairs
 

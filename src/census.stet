@@ -1,10 +1,10 @@
 // What the records say of one shard's wagons when a forecast starts.
-import time { Date, YearMonth }
+import time { Date, DayNumber, YearMonth }
 import ./batch { Fact }
 import ./condition { Condition, Grade, Part, Scale }
 import ./facts { Lease, day_in }
 import ./ledger { Ledger, Shard, Wagon }
-import ./pairs { Rules, SameDay }
+import ./pairs { Days, Rules, SameDay }
 import ./records { Inspection, Repairs }
 
 // `months` is how many months of the forecast a wagon is in, counting the one in which it leaves.
@@ -22,7 +22,8 @@ pub data Census {
   trailed: List<Trailed> = [],
   uninspected: List<Uninspected> = [],
   gaps: Gaps = Gaps {},
-  wagon_count: Int,  // Whether they're on lease or not.
+  latest_inspection: DayNumber? = none,  // Before the start, whether its wagon is on lease or not.
+  wagon_count: Int,                      // Whether they're on lease or not.
   strays: List<Text>,
   // It has an inspection's date, and may be before or after it.
   has_unordered_repair: Bool = false,
@@ -120,6 +121,9 @@ fn Census.of(shard: Shard, start: YearMonth, scale: Scale, rules: Rules) -> Cens
         inspections.any(seen => repairs.has_any(day_in(seen), day_in(seen)))
     }
 
+    last_seen = inspections.last_where(seen => day_in(seen) < start_day).map(seen => day_in(seen))
+    census.latest_inspection = later(census.latest_inspection, last_seen)
+
     prove own.leases.size > 0 or (months_on_lease(own, start) == 0 and not is_unknown(own, start))
     lease = shard.lease(wagon) else return
     months = months_left(lease, start)
@@ -127,7 +131,8 @@ fn Census.of(shard: Shard, start: YearMonth, scale: Scale, rules: Rules) -> Cens
     prove is_unknown(own, start)
       == (months > 0 and not has_full_inspection(own.inspections, start_day))
     if months == 0 { return }
-    census.gaps.add(inspections, start_day, rules.max_gap)
+    census.gaps.add_ended(inspections, start_day, rules.max_gap)
+    if last_seen is some(day) { census.gaps.open_since.push(day) }
     if last_sighting(inspections, repairs, start_day, rules.same_day) is some((day, condition)) {
       state = u16(scale.state(condition))
       census.sightings.push(Sighting { months, days: u32(start_day - day), state })
@@ -140,6 +145,14 @@ fn Census.of(shard: Shard, start: YearMonth, scale: Scale, rules: Rules) -> Cens
 
   census.sightings.sort_by_int(sighting => sighting.months)
   census
+}
+
+inline fn later(one: DayNumber?, other: DayNumber?) -> DayNumber? {
+  max(one else return other, other else return one)
+}
+
+pub fn latest_inspection(shards: [Census]) -> DayNumber? {
+  shards.filter_map(shard => shard.latest_inspection).max()
 }
 
 inline fn months_left(lease: Lease, start: YearMonth) -> u32 {
@@ -227,9 +240,27 @@ inline fn last_sighting(
   (last.day, condition)
 }
 
-pub data Gaps { count: Int = 0, days: Int = 0 }
+// The leased wagons' gaps between inspections. An open gap's length depends on the other shards.
+pub data Gaps { ended_count: Int = 0, ended_days: Int = 0, open_since: List<DayNumber> = [] }
 
-inline fn Gaps.add(edit self, inspections: [Fact], start_day: Int, max_gap: Int) {
+// The days of all gaps over the number that ended, or none if none did. Without the open gaps,
+// short records would only show the wagons that came home soon.
+pub fn mean_gap_days(shards: [Census], max_gap: Days) -> F64? {
+  ended_count = shards.sum(shard => shard.gaps.ended_count)
+  if ended_count == 0 { return none }
+
+  latest = latest_inspection(shards) else panic("a gap ends in an inspection")
+  var days = shards.sum(shard => shard.gaps.ended_days)
+  for shard in shards {
+    for since in shard.gaps.open_since {
+      if latest - since <= max_gap { days += latest - since }
+    }
+  }
+
+  F64(days) / F64(ended_count)
+}
+
+inline fn Gaps.add_ended(edit self, inspections: [Fact], start_day: Int, max_gap: Int) {
   var count = 0, all_days = 0
   for i in 1..inspections.size {
     day = day_in(inspections[i])
@@ -240,8 +271,8 @@ inline fn Gaps.add(edit self, inspections: [Fact], start_day: Int, max_gap: Int)
     }
   }
 
-  @count += count
-  @days += all_days
+  @ended_count += count
+  @ended_days += all_days
 }
 
 // A part was seen at this grade, or was restored to it. `turn` orders those of one day.

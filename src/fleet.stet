@@ -44,20 +44,16 @@ pub spec fn are_in_order(cohorts: [Cohort]) -> Bool {
   }
 }
 
-pub data Fleet {
-  cohorts: List<Cohort>,  // In the order that they leave.
-  mean_gap_days: F64?,    // Between one wagon's inspections. It's none if no wagon has had two.
-}
-
 // This leased wagon has had no inspection of all three parts before the forecast starts.
 pub data NeverInspected { wagon: Text }
 
-// Of several wagons that were never inspected, the first in the file of leases is named.
-pub fn at_start(start_day: Int, shards: [Census], rates: Rates) -> Fleet {
+// The cohorts, in the order that they leave. Of several wagons that were never inspected, the first
+// in the file of leases is named.
+pub fn at_start(start_day: Int, shards: [Census], rates: Rates) -> List<Cohort> {
   claim fails == shards.any(shard => not shard.uninspected.is_empty())
   claim if succeeds {
-    are_in_order(result.cohorts) and every months: Int {
-      staying(months, result.cohorts) == shards.sum(shard => shard.staying(months))
+    are_in_order(result) and every months: Int {
+      staying(months, result) == shards.sum(shard => shard.staying(months))
     }
   }
 
@@ -67,11 +63,7 @@ pub fn at_start(start_day: Int, shards: [Census], rates: Rates) -> Fleet {
   }
 
   drift = Drift.new(rates)
-  cohorts = cohorts_of(members_by_months(shards, start_day, drift), start_day, rates, drift)
-  gap_count = shards.sum(shard => shard.gaps.count)
-  gap_days = shards.sum(shard => shard.gaps.days)
-  mean_gap_days = if gap_count > 0 { F64(gap_days) / F64(gap_count) } else { none }
-  Fleet { cohorts, mean_gap_days }
+  cohorts_of(members_by_months(shards, start_day, drift), start_day, rates, drift)
 }
 
 // A wagon has three ways to its cohort: in a run of sightings, as a distant trail, or followed.

@@ -26,18 +26,23 @@ fn fleet(
   repairs: Str,
   rates: Rates,
   same_day: SameDay = :unknown,
-  max_gap: Days = 1000,
-) -> Fleet {
-  rules = Rules { same_day, max_gap }
+) -> List<Cohort> {
+  rules = Rules { same_day, max_gap: 1000 }
   shards = census.of_fleet(ledger_of(leases, inspections, repairs, same_day), january, scale, rules)
   at_start(january.first_day().day_number(), shards, rates)
+}
+
+fn mean_gap_days(leases: Str, inspections: Str, max_gap: Days) -> F64? {
+  rules = Rules { same_day: :unknown, max_gap }
+  shards = census.of_fleet(ledger_of(leases, inspections, "", :unknown), january, scale, rules)
+  census.mean_gap_days(shards, max_gap)
 }
 
 fn no_wear() -> Rates { Rates.new(scale, (_, _) => 0.0) }
 
 // With no wear, the one wagon's condition is certain.
 fn known_condition(inspections: Str, repairs: Str, same_day: SameDay = :unknown) -> Text {
-  wagons = fleet("A,2027-06-01", inspections, repairs, no_wear(), same_day).cohorts[0].spread.wagons
+  wagons = fleet("A,2027-06-01", inspections, repairs, no_wear(), same_day)[0].spread.wagons
   "{scale.condition(wagons.find_where(count => count > 0.999) else panic("it's in some state"))}"
 }
 
@@ -70,7 +75,7 @@ test "each wagon wears from its own last record" {
     "A,2026-12-22,2,1,1\nB,2026-01-01,1,1,2",
     "B,2026-02-01,body",
     rates,
-  ).cohorts[0].spread
+  )[0].spread
 
   var daily = Exponential.new(rates, 1.0 / days_per_year)
   (a_waits, b_runs, b_waits) = (daily.over(10), daily.over(31), daily.over(334))
@@ -94,7 +99,7 @@ test "every wagon on lease is in the cohort of its last month" (ends: List<(u8, 
     if end >= january { months.push(Int(month) % 8 - 1) }
   }
 
-  cohorts = fleet(leases, inspections, "", random_rates(3, 0.1, 1)).cohorts
+  cohorts = fleet(leases, inspections, "", random_rates(3, 0.1, 1))
   expect cohorts.map(cohort => cohort.months) == Set.of(months).keys().sorted()
   for cohort in cohorts {
     expect cohort.wagon_count == months.count(count => count == cohort.months)
@@ -124,7 +129,12 @@ test "of several such wagons, the first in the file of leases is named" {
 test "the mean gap leaves out repeats, gaps that are too long, and the forecast's own months" {
   dates = ["0226-01-01", "2026-01-01", "2026-01-11", "2026-01-11", "2026-01-31", "2027-01-01"]
   inspections = dates.map(date => "A,{date},1,1,1").join("\n")
-  expect fleet("A,2027-01-01", inspections, "", no_wear()).mean_gap_days == 15.0
+  expect mean_gap_days("A,2027-01-01", inspections, 1000) == 15.0
+}
+
+test "open gaps alone give no mean" {
+  inspections = "A,2026-01-01,1,1,1\nB,2026-02-01,1,1,1\nB,2026-03-01,1,1,1"
+  expect mean_gap_days("A,2027-01-01", inspections, 1000) is none
 }
 
 type ReturnDays = Int where 30 <= it <= 400
@@ -154,8 +164,7 @@ test "wagons seem to come home as often as they do, however short the records" (
     wagon += 1
   }
 
-  found = fleet(leases, inspections, "", no_wear(), max_gap: 3650).mean_gap_days
-    else panic("some gaps have ended")
+  found = mean_gap_days(leases, inspections, 3650) else panic("some gaps have ended")
   expect (found / F64(true_mean)).is_near(1.0, 0.12)
 }
 
@@ -203,7 +212,7 @@ test "cohorts and single wagons agree with following every trail through whole m
     }
   }
 
-  cohorts = fleet(leases, inspections, repairs, rates, same_day).cohorts
+  cohorts = fleet(leases, inspections, repairs, rates, same_day)
   expect cohorts.map(cohort => cohort.wagon_count) == [4, 4]
   for i, cohort in cohorts {
     for state, count in plain[i].wagons { expect cohort.spread.wagons[state].is_near(count, 1e-11) }

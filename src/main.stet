@@ -227,19 +227,19 @@ fn plan_for(take ledger: Ledger, rates: Rates, take prices: Prices, options: Pla
 
   start = options.from
   shards = take_census(ledger, options, rates.scale)
-  leased = fleet.at_start(start.first_day().day_number(), shards, rates) catch e {
+  cohorts = fleet.at_start(start.first_day().day_number(), shards, rates) catch e {
     fail refusal("{e.wagon} is on lease, but has no inspection of all three parts before {start}")
   }
 
-  proof fleet.none_leaves_early(leased.cohorts, (old ledger).wagons(), start)
-  last = leased.cohorts.last() else fail refusal("no wagon is on lease in {start}")
+  proof fleet.none_leaves_early(cohorts, (old ledger).wagons(), start)
+  last = cohorts.last() else fail refusal("no wagon is on lease in {start}")
   if last.months > 12 * forecast.most_years {
     end = start.plus_months(last.months - 1) else panic("a lease ends in this month")
     fail refusal(report.lease_too_long(end))
   }
 
   days_between_returns = options.return_days.map(days => F64(days))
-    else leased.mean_gap_days
+    else census.mean_gap_days(shards, options.max_gap)
     else fail refusal("the records don't show how often wagons come home, so give --return-days")
   workshop = Workshop {
     days_between_returns,
@@ -247,10 +247,10 @@ fn plan_for(take ledger: Ledger, rates: Rates, take prices: Prices, options: Pla
     visit_hours: options.visit_hours,
   }
 
-  wagons = leased.cohorts.sum(cohort => cohort.wagon_count)
+  wagons = cohorts.sum(cohort => cohort.wagon_count)
   known_wagons = shards.sum(shard => shard.wagon_count)
   Plan {
-    forecaster: Forecaster.new(rates, start, leased.cohorts, prices, workshop),
+    forecaster: Forecaster.new(rates, start, cohorts, prices, workshop),
     capacity: load(options.capacity, text => capacity.read(text, start, last.months)),
     premises: report.premises(start, wagons, known_wagons - wagons, days_between_returns),
   }
