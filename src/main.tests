@@ -995,6 +995,44 @@ test "compare warns of repairs that end long before it, and still recommends" wi
   })
 }
 
+// Wagon 0 is on lease, and the others aren't. The forecast starts on day 369.
+test "each plan warns of just the files that end over 31 days before it" (seed: u32)
+    with scenarios {
+  set_time_limit(120s)
+  with_tool(() => {
+    var rng = random.new(seed), repairs = List<Mended>()
+    var inspections: List<Graded> = [Graded { wagon: 0, day: 0, grades: ["1", "2", "1"] }]
+    days = [-9000, 100, 336, 337, 338, 368, 369, 500]
+    for _ in 0..rng.below(4) {
+      grades = Part.all.map(_ => any_grade(edit rng))
+      inspections.push(Graded { wagon: rng.below(9), day: days[rng.below(8)], grades })
+    }
+
+    for _ in 0..rng.below(4) {
+      repairs.push(Mended { wagon: rng.below(9), day: days[rng.below(8)], part: :body })
+    }
+
+    write_still_fleet("", "{id_of(0)},2027-01-31", "2027-01,200")
+    write_shuffled(inspections, repairs, edit rng)
+    var expected = ""
+    for (file, dated) in [
+      ("inspections", inspections.map(it => it.day)),
+      ("repairs", repairs.map(it => it.day)),
+    ] {
+      if dated.filter(day => day < 369).max() is some(last) and 369 - last > 31 {
+        expected.add(old_records_warning(file, "{Date.from_day_number(20_450 + last)}", 369 - last))
+      }
+    }
+
+    for command in ["forecast 3/3/3", "compare", "calls 3/3/3"] {
+      planned = run_command("{command} {plan_files} --return-days 100")
+      expect planned.exit_code == 0
+      warnings = planned.stderr.lines().filter(line => line.starts_with("warning: the "))
+      expect warnings == expected.lines()
+    }
+  })
+}
+
 fn forecast_with(list: Str, options: Str) -> CommandResult {
   write_file("calls.csv", list)
   run_command("forecast {call_options} --calls calls.csv {options}")
