@@ -58,6 +58,8 @@ Fitting
 
 Forecasting
 - Records from the `--from` month on are ignored, so a past forecast can be tried.
+- The warnings of old records follow those of stray and unordered repairs. They're printed even if the
+  forecast is then refused.
 - A wagon starts from its last inspection of all three parts, with later repairs and grades applied
   to just their own parts. A leased wagon with no such inspection stops the command.
 - If one day's records leave doubt about a grade, the worse one is taken.

@@ -97,6 +97,21 @@ of any wagon, on lease or not. The mean is the days of all of those over the num
 - A wagon that's no longer inspected lengthens the mean, until its open gap is over `--max-gap`. So
   does one inspection that's dated long after the rest. A low `--max-gap` shortens it.
 
+## Old records
+
+Between its last record and `--from`, a wagon wears but is never overhauled, so old files overstate the
+work that's due. If the inspections' latest date before `--from` is more than 31 days before that
+month's first day, `forecast`, `compare` and `calls` warn of it on standard error:
+
+    warning: the inspections end on 2026-09-29, 94 days before 2027-01. The forecast knows of none since.
+
+The repairs get a like line, second. The warning changes no figure or exit code, so the forecast may
+still be too high. It only goes by each file's latest date:
+
+- Any wagon's row counts, so one recent row hides a file that's otherwise old, or lacks a depot.
+- A file with no date before `--from`, such as an empty file of repairs, gets no line.
+- A small fleet that really had no repair for a month gets the warning too.
+
 ## Calling wagons home
 
 A call makes one wagon certain to come home in one month, where the policy applies as usual. It costs

@@ -22,8 +22,10 @@ pub data Census {
   trailed: List<Trailed> = [],
   uninspected: List<Uninspected> = [],
   gaps: Gaps = Gaps {},
-  latest_inspection: DayNumber? = none,  // Before the start, whether its wagon is on lease or not.
-  wagon_count: Int,                      // Whether they're on lease or not.
+  // The dates of the last rows before the start, whether their wagons are on lease or not.
+  latest_inspection: DayNumber? = none,
+  latest_repair: DayNumber? = none,
+  wagon_count: Int,  // Whether they're on lease or not.
   strays: List<Text>,
   // It has an inspection's date, and may be before or after it.
   has_unordered_repair: Bool = false,
@@ -123,6 +125,8 @@ fn Census.of(shard: Shard, start: YearMonth, scale: Scale, rules: Rules) -> Cens
 
     last_seen = inspections.last_where(seen => day_in(seen) < start_day).map(seen => day_in(seen))
     census.latest_inspection = later(census.latest_inspection, last_seen)
+    last_repair = repairs.by_day.last_where(repair => repair.day < start_day)
+    census.latest_repair = later(census.latest_repair, last_repair?.day)
 
     prove own.leases.size > 0 or (months_on_lease(own, start) == 0 and not is_unknown(own, start))
     lease = shard.lease(wagon) else return
@@ -153,6 +157,10 @@ inline fn later(one: DayNumber?, other: DayNumber?) -> DayNumber? {
 
 pub fn latest_inspection(shards: [Census]) -> DayNumber? {
   shards.filter_map(shard => shard.latest_inspection).max()
+}
+
+pub fn latest_repair(shards: [Census]) -> DayNumber? {
+  shards.filter_map(shard => shard.latest_repair).max()
 }
 
 inline fn months_left(lease: Lease, start: YearMonth) -> u32 {

@@ -453,8 +453,15 @@ test "forecast refuses what it can't forecast" with scenarios {
     expect run_command("forecast 3/2/2 {plan_files}")
       == refused(1, "the rates only go up to grade 2")
     expect run_command("forecast 1/2/2 {plan_files}").exit_code == 2
-    expect run_command("forecast 2/2/2 {plan_files} --from 2027-03")
-      == refused(1, "no wagon is on lease in 2027-03")
+    expect run_command("forecast 2/2/2 {plan_files} --from 2027-03") == CommandResult {
+      exit_code: 1,
+      stderr: """
+        warning: the inspections end on 2026-12-21, 70 days before 2027-03. The forecast knows of none since.
+        wagons: no wagon is on lease in 2027-03
+
+        """,
+    }
+
     expect run_command("forecast 2/2/2 {plan_files} --from 2026-12")
       == refused(1, "A is on lease, but has no inspection of all three parts before 2026-12")
     expect run_command("forecast 2/2/2 {plan_files} --visit-cost 1e300")
@@ -857,6 +864,12 @@ fn write_seven_wagons(capacity: Str) {
 const seven_premises = "On lease in 2027-01: 6 wagons, coming home every 120 days on average.\n"
   + "Left out: 1 wagon not on lease.\n"
 
+const seven_warning = old_records_warning("repairs", "2026-11-01", 61)
+
+fn seven_refused(exit_code: u8, message: Str) -> CommandResult {
+  CommandResult { exit_code, stderr: seven_warning + "wagons: {message}\n" }
+}
+
 const three_calls = """
   wagon,month,wheels,brakes,body,hours,saving
   A,2027-01,1.00,0.24,0.00,12.56,981.29
@@ -1057,6 +1070,7 @@ test "forecast allows for a printed list of calls in every figure" with scenario
         The expected cost is 16818.33: 8001.47 for overhauls, 3009.46 for running and 5807.40 at handback.
 
         """,
+      stderr: seven_warning,
     }
   })
 }
@@ -1145,7 +1159,7 @@ test "calls gives each wagon its best month if the workshop has the hours" with 
         G,2027-01,0.09,1.00,0.01,9.33,637.84
 
         """,
-      stderr: seven_premises + "Calls home: 3, saving 2507.53.\n",
+      stderr: seven_warning + seven_premises + "Calls home: 3, saving 2507.53.\n",
     }
   })
 }
@@ -1187,7 +1201,8 @@ test "calls prints no list if the policy doesn't fit without one" with scenarios
     write_seven_wagons("2027-01,200\n2027-03,5\n2027-04,200")
     expect run_command("calls {call_options} --return-days 120") == CommandResult {
       exit_code: 3,
-      stderr: seven_premises
+      stderr: seven_warning
+        + seven_premises
         + "wagons: 3/3/3 doesn't fit even with no calls: 2027-03 needs 5.45 of 5.00 hours\n",
     }
   })
@@ -1239,7 +1254,7 @@ fn calls_around(list: Str, options: Str = "") -> CommandResult {
 fn seven_listed(rows: [Str], summary: Str) -> CommandResult {
   CommandResult {
     stdout: calls_header + rows.map(row => "{row}\n").join(""),
-    stderr: seven_premises + "Calls home: {summary}.\n",
+    stderr: seven_warning + seven_premises + "Calls home: {summary}.\n",
   }
 }
 
@@ -1305,9 +1320,9 @@ test "agreed calls are refused as forecast's are, and past --within" with scenar
 
     expect calls_around("wagon,month\nWX7,2027-03\n", "--within 3").exit_code == 0
     expect calls_around("wagon,month\nWX7,2027-04\n", "--within 3")
-      == refused(1, "agreed.csv: line 2: WX7 is called in 2027-04, which is past --within 3")
+      == seven_refused(1, "agreed.csv: line 2: WX7 is called in 2027-04, which is past --within 3")
     expect calls_around("wagon,month\nWX7,2027-02\nA,2027-01\nWX7,2027-03\n")
-      == refused(1, "agreed.csv: line 4: WX7 has a call already")
+      == seven_refused(1, "agreed.csv: line 4: WX7 has a call already")
     for rows in ["WX7,2027-06", "WX7,2026-12", "F,2027-01", "Z,2027-01", "A,soon", ",2027-01"] {
       listed = calls_around("wagon,month\n{rows}")
       expect listed.exit_code == 1
@@ -1315,7 +1330,7 @@ test "agreed calls are refused as forecast's are, and past --within" with scenar
     }
 
     expect run_command("calls {call_options} --agreed x")
-      == refused(2, `"x": no such file or folder`)
+      == seven_refused(2, `"x": no such file or folder`)
     for command in ["forecast {call_options}", "compare {plan_files}"] {
       expect run_command("{command} --agreed agreed.csv").exit_code == 2
     }

@@ -1,7 +1,7 @@
 // The text that the commands print.
 import csv
 import printf
-import time { Date, YearMonth }
+import time { Date, DayNumber, YearMonth }
 import unicode
 import ./advice { Advice, Outcome }
 import ./calls { Call }
@@ -143,6 +143,18 @@ pub fn premises(start: YearMonth, wagons: Int, others: Int, days_between_returns
 pub const unordered_repairs_warning =
   "warning: some repairs have the date of an inspection, and are taken to have come before it. "
     + "That may overstate demand, so say which came first with --same-day.\n"
+
+// A file that ends more days than this before a forecast may be out of date.
+const most_days_unrecorded = 31
+
+// `latest` is the last date before the forecast in the file of these `rows`, if it has any.
+pub fn old_records_warning(rows: Str, latest: DayNumber?, start: YearMonth) -> Text {
+  last_day = latest else return ""
+  days = start.first_day().day_number() - last_day
+  if days <= most_days_unrecorded { return "" }
+  "warning: the {rows} end on {Date.from_day_number(last_day)}, {days} days before {start}. "
+    + "The forecast knows of none since.\n"
+}
 
 fn describe(policy: Policy) -> Text {
   "wheels from grade {policy.wheels}, brakes from {policy.brakes} and bodies from {policy.body}"
