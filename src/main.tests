@@ -1515,6 +1515,25 @@ test "a list that's planned again fits and has every agreed call, or isn't print
   })
 }
 
+fn expect_repeat_refused(command: Str, option: Str) {
+  expect run_command(command) == refused(2, "{option} was given twice, but takes one file")
+}
+
+test "a second file of agreed calls or of repairs is refused, and not put in the first one's place"
+    with scenarios {
+  with_tool(() => {
+    write_seven_wagons("2027-01,200")
+    write_file("march.csv", "wagon,month\nB,2027-03\n")
+    write_file("january.csv", "wagon,month\nA,2027-01\n")
+    agreed = "--agreed march.csv --agreed january.csv"
+    expect_repeat_refused("calls {call_options} --return-days 120 {agreed}", "--agreed")
+
+    write_records("A,2025-01-01,1,1,1\nA,2026-01-01,2,1,1", "A,2025-03-01,wheels")
+    write_file("more.csv", "wagon,date,part\n")
+    expect_repeat_refused("pairs {record_files} --repairs more.csv --grades 2", "--repairs")
+  })
+}
+
 test "a file that's missing or wrong is named" with scenarios {
   with_tool(() => {
     expect run_command("chances --rates x --start 1/1/1 --days 1")
