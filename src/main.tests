@@ -1534,6 +1534,38 @@ test "a second file of agreed calls or of repairs is refused, and not put in the
   })
 }
 
+// It finds the options in the help, so one that's added later has to refuse a second file too.
+test "no option drops a file, except that the last rates, prices and capacity win" with scenarios {
+  set_time_limit(120s)
+  with_tool(() => {
+    write_plan_files()
+    write_file("calls.csv", "wagon,month")
+    write_file("agreed.csv", "wagon,month")
+    command = each(
+      "fit {record_files} --grades 2",
+      "pairs {record_files} --grades 2",
+      "chances --rates rates.csv --start 1/1/1 --days 1",
+      "forecast 2/2/2 {plan_files} --calls calls.csv",
+      "compare {plan_files}",
+      "calls 2/2/2 {plan_files} --agreed agreed.csv",
+    )
+    (name, rest) = command.cut(' ')
+    help = run_command("{name} --help").stdout
+    options = rows_in(help, "  --").filter(row => row[1] == "PATH").map(row => row[0])
+    expect not options.is_empty()
+    for option in options {
+      for first in ["{option} {option[2..]}.csv", "{option} missing.csv", "{option}=missing.csv"] {
+        twice = "{name} {first} {rest else ""}"
+        if option is "--rates" | "--prices" | "--capacity" {
+          expect run_command(twice) == run_command(command)
+        } else {
+          expect_repeat_refused(twice, option)
+        }
+      }
+    }
+  })
+}
+
 test "a file that's missing or wrong is named" with scenarios {
   with_tool(() => {
     expect run_command("chances --rates x --start 1/1/1 --days 1")
