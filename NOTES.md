@@ -24,6 +24,7 @@
 10. A list that `calls` prints has every agreed call, in its agreed month, and no second call for that
     wagon.
 11. With `--same-day inspection-first`, adding leaving rows changes no fitted rate.
+12. No file of inspections, repairs, leases or calls that's named is silently dropped.
 
 ## Other rules
 Records

@@ -43,6 +43,10 @@ or with the agreed ones.
 
 All are CSV with a header. Rows and columns may be in any order, and other columns are ignored.
 
+A second `--inspections`, `--repairs`, `--leases`, `--calls` or `--agreed` is refused with exit code 2,
+even if it has the same path, so put the rows in one file. If any other option is repeated, the last
+one wins.
+
 | Option | Columns | |
 |-|-|-|
 | `--inspections` | wagon, date, wheels, brakes, body | Dates are like 2026-03-31. A grade may be blank. |
@@ -253,8 +257,8 @@ result. Chances pass if none is negative and they sum to one within 1e-9.
 | A list from `calls`, agreed calls included | It's put through the code of `forecast --calls`, and every month has to fit. It's proved that no list is chosen without passing. If a float's error tips a month over, the list is first chosen again with up to one part in 1e9 of the hours held back. If it's the agreed calls that don't fit, `calls` exits with 3 and doesn't panic. That the printed list reads back the same is only tested. |
 
 **Only tested**
-- Reading the files, refusing a repeated lease, month or call, and all that's printed, warnings
-  included.
+- Reading the files, refusing a second file or a repeated lease, month or call, and all that's
+  printed, warnings included.
 - How `pairs` gathers each wagon's rows, and how the used pairs reach the fit's arithmetic.
 - That adding leaving rows changes no rate.
 - Which condition a leased wagon starts in, and how often wagons come home.

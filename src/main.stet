@@ -316,7 +316,21 @@ fn run_calls(policy: Policy, options: PlanOptions, more: CallsOptions) {
   note(report.calls_summary(chosen.size, saving))
 }
 
+// A second file for one of these would be meant to add rows, but the parser only keeps the last.
+const one_file_options = ["--inspections", "--repairs", "--leases", "--calls", "--agreed"]
+
+// The parser has accepted the arguments, so none that looks like an option is a value.
+fn refuse_second_files() {
+  args = Env.args()
+  for option in one_file_options {
+    if args.count(arg => arg.cut('=').0 == option) > 1 {
+      fail Stop { exit: :io_error, message: "{option} was given twice, but takes one file" }
+    }
+  }
+}
+
 fn run(command: Command) {
+  refuse_second_files()
   match command {
     :fit(options) => run_fit(options)
     :pairs(options) => run_pairs(options)
