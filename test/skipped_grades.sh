@@ -48,3 +48,9 @@ plan 'if ($2 >= "2024") $5 = ""'
 # These answers came from following each wagon by a series, or by powers of two of a day's matrix.
 grep -qF 'Recommended: 4/2/4, at an expected cost of 469876870.42.' comparison
 grep -qF 'Calls home: 93964, saving 75718255.03.' summary
+
+# It's as quick whichever part skips grades or is blank, and however long ago a wagon was last seen.
+pass_or_fail 1
+plan 'if (NR % 7 < 4) $4 = ""'
+pass_or_fail 3
+plan '' --from 2030-01
