@@ -193,8 +193,8 @@ Those were timed before a fit checked its chances in every round, which adds abo
 Files that have quotes, spaces around cells or text beyond ASCII take some 50 ms more. A pipe, or a
 file with line breaks inside its cells, may be read whole on one core. Wear that's fast enough for
 hundreds of moves in one gap needs whole matrices. So does a grade that inspectors seldom or never
-give, since wagons seem to rush through it. On ten grades, `fit` then takes about two minutes and
-2 GB, and `compare` four seconds.
+give, since wagons seem to rush through it. On ten grades, `fit` then takes a minute or two and 2 GB,
+and on odd records, such as many mistyped grades, it can take over ten. Planning is in the last table.
 
 Calls need every wagon's own chances, which takes longer. These were timed by hand on 100,000 wagons,
 with `--within 24` and a call for nearly every wagon:
@@ -207,6 +207,16 @@ with `--within 24` and a call for nearly every wagon:
 | 10 | 100 years | 19 s | 1 s | 1.8 GB |
 
 With a whole list given back as `--agreed`, five grades take 0.5 s, or 6 s with 100-year leases.
+
+These were timed by hand on 100,000 wagons and ten grades, with brakes that only pass or fail. `compare`
+took about 1 GB with leases of up to five years, and `calls` 2 GB.
+
+| Ungraded since 2024 | Leases | `compare` | `calls` |
+|-|-|-|-|
+| nothing | up to 5 years | 1.1 s | 3 s |
+| bodies | up to 5 years | 1.5 s | 4 s |
+| bodies | 100 years | 8 s | 19 s |
+| bodies and brakes | up to 5 years | 7 s | 18 s |
 
 ## How sure it is
 
@@ -250,7 +260,7 @@ result. Chances pass if none is negative and they sum to one within 1e-9.
 | The chances of each number of ticks in a forecast | Every list of them. |
 | A fit's chances, in every round | The row of each starting state, over the longest gap. The cells that the fit doesn't need count as one lump. Shorter gaps are mixed from the same terms, none of which may be negative, and aren't summed again. |
 | A fit's time and moves by state, in every round that uses the series | They add up to the used pairs' days and moves, within one part in 1e9. |
-| A wagon's chances between its latest records | The row, after every stretch. If its records are so old that it needs whole matrices, just those and the total below are checked. |
+| A wagon's chances between its latest records | The row, after every stretch. |
 | The chances at a forecast's start | The wagons that leave in one month are worn together, so it's their total: no state's is negative, and they add up to the number of wagons, within about one part in 1e9. So do those of all that are on lease in each month. |
 | A month's chances | The sum of every row. They're mixed from checked ticks, so their signs aren't checked again. |
 | A forecast with calls | Each wagon's chances at the start. In every month, the wagons that have been called and those that haven't add up to the number on lease, and so do their chances at the start. |

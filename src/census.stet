@@ -289,6 +289,18 @@ pub data Known { day: Int, turn: Int, grade: Grade, part: Part }
 // What is known of a wagon, in order, from its last inspection of all three parts on.
 pub type Trail = List<Known> where not it.is_empty()
 
+// The grades at the end of the first day of these facts. A part that has no fact then is at 1.
+pub fn first_condition(facts: [Known]) -> Condition {
+  var known = Condition { wheels: 1, brakes: 1, body: 1 }
+  for fact in facts {
+    if fact.day == facts[0].day { known = known.with_grade(fact.part, fact.grade) }
+  }
+
+  known
+}
+
+pub fn last_day(trail: Trail) -> Int { trail[trail.size - 1].day }
+
 // Where the records leave doubt, the worse grade comes last, so that demand isn't understated.
 // Returns none if no inspection graded all three parts.
 pub fn trail(inspections: [Fact], repairs: Repairs, start_day: Int, same_day: SameDay) -> Trail? {

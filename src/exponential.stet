@@ -119,6 +119,9 @@ pub fn Exponential.prepare(edit self, units: Size) -> Size {
 // The chances at a position that `prepare` returned.
 pub fn Exponential.at(self, position: Size) -> read Chances { @powers[position] }
 
+// The chances over a number of units that `prepare` has been given.
+pub fn Exponential.prepared(self, units: Size) -> read Chances { @at(@position_by_units[units]) }
+
 pub fn Exponential.over(edit self, units: Size) -> Chances { @at(@prepare(units)) }
 
 // A matrix of zeros for each position.

@@ -3,13 +3,13 @@ part proofs/cohorts
 
 import parallel
 import time { YearMonth }
-import ./census { Census, Named, Sighting, Trail, Trailed }
+import ./census { Census, Named, Sighting, Trail, Trailed, first_condition, last_day }
 import ./chances
-import ./condition { Condition, Scale, State }
+import ./condition { State }
 import ./drift { Drift, Powers }
-import ./exponential { Exponential }
+import ./leaps { Leaps }
 import ./ledger { Wagon }
-import ./rates { Rates, days_per_year }
+import ./rates { Rates }
 import ./spread { Spread }
 
 // The wagons whose leases end in the same month.
@@ -75,6 +75,8 @@ fn members_by_months(shards: [Census], start_day: Int, drift: Drift) -> Map<Int,
 
   var members = Map<Int, Members>()
   var trails_by_start = List.filled(drift.scale.state_count(), List<read Trailed>())
+  reach =
+    drift.reach(shards.flat_map(shard => shard.trailed.map(one => start_day - one.trail[0].day)))
   for at, shard in shards {
     invariant has_no_empty_group(members)
     invariant every months: Int {
@@ -111,7 +113,7 @@ fn members_by_months(shards: [Census], start_day: Int, drift: Drift) -> Map<Int,
             + shard.trailed[..i].count(done => done.months == months)
       }
 
-      if drift.spans(start_day - one.trail[0].day) {
+      if drift.spans(start_day - one.trail[0].day, reach) {
         trails_by_start[drift.scale.state(first_condition(one.trail))].push(one)
       } else {
         members.get_or_insert(one.months, Members {}).distant.push(one.trail)
@@ -135,7 +137,7 @@ fn members_by_months(shards: [Census], start_day: Int, drift: Drift) -> Map<Int,
   members
 }
 
-// One cohort's wagons. The distant ones were last seen too many ticks ago for a series.
+// One cohort's wagons. The distant ones' trails have too many ticks for a series to be worth it.
 data Members {
   runs: List<[Sighting]> = [],
   followed: List<Followed> = [],
@@ -150,15 +152,6 @@ fn Members.wagon_count(self) -> Int {
 
 // A wagon's chances on the last day of its trail, which is this many days before the start.
 data Followed { months: u32, days: u32, chances: List<(State, F64)> }
-
-fn first_condition(trail: Trail) -> Condition {
-  var known = Condition { wheels: 1, brakes: 1, body: 1 }
-  for fact in trail {
-    if fact.day == trail[0].day { known = known.with_grade(fact.part, fact.grade) }
-  }
-
-  known
-}
 
 // The starting states are dealt out to this many jobs. It has no factor in common with any scale.
 const job_count = 11
@@ -316,22 +309,24 @@ fn spreads_of(groups: [read Members], start_day: Int, rates: Rates, drift: Drift
   recent = parallel.filled_by(recent_days, days => drift.tick_chances(days))
   var spreads = parallel.map(groups, group => group.spread_by_series(drift, recent))
 
-  var daily: Exponential? = none
-  for i, group in groups {
-    var distant = copy group.distant
-    for run in group.runs {
-      for seen in run {
-        if not drift.spans(seen.days) { distant.push(seen.trail(start_day, rates.scale)) }
-      }
-    }
+  distant = groups.map(group => group.distant_trails(start_day, drift))
+  if distant.all(trails => trails.is_empty()) { return spreads }
 
-    if distant.is_empty() { continue }
-    var matrices = daily.take() else Exponential.new(rates, 1.0 / days_per_year)
-    spreads[i].add(spread_on(start_day, distant, rates.scale, edit matrices))
-    daily = matrices
+  leaps = Leaps.new(rates, distant.flatten(), start_day)
+  for i, trails in distant { spreads[i].add(leaps.total(trails)) }
+  spreads
+}
+
+// The wagons that `spread_by_series` leaves out.
+fn Members.distant_trails(self, start_day: Int, drift: Drift) -> List<Trail> {
+  var distant = copy @distant
+  for run in @runs {
+    for seen in run {
+      if not drift.spans(seen.days) { distant.push(seen.trail(start_day, drift.scale)) }
+    }
   }
 
-  spreads
+  distant
 }
 
 const most_recent_days = 1000
@@ -357,41 +352,6 @@ fn Members.spread_by_series(self, drift: Drift, recent: [List<F64>]) -> Spread {
   drift.after_waiting(waiting)
 }
 
-fn last_day(trail: Trail) -> Int { trail[trail.size - 1].day }
-
-// Sweeps through time with whole matrices, and adds each wagon on the last day that it's known.
-// From then on it wears together with the others, which takes one product for each day and not
-// several for each wagon.
-fn spread_on(
-  end_day: Int,
-  take trails: List<Trail>,
-  scale: Scale,
-  edit daily: Exponential,
-) -> Spread {
-  trails.sort_by(trail => last_day(trail))
-  var all = Spread.empty(scale), day = last_day(trails[0])
-  for trail in trails {
-    all.wear(edit daily, last_day(trail) - day)
-    day = last_day(trail)
-    all.add(follow(trail, scale, edit daily))
-  }
-
-  all.wear(edit daily, end_day - day)
-  all
-}
-
-// One wagon's chances on the last day of its trail.
-fn follow(trail: Trail, scale: Scale, edit daily: Exponential) -> Spread {
-  var wagon = Spread.one_wagon(scale, 0), day = trail[0].day
-  for fact in trail {
-    wagon.wear(edit daily, fact.day - day)
-    day = fact.day
-    wagon.set_grade(fact.part, fact.grade)
-  }
-
-  wagon
-}
-
 // One wagon on lease, and its chances at the start of the forecast.
 pub data Leased { id: Text, months: Int, spread: Spread } where chances.are_chances(spread.wagons)
 
@@ -401,27 +361,31 @@ pub fn one_by_one(start_day: Int, wagons: [Named], rates: Rates) -> List<Leased>
     and every i, one in result { one.id == wagons[i].id and one.months == wagons[i].months }
 
   drift = Drift.new(rates)
-  var recent = parallel.map(wagons, wagon => follow_by_series(wagon.trail, start_day, drift))
-  var all = List<Leased>(), daily: Exponential? = none
+  reach = drift.reach(wagons.map(wagon => start_day - wagon.trail[0].day))
+  var recent = parallel.map(wagons, wagon => follow_by_series(wagon.trail, start_day, drift, reach))
+  var distant = List<Trail>()
+  for i, wagon in reverse wagons {
+    if recent[i] is none { distant.push(wagon.trail) }
+  }
+
+  // The first distant wagon is last.
+  var by_leaps = List<Spread>(), all = List<Leased>()
+  if not distant.is_empty() {
+    by_leaps = Leaps.new(rates, distant, start_day).each(distant)
+  }
+
   for i, by_series in take recent {
-    Named { id, months, trail } = wagons[i]
-    if take by_series is some(spread) {
-      all.push(Leased { id, months, spread })
-    } else {
-      var matrices = daily.take() else Exponential.new(rates, 1.0 / days_per_year)
-      spread = spread_on(start_day, [trail], rates.scale, edit matrices)
-      all.push(Leased { id, months, spread })
-      daily = matrices
-    }
+    spread = take by_series else by_leaps.pop() else panic("each distant wagon has a spread")
+    all.push(Leased { id: wagons[i].id, months: wagons[i].months, spread })
   }
 
   all
 }
 
-// One wagon's chances on `end_day`, or none if a series can't reach that far.
-fn follow_by_series(trail: Trail, end_day: Int, drift: Drift) -> Spread? {
+// One wagon's chances on `end_day`, or none if that takes more than `reach` ticks.
+fn follow_by_series(trail: Trail, end_day: Int, drift: Drift, reach: F64) -> Spread? {
   var wagon = Spread.one_wagon(drift.scale, 0), day = trail[0].day, powers = Powers.empty()
-  if not drift.spans(end_day - day) { return none }
+  if not drift.spans(end_day - day, reach) { return none }
   for fact in trail {
     if fact.day > day {
       drift.restart(edit powers, wagon)

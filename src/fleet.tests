@@ -1,12 +1,14 @@
 import random
 import time { Date, YearMonth }
-import ./condition { Part }
+import ./condition { Condition, Part, Scale }
+import ./exponential { Exponential }
 import ./facts
 import ./input
 import ./ledger { Ledger }
 import ./pairs { Days, Rules, SameDay }
+import ./rates { days_per_year }
 import ./records { read_leases }
-import ./samples { random_rates }
+import ./samples { follow_plainly, random_rates }
 
 const scale = Scale { worst: 3 }
 const january = YearMonth { year: 2027, month: 1 }
@@ -168,16 +170,28 @@ test "wagons seem to come home as often as they do, however short the records" (
   expect (found / F64(true_mean)).is_near(1.0, 0.12)
 }
 
-// Records fall on a few days around the start. At the faster rates, some or all of them are too
-// distant for a series.
+// At the faster rates, some or all of the wagons are too distant for a series.
 test "cohorts and single wagons agree with following every trail through whole matrices" (
   seed: u32,
   same_day: SameDay,
 ) {
-  var rng = random.new(seed), leases = "", inspections = "", repairs = ""
+  var rng = random.new(seed)
+  rates = random_rates(3, [0.0, 1.0, 100.0, 1e6][rng.below(4)], seed)
+  expect_plain_chances(8, rates, same_day, edit rng)
+}
+
+test "they agree in a fleet that's too large for a series to be worth its whole reach" {
+  var rng = random.new(1)
+  expect_plain_chances(800, random_rates(3, 100.0, 1), each(SameDay.all), edit rng)
+}
+
+// Records fall on a few days around the start.
+fn expect_plain_chances(wagon_count: Size, rates: Rates, same_day: SameDay, edit rng: random.Rng) {
+  var leases = "", inspections = "", repairs = ""
   dates = ["2019-05-05", "2025-01-01", "2026-08-31", "2026-12-31", "2027-01-01"]
-  for wagon in 0..8 {
-    leases.add("{wagon},2027-0{1 + wagon % 2}-01\n")
+  for number in 0..wagon_count {
+    wagon = number.zero_pad(3)
+    leases.add("{wagon},2027-0{1 + number % 2}-01\n")
     inspections.add("{wagon},{dates[rng.below(3)]},1,{1 + rng.below(3)},1\n")
     for _ in 0..rng.below(4) {
       grades = Part.all.map(_ => ["", "1", "2", "3"][rng.below(4)]).join(",")
@@ -189,7 +203,6 @@ test "cohorts and single wagons agree with following every trail through whole m
     }
   }
 
-  rates = random_rates(3, [0.0, 1.0, 100.0, 1e6][rng.below(4)], seed)
   start_day = january.first_day().day_number()
   var daily = Exponential.new(rates, 1.0 / days_per_year)
   var plain = List.filled(2, Spread.empty(scale))
@@ -200,12 +213,12 @@ test "cohorts and single wagons agree with following every trail through whole m
   )
   named = census.by_name(ledger_of(leases, inspections, repairs, same_day), january, same_day)
   leased = one_by_one(start_day, named, rates)
-  expect leased.size == 8
+  expect leased.size == wagon_count
   for wagon, history in histories {
     packed = history.inspections.map(seen => facts.of_inspection(seen))
     trail = census.trail(packed, history.repairs, start_day, same_day)
       else panic("each has a full inspection")
-    alone = spread_on(start_day, [trail], scale, edit daily)
+    alone = follow_plainly(trail, start_day, scale, edit daily)
     plain[wagon % 2].add(alone)
     for state, chance in alone.wagons {
       expect leased[wagon].spread.wagons[state].is_near(chance, 1e-11)
@@ -213,7 +226,7 @@ test "cohorts and single wagons agree with following every trail through whole m
   }
 
   cohorts = fleet(leases, inspections, repairs, rates, same_day)
-  expect cohorts.map(cohort => cohort.wagon_count) == [4, 4]
+  expect cohorts.map(cohort => cohort.wagon_count) == [wagon_count / 2, wagon_count / 2]
   for i, cohort in cohorts {
     for state, count in plain[i].wagons { expect cohort.spread.wagons[state].is_near(count, 1e-11) }
   }

@@ -1,11 +1,14 @@
 // Sample data that the tests of several modules share.
 import random
+import ./census { Trail }
 import ./condition { Condition, Part, Scale, WorstGrade }
 import ./evidence { Evidence }
+import ./exponential { Exponential }
 import ./facts
 import ./pairs { Rules, Tally }
 import ./rates { Rates }
 import ./records { History, Inspection }
+import ./spread { Spread }
 
 // Rates that differ for every state and part, from 0 up to `fastest`.
 pub fn random_rates(worst: WorstGrade, fastest: F64, seed: Int) -> Rates {
@@ -36,6 +39,19 @@ pub fn wear_for(rates: Rates, start: Condition, years: F64, edit rng: random.Rng
     condition = condition.with_grade(part, condition.grade(part) + 1)
     years_left -= soonest
   }
+}
+
+// One wagon's chances on `end_day`, with a whole matrix for each stretch.
+pub fn follow_plainly(trail: Trail, end_day: Int, scale: Scale, edit daily: Exponential) -> Spread {
+  var wagon = Spread.one_wagon(scale, 0), day = trail[0].day
+  for fact in trail {
+    wagon.wear(daily.over(fact.day - day))
+    day = fact.day
+    wagon.set_grade(fact.part, fact.grade)
+  }
+
+  wagon.wear(daily.over(end_day - day))
+  wagon
 }
 
 pub fn seen(day: Int, condition: Condition) -> Inspection {

@@ -2,7 +2,6 @@
 import math
 import ./chances { Chances }
 import ./condition { Grade, Part, Scale, State }
-import ./exponential { Exponential }
 
 pub type Spread { scale: Scale, pub readonly wagons: List<F64> }
 
@@ -40,24 +39,16 @@ pub fn Spread.set_grade(edit self, part: Part, grade: Grade) {
   }
 }
 
-// Lets the wagons wear. It only asks `daily` for powers of two, so that it keeps few matrices.
-pub fn Spread.wear(edit self, edit daily: Exponential, days: Size) {
-  for bit in 0..days.bit_width() {
-    if (days >> bit) & 1 == 0 { continue }
-    position = daily.prepare(1 << bit)
-    @wagons = after(@wagons, daily.at(position))
-  }
-}
-
-fn after(wagons: [F64], chances: Chances) -> List<F64> {
-  var later = List.filled(wagons.size, 0.0)
-  for state, count in wagons {
+// Lets the wagons wear. It only reads the rows of the states that have any.
+pub fn Spread.wear(edit self, chances: Chances) {
+  var later = List.filled(@wagons.size, 0.0)
+  for state, count in @wagons {
     if count != 0.0 {
       add_scaled(edit later[state..], chances.matrix.row(state)[state..], count)
     }
   }
 
-  later
+  @wagons = later
 }
 
 pub simd fn add_scaled(edit sums: [F64], amounts: [F64], factor: F64) {
