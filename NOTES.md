@@ -1,11 +1,7 @@
 # Notes
 
 ## Open questions about the spec
-- What should `calls` do if the agreed calls overload the workshop? The ticket doesn't say. No list
-  may drop one (rule 10) or overload a month (rule 8), so it prints none, exits with 3 and names the
-  month. "Calls home" below has the one exception.
-- Should `calls` go on if the policy doesn't fit with no calls, but does with the agreed ones? The
-  ticket leaves that refusal alone, so it still exits with 3.
+None.
 
 ## Rules that must always hold
 1. Each pair of consecutive inspections of a wagon is used once, or excluded with a reason.
@@ -92,7 +88,9 @@ Calls home
 - A call that doesn't fit when its turn comes isn't tried again, even if a later one makes room.
 - The agreed calls are held against the capacity all together, so one may make room for another.
 - If they overload the workshop, another call is still only taken if every month then fits. So there's
-  a list if one call makes all the room that's needed, but none if that would take several.
+  a list if one call makes all the room that's needed, but none if that would take several. `calls`
+  then exits with 3, and names the month.
+- If the policy doesn't fit with no calls, `calls` exits with 3, even if it would with the agreed ones.
 - `calls` marks an id that a spreadsheet would run, such as =A, with a ', as `pairs` does. A list of
   calls is read with those marks taken off, unless only the marked id is on lease.
 - If a month is so close to its capacity that a float's error decides whether it fits, rule 8 comes
