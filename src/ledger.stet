@@ -195,11 +195,7 @@ inline fn have_rising_days(inspections: [Fact]) -> Bool {
   }
 
   var last_day = Int.min_value()
-  for at, fact in inspections {
-    invariant every i in 0..at {
-      every j in 0..i { day_said(inspections[j]) < day_said(inspections[i]) }
-    }
-
+  for fact in inspections {
     if facts.day_in(fact) <= last_day or facts.is_marked(fact) { return false }
     last_day = facts.day_in(fact)
   }

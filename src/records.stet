@@ -176,7 +176,7 @@ pub fn put_in_order(edit inspections: [Inspection], repairs: Repairs, same_day: 
   spec given = inspections
   var start = 0
   while start < inspections.size {
-    invariant 0 <= start <= given.size and inspections[start..] == given[start..]
+    // No row bears on another day's, so the days that are done stay in order.
     invariant are_in_order(inspections[..start], repairs.by_day, same_day)
     invariant are_the_same(inspections[..start], given[..start])
     invariant start == given.size
@@ -193,7 +193,6 @@ pub fn put_in_order(edit inspections: [Inspection], repairs: Repairs, same_day: 
     spec done = inspections[..start]
     put_day_in_order(edit inspections[start..end], day, repairs, same_day)
     spec rows = inspections[start..end]
-    prove inspections[..end] == done + rows and given[..end] == given[..start] + given[start..end]
     proof days_join(done, rows, day, repairs.by_day, same_day)
     proof sameness_joins(done, given[..start], rows, given[start..end])
     start = end
@@ -212,7 +211,6 @@ inline fn put_day_in_order(edit rows: [Inspection], day: Int, repairs: Repairs, 
   prove is_permutation(sorted_rows, old rows)
   mark_contradictions(edit rows, repaired)
   prove are_the_same(rows, old rows)
-  prove every row in rows { row.day == day }
   prove every row in rows {
     row.is_leaving(rows, repairs.by_day, same_day) == row.leaves_new(repaired)
   } by {

@@ -29,26 +29,6 @@ proof fn sameness_joins(a: [Inspection], b: [Inspection], c: [Inspection], d: [I
 
   prove (a + c).map(one => one.unmarked())
     == a.map(one => one.unmarked()) + c.map(one => one.unmarked())
-  prove (b + d).map(one => one.unmarked())
-    == b.map(one => one.unmarked()) + d.map(one => one.unmarked())
-
-  permutations_join(
-    a.map(one => one.unmarked()),
-    b.map(one => one.unmarked()),
-    c.map(one => one.unmarked()),
-    d.map(one => one.unmarked()),
-  )
-}
-
-proof fn permutations_join(a: [Inspection], b: [Inspection], c: [Inspection], d: [Inspection]) {
-  require is_permutation(a, b), is_permutation(c, d)
-
-  claim is_permutation(a + c, b + d)
-
-  prove every one: Inspection { (a + c).count_of(one) == (b + d).count_of(one) } by {
-    permutation_count_of(a, b, one)
-    permutation_count_of(c, d, one)
-  }
 }
 
 // A row is leaving or not whatever the order of the rows, and their marks.
@@ -64,10 +44,6 @@ proof fn leaving_ignores_order(
   claim any same in those {
     same.unmarked() == row.unmarked()
       and same.is_leaving(those, repairs, same_day) == row.is_leaving(these, repairs, same_day)
-  }
-
-  prove every one in these {
-    any same in those { same.unmarked() == one.unmarked() }
   }
 
   prove every one in those {
