@@ -33,9 +33,9 @@ awk -F, '
 awk -F, 'NR > 1 { sum += $4 } END { exit !(NR == 126 && sum > 1 - 1e-9 && sum < 1 + 1e-9) }' chances.csv
 
 # The cheapest policy is too much for this workshop, and the recommended one fits in all 60 months.
-printf 'month,hours\n2027-01,150000\n' > capacity.csv
+printf 'month,hours\n2027-01,140000\n' > capacity.csv
 "$PROGRAM" compare $plan --capacity capacity.csv > comparison
 sed -n 4p comparison | grep -q ' no: '
 policy=$(sed -n 's/^Recommended: \([^,]*\),.*/\1/p' comparison)
 "$PROGRAM" forecast "$policy" $plan --capacity capacity.csv > forecast
-awk '/^20/ && $10 <= 150000 { months++ } END { exit months != 60 }' forecast
+awk '/^20/ && $10 <= 140000 { months++ } END { exit months != 60 }' forecast
