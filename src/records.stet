@@ -1,7 +1,6 @@
 // The firm's inspections and repairs, read from CSV and gathered into a history for each wagon.
 part proofs/days
 
-import arrays
 import csv
 import time { Date, DayNumber }
 import ./batch { Batch, Fact, Packer }
@@ -80,7 +79,9 @@ fn Repairs.parts_on(self, day: Int) -> [Bool; 3] {
   first = @by_day.partition_point(repair => repair.day < day)
   end = @by_day.partition_point(repair => repair.day <= day)
   own = @by_day[first..end]
-  arrays.map(Part.all, part => own.has(Repair { day, part }))
+  var parts = [false; 3]
+  for part in Part.all { parts[Int(part)] = own.has(Repair { day, part }) }
+  parts
 }
 
 // The days from `start` to just before `end`.
