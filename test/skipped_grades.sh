@@ -1,4 +1,4 @@
-#!/bin/sh
+#!/bin/bash
 # Plans with the built program, $PROGRAM, for 100,000 wagons on ten grades, whose brakes only pass or
 # fail and whose bodies haven't been graded since 2024. Each command should take a few seconds.
 set -eu
@@ -31,6 +31,14 @@ pass_or_fail() {
     }' > rates.csv
 }
 
+# The limit is on the program's own seconds, over all cores, which a busy machine hardly changes.
+most_seconds=60
+run_quickly() {
+  TIMEFORMAT=%0U
+  { time "$PROGRAM" "$@" 2> summary; } 2> seconds
+  test "$(cat seconds)" -lt $most_seconds || { echo "$1 took $(cat seconds) s" >&2; exit 1; }
+}
+
 # Applies a rule of awk's to all but each wagon's first inspection, and then plans with these options.
 plan() {
   awk -F, -v OFS=, "NR > 1 && seen[\$1]++ { $1 } 1" graded.csv > blank.csv
@@ -38,8 +46,8 @@ plan() {
   set -- --inspections blank.csv --repairs repairs.csv --same-day inspection-first \
     --rates rates.csv --leases leases.csv --prices prices.csv --capacity capacity.csv \
     --return-days 170 --from 2027-01 "$@"
-  timeout 60 "$PROGRAM" compare "$@" > comparison 2> summary
-  timeout 60 "$PROGRAM" calls 4/4/4 "$@" > calls.csv 2> summary
+  run_quickly compare "$@" > comparison
+  run_quickly calls 4/4/4 "$@" > calls.csv
 }
 
 pass_or_fail 2
