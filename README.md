@@ -218,6 +218,8 @@ took about 1 GB with leases of up to five years, and `calls` 2 GB.
 | bodies | 100 years | 8 s | 19 s |
 | bodies and brakes | up to 5 years | 7 s | 18 s |
 
+Repairs that are dated after their inspections, and not on the same day, about double the second row.
+
 ## How sure it is
 
 The proofs start once the files have been read, and stop before anything is printed. They don't rule
@@ -281,4 +283,5 @@ versions, and the fit has to recover the rates of a simulated fleet. On generate
 to count what `pairs` lists and warn of the unseen repairs that a plain count finds, and `compare`
 has to pick the cheapest `forecast` that fits. The choice of calls is compared with a plain forecast
 of every trial, with agreed calls and without, and a printed list has to fit in `forecast` and save
-what it says.
+what it says. On simulated fleets, the mean days between returns have to be near the true mean, even
+from short records.
