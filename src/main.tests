@@ -3,6 +3,10 @@ import csv
 import random
 import time { Date }
 import server/scenarios { CommandResult, run_command, start_command, write_file }
+import ./commands/helpers/files {
+  Fleet, no_wear, one_wagon, plan_files, plan_with_visits, record_files, seven_wagons, steady_wear,
+  three_grade_prices, two_grade_prices, worn_wagons, write_plan, write_records,
+}
 import ./condition { Part }
 import ./samples
 
@@ -31,15 +35,13 @@ const inspections_csv = """
 
 const repairs_csv = "wagon,date,part\nA,2026-04-11,wheels\n"
 
-const record_files = "--inspections inspections.csv --repairs repairs.csv"
-
 fn with_tool(scene: fn()) {
-  files = [
+  given = [
     ("rates.csv", rates_csv),
     ("inspections.csv", inspections_csv),
     ("repairs.csv", repairs_csv),
   ]
-  scenarios.run(main, autostart: false, files: files.map(x => (x.0, x.1.bytes)), scene)
+  scenarios.run(main, autostart: false, files: given.map(x => (x.0, x.1.bytes)), scene)
 }
 
 fn refused(exit_code: u8, message: Str) -> CommandResult {
@@ -106,11 +108,6 @@ test "fit warns of repairs that it can't place, and refuses records with no wear
         """,
     }
   })
-}
-
-fn write_records(inspections: Str, repairs: Str) {
-  write_file("inspections.csv", "wagon,date,wheels,brakes,body\n{inspections}")
-  write_file("repairs.csv", "wagon,date,part\n{repairs}")
 }
 
 test "fit learns from a wagon's wear, though it's graded again as it leaves" with scenarios {
@@ -384,36 +381,9 @@ test "chances lists every condition that wear can lead to" with scenarios {
   })
 }
 
-const two_grade_prices = """
-  part,grade,overhaul_cost,overhaul_hours,monthly_cost,handback_cost
-  wheels,1,0,0,1,20
-  wheels,2,900,8,50,300
-  brakes,1,0,0,0,0
-  brakes,2,400,4,5,100
-  body,1,0,0,0,0
-  body,2,3000,30,0,500
-  """
-
-// Wagon A has worn wheels, and is always home. Nothing wears, so the figures can be checked by
-// hand.
-fn write_plan_files() {
-  write_file("rates.csv", rates_csv.replace("0.17328679513998632", "0"))
-  write_file(
-    "inspections.csv",
-    "wagon,date,wheels,brakes,body\nA,2026-12-01,2,1,1\nA,2026-12-21,2,1,1",
-  )
-  write_file("repairs.csv", "wagon,date,part\n")
-  write_file("leases.csv", "wagon,lease_end\nA,2027-02-01\nB,2026-12-31")
-  write_file("capacity.csv", "month,hours\n2027-01,9")
-  write_file("prices.csv", two_grade_prices)
-}
-
-const plan_files = "{record_files} --rates rates.csv --leases leases.csv --prices prices.csv "
-  + "--capacity capacity.csv --from 2027-01"
-
 test "forecast prints each month until the last lease ends" with scenarios {
   with_tool(() => {
-    write_plan_files()
+    write_plan(one_wagon)
     expect run_command("forecast 2/2/2 {plan_files} --visit-cost 100 --visit-hours 1.5")
       == CommandResult {
         stdout: """
@@ -434,8 +404,7 @@ test "forecast prints each month until the last lease ends" with scenarios {
 
 test "forecast points out a wagon with no lease, and a repair that it can't place" with scenarios {
   with_tool(() => {
-    write_plan_files()
-    write_file("repairs.csv", "wagon,date,part\nA,2026-12-21,wheels\n\u{1b}[31mC,2026-01-01,body")
+    write_plan(Fleet { ..one_wagon, repairs: "A,2026-12-21,wheels\n\u{1b}[31mC,2026-01-01,body" })
     doubtful = run_command("forecast 2/2/2 {plan_files}")
     expect doubtful.stdout.contains("Left out: 2 wagons not on lease.")
     expect doubtful.stderr.contains("--same-day") and not doubtful.stderr.contains("\u{1b}")
@@ -449,7 +418,7 @@ test "forecast points out a wagon with no lease, and a repair that it can't plac
 
 test "forecast refuses what it can't forecast" with scenarios {
   with_tool(() => {
-    write_plan_files()
+    write_plan(one_wagon)
     expect run_command("forecast 3/2/2 {plan_files}")
       == refused(1, "the rates only go up to grade 2")
     expect run_command("forecast 1/2/2 {plan_files}").exit_code == 2
@@ -475,8 +444,7 @@ test "forecast refuses what it can't forecast" with scenarios {
 
 test "a lease that's open-ended isn't forecast for thousands of years" with scenarios {
   with_tool(() => {
-    write_plan_files()
-    write_file("leases.csv", "wagon,lease_end\nA,9999-12-31")
+    write_plan(Fleet { ..one_wagon, leases: "A,9999-12-31" })
     message = "a lease ends in 9999-12, but a forecast covers at most 100 years. "
       + "If it's open-ended, give the date that you're planning for"
     expect run_command("compare {plan_files}") == refused(1, message)
@@ -485,10 +453,9 @@ test "a lease that's open-ended isn't forecast for thousands of years" with scen
 
 test "a forecast covers a hundred years, and not a month more" with scenarios {
   with_tool(() => {
-    write_plan_files()
-    write_file("leases.csv", "wagon,lease_end\nA,2126-12-31")
+    write_plan(Fleet { ..one_wagon, leases: "A,2126-12-31" })
     expect rows_in(run_command("forecast 2/2/2 {plan_files}").stdout, "2").size == 1200
-    write_file("leases.csv", "wagon,lease_end\nA,2127-01-01")
+    write_plan(Fleet { ..one_wagon, leases: "A,2127-01-01" })
     expect run_command("forecast 2/2/2 {plan_files}").stderr.contains("a lease ends in 2127-01,")
   })
 }
@@ -496,14 +463,13 @@ test "a forecast covers a hundred years, and not a month more" with scenarios {
 // Overhauling the wheels now takes 6 hours and saves money. Leaving them takes none.
 test "compare recommends the cheapest policy only if the workshop has the hours" with scenarios {
   with_tool(() => {
-    write_plan_files()
-    write_file("rates.csv", Rates.new(Scale { worst: 3 }, (_, _) => 0.0).to_csv())
-    write_file("prices.csv", samples.prices_csv.replace("wheels,2,900", "wheels,2,100"))
-    write_file("capacity.csv", "month,hours\n2027-01,6\n2027-02,0")
+    prices = samples.prices_csv.replace("wheels,2,900", "wheels,2,100")
+    fleet = Fleet { ..one_wagon, rates: no_wear(3), prices }
+    write_plan(Fleet { ..fleet, capacity: "2027-01,6\n2027-02,0" })
     expect run_command("compare {plan_files}").stdout
       .contains("Recommended: 2/3/3, at an expected cost of 119.00.")
 
-    write_file("capacity.csv", "month,hours\n2027-01,5.99\n2027-02,1000")
+    write_plan(Fleet { ..fleet, capacity: "2027-01,5.99\n2027-02,1000" })
     expect run_command("compare {plan_files}") == CommandResult {
       stdout: """
         On lease in 2027-01: 1 wagon, coming home every 20 days on average.
@@ -529,7 +495,7 @@ test "compare recommends the cheapest policy only if the workshop has the hours"
 
 test "compare recommends nothing if nothing fits, and exits with 3" with scenarios {
   with_tool(() => {
-    write_plan_files()
+    write_plan(one_wagon)
     compared = run_command("compare {plan_files} --visit-hours 1.5")
     expect compared.exit_code == 3 and not compared.stdout.contains("Recommended")
     expect compared.stdout.contains("no: 2027-01 needs 9.50 of 9.00 hours")
@@ -538,9 +504,8 @@ test "compare recommends nothing if nothing fits, and exits with 3" with scenari
 
 test "compare recommends a policy that needs just the hours that there are" with scenarios {
   with_tool(() => {
-    write_plan_files()
-    write_file("capacity.csv", "month,hours\n2027-01,8.95")
-    write_file("prices.csv", two_grade_prices.replace("900,8,", "900,8.8,"))
+    prices = two_grade_prices.replace("900,8,", "900,8.8,")
+    write_plan(Fleet { ..one_wagon, capacity: "2027-01,8.95", prices })
     compared = run_command("compare {plan_files} --visit-hours 0.15")
     expect compared.exit_code == 0 and compared.stdout.contains("8.95  yes")
   })
@@ -790,11 +755,8 @@ test "work that's certain is billed at just its hours, however the other parts w
   set_time_limit(120s)
   with_tool(() => {
     var rng = random.new(seed)
-    write_plan_files()
-    rates = samples.uneven_rates(2, [0.0, 1.0, 40.0, 900.0, 1e6][rng.below(5)], seed)
-    write_file("rates.csv", rates.to_csv())
-
-    var inspections = "wagon,date,wheels,brakes,body\n", leases = "wagon,lease_end\n"
+    rates = samples.uneven_rates(2, [0.0, 1.0, 40.0, 900.0, 1e6][rng.below(5)], seed).to_csv()
+    var inspections = "", leases = ""
     wagon_count = 1 + rng.below([3, 200][rng.below(2)])
     for wagon in 0..wagon_count {
       inspections.add("{wagon},{2017 + rng.below(10)}-11-01,2,{1 + rng.below(2)},1\n")
@@ -802,63 +764,16 @@ test "work that's certain is billed at just its hours, however the other parts w
       leases.add("{wagon},2027-0{1 + rng.below(3)}-01\n")
     }
 
-    write_file("inspections.csv", inspections)
-    write_file("leases.csv", leases)
     (overhaul, visit) = (rng.below(10_000), rng.below(1000))
-    prices = two_grade_prices.replace("400,4,", "400,0,").replace("3000,30,", "3000,0,")
-    write_file("prices.csv", prices.replace("900,8,", "900,{figure_of(overhaul)},"))
+    prices = two_grade_prices
+      .replace("400,4,", "400,0,")
+      .replace("3000,30,", "3000,0,")
+      .replace("900,8,", "900,{figure_of(overhaul)},")
+    write_plan(Fleet { inspections, leases, capacity: "2027-01,9", rates, prices })
     options = "{plan_files} --return-days 14 --visit-hours {figure_of(visit)}"
     printed = run_command("forecast 2/2/2 {options}").stdout
     expect rows_in(printed, "2027-01")[0][9] == figure_of(wagon_count * (overhaul + visit))
   })
-}
-
-const call_prices = """
-  part,grade,overhaul_cost,overhaul_hours,monthly_cost,handback_cost
-  wheels,1,0,0,0,0
-  wheels,2,900,6,40,500
-  wheels,3,2100,9,400,3000
-  brakes,1,0,0,0,0
-  brakes,2,450,4,20,200
-  brakes,3,800,6,300,1200
-  body,1,0,0,0,0
-  body,2,2500,24,0,600
-  body,3,5000,42,90,4500
-  """
-
-const call_options = "3/3/3 {plan_files} --visit-cost 300 --visit-hours 2"
-
-// Nothing wears in this fleet, and nothing has been repaired.
-fn write_still_fleet(inspections: Str, leases: Str, capacity: Str) {
-  write_file("rates.csv", Rates.new(Scale { worst: 3 }, (_, _) => 0.0).to_csv())
-  write_file("prices.csv", call_prices)
-  write_file("inspections.csv", "wagon,date,wheels,brakes,body\n{inspections}")
-  write_file("repairs.csv", "wagon,date,part\n")
-  write_file("leases.csv", "wagon,lease_end\n{leases}")
-  write_file("capacity.csv", "month,hours\n{capacity}")
-}
-
-// Worn brakes double the wear on the wheels. F's lease has ended, and D and G have later records.
-fn write_seven_wagons(capacity: Str) {
-  inspections = """
-    A,2026-10-01,3,2,1
-    B,2026-11-15,2,3,1
-    C,2026-12-20,1,1,1
-    D,2026-09-01,3,3,1
-    E,2026-12-01,1,1,3
-    F,2026-08-01,3,3,3
-    G,2026-06-01,1,1,1
-    G,2026-12-10,,3,
-    """
-  leases = "A,2027-06-30\nB,2027-05-01\nC,2027-06-15\nD,2027-06-30\nE,2027-01-31\n"
-    + "F,2026-12-31\nG,2027-04-30"
-  write_still_fleet(inspections, leases, capacity)
-  write_file("repairs.csv", "wagon,date,part\nD,2026-11-01,wheels\nD,2026-11-01,brakes")
-  rates = Rates.new(Scale { worst: 3 }, (condition, part) => {
-    if part == :wheels and condition.brakes == 3 { 1.2 } else { [0.6, 0.8, 0.25][Int(part)] }
-  })
-
-  write_file("rates.csv", rates.to_csv())
 }
 
 const seven_premises = "On lease in 2027-01: 6 wagons, coming home every 120 days on average.\n"
@@ -878,12 +793,7 @@ const three_calls = """
 
   """
 
-// The rates are the seven wagons'.
-fn write_three_wagons(inspections: Str, repairs: Str) {
-  write_seven_wagons("2027-01,200")
-  write_records(inspections, repairs)
-  write_file("leases.csv", "wagon,lease_end\nA,2027-04-30\nB,2027-03-31\nC,2027-04-15")
-}
+const three_leases = "A,2027-04-30\nB,2027-03-31\nC,2027-04-15"
 
 // Two gaps of 100 days have ended. A's open gap has 243, B's none, and C's 69.
 test "the days since each wagon was last home count toward how often they come" with scenarios {
@@ -895,8 +805,8 @@ test "the days since each wagon was last home count toward how often they come" 
       B,2026-12-10,2,2,1
       C,2026-10-02,2,3,1
       """
-    write_three_wagons(inspections, "")
-    expect run_command("forecast {call_options}") == CommandResult {
+    write_plan(Fleet { inspections, leases: three_leases, rates: steady_wear })
+    expect run_command("forecast 3/3/3 {plan_with_visits}") == CommandResult {
       stdout: """
         On lease in 2027-01: 3 wagons, coming home every 256 days on average.
         Overhauling wheels from grade 3, brakes from 3 and bodies from 3.
@@ -928,12 +838,8 @@ test "an open gap runs to any wagon's latest inspection, within --max-gap" with 
       F,2026-12-01,1,1,1
       F,2026-12-31,1,1,1
       """
-    write_three_wagons(inspections, "")
-    write_file(
-      "leases.csv",
-      "wagon,lease_end\nA,2027-04-30\nB,2027-03-31\nC,2027-04-15\nF,2026-12-31",
-    )
-    expect run_command("forecast {call_options} --max-gap 200") == CommandResult {
+    write_plan(Fleet { inspections, leases: three_leases + "\nF,2026-12-31", rates: steady_wear })
+    expect run_command("forecast 3/3/3 {plan_with_visits} --max-gap 200") == CommandResult {
       stdout: """
         On lease in 2027-01: 3 wagons, coming home every 228 days on average.
         Left out: 1 wagon not on lease.
@@ -960,8 +866,9 @@ test "forecast warns of inspections that end 32 days before it, but not of repai
     with scenarios {
   with_tool(() => {
     inspections = "A,2026-11-30,2,1,1\nA,2027-01-01,2,1,1\nB,2026-10-01,3,2,1\nC,2026-08-15,1,2,2"
-    write_three_wagons(inspections, "B,2026-12-01,wheels")
-    expect run_command("forecast {call_options} --return-days 120") == CommandResult {
+    repairs = "B,2026-12-01,wheels"
+    write_plan(Fleet { inspections, repairs, leases: three_leases, rates: steady_wear })
+    expect run_command("forecast 3/3/3 {plan_with_visits} --return-days 120") == CommandResult {
       stdout: """
         On lease in 2027-01: 3 wagons, coming home every 120 days on average.
         Overhauling wheels from grade 3, brakes from 3 and bodies from 3.
@@ -983,8 +890,9 @@ test "forecast warns of inspections that end 32 days before it, but not of repai
 test "compare warns of repairs that end long before it, and still recommends" with scenarios {
   with_tool(() => {
     inspections = "A,2026-12-01,2,1,1\nB,2026-10-01,3,2,1\nC,2026-08-15,1,2,2"
-    write_three_wagons(inspections, "B,2025-12-28,wheels\nC,2025-03-02,body")
-    options = "{plan_files} --visit-cost 300 --visit-hours 2 --return-days 120"
+    repairs = "B,2025-12-28,wheels\nC,2025-03-02,body"
+    write_plan(Fleet { inspections, repairs, leases: three_leases, rates: steady_wear })
+    options = "{plan_with_visits} --return-days 120"
     expect run_command("compare {options}") == CommandResult {
       stdout: """
         On lease in 2027-01: 3 wagons, coming home every 120 days on average.
@@ -1025,7 +933,7 @@ test "each plan warns of just the files that end over 31 days before it" (seed: 
       repairs.push(Mended { wagon: rng.below(9), day: days[rng.below(8)], part: :body })
     }
 
-    write_still_fleet("", "{id_of(0)},2027-01-31", "2027-01,200")
+    write_plan(Fleet { inspections: "", leases: "{id_of(0)},2027-01-31", capacity: "2027-01,200" })
     write_shuffled(inspections, repairs, edit rng)
     var expected = ""
     for (file, dated) in [
@@ -1048,12 +956,12 @@ test "each plan warns of just the files that end over 31 days before it" (seed: 
 
 fn forecast_with(list: Str, options: Str) -> CommandResult {
   write_file("calls.csv", list)
-  run_command("forecast {call_options} --calls calls.csv {options}")
+  run_command("forecast 3/3/3 {plan_with_visits} --calls calls.csv {options}")
 }
 
 test "forecast allows for a printed list of calls in every figure" with scenarios {
   with_tool(() => {
-    write_seven_wagons("2027-01,29\n2027-02,14")
+    write_plan(Fleet { ..seven_wagons, capacity: "2027-01,29\n2027-02,14" })
     expect forecast_with(three_calls, "--return-days 120 --call-cost 50") == CommandResult {
       stdout: seven_premises + """
         Overhauling wheels from grade 3, brakes from 3 and bodies from 3.
@@ -1077,11 +985,12 @@ test "forecast allows for a printed list of calls in every figure" with scenario
 
 test "a call that's written by hand needn't fit, or overhaul anything" with scenarios {
   with_tool(() => {
-    write_still_fleet(
-      "A,2026-12-01,3,1,1\nB,2026-12-01,1,3,1\nC,2026-12-01,1,1,1",
-      "A,2027-03-31\nB,2027-03-31\nC,2027-03-31",
-      "2027-01,18\n2027-02,0",
-    )
+    write_plan(Fleet {
+      inspections: "A,2026-12-01,3,1,1\nB,2026-12-01,1,3,1\nC,2026-12-01,1,1,1",
+      leases: "A,2027-03-31\nB,2027-03-31\nC,2027-03-31",
+      capacity: "2027-01,18\n2027-02,0",
+    })
+
     list = "month,wagon\n2027-03,C\n2027-01,B\n2027-01,A\n"
     expect forecast_with(list, "--return-days 110 --call-cost 75") == CommandResult {
       stdout: """
@@ -1103,10 +1012,11 @@ test "a call that's written by hand needn't fit, or overhaul anything" with scen
 
 test "a call's cost does nothing with no list, or with an empty one" with scenarios {
   with_tool(() => {
-    write_seven_wagons("2027-01,29")
-    usual = run_command("forecast {call_options} --return-days 120")
+    write_plan(Fleet { ..seven_wagons, capacity: "2027-01,29" })
+    usual = run_command("forecast 3/3/3 {plan_with_visits} --return-days 120")
     expect usual.exit_code == 0 and not usual.stdout.contains("Calls")
-    expect run_command("forecast {call_options} --return-days 120 --call-cost 50") == usual
+    expect run_command("forecast 3/3/3 {plan_with_visits} --return-days 120 --call-cost 50")
+      == usual
     expect forecast_with("wagon,month", "--return-days 120 --call-cost 50").stdout
       == usual.stdout.replace("bodies from 3.\n", "bodies from 3.\nCalls home: 0.\n")
     expect run_command("compare {plan_files} --call-cost 50").exit_code == 2
@@ -1115,13 +1025,13 @@ test "a call's cost does nothing with no list, or with an empty one" with scenar
 
 test "forecast refuses a wagon that's called twice, or outside its lease" with scenarios {
   with_tool(() => {
-    write_seven_wagons("2027-01,50")
-    write_file(
-      "inspections.csv",
-      "wagon,date,wheels,brakes,body\nWX7,2026-12-01,3,1,1\nWX8,2026-12-01,3,1,1",
-    )
-    write_file("repairs.csv", "wagon,date,part")
-    write_file("leases.csv", "wagon,lease_end\nWX7,2027-02-28\nWX8,2027-06-30\nWX9,2026-12-31")
+    write_plan(Fleet {
+      inspections: "WX7,2026-12-01,3,1,1\nWX8,2026-12-01,3,1,1",
+      leases: "WX7,2027-02-28\nWX8,2027-06-30\nWX9,2026-12-31",
+      capacity: "2027-01,50",
+      rates: steady_wear,
+    })
+
     for (row, message) in [
       ("WX7,2027-03", "WX7 isn't on lease in 2027-03 of this forecast"),
       ("WX7,2026-12", "WX7 isn't on lease in 2026-12 of this forecast"),
@@ -1143,7 +1053,7 @@ test "forecast refuses a wagon that's called twice, or outside its lease" with s
 const calls_header = "wagon,month,wheels,brakes,body,hours,saving\n"
 
 fn expect_calls(options: Str, rows: [Str], summary: Str) {
-  listed = run_command("calls {call_options} {options}")
+  listed = run_command("calls 3/3/3 {plan_with_visits} {options}")
   expect listed.exit_code == 0
   expect listed.stdout == calls_header + rows.map(row => "{row}\n").join("")
   expect listed.stderr.ends_with("\nCalls home: {summary}.\n")
@@ -1151,22 +1061,23 @@ fn expect_calls(options: Str, rows: [Str], summary: Str) {
 
 test "calls gives each wagon its best month if the workshop has the hours" with scenarios {
   with_tool(() => {
-    write_seven_wagons("2027-01,200")
-    expect run_command("calls {call_options} --return-days 120 --call-cost 50") == CommandResult {
-      stdout: calls_header + """
-        A,2027-01,1.00,0.24,0.00,12.56,981.29
-        B,2027-01,0.22,1.00,0.00,10.08,888.40
-        G,2027-01,0.09,1.00,0.01,9.33,637.84
+    write_plan(seven_wagons)
+    expect run_command("calls 3/3/3 {plan_with_visits} --return-days 120 --call-cost 50")
+      == CommandResult {
+        stdout: calls_header + """
+          A,2027-01,1.00,0.24,0.00,12.56,981.29
+          B,2027-01,0.22,1.00,0.00,10.08,888.40
+          G,2027-01,0.09,1.00,0.01,9.33,637.84
 
-        """,
-      stderr: seven_warning + seven_premises + "Calls home: 3, saving 2507.53.\n",
-    }
+          """,
+        stderr: seven_warning + seven_premises + "Calls home: 3, saving 2507.53.\n",
+      }
   })
 }
 
 test "calls puts off the smaller savings if it hasn't, but not past --within" with scenarios {
   with_tool(() => {
-    write_seven_wagons("2027-01,29\n2027-02,14")
+    write_plan(Fleet { ..seven_wagons, capacity: "2027-01,29\n2027-02,14" })
     rows = three_calls.lines()
     expect_calls("--return-days 120 --call-cost 50 --within 3", rows[1..4], "3, saving 1804.35")
     expect_calls("--return-days 120 --call-cost 50 --within 2", rows[1..3], "2, saving 1610.90")
@@ -1175,12 +1086,13 @@ test "calls puts off the smaller savings if it hasn't, but not past --within" wi
 
 test "equal savings go to the earlier month, and then to the first id" with scenarios {
   with_tool(() => {
-    write_still_fleet(
-      "W9,2026-12-01,3,1,1\nW10,2026-12-01,3,1,1\nW2,2026-12-01,3,1,1",
-      "W9,2027-02-28\nW10,2027-02-28\nW2,2027-02-28",
-      "2027-01,18\n2027-02,12",
-    )
-    write_file("prices.csv", call_prices.replace(",40,", ",0,").replace(",400,", ",0,"))
+    write_plan(Fleet {
+      inspections: "W9,2026-12-01,3,1,1\nW10,2026-12-01,3,1,1\nW2,2026-12-01,3,1,1",
+      leases: "W9,2027-02-28\nW10,2027-02-28\nW2,2027-02-28",
+      capacity: "2027-01,18\n2027-02,12",
+      prices: three_grade_prices.replace(",40,", ",0,").replace(",400,", ",0,"),
+    })
+
     rows = ["W10,2027-01,1.00,0.00,0.00,11.00,290.34", "W2,2027-02,0.70,0.00,0.00,7.66,290.34"]
     expect_calls("--return-days 100", rows, "2, saving 580.68")
   })
@@ -1188,18 +1100,23 @@ test "equal savings go to the earlier month, and then to the first id" with scen
 
 test "a call isn't taken if its wagon would wear out again in a month that's full" with scenarios {
   with_tool(() => {
-    write_still_fleet("A,2026-12-31,3,1,1", "A,2027-05-31", "2027-01,50\n2027-05,2.13")
     rates = Rates.new(Scale { worst: 3 }, (_, part) => if part == :wheels { 6.0 } else { 0.0 })
-    write_file("rates.csv", rates.to_csv())
-    write_file("prices.csv", call_prices.replace(",400,", ",2000,"))
+    write_plan(Fleet {
+      inspections: "A,2026-12-31,3,1,1",
+      leases: "A,2027-05-31",
+      capacity: "2027-01,50\n2027-05,2.13",
+      rates: rates.to_csv(),
+      prices: three_grade_prices.replace(",400,", ",2000,"),
+    })
+
     expect_calls("--return-days 45", ["A,2027-02,0.38,0.00,0.00,4.24,181.82"], "1, saving 181.82")
   })
 }
 
 test "calls prints no list if the policy doesn't fit without one" with scenarios {
   with_tool(() => {
-    write_seven_wagons("2027-01,200\n2027-03,5\n2027-04,200")
-    expect run_command("calls {call_options} --return-days 120") == CommandResult {
+    write_plan(Fleet { ..seven_wagons, capacity: "2027-01,200\n2027-03,5\n2027-04,200" })
+    expect run_command("calls 3/3/3 {plan_with_visits} --return-days 120") == CommandResult {
       exit_code: 3,
       stderr: seven_warning
         + seven_premises
@@ -1210,12 +1127,17 @@ test "calls prints no list if the policy doesn't fit without one" with scenarios
 
 test "calls prints just the header if no call saves a cent" with scenarios {
   with_tool(() => {
-    write_seven_wagons("2027-01,200")
+    write_plan(seven_wagons)
     expect_calls("--return-days 30", [], "0, saving 0.00")
     expect_calls("--return-days 120 --call-cost 1e300", [], "0, saving 0.00")
 
     // The call saves 600 in fifteen cases out of sixteen, which is 562.50.
-    write_still_fleet("A,2026-12-01,3,1,1", "A,2027-01-31", "2027-01,11")
+    write_plan(Fleet {
+      inspections: "A,2026-12-01,3,1,1",
+      leases: "A,2027-01-31",
+      capacity: "2027-01,11",
+    })
+
     expect_calls("--return-days 487 --call-cost 562.496", [], "0, saving 0.00")
     row = "A,2027-01,1.00,0.00,0.00,11.00,0.01"
     expect_calls("--return-days 487 --call-cost 562.494", [row], "1, saving 0.01")
@@ -1224,7 +1146,7 @@ test "calls prints just the header if no call saves a cent" with scenarios {
 
 test "calls refuses what forecast does, and options that are out of range" with scenarios {
   with_tool(() => {
-    write_plan_files()
+    write_plan(one_wagon)
     for options in [
       "3/2/2 {plan_files}",
       "2/2/2 {plan_files} --from 2027-03",
@@ -1247,7 +1169,7 @@ const agreed_options = "--return-days 120 --call-cost 50 --agreed agreed.csv"
 
 fn calls_around(list: Str, options: Str = "") -> CommandResult {
   write_file("agreed.csv", list)
-  run_command("calls {call_options} {agreed_options} {options}")
+  run_command("calls 3/3/3 {plan_with_visits} {agreed_options} {options}")
 }
 
 // What `calls` prints for the seven wagons.
@@ -1266,7 +1188,7 @@ const b_in_march = "B,2027-03,0.23,0.56,0.00,6.70,418.02"
 
 test "an agreed call keeps its month, though another would save more" with scenarios {
   with_tool(() => {
-    write_seven_wagons("2027-01,200")
+    write_plan(seven_wagons)
     expect calls_around("wagon,month\nB,2027-03\n")
       == seven_listed([a_in_january, g_in_january, b_in_march], "3, saving 2037.15")
   })
@@ -1274,7 +1196,7 @@ test "an agreed call keeps its month, though another would save more" with scena
 
 test "agreed calls come first in their month, in order of their ids" with scenarios {
   with_tool(() => {
-    write_seven_wagons("2027-01,200")
+    write_plan(seven_wagons)
     expect calls_around("month,note,wagon\n2027-01,by phone,G\n2027-01,by letter,B\n")
       == seven_listed([b_in_january, g_in_january, a_in_january], "3, saving 2507.53")
   })
@@ -1282,7 +1204,7 @@ test "agreed calls come first in their month, in order of their ids" with scenar
 
 test "the other calls get the hours that the agreed ones leave" with scenarios {
   with_tool(() => {
-    write_seven_wagons("2027-01,29\n2027-02,14")
+    write_plan(Fleet { ..seven_wagons, capacity: "2027-01,29\n2027-02,14" })
     expect calls_around("wagon,month\nG,2027-01\n", "--within 3")
       == seven_listed([g_in_january, a_in_february, b_in_march], "3, saving 1781.01")
     expect calls_around("wagon,month\n", "--within 3")
@@ -1292,19 +1214,24 @@ test "the other calls get the hours that the agreed ones leave" with scenarios {
 
 test "an agreed call may lose money, or save nothing" with scenarios {
   with_tool(() => {
-    write_seven_wagons("2027-01,200")
+    write_plan(seven_wagons)
     loss = `"C","2027-02","0.01","0.01","0.00","0.20","-37.60"`
     expect calls_around("wagon,month\nC,2027-02\n")
       == seven_listed([a_in_january, b_in_january, g_in_january, loss], "4, saving 2469.93")
 
     // The call saves 562.50, and a loss that's rounded away has no sign.
-    write_still_fleet("A,2026-12-01,3,1,1", "A,2027-01-31", "2027-01,11")
+    write_plan(Fleet {
+      inspections: "A,2026-12-01,3,1,1",
+      leases: "A,2027-01-31",
+      capacity: "2027-01,11",
+    })
+
     write_file("agreed.csv", "wagon,month\nA,2027-01")
     options = "--return-days 487 --agreed agreed.csv --call-cost"
     expect_calls("{options} 562.504", ["A,2027-01,1.00,0.00,0.00,11.00,0.00"], "1, saving 0.00")
     cent = `"A","2027-01","1.00","0.00","0.00","11.00","-0.01"`
     expect_calls("{options} 562.506", [cent], "1, saving -0.01")
-    too_large = run_command("calls {call_options} {options} 1e300")
+    too_large = run_command("calls 3/3/3 {plan_with_visits} {options} 1e300")
     expect too_large.exit_code == 1 and too_large.stdout == ""
     expect too_large.stderr.ends_with("add up to more than can be counted\n")
   })
@@ -1312,11 +1239,11 @@ test "an agreed call may lose money, or save nothing" with scenarios {
 
 test "agreed calls are refused as forecast's are, and past --within" with scenarios {
   with_tool(() => {
-    write_seven_wagons("2027-01,200")
-    for name in ["inspections.csv", "leases.csv"] {
-      text = scenarios.read_file("{name}") else panic("it was just written")
-      write_file("{name}", text.replace("B,", "WX7,"))
-    }
+    write_plan(Fleet {
+      ..seven_wagons,
+      inspections: seven_wagons.inspections.replace("B,", "WX7,"),
+      leases: seven_wagons.leases.replace("B,", "WX7,"),
+    })
 
     expect calls_around("wagon,month\nWX7,2027-03\n", "--within 3").exit_code == 0
     expect calls_around("wagon,month\nWX7,2027-04\n", "--within 3")
@@ -1326,12 +1253,13 @@ test "agreed calls are refused as forecast's are, and past --within" with scenar
     for rows in ["WX7,2027-06", "WX7,2026-12", "F,2027-01", "Z,2027-01", "A,soon", ",2027-01"] {
       listed = calls_around("wagon,month\n{rows}")
       expect listed.exit_code == 1
-      expect listed == run_command("forecast {call_options} --return-days 120 --calls agreed.csv")
+      expect listed
+        == run_command("forecast 3/3/3 {plan_with_visits} --return-days 120 --calls agreed.csv")
     }
 
-    expect run_command("calls {call_options} --agreed x")
+    expect run_command("calls 3/3/3 {plan_with_visits} --agreed x")
       == seven_refused(2, `"x": no such file or folder`)
-    for command in ["forecast {call_options}", "compare {plan_files}"] {
+    for command in ["forecast 3/3/3 {plan_with_visits}", "compare {plan_files}"] {
       expect run_command("{command} --agreed agreed.csv").exit_code == 2
     }
   })
@@ -1339,10 +1267,9 @@ test "agreed calls are refused as forecast's are, and past --within" with scenar
 
 // Worn wheels take 11 hours, and about a quarter of these wagons come home in a month.
 fn calls_for_worn(ids: [Str], agreed: Str, capacity: Str) -> CommandResult {
-  write_worn_wagons(ids.map(id => "{id}"))
-  write_file("capacity.csv", "month,hours\n{capacity}")
+  write_plan(Fleet { ..worn_wagons(ids.map(id => "{id}")), capacity })
   write_file("agreed.csv", "wagon,month\n{agreed}")
-  run_command("calls {call_options} --return-days 121 --agreed agreed.csv")
+  run_command("calls 3/3/3 {plan_with_visits} --return-days 121 --agreed agreed.csv")
 }
 
 fn expect_no_list(listed: CommandResult, reason: Str) {
@@ -1399,16 +1326,6 @@ test "the policy has to fit with no calls, even if some are agreed" with scenari
   })
 }
 
-// Each of these wagons has worn wheels, and is worth calling in the first month.
-fn write_worn_wagons(ids: [Text]) {
-  cells = ids.map(id => `"` + id.replace(`"`, `""`) + `"`)
-  write_still_fleet(
-    cells.map(id => "{id},2026-11-01,3,1,1\n{id},2026-12-01,3,1,1").join("\n"),
-    cells.map(id => "{id},2027-02-01").join("\n"),
-    "2027-01,1000",
-  )
-}
-
 fn first_cells(text: Str) -> List<Text> { csv.rows(text, ',')[1..].map(row => row[0]) }
 
 test "ids are printed as pairs prints them, and read back, whatever they hold" (seed: u32)
@@ -1421,8 +1338,8 @@ test "ids are printed as pairs prints them, and read back, whatever they hold" (
       ids.add(List.filled_by(1 + rng.below(4), _ => pieces[rng.below(pieces.size)]).join(""))
     }
 
-    write_worn_wagons(ids.keys())
-    listed = run_command("calls {call_options} --return-days 100").stdout
+    write_plan(worn_wagons(ids.keys()))
+    listed = run_command("calls 3/3/3 {plan_with_visits} --return-days 100").stdout
     expect first_cells(listed) == first_cells(run_command("pairs {record_files} --grades 3").stdout)
     printed = forecast_with(listed, "--return-days 100").stdout
     expect printed.contains("Calls home: {ids.size}.")
@@ -1430,7 +1347,7 @@ test "ids are printed as pairs prints them, and read back, whatever they hold" (
 
     // As agreed calls they're kept, and still read back when their rows are quoted for a loss.
     write_file("agreed.csv", listed)
-    again = "calls {call_options} --return-days 100 --agreed agreed.csv"
+    again = "calls 3/3/3 {plan_with_visits} --return-days 100 --agreed agreed.csv"
     losses = run_command("{again} --call-cost 9000").stdout
     expect first_cells(losses) == first_cells(listed)
     write_file("agreed.csv", losses)
@@ -1440,7 +1357,7 @@ test "ids are printed as pairs prints them, and read back, whatever they hold" (
 
 test "an id that's typed into a list of calls needs no mark" with scenarios {
   with_tool(() => {
-    write_worn_wagons(["=A", "'=B"])
+    write_plan(worn_wagons(["=A", "'=B"]))
     expect forecast_with("wagon,month\n=A,2027-01\n'=B,2027-02", "").stdout
       .contains("Calls home: 2.")
     expect forecast_with("wagon,month\n=A,2027-01\n'=A,2027-02", "")
@@ -1454,17 +1371,17 @@ test "given the list from calls, forecast fits, keeps every wagon and saves as m
   with_tool(() => {
     var rng = random.new(seed)
     leases = List.filled_by(6, wagon => "{id_of(wagon)},2027-0{1 + rng.below(6)}-01")
-    write_still_fleet("", leases.join("\n"), "2027-01,0")
+    write_plan(Fleet { inspections: "", leases: leases.join("\n"), capacity: "2027-01,0" })
     write_any_records(edit rng)
     write_file("rates.csv", samples.uneven_rates(3, [1.0, 900.0][rng.below(2)], seed).to_csv())
     options = "--return-days 150 --call-cost 20"
-    usual = rows_in(run_command("forecast {call_options} {options}").stdout, "2027-")
+    usual = rows_in(run_command("forecast 3/3/3 {plan_with_visits} {options}").stdout, "2027-")
     room = usual.map(
       row => "{row[0]},{figure_of(hundredths(row[9]) + rng.below([1, 3000][rng.below(2)]))}"
     )
     write_file("capacity.csv", "month,hours\n" + room.join("\n"))
 
-    listed = run_command("calls {call_options} {options}")
+    listed = run_command("calls 3/3/3 {plan_with_visits} {options}")
     expect listed.exit_code == 0
     called = rows_in(forecast_with(listed.stdout, options).stdout, "2027-")
     expect called.all(row => row[11] == "yes")
@@ -1485,11 +1402,11 @@ test "a list that's planned again fits and has every agreed call, or isn't print
     var rng = random.new(seed), agreed = List<Text>()
     lease_months = List.filled_by(6, _ => 1 + rng.below(6))
     leases = List.filled_by(6, wagon => "{id_of(wagon)},2027-0{lease_months[wagon]}-01")
-    write_still_fleet("", leases.join("\n"), "2027-01,0")
+    write_plan(Fleet { inspections: "", leases: leases.join("\n"), capacity: "2027-01,0" })
     write_any_records(edit rng)
     write_file("rates.csv", samples.uneven_rates(3, [1.0, 900.0][rng.below(2)], seed).to_csv())
     options = "--return-days 120 --call-cost 50"
-    usual = rows_in(run_command("forecast {call_options} {options}").stdout, "2027-")
+    usual = rows_in(run_command("forecast 3/3/3 {plan_with_visits} {options}").stdout, "2027-")
     room = usual.map(row => "{row[0]},{figure_of(hundredths(row[9]) + rng.below(6000))}")
     write_file("capacity.csv", "month,hours\n" + room.join("\n"))
     for wagon, months in lease_months {
@@ -1522,11 +1439,11 @@ fn expect_repeat_refused(command: Str, option: Str) {
 test "a second file of agreed calls or of repairs is refused, and not put in the first one's place"
     with scenarios {
   with_tool(() => {
-    write_seven_wagons("2027-01,200")
+    write_plan(seven_wagons)
     write_file("march.csv", "wagon,month\nB,2027-03\n")
     write_file("january.csv", "wagon,month\nA,2027-01\n")
     agreed = "--agreed march.csv --agreed january.csv"
-    expect_repeat_refused("calls {call_options} --return-days 120 {agreed}", "--agreed")
+    expect_repeat_refused("calls 3/3/3 {plan_with_visits} --return-days 120 {agreed}", "--agreed")
 
     write_records("A,2025-01-01,1,1,1\nA,2026-01-01,2,1,1", "A,2025-03-01,wheels")
     write_file("more.csv", "wagon,date,part\n")
@@ -1538,7 +1455,7 @@ test "a second file of agreed calls or of repairs is refused, and not put in the
 test "no option drops a file, except that the last rates, prices and capacity win" with scenarios {
   set_time_limit(120s)
   with_tool(() => {
-    write_plan_files()
+    write_plan(one_wagon)
     write_file("calls.csv", "wagon,month")
     write_file("agreed.csv", "wagon,month")
     command = each(
