@@ -7,6 +7,9 @@ import ./commands/helpers/files {
   Fleet, no_wear, one_wagon, plan_files, plan_with_visits, record_files, seven_wagons, steady_wear,
   three_grade_prices, two_grade_prices, worn_wagons, write_plan, write_records,
 }
+import ./commands/helpers/generated {
+  Graded, Mended, Records, any_grade, any_records, any_same_day, day_of, id_of,
+}
 import ./condition { Part }
 import ./samples
 
@@ -511,32 +514,6 @@ test "compare recommends a policy that needs just the hours that there are" with
   })
 }
 
-// Every other id is too long to be its own key.
-fn id_of(wagon: Int) -> Text { ["W", "31 80 0691 235-7/"][wagon % 2] + "{wagon}" }
-
-// The proofs start from rows that have been read, and stop short of what's printed. These tests go
-// from the files to the output. The records fall on a few days, in any order, so they often
-// collide.
-fn write_any_records(edit rng: random.Rng) {
-  var inspections = List<Text>(), repairs = List<Text>()
-  for wagon in 0..6 {
-    id = id_of(wagon)
-    inspections.push("{id},2025-01-01,1,1,1")
-    for _ in 0..rng.below(5) {
-      grades = Part.all.map(_ => ["", "1", "2", "2", "2", "3"][rng.below(6)]).join(",")
-      inspections.push("{id},2026-0{1 + rng.below(6)}-01,{grades}")
-    }
-
-    for _ in 0..rng.below(3) {
-      repairs.push("{id},2026-0{1 + rng.below(9)}-01,{Part.all[rng.below(3)].name}")
-    }
-  }
-
-  rng.shuffle(edit inspections)
-  write_file("inspections.csv", "wagon,date,wheels,brakes,body\n" + inspections.join("\n"))
-  write_file("repairs.csv", "wagon,date,part\n" + repairs.join("\n"))
-}
-
 // The words of each line that starts like this.
 fn rows_in(text: Str, start: Str) -> List<List<Str>> {
   text.lines().filter(line => line.starts_with(start)).map(line => line.words().list())
@@ -549,8 +526,9 @@ fn figure_of(units: Int) -> Text { "{units / 100}.{(units % 100).zero_pad(2)}" }
 test "fit counts just the verdicts that pairs lists" (seed: u32) with scenarios {
   with_tool(() => {
     var rng = random.new(seed)
-    write_any_records(edit rng)
-    same_day = ["unknown", "inspection-first", "repair-first"][rng.below(3)]
+    (inspections, repairs) = any_records(edit rng).shuffled_rows(edit rng)
+    write_records(inspections, repairs)
+    same_day = any_same_day(edit rng)
     options = "{record_files} --grades 3 --same-day {same_day} --max-gap 450"
 
     var listed = Map<Text, Int>(), counted = Map<Text, Int>()
@@ -567,9 +545,6 @@ test "fit counts just the verdicts that pairs lists" (seed: u32) with scenarios 
     expect counted == listed
   })
 }
-
-data Graded { wagon: Int, day: Int, grades: List<Text> }
-data Mended { wagon: Int, day: Int, part: Part }
 
 // README.md's rule for unseen repairs, by comparing every row with every other.
 fn model_warnings(inspections: [Graded], repairs: [Mended], same_day: Str) -> List<Text> {
@@ -601,9 +576,10 @@ test "fit warns of just the unseen repairs that a plain count finds" (seed: u32)
   with_tool(() => {
     var rng = random.new(seed), inspections = List<Graded>(), repairs = List<Mended>()
     oddness = [0.02, 0.1, 0.5][rng.below(3)]
+    first_day = day_of("2025-12-28")  // So some waits span a new year.
     for wagon in 0..1 + rng.below(40) {
       for _ in 0..rng.below(7) {
-        day = rng.below([20, 90][wagon % 2])
+        day = first_day + rng.below([20, 90][wagon % 2])
         grades = Part.all.map(_ => if rng.chance(oddness) { "" } else { "{1 + rng.below(2)}" })
         inspections.push(Graded { wagon, day, grades })
         for _ in 0..rng.below(4) {
@@ -613,28 +589,19 @@ test "fit warns of just the unseen repairs that a plain count finds" (seed: u32)
       }
 
       if rng.chance(oddness) {
-        repairs.push(Mended { wagon, day: rng.below(90), part: :wheels })
+        repairs.push(Mended { wagon, day: first_day + rng.below(90), part: :wheels })
       }
     }
 
-    same_day = ["unknown", "inspection-first", "repair-first"][rng.below(3)]
+    same_day = any_same_day(edit rng)
     expected = model_warnings(inspections, repairs, same_day)
     for max_gap in [3650, 1] {
-      rng.shuffle(edit inspections)
-      rng.shuffle(edit repairs)
-      fitted = fit_rows(
-        inspections.map(one => row_of(one.wagon, one.day, one.grades.join(","))).join("\n"),
-        repairs.map(one => row_of(one.wagon, one.day, one.part.name)).join("\n"),
-        "--same-day {same_day} --max-gap {max_gap}",
-      )
+      (inspected, repaired) = Records { inspections, repairs }.shuffled_rows(edit rng)
+      fitted = fit_rows(inspected, repaired, "--same-day {same_day} --max-gap {max_gap}")
       expect fitted.stderr.contains("Pairs of inspections")
       expect unseen_warnings_in(fitted.stderr) == expected
     }
   })
-}
-
-fn row_of(wagon: Int, day: Int, rest: Str) -> Text {
-  "{id_of(wagon)},{Date.from_day_number(20_450 + day)},{rest}"
 }
 
 // Up to two leaving rows for each row that shows wear on a part that's repaired on its date.
@@ -656,14 +623,11 @@ fn any_leaving_rows(
   rows
 }
 
-fn any_grade(edit rng: random.Rng) -> Text { ["", "1", "2", "2", "3", "3"][rng.below(6)] }
-
-fn write_shuffled(take inspections: List<Graded>, repairs: [Mended], edit rng: random.Rng) {
-  rng.shuffle(edit inspections)
-  write_records(
-    inspections.map(one => row_of(one.wagon, one.day, one.grades.join(","))).join("\n"),
-    repairs.map(one => row_of(one.wagon, one.day, one.part.name)).join("\n"),
-  )
+fn fit_and_pairs(given: Records, edit rng: random.Rng) -> (CommandResult, CommandResult) {
+  (inspections, repairs) = given.shuffled_rows(edit rng)
+  write_records(inspections, repairs)
+  options = "{record_files} --grades 3 --same-day inspection-first"
+  (run_command("fit {options}"), run_command("pairs {options}"))
 }
 
 // Each pair of two dates, without its lines in the file.
@@ -679,9 +643,9 @@ test "adding leaving rows changes no rate, and only adds pairs within a date" (s
   with_tool(() => {
     var rng = random.new(seed), inspections = List<Graded>(), repairs = List<Mended>()
     for wagon in 0..8 {
-      inspections.push(Graded { wagon, day: -200, grades: ["1", "1", "1"] })
+      inspections.push(Graded { wagon, day: day_of("2025-06-11"), grades: ["1", "1", "1"] })
       for _ in 0..rng.below(5) {
-        day = 100 * rng.below(3)
+        day = day_of("2025-12-28") + 100 * rng.below(3)
         inspections.push(Graded { wagon, day, grades: Part.all.map(_ => any_grade(edit rng)) })
         for _ in 0..rng.below(3) {
           repairs.push(Mended { wagon, day: day + rng.below(5) / 4, part: Part.all[rng.below(3)] })
@@ -689,13 +653,10 @@ test "adding leaving rows changes no rate, and only adds pairs within a date" (s
       }
     }
 
-    options = "{record_files} --grades 3 --same-day inspection-first"
-    write_shuffled(inspections, repairs, edit rng)
-    (fitted, listed) = (run_command("fit {options}"), run_command("pairs {options}"))
-
     leaving = any_leaving_rows(inspections, repairs, edit rng)
-    write_shuffled(inspections + leaving, repairs, edit rng)
-    (refitted, relisted) = (run_command("fit {options}"), run_command("pairs {options}"))
+    (fitted, listed) = fit_and_pairs(Records { inspections, repairs }, edit rng)
+    (refitted, relisted) =
+      fit_and_pairs(Records { inspections: inspections + leaving, repairs }, edit rng)
     expect refitted.stdout == fitted.stdout and refitted.exit_code == fitted.exit_code
     expect pairs_of_dates(relisted) == pairs_of_dates(listed)
     expect relisted.stdout.lines().size == listed.stdout.lines().size + leaving.size
@@ -706,18 +667,18 @@ test "compare recommends the cheapest forecast that fits each month's capacity" 
     with scenarios {
   set_time_limit(120s)
   with_tool(() => {
-    var rng = random.new(seed), leases = "wagon,lease_end\n"
-    write_any_records(edit rng)
-    write_file("rates.csv", samples.random_rates(3, [1.0, 900.0][rng.below(2)], seed).to_csv())
-    write_file("prices.csv", samples.prices_csv.replace("wheels,2,900", "wheels,2,100"))
+    var rng = random.new(seed), leases = ""
+    (inspections, repairs) = any_records(edit rng).shuffled_rows(edit rng)
+    rates = samples.random_rates(3, [1.0, 900.0][rng.below(2)], seed).to_csv()
+    prices = samples.prices_csv.replace("wheels,2,900", "wheels,2,100")
 
     // The first lease has the most months. Any other may have ended just before the start.
     ends = ["2026-12-31", "2027-01-01", "2027-02-28", "2027-03-01"]
     months = List.filled_by(6, wagon => if wagon == 0 { 3 } else { rng.below(4) })
     for wagon, count in months { leases.add("{id_of(wagon)},{ends[count]}\n") }
 
-    write_file("leases.csv", leases)
-    write_file("capacity.csv", "month,hours\n2027-01,0")
+    fleet = Fleet { inspections, repairs, leases, capacity: "2027-01,0", rates, prices }
+    write_plan(fleet)
     options = "{plan_files} --return-days 60"
     policies = ["3/3/3", "3/3/2", "3/2/3", "3/2/2", "2/3/3", "2/3/2", "2/2/3", "2/2/2"]
     var hours = List<List<Int>>(), costs = List<Int>()
@@ -733,10 +694,10 @@ test "compare recommends the cheapest forecast that fits each month's capacity" 
     // Each month has just the hours that some policy needs then, or a hundredth less.
     room = List.filled_by(3, month => max(hours[rng.below(8)][month] - rng.below(2), 0))
     given = room.map(units => figure_of(units))
-    write_file(
-      "capacity.csv",
-      "month,hours\n2027-03,{given[2]}\n2026-11,{given[0]}\n2027-04,0\n2027-02,{given[1]}\n2026-10,0",
-    )
+    write_plan(Fleet {
+      ..fleet,
+      capacity: "2027-03,{given[2]}\n2026-11,{given[0]}\n2027-04,0\n2027-02,{given[1]}\n2026-10,0",
+    })
 
     fitting =
       List.filled_by(8, i => i).filter(i => every month in 0..3 { hours[i][month] <= room[month] })
@@ -916,32 +877,33 @@ test "compare warns of repairs that end long before it, and still recommends" wi
   })
 }
 
-// Wagon 0 is on lease, and the others aren't. The forecast starts on day 369.
+// Wagon 0 is on lease, and the others aren't.
 test "each plan warns of just the files that end over 31 days before it" (seed: u32)
     with scenarios {
   set_time_limit(120s)
   with_tool(() => {
-    var rng = random.new(seed), repairs = List<Mended>()
-    var inspections: List<Graded> = [Graded { wagon: 0, day: 0, grades: ["1", "2", "1"] }]
-    days = [-9000, 100, 336, 337, 338, 368, 369, 500]
+    var rng = random.new(seed), given = Records {}
+    start = day_of("2027-01-01")
+    given.inspections.push(Graded { wagon: 0, day: start - 369, grades: ["1", "2", "1"] })
+    days = [9369, 269, 33, 32, 31, 1, 0, -131].map(days_before => start - days_before)
     for _ in 0..rng.below(4) {
       grades = Part.all.map(_ => any_grade(edit rng))
-      inspections.push(Graded { wagon: rng.below(9), day: days[rng.below(8)], grades })
+      given.inspections.push(Graded { wagon: rng.below(9), day: days[rng.below(8)], grades })
     }
 
     for _ in 0..rng.below(4) {
-      repairs.push(Mended { wagon: rng.below(9), day: days[rng.below(8)], part: :body })
+      given.repairs.push(Mended { wagon: rng.below(9), day: days[rng.below(8)], part: :body })
     }
 
-    write_plan(Fleet { inspections: "", leases: "{id_of(0)},2027-01-31", capacity: "2027-01,200" })
-    write_shuffled(inspections, repairs, edit rng)
+    (inspections, repairs) = given.shuffled_rows(edit rng)
+    write_plan(Fleet { inspections, repairs, leases: "{id_of(0)},2027-01-31" })
     var expected = ""
     for (file, dated) in [
-      ("inspections", inspections.map(it => it.day)),
-      ("repairs", repairs.map(it => it.day)),
+      ("inspections", given.inspections.map(it => it.day)),
+      ("repairs", given.repairs.map(it => it.day)),
     ] {
-      if dated.filter(day => day < 369).max() is some(last) and 369 - last > 31 {
-        expected.add(old_records_warning(file, "{Date.from_day_number(20_450 + last)}", 369 - last))
+      if dated.filter(day => day < start).max() is some(last) and start - last > 31 {
+        expected.add(old_records_warning(file, "{Date.from_day_number(last)}", start - last))
       }
     }
 
@@ -1365,21 +1327,28 @@ test "an id that's typed into a list of calls needs no mark" with scenarios {
   })
 }
 
+// The workshop has no hours, until a test gives it some.
+fn any_fleet(lease_months: [Int], seed: Int, edit rng: random.Rng) -> Fleet {
+  (inspections, repairs) = any_records(edit rng).shuffled_rows(edit rng)
+  leases = List.filled_by(6, wagon => "{id_of(wagon)},2027-0{lease_months[wagon]}-01").join("\n")
+  rates = samples.uneven_rates(3, [1.0, 900.0][rng.below(2)], seed).to_csv()
+  Fleet { inspections, repairs, leases, capacity: "2027-01,0", rates }
+}
+
 test "given the list from calls, forecast fits, keeps every wagon and saves as much" (seed: u32)
     with scenarios {
   set_time_limit(120s)
   with_tool(() => {
     var rng = random.new(seed)
-    leases = List.filled_by(6, wagon => "{id_of(wagon)},2027-0{1 + rng.below(6)}-01")
-    write_plan(Fleet { inspections: "", leases: leases.join("\n"), capacity: "2027-01,0" })
-    write_any_records(edit rng)
-    write_file("rates.csv", samples.uneven_rates(3, [1.0, 900.0][rng.below(2)], seed).to_csv())
+    lease_months = List.filled_by(6, _ => 1 + rng.below(6))
+    fleet = any_fleet(lease_months, seed, edit rng)
+    write_plan(fleet)
     options = "--return-days 150 --call-cost 20"
     usual = rows_in(run_command("forecast 3/3/3 {plan_with_visits} {options}").stdout, "2027-")
     room = usual.map(
       row => "{row[0]},{figure_of(hundredths(row[9]) + rng.below([1, 3000][rng.below(2)]))}"
     )
-    write_file("capacity.csv", "month,hours\n" + room.join("\n"))
+    write_plan(Fleet { ..fleet, capacity: room.join("\n") })
 
     listed = run_command("calls 3/3/3 {plan_with_visits} {options}")
     expect listed.exit_code == 0
@@ -1401,14 +1370,12 @@ test "a list that's planned again fits and has every agreed call, or isn't print
   with_tool(() => {
     var rng = random.new(seed), agreed = List<Text>()
     lease_months = List.filled_by(6, _ => 1 + rng.below(6))
-    leases = List.filled_by(6, wagon => "{id_of(wagon)},2027-0{lease_months[wagon]}-01")
-    write_plan(Fleet { inspections: "", leases: leases.join("\n"), capacity: "2027-01,0" })
-    write_any_records(edit rng)
-    write_file("rates.csv", samples.uneven_rates(3, [1.0, 900.0][rng.below(2)], seed).to_csv())
+    fleet = any_fleet(lease_months, seed, edit rng)
+    write_plan(fleet)
     options = "--return-days 120 --call-cost 50"
     usual = rows_in(run_command("forecast 3/3/3 {plan_with_visits} {options}").stdout, "2027-")
     room = usual.map(row => "{row[0]},{figure_of(hundredths(row[9]) + rng.below(6000))}")
-    write_file("capacity.csv", "month,hours\n" + room.join("\n"))
+    write_plan(Fleet { ..fleet, capacity: room.join("\n") })
     for wagon, months in lease_months {
       if rng.below(2) == 0 { agreed.push("{id_of(wagon)},2027-0{1 + rng.below(months)}") }
     }
