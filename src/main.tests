@@ -10,6 +10,11 @@ import ./commands/helpers/files {
 import ./commands/helpers/generated {
   Graded, Mended, Records, any_grade, any_records, any_same_day, day_of, id_of,
 }
+import ./commands/helpers/printed {
+  a_in_february, a_in_january, b_in_february, b_in_january, b_in_march, figure_of, first_cells,
+  g_in_january, hundredths, list_of_calls, old_records_warning, premises, refused, rows_in,
+  seven_notes, seven_premises, seven_warning, three_calls,
+}
 import ./condition { Part }
 import ./samples
 
@@ -45,10 +50,6 @@ fn with_tool(scene: fn()) {
     ("repairs.csv", repairs_csv),
   ]
   scenarios.run(main, autostart: false, files: given.map(x => (x.0, x.1.bytes)), scene)
-}
-
-fn refused(exit_code: u8, message: Str) -> CommandResult {
-  CommandResult { exit_code, stderr: "wagons: {message}\n" }
 }
 
 test "pairs accounts for every pair of consecutive inspections" with scenarios {
@@ -514,15 +515,6 @@ test "compare recommends a policy that needs just the hours that there are" with
   })
 }
 
-// The words of each line that starts like this.
-fn rows_in(text: Str, start: Str) -> List<List<Str>> {
-  text.lines().filter(line => line.starts_with(start)).map(line => line.words().list())
-}
-
-fn hundredths(figure: Str) -> Int { figure.replace(".", "").to_int() else panic("it's a figure") }
-
-fn figure_of(units: Int) -> Text { "{units / 100}.{(units % 100).zero_pad(2)}" }
-
 test "fit counts just the verdicts that pairs lists" (seed: u32) with scenarios {
   with_tool(() => {
     var rng = random.new(seed)
@@ -737,23 +729,6 @@ test "work that's certain is billed at just its hours, however the other parts w
   })
 }
 
-const seven_premises = "On lease in 2027-01: 6 wagons, coming home every 120 days on average.\n"
-  + "Left out: 1 wagon not on lease.\n"
-
-const seven_warning = old_records_warning("repairs", "2026-11-01", 61)
-
-fn seven_refused(exit_code: u8, message: Str) -> CommandResult {
-  CommandResult { exit_code, stderr: seven_warning + "wagons: {message}\n" }
-}
-
-const three_calls = """
-  wagon,month,wheels,brakes,body,hours,saving
-  A,2027-01,1.00,0.24,0.00,12.56,981.29
-  B,2027-02,0.23,0.75,0.00,8.19,629.61
-  G,2027-03,0.10,0.56,0.01,5.90,193.45
-
-  """
-
 const three_leases = "A,2027-04-30\nB,2027-03-31\nC,2027-04-15"
 
 // Two gaps of 100 days have ended. A's open gap has 243, B's none, and C's 69.
@@ -817,10 +792,6 @@ test "an open gap runs to any wagon's latest inspection, within --max-gap" with 
         """,
     }
   })
-}
-
-fn old_records_warning(file: Str, date: Str, days: Int) -> Text {
-  "warning: the {file} end on {date}, {days} days before 2027-01. The forecast knows of none since.\n"
 }
 
 test "forecast warns of inspections that end 32 days before it, but not of repairs at 31"
@@ -924,8 +895,8 @@ fn forecast_with(list: Str, options: Str) -> CommandResult {
 test "forecast allows for a printed list of calls in every figure" with scenarios {
   with_tool(() => {
     write_plan(Fleet { ..seven_wagons, capacity: "2027-01,29\n2027-02,14" })
-    expect forecast_with(three_calls, "--return-days 120 --call-cost 50") == CommandResult {
-      stdout: seven_premises + """
+    expect forecast_with(three_calls.stdout, "--return-days 120 --call-cost 50") == CommandResult {
+      stdout: seven_premises(120) + """
         Overhauling wheels from grade 3, brakes from 3 and bodies from 3.
         Calls home: 3.
 
@@ -1012,37 +983,24 @@ test "forecast refuses a wagon that's called twice, or outside its lease" with s
   })
 }
 
-const calls_header = "wagon,month,wheels,brakes,body,hours,saving\n"
-
-fn expect_calls(options: Str, rows: [Str], summary: Str) {
-  listed = run_command("calls 3/3/3 {plan_with_visits} {options}")
-  expect listed.exit_code == 0
-  expect listed.stdout == calls_header + rows.map(row => "{row}\n").join("")
-  expect listed.stderr.ends_with("\nCalls home: {summary}.\n")
+fn calls_with(options: Str) -> CommandResult {
+  run_command("calls 3/3/3 {plan_with_visits} {options}")
 }
 
 test "calls gives each wagon its best month if the workshop has the hours" with scenarios {
   with_tool(() => {
     write_plan(seven_wagons)
-    expect run_command("calls 3/3/3 {plan_with_visits} --return-days 120 --call-cost 50")
-      == CommandResult {
-        stdout: calls_header + """
-          A,2027-01,1.00,0.24,0.00,12.56,981.29
-          B,2027-01,0.22,1.00,0.00,10.08,888.40
-          G,2027-01,0.09,1.00,0.01,9.33,637.84
-
-          """,
-        stderr: seven_warning + seven_premises + "Calls home: 3, saving 2507.53.\n",
-      }
+    expect calls_with("--return-days 120 --call-cost 50")
+      == list_of_calls([a_in_january, b_in_january, g_in_january], "3, saving 2507.53", seven_notes)
   })
 }
 
 test "calls puts off the smaller savings if it hasn't, but not past --within" with scenarios {
   with_tool(() => {
     write_plan(Fleet { ..seven_wagons, capacity: "2027-01,29\n2027-02,14" })
-    rows = three_calls.lines()
-    expect_calls("--return-days 120 --call-cost 50 --within 3", rows[1..4], "3, saving 1804.35")
-    expect_calls("--return-days 120 --call-cost 50 --within 2", rows[1..3], "2, saving 1610.90")
+    expect calls_with("--return-days 120 --call-cost 50 --within 3") == three_calls
+    expect calls_with("--return-days 120 --call-cost 50 --within 2")
+      == list_of_calls([a_in_january, b_in_february], "2, saving 1610.90", seven_notes)
   })
 }
 
@@ -1056,7 +1014,8 @@ test "equal savings go to the earlier month, and then to the first id" with scen
     })
 
     rows = ["W10,2027-01,1.00,0.00,0.00,11.00,290.34", "W2,2027-02,0.70,0.00,0.00,7.66,290.34"]
-    expect_calls("--return-days 100", rows, "2, saving 580.68")
+    expect calls_with("--return-days 100")
+      == list_of_calls(rows, "2, saving 580.68", premises(3, 100))
   })
 }
 
@@ -1071,27 +1030,29 @@ test "a call isn't taken if its wagon would wear out again in a month that's ful
       prices: three_grade_prices.replace(",400,", ",2000,"),
     })
 
-    expect_calls("--return-days 45", ["A,2027-02,0.38,0.00,0.00,4.24,181.82"], "1, saving 181.82")
+    expect calls_with("--return-days 45") == list_of_calls(
+      ["A,2027-02,0.38,0.00,0.00,4.24,181.82"],
+      "1, saving 181.82",
+      premises(1, 45),
+    )
   })
 }
 
 test "calls prints no list if the policy doesn't fit without one" with scenarios {
   with_tool(() => {
     write_plan(Fleet { ..seven_wagons, capacity: "2027-01,200\n2027-03,5\n2027-04,200" })
-    expect run_command("calls 3/3/3 {plan_with_visits} --return-days 120") == CommandResult {
-      exit_code: 3,
-      stderr: seven_warning
-        + seven_premises
-        + "wagons: 3/3/3 doesn't fit even with no calls: 2027-03 needs 5.45 of 5.00 hours\n",
-    }
+    message = "3/3/3 doesn't fit even with no calls: 2027-03 needs 5.45 of 5.00 hours"
+    expect calls_with("--return-days 120") == refused(3, message, seven_notes)
   })
 }
 
 test "calls prints just the header if no call saves a cent" with scenarios {
   with_tool(() => {
     write_plan(seven_wagons)
-    expect_calls("--return-days 30", [], "0, saving 0.00")
-    expect_calls("--return-days 120 --call-cost 1e300", [], "0, saving 0.00")
+    expect calls_with("--return-days 30")
+      == list_of_calls([], "0, saving 0.00", seven_warning + seven_premises(30))
+    expect calls_with("--return-days 120 --call-cost 1e300")
+      == list_of_calls([], "0, saving 0.00", seven_notes)
 
     // The call saves 600 in fifteen cases out of sixteen, which is 562.50.
     write_plan(Fleet {
@@ -1100,9 +1061,11 @@ test "calls prints just the header if no call saves a cent" with scenarios {
       capacity: "2027-01,11",
     })
 
-    expect_calls("--return-days 487 --call-cost 562.496", [], "0, saving 0.00")
+    expect calls_with("--return-days 487 --call-cost 562.496")
+      == list_of_calls([], "0, saving 0.00", premises(1, 487))
     row = "A,2027-01,1.00,0.00,0.00,11.00,0.01"
-    expect_calls("--return-days 487 --call-cost 562.494", [row], "1, saving 0.01")
+    expect calls_with("--return-days 487 --call-cost 562.494")
+      == list_of_calls([row], "1, saving 0.01", premises(1, 487))
   })
 }
 
@@ -1127,32 +1090,16 @@ test "calls refuses what forecast does, and options that are out of range" with 
   })
 }
 
-const agreed_options = "--return-days 120 --call-cost 50 --agreed agreed.csv"
-
 fn calls_around(list: Str, options: Str = "") -> CommandResult {
   write_file("agreed.csv", list)
-  run_command("calls 3/3/3 {plan_with_visits} {agreed_options} {options}")
+  calls_with("--return-days 120 --call-cost 50 --agreed agreed.csv {options}")
 }
-
-// What `calls` prints for the seven wagons.
-fn seven_listed(rows: [Str], summary: Str) -> CommandResult {
-  CommandResult {
-    stdout: calls_header + rows.map(row => "{row}\n").join(""),
-    stderr: seven_warning + seven_premises + "Calls home: {summary}.\n",
-  }
-}
-
-const a_in_january = "A,2027-01,1.00,0.24,0.00,12.56,981.29"
-const b_in_january = "B,2027-01,0.22,1.00,0.00,10.08,888.40"
-const g_in_january = "G,2027-01,0.09,1.00,0.01,9.33,637.84"
-const a_in_february = "A,2027-02,0.75,0.23,0.00,9.77,725.15"
-const b_in_march = "B,2027-03,0.23,0.56,0.00,6.70,418.02"
 
 test "an agreed call keeps its month, though another would save more" with scenarios {
   with_tool(() => {
     write_plan(seven_wagons)
     expect calls_around("wagon,month\nB,2027-03\n")
-      == seven_listed([a_in_january, g_in_january, b_in_march], "3, saving 2037.15")
+      == list_of_calls([a_in_january, g_in_january, b_in_march], "3, saving 2037.15", seven_notes)
   })
 }
 
@@ -1160,7 +1107,7 @@ test "agreed calls come first in their month, in order of their ids" with scenar
   with_tool(() => {
     write_plan(seven_wagons)
     expect calls_around("month,note,wagon\n2027-01,by phone,G\n2027-01,by letter,B\n")
-      == seven_listed([b_in_january, g_in_january, a_in_january], "3, saving 2507.53")
+      == list_of_calls([b_in_january, g_in_january, a_in_january], "3, saving 2507.53", seven_notes)
   })
 }
 
@@ -1168,9 +1115,8 @@ test "the other calls get the hours that the agreed ones leave" with scenarios {
   with_tool(() => {
     write_plan(Fleet { ..seven_wagons, capacity: "2027-01,29\n2027-02,14" })
     expect calls_around("wagon,month\nG,2027-01\n", "--within 3")
-      == seven_listed([g_in_january, a_in_february, b_in_march], "3, saving 1781.01")
-    expect calls_around("wagon,month\n", "--within 3")
-      == seven_listed(three_calls.lines()[1..4], "3, saving 1804.35")
+      == list_of_calls([g_in_january, a_in_february, b_in_march], "3, saving 1781.01", seven_notes)
+    expect calls_around("wagon,month\n", "--within 3") == three_calls
   })
 }
 
@@ -1178,8 +1124,11 @@ test "an agreed call may lose money, or save nothing" with scenarios {
   with_tool(() => {
     write_plan(seven_wagons)
     loss = `"C","2027-02","0.01","0.01","0.00","0.20","-37.60"`
-    expect calls_around("wagon,month\nC,2027-02\n")
-      == seven_listed([a_in_january, b_in_january, g_in_january, loss], "4, saving 2469.93")
+    expect calls_around("wagon,month\nC,2027-02\n") == list_of_calls(
+      [a_in_january, b_in_january, g_in_january, loss],
+      "4, saving 2469.93",
+      seven_notes,
+    )
 
     // The call saves 562.50, and a loss that's rounded away has no sign.
     write_plan(Fleet {
@@ -1190,10 +1139,12 @@ test "an agreed call may lose money, or save nothing" with scenarios {
 
     write_file("agreed.csv", "wagon,month\nA,2027-01")
     options = "--return-days 487 --agreed agreed.csv --call-cost"
-    expect_calls("{options} 562.504", ["A,2027-01,1.00,0.00,0.00,11.00,0.00"], "1, saving 0.00")
+    expect calls_with("{options} 562.504")
+      == list_of_calls(["A,2027-01,1.00,0.00,0.00,11.00,0.00"], "1, saving 0.00", premises(1, 487))
     cent = `"A","2027-01","1.00","0.00","0.00","11.00","-0.01"`
-    expect_calls("{options} 562.506", [cent], "1, saving -0.01")
-    too_large = run_command("calls 3/3/3 {plan_with_visits} {options} 1e300")
+    expect calls_with("{options} 562.506")
+      == list_of_calls([cent], "1, saving -0.01", premises(1, 487))
+    too_large = calls_with("{options} 1e300")
     expect too_large.exit_code == 1 and too_large.stdout == ""
     expect too_large.stderr.ends_with("add up to more than can be counted\n")
   })
@@ -1208,10 +1159,13 @@ test "agreed calls are refused as forecast's are, and past --within" with scenar
     })
 
     expect calls_around("wagon,month\nWX7,2027-03\n", "--within 3").exit_code == 0
-    expect calls_around("wagon,month\nWX7,2027-04\n", "--within 3")
-      == seven_refused(1, "agreed.csv: line 2: WX7 is called in 2027-04, which is past --within 3")
+    expect calls_around("wagon,month\nWX7,2027-04\n", "--within 3") == refused(
+      1,
+      "agreed.csv: line 2: WX7 is called in 2027-04, which is past --within 3",
+      seven_warning,
+    )
     expect calls_around("wagon,month\nWX7,2027-02\nA,2027-01\nWX7,2027-03\n")
-      == seven_refused(1, "agreed.csv: line 4: WX7 has a call already")
+      == refused(1, "agreed.csv: line 4: WX7 has a call already", seven_warning)
     for rows in ["WX7,2027-06", "WX7,2026-12", "F,2027-01", "Z,2027-01", "A,soon", ",2027-01"] {
       listed = calls_around("wagon,month\n{rows}")
       expect listed.exit_code == 1
@@ -1219,8 +1173,7 @@ test "agreed calls are refused as forecast's are, and past --within" with scenar
         == run_command("forecast 3/3/3 {plan_with_visits} --return-days 120 --calls agreed.csv")
     }
 
-    expect run_command("calls 3/3/3 {plan_with_visits} --agreed x")
-      == seven_refused(2, `"x": no such file or folder`)
+    expect calls_with("--agreed x") == refused(2, `"x": no such file or folder`, seven_warning)
     for command in ["forecast 3/3/3 {plan_with_visits}", "compare {plan_files}"] {
       expect run_command("{command} --agreed agreed.csv").exit_code == 2
     }
@@ -1231,12 +1184,11 @@ test "agreed calls are refused as forecast's are, and past --within" with scenar
 fn calls_for_worn(ids: [Str], agreed: Str, capacity: Str) -> CommandResult {
   write_plan(Fleet { ..worn_wagons(ids.map(id => "{id}")), capacity })
   write_file("agreed.csv", "wagon,month\n{agreed}")
-  run_command("calls 3/3/3 {plan_with_visits} --return-days 121 --agreed agreed.csv")
+  calls_with("--return-days 121 --agreed agreed.csv")
 }
 
-fn expect_no_list(listed: CommandResult, reason: Str) {
-  expect listed.exit_code == 3 and listed.stdout == ""
-  expect listed.stderr.ends_with("average.\nwagons: 3/3/3 doesn't fit {reason} hours\n")
+fn no_list(wagon_count: Int, reason: Str) -> CommandResult {
+  refused(3, "3/3/3 doesn't fit {reason} hours", premises(wagon_count, 121))
 }
 
 fn wagons_and_months(listed: CommandResult) -> List<Text> {
@@ -1248,16 +1200,12 @@ test "calls prints no list if the agreed calls overload the workshop" with scena
   with_tool(() => {
     both = "A,2027-01\nB,2027-01"
     expect wagons_and_months(calls_for_worn(["A", "B"], both, "2027-01,22")).join("\n") == both
-    expect_no_list(
-      calls_for_worn(["A", "B"], both, "2027-01,21.99"),
-      "with the agreed calls: 2027-01 needs 22.00 of 21.99",
-    )
+    expect calls_for_worn(["A", "B"], both, "2027-01,21.99")
+      == no_list(2, "with the agreed calls: 2027-01 needs 22.00 of 21.99")
 
     // February has room for B, but that doesn't help January.
-    expect_no_list(
-      calls_for_worn(["A", "B"], "A,2027-01", "2027-01,13\n2027-02,50"),
-      "with the agreed calls: 2027-01 needs 13.77 of 13.00",
-    )
+    expect calls_for_worn(["A", "B"], "A,2027-01", "2027-01,13\n2027-02,50")
+      == no_list(2, "with the agreed calls: 2027-01 needs 13.77 of 13.00")
   })
 }
 
@@ -1270,10 +1218,8 @@ test "an agreed call may take the room that one other call makes, agreed or not"
     }
 
     // Here it takes two, and neither is taken, since February wouldn't fit with just that one.
-    expect_no_list(
-      calls_for_worn(["A", "B", "C"], "A,2027-02", capacity),
-      "with the agreed calls: 2027-02 needs 12.38 of 9.00",
-    )
+    expect calls_for_worn(["A", "B", "C"], "A,2027-02", capacity)
+      == no_list(3, "with the agreed calls: 2027-02 needs 12.38 of 9.00")
     all = "B,2027-01\nC,2027-01\nA,2027-02"
     expect wagons_and_months(calls_for_worn(["A", "B", "C"], all, capacity)).join("\n") == all
   })
@@ -1281,14 +1227,10 @@ test "an agreed call may take the room that one other call makes, agreed or not"
 
 test "the policy has to fit with no calls, even if some are agreed" with scenarios {
   with_tool(() => {
-    expect_no_list(
-      calls_for_worn(["A"], "A,2027-01", "2027-01,11\n2027-02,2"),
-      "even with no calls: 2027-02 needs 2.08 of 2.00",
-    )
+    expect calls_for_worn(["A"], "A,2027-01", "2027-01,11\n2027-02,2")
+      == no_list(1, "even with no calls: 2027-02 needs 2.08 of 2.00")
   })
 }
-
-fn first_cells(text: Str) -> List<Text> { csv.rows(text, ',')[1..].map(row => row[0]) }
 
 test "ids are printed as pairs prints them, and read back, whatever they hold" (seed: u32)
     with scenarios {
@@ -1301,7 +1243,7 @@ test "ids are printed as pairs prints them, and read back, whatever they hold" (
     }
 
     write_plan(worn_wagons(ids.keys()))
-    listed = run_command("calls 3/3/3 {plan_with_visits} --return-days 100").stdout
+    listed = calls_with("--return-days 100").stdout
     expect first_cells(listed) == first_cells(run_command("pairs {record_files} --grades 3").stdout)
     printed = forecast_with(listed, "--return-days 100").stdout
     expect printed.contains("Calls home: {ids.size}.")
@@ -1309,11 +1251,11 @@ test "ids are printed as pairs prints them, and read back, whatever they hold" (
 
     // As agreed calls they're kept, and still read back when their rows are quoted for a loss.
     write_file("agreed.csv", listed)
-    again = "calls 3/3/3 {plan_with_visits} --return-days 100 --agreed agreed.csv"
-    losses = run_command("{again} --call-cost 9000").stdout
+    again = "--return-days 100 --agreed agreed.csv"
+    losses = calls_with("{again} --call-cost 9000").stdout
     expect first_cells(losses) == first_cells(listed)
     write_file("agreed.csv", losses)
-    expect run_command(again).stdout == listed
+    expect calls_with(again).stdout == listed
   })
 }
 
@@ -1350,7 +1292,7 @@ test "given the list from calls, forecast fits, keeps every wagon and saves as m
     )
     write_plan(Fleet { ..fleet, capacity: room.join("\n") })
 
-    listed = run_command("calls 3/3/3 {plan_with_visits} {options}")
+    listed = calls_with(options)
     expect listed.exit_code == 0
     called = rows_in(forecast_with(listed.stdout, options).stdout, "2027-")
     expect called.all(row => row[11] == "yes")
