@@ -3,20 +3,20 @@ import csv
 import random
 import time { Date }
 import server/scenarios { CommandResult, run_command, start_command, write_file }
+import ./condition { Part }
+import ./samples
 import ./commands/helpers/files {
   Fleet, no_wear, one_wagon, plan_files, plan_with_visits, record_files, seven_wagons, steady_wear,
   three_grade_prices, two_grade_prices, worn_wagons, write_plan, write_records,
 }
 import ./commands/helpers/generated {
-  Graded, Mended, Records, any_grade, any_records, any_same_day, day_of, id_of,
+  Graded, Mended, Records, any_grade, any_records, day_of, id_of,
 }
 import ./commands/helpers/printed {
   a_in_february, a_in_january, b_in_february, b_in_january, b_in_march, figure_of, first_cells,
   g_in_january, hundredths, list_of_calls, old_records_warning, premises, refused, rows_in,
   seven_notes, seven_premises, seven_warning, three_calls,
 }
-import ./condition { Part }
-import ./samples
 
 // Only the wheels wear. They have an even chance of lasting four years, which is 1,461 days.
 const rates_csv = """
@@ -43,7 +43,8 @@ const inspections_csv = """
 
 const repairs_csv = "wagon,date,part\nA,2026-04-11,wheels\n"
 
-fn with_tool(scene: fn()) {
+// Runs a scene on a machine that has those three files.
+pub fn with_tool(scene: fn()) {
   given = [
     ("rates.csv", rates_csv),
     ("inspections.csv", inspections_csv),
@@ -52,337 +53,48 @@ fn with_tool(scene: fn()) {
   scenarios.run(main, autostart: false, files: given.map(x => (x.0, x.1.bytes)), scene)
 }
 
-test "pairs accounts for every pair of consecutive inspections" with scenarios {
-  with_tool(() => {
-    expect run_command("pairs {record_files} --grades 2 --same-day inspection-first")
-      == CommandResult {
-        stdout: """
-          wagon,from,to,from_line,to_line,verdict
-          A,2026-01-01,2026-04-11,3,4,used
-          A,2026-04-11,2026-07-20,4,5,repair_between
-          B,2026-03-01,2026-06-09,2,6,used
-          B,2026-06-09,2026-09-17,6,7,missing_grade
+const three_leases = "A,2027-04-30\nB,2027-03-31\nC,2027-04-15"
 
-          """,
-      }
-
-    expect run_command("pairs {record_files} --grades 2").stdout.count("repair_order_unknown") == 2
-    expect run_command("pairs {record_files} --grades 2 --max-gap 99").stdout.count("gap_too_long")
-      == 1
-  })
+fn forecast_with(list: Str, options: Str) -> CommandResult {
+  write_file("calls.csv", list)
+  run_command("forecast 3/3/3 {plan_with_visits} --calls calls.csv {options}")
 }
 
-test "fit prints rates that chances can read, and keeps its summary apart" with scenarios {
-  with_tool(() => {
-    fitted = run_command("fit {record_files} --grades 2 --same-day inspection-first")
-    expect fitted.exit_code == 0
-    expect fitted.stderr == """
-      Pairs of inspections      count
-      used                          2
-      excluded: repair_between      1
-      excluded: missing_grade       1
-
-      Part    grade   moves  wagon-years  years per move
-      wheels  1 to 2      1          0.4            0.40
-      brakes  1 to 2      0          0.5     no evidence
-      body    1 to 2      0          0.5     no evidence
-      The log-likelihood is -1.94 after 4 rounds.
-
-      """
-    write_file("fitted.csv", fitted.stdout)
-    expect run_command("chances --rates fitted.csv --start 1/1/1 --days 0").stdout
-      .contains("1,1,1,1.000000000000")
-  })
+fn calls_with(options: Str) -> CommandResult {
+  run_command("calls 3/3/3 {plan_with_visits} {options}")
 }
 
-test "fit warns of repairs that it can't place, and refuses records with no wear" with scenarios {
-  with_tool(() => {
-    write_file("repairs.csv", repairs_csv + "b,2026-04-01,body\n")
-    expect run_command("fit {record_files} --grades 2") == CommandResult {
-      exit_code: 1,
-      stderr: """
-        warning: 1 wagon has repairs but no inspections. Check the spelling of "b".
-        Pairs of inspections            count
-        used                                1
-        excluded: repair_order_unknown      2
-        excluded: missing_grade             1
-        warning: some repairs have the date of an inspection. Leaving those pairs out makes wear look slower than it is, so say which came first with --same-day.
-        wagons: no used pair shows any wear, so there's nothing to fit
-
-        """,
-    }
-  })
+fn calls_around(list: Str, options: Str = "") -> CommandResult {
+  write_file("agreed.csv", list)
+  calls_with("--return-days 120 --call-cost 50 --agreed agreed.csv {options}")
 }
 
-test "fit learns from a wagon's wear, though it's graded again as it leaves" with scenarios {
-  with_tool(() => {
-    inspections = """
-      A,2025-01-01,1,1,1
-      A,2026-01-01,2,1,1
-      A,2026-01-01,1,1,1
-      A,2026-09-01,1,1,1
-      B,2025-01-01,1,1,1
-      B,2026-01-01,1,2,1
-      C,2025-10-01,1,1,1
-      C,2025-01-01,1,1,1
-      C,2025-10-01,2,1,2
-      """
-    write_records(inspections, "A,2026-01-01,wheels\nC,2025-10-01,wheels\nC,2025-10-01,body")
-    fitted = run_command("fit {record_files} --grades 2 --same-day inspection-first")
-    expect fitted.exit_code == 0
-    expect fitted.stdout == """
-      wheels,brakes,body,wheels_per_year,brakes_per_year,body_per_year
-      1,1,1,0.991927,0.508470,0.441096
-      1,1,2,0.966125,0.461421,0.000000
-      1,2,1,0.821036,0.000000,0.422324
-      1,2,2,0.903738,0.000000,0.000000
-      2,1,1,0.000000,0.436513,0.462269
-      2,1,2,0.000000,0.454045,0.000000
-      2,2,1,0.000000,0.000000,0.443185
-      2,2,2,0.000000,0.000000,0.000000
-
-      """
-  })
+// Worn wheels take 11 hours, and about a quarter of these wagons come home in a month.
+fn calls_for_worn(ids: [Str], agreed: Str, capacity: Str) -> CommandResult {
+  write_plan(Fleet { ..worn_wagons(ids.map(id => "{id}")), capacity })
+  write_file("agreed.csv", "wagon,month\n{agreed}")
+  calls_with("--return-days 121 --agreed agreed.csv")
 }
 
-// C's brakes aren't as new, D is repaired a day later, and two of E's other rows conflict.
-test "a leaving row follows its date's other rows, and settles no other conflict" with scenarios {
-  with_tool(() => {
-    inspections = """
-      A,2025-01-01,2,1,1
-      A,2025-07-01,1,2,1
-      A,2025-07-01,3,2,1
-      A,2026-01-01,1,2,2
-      B,2025-01-01,1,2,1
-      B,2025-07-01,2,3,1
-      B,2025-07-01,,1,2
-      C,2025-01-01,2,2,1
-      C,2025-07-01,3,3,1
-      C,2025-07-01,1,2,1
-      D,2025-01-01,2,1,1
-      D,2025-07-01,3,1,1
-      D,2025-07-01,1,1,1
-      E,2025-01-01,2,1,1
-      E,2025-07-01,1,1,1
-      E,2025-07-01,3,1,1
-      E,2025-07-01,2,1,1
-      """
-    repairs = """
-      A,2025-07-01,wheels
-      B,2025-07-01,brakes
-      C,2025-07-01,wheels
-      C,2025-07-01,brakes
-      D,2025-07-02,wheels
-      E,2025-07-01,wheels
-      """
-    write_records(inspections, repairs)
-    expect run_command("pairs {record_files} --grades 3 --same-day inspection-first")
-      == CommandResult {
-        stdout: """
-          wagon,from,to,from_line,to_line,verdict
-          A,2025-01-01,2025-07-01,2,4,used
-          A,2025-07-01,2025-07-01,4,3,same_day
-          A,2025-07-01,2026-01-01,3,5,repair_between
-          B,2025-01-01,2025-07-01,6,7,used
-          B,2025-07-01,2025-07-01,7,8,same_day
-          C,2025-01-01,2025-07-01,9,10,conflicting_grades
-          C,2025-07-01,2025-07-01,10,11,same_day
-          D,2025-01-01,2025-07-01,12,13,conflicting_grades
-          D,2025-07-01,2025-07-01,13,14,same_day
-          E,2025-01-01,2025-07-01,15,17,conflicting_grades
-          E,2025-07-01,2025-07-01,17,18,same_day
-          E,2025-07-01,2025-07-01,18,16,same_day
-
-          """,
-      }
-
-    for same_day in ["unknown", "repair-first"] {
-      listed = run_command("pairs {record_files} --grades 3 --same-day {same_day}").stdout
-      expect listed.contains("A,2025-07-01,2025-07-01,3,4,same_day")
-      expect not listed.contains("used")
-    }
-  })
+fn no_list(wagon_count: Int, reason: Str) -> CommandResult {
+  refused(3, "3/3/3 doesn't fit {reason} hours", premises(wagon_count, 121))
 }
 
-fn unseen_warning(counts: Str) -> Text {
-  "warning: unseen repairs to {counts}. "
-    + "Wear that no inspection saw is left out, so forecasts may be too low."
+fn wagons_and_months(listed: CommandResult) -> List<Text> {
+  expect listed.exit_code == 0
+  csv.rows(listed.stdout, ',')[1..].map(row => "{row[0]},{row[1]}")
 }
 
-fn unseen_warnings_in(stderr: Str) -> List<Text> {
-  stderr.lines().filter(line => line.contains("unseen")).map(line => "{line}")
+// The workshop has no hours, until a test gives it some.
+fn any_fleet(lease_months: [Int], seed: Int, edit rng: random.Rng) -> Fleet {
+  (inspections, repairs) = any_records(edit rng).shuffled_rows(edit rng)
+  leases = List.filled_by(6, wagon => "{id_of(wagon)},2027-0{lease_months[wagon]}-01").join("\n")
+  rates = samples.uneven_rates(3, [1.0, 900.0][rng.below(2)], seed).to_csv()
+  Fleet { inspections, repairs, leases, capacity: "2027-01,0", rates }
 }
 
-// Fits these rows, along with two wagons that wear and are never repaired.
-fn fit_rows(inspections: Str, repairs: Str, options: Str = "") -> CommandResult {
-  worn = "A,2025-01-01,1,1,1\nA,2026-01-01,2,1,1\nB,2025-01-01,1,1,1\nB,2026-01-01,1,2,1"
-  write_records("{worn}\n{inspections}", repairs)
-  run_command("fit {record_files} --grades 2 {options}".trim_end())
-}
-
-// The rates are those of the two wagons alone, and there are just these warnings of unseen repairs.
-fn expect_only_warned(fitted: CommandResult, counts: [Str]) {
-  expect unseen_warnings_in(fitted.stderr) == counts.map(one => unseen_warning(one))
-  expect fitted.exit_code == 0
-  expect fitted.stdout == """
-    wheels,brakes,body,wheels_per_year,brakes_per_year,body_per_year
-    1,1,1,0.560133,0.560133,0.139392
-    1,1,2,0.509284,0.509284,0.000000
-    1,2,1,0.482160,0.000000,0.140733
-    1,2,2,0.509284,0.000000,0.000000
-    2,1,1,0.000000,0.482160,0.140733
-    2,1,2,0.000000,0.509284,0.000000
-    2,2,1,0.000000,0.000000,0.142955
-    2,2,2,0.000000,0.000000,0.000000
-
-    """
-}
-
-test "fit warns of a repair that's more than 14 days after an inspection" with scenarios {
-  with_tool(() => {
-    on_the_road = fit_rows("C,2026-01-01,1,1,1\nC,2026-09-01,1,1,1", "C,2026-05-01,wheels")
-    expect_only_warned(on_the_road, ["wheels: 1 of 1"])
-
-    inspections = "C,2026-03-01,2,1,1\nC,2026-09-01,1,1,1\nD,2026-03-01,2,1,1\nD,2026-09-01,1,1,1"
-    a_day_apart = fit_rows(inspections, "D,2026-03-16,wheels\nC,2026-03-15,wheels")
-    expect_only_warned(a_day_apart, ["wheels: 1 of 2"])
-  })
-}
-
-test "fit warns of a repair on an inspection's date if the repair came first" with scenarios {
-  with_tool(() => {
-    inspections = "C,2026-01-01,1,1,1\nC,2026-03-01,1,2,1\nC,2026-09-01,1,1,1"
-    repairs = "C,2026-03-01,brakes"
-    expect_only_warned(fit_rows(inspections, repairs), [])
-    expect_only_warned(fit_rows(inspections, repairs, "--same-day repair-first"), [
-      "brakes: 1 of 1",
-    ])
-
-    fitted = fit_rows(inspections, repairs, "--same-day inspection-first")
-    expect fitted.exit_code == 0 and unseen_warnings_in(fitted.stderr).is_empty()
-    expect fitted.stdout == """
-      wheels,brakes,body,wheels_per_year,brakes_per_year,body_per_year
-      1,1,1,0.612735,1.164168,0.150130
-      1,1,2,0.562425,0.978322,0.000000
-      1,2,1,0.522197,0.000000,0.151115
-      1,2,2,0.562425,0.000000,0.000000
-      2,1,1,0.000000,0.879660,0.151627
-      2,1,2,0.000000,0.978322,0.000000
-      2,2,1,0.000000,0.000000,0.154309
-      2,2,2,0.000000,0.000000,0.000000
-
-      """
-  })
-}
-
-test "fit counts a repeated repair again, and none outside a wagon's inspections" with scenarios {
-  with_tool(() => {
-    inspections = "C,2026-09-01,1,1,1\nC,2026-03-01,1,1,\nC,2026-01-01,1,1,2"
-    repairs = """
-      C,2025-12-31,body
-      C,2026-03-02,body
-      C,2026-09-02,body
-      C,2026-03-02,body
-      C,2026-09-01,body
-      Z,2026-05-01,body
-      """
-    expect_only_warned(fit_rows(inspections, repairs), ["body: 2 of 3"])
-  })
-}
-
-// Each of these wagons has its wheels repaired once, and only the first one's repair is unseen.
-fn fit_one_unseen_in(wagon_count: Int) -> CommandResult {
-  var inspections = "", repairs = ""
-  for wagon in 0..wagon_count {
-    inspections.add("W{wagon},2026-02-01,2,1,1\nW{wagon},2026-09-01,1,1,1\n")
-    repairs.add("W{wagon},{if wagon == 0 { "2026-06-01" } else { "2026-02-03" }},wheels\n")
-  }
-
-  fit_rows(inspections, repairs)
-}
-
-test "fit warns of one unseen repair in nineteen, but not of one in twenty" with scenarios {
-  with_tool(() => {
-    expect_only_warned(fit_one_unseen_in(19), ["wheels: 1 of 19"])
-    expect_only_warned(fit_one_unseen_in(20), [])
-  })
-}
-
-test "unseen repairs are listed by part, after the pairs and before a refusal" with scenarios {
-  with_tool(() => {
-    rows = "A,2025-01-01,1,1,1\nA,2025-07-01,1,1,1\nA,2026-01-01,1,1,1"
-    write_file("inspections.csv", "wagon,date,wheels,brakes,body\n{rows}")
-    repairs = "wagon,date,part\nA,2025-10-01,brakes\n"
-    write_file("repairs.csv", repairs)
-    fitted = run_command("fit {record_files} --grades 2")
-    expect fitted.exit_code == 1 and fitted.stdout == ""
-    expect unseen_warnings_in(fitted.stderr) == [unseen_warning("brakes: 1 of 1")]
-
-    write_file("repairs.csv", repairs + "A,2025-01-01,body\nA,2025-09-01,body\nA,2025-11-01,wheels")
-    expect run_command("fit {record_files} --grades 2") == CommandResult {
-      exit_code: 1,
-      stderr: """
-        Pairs of inspections            count
-        used                                0
-        excluded: repair_between            1
-        excluded: repair_order_unknown      1
-        warning: some repairs have the date of an inspection. Leaving those pairs out makes wear look slower than it is, so say which came first with --same-day.
-        {unseen_warning("wheels: 1 of 1")}
-        {unseen_warning("brakes: 1 of 1")}
-        {unseen_warning("body: 1 of 2")}
-        wagons: no used pair shows any wear, so there's nothing to fit
-
-        """,
-    }
-
-    expect run_command("pairs {record_files} --grades 2").stderr == ""
-  })
-}
-
-test "fit names a pair that no rates can reconcile with the rest" with scenarios {
-  with_tool(() => {
-    var rows = "wagon,date,wheels,brakes,body\nA,2010-01-01,1,1,1\nA,2019-01-01,1,1,1\n"
-    for wagon in 0..800 {
-      rows.add("{wagon},2020-01-01,1,1,1\n{wagon},2020-01-02,2,1,1\n")
-    }
-
-    write_file("inspections.csv", rows)
-    fitted = run_command("fit {record_files} --grades 2")
-    expect fitted.exit_code == 1 and fitted.stdout == ""
-    expect fitted.stderr.contains("from 1/1/1 to 1/1/1 in 3287 days is all but impossible")
-  })
-}
-
-test "fit points out a grade that inspectors never give" with scenarios {
-  with_tool(() => {
-    var rows = "wagon,date,wheels,brakes,body\n"
-    for wagon in 0..800 {
-      rows.add("{wagon},2020-01-01,1,1,1\n{wagon},2020-01-15,1,{[1, 3][wagon % 2]},1\n")
-    }
-
-    write_file("inspections.csv", rows)
-    fitted = run_command("fit {record_files} --grades 3")
-    expect fitted.exit_code == 0
-    expect fitted.stderr.contains("warning: wagons seem to skip these grades: brakes 2. ")
-  })
-}
-
-test "chances lists every condition that wear can lead to" with scenarios {
-  with_tool(() => {
-    expect run_command("chances --rates rates.csv --start 1/2/1 --days 2922") == CommandResult {
-      stdout: """
-        wheels,brakes,body,chance
-        1,2,1,0.250000000000
-        1,2,2,0.000000000000
-        2,2,1,0.750000000000
-        2,2,2,0.000000000000
-
-        """,
-    }
-
-    expect run_command("chances --rates rates.csv --start 1/3/1 --days 1")
-      == refused(1, "the rates only go up to grade 2")
-  })
+fn expect_repeat_refused(command: Str, option: Str) {
+  expect run_command(command) == refused(2, "{option} was given twice, but takes one file")
 }
 
 test "forecast prints each month until the last lease ends" with scenarios {
@@ -515,146 +227,6 @@ test "compare recommends a policy that needs just the hours that there are" with
   })
 }
 
-test "fit counts just the verdicts that pairs lists" (seed: u32) with scenarios {
-  with_tool(() => {
-    var rng = random.new(seed)
-    (inspections, repairs) = any_records(edit rng).shuffled_rows(edit rng)
-    write_records(inspections, repairs)
-    same_day = any_same_day(edit rng)
-    options = "{record_files} --grades 3 --same-day {same_day} --max-gap 450"
-
-    var listed = Map<Text, Int>(), counted = Map<Text, Int>()
-    listed["used"] = 0
-    for line in run_command("pairs {options}").stdout.lines()[1..] {
-      listed.increment(line.cut_last(',').1 else panic("a row has cells"))
-    }
-
-    summary = run_command("fit {options}").stderr
-    for row in rows_in(summary, "used") + rows_in(summary, "excluded: ") {
-      counted[row[row.size - 2]] = row[row.size - 1].to_int() else panic("it's a count")
-    }
-
-    expect counted == listed
-  })
-}
-
-// README.md's rule for unseen repairs, by comparing every row with every other.
-fn model_warnings(inspections: [Graded], repairs: [Mended], same_day: Str) -> List<Text> {
-  var lines = List<Text>()
-  for part in Part.all {
-    var counted = 0, unseen = 0
-    for repair in repairs.filter(one => one.part == part) {
-      own = inspections.filter(one => one.wagon == repair.wagon)
-      if own.all(one => one.day > repair.day) or own.all(one => one.day < repair.day) { continue }
-      counted += 1
-      waits = own.filter(one => one.grades[Int(part)] != "").map(one => repair.day - one.day)
-      if not waits.any(days => 1 <= days <= 14 or (days == 0 and same_day != "repair-first")) {
-        unseen += 1
-      }
-    }
-
-    if F64(unseen) / F64(counted) > 0.05 {
-      lines.push(unseen_warning("{part.name}: {unseen} of {counted}"))
-    }
-  }
-
-  lines
-}
-
-// Most repairs are close to an inspection. In some fleets so few aren't that a part gets no
-// warning.
-test "fit warns of just the unseen repairs that a plain count finds" (seed: u32) with scenarios {
-  set_time_limit(120s)
-  with_tool(() => {
-    var rng = random.new(seed), inspections = List<Graded>(), repairs = List<Mended>()
-    oddness = [0.02, 0.1, 0.5][rng.below(3)]
-    first_day = day_of("2025-12-28")  // So some waits span a new year.
-    for wagon in 0..1 + rng.below(40) {
-      for _ in 0..rng.below(7) {
-        day = first_day + rng.below([20, 90][wagon % 2])
-        grades = Part.all.map(_ => if rng.chance(oddness) { "" } else { "{1 + rng.below(2)}" })
-        inspections.push(Graded { wagon, day, grades })
-        for _ in 0..rng.below(4) {
-          wait = if rng.chance(oddness) { [-1, 0, 15, 30][rng.below(4)] } else { 1 + rng.below(14) }
-          repairs.push(Mended { wagon, day: day + wait, part: Part.all[rng.below(3)] })
-        }
-      }
-
-      if rng.chance(oddness) {
-        repairs.push(Mended { wagon, day: first_day + rng.below(90), part: :wheels })
-      }
-    }
-
-    same_day = any_same_day(edit rng)
-    expected = model_warnings(inspections, repairs, same_day)
-    for max_gap in [3650, 1] {
-      (inspected, repaired) = Records { inspections, repairs }.shuffled_rows(edit rng)
-      fitted = fit_rows(inspected, repaired, "--same-day {same_day} --max-gap {max_gap}")
-      expect fitted.stderr.contains("Pairs of inspections")
-      expect unseen_warnings_in(fitted.stderr) == expected
-    }
-  })
-}
-
-// Up to two leaving rows for each row that shows wear on a part that's repaired on its date.
-fn any_leaving_rows(
-  inspections: [Graded],
-  repairs: [Mended],
-  edit rng: random.Rng,
-) -> List<Graded> {
-  var rows = List<Graded>()
-  for one in inspections {
-    parts = repairs.filter(it => it.wagon == one.wagon and it.day == one.day).map(it => it.part)
-    if parts.all(part => one.grades[Int(part)] is "" | "1") { continue }
-    for _ in 0..rng.below(3) {
-      grades = Part.all.map(part => if parts.has(part) { "1" } else { any_grade(edit rng) })
-      rows.push(Graded { ..one, grades })
-    }
-  }
-
-  rows
-}
-
-fn fit_and_pairs(given: Records, edit rng: random.Rng) -> (CommandResult, CommandResult) {
-  (inspections, repairs) = given.shuffled_rows(edit rng)
-  write_records(inspections, repairs)
-  options = "{record_files} --grades 3 --same-day inspection-first"
-  (run_command("fit {options}"), run_command("pairs {options}"))
-}
-
-// Each pair of two dates, without its lines in the file.
-fn pairs_of_dates(listed: CommandResult) -> List<Text> {
-  csv.rows(listed.stdout, ',')
-    .filter(row => row[1] != row[2])
-    .map(row => "{row[0]} {row[1]} {row[2]} {row[5]}")
-}
-
-test "adding leaving rows changes no rate, and only adds pairs within a date" (seed: u32)
-    with scenarios {
-  set_time_limit(120s)
-  with_tool(() => {
-    var rng = random.new(seed), inspections = List<Graded>(), repairs = List<Mended>()
-    for wagon in 0..8 {
-      inspections.push(Graded { wagon, day: day_of("2025-06-11"), grades: ["1", "1", "1"] })
-      for _ in 0..rng.below(5) {
-        day = day_of("2025-12-28") + 100 * rng.below(3)
-        inspections.push(Graded { wagon, day, grades: Part.all.map(_ => any_grade(edit rng)) })
-        for _ in 0..rng.below(3) {
-          repairs.push(Mended { wagon, day: day + rng.below(5) / 4, part: Part.all[rng.below(3)] })
-        }
-      }
-    }
-
-    leaving = any_leaving_rows(inspections, repairs, edit rng)
-    (fitted, listed) = fit_and_pairs(Records { inspections, repairs }, edit rng)
-    (refitted, relisted) =
-      fit_and_pairs(Records { inspections: inspections + leaving, repairs }, edit rng)
-    expect refitted.stdout == fitted.stdout and refitted.exit_code == fitted.exit_code
-    expect pairs_of_dates(relisted) == pairs_of_dates(listed)
-    expect relisted.stdout.lines().size == listed.stdout.lines().size + leaving.size
-  })
-}
-
 test "compare recommends the cheapest forecast that fits each month's capacity" (seed: u32)
     with scenarios {
   set_time_limit(120s)
@@ -728,8 +300,6 @@ test "work that's certain is billed at just its hours, however the other parts w
     expect rows_in(printed, "2027-01")[0][9] == figure_of(wagon_count * (overhaul + visit))
   })
 }
-
-const three_leases = "A,2027-04-30\nB,2027-03-31\nC,2027-04-15"
 
 // Two gaps of 100 days have ended. A's open gap has 243, B's none, and C's 69.
 test "the days since each wagon was last home count toward how often they come" with scenarios {
@@ -887,11 +457,6 @@ test "each plan warns of just the files that end over 31 days before it" (seed: 
   })
 }
 
-fn forecast_with(list: Str, options: Str) -> CommandResult {
-  write_file("calls.csv", list)
-  run_command("forecast 3/3/3 {plan_with_visits} --calls calls.csv {options}")
-}
-
 test "forecast allows for a printed list of calls in every figure" with scenarios {
   with_tool(() => {
     write_plan(Fleet { ..seven_wagons, capacity: "2027-01,29\n2027-02,14" })
@@ -981,10 +546,6 @@ test "forecast refuses a wagon that's called twice, or outside its lease" with s
     expect forecast_with("wagon,month\nWX8,2027-01", "--return-days 110 --call-cost 1e300")
       == refused(1, "the costs or the hours add up to more than can be counted")
   })
-}
-
-fn calls_with(options: Str) -> CommandResult {
-  run_command("calls 3/3/3 {plan_with_visits} {options}")
 }
 
 test "calls gives each wagon its best month if the workshop has the hours" with scenarios {
@@ -1090,11 +651,6 @@ test "calls refuses what forecast does, and options that are out of range" with 
   })
 }
 
-fn calls_around(list: Str, options: Str = "") -> CommandResult {
-  write_file("agreed.csv", list)
-  calls_with("--return-days 120 --call-cost 50 --agreed agreed.csv {options}")
-}
-
 test "an agreed call keeps its month, though another would save more" with scenarios {
   with_tool(() => {
     write_plan(seven_wagons)
@@ -1180,22 +736,6 @@ test "agreed calls are refused as forecast's are, and past --within" with scenar
   })
 }
 
-// Worn wheels take 11 hours, and about a quarter of these wagons come home in a month.
-fn calls_for_worn(ids: [Str], agreed: Str, capacity: Str) -> CommandResult {
-  write_plan(Fleet { ..worn_wagons(ids.map(id => "{id}")), capacity })
-  write_file("agreed.csv", "wagon,month\n{agreed}")
-  calls_with("--return-days 121 --agreed agreed.csv")
-}
-
-fn no_list(wagon_count: Int, reason: Str) -> CommandResult {
-  refused(3, "3/3/3 doesn't fit {reason} hours", premises(wagon_count, 121))
-}
-
-fn wagons_and_months(listed: CommandResult) -> List<Text> {
-  expect listed.exit_code == 0
-  csv.rows(listed.stdout, ',')[1..].map(row => "{row[0]},{row[1]}")
-}
-
 test "calls prints no list if the agreed calls overload the workshop" with scenarios {
   with_tool(() => {
     both = "A,2027-01\nB,2027-01"
@@ -1269,14 +809,6 @@ test "an id that's typed into a list of calls needs no mark" with scenarios {
   })
 }
 
-// The workshop has no hours, until a test gives it some.
-fn any_fleet(lease_months: [Int], seed: Int, edit rng: random.Rng) -> Fleet {
-  (inspections, repairs) = any_records(edit rng).shuffled_rows(edit rng)
-  leases = List.filled_by(6, wagon => "{id_of(wagon)},2027-0{lease_months[wagon]}-01").join("\n")
-  rates = samples.uneven_rates(3, [1.0, 900.0][rng.below(2)], seed).to_csv()
-  Fleet { inspections, repairs, leases, capacity: "2027-01,0", rates }
-}
-
 test "given the list from calls, forecast fits, keeps every wagon and saves as much" (seed: u32)
     with scenarios {
   set_time_limit(120s)
@@ -1339,10 +871,6 @@ test "a list that's planned again fits and has every agreed call, or isn't print
     called = rows_in(forecast_with(listed.stdout, options).stdout, "2027-")
     expect called.size == usual.size and called.all(row => row[11] == "yes")
   })
-}
-
-fn expect_repeat_refused(command: Str, option: Str) {
-  expect run_command(command) == refused(2, "{option} was given twice, but takes one file")
 }
 
 test "a second file of agreed calls or of repairs is refused, and not put in the first one's place"
