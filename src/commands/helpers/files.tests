@@ -75,6 +75,8 @@ pub const one_wagon = Fleet {
   prices: two_grade_prices,
 }
 
+pub const three_leases = "A,2027-04-30\nB,2027-03-31\nC,2027-04-15"
+
 // F's lease has ended, and D and G have records after their last full inspections.
 pub const seven_wagons = Fleet {
   inspections: """

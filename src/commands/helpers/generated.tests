@@ -3,6 +3,8 @@
 import random
 import time { Date, DayNumber }
 import /src/condition { Part }
+import /src/samples
+import ./files { Fleet }
 
 // A row of each file. A blank grade is "".
 pub data Graded { wagon: Int, day: DayNumber, grades: List<Text> }
@@ -45,6 +47,15 @@ pub fn any_records(edit rng: random.Rng) -> Records {
   }
 
   records
+}
+
+// Those six wagons, on lease for these months. The workshop has no hours, until a test gives it
+// some.
+pub fn any_fleet(lease_months: [Int], seed: Int, edit rng: random.Rng) -> Fleet {
+  (inspections, repairs) = any_records(edit rng).shuffled_rows(edit rng)
+  leases = List.filled_by(6, wagon => "{id_of(wagon)},2027-0{lease_months[wagon]}-01").join("\n")
+  rates = samples.uneven_rates(3, [1.0, 900.0][rng.below(2)], seed).to_csv()
+  Fleet { inspections, repairs, leases, capacity: "2027-01,0", rates }
 }
 
 pub fn any_grade(edit rng: random.Rng) -> Text { ["", "1", "2", "2", "3", "3"][rng.below(6)] }
