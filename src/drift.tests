@@ -1,12 +1,10 @@
 import random
 import ./exponential { Exponential }
-import ./samples { random_rates }
-
-type FewGrades = Int where 2 <= it <= 4
+import ./samples { WorstUpToFour, random_rates }
 
 test "both series agree with the whole exponential, as far as they reach" (
   seed: u32,
-  worst: FewGrades,
+  worst: WorstUpToFour,
 ) {
   var rng = random.new(seed)
   rates = random_rates(worst, [0.0, 1e-300, 1e-4, 1.0, 40.0, 3e4][rng.below(6)], seed)

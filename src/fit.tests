@@ -114,12 +114,12 @@ test "records that once kept the accelerator circling settle" {
   expect_to_settle([(0, 0, 0, 0), (64, 230, 0, 34), (109, 26, 197, 35)])
 }
 
-type FewGrades = Int where 3 <= it <= 4
+type WorstWithGradesToSkip = Int where 3 <= it <= 4
 
 // The faster that wagons pass through a grade that's never seen, the likelier the records are.
 test "whichever grades are skipped, no rate is more than a move a day" (
   seed: u32,
-  worst: FewGrades,
+  worst: WorstWithGradesToSkip,
 ) {
   set_time_limit(120s)
   var rng = random.new(seed), histories = List<History>()

@@ -1,7 +1,5 @@
 import random
-import ./samples { follow_plainly, uneven_rates }
-
-type FewGrades = Int where 2 <= it <= 4
+import ./samples { WorstUpToFour, follow_plainly, uneven_rates }
 
 // Its stretches are often at the edge of a block, or of the leaps that have their own matrix.
 fn any_trail(scale: Scale, edit rng: random.Rng) -> Trail {
@@ -27,7 +25,7 @@ fn any_days(edit rng: random.Rng) -> Int {
   1 + rng.below([40, 5000, 700_000][rng.below(3)])
 }
 
-test "leaps agree with a whole matrix for each stretch" (seed: u32, worst: FewGrades) {
+test "leaps agree with a whole matrix for each stretch" (seed: u32, worst: WorstUpToFour) {
   set_time_limit(120s)
   var rng = random.new(seed)
   rates = uneven_rates(worst, [1e-3, 1.0, 365.25, 1e6][rng.below(4)], seed)

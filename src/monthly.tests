@@ -1,9 +1,7 @@
 import random
-import ./samples { random_rates }
+import ./samples { WorstUpToFour, random_rates }
 
-type FewGrades = Int where 2 <= it <= 4
-
-test "the sparse product agrees with the whole exponential's" (seed: u32, worst: FewGrades) {
+test "the sparse product agrees with the whole exponential's" (seed: u32, worst: WorstUpToFour) {
   var rng = random.new(seed)
   rates = random_rates(worst, [0.0, 1e-4, 0.3, 1.0, 3.0, 20.0, 150.0, 1e6][rng.below(8)], seed)
   var amounts = List.filled(rates.scale.state_count(), zeros), product = copy amounts

@@ -47,10 +47,10 @@ test "a repair on the day of an inspection excludes each pair that it may be in"
 
 // With so few days and grades, dates often collide.
 type FewDays = Int where 0 <= it <= 9
-type FewGrades = Int where 1 <= it <= 3
+type GradeUpToThree = Int where 1 <= it <= 3
 
 test "the tally doesn't depend on the order of the rows" (
-  rows: List<(FewDays, FewGrades?)>,
+  rows: List<(FewDays, GradeUpToThree?)>,
   repair_days: List<FewDays>,
   same_day: SameDay,
 ) {

@@ -1,10 +1,8 @@
 import random
 import ./condition { Scale }
-import ./samples { random_evidence, random_rates, uneven_rates }
+import ./samples { WorstUpToFour, random_evidence, random_rates, uneven_rates }
 
-type FewGrades = Int where 2 <= it <= 4
-
-test "the rows are chances under any rates that suit a series" (seed: u32, worst: FewGrades) {
+test "the rows are chances under any rates that suit a series" (seed: u32, worst: WorstUpToFour) {
   var rng = random.new(seed), pass = Pass.new()
   longest_days = [1, 30, 3650][rng.below(3)]
 

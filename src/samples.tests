@@ -10,6 +10,9 @@ import ./rates { Rates }
 import ./records { History, Inspection }
 import ./spread { Spread }
 
+// The worst grade of a scale that's small enough for a test to make its whole matrices.
+pub type WorstUpToFour = Int where 2 <= it <= 4
+
 // Rates that differ for every state and part, from 0 up to `fastest`.
 pub fn random_rates(worst: WorstGrade, fastest: F64, seed: Int) -> Rates {
   var rng = random.new(seed)

@@ -15,9 +15,9 @@ fn expect_to_agree(rates: Rates, evidence: Evidence) {
   expect series.log_likelihood(rates).is_near(whole.log_likelihood, 1e-8)
 }
 
-type FewGrades = Int where 2 <= it <= 3
+type WorstUpToThree = Int where 2 <= it <= 3
 
-test "the series agree with whole matrices" (seed: u32, kinds: u8, worst: FewGrades) {
+test "the series agree with whole matrices" (seed: u32, kinds: u8, worst: WorstUpToThree) {
   rates = random_rates(worst, [0.001, 1.5, 12.0][Int(seed) % 3], seed)
   expect_to_agree(rates, random_evidence(rates.scale, kinds % 24, seed))
 }
@@ -46,7 +46,10 @@ test "the sums are exactly the same on any number of cores" {
   expect alone.log_likelihood(rates) == several.log_likelihood(rates)
 }
 
-test "rates that are far apart still explain every day and move" (seed: u32, worst: FewGrades) {
+test "rates that are far apart still explain every day and move" (
+  seed: u32,
+  worst: WorstUpToThree,
+) {
   longest_days = [1, 30, 3650][Int(seed) % 3]
   rates = uneven_rates(worst, 132.0 * days_per_year / F64(longest_days), seed)
   var series = Series.new(rates.scale, random_evidence(rates.scale, 3, seed, longest_days), 2)
