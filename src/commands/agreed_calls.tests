@@ -4,7 +4,7 @@ import random
 import server/scenarios { CommandResult, run_command, write_file }
 import /src/main { with_tool }
 import ./helpers/files {
-  Fleet, plan_files, plan_with_visits, seven_wagons, worn_wagons, write_plan,
+  Fleet, plan_files, plan_with_visits, seven_wagons, steady_wear, worn_wagons, write_plan,
 }
 import ./helpers/generated { any_fleet, id_of }
 import ./helpers/printed {
@@ -129,6 +129,23 @@ test "calls prints no list if the agreed calls overload the workshop" with scena
     // February has room for B, but that doesn't help January.
     expect calls_for_worn(["A", "B"], "A,2027-01", "2027-01,13\n2027-02,50")
       == no_list(2, "with the agreed calls: 2027-01 needs 13.77 of 13.00")
+  })
+}
+
+test "the hours that agreed calls need include the wear before them" with scenarios {
+  with_tool(() => {
+    write_plan(Fleet {
+      inspections: "A,2026-12-10,3,3,1\nB,2026-11-20,3,2,2\nC,2026-12-20,1,2,1",
+      repairs: "C,2026-12-05,wheels",
+      leases: "A,2027-12-31\nB,2027-10-31\nC,2027-12-15",
+      capacity: "2027-01,20",
+      rates: steady_wear,
+    })
+
+    write_file("agreed.csv", "wagon,month\nB,2027-01\nA,2027-01\n")
+    message = "3/3/3 doesn't fit with the agreed calls: 2027-01 needs 31.13 of 20.00 hours"
+    expect calls_with("--return-days 120 --agreed agreed.csv")
+      == refused(3, message, premises(3, 120))
   })
 }
 

@@ -1,7 +1,9 @@
 // The lists of calls that `forecast --calls` reads, whether printed or written by hand.
 import random
 import server/scenarios { CommandResult, run_command, write_file }
+import /src/condition { Scale }
 import /src/main { with_tool }
+import /src/rates { Rates }
 import ./helpers/files {
   Fleet, plan_files, plan_with_visits, record_files, seven_wagons, steady_wear, worn_wagons,
   write_plan,
@@ -31,6 +33,53 @@ test "forecast allows for a printed list of calls in every figure" with scenario
 
         """,
       stderr: seven_warning,
+    }
+  })
+}
+
+// Brakes pass through grade 2 in a day, so A's trail and B's sighting are too distant for a series.
+// C's and D's trails aren't, and nor is E's sighting.
+test "a forecast with calls has the wagons that take each way to its start" with scenarios {
+  with_tool(() => {
+    rates = Rates.new(Scale { worst: 3 }, (condition, part) => match part {
+      :wheels => if condition.brakes == 3 { 1.2 } else { 0.6 }
+      :brakes => if condition.brakes == 2 { 365.25 } else { 0.4 }
+      :body => 0.25
+    })
+
+    write_plan(Fleet {
+      inspections: """
+        A,2023-05-10,1,1,1
+        A,2025-02-01,2,3,
+        A,2026-10-15,2,1,
+        B,2024-06-01,1,1,2
+        C,2026-12-10,3,1,1
+        C,2026-12-10,1,1,2
+        D,2026-08-01,1,3,1
+        D,2026-11-05,2,,
+        E,2026-12-20,2,1,1
+        """,
+      repairs: "A,2025-02-03,brakes\nC,2026-12-10,wheels\nD,2026-09-01,brakes",
+      leases: "A,2027-04-30\nB,2027-04-30\nC,2027-03-31\nD,2027-04-01\nE,2027-02-28",
+      rates: rates.to_csv(),
+    })
+
+    options = "--return-days 120 --same-day inspection-first --call-cost 50"
+    expect forecast_with("wagon,month\nB,2027-02\nA,2027-03\n", options) == CommandResult {
+      stdout: """
+        On lease in 2027-01: 5 wagons, coming home every 120 days on average.
+        Overhauling wheels from grade 3, brakes from 3 and bodies from 3.
+        Calls home: 2.
+
+        Month    wagons  visits  wheels  brakes  bodies  overhauls  running  handback  hours  capacity  fits
+        2027-01       5     0.5     0.3     0.3     0.2    1862.55   899.83      0.00  12.99    200.00  yes
+        2027-02       5     0.9     0.6     0.6     0.4    4241.81   807.33    753.96  29.14    200.00  yes
+        2027-03       4     0.5     0.2     0.2     0.2    1614.45   350.77    924.22  10.90    200.00  yes
+        2027-04       3     0.1     0.1     0.1     0.0     240.98   228.12   2311.67   1.44    200.00  yes
+
+        The expected cost is 14235.69: 7959.79 for overhauls, 2286.05 for running and 3989.85 at handback.
+
+        """,
     }
   })
 }

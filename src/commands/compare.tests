@@ -1,11 +1,21 @@
 // The command `compare`.
 import random
-import server/scenarios { CommandResult, run_command }
+import server/scenarios { CommandResult, run_command, write_file }
 import /src/main { with_tool }
 import /src/samples
-import ./helpers/files { Fleet, no_wear, one_wagon, plan_files, two_grade_prices, write_plan }
+import ./helpers/files {
+  Fleet, no_wear, one_wagon, plan_files, plan_with_visits, steady_wear, two_grade_prices,
+  write_plan,
+}
 import ./helpers/generated { any_records, id_of }
 import ./helpers/printed { figure_of, hundredths, rows_in }
+
+const wearing_wagons = Fleet {
+  inspections: "A,2026-12-10,2,2,1\nB,2026-11-20,2,2,2\nC,2026-12-20,1,2,1",
+  repairs: "C,2026-12-05,wheels",
+  leases: "A,2027-12-31\nB,2027-10-31\nC,2027-12-15",
+  rates: steady_wear,
+}
 
 // Overhauling the wheels now takes 6 hours and saves money. Leaving them takes none.
 test "compare recommends the cheapest policy only if the workshop has the hours" with scenarios {
@@ -55,6 +65,60 @@ test "compare recommends a policy that needs just the hours that there are" with
     write_plan(Fleet { ..one_wagon, capacity: "2027-01,8.95", prices })
     compared = run_command("compare {plan_files} --visit-hours 0.15")
     expect compared.exit_code == 0 and compared.stdout.contains("8.95  yes")
+  })
+}
+
+test "compare goes by the last file of capacity, and recommends the cheapest policy that fits it"
+    with scenarios {
+  with_tool(() => {
+    write_plan(wearing_wagons)
+    write_file("less.csv", "month,hours\n2027-01,8\n")
+    expect run_command("compare {plan_with_visits} --return-days 120 --capacity less.csv")
+      == CommandResult {
+        stdout: """
+          On lease in 2027-01: 3 wagons, coming home every 120 days on average.
+
+          Policy     total  overhauls  running  handback  peak hours  fits
+          2/2/3   11602.33    7460.16  2438.31   1703.86        8.58  no: 2027-01 needs 8.58 of 8.00 hours
+          2/3/3   12043.19    6400.16  3386.03   2257.00        5.46  yes
+          3/2/3   12247.19    6084.18  3386.61   2776.40        5.75  yes
+          3/3/3   12345.73    4658.30  4352.66   3334.77        2.90  yes
+          2/2/2   13581.21   10302.64  2406.30    872.27       14.76  no: 2027-01 needs 14.76 of 8.00 hours
+          2/3/2   14036.18    9256.72  3354.05   1425.41       11.64  no: 2027-01 needs 11.64 of 8.00 hours
+          3/2/2   14229.57    8930.15  3354.61   1944.81       11.92  no: 2027-01 needs 11.92 of 8.00 hours
+          3/3/2   14512.53    7688.67  4320.68   2503.18        8.38  no: 2027-01 needs 8.38 of 8.00 hours
+
+          Recommended: 2/3/3, at an expected cost of 12043.19.
+          That overhauls wheels from grade 2, brakes from 3 and bodies from 3.
+
+          """,
+      }
+  })
+}
+
+test "compare names the one late month that no policy fits" with scenarios {
+  with_tool(() => {
+    write_plan(Fleet { ..wearing_wagons, capacity: "2026-10,200\n2027-08,1\n2027-09,200" })
+    expect run_command("compare {plan_with_visits} --return-days 120") == CommandResult {
+      exit_code: 3,
+      stdout: """
+        On lease in 2027-01: 3 wagons, coming home every 120 days on average.
+
+        Policy     total  overhauls  running  handback  peak hours  fits
+        2/2/3   11602.33    7460.16  2438.31   1703.86        8.58  no: 2027-08 needs 3.56 of 1.00 hours
+        2/3/3   12043.19    6400.16  3386.03   2257.00        5.46  no: 2027-08 needs 3.36 of 1.00 hours
+        3/2/3   12247.19    6084.18  3386.61   2776.40        5.75  no: 2027-08 needs 3.16 of 1.00 hours
+        3/3/3   12345.73    4658.30  4352.66   3334.77        2.90  no: 2027-08 needs 2.90 of 1.00 hours
+        2/2/2   13581.21   10302.64  2406.30    872.27       14.76  no: 2027-08 needs 4.81 of 1.00 hours
+        2/3/2   14036.18    9256.72  3354.05   1425.41       11.64  no: 2027-08 needs 4.61 of 1.00 hours
+        3/2/2   14229.57    8930.15  3354.61   1944.81       11.92  no: 2027-08 needs 4.41 of 1.00 hours
+        3/3/2   14512.53    7688.67  4320.68   2503.18        8.38  no: 2027-08 needs 4.17 of 1.00 hours
+
+        No policy fits the workshop in every month, so none is recommended.
+
+        """,
+      stderr: "wagons: no policy fits the workshop\n",
+    }
   })
 }
 

@@ -1,7 +1,17 @@
 // The command `fit`. Its warnings of unseen repairs, and leaving rows, have their own files.
 import server/scenarios { CommandResult, run_command, write_file }
 import /src/main { with_tool }
-import ./helpers/files { record_files }
+import ./helpers/files { record_files, write_records }
+
+// Each wagon is seen on two days running, and the first few have worn brakes on the second.
+fn fit_worn_overnight(worn_count: Int, wagon_count: Int) -> CommandResult {
+  rows = List.filled_by(wagon_count, wagon => {
+    "W{wagon},2026-03-01,1,1,1\nW{wagon},2026-03-02,1,{if wagon < worn_count { 2 } else { 1 }},1"
+  })
+
+  write_records(rows.join("\n"), "")
+  run_command("fit {record_files} --grades 2")
+}
 
 test "fit prints rates that chances can read, and keeps its summary apart" with scenarios {
   with_tool(() => {
@@ -70,5 +80,45 @@ test "fit points out a grade that inspectors never give" with scenarios {
     fitted = run_command("fit {record_files} --grades 3")
     expect fitted.exit_code == 0
     expect fitted.stderr.contains("warning: wagons seem to skip these grades: brakes 2. ")
+  })
+}
+
+test "fit warns of a grade that lasts just under two days" with scenarios {
+  with_tool(() => {
+    fitted = fit_worn_overnight(4, 10)
+    expect fitted.exit_code == 0
+    expect fitted.stderr.contains("warning: wagons seem to skip these grades: brakes 1.")
+    expect fitted.stdout == """
+      wheels,brakes,body,wheels_per_year,brakes_per_year,body_per_year
+      1,1,1,12.563910,158.396510,12.563910
+      1,1,2,13.281818,141.608488,0.000000
+      1,2,1,13.077975,0.000000,13.077975
+      1,2,2,13.281818,0.000000,0.000000
+      2,1,1,0.000000,141.608488,13.281818
+      2,1,2,0.000000,141.608488,0.000000
+      2,2,1,0.000000,0.000000,13.281818
+      2,2,2,0.000000,0.000000,0.000000
+
+      """
+  })
+}
+
+test "fit gives no warning for a grade that lasts just over two days" with scenarios {
+  with_tool(() => {
+    fitted = fit_worn_overnight(5, 13)
+    expect fitted.exit_code == 0
+    expect not fitted.stderr.contains("warning")
+    expect fitted.stdout == """
+      wheels,brakes,body,wheels_per_year,brakes_per_year,body_per_year
+      1,1,1,10.184172,157.084530,10.184172
+      1,1,2,10.806213,141.247478,0.000000
+      1,2,1,10.637671,0.000000,10.637671
+      1,2,2,10.806213,0.000000,0.000000
+      2,1,1,0.000000,141.247478,10.806213
+      2,1,2,0.000000,141.247478,0.000000
+      2,2,1,0.000000,0.000000,10.806213
+      2,2,2,0.000000,0.000000,0.000000
+
+      """
   })
 }

@@ -26,6 +26,39 @@ test "pairs accounts for every pair of consecutive inspections" with scenarios {
   })
 }
 
+// A's first gap has 200 days, and its second 201.
+test "pairs uses a gap of just --max-gap days, and warns of a repair under a misspelled id"
+    with scenarios {
+  with_tool(() => {
+    inspections = """
+      B,2025-01-01,1,2,1
+      A,2024-01-01,1,1,1
+      A,2024-07-19,2,1,1
+      A,2025-02-05,2,2,1
+      A,2025-06-01,3,2,1
+      A,2025-09-01,1,2,1
+      B,2025-03-01,1,1,1
+      B,2025-06-01,2,,1
+      B,2025-09-01,2,1,1
+      """
+    write_records(inspections, "A,2025-06-01,wheels\nb,2025-02-01,brakes")
+    expect run_command("pairs {record_files} --grades 3 --max-gap 200") == CommandResult {
+      stdout: """
+        wagon,from,to,from_line,to_line,verdict
+        A,2024-01-01,2024-07-19,3,4,used
+        A,2024-07-19,2025-02-05,4,5,gap_too_long
+        A,2025-02-05,2025-06-01,5,6,repair_order_unknown
+        A,2025-06-01,2025-09-01,6,7,repair_order_unknown
+        B,2025-01-01,2025-03-01,2,8,improved_without_repair
+        B,2025-03-01,2025-06-01,8,9,missing_grade
+        B,2025-06-01,2025-09-01,9,10,missing_grade
+
+        """,
+      stderr: "warning: 1 wagon has repairs but no inspections. Check the spelling of \"b\".\n",
+    }
+  })
+}
+
 test "fit counts just the verdicts that pairs lists" (seed: u32) with scenarios {
   with_tool(() => {
     var rng = random.new(seed)
