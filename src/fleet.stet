@@ -3,10 +3,10 @@ part proofs/cohorts
 
 import parallel
 import time { YearMonth }
-import ./census { Census, Named, Sighting, Trail, Trailed, first_condition, last_day }
+import ./census { Census, Named, Sighting, Trail, Trailed, first_condition }
 import ./chances
-import ./condition { State }
-import ./drift { Drift, Powers }
+import ./drift { Drift }
+import ./following { Followed, Follower, followed_with, trails_with }
 import ./leaps { Leaps }
 import ./ledger { Wagon }
 import ./rates { Rates }
@@ -121,7 +121,7 @@ fn members_by_months(shards: [Census], start_day: Int, drift: Drift) -> Map<Int,
     }
   }
 
-  var followed = follow_all(trails_by_start, start_day, drift)
+  var followed = following.follow_all(trails_by_start, start_day, drift)
   spec before_followed = members
   spec all = followed
   for at, one in take followed {
@@ -148,124 +148,6 @@ fn Members.wagon_count(self) -> Int {
   claim result == @size()
 
   @runs.sum(run => run.size) + @followed.size + @distant.size
-}
-
-// A wagon's chances on the last day of its trail, which is this many days before the start.
-data Followed { months: u32, days: u32, chances: List<(State, F64)> }
-
-// The starting states are dealt out to this many jobs. It has no factor in common with any scale.
-const job_count = 11
-
-data Scratch { first_stretch: Powers, later: Powers }
-
-fn follow_all(by_start: [List<read Trailed>], start_day: Int, drift: Drift) -> List<Followed> {
-  claim every months: Int {
-    followed_with(months, result) == by_start.sum(trails => trails_with(months, trails))
-  }
-
-  var jobs = parallel.filled_by(job_count, job => follow_share(job, by_start, start_day, drift))
-  var all = List<Followed>()
-  for job, done in take jobs {
-    invariant every months: Int {
-      followed_with(months, all)
-        == range_list(0, job).sum(past => dealt_to(past, months, by_start, by_start.size))
-    }
-
-    all.append(done)
-  }
-
-  prove every months: Int {
-    followed_with(months, all) == by_start.sum(trails => trails_with(months, trails))
-  } by {
-    each_state_has_one_job(months, by_start, by_start.size)
-  }
-
-  all
-}
-
-fn follow_share(
-  job: Int,
-  by_start: [List<read Trailed>],
-  start_day: Int,
-  drift: Drift,
-) -> List<Followed> {
-  claim every months: Int {
-    followed_with(months, result) == dealt_to(job, months, by_start, by_start.size)
-  }
-
-  var done = List<Followed>()
-  var scratch = Scratch { first_stretch: Powers.empty(), later: Powers.empty() }
-  for state, trails in by_start {
-    invariant every months: Int {
-      followed_with(months, done) == dealt_to(job, months, by_start, state)
-    }
-
-    if state % job_count == job {
-      done.append(follow_alike(trails, start_day, drift, edit scratch))
-    }
-  }
-
-  done
-}
-
-// Follows trails that start in one condition, and so share the powers for their first stretch.
-fn follow_alike(
-  trails: [read Trailed],
-  start_day: Int,
-  drift: Drift,
-  edit scratch: Scratch,
-) -> List<Followed> {
-  claim every months: Int { followed_with(months, result) == trails_with(months, trails) }
-
-  first = trails.first() else return []
-  start = Spread.one_wagon(drift.scale, drift.scale.state(first_condition(first.trail)))
-  drift.restart(edit scratch.first_stretch, start)
-  var done = List<Followed>()
-  done.reserve(trails.size)
-  for at, one in trails {
-    invariant every months: Int {
-      followed_with(months, done) == trails_with(months, trails[..at])
-    }
-
-    likely = last_chances(one.trail, start, drift, edit scratch)
-    done.push(Followed {
-      months: one.months,
-      days: u32(start_day - last_day(one.trail)),
-      chances: likely,
-    })
-  }
-
-  done
-}
-
-// The chances that aren't zero, on the last day of the trail.
-fn last_chances(
-  trail: Trail,
-  start: Spread,
-  drift: Drift,
-  edit scratch: Scratch,
-) -> List<(State, F64)> {
-  var wagon = copy start, day = trail[0].day
-  for fact in trail {
-    if fact.day == trail[0].day { continue }
-    if day == trail[0].day {
-      wagon = drift.after(edit scratch.first_stretch, fact.day - day)
-    } else if fact.day > day {
-      drift.restart(edit scratch.later, wagon)
-      wagon = drift.after(edit scratch.later, fact.day - day)
-    }
-
-    day = fact.day
-    wagon.set_grade(fact.part, fact.grade)
-  }
-
-  var likely = List<(State, F64)>()
-  likely.reserve(wagon.wagons.count(chance => chance != 0.0))
-  for state, chance in wagon.wagons {
-    if chance != 0.0 { likely.push((state, chance)) }
-  }
-
-  likely
 }
 
 fn cohorts_of(
@@ -355,6 +237,9 @@ fn Members.spread_by_series(self, drift: Drift, recent: [List<F64>]) -> Spread {
 // One wagon on lease, and its chances at the start of the forecast.
 pub data Leased { id: Text, months: Int, spread: Spread } where chances.are_chances(spread.wagons)
 
+// So many wagons in a row reuse one follower's memory.
+const wagons_per_job = 64
+
 // Follows each wagon by itself. That takes far more time and memory than the cohorts do.
 pub fn one_by_one(start_day: Int, wagons: [Named], rates: Rates) -> List<Leased> {
   claim result.size == wagons.size
@@ -362,7 +247,17 @@ pub fn one_by_one(start_day: Int, wagons: [Named], rates: Rates) -> List<Leased>
 
   drift = Drift.new(rates)
   reach = drift.reach(wagons.map(wagon => start_day - wagon.trail[0].day))
-  var recent = parallel.map(wagons, wagon => follow_by_series(wagon.trail, start_day, drift, reach))
+  var recent = List<Spread?>.filled(wagons.size, none)
+  recent.parallel_chunks(wagons_per_job, (first, edit spreads) => {
+    var follower = Follower.new(drift)
+    for i, edit spread in spreads {
+      trail = wagons[first + i].trail
+      if drift.spans(start_day - trail[0].day, reach) {
+        spread = follower.follow_until(trail, start_day, drift)
+      }
+    }
+  })
+
   var distant = List<Trail>()
   for i, wagon in reverse wagons {
     if recent[i] is none { distant.push(wagon.trail) }
@@ -380,22 +275,4 @@ pub fn one_by_one(start_day: Int, wagons: [Named], rates: Rates) -> List<Leased>
   }
 
   all
-}
-
-// One wagon's chances on `end_day`, or none if that takes more than `reach` ticks.
-fn follow_by_series(trail: Trail, end_day: Int, drift: Drift, reach: F64) -> Spread? {
-  var wagon = Spread.one_wagon(drift.scale, 0), day = trail[0].day, powers = Powers.empty()
-  if not drift.spans(end_day - day, reach) { return none }
-  for fact in trail {
-    if fact.day > day {
-      drift.restart(edit powers, wagon)
-      wagon = drift.after(edit powers, fact.day - day)
-      day = fact.day
-    }
-
-    wagon.set_grade(fact.part, fact.grade)
-  }
-
-  drift.restart(edit powers, wagon)
-  drift.after(edit powers, end_day - day)
 }
