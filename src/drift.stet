@@ -3,12 +3,12 @@ import ./chances { are_chances }
 import ./condition { Scale, State }
 import ./rates { Rates, days_per_year }
 import ./spread { Spread }
-import ./ticks { Ticks, most_mean_ticks }
+import ./ticks { Ticks }
 
 // The tick matrix by columns. `arrivals` has the chances of moving into each state, by part.
 pub type Drift {
   pub readonly scale: Scale,
-  ticks_per_day: F64,
+  pub readonly ticks_per_day: F64,
   stays: List<F64>,
   arrivals: List<List<F64>>,
 } where has_rows_of_chances(scale, stays, arrivals)
@@ -37,24 +37,7 @@ pub fn Drift.new(rates: Rates) -> Drift {
   Drift { scale: rates.scale, ticks_per_day: clock.per_year / days_per_year, stays, arrivals }
 }
 
-// Whether these days have no more than `reach` ticks on average. No series can span more than the
-// default.
-pub inline fn Drift.spans(self, days: Int, reach: F64 = most_mean_ticks) -> Bool {
-  @ticks_per_day * F64(days) <= reach
-}
-
-// Past this, whole matrices follow one wagon faster than a series does, once they've been made.
-const most_quick_ticks = 40.0
-
-// Making them takes about as long as the series of this many such wagons for each state.
-const slow_wagons_per_state = 10
-
-// The most ticks that a series is worth, for wagons that are each followed for these days.
-pub fn Drift.reach(self, days_by_wagon: [Int]) -> F64 {
-  slow_count = days_by_wagon.count(days => not @spans(days, most_quick_ticks))
-  if slow_count > slow_wagons_per_state * @stays.size { most_quick_ticks } else { most_mean_ticks }
-}
-
+// No series can span more than `ticks.most_mean_ticks`, so ask reach.stet about the days first.
 pub fn Drift.tick_chances(self, days: Int) -> List<F64> {
   ticks.count_chances(@ticks_per_day * F64(days))
 }

@@ -1,6 +1,7 @@
 import random
 import ./exponential { Exponential }
 import ./samples { WorstUpToFour, random_rates }
+import ./ticks { most_mean_ticks }
 
 test "both series agree with the whole exponential, as far as they reach" (
   seed: u32,

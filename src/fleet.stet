@@ -1,15 +1,27 @@
 // The wagons that are on lease when a forecast starts, and the condition that they're probably in.
+//
+// The census has each wagon as a sighting or as a trail, and reach.stet says whether it's distant.
+// So a wagon has one of four ways to its cohort's chances at the start, and a list in `Members`:
+// - sighted: it waits with the rest of its cohort, and one series wears them all.
+// - followed: its own series follows its trail to the last day, and then it waits with them too.
+// - distant_trails: leaps follow its trail, and go on to the start.
+// - distant_sightings: it's given a trail of one day, and leaps as those do.
+//
+// Calls need each wagon's own chances, so `one_by_one` takes every wagon as a trail. That goes all
+// the way by its own series, or by leaps if it's distant.
 part proofs/cohorts
 
 import parallel
 import time { YearMonth }
 import ./census { Census, Named, Sighting, Trail, Trailed, first_condition }
 import ./chances
+import ./condition { Scale }
 import ./drift { Drift }
 import ./following { Followed, Follower, followed_with, trails_with }
 import ./leaps { Leaps }
 import ./ledger { Wagon }
 import ./rates { Rates }
+import ./reach { Reach }
 import ./spread { Spread }
 
 // The wagons whose leases end in the same month.
@@ -63,11 +75,34 @@ pub fn at_start(start_day: Int, shards: [Census], rates: Rates) -> List<Cohort> 
   }
 
   drift = Drift.new(rates)
-  cohorts_of(members_by_months(shards, start_day, drift), start_day, rates, drift)
+  first_days = shards.flat_map(shard => shard.trailed.map(one => one.trail[0].day))
+  reach = Reach.new(drift, start_day, first_days)
+  members = members_by_months(shards, start_day, drift, reach)
+  cohorts_of(members, start_day, rates, drift, reach)
 }
 
-// A wagon has three ways to its cohort: in a run of sightings, as a distant trail, or followed.
-fn members_by_months(shards: [Census], start_day: Int, drift: Drift) -> Map<Int, Members> {
+// One cohort's wagons, by their ways to the start. Sightings are in runs of a shard's own list.
+data Members {
+  sighted: List<[Sighting]> = [],
+  followed: List<Followed> = [],
+  distant_trails: List<Trail> = [],
+  distant_sightings: List<[Sighting]> = [],
+}
+
+fn Members.wagon_count(self) -> Int {
+  claim result == @size()
+
+  sightings = @sighted.sum(run => run.size) + @distant_sightings.sum(run => run.size)
+  sightings + @followed.size + @distant_trails.size
+}
+
+// Gives each wagon its cohort, and its way there.
+fn members_by_months(
+  shards: [Census],
+  start_day: Int,
+  drift: Drift,
+  reach: Reach,
+) -> Map<Int, Members> {
   claim has_no_empty_group(result)
   claim every months: Int {
     size_of(result, months) == shards.sum(shard => shard.staying(months))
@@ -75,8 +110,6 @@ fn members_by_months(shards: [Census], start_day: Int, drift: Drift) -> Map<Int,
 
   var members = Map<Int, Members>()
   var trails_by_start = List.filled(drift.scale.state_count(), List<read Trailed>())
-  reach =
-    drift.reach(shards.flat_map(shard => shard.trailed.map(one => start_day - one.trail[0].day)))
   for at, shard in shards {
     invariant has_no_empty_group(members)
     invariant every months: Int {
@@ -85,7 +118,7 @@ fn members_by_months(shards: [Census], start_day: Int, drift: Drift) -> Map<Int,
     }
 
     spec before_runs = members
-    runs = shard.sightings.chunks_by(seen => seen.months)
+    runs = shard.sightings.chunks_by(seen => (seen.months, reach.covers_sighting(seen.days)))
     for i, run in runs {
       invariant has_no_empty_group(members)
       invariant every months: Int {
@@ -100,7 +133,12 @@ fn members_by_months(shards: [Census], start_day: Int, drift: Drift) -> Map<Int,
         run.count(one => one.months == months) == if months == run[0].months { run.size } else { 0 }
       }
 
-      members.get_or_insert(run[0].months, Members {}).runs.push(run)
+      edit group = members.get_or_insert(run[0].months, Members {})
+      if reach.covers_sighting(run[0].days) {
+        group.sighted.push(run)
+      } else {
+        group.distant_sightings.push(run)
+      }
     }
 
     prove runs[..runs.size].flat_map(done => done) == shard.sightings
@@ -113,10 +151,10 @@ fn members_by_months(shards: [Census], start_day: Int, drift: Drift) -> Map<Int,
             + shard.trailed[..i].count(done => done.months == months)
       }
 
-      if drift.spans(start_day - one.trail[0].day, reach) {
+      if reach.covers_trail(one.trail) {
         trails_by_start[drift.scale.state(first_condition(one.trail))].push(one)
       } else {
-        members.get_or_insert(one.months, Members {}).distant.push(one.trail)
+        members.get_or_insert(one.months, Members {}).distant_trails.push(one.trail)
       }
     }
   }
@@ -137,24 +175,12 @@ fn members_by_months(shards: [Census], start_day: Int, drift: Drift) -> Map<Int,
   members
 }
 
-// One cohort's wagons. The distant ones' trails have too many ticks for a series to be worth it.
-data Members {
-  runs: List<[Sighting]> = [],
-  followed: List<Followed> = [],
-  distant: List<Trail> = [],
-}
-
-fn Members.wagon_count(self) -> Int {
-  claim result == @size()
-
-  @runs.sum(run => run.size) + @followed.size + @distant.size
-}
-
 fn cohorts_of(
   members: Map<Int, Members>,
   start_day: Int,
   rates: Rates,
   drift: Drift,
+  reach: Reach,
 ) -> List<Cohort> {
   proved require has_no_empty_group(members)
 
@@ -168,7 +194,7 @@ fn cohorts_of(
 
   var groups = List<read Members>()
   for months in ends { groups.push(members[months]) }
-  spreads = spreads_of(groups, start_day, rates, drift)
+  spreads = spreads_of(groups, start_day, rates, drift, reach)
   var cohorts = List<Cohort>()
   for at, months in ends {
     invariant cohorts.size == at
@@ -184,14 +210,17 @@ fn cohorts_of(
 }
 
 // Each group's wagons, worn up to the start.
-fn spreads_of(groups: [read Members], start_day: Int, rates: Rates, drift: Drift) -> List<Spread> {
-  // Most wagons were seen lately, so those days' chances are worth sharing in a large fleet.
-  var recent_days = min(groups.sum(group => group.wagon_count()), most_recent_days)
-  while not drift.spans(recent_days) { recent_days /= 2 }
-  recent = parallel.filled_by(recent_days, days => drift.tick_chances(days))
+fn spreads_of(
+  groups: [read Members],
+  start_day: Int,
+  rates: Rates,
+  drift: Drift,
+  reach: Reach,
+) -> List<Spread> {
+  recent = recent_tick_chances(groups.sum(group => group.wagon_count()), drift, reach)
   var spreads = parallel.map(groups, group => group.spread_by_series(drift, recent))
 
-  distant = groups.map(group => group.distant_trails(start_day, drift))
+  distant = groups.map(group => group.trails_to_leap(start_day, drift.scale))
   if distant.all(trails => trails.is_empty()) { return spreads }
 
   leaps = Leaps.new(rates, distant.flatten(), start_day)
@@ -199,28 +228,23 @@ fn spreads_of(groups: [read Members], start_day: Int, rates: Rates, drift: Drift
   spreads
 }
 
-// The wagons that `spread_by_series` leaves out.
-fn Members.distant_trails(self, start_day: Int, drift: Drift) -> List<Trail> {
-  var distant = copy @distant
-  for run in @runs {
-    for seen in run {
-      if not drift.spans(seen.days) { distant.push(seen.trail(start_day, drift.scale)) }
-    }
-  }
-
-  distant
-}
-
 const most_recent_days = 1000
 
-// Leaves out the wagons that a series can't reach.
+// Most wagons were seen lately, so those days' chances are worth sharing in a large fleet.
+fn recent_tick_chances(wagon_count: Int, drift: Drift, reach: Reach) -> List<List<F64>> {
+  var day_count = min(wagon_count, most_recent_days)
+  while not reach.covers_sighting(day_count) { day_count /= 2 }
+  parallel.filled_by(day_count, days => drift.tick_chances(days))
+}
+
+// The total of the sighted wagons and the followed ones.
 fn Members.spread_by_series(self, drift: Drift, recent: [List<F64>]) -> Spread {
   var waiting = drift.nobody_waiting()
-  for run in @runs {
+  for run in @sighted {
     for Sighting { days, state, .. } in run {
       if days < recent.size {
         drift.wait(edit waiting, state, 1.0, recent[days])
-      } else if drift.spans(days) {
+      } else {
         drift.wait(edit waiting, state, 1.0, drift.tick_chances(days))
       }
     }
@@ -234,11 +258,18 @@ fn Members.spread_by_series(self, drift: Drift, recent: [List<F64>]) -> Spread {
   drift.after_waiting(waiting)
 }
 
+// A trail for each distant wagon, of both kinds.
+fn Members.trails_to_leap(self, start_day: Int, scale: Scale) -> List<Trail> {
+  var trails = copy @distant_trails
+  for run in @distant_sightings {
+    for seen in run { trails.push(seen.trail(start_day, scale)) }
+  }
+
+  trails
+}
+
 // One wagon on lease, and its chances at the start of the forecast.
 pub data Leased { id: Text, months: Int, spread: Spread } where chances.are_chances(spread.wagons)
-
-// So many wagons in a row reuse one follower's memory.
-const wagons_per_job = 64
 
 // Follows each wagon by itself. That takes far more time and memory than the cohorts do.
 pub fn one_by_one(start_day: Int, wagons: [Named], rates: Rates) -> List<Leased> {
@@ -246,33 +277,37 @@ pub fn one_by_one(start_day: Int, wagons: [Named], rates: Rates) -> List<Leased>
     and every i, one in result { one.id == wagons[i].id and one.months == wagons[i].months }
 
   drift = Drift.new(rates)
-  reach = drift.reach(wagons.map(wagon => start_day - wagon.trail[0].day))
-  var recent = List<Spread?>.filled(wagons.size, none)
-  recent.parallel_chunks(wagons_per_job, (first, edit spreads) => {
-    var follower = Follower.new(drift)
-    for i, edit spread in spreads {
-      trail = wagons[first + i].trail
-      if drift.spans(start_day - trail[0].day, reach) {
-        spread = follower.follow_until(trail, start_day, drift)
-      }
-    }
-  })
-
-  var distant = List<Trail>()
-  for i, wagon in reverse wagons {
-    if recent[i] is none { distant.push(wagon.trail) }
-  }
-
-  // The first distant wagon is last.
-  var by_leaps = List<Spread>(), all = List<Leased>()
+  reach = Reach.new(drift, start_day, wagons.map(wagon => wagon.trail[0].day))
+  var spreads = follow_near(wagons, start_day, drift, reach)
+  distant = List.filled_by(wagons.size, i => i).filter(i => spreads[i] is none)
   if not distant.is_empty() {
-    by_leaps = Leaps.new(rates, distant, start_day).each(distant)
+    trails = distant.map(i => wagons[i].trail)
+    var by_leaps = Leaps.new(rates, trails, start_day).each(trails)
+    for at, spread in take by_leaps { spreads[distant[at]] = spread }
   }
 
-  for i, by_series in take recent {
-    spread = take by_series else by_leaps.pop() else panic("each distant wagon has a spread")
+  var all = List<Leased>()
+  for i, found in take spreads {
+    spread = take found else panic("each wagon has taken one of the two ways")
     all.push(Leased { id: wagons[i].id, months: wagons[i].months, spread })
   }
 
   all
+}
+
+// This many wagons in a row reuse one follower's memory.
+const wagons_per_job = 64
+
+// Each wagon's chances at the start, by its own series, or none if it's distant.
+fn follow_near(wagons: [Named], start_day: Int, drift: Drift, reach: Reach) -> List<Spread?> {
+  var spreads = List<Spread?>.filled(wagons.size, none)
+  spreads.parallel_chunks(wagons_per_job, (first, edit own) => {
+    var follower = Follower.new(drift)
+    for i, edit spread in own {
+      trail = wagons[first + i].trail
+      if reach.covers_trail(trail) { spread = follower.follow_until(trail, start_day, drift) }
+    }
+  })
+
+  spreads
 }

@@ -1,7 +1,12 @@
-// Why each of a wagon's three ways leads to its cohort.
+// Why each of a wagon's four ways leads to its cohort.
 part of fleet
 
-spec fn Members.size(self) -> Int { @runs.sum(run => run.size) + @followed.size + @distant.size }
+spec fn Members.size(self) -> Int {
+  @sighted.sum(run => run.size)
+    + @followed.size
+    + @distant_sightings.sum(run => run.size)
+    + @distant_trails.size
+}
 
 spec fn size_of(members: Map<Int, Members>, months: Int) -> Int {
   if members.get(months) is some(group) { group.size() } else { 0 }
