@@ -1,15 +1,19 @@
 // What the records say of one shard's wagons when a forecast starts.
 import time { Date, DayNumber, YearMonth }
 import ./batch { Fact }
-import ./condition { Condition, Grade, Part, Scale }
+import ./condition { Scale }
 import ./facts { Lease, day_in }
 import ./ledger { Ledger, Shard, Wagon }
 import ./pairs { Days, Rules, SameDay }
-import ./records { Inspection, Repairs }
+import ./trails { Trail, has_full_inspection }
 
 // `months` is how many months of the forecast a wagon is in, counting the one in which it leaves.
 // This wagon was in a known state, this many days before the start, and has no later record.
 pub data Sighting { months: u32, days: u32, state: u16 }
+
+pub fn Sighting.trail(self, start_day: Int, scale: Scale) -> Trail {
+  trails.of_one_inspection(start_day - @days, scale.condition(@state))
+}
 
 pub data Trailed { months: u32, trail: Trail }
 
@@ -47,10 +51,6 @@ pub spec fn is_unknown(wagon: Wagon, start: YearMonth) -> Bool {
   opaque
   months_on_lease(wagon, start) > 0
     and not has_full_inspection(wagon.inspections, start.first_day().day_number())
-}
-
-spec fn has_full_inspection(inspections: [Inspection], start_day: Int) -> Bool {
-  any seen in inspections { seen.day < start_day and seen.condition() is not none }
 }
 
 // How many wagons whose condition is known are in this many months of the forecast.
@@ -137,10 +137,11 @@ fn Census.of(shard: Shard, start: YearMonth, scale: Scale, rules: Rules) -> Cens
     if months == 0 { return }
     census.gaps.add_ended(inspections, start_day, rules.max_gap)
     if last_seen is some(day) { census.gaps.open_since.push(day) }
-    if last_sighting(inspections, repairs, start_day, rules.same_day) is some((day, condition)) {
+    if trails.last_sighting(inspections, repairs, start_day, rules.same_day)
+        is some((day, condition)) {
       state = u16(scale.state(condition))
       census.sightings.push(Sighting { months, days: u32(start_day - day), state })
-    } else if trail(inspections, repairs, start_day, rules.same_day) is some(known) {
+    } else if trails.of_records(inspections, repairs, start_day, rules.same_day) is some(known) {
       census.trailed.push(Trailed { months, trail: known })
     } else {
       census.uninspected.push(Uninspected { wagon: shard.id(wagon), lease_rank: lease.rank })
@@ -211,41 +212,12 @@ fn named_in(shard: Shard, start: YearMonth, same_day: SameDay) -> List<Named> {
     months = months_left(lease, start)
     prove months == months_on_lease(own, start)
     if months == 0 { return }
-    known = trail(inspections, repairs, start_day, same_day)
+    known = trails.of_records(inspections, repairs, start_day, same_day)
       else panic("a fleet is refused if a leased wagon has had no full inspection")
     named.push(Named { id: shard.id(wagon), months, trail: known })
   })
 
   named
-}
-
-// Most wagons' trails would have just one day. This returns that day and the condition at its end.
-inline fn last_sighting(
-  inspections: [Fact],
-  repairs: Repairs,
-  start_day: Int,
-  same_day: SameDay,
-) -> (Int, Condition)? {
-  claim result is none or has_full_inspection(facts.inspections_said(inspections), start_day)
-
-  at = try inspections.find_last_where(seen => day_in(seen) < start_day)
-  last = facts.to_inspection(inspections[at])
-
-  // A leaving row isn't marked as contradicted, but its day's other grades count here too.
-  for earlier in reverse inspections[..at] {
-    if day_in(earlier) < last.day { break }
-    if earlier != inspections[at] { return none }
-  }
-
-  var condition = try last.condition()
-  for repair in reverse repairs.by_day {
-    if repair.day < last.day { break }
-    if repair.day >= start_day { continue }
-    if repair.day > last.day { return none }
-    if same_day == :inspection_first { condition = condition.with_grade(repair.part, 1) }
-  }
-
-  (last.day, condition)
 }
 
 // The leased wagons' gaps between inspections. An open gap's length depends on the other shards.
@@ -281,58 +253,4 @@ inline fn Gaps.add_ended(edit self, inspections: [Fact], start_day: Int, max_gap
 
   @ended_count += count
   @ended_days += all_days
-}
-
-// A part was seen at this grade, or was restored to it. `turn` orders those of one day.
-pub data Known { day: Int, turn: Int, grade: Grade, part: Part }
-
-// What is known of a wagon, in order, from its last inspection of all three parts on.
-pub type Trail = List<Known> where not it.is_empty()
-
-// The grades at the end of the first day of these facts. A part that has no fact then is at 1.
-pub fn first_condition(facts: [Known]) -> Condition {
-  var known = Condition { wheels: 1, brakes: 1, body: 1 }
-  for fact in facts {
-    if fact.day == facts[0].day { known = known.with_grade(fact.part, fact.grade) }
-  }
-
-  known
-}
-
-pub fn last_day(trail: Trail) -> Int { trail[trail.size - 1].day }
-
-// Where the records leave doubt, the worse grade comes last, so that demand isn't understated.
-// Returns none if no inspection graded all three parts.
-pub fn trail(inspections: [Fact], repairs: Repairs, start_day: Int, same_day: SameDay) -> Trail? {
-  claim (result is not none) == has_full_inspection(facts.inspections_said(inspections), start_day)
-
-  all = inspections.map(fact => facts.to_inspection(fact))
-  full = try all.last_where(seen => seen.day < start_day and seen.condition() is not none)
-  repair_turn = if same_day == :inspection_first { 1 } else { -1 }
-  var known = List<Known>()
-  for inspection in all {
-    if not (full.day <= inspection.day < start_day) { continue }
-    for part in Part.all {
-      grade = inspection.grade(part) else continue
-      known.push(Known { day: inspection.day, turn: 0, grade, part })
-    }
-  }
-
-  for repair in repairs.by_day {
-    if not (full.day <= repair.day < start_day) { continue }
-    known.push(Known { day: repair.day, turn: repair_turn, grade: 1, part: repair.part })
-  }
-
-  known.sort_by(fact => (fact.day, fact.turn, fact.grade))
-  known
-}
-
-pub fn Sighting.trail(self, start_day: Int, scale: Scale) -> Trail {
-  condition = scale.condition(@state)
-  Part.all.map(part => Known {
-    day: start_day - @days,
-    turn: 0,
-    grade: condition.grade(part),
-    part,
-  })
 }

@@ -13,7 +13,7 @@ part proofs/cohorts
 
 import parallel
 import time { YearMonth }
-import ./census { Census, Named, Sighting, Trail, Trailed, first_condition }
+import ./census { Census, Named, Sighting, Trailed }
 import ./chances
 import ./condition { Scale }
 import ./drift { Drift }
@@ -23,6 +23,7 @@ import ./ledger { Wagon }
 import ./rates { Rates }
 import ./reach { Reach }
 import ./spread { Spread }
+import ./trails { Trail, first_condition, first_day }
 
 // The wagons whose leases end in the same month.
 pub data Cohort {
@@ -75,7 +76,7 @@ pub fn at_start(start_day: Int, shards: [Census], rates: Rates) -> List<Cohort> 
   }
 
   drift = Drift.new(rates)
-  first_days = shards.flat_map(shard => shard.trailed.map(one => one.trail[0].day))
+  first_days = shards.flat_map(shard => shard.trailed.map(one => first_day(one.trail)))
   reach = Reach.new(drift, start_day, first_days)
   members = members_by_months(shards, start_day, drift, reach)
   cohorts_of(members, start_day, rates, drift, reach)
@@ -277,7 +278,7 @@ pub fn one_by_one(start_day: Int, wagons: [Named], rates: Rates) -> List<Leased>
     and every i, one in result { one.id == wagons[i].id and one.months == wagons[i].months }
 
   drift = Drift.new(rates)
-  reach = Reach.new(drift, start_day, wagons.map(wagon => wagon.trail[0].day))
+  reach = Reach.new(drift, start_day, wagons.map(wagon => first_day(wagon.trail)))
   var spreads = follow_near(wagons, start_day, drift, reach)
   distant = List.filled_by(wagons.size, i => i).filter(i => spreads[i] is none)
   if not distant.is_empty() {

@@ -216,7 +216,7 @@ fn expect_plain_chances(wagon_count: Size, rates: Rates, same_day: SameDay, edit
   expect leased.size == wagon_count
   for wagon, history in histories {
     packed = history.inspections.map(seen => facts.of_inspection(seen))
-    trail = census.trail(packed, history.repairs, start_day, same_day)
+    trail = trails.of_records(packed, history.repairs, start_day, same_day)
       else panic("each has a full inspection")
     alone = follow_plainly(trail, start_day, scale, edit daily)
     plain[wagon % 2].add(alone)

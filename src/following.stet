@@ -2,10 +2,11 @@
 part proofs/dealing
 
 import parallel
-import ./census { Trail, Trailed, first_condition, last_day }
+import ./census { Trailed }
 import ./condition { State }
 import ./drift { Drift, Powers }
 import ./spread { Spread }
+import ./trails { Trail, first_condition, first_day, last_day }
 
 // Follows one trail after another. Those that start alike can share their first stretch's powers.
 pub type Follower {
@@ -24,10 +25,10 @@ fn Follower.start_like(edit self, trail: Trail, drift: Drift) {
 
 // One wagon's chances on the last day of its trail.
 fn Follower.follow(edit self, trail: Trail, drift: Drift) -> Spread {
-  var wagon = copy @start, day = trail[0].day
+  var wagon = copy @start, day = first_day(trail)
   for fact in trail {
-    if fact.day == trail[0].day { continue }
-    if day == trail[0].day {
+    if fact.day == first_day(trail) { continue }
+    if day == first_day(trail) {
       wagon = drift.after(edit @from_start, fact.day - day)
     } else if fact.day > day {
       drift.restart(edit @later, wagon)

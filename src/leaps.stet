@@ -5,12 +5,12 @@
 // only reads a few rows, since the records at its start leave a wagon few states. And the step only
 // has to find the grades of the parts that the records at its end say nothing about.
 import parallel
-import ./census { Known, Trail, first_condition, last_day }
 import ./chances { Chances, are_chances }
 import ./condition { Part, Scale, State }
 import ./exponential { Exponential }
 import ./rates { Rates, days_per_year }
 import ./spread { Spread }
+import ./trails { Known, Trail, first_condition, grades_after, last_day }
 
 // There may be a matrix for each step, and for each leap of fewer than this many blocks. Longer
 // leaps are made up of powers of two.
@@ -136,7 +136,7 @@ fn Leaps.follow(self, trail: Trail) -> Spread {
     @leap(edit wagon, days)
 
     // Each state is the sum of one with just the known grades, and one with just the rest.
-    known = @scale.state(first_condition(facts))
+    known = @scale.state(grades_after(facts))
     var wagons = List.filled(@scale.state_count(), 0.0)
     for (rest, column) in @landings[step_to(facts, days)] {
       wagons[known + rest] = wagon.total(column)

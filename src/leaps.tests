@@ -8,13 +8,13 @@ fn any_trail(scale: Scale, edit rng: random.Rng) -> Trail {
     day -= any_days(edit rng)
     for _ in 0..1 + rng.below(4) {
       part = Part.all[rng.below(3)]
-      facts.push(Known { day, turn: 0, grade: 1 + rng.below(scale.worst), part })
+      facts.push(Known { day, turn: :inspection, grade: 1 + rng.below(scale.worst), part })
     }
   }
 
   day -= any_days(edit rng)
   for part in Part.all {
-    facts.push(Known { day, turn: 0, grade: 1 + rng.below(scale.worst), part })
+    facts.push(Known { day, turn: :inspection, grade: 1 + rng.below(scale.worst), part })
   }
 
   facts.reversed()

@@ -1,8 +1,8 @@
 // Decides which wagons are distant. A distant wagon's records go back so many ticks that it's worn
 // up to the start by whole matrices, and not by a series.
-import ./census { Trail }
 import ./drift { Drift }
 import ./ticks { most_mean_ticks }
+import ./trails { Trail, first_day }
 
 // Past this, whole matrices follow one wagon faster than a series does, once they've been made.
 const most_quick_ticks = 40.0
@@ -28,5 +28,5 @@ pub inline fn Reach.covers_sighting(self, days: Int) -> Bool {
 
 // Each trail needs a series of its own, so a fleet with many long ones has a shorter reach.
 pub fn Reach.covers_trail(self, trail: Trail) -> Bool {
-  @ticks_per_day * F64(@start_day - trail[0].day) <= @most_trail_ticks
+  @ticks_per_day * F64(@start_day - first_day(trail)) <= @most_trail_ticks
 }

@@ -1,4 +1,3 @@
-import ./census { Known }
 import ./condition { Scale }
 import ./rates { Rates, days_per_year }
 
@@ -9,7 +8,7 @@ fn reach_for(first_days: [Int]) -> Reach {
   Reach.new(Drift.new(rates), 0, first_days)
 }
 
-fn trail_from(day: Int) -> Trail { [Known { day, turn: 0, grade: 1, part: :wheels }] }
+fn trail_from(day: Int) -> Trail { trails.of_one_inspection(day, condition.widest.condition(0)) }
 
 test "a sighting is distant past 400 ticks, whatever the trails" {
   reach = reach_for(List.filled(each(0, 1000), -300))

@@ -1,6 +1,5 @@
 // Sample data that the tests of several modules share.
 import random
-import ./census { Trail }
 import ./condition { Condition, Part, Scale, WorstGrade }
 import ./evidence { Evidence }
 import ./exponential { Exponential }
@@ -9,6 +8,7 @@ import ./pairs { Rules, Tally }
 import ./rates { Rates }
 import ./records { History, Inspection }
 import ./spread { Spread }
+import ./trails { Trail }
 
 // The worst grade of a scale that's small enough for a test to make its whole matrices.
 pub type WorstUpToFour = Int where 2 <= it <= 4
