@@ -3,8 +3,9 @@ import time { Date, DayNumber, YearMonth }
 import ./batch { Fact }
 import ./condition { Scale }
 import ./facts { Lease, day_in }
+import ./gaps { Gaps }
 import ./ledger { Ledger, Shard, Wagon }
-import ./pairs { Days, Rules, SameDay }
+import ./pairs { Rules, SameDay }
 import ./trails { Trail, has_full_inspection }
 
 // `months` is how many months of the forecast a wagon is in, counting the one in which it leaves.
@@ -25,7 +26,7 @@ pub data Census {
   sightings: List<Sighting> = [],  // In order of their months.
   trailed: List<Trailed> = [],
   uninspected: List<Uninspected> = [],
-  gaps: Gaps = Gaps {},
+  gaps: Gaps,
   // The dates of the last rows before the start, whether their wagons are on lease or not.
   latest_inspection: DayNumber? = none,
   latest_repair: DayNumber? = none,
@@ -110,7 +111,12 @@ fn Census.of(shard: Shard, start: YearMonth, scale: Scale, rules: Rules) -> Cens
   claim result.accounts_for(shard.wagons(), start)
 
   start_day = start.first_day().day_number()
-  var census = Census { wagon_count: shard.wagon_count(), strays: shard.strays() }
+  var census = Census {
+    gaps: Gaps.new(rules.max_gap),
+    wagon_count: shard.wagon_count(),
+    strays: shard.strays(),
+  }
+
   census.sightings.reserve(shard.wagon_count())
   shard.each_wagon((wagon, inspections, repairs) => {
     invariant census.accounts_for(shard.wagons()[..wagon], start)
@@ -123,7 +129,8 @@ fn Census.of(shard: Shard, start: YearMonth, scale: Scale, rules: Rules) -> Cens
         inspections.any(seen => repairs.has_any(day_in(seen), day_in(seen)))
     }
 
-    last_seen = inspections.last_where(seen => day_in(seen) < start_day).map(seen => day_in(seen))
+    earlier = before(start_day, inspections)
+    last_seen = earlier.last().map(seen => day_in(seen))
     census.latest_inspection = later(census.latest_inspection, last_seen)
     last_repair = repairs.by_day.last_where(repair => repair.day < start_day)
     census.latest_repair = later(census.latest_repair, last_repair?.day)
@@ -135,8 +142,7 @@ fn Census.of(shard: Shard, start: YearMonth, scale: Scale, rules: Rules) -> Cens
     prove is_unknown(own, start)
       == (months > 0 and not has_full_inspection(own.inspections, start_day))
     if months == 0 { return }
-    census.gaps.add_ended(inspections, start_day, rules.max_gap)
-    if last_seen is some(day) { census.gaps.open_since.push(day) }
+    census.gaps.add_wagon(earlier)
     if trails.last_sighting(inspections, repairs, start_day, rules.same_day)
         is some((day, condition)) {
       state = u16(scale.state(condition))
@@ -152,6 +158,12 @@ fn Census.of(shard: Shard, start: YearMonth, scale: Scale, rules: Rules) -> Cens
   census
 }
 
+// The inspections are in order of date, and few are on this day or after it.
+inline fn before(day: Int, inspections: [Fact]) -> [Fact] {
+  last = inspections.find_last_where(seen => day_in(seen) < day) else return []
+  inspections[..last + 1]
+}
+
 inline fn later(one: DayNumber?, other: DayNumber?) -> DayNumber? {
   max(one else return other, other else return one)
 }
@@ -162,6 +174,12 @@ pub fn latest_inspection(shards: [Census]) -> DayNumber? {
 
 pub fn latest_repair(shards: [Census]) -> DayNumber? {
   shards.filter_map(shard => shard.latest_repair).max()
+}
+
+pub fn all_gaps(shards: [Census]) -> List<read Gaps> {
+  var all = List<read Gaps>()
+  for shard in shards { all.push(shard.gaps) }
+  all
 }
 
 inline fn months_left(lease: Lease, start: YearMonth) -> u32 {
@@ -218,39 +236,4 @@ fn named_in(shard: Shard, start: YearMonth, same_day: SameDay) -> List<Named> {
   })
 
   named
-}
-
-// The leased wagons' gaps between inspections. An open gap's length depends on the other shards.
-pub data Gaps { ended_count: Int = 0, ended_days: Int = 0, open_since: List<DayNumber> = [] }
-
-// The days of all gaps over the number that ended, or none if none did. Without the open gaps,
-// short records would only show the wagons that came home soon.
-pub fn mean_gap_days(shards: [Census], max_gap: Days) -> F64? {
-  ended_count = shards.sum(shard => shard.gaps.ended_count)
-  if ended_count == 0 { return none }
-
-  latest = latest_inspection(shards) else panic("a gap ends in an inspection")
-  var days = shards.sum(shard => shard.gaps.ended_days)
-  for shard in shards {
-    for since in shard.gaps.open_since {
-      if latest - since <= max_gap { days += latest - since }
-    }
-  }
-
-  F64(days) / F64(ended_count)
-}
-
-inline fn Gaps.add_ended(edit self, inspections: [Fact], start_day: Int, max_gap: Int) {
-  var count = 0, all_days = 0
-  for i in 1..inspections.size {
-    day = day_in(inspections[i])
-    days = day - day_in(inspections[i - 1])
-    if day < start_day and 1 <= days <= max_gap {
-      count += 1
-      all_days += days
-    }
-  }
-
-  @ended_count += count
-  @ended_days += all_days
 }

@@ -18,6 +18,7 @@ import ./facts { Kind }
 import ./fit { NoWear }
 import ./fleet { Leased }
 import ./forecast { Forecaster, Month, Policy, TooLarge, Workshop }
+import ./gaps
 import ./input { InputError }
 import ./ledger { Ledger }
 import ./pairs { Days, Rules, SameDay }
@@ -241,7 +242,7 @@ fn plan_for(take ledger: Ledger, rates: Rates, take prices: Prices, options: Pla
   }
 
   days_between_returns = options.return_days.map(days => F64(days))
-    else census.mean_gap_days(shards, options.max_gap)
+    else gaps.mean_days(census.all_gaps(shards), census.latest_inspection(shards))
     else fail refusal("the records don't show how often wagons come home, so give --return-days")
   workshop = Workshop {
     days_between_returns,

@@ -1,10 +1,11 @@
 // Sample data that the tests of several modules share.
 import random
-import ./condition { Condition, Part, Scale, WorstGrade }
+import ./condition { Condition, Part, Scale, WorstGrade, widest }
 import ./evidence { Evidence }
 import ./exponential { Exponential }
 import ./facts
-import ./pairs { Rules, Tally }
+import ./ledger { Ledger }
+import ./pairs { Rules, SameDay, Tally }
 import ./rates { Rates }
 import ./records { History, Inspection }
 import ./spread { Spread }
@@ -79,6 +80,20 @@ pub const prices_csv = """
   body,2,3000,30,0,500
   body,3,5000,55,90,4000
   """
+
+// Takes each file's rows, with no header.
+pub fn ledger_of(leases: Str, inspections: Str, repairs: Str, same_day: SameDay) -> Ledger {
+  Ledger {
+    inspections: records.pack(
+      "wagon,date,wheels,brakes,body\n" + inspections,
+      :inspections,
+      widest,
+    ),
+    repairs: records.pack("wagon,date,part\n" + repairs, :repairs, widest),
+    leases: records.pack("wagon,lease_end\n" + leases, :leases, widest),
+    same_day,
+  }
+}
 
 pub fn tally(histories: [History], rules: Rules) -> Tally {
   var counts = Tally.with_room(0)
