@@ -2,10 +2,11 @@
 import time { Date, DayNumber, YearMonth }
 import ./batch { Fact }
 import ./condition { Scale }
-import ./facts { Lease, day_in }
+import ./facts { day_in }
 import ./gaps { Gaps }
 import ./ledger { Ledger, Shard, Wagon }
 import ./pairs { Rules, SameDay }
+import ./records { Repairs }
 import ./trails { Trail, has_full_inspection }
 
 // `months` is how many months of the forecast a wagon is in, counting the one in which it leaves.
@@ -27,11 +28,16 @@ pub data Census {
   trailed: List<Trailed> = [],
   uninspected: List<Uninspected> = [],
   gaps: Gaps,
-  // The dates of the last rows before the start, whether their wagons are on lease or not.
-  latest_inspection: DayNumber? = none,
-  latest_repair: DayNumber? = none,
+  dates: Dates = Dates {},
   wagon_count: Int,  // Whether they're on lease or not.
   strays: List<Text>,
+}
+
+// What the dates show of all wagons, whether they're on lease or not.
+pub data Dates {
+  // Those of the last rows before the start.
+  latest_inspection: DayNumber? = none,
+  latest_repair: DayNumber? = none,
   // It has an inspection's date, and may be before or after it.
   has_unordered_repair: Bool = false,
 }
@@ -124,38 +130,43 @@ fn Census.of(shard: Shard, start: YearMonth, scale: Scale, rules: Rules) -> Cens
     spec own = shard.wagons()[wagon]
     prove shard.wagons()[..wagon + 1] == shard.wagons()[..wagon] + [own]
     prove own.inspections == facts.inspections_said(inspections)
-    if rules.same_day == :unknown and not census.has_unordered_repair {
-      census.has_unordered_repair =
-        inspections.any(seen => repairs.has_any(day_in(seen), day_in(seen)))
-    }
-
     earlier = before(start_day, inspections)
-    last_seen = earlier.last().map(seen => day_in(seen))
-    census.latest_inspection = later(census.latest_inspection, last_seen)
-    last_repair = repairs.by_day.last_where(repair => repair.day < start_day)
-    census.latest_repair = later(census.latest_repair, last_repair?.day)
+    census.dates.note_latest(earlier, repairs, start_day)
+    if rules.same_day == :unknown { census.dates.note_unordered(inspections, repairs) }
 
-    prove own.leases.size > 0 or (months_on_lease(own, start) == 0 and not is_unknown(own, start))
-    lease = shard.lease(wagon) else return
-    months = months_left(lease, start)
-    prove months == months_on_lease(own, start)
-    prove is_unknown(own, start)
-      == (months > 0 and not has_full_inspection(own.inspections, start_day))
-    if months == 0 { return }
+    lease = lease_at(start, shard, wagon) else return
+    prove is_unknown(own, start) == not has_full_inspection(own.inspections, start_day)
     census.gaps.add_wagon(earlier)
-    if trails.last_sighting(inspections, repairs, start_day, rules.same_day)
-        is some((day, condition)) {
-      state = u16(scale.state(condition))
-      census.sightings.push(Sighting { months, days: u32(start_day - day), state })
-    } else if trails.of_records(inspections, repairs, start_day, rules.same_day) is some(known) {
-      census.trailed.push(Trailed { months, trail: known })
-    } else {
-      census.uninspected.push(Uninspected { wagon: shard.id(wagon), lease_rank: lease.rank })
+    match trails.latest(inspections, repairs, start_day, rules.same_day) {
+      :sighting(day, condition) => {
+        state = u16(scale.state(condition))
+        census.sightings.push(Sighting { months: lease.months, days: u32(start_day - day), state })
+      }
+      :trail(trail) => census.trailed.push(Trailed { months: lease.months, trail })
+      :no_full_inspection => {
+        census.uninspected.push(Uninspected { wagon: shard.id(wagon), lease_rank: lease.rank })
+      }
     }
   })
 
   census.sightings.sort_by_int(sighting => sighting.months)
   census
+}
+
+// A lease that hasn't ended before the forecast starts.
+data Running { months: u32, rank: Size }
+
+inline fn lease_at(start: YearMonth, shard: Shard, wagon: Size) -> Running? {
+  proved require wagon < shard.wagons().size
+
+  claim match result {
+    some(lease) => 0 < lease.months == months_on_lease(shard.wagons()[wagon], start)
+    none => months_on_lease(shard.wagons()[wagon], start) == 0
+  }
+
+  lease = try shard.lease(wagon)
+  months = start.months_until(Date.from_day_number(lease.end).year_month()) + 1
+  if months > 0 { Running { months: u32(months), rank: lease.rank } } else { none }
 }
 
 // The inspections are in order of date, and few are on this day or after it.
@@ -164,26 +175,34 @@ inline fn before(day: Int, inspections: [Fact]) -> [Fact] {
   inspections[..last + 1]
 }
 
+// `earlier` has one wagon's inspections before the start.
+inline fn Dates.note_latest(edit self, earlier: [Fact], repairs: Repairs, start_day: Int) {
+  @latest_inspection = later(@latest_inspection, earlier.last().map(seen => day_in(seen)))
+  last_repair = repairs.by_day.last_where(repair => repair.day < start_day)
+  @latest_repair = later(@latest_repair, last_repair?.day)
+}
+
+inline fn Dates.note_unordered(edit self, inspections: [Fact], repairs: Repairs) {
+  if @has_unordered_repair { return }
+  @has_unordered_repair = inspections.any(seen => repairs.has_any(day_in(seen), day_in(seen)))
+}
+
 inline fn later(one: DayNumber?, other: DayNumber?) -> DayNumber? {
   max(one else return other, other else return one)
 }
 
 pub fn latest_inspection(shards: [Census]) -> DayNumber? {
-  shards.filter_map(shard => shard.latest_inspection).max()
+  shards.filter_map(shard => shard.dates.latest_inspection).max()
 }
 
 pub fn latest_repair(shards: [Census]) -> DayNumber? {
-  shards.filter_map(shard => shard.latest_repair).max()
+  shards.filter_map(shard => shard.dates.latest_repair).max()
 }
 
 pub fn all_gaps(shards: [Census]) -> List<read Gaps> {
   var all = List<read Gaps>()
   for shard in shards { all.push(shard.gaps) }
   all
-}
-
-inline fn months_left(lease: Lease, start: YearMonth) -> u32 {
-  u32(max(start.months_until(Date.from_day_number(lease.end).year_month()) + 1, 0))
 }
 
 // A wagon on lease, for the commands that have to tell one from another.
@@ -225,14 +244,10 @@ fn named_in(shard: Shard, start: YearMonth, same_day: SameDay) -> List<Named> {
 
     spec own = shard.wagons()[wagon]
     prove shard.wagons()[..wagon + 1] == shard.wagons()[..wagon] + [own]
-    prove own.leases.size > 0 or months_on_lease(own, start) == 0
-    lease = shard.lease(wagon) else return
-    months = months_left(lease, start)
-    prove months == months_on_lease(own, start)
-    if months == 0 { return }
+    lease = lease_at(start, shard, wagon) else return
     known = trails.of_records(inspections, repairs, start_day, same_day)
       else panic("a fleet is refused if a leased wagon has had no full inspection")
-    named.push(Named { id: shard.id(wagon), months, trail: known })
+    named.push(Named { id: shard.id(wagon), months: lease.months, trail: known })
   })
 
   named

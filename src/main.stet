@@ -186,7 +186,10 @@ fn take_census(take ledger: Ledger, options: PlanOptions, scale: Scale) -> List<
   rules = Rules { same_day: options.same_day, max_gap: options.max_gap }
   shards = census.of_fleet(ledger, options.from, scale, rules)
   note(report.stray_repairs_warning(shards.flat_map(shard => shard.strays)))
-  if shards.any(shard => shard.has_unordered_repair) { note(report.unordered_repairs_warning) }
+  if shards.any(shard => shard.dates.has_unordered_repair) {
+    note(report.unordered_repairs_warning)
+  }
+
   note(report.old_records_warning("inspections", census.latest_inspection(shards), options.from))
   note(report.old_records_warning("repairs", census.latest_repair(shards), options.from))
   shards

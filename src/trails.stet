@@ -18,6 +18,25 @@ pub spec fn has_full_inspection(inspections: [Inspection], start_day: Int) -> Bo
   any seen in inspections { seen.day < start_day and seen.condition() is not none }
 }
 
+// What a wagon starts from. Most trails would have just one day, and a sighting is far cheaper.
+pub type Latest = sighting(day: Int, Condition) | trail(Trail) | no_full_inspection
+
+pub inline fn latest(
+  inspections: [Fact],
+  repairs: Repairs,
+  start_day: Int,
+  same_day: SameDay,
+) -> Latest {
+  claim (result is not :no_full_inspection)
+    == has_full_inspection(facts.inspections_said(inspections), start_day)
+
+  if last_sighting(inspections, repairs, start_day, same_day) is some((day, condition)) {
+    return :sighting(day, condition)
+  }
+
+  :trail(of_records(inspections, repairs, start_day, same_day) else return :no_full_inspection)
+}
+
 // Where the records leave doubt, the worse grade comes last, so that demand isn't understated.
 // Returns none if no inspection graded all three parts.
 pub fn of_records(
@@ -49,8 +68,8 @@ pub fn of_records(
   known
 }
 
-// Most wagons' trails would have just one day. This returns that day and the condition at its end.
-pub inline fn last_sighting(
+// The day and the condition at its end, if the wagon's trail would have just that one day.
+inline fn last_sighting(
   inspections: [Fact],
   repairs: Repairs,
   start_day: Int,
