@@ -1,6 +1,5 @@
 import ./pairs { Wear }
-import ./records { History }
-import ./samples { evidence_of, random_evidence, seen }
+import ./samples { evidence_of, history_of, random_evidence, seen }
 
 fn expect_each_pair_once(scale: Scale, evidence: Evidence) {
   var counts = Map<Wear, Int>()
@@ -36,6 +35,6 @@ test "many pairs with few moves get bundles of their own" {
 
 test "more like pairs than one gap can count are split among several" {
   scale = Scale { worst: 2 }
-  wagon = History.new("A", [seen(0, scale.condition(0)), seen(9, scale.condition(3))], [])
+  wagon = history_of([seen(0, scale.condition(0)), seen(9, scale.condition(3))])
   expect_each_pair_once(scale, evidence_of(List.filled(each(512, 513, 1023, 1024, 2500), wagon)))
 }

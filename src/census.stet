@@ -5,7 +5,6 @@ import ./condition { Scale }
 import ./facts { day_in }
 import ./gaps { Gaps }
 import ./ledger { Ledger, Shard, Wagon }
-import ./pairs { Rules, SameDay }
 import ./records { Repairs }
 import ./trails { Trail, has_full_inspection }
 
@@ -77,7 +76,7 @@ spec fn Census.accounts_for(self, wagons: [Wagon], start: YearMonth) -> Bool {
 }
 
 // A census of each shard.
-pub fn of_fleet(ledger: Ledger, start: YearMonth, scale: Scale, rules: Rules) -> List<Census> {
+pub fn of_fleet(ledger: Ledger, start: YearMonth, scale: Scale) -> List<Census> {
   claim ledger.is_listed_by(ledger.wagons())
   claim result.sum(one => one.uninspected.size)
     == ledger.wagons().count(wagon => is_unknown(wagon, start))
@@ -87,7 +86,7 @@ pub fn of_fleet(ledger: Ledger, start: YearMonth, scale: Scale, rules: Rules) ->
     }
   }
 
-  all = ledger.map_shards(shard => Census.of(shard, start, scale, rules))
+  all = ledger.map_shards(shard => Census.of(shard, start, scale))
   proof censuses_add_up(all, ledger.shards(), start)
   all
 }
@@ -113,12 +112,12 @@ proof fn censuses_add_up(all: [Census], shards: [Shard], start: YearMonth) {
 }
 
 // Records that are dated in the month `start` or later only count toward the warnings.
-fn Census.of(shard: Shard, start: YearMonth, scale: Scale, rules: Rules) -> Census {
+fn Census.of(shard: Shard, start: YearMonth, scale: Scale) -> Census {
   claim result.accounts_for(shard.wagons(), start)
 
   start_day = start.first_day().day_number()
   var census = Census {
-    gaps: Gaps.new(rules.max_gap),
+    gaps: Gaps.new(shard.rules.max_gap),
     wagon_count: shard.wagon_count(),
     strays: shard.strays(),
   }
@@ -132,12 +131,12 @@ fn Census.of(shard: Shard, start: YearMonth, scale: Scale, rules: Rules) -> Cens
     prove own.inspections == facts.inspections_said(inspections)
     earlier = before(start_day, inspections)
     census.dates.note_latest(earlier, repairs, start_day)
-    if rules.same_day == :unknown { census.dates.note_unordered(inspections, repairs) }
+    if shard.rules.same_day == :unknown { census.dates.note_unordered(inspections, repairs) }
 
     lease = lease_at(start, shard, wagon) else return
     prove is_unknown(own, start) == not has_full_inspection(own.inspections, start_day)
     census.gaps.add_wagon(earlier)
-    match trails.latest(inspections, repairs, start_day, rules.same_day) {
+    match trails.latest(inspections, repairs, start_day, shard.rules.same_day) {
       :sighting(day, condition) => {
         state = u16(scale.state(condition))
         census.sightings.push(Sighting { months: lease.months, days: u32(start_day - day), state })
@@ -220,10 +219,10 @@ pub spec fn are_named(named: [Named], wagons: [Wagon], start: YearMonth) -> Bool
 }
 
 // The wagons on lease, in order of their ids. Each has to have had a full inspection.
-pub fn by_name(ledger: Ledger, start: YearMonth, same_day: SameDay) -> List<Named> {
+pub fn by_name(ledger: Ledger, start: YearMonth) -> List<Named> {
   claim ledger.is_listed_by(ledger.wagons()) and are_named(result, ledger.wagons(), start)
 
-  var shards = ledger.map_shards(shard => named_in(shard, start, same_day)), all = List<Named>()
+  var shards = ledger.map_shards(shard => named_in(shard, start)), all = List<Named>()
   for i, some_wagons in take shards {
     invariant are_named(all, ledger.shards()[..i].flat_map(shard => shard.wagons()), start)
 
@@ -234,7 +233,7 @@ pub fn by_name(ledger: Ledger, start: YearMonth, same_day: SameDay) -> List<Name
   all
 }
 
-fn named_in(shard: Shard, start: YearMonth, same_day: SameDay) -> List<Named> {
+fn named_in(shard: Shard, start: YearMonth) -> List<Named> {
   claim are_named(result, shard.wagons(), start)
 
   start_day = start.first_day().day_number()
@@ -245,7 +244,7 @@ fn named_in(shard: Shard, start: YearMonth, same_day: SameDay) -> List<Named> {
     spec own = shard.wagons()[wagon]
     prove shard.wagons()[..wagon + 1] == shard.wagons()[..wagon] + [own]
     lease = lease_at(start, shard, wagon) else return
-    known = trails.of_records(inspections, repairs, start_day, same_day)
+    known = trails.of_records(inspections, repairs, start_day, shard.rules.same_day)
       else panic("a fleet is refused if a leased wagon has had no full inspection")
     named.push(Named { id: shard.id(wagon), months: lease.months, trail: known })
   })

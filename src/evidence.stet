@@ -5,7 +5,8 @@ import ./condition { Condition, widest }
 import ./facts
 import ./groups { Groups }
 import ./ledger { Ledger, Shard, Wagon }
-import ./pairs { Course, Reason, Rules, Tally, Verdict, Wear }
+import ./pairs { Course, Reason, Tally, Verdict, Wear }
+import ./rules { Rules }
 import ./unseen { RepairCounts }
 
 // How many pairs of inspections showed the same wear.
@@ -88,8 +89,8 @@ spec fn shows_unrepaired(wagon: Wagon, wear: Wear) -> Bool {
 }
 
 // The whole fleet's evidence, and the wagons that have repairs but no inspections.
-pub fn of_fleet(ledger: Ledger, rules: Rules) -> (Evidence, List<Text>) {
-  proved require ledger.same_day == rules.same_day
+pub fn of_fleet(ledger: Ledger) -> (Evidence, List<Text>) {
+  spec rules = ledger.rules
 
   claim ledger.is_listed_by(ledger.wagons())
   claim result.0.accounts_for(ledger.wagons(), rules)
@@ -101,7 +102,7 @@ pub fn of_fleet(ledger: Ledger, rules: Rules) -> (Evidence, List<Text>) {
       or any wagon in ledger.wagons() { shows_unrepaired(wagon, wear) }
   }
 
-  sums = ledger.map_shards(shard => (Evidence.in_shard(shard, rules), shard.strays()))
+  sums = ledger.map_shards(shard => (Evidence.in_shard(shard), shard.strays()))
   spec shards = ledger.shards()
   prove every i, shard in shards { sums[i].0.accounts_for(shard.wagons(), rules) }
   prove every i, shard in shards { sums[i].0.repairs.are_of(shard.wagons(), rules.same_day) }
@@ -140,10 +141,11 @@ proof fn used_wear_was_seen(wagons: [Wagon], wear: Wear, rules: Rules) {
   }
 }
 
-fn Evidence.in_shard(shard: Shard, rules: Rules) -> Evidence {
-  claim result.accounts_for(shard.wagons(), rules)
-  claim result.repairs.are_of(shard.wagons(), rules.same_day)
+fn Evidence.in_shard(shard: Shard) -> Evidence {
+  claim result.accounts_for(shard.wagons(), shard.rules)
+  claim result.repairs.are_of(shard.wagons(), shard.rules.same_day)
 
+  rules = shard.rules
   var tally = Tally.with_room(shard.inspection_count()), counts = RepairCounts.empty()
   shard.each_wagon((wagon, inspections, repairs) => {
     invariant tally.total() == shard.wagons()[..wagon].sum(done => pair_count(done))

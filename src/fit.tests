@@ -1,13 +1,13 @@
 import random
 import ./condition { Condition }
 import ./records { History, Inspection, Repair }
-import ./samples { evidence_of, seen, wear_for }
+import ./samples { evidence_of, history_of, seen, wear_for }
 
 const new = Condition { wheels: 1, brakes: 1, body: 1 }
 
 // This many wagons start new, and are in this condition after these days.
 fn wagons(count: Size, end: Condition, days: Int) -> List<History> {
-  List.filled(count, History.new("A", [seen(0, new), seen(days, end)], []))
+  List.filled(count, history_of([seen(0, new), seen(days, end)]))
 }
 
 // Wagons come home at uneven times, and a part that's found at the worst grade is repaired.
@@ -29,7 +29,7 @@ fn simulated_fleet(truth: Rates, count: Size) -> List<History> {
       }
     }
 
-    History.new("A", inspections, repairs)
+    history_of(inspections, repairs)
   })
 }
 
@@ -93,7 +93,7 @@ fn expect_to_settle(sightings: [Sighting]) {
   for (from, to, days, count) in sightings {
     start = seen(0, conditions[Int(from) % 27])
     end = seen(1 + Int(days) % 400, conditions[Int(to) % 27])
-    histories.append(List.filled(1 + Int(count) % 100, History.new("A", [start, end], [])))
+    histories.append(List.filled(1 + Int(count) % 100, history_of([start, end])))
   }
 
   evidence = evidence_of(histories)

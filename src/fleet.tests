@@ -4,13 +4,15 @@ import ./condition { Condition, Part, Scale }
 import ./exponential { Exponential }
 import ./facts
 import ./input
-import ./pairs { Rules, SameDay }
 import ./rates { days_per_year }
 import ./records { read_leases }
+import ./rules { Rules, SameDay }
 import ./samples { follow_plainly, ledger_of, random_rates }
 
 const scale = Scale { worst: 3 }
 const january = YearMonth { year: 2027, month: 1 }
+
+fn rules_for(same_day: SameDay) -> Rules { Rules { same_day, max_gap: 1000 } }
 
 fn fleet(
   leases: Str,
@@ -19,8 +21,8 @@ fn fleet(
   rates: Rates,
   same_day: SameDay = :unknown,
 ) -> List<Cohort> {
-  rules = Rules { same_day, max_gap: 1000 }
-  shards = census.of_fleet(ledger_of(leases, inspections, repairs, same_day), january, scale, rules)
+  shards =
+    census.of_fleet(ledger_of(leases, inspections, repairs, rules_for(same_day)), january, scale)
   at_start(january.first_day().day_number(), shards, rates)
 }
 
@@ -151,9 +153,9 @@ fn expect_plain_chances(wagon_count: Size, rates: Rates, same_day: SameDay, edit
   histories = records.histories(
     records.read_inspections("wagon,date,wheels,brakes,body\n" + inspections, scale),
     records.read_repairs("wagon,date,part\n" + repairs),
-    same_day,
+    rules_for(same_day),
   )
-  named = census.by_name(ledger_of(leases, inspections, repairs, same_day), january, same_day)
+  named = census.by_name(ledger_of(leases, inspections, repairs, rules_for(same_day)), january)
   leased = one_by_one(start_day, named, rates)
   expect leased.size == wagon_count
   for wagon, history in histories {
@@ -177,6 +179,6 @@ fn expect_plain_chances(wagon_count: Size, rates: Rates, same_day: SameDay, edit
 test "the wagons on lease are named in the order that pairs lists them" {
   leases = "W9,2027-01-01\ngone,2026-12-31\né,2028-01-31\nW10,2027-02-28\na,2027-03-01"
   inspections = ["a", "W9", "unleased", "é", "W10"].map(id => "{id},2026-01-01,1,1,1").join("\n")
-  named = census.by_name(ledger_of(leases, inspections, "", :unknown), january, :unknown)
+  named = census.by_name(ledger_of(leases, inspections, "", rules_for(:unknown)), january)
   expect named.map(wagon => "{wagon.id} {wagon.months}") == ["W10 2", "W9 1", "a 3", "é 13"]
 }

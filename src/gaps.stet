@@ -2,7 +2,7 @@
 import time { DayNumber }
 import ./batch { Fact }
 import ./facts { day_in }
-import ./pairs { Days }
+import ./rules { Days }
 
 // One shard's gaps. An open gap runs to the latest inspection of any wagon, in any shard, so only
 // its first day is known here.

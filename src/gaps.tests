@@ -2,14 +2,14 @@ import random
 import time { Date, YearMonth }
 import ./census
 import ./condition { widest }
-import ./pairs { Rules }
+import ./rules { Rules }
 import ./samples { ledger_of }
 
 const january = YearMonth { year: 2027, month: 1 }
 
 fn mean_gap_days(leases: Str, inspections: Str, max_gap: Days) -> F64? {
   rules = Rules { same_day: :unknown, max_gap }
-  shards = census.of_fleet(ledger_of(leases, inspections, "", :unknown), january, widest, rules)
+  shards = census.of_fleet(ledger_of(leases, inspections, "", rules), january, widest)
   mean_days(census.all_gaps(shards), census.latest_inspection(shards))
 }
 

@@ -4,15 +4,15 @@ part proofs/sharding
 import parallel
 import ./batch { Batch, Entry, Fact, ShardId, entries_in, shard_count, shard_of }
 import ./facts { Lease, day_said, inspection_said, inspections_said, repairs_said }
-import ./pairs { SameDay }
 import ./records { Inspection, Repair, Repairs }
 import ./roster { Gathered, Roster, are_distinct, facts_of }
+import ./rules { Rules, SameDay }
 
 pub data Ledger {
   inspections: List<Batch>,
   repairs: List<Batch>,
   leases: List<Batch> = [],
-  same_day: SameDay,  // It decides which inspections are leaving rows.
+  rules: Rules,
 }
 
 // One wagon's records, as claims see them.
@@ -36,7 +36,7 @@ spec fn Ledger.has_rows_of(self, wagon: Wagon) -> Bool {
       wagon.inspections,
       facts_of(wagon.id, entries_in(@inspections)),
       wagon.repairs,
-      @same_day,
+      @rules.same_day,
     )
     and wagon.repairs == repairs_said(facts_of(wagon.id, entries_in(@repairs)))
     and wagon.leases == facts_of(wagon.id, entries_in(@leases))
@@ -69,10 +69,10 @@ pub type Shard {
   inspections: Gathered,
   repairs: Gathered,
   leases: Gathered,
-  same_day: SameDay,
+  pub readonly rules: Rules,
 }
   claim every wagon in @wagons() {
-    records.are_in_order(wagon.inspections, wagon.repairs, @same_day)
+    records.are_in_order(wagon.inspections, wagon.repairs, @rules.same_day)
   }
 
 pub spec fn Shard.wagons(self) -> [Wagon] {
@@ -93,6 +93,7 @@ pub spec fn Ledger.wagons(self) -> [Wagon] { @shards().flat_map(shard => shard.w
 // Returns none if the shard has no wagons.
 fn Ledger.shard(self, id: ShardId) -> Shard? {
   claim @is_partly_listed_by(wagons_if_any(result), id, id + 1)
+  claim if result is some(shard) { shard.rules == @rules }
 
   var roster = Roster.new()
   var inspections = roster.gather(@inspections, id)
@@ -100,7 +101,7 @@ fn Ledger.shard(self, id: ShardId) -> Shard? {
   repairs = roster.gather(@repairs, id)
   spec repaired = roster.names
   leases = roster.gather(@leases, id)
-  put_each_in_order(edit inspections, repairs, @same_day)
+  put_each_in_order(edit inspections, repairs, @rules.same_day)
 
   // A wagon that's first seen in a later file has no rows in an earlier one.
   prove every wagon, name in roster.names {
@@ -108,7 +109,7 @@ fn Ledger.shard(self, id: ShardId) -> Shard? {
       inspections_said(inspections.members(wagon)),
       facts_of(name, entries_in(@inspections)),
       repairs_said(repairs.members(wagon)),
-      @same_day,
+      @rules.same_day,
     )
   } by {
     if wagon >= inspected.size { has_no_rows(name, inspected, entries_in(@inspections)) }
@@ -125,7 +126,7 @@ fn Ledger.shard(self, id: ShardId) -> Shard? {
   }
 
   prove every entry in @entries() { shard_of(entry.id) != id or roster.names.has(entry.id) }
-  shard = Shard { roster, inspections, repairs, leases, same_day: @same_day }
+  shard = Shard { roster, inspections, repairs, leases, rules: @rules }
   prove shard.wagons().map(wagon => wagon.id) == shard.roster.names
   prove every wagon in shard.wagons() { @has_rows_of(wagon) }
   if shard.wagon_count() > 0 { shard } else { none }

@@ -14,7 +14,7 @@ fn date(day: DayNumber) -> Date {
 test "the ledger has the histories that the plain reader finds" (
   seen: List<(u8, DayNumber, [Grade?; 3])>,
   mended: List<(u8, DayNumber, Part)>,
-  same_day: SameDay,
+  rules: Rules,
 ) {
   var inspections = "wagon,date,wheels,brakes,body\n", repairs = "wagon,date,part\n"
   for (wagon, day, grades) in seen {
@@ -26,12 +26,12 @@ test "the ledger has the histories that the plain reader finds" (
   plain = records.histories(
     records.read_inspections(inspections, widest),
     records.read_repairs(repairs),
-    same_day,
+    rules,
   )
   ledger = Ledger {
     inspections: records.pack(inspections, :inspections, widest),
     repairs: records.pack(repairs, :repairs, widest),
-    same_day,
+    rules,
   }
 
   found = ledger

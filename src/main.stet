@@ -21,12 +21,12 @@ import ./forecast { Forecaster, Month, Policy, TooLarge, Workshop }
 import ./gaps
 import ./input { InputError }
 import ./ledger { Ledger }
-import ./pairs { Days, Rules, SameDay }
 import ./pieces
 import ./prices { Amount, Prices }
 import ./rates { Rates, days_per_year }
 import ./records
 import ./report
+import ./rules { Days, Rules, SameDay }
 
 // Learns how freight wagons wear, and forecasts their repairs.
 type Command =
@@ -129,10 +129,10 @@ fn load_evidence(options: FitOptions, scale: Scale) -> Evidence {
   ledger = Ledger {
     inspections: load_rows(options.inspections, :inspections, scale),
     repairs: load_rows(options.repairs, :repairs, scale),
-    same_day: options.same_day,
+    rules: options.rules(),
   }
 
-  (all, strays) = evidence.of_fleet(ledger, options.rules())
+  (all, strays) = evidence.of_fleet(ledger)
   note(report.stray_repairs_warning(strays))
   all
 }
@@ -160,10 +160,10 @@ fn run_pairs(options: FitOptions) {
   histories = records.histories(
     load(options.inspections, text => records.read_inspections(text, scale)),
     load(options.repairs, text => records.read_repairs(text)),
-    options.same_day,
+    options.rules(),
   )
   note(report.stray_repairs_warning(records.strays(histories)))
-  print(report.pairs_csv(histories, options.rules()))
+  print(report.pairs_csv(histories))
 }
 
 fn check_grades(condition: Condition, scale: Scale) {
@@ -182,16 +182,15 @@ type Plan { forecaster: Forecaster, capacity: Capacity, premises: Text }
   claim @capacity.start == @forecaster.start
     and @capacity.by_month.size == @forecaster.month_count()
 
-fn take_census(take ledger: Ledger, options: PlanOptions, scale: Scale) -> List<Census> {
-  rules = Rules { same_day: options.same_day, max_gap: options.max_gap }
-  shards = census.of_fleet(ledger, options.from, scale, rules)
+fn take_census(take ledger: Ledger, start: YearMonth, scale: Scale) -> List<Census> {
+  shards = census.of_fleet(ledger, start, scale)
   note(report.stray_repairs_warning(shards.flat_map(shard => shard.strays)))
   if shards.any(shard => shard.dates.has_unordered_repair) {
     note(report.unordered_repairs_warning)
   }
 
-  note(report.old_records_warning("inspections", census.latest_inspection(shards), options.from))
-  note(report.old_records_warning("repairs", census.latest_repair(shards), options.from))
+  note(report.old_records_warning("inspections", census.latest_inspection(shards), start))
+  note(report.old_records_warning("repairs", census.latest_repair(shards), start))
   shards
 }
 
@@ -203,11 +202,8 @@ fn load_inputs(options: PlanOptions) -> Inputs {
   leases = load_rows(options.leases, :leases, rates.scale)
   inspections = load_rows(options.inspections, :inspections, rates.scale)
   repairs = load_rows(options.repairs, :repairs, rates.scale)
-  Inputs {
-    rates,
-    prices,
-    ledger: Ledger { inspections, repairs, leases, same_day: options.same_day },
-  }
+  rules = Rules { same_day: options.same_day, max_gap: options.max_gap }
+  Inputs { rates, prices, ledger: Ledger { inspections, repairs, leases, rules } }
 }
 
 fn load_plan(options: PlanOptions) -> Plan {
@@ -219,7 +215,7 @@ fn load_plan(options: PlanOptions) -> Plan {
 fn load_plan_and_wagons(options: PlanOptions) -> (Plan, List<Leased>) {
   Inputs { rates, prices, ledger } = load_inputs(options)
   plan = plan_for(ledger, rates, prices, options)
-  named = census.by_name(ledger, options.from, options.same_day)
+  named = census.by_name(ledger, options.from)
   (plan, fleet.one_by_one(options.from.first_day().day_number(), named, rates))
 }
 
@@ -232,7 +228,7 @@ fn plan_for(take ledger: Ledger, rates: Rates, take prices: Prices, options: Pla
   }
 
   start = options.from
-  shards = take_census(ledger, options, rates.scale)
+  shards = take_census(ledger, start, rates.scale)
   cohorts = fleet.at_start(start.first_day().day_number(), shards, rates) catch e {
     fail refusal("{e.wagon} is on lease, but has no inspection of all three parts before {start}")
   }

@@ -5,13 +5,7 @@ import ./condition { Advance, Condition, widest }
 import ./facts
 import ./groups { Keyed }
 import ./records { History, Inspection, Lull, Repair, Repairs }
-
-// Which came first, when a repair and an inspection have the same date.
-pub type SameDay = unknown | inspection_first | repair_first
-
-pub type Days = Int where it >= 1, "must be at least 1"
-
-pub data Rules { same_day: SameDay, max_gap: Days }
+import ./rules { Days, Rules, SameDay }
 
 // Why a pair is excluded. If several reasons apply, the first of them is given.
 pub type Reason =
@@ -183,8 +177,8 @@ inline fn judge_next(
 }
 
 // One verdict for each pair of consecutive inspections, in order.
-pub fn verdicts(history: History, rules: Rules) -> List<Verdict> {
-  claim result == verdicts_on(history.inspections, history.repairs.by_day, rules)
+pub fn verdicts(history: History) -> List<Verdict> {
+  claim result == verdicts_on(history.inspections, history.repairs.by_day, history.rules)
   claim result.size == max(history.inspections.size - 1, 0)
   claim every i, verdict in result {
     is_fair(
@@ -192,7 +186,7 @@ pub fn verdicts(history: History, rules: Rules) -> List<Verdict> {
       history.inspections[i],
       history.inspections[i + 1],
       history.repairs.by_day,
-      rules,
+      history.rules,
     )
   }
 
@@ -204,7 +198,12 @@ pub fn verdicts(history: History, rules: Rules) -> List<Verdict> {
   }
 
   List.filled_by(max(history.inspections.size - 1, 0), first => {
-    judge(history.inspections[first], history.inspections[first + 1], history.repairs, rules)
+    judge(
+      history.inspections[first],
+      history.inspections[first + 1],
+      history.repairs,
+      history.rules,
+    )
   })
 }
 

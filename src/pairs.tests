@@ -8,12 +8,16 @@ fn seen(day: DayNumber, wheels: Grade?) -> Inspection {
   Inspection { day, line: 0, wheels, brakes: 1, body: 1 }
 }
 
-fn wagon(inspections: [Inspection], repair_days: [DayNumber] = []) -> History {
-  History.new("A", copy inspections, repair_days.map(day => Repair { day, part: :wheels }))
+fn wagon(
+  inspections: [Inspection],
+  repair_days: [DayNumber] = [],
+  rules: Rules = usual,
+) -> History {
+  History.new("A", copy inspections, repair_days.map(day => Repair { day, part: :wheels }), rules)
 }
 
-fn outcomes(history: History, rules: Rules = usual) -> Text {
-  verdicts(history, rules)
+fn outcomes(history: History) -> Text {
+  verdicts(history)
     .map(verdict => match verdict {
       :used(wear) => "{wear.from.wheels}>{wear.to.wheels}:{wear.days}"
       :excluded(reason) => "{reason.name}"
@@ -38,11 +42,13 @@ test "a repair excludes its pair, even if the grades look like wear" {
 }
 
 test "a repair on the day of an inspection excludes each pair that it may be in" {
-  history = wagon([seen(0, 1), seen(10, 2), seen(20, 2)], [10])
-  expect outcomes(history) == "repair_order_unknown repair_order_unknown"
-  expect outcomes(history, Rules { ..usual, same_day: :inspection_first })
-    == "1>2:10 repair_between"
-  expect outcomes(history, Rules { ..usual, same_day: :repair_first }) == "repair_between 2>2:10"
+  (same_day, expected) = each(
+    (SameDay.unknown, "repair_order_unknown repair_order_unknown"),
+    (SameDay.inspection_first, "1>2:10 repair_between"),
+    (SameDay.repair_first, "repair_between 2>2:10"),
+  )
+  inspections = [seen(0, 1), seen(10, 2), seen(20, 2)]
+  expect outcomes(wagon(inspections, [10], Rules { ..usual, same_day })) == expected
 }
 
 // With so few days and grades, dates often collide.
@@ -57,13 +63,13 @@ test "the tally doesn't depend on the order of the rows" (
   rules = Rules { ..usual, same_day }
   inspections = rows.map(((day, grade)) => seen(day, grade.map(it => Grade(it))))
   repairs = repair_days.first_items(2).map(day => DayNumber(day))
-  forward = tally([wagon(inspections, repairs)], rules)
-  expect forward == tally([wagon(inspections.reversed(), repairs.reversed())], rules)
+  forward = tally([wagon(inspections, repairs, rules)])
+  expect forward == tally([wagon(inspections.reversed(), repairs.reversed(), rules)])
 }
 
 test "like pairs are counted together, across wagons" {
   history = wagon([seen(0, 1), seen(10, 1), seen(20, 1), seen(20, 1)])
-  counts = Evidence.of(tally([history, history], usual))
+  counts = Evidence.of(tally([history, history]))
   expect counts.observations().map(alike => alike.count) == [4]
   expect counts.excluded_count(:same_day) == 2
 }

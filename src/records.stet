@@ -7,7 +7,7 @@ import ./batch { Batch, Fact, Packer }
 import ./condition { Condition, Grade, Part, Scale }
 import ./facts { Kind, Lease }
 import ./input
-import ./pairs { SameDay }
+import ./rules { Rules, SameDay }
 
 pub type WagonId = Text where not it.is_empty(), "can't be blank"
 
@@ -150,23 +150,23 @@ pub type History {
   pub readonly wagon: Text,
   pub readonly inspections: List<Inspection>,
   pub readonly repairs: Repairs,
-  pub readonly same_day: SameDay,
+  pub readonly rules: Rules,
 }
-  claim are_in_order(@inspections, @repairs.by_day, @same_day)
+  claim are_in_order(@inspections, @repairs.by_day, @rules.same_day)
 
 pub fn History.new(
   take wagon: Text,
   take inspections: List<Inspection>,
   take repairs: List<Repair>,
-  same_day: SameDay = :unknown,
+  rules: Rules,
 ) -> History {
-  claim result.wagon == old wagon and result.same_day == same_day
+  claim result.wagon == old wagon and result.rules == rules
   claim are_the_same(result.inspections, old inspections)
   claim is_permutation(result.repairs.by_day, old repairs)
 
   by_day = Repairs.new(repairs)
-  put_in_order(edit inspections, by_day, same_day)
-  History { wagon, inspections, repairs: by_day, same_day }
+  put_in_order(edit inspections, by_day, rules.same_day)
+  History { wagon, inspections, repairs: by_day, rules }
 }
 
 pub fn put_in_order(edit inspections: [Inspection], repairs: Repairs, same_day: SameDay) {
@@ -352,15 +352,15 @@ pub fn pack(text: Str, kind: Kind, scale: Scale, first_rank: Size = 0) -> List<B
 pub fn histories(
   take inspections: Map<Text, List<Inspection>>,
   take repairs: Map<Text, List<Repair>>,
-  same_day: SameDay,
+  rules: Rules,
 ) -> List<History> {
   var all = List<History>()
   for wagon, inspected in take inspections {
     repaired = repairs.swap_remove(wagon) else []
-    all.push(History.new(wagon, inspected, repaired, same_day))
+    all.push(History.new(wagon, inspected, repaired, rules))
   }
 
-  for wagon, repaired in take repairs { all.push(History.new(wagon, [], repaired, same_day)) }
+  for wagon, repaired in take repairs { all.push(History.new(wagon, [], repaired, rules)) }
   all.sort_by(history => history.wagon[..])
   all
 }

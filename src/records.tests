@@ -4,7 +4,7 @@ fn read(inspections: Str, repairs: Str) -> List<History> {
   histories(
     read_inspections(inspection_header + inspections, Scale { worst: 4 }),
     read_repairs("wagon,date,part\n" + repairs),
-    :unknown,
+    Rules { same_day: :unknown, max_gap: 3650 },
   )
 }
 

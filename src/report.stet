@@ -12,7 +12,7 @@ import ./evidence { Evidence }
 import ./fit { Fit }
 import ./fleet { Leased }
 import ./forecast { CallEffect, Hours, Money, Month, Policy }
-import ./pairs { Reason, Rules, Wear }
+import ./pairs { Reason, Wear }
 import ./records { History }
 import ./unseen { RepairCounts }
 
@@ -29,11 +29,11 @@ pub fn chances_csv(scale: Scale, chances: Chances, start: Condition) -> Text {
 }
 
 // A CSV row for each pair of consecutive inspections, which says what becomes of it.
-pub fn pairs_csv(histories: [History], rules: Rules) -> Text {
+pub fn pairs_csv(histories: [History]) -> Text {
   var out = csv.Writer.for_people(',', line_ending: :lf)
   out.write_row(["wagon", "from", "to", "from_line", "to_line", "verdict"])
   for history in histories {
-    for i, verdict in pairs.verdicts(history, rules) {
+    for i, verdict in pairs.verdicts(history) {
       earlier = history.inspections[i]
       later = history.inspections[i + 1]
       out.write_row([

@@ -5,9 +5,10 @@ import ./evidence { Evidence }
 import ./exponential { Exponential }
 import ./facts
 import ./ledger { Ledger }
-import ./pairs { Rules, SameDay, Tally }
+import ./pairs { Tally }
 import ./rates { Rates }
-import ./records { History, Inspection }
+import ./records { History, Inspection, Repair }
+import ./rules { Rules }
 import ./spread { Spread }
 import ./trails { Trail }
 
@@ -82,7 +83,7 @@ pub const prices_csv = """
   """
 
 // Takes each file's rows, with no header.
-pub fn ledger_of(leases: Str, inspections: Str, repairs: Str, same_day: SameDay) -> Ledger {
+pub fn ledger_of(leases: Str, inspections: Str, repairs: Str, rules: Rules) -> Ledger {
   Ledger {
     inspections: records.pack(
       "wagon,date,wheels,brakes,body\n" + inspections,
@@ -91,26 +92,29 @@ pub fn ledger_of(leases: Str, inspections: Str, repairs: Str, same_day: SameDay)
     ),
     repairs: records.pack("wagon,date,part\n" + repairs, :repairs, widest),
     leases: records.pack("wagon,lease_end\n" + leases, :leases, widest),
-    same_day,
+    rules,
   }
 }
 
-pub fn tally(histories: [History], rules: Rules) -> Tally {
+// A wagon that's repaired after any inspection of the same date.
+pub fn history_of(take inspections: List<Inspection>, take repairs: List<Repair> = []) -> History {
+  History.new("A", inspections, repairs, Rules { same_day: :inspection_first, max_gap: 3650 })
+}
+
+pub fn tally(histories: [History]) -> Tally {
   var counts = Tally.with_room(0)
   for history in histories {
     counts.add_pairs(
       history.inspections.map(one => facts.of_inspection(one)),
       history.repairs,
-      rules,
+      history.rules,
     )
   }
 
   counts
 }
 
-pub fn evidence_of(histories: [History]) -> Evidence {
-  Evidence.of(tally(histories, Rules { same_day: :inspection_first, max_gap: 3650 }))
-}
+pub fn evidence_of(histories: [History]) -> Evidence { Evidence.of(tally(histories)) }
 
 // Pairs between any two conditions, over gaps of a few days, weeks or years. Some repeat.
 pub fn random_evidence(scale: Scale, kinds: Int, seed: Int, longest_days: Int = 3650) -> Evidence {
@@ -124,7 +128,7 @@ pub fn random_evidence(scale: Scale, kinds: Int, seed: Int, longest_days: Int = 
     }
 
     days = 1 + rng.below(min([3, 64, 900, 3650][rng.below(4)], longest_days))
-    histories.grow_by(1 + rng.below(3), History.new("A", [seen(0, from), seen(days, to)], []))
+    histories.grow_by(1 + rng.below(3), history_of([seen(0, from), seen(days, to)]))
   }
 
   evidence_of(histories)

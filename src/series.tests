@@ -1,5 +1,4 @@
-import ./records { History }
-import ./samples { evidence_of, random_evidence, random_rates, seen, uneven_rates }
+import ./samples { evidence_of, history_of, random_evidence, random_rates, seen, uneven_rates }
 
 fn expect_to_agree(rates: Rates, evidence: Evidence) {
   whole = exposure.expected(rates, evidence.observations())
@@ -32,7 +31,7 @@ test "they agree when stages have several blocks, and a job has several bundles"
 test "too many ticks, or a chance that's too small, are left to whole matrices" {
   scale = Scale { worst: 2 }
   rate = each(14.0, 1e-85, 1e-200)
-  wagon = History.new("A", [seen(0, scale.condition(0)), seen(3650, scale.condition(7))], [])
+  wagon = history_of([seen(0, scale.condition(0)), seen(3650, scale.condition(7))])
   var series = Series.new(scale, evidence_of([wagon]), 2)
   expect series.exposure(Rates.new(scale, (_, _) => rate)) is none
 }
@@ -60,8 +59,8 @@ test "the check notices a pair that's lost" {
   scale = Scale { worst: 2 }
   new = scale.condition(0)
   rates = random_rates(2, 1.5, 1)
-  worn = History.new("A", [seen(0, new), seen(900, scale.condition(7))], [])
-  lost = History.new("B", [seen(0, new), seen(1, new)], [])
+  worn = history_of([seen(0, new), seen(900, scale.condition(7))])
+  lost = history_of([seen(0, new), seen(1, new)])
   whole = Series.new(scale, evidence_of(List.filled(1000, worn) + [lost]), 2)
   var partial = Series.new(scale, evidence_of(List.filled(1000, worn)), 2)
   expect not whole.is_explained_by(partial.exposure(rates) else panic("these suit a series"))

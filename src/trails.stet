@@ -2,8 +2,8 @@
 import ./batch { Fact }
 import ./condition { Condition, Grade, Part }
 import ./facts { day_in }
-import ./pairs { SameDay }
 import ./records { Inspection, Repairs }
+import ./rules { SameDay }
 
 // The order of one day's facts.
 pub type Turn = repair_before | inspection | repair_after

@@ -3,8 +3,8 @@ import ./batch { Fact }
 import ./condition { Part }
 import ./facts { day_in }
 import ./ledger { Wagon }
-import ./pairs { SameDay }
 import ./records { Inspection, Repair, Repairs }
+import ./rules { SameDay }
 
 // An inspection sees a repair coming if it graded the part at most this many days before.
 const most_days_before = 14

@@ -1,6 +1,7 @@
 import time { DayNumber }
 import ./condition { Grade }
 import ./records { History, Inspection, Repair }
+import ./rules { Rules }
 
 fn graded(day: DayNumber, wheels: Grade? = 1) -> Inspection {
   Inspection { day, line: 0, wheels, brakes: 1, body: 1 }
@@ -8,7 +9,7 @@ fn graded(day: DayNumber, wheels: Grade? = 1) -> Inspection {
 
 fn counts(inspections: [Inspection], repair_days: [DayNumber], same_day: SameDay) -> RepairCounts {
   repairs = repair_days.map(day => Repair { day, part: :wheels })
-  history = History.new("A", copy inspections, repairs)
+  history = History.new("A", copy inspections, repairs, Rules { same_day, max_gap: 3650 })
   packed = history.inspections.map(one => facts.of_inspection(one))
   var found = RepairCounts.empty()
   found.add_wagon(packed, history.repairs, same_day)
