@@ -5,7 +5,7 @@ import ./condition { Scale }
 import ./facts { day_in }
 import ./gaps { Gaps }
 import ./ledger { Ledger, Shard, Wagon }
-import ./records { Repairs }
+import ./repairs { Repairs }
 import ./trails { Trail, has_full_inspection }
 
 // `months` is how many months of the forecast a wagon is in, counting the one in which it leaves.

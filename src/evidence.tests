@@ -1,6 +1,6 @@
 import time { DayNumber }
 import ./condition { Part }
-import ./records { History }
+import ./history { History }
 import ./samples { seen, tally }
 
 test "each used pair comes back as it went in" (sightings: List<(DayNumber, Condition)>) {

@@ -3,7 +3,8 @@
 import time { DayNumber }
 import ./batch { Fact }
 import ./condition { Grade, Part }
-import ./records { Inspection, Repair }
+import ./records { Inspection }
+import ./repairs { Repair }
 
 const day_bits = 22
 const first_day = -719_528

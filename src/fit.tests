@@ -1,6 +1,8 @@
 import random
 import ./condition { Condition }
-import ./records { History, Inspection, Repair }
+import ./history { History }
+import ./records { Inspection }
+import ./repairs { Repair }
 import ./samples { evidence_of, history_of, seen, wear_for }
 
 const new = Condition { wheels: 1, brakes: 1, body: 1 }

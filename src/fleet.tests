@@ -3,6 +3,7 @@ import time { YearMonth }
 import ./condition { Condition, Part, Scale }
 import ./exponential { Exponential }
 import ./facts
+import ./history
 import ./input
 import ./rates { days_per_year }
 import ./records { read_leases }
@@ -150,7 +151,7 @@ fn expect_plain_chances(wagon_count: Size, rates: Rates, same_day: SameDay, edit
   start_day = january.first_day().day_number()
   var daily = Exponential.new(rates, 1.0 / days_per_year)
   var plain = List.filled(2, Spread.empty(scale))
-  histories = records.histories(
+  histories = history.by_wagon(
     records.read_inspections("wagon,date,wheels,brakes,body\n" + inspections, scale),
     records.read_repairs("wagon,date,part\n" + repairs),
     rules_for(same_day),

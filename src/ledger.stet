@@ -4,7 +4,8 @@ part proofs/sharding
 import parallel
 import ./batch { Batch, Entry, Fact, ShardId, entries_in, shard_count, shard_of }
 import ./facts { Lease, day_said, inspection_said, inspections_said, repairs_said }
-import ./records { Inspection, Repair, Repairs }
+import ./records { Inspection }
+import ./repairs { Repair, Repairs }
 import ./roster { Gathered, Roster, are_distinct, facts_of }
 import ./rules { Rules, SameDay }
 

@@ -1,5 +1,6 @@
 import time { Date, DayNumber }
 import ./condition { Grade, Part, widest }
+import ./history
 import ./records { Inspection }
 
 fn cell(grade: Grade?) -> Text {
@@ -23,7 +24,7 @@ test "the ledger has the histories that the plain reader finds" (
 
   for (wagon, day, part) in mended { repairs.add("W{wagon % 5},{date(day)},{part.name}\n") }
 
-  plain = records.histories(
+  plain = history.by_wagon(
     records.read_inspections(inspections, widest),
     records.read_repairs(repairs),
     rules,
@@ -52,5 +53,5 @@ test "the ledger has the histories that the plain reader finds" (
     expect inspected == plain[i].inspections.map(one => Inspection { ..one, line: 0 })
   }
 
-  expect ledger.map_shards(shard => shard.strays()).flatten().sorted() == records.strays(plain)
+  expect ledger.map_shards(shard => shard.strays()).flatten().sorted() == history.strays(plain)
 }

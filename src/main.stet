@@ -19,6 +19,7 @@ import ./fit { NoWear }
 import ./fleet { Leased }
 import ./forecast { Forecaster, Month, Policy, TooLarge, Workshop }
 import ./gaps
+import ./history
 import ./input { InputError }
 import ./ledger { Ledger }
 import ./pieces
@@ -157,12 +158,12 @@ fn run_fit(options: FitOptions) {
 
 fn run_pairs(options: FitOptions) {
   scale = Scale { worst: options.grades }
-  histories = records.histories(
+  histories = history.by_wagon(
     load(options.inspections, text => records.read_inspections(text, scale)),
     load(options.repairs, text => records.read_repairs(text)),
     options.rules(),
   )
-  note(report.stray_repairs_warning(records.strays(histories)))
+  note(report.stray_repairs_warning(history.strays(histories)))
   print(report.pairs_csv(histories))
 }
 

@@ -4,7 +4,9 @@ import ./batch { Fact }
 import ./condition { Advance, Condition, widest }
 import ./facts
 import ./groups { Keyed }
-import ./records { History, Inspection, Lull, Repair, Repairs }
+import ./history { History }
+import ./records { Inspection }
+import ./repairs { Lull, Repair, Repairs }
 import ./rules { Days, Rules, SameDay }
 
 // Why a pair is excluded. If several reasons apply, the first of them is given.

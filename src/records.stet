@@ -3,11 +3,12 @@ part proofs/days
 
 import csv
 import time { Date, DayNumber }
-import ./batch { Batch, Fact, Packer }
+import ./batch { Batch, Packer }
 import ./condition { Condition, Grade, Part, Scale }
 import ./facts { Kind, Lease }
 import ./input
-import ./rules { Rules, SameDay }
+import ./repairs { Repair, Repairs }
+import ./rules { SameDay }
 
 pub type WagonId = Text where not it.is_empty(), "can't be blank"
 
@@ -20,9 +21,6 @@ pub data Inspection {
   // Another on the same day has other grades, and neither is leaving.
   is_contradicted: Bool = false,
 }
-
-// A repair restores one part to grade 1.
-pub data Repair { day: DayNumber, part: Part }
 
 pub fn Inspection.grade(self, part: Part) -> Grade? {
   match part {
@@ -40,63 +38,6 @@ pub fn Inspection.condition(self) -> Condition? {
   }
 
   Condition { wheels: try @wheels, brakes: try @brakes, body: try @body }
-}
-
-// One wagon's repairs.
-pub type Repairs { pub readonly by_day: List<Repair> }
-  claim every i in 0..@by_day.size {
-    every j in i..@by_day.size { @by_day[i].day <= @by_day[j].day }
-  }
-
-pub fn Repairs.new(take by_day: List<Repair>) -> Repairs {
-  claim is_permutation(result.by_day, old by_day)
-
-  by_day.sort_by(repair => repair.day)
-  Repairs { by_day }
-}
-
-// Replaces the repairs, and keeps their memory.
-pub inline fn Repairs.unpack(edit self, packed: [Fact]) {
-  claim is_permutation(@by_day, facts.repairs_said(packed))
-
-  @by_day.clear()
-  for fact in packed { @by_day.push(facts.to_repair(fact)) }
-  @by_day.sort_by(repair => repair.day)
-}
-
-// Whether any repair is dated from `first_day` to `last_day`, including both.
-pub inline fn Repairs.has_any(self, first_day: Int, last_day: Int) -> Bool {
-  claim result == any repair in @by_day { first_day <= repair.day <= last_day }
-
-  next = @by_day.partition_point(repair => repair.day < first_day)
-  next < @by_day.size and @by_day[next].day <= last_day
-}
-
-// By part, whether it's repaired on this day.
-fn Repairs.parts_on(self, day: Int) -> [Bool; 3] {
-  claim every part: Part { result[Int(part)] == @by_day.has(Repair { day, part }) }
-
-  first = @by_day.partition_point(repair => repair.day < day)
-  end = @by_day.partition_point(repair => repair.day <= day)
-  own = @by_day[first..end]
-  var parts = [false; 3]
-  for part in Part.all { parts[Int(part)] = own.has(Repair { day, part }) }
-  parts
-}
-
-// The days from `start` to just before `end`.
-pub data Lull { start: Int, end: Int }
-
-pub spec fn Lull.has_none_of(self, repairs: Repairs) -> Bool {
-  every repair in repairs.by_day { repair.day < @start or repair.day >= @end }
-}
-
-// The days from this one until the next repair.
-pub inline fn Repairs.lull_from(self, start: Int) -> Lull {
-  claim result.has_none_of(self)
-
-  next = @by_day.partition_point(repair => repair.day < start)
-  Lull { start, end: if next < @by_day.size { @by_day[next].day } else { Int.max_value() } }
 }
 
 pub spec fn Inspection.conflicts_with(self, other: Inspection) -> Bool {
@@ -143,30 +84,6 @@ pub spec fn Inspection.unmarked(self) -> Inspection {
 // Apart from their order and their marks.
 pub spec fn are_the_same(these: [Inspection], those: [Inspection]) -> Bool {
   is_permutation(these.map(one => one.unmarked()), those.map(one => one.unmarked()))
-}
-
-// One wagon's records, in order of date.
-pub type History {
-  pub readonly wagon: Text,
-  pub readonly inspections: List<Inspection>,
-  pub readonly repairs: Repairs,
-  pub readonly rules: Rules,
-}
-  claim are_in_order(@inspections, @repairs.by_day, @rules.same_day)
-
-pub fn History.new(
-  take wagon: Text,
-  take inspections: List<Inspection>,
-  take repairs: List<Repair>,
-  rules: Rules,
-) -> History {
-  claim result.wagon == old wagon and result.rules == rules
-  claim are_the_same(result.inspections, old inspections)
-  claim is_permutation(result.repairs.by_day, old repairs)
-
-  by_day = Repairs.new(repairs)
-  put_in_order(edit inspections, by_day, rules.same_day)
-  History { wagon, inspections, repairs: by_day, rules }
 }
 
 pub fn put_in_order(edit inspections: [Inspection], repairs: Repairs, same_day: SameDay) {
@@ -346,26 +263,4 @@ pub fn pack(text: Str, kind: Kind, scale: Scale, first_rank: Size = 0) -> List<B
   }
 
   packer.finish()
-}
-
-// A history for each wagon that's in either file, in order of their ids.
-pub fn histories(
-  take inspections: Map<Text, List<Inspection>>,
-  take repairs: Map<Text, List<Repair>>,
-  rules: Rules,
-) -> List<History> {
-  var all = List<History>()
-  for wagon, inspected in take inspections {
-    repaired = repairs.swap_remove(wagon) else []
-    all.push(History.new(wagon, inspected, repaired, rules))
-  }
-
-  for wagon, repaired in take repairs { all.push(History.new(wagon, [], repaired, rules)) }
-  all.sort_by(history => history.wagon[..])
-  all
-}
-
-// The wagons that have repairs but no inspections.
-pub fn strays(all: [History]) -> List<Text> {
-  all.filter(history => history.inspections.is_empty()).map(history => history.wagon)
 }

@@ -1,7 +1,10 @@
+import ./history { History }
+import ./rules { Rules }
+
 const inspection_header = "wagon,date,wheels,brakes,body\n"
 
 fn read(inspections: Str, repairs: Str) -> List<History> {
-  histories(
+  history.by_wagon(
     read_inspections(inspection_header + inspections, Scale { worst: 4 }),
     read_repairs("wagon,date,part\n" + repairs),
     Rules { same_day: :unknown, max_gap: 3650 },

@@ -12,8 +12,8 @@ import ./evidence { Evidence }
 import ./fit { Fit }
 import ./fleet { Leased }
 import ./forecast { CallEffect, Hours, Money, Month, Policy }
+import ./history { History }
 import ./pairs { Reason, Wear }
-import ./records { History }
 import ./unseen { RepairCounts }
 
 // A CSV row for each condition that wear can lead to from `start`.

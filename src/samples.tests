@@ -4,10 +4,12 @@ import ./condition { Condition, Part, Scale, WorstGrade, widest }
 import ./evidence { Evidence }
 import ./exponential { Exponential }
 import ./facts
+import ./history { History }
 import ./ledger { Ledger }
 import ./pairs { Tally }
 import ./rates { Rates }
-import ./records { History, Inspection, Repair }
+import ./records { Inspection }
+import ./repairs { Repair }
 import ./rules { Rules }
 import ./spread { Spread }
 import ./trails { Trail }

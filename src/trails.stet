@@ -2,7 +2,8 @@
 import ./batch { Fact }
 import ./condition { Condition, Grade, Part }
 import ./facts { day_in }
-import ./records { Inspection, Repairs }
+import ./records { Inspection }
+import ./repairs { Repairs }
 import ./rules { SameDay }
 
 // The order of one day's facts.

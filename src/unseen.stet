@@ -3,7 +3,8 @@ import ./batch { Fact }
 import ./condition { Part }
 import ./facts { day_in }
 import ./ledger { Wagon }
-import ./records { Inspection, Repair, Repairs }
+import ./records { Inspection }
+import ./repairs { Repair, Repairs }
 import ./rules { SameDay }
 
 // An inspection sees a repair coming if it graded the part at most this many days before.

@@ -1,6 +1,8 @@
 import time { DayNumber }
 import ./condition { Grade }
-import ./records { History, Inspection, Repair }
+import ./history { History }
+import ./records { Inspection }
+import ./repairs { Repair }
 import ./rules { Rules }
 
 fn graded(day: DayNumber, wheels: Grade? = 1) -> Inspection {
