@@ -159,7 +159,9 @@ fn Evidence.in_shard(shard: Shard) -> Evidence {
     spec own = shard.wagons()[wagon]
     prove shard.wagons()[..wagon + 1] == shard.wagons()[..wagon] + [own]
     prove own.inspections == facts.inspections_said(inspections)
-    proof pairs.order_of_repairs_is_ignored(own.inspections, repairs.by_day, own.repairs, rules)
+    proof pairs.verdicts_hold_for_shuffled_repairs(
+      own.inspections, repairs.by_day, own.repairs, rules,
+    )
     tally.add_pairs(inspections, repairs, rules)
     counts.add_wagon(inspections, repairs, rules.same_day)
   })

@@ -3,7 +3,7 @@
 import time { DayNumber }
 import ./batch { Fact }
 import ./condition { Grade, Part }
-import ./records { Inspection }
+import ./inspections { Inspection }
 import ./repairs { Repair }
 
 const day_bits = 22

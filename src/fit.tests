@@ -1,7 +1,7 @@
 import random
 import ./condition { Condition }
 import ./history { History }
-import ./records { Inspection }
+import ./inspections { Inspection }
 import ./repairs { Repair }
 import ./samples { evidence_of, history_of, seen, wear_for }
 

@@ -1,5 +1,6 @@
 // Each wagon's records, as the plain reader's rows. ledger.stet gathers the packed ones.
-import ./records { Inspection, are_in_order, are_the_same, put_in_order }
+import ./inspections { Inspection, are_in_order, are_the_same }
+import ./ordering { put_in_order }
 import ./repairs { Repair, Repairs }
 import ./rules { Rules }
 

@@ -4,7 +4,8 @@ part proofs/sharding
 import parallel
 import ./batch { Batch, Entry, Fact, ShardId, entries_in, shard_count, shard_of }
 import ./facts { Lease, day_said, inspection_said, inspections_said, repairs_said }
-import ./records { Inspection }
+import ./inspections { Inspection, are_in_order, are_the_same }
+import ./ordering
 import ./repairs { Repair, Repairs }
 import ./roster { Gathered, Roster, are_distinct, facts_of }
 import ./rules { Rules, SameDay }
@@ -50,8 +51,8 @@ spec fn is_put_in_order(
   same_day: SameDay,
 ) -> Bool {
   opaque
-  records.are_in_order(inspections, repairs, same_day)
-    and records.are_the_same(inspections, inspections_said(given))
+  are_in_order(inspections, repairs, same_day)
+    and are_the_same(inspections, inspections_said(given))
 }
 
 // Each wagon that's in any of the files is listed once, with its own rows.
@@ -73,7 +74,7 @@ pub type Shard {
   pub readonly rules: Rules,
 }
   claim every wagon in @wagons() {
-    records.are_in_order(wagon.inspections, wagon.repairs, @rules.same_day)
+    are_in_order(wagon.inspections, wagon.repairs, @rules.same_day)
   }
 
 pub spec fn Shard.wagons(self) -> [Wagon] {
@@ -158,11 +159,11 @@ inline fn put_each_in_order(edit inspections: Gathered, repairs: Gathered, same_
       inspections.members(wagon) == (old inspections).members(wagon)
     }
 
-    put_in_order(edit inspections.of(next), repairs.of(next), same_day)
+    put_facts_in_order(edit inspections.of(next), repairs.of(next), same_day)
   }
 }
 
-inline fn put_in_order(edit inspections: [Fact], repairs: [Fact], same_day: SameDay) {
+inline fn put_facts_in_order(edit inspections: [Fact], repairs: [Fact], same_day: SameDay) {
   claim is_put_in_order(
     inspections_said(inspections),
     old inspections,
@@ -175,8 +176,8 @@ inline fn put_in_order(edit inspections: [Fact], repairs: [Fact], same_day: Same
   var unpacked = inspections.map(fact => facts.to_inspection(fact))
   prove unpacked == inspections_said(inspections)
   mended = Repairs.new(repairs.map(fact => facts.to_repair(fact)))
-  records.put_in_order(edit unpacked, mended, same_day)
-  proof records.order_of_repairs_is_ignored(
+  ordering.put_in_order(edit unpacked, mended, same_day)
+  proof ordering.order_holds_for_shuffled_repairs(
     unpacked,
     mended.by_day,
     repairs_said(repairs),

@@ -1,7 +1,8 @@
 import time { Date, DayNumber }
 import ./condition { Grade, Part, widest }
 import ./history
-import ./records { Inspection }
+import ./inspections { Inspection }
+import ./records
 
 fn cell(grade: Grade?) -> Text {
   if grade is some(given) { "{given}" } else { "" }

@@ -5,7 +5,7 @@ import ./condition { Advance, Condition, widest }
 import ./facts
 import ./groups { Keyed }
 import ./history { History }
-import ./records { Inspection }
+import ./inspections { Inspection }
 import ./repairs { Lull, Repair, Repairs }
 import ./rules { Days, Rules, SameDay }
 
@@ -110,7 +110,7 @@ pub spec fn verdicts_on(inspections: [Inspection], repairs: [Repair], rules: Rul
     .map(i => verdict_on(inspections[i], inspections[i + 1], repairs, rules))
 }
 
-pub proof fn order_of_repairs_is_ignored(
+pub proof fn verdicts_hold_for_shuffled_repairs(
   inspections: [Inspection],
   these: [Repair],
   those: [Repair],

@@ -5,10 +5,11 @@ import ./evidence { Evidence }
 import ./exponential { Exponential }
 import ./facts
 import ./history { History }
+import ./inspections { Inspection }
 import ./ledger { Ledger }
 import ./pairs { Tally }
 import ./rates { Rates }
-import ./records { Inspection }
+import ./records
 import ./repairs { Repair }
 import ./rules { Rules }
 import ./spread { Spread }

@@ -2,7 +2,7 @@
 import ./batch { Fact }
 import ./condition { Condition, Grade, Part }
 import ./facts { day_in }
-import ./records { Inspection }
+import ./inspections { Inspection }
 import ./repairs { Repairs }
 import ./rules { SameDay }
 

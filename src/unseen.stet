@@ -2,8 +2,8 @@
 import ./batch { Fact }
 import ./condition { Part }
 import ./facts { day_in }
+import ./inspections { Inspection, are_the_same }
 import ./ledger { Wagon }
-import ./records { Inspection }
 import ./repairs { Repair, Repairs }
 import ./rules { SameDay }
 
@@ -44,7 +44,7 @@ spec fn unseen_among(
 }
 
 pub proof fn order_of_rows_is_ignored(one: Wagon, other: Wagon, part: Part, same_day: SameDay) {
-  require records.are_the_same(one.inspections, other.inspections),
+  require are_the_same(one.inspections, other.inspections),
     is_permutation(one.repairs, other.repairs)
 
   claim counted_among(one.repairs, part, one.inspections)

@@ -1,7 +1,7 @@
 import time { DayNumber }
 import ./condition { Grade }
 import ./history { History }
-import ./records { Inspection }
+import ./inspections { Inspection }
 import ./repairs { Repair }
 import ./rules { Rules }
 

@@ -1,5 +1,5 @@
 // Why a wagon's inspections can be put in order one day at a time.
-part of records
+part of ordering
 
 proof fn days_join(
   earlier: [Inspection],
@@ -51,7 +51,7 @@ proof fn leaving_ignores_order(
   }
 }
 
-pub proof fn order_of_repairs_is_ignored(
+pub proof fn order_holds_for_shuffled_repairs(
   inspections: [Inspection],
   these: [Repair],
   those: [Repair],
