@@ -43,66 +43,68 @@ inline fn put_day_in_order(edit rows: [Inspection], day: Int, repairs: Repairs, 
   claim are_in_order(rows, repairs.by_day, same_day)
   claim are_the_same(rows, old rows) and every row in rows { row.day == day }
 
-  repaired = parts_to_leave_new(rows, day, repairs, same_day)
-  if repaired is not none { rows.sort_by(row => leaves_new(row, repaired)) }
+  leaving = Leaving.among(rows, day, repairs, same_day)
+  if leaving is not :no_row { rows.sort_by(row => leaving.has(row)) }
   spec sorted_rows = rows
   prove is_permutation(sorted_rows, old rows)
-  mark_contradictions(edit rows, repaired)
+  mark_contradictions(edit rows, leaving)
   prove are_the_same(rows, old rows)
   prove every row in rows {
-    row.is_leaving(rows, repairs.by_day, same_day) == leaves_new(row, repaired)
+    row.is_leaving(rows, repairs.by_day, same_day) == leaving.has(row)
   } by {
     leaving_ignores_order(row, rows, old rows, repairs.by_day, same_day)
   }
 }
 
 // The leaving rows are last, so the first row is one of the others if there are any.
-inline fn mark_contradictions(edit rows: [Inspection], repaired: [Bool; 3]?) {
+inline fn mark_contradictions(edit rows: [Inspection], leaving: Leaving) {
   proved require not rows.is_empty(), every row in rows { row.day == rows[0].day }
   proved require every i, row in rows {
-    not leaves_new(row, repaired) or every later in rows[i..] { leaves_new(later, repaired) }
+    not leaving.has(row) or every later in rows[i..] { leaving.has(later) }
   }
 
   claim rows.map(row => row.unmarked()) == (old rows).map(row => row.unmarked())
   claim every row in rows {
     row.is_contradicted
-      == (not leaves_new(row, repaired) and any other in rows {
-        row.conflicts_with(other) and not leaves_new(other, repaired)
-      })
+      == (not leaving.has(row)
+        and any other in rows { row.conflicts_with(other) and not leaving.has(other) })
   }
 
   first = rows[0]
   agree = rows.all(row => {
-    leaves_new(row, repaired) or Part.all.all(part => row.grade(part) == first.grade(part))
+    leaving.has(row) or Part.all.all(part => row.grade(part) == first.grade(part))
   })
 
-  for edit row in rows {
-    row.is_contradicted = not agree and not leaves_new(row, repaired)
-  }
+  for edit row in rows { row.is_contradicted = not agree and not leaving.has(row) }
 }
 
-// The parts that a leaving row of this day gives grade 1, or none if the day can have no such row.
-inline fn parts_to_leave_new(
+// Which of one day's rows are leaving rows.
+type Leaving =
+  | no_row                                     // Whether or not the day has repairs.
+  | rows_at_grade_one(is_repaired: [Bool; 3])  // Those that give grade 1 to every repaired part.
+
+inline fn Leaving.among(
   rows: [Inspection],
   day: Int,
   repairs: Repairs,
   same_day: SameDay,
-) -> [Bool; 3]? {
+) -> Leaving {
   proved require every row in rows { row.day == day }
 
   claim every row in rows {
-    leaves_new(row, result) == row.is_leaving(rows, repairs.by_day, same_day)
+    result.has(row) == row.is_leaving(rows, repairs.by_day, same_day)
   }
 
-  if same_day != :inspection_first or rows.size < 2 { return none }
-  repaired = repairs.parts_on(day)
+  if same_day != :inspection_first or rows.size < 2 { return :no_row }
+  is_repaired = repairs.parts_on(day)
   arrives_worn = rows.any(row => {
-    Part.all.any(part => repaired[Int(part)] and row.grade(part) is some(grade) and grade > 1)
+    Part.all.any(part => is_repaired[Int(part)] and row.grade(part) is some(grade) and grade > 1)
   })
 
-  if arrives_worn { repaired } else { none }
+  if arrives_worn { :rows_at_grade_one(is_repaired) } else { :no_row }
 }
 
-fn leaves_new(row: Inspection, repaired: [Bool; 3]?) -> Bool {
-  repaired is some(parts) and Part.all.all(part => not parts[Int(part)] or row.grade(part) == 1)
+fn Leaving.has(self, row: Inspection) -> Bool {
+  :rows_at_grade_one(is_repaired) = self else return false
+  Part.all.all(part => not is_repaired[Int(part)] or row.grade(part) == 1)
 }
