@@ -16,12 +16,7 @@ for grades in 5 7 10; do
     mv by_date $file
   done
 
-  echo part,grade,overhaul_cost,overhaul_hours,monthly_cost,handback_cost > prices.csv
-  for part in wheels brakes body; do
-    for grade in $(seq $grades); do
-      echo "$part,$grade,$((50 * grade * grade)),$grade,$((grade * grade)),$((40 * grade * grade))"
-    done
-  done >> prices.csv
+  "$demo/make_prices.sh" $grades > prices.csv
 
   TIMEFORMAT="$grades grades: fit %R s"
   time "$PROGRAM" fit $records --grades $grades > rates.csv 2> summary
