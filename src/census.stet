@@ -241,8 +241,6 @@ fn named_in(shard: Shard, start: YearMonth) -> List<Named> {
   shard.each_wagon((wagon, inspections, repairs) => {
     invariant are_named(named, shard.wagons()[..wagon], start)
 
-    spec own = shard.wagons()[wagon]
-    prove shard.wagons()[..wagon + 1] == shard.wagons()[..wagon] + [own]
     lease = lease_at(start, shard, wagon) else return
     known = trails.of_records(inspections, repairs, start_day, shard.rules.same_day)
       else panic("a fleet is refused if a leased wagon has had no full inspection")

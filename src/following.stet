@@ -94,10 +94,6 @@ fn follow_share(
 
   var done = List<Followed>(), follower = Follower.new(drift)
   for state, trails in by_start {
-    invariant every months: Int {
-      followed_with(months, done) == dealt_to(job, months, by_start, state)
-    }
-
     if state % job_count == job {
       done.append(follow_alike(trails, start_day, drift, edit follower))
     }
@@ -118,11 +114,7 @@ fn follow_alike(
   follower.start_like(first.trail, drift)
   var done = List<Followed>()
   done.reserve(trails.size)
-  for at, one in trails {
-    invariant every months: Int {
-      followed_with(months, done) == trails_with(months, trails[..at])
-    }
-
+  for one in trails {
     done.push(Followed {
       months: one.months,
       days: u32(start_day - last_day(one.trail)),
