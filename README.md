@@ -94,12 +94,14 @@ or an unreadable file. It's 3 if no policy fits, or if the one that `calls` is g
 
 ## Limits
 
+A *plan* here is any run of `forecast`, `compare` or `calls`.
+
 **The rates can be too slow, and then the forecasts are too low.**
 - The fit only learns from wear that an inspection saw. If parts fail on the road and are repaired
   there, they seem to last longer than they do. `fit` warns of such *unseen repairs*, but corrects
   nothing. It only goes by dates, so a firm that writes its repairs down late gets the warning too.
 - If a wagon has two rows of one date with different grades, the wear that led up to them is left out,
-  unless the second is a *leaving row* (see "How the records are read"). The only sign is `fit`'s count
+  unless one is a *leaving row* (see "How the records are read"). The only sign is `fit`'s count
   of conflicting_grades.
 - Only `fit` warns that the rates may be too slow, so a plan that's made from them says nothing.
 
